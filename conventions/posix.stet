@@ -1,0 +1,159 @@
+// The words of a simple command in a POSIX shell, such as dash or bash.
+
+import ./problems { Flaw }
+
+// A shell takes these as its own syntax if they're bare and come first. Some are only bash's.
+const keywords: List<Text> = [
+  "!", "]]", "}", "case", "coproc", "do", "done", "elif", "else", "esac", "fi", "for", "function",
+  "if", "in", "select", "then", "time", "until", "while",
+]
+
+const name_characters = ascii_set_where(c => c is 'a'..='z' | 'A'..='Z' | '0'..='9' | '_')
+
+// ## Splitting
+
+// Where the reader is in a line.
+type Mode =
+  | between
+  | word
+  | single_quoted
+  | double_quoted
+  | escape_between
+  | escape_in_word
+  | escape_in_quotes
+  // After a bare {, which may start a brace expansion.
+  | brace
+  // After a bare [ or {}. They're only sure to be literal if the word ends here.
+  | must_end
+  // After a bare line break, where any further word would be a second command.
+  | finished
+
+// What the reader does with a byte, and the mode that it's in afterward.
+type Step = skip(Mode) | keep(Mode) | keep_with_backslash(Mode) | end_word(Mode) | refuse
+
+table step(mode: Mode, byte: u8, starts_value: Bool) -> Step {
+  :single_quoted     | '\''                      | _    => :skip(:word)
+  :single_quoted     | _                         | _    => :keep(:single_quoted)
+
+  :double_quoted     | '"'                       | _    => :skip(:word)
+  :double_quoted     | '\\'                      | _    => :skip(:escape_in_quotes)
+  :double_quoted     | '$' or '`'                | _    => :refuse
+  :double_quoted     | _                         | _    => :keep(:double_quoted)
+
+  :escape_in_quotes  | '\n'                      | _    => :skip(:double_quoted)
+  :escape_in_quotes  | '$' or '`' or '"' or '\\' | _    => :keep(:double_quoted)
+  :escape_in_quotes  | _                         | _    => :keep_with_backslash(:double_quoted)
+  :escape_between    | '\n'                      | _    => :skip(:between)
+  :escape_between    | _                         | _    => :keep(:word)
+  :escape_in_word    | '\n'                      | _    => :skip(:word)
+  :escape_in_word    | _                         | _    => :keep(:word)
+
+  :word or :must_end | ' ' or '\t'               | _    => :end_word(:between)
+  :word or :must_end | '\n'                      | _    => :end_word(:finished)
+  :must_end          | _                         | _    => :refuse
+  :brace             | '}'                       | _    => :keep(:must_end)
+  :brace             | _                         | _    => :refuse
+  :finished          | ' ' or '\t' or '\n'       | _    => :skip(:finished)
+  :finished          | _                         | _    => :refuse
+
+  :between           | ' ' or '\t'               | _    => :skip(:between)
+  :between           | '\n'                      | _    => :skip(:finished)
+  :between           | '\\'                      | _    => :skip(:escape_between)
+  :between           | '#' or '~'                | _    => :refuse
+  :word              | '\\'                      | _    => :skip(:escape_in_word)
+  :word              | '~'                       | true => :refuse
+
+  _                  | '\''                      | _    => :skip(:single_quoted)
+  _                  | '"'                       | _    => :skip(:double_quoted)
+  _                  | '$' or '`' or '*' or '?'  | _    => :refuse
+  _                  | ';' or '&' or '|'         | _    => :refuse
+  _                  | '<' or '>' or '(' or ')'  | _    => :refuse
+  _                  | '['                       | _    => :keep(:must_end)
+  _                  | '{'                       | _    => :keep(:brace)
+  _                  | _                         | _    => :keep(:word)
+}
+
+// Returns the words that a shell would pass to the command, or fails if it would do anything more
+// than remove their quoting.
+pub fn split(line: [u8]) -> List<List<u8>> fails Flaw {
+  var words = List<List<u8>>(), word = List<u8>(), mode = Mode.between, has_equals = false
+  var opened_at = 0  // Where the quote, escape or bracket that's being read began.
+  for at, byte in line {
+    if mode is :between | :word { opened_at = at }
+
+    // bash expands the ~ in a=~ and in a=b:~, even in an argument.
+    starts_value = has_equals and word.last() is some('=' | ':')
+    match step(mode, byte, starts_value) {
+      :skip(next) => mode = next
+      :keep(next) => {
+        word.push(byte)
+        mode = next
+      }
+      :keep_with_backslash(next) => {
+        word.extend(['\\', byte])
+        mode = next
+      }
+      :end_word(next) => {
+        words.push(replace(edit word, []))
+        has_equals = false
+        mode = next
+      }
+      :refuse => fail :shell_syntax(if mode is :double_quoted { at } else { opened_at })
+    }
+
+    if byte == '=' { has_equals = true }
+  }
+
+  match mode {
+    :between | :finished => {}
+    :word | :must_end => words.push(word)
+    :brace => fail :shell_syntax(opened_at)
+    :escape_between | :escape_in_word => fail :unfinished_escape(opened_at)
+    :single_quoted | :double_quoted | :escape_in_quotes => fail :unclosed_quote(opened_at)
+  }
+
+  if words.first() is some(program) { check_program(line, program) }
+  words
+}
+
+// Fails if a shell would take the line's first word as a keyword or an assignment.
+fn check_program(line: [u8], program: [u8]) fails Flaw {
+  (start, bare_size) = bare_start(line)
+  is_syntax = if assignment_size(program) is some(size) {
+    bare_size >= size
+  } else {
+    is_keyword(program) and bare_size == program.size
+  }
+
+  if is_syntax { fail :shell_syntax(start) }
+}
+
+// Returns where the first word begins, and how many of its bytes come before any quoting.
+fn bare_start(line: [u8]) -> (Int, Int) {
+  var at = 0, start = 0, size = 0
+  while at < line.size {
+    match line[at] {
+      '\\' if line.get(at + 1) == '\n' => at += 1
+      ' ' | '\t' if size == 0 => {}
+      ' ' | '\t' | '\n' | '\'' | '"' | '\\' => break
+      else => {
+        if size == 0 { start = at }
+        size += 1
+      }
+    }
+
+    at += 1
+  }
+
+  (start, size)
+}
+
+fn is_keyword(word: [u8]) -> Bool { keywords.any(keyword => keyword.bytes == word) }
+
+// Returns the size of the NAME= or NAME+= that a word begins with.
+fn assignment_size(word: [u8]) -> Int? {
+  end = word.skip(0, name_characters)
+  if end == 0 or word[0].is_digit() { return none }
+  if word[end..].starts_with("=") { return end + 1 }
+  if word[end..].starts_with("+=") { end + 2 } else { none }
+}

@@ -1,0 +1,21 @@
+// What can go wrong in one layer, whatever its convention.
+
+// Why a line can't be split. A number is a position in that line, in bytes from 0.
+pub type Flaw =
+  | nul_byte(Int)
+  | unclosed_quote(Int)
+  // The line ends with an escape character that has nothing to escape.
+  | unfinished_escape(Int)
+  // A shell would expand or act on what's here, so the arguments can't be known.
+  | shell_syntax(Int)
+
+pub Flaw is Shown {
+  fn text(self) -> LogLine {
+    match self {
+      :nul_byte(at) => "there's a NUL at byte {at}"
+      :unclosed_quote(at) => "the quote at byte {at} isn't closed"
+      :unfinished_escape(at) => "nothing follows the escape character at byte {at}"
+      :shell_syntax(at) => "a shell would expand or act on what's at byte {at}"
+    }
+  }
+}
