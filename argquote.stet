@@ -7,10 +7,30 @@ import ./conventions/problems
 
 // The rules by which a line is written and read.
 pub type Convention =
-  // A POSIX shell, such as dash or bash.
+  // A POSIX shell, such as dash or bash, with single quotes where they'll do: 'my file'
   | posix
 
+pub type Reason = problems.Reason
 pub type Flaw = problems.Flaw
+
+// An argument that can't be carried. Arguments are numbered from 0.
+pub data Refused { argument: Int, reason: Reason }
+
+// The message leaves out the argument itself, which may be a secret.
+pub Refused is Shown {
+  fn text(self) -> LogLine { "can't carry argument {@argument}: {@reason}" }
+}
+
+// Returns a line that carries these arguments, of which the first names the program.
+export fn join(arguments: [Text], convention: Convention) -> Text fails Refused {
+  for index, argument in arguments {
+    if argument.has('\0') { fail Refused { argument: index, reason: :nul_byte } }
+  }
+
+  as_text(match convention {
+    :posix => posix.join(arguments)
+  })
+}
 
 // Returns the arguments in a line, of which the first names the program. It fails if the line is
 // malformed, or if a shell would do more with it than remove its quoting.

@@ -10,6 +10,88 @@ const keywords: List<Text> = [
 
 const name_characters = ascii_set_where(c => c is 'a'..='z' | 'A'..='Z' | '0'..='9' | '_')
 
+// Characters that no shell gives a meaning to, apart from the positions that `can_be_bare` tests.
+const plain_characters = ascii_set_where(
+  c => name_characters.has(c) or c is '%' | '+' | ',' | '-' | '.' | '/' | ':' | '=' | '@'
+)
+
+// ## Joining
+
+// Returns a line that a shell reads as these arguments, none of which may have a NUL.
+pub fn join(arguments: [Text]) -> List<u8> {
+  var line = List<u8>()
+  for index, argument in arguments {
+    if index > 0 { line.push(' ') }
+    put_argument(edit line, argument, index == 0)
+  }
+
+  line
+}
+
+fn put_argument(edit line: List<u8>, argument: [u8], is_program: Bool) {
+  if can_be_bare(argument, is_program) {
+    line.extend(argument)
+  } else {
+    put_quoted(edit line, argument, clearest_quote(argument))
+  }
+}
+
+fn can_be_bare(argument: [u8], is_program: Bool) -> Bool {
+  if argument.is_empty() { return false }
+  if argument[0] == '=' { return false }  // zsh expands =name to a program's path.
+  if is_program and (argument.has('=') or is_keyword(argument)) { return false }
+  argument.all(byte => plain_characters.has(byte))
+}
+
+table Quote | mark: u8 {
+  single    | '\''
+  double    | '"'
+}
+
+// Chooses single quotes, unless they'd need escapes and double quotes wouldn't.
+fn clearest_quote(argument: [u8]) -> Quote {
+  if needs_escapes(argument, :single) and not needs_escapes(argument, :double) {
+    :double
+  } else {
+    :single
+  }
+}
+
+fn needs_escapes(argument: [u8], quote: Quote) -> Bool {
+  argument.any(byte => spelling(quote, byte) is not :inside)
+}
+
+// How a byte is written in a quoted argument: whether it's inside the quotes, and after a
+// backslash.
+type Spelling = inside | escaped_inside | escaped_outside
+
+table spelling(quote: Quote, byte: u8) -> Spelling {
+  :single | '\''                      => :escaped_outside
+  :double | '$' or '`' or '"' or '\\' => :escaped_inside
+  // An interactive bash expands "!", and keeps the backslash in "\!".
+  :double | '!'                       => :escaped_outside
+  _       | _                         => :inside
+}
+
+fn put_quoted(edit line: List<u8>, argument: [u8], quote: Quote) {
+  if argument.is_empty() {
+    line.extend([quote.mark, quote.mark])
+    return
+  }
+
+  var is_open = false
+  for byte in argument {
+    how = spelling(quote, byte)
+    is_inside = how is not :escaped_outside
+    if is_inside != is_open { line.push(quote.mark) }
+    is_open = is_inside
+    if how is not :inside { line.push('\\') }
+    line.push(byte)
+  }
+
+  if is_open { line.push(quote.mark) }
+}
+
 // ## Splitting
 
 // Where the reader is in a line.

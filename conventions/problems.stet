@@ -1,5 +1,18 @@
 // What can go wrong in one layer, whatever its convention.
 
+// Why a convention can't carry an argument.
+pub type Reason =
+  // No convention can carry a NUL, since it would end the line.
+  | nul_byte
+
+pub Reason is Shown {
+  fn text(self) -> LogLine {
+    match self {
+      :nul_byte => "it has a NUL"
+    }
+  }
+}
+
 // Why a line can't be split. A number is a position in that line, in bytes from 0.
 pub type Flaw =
   | nul_byte(Int)

@@ -1,4 +1,6 @@
-import argquote { split }
+import argquote { Refused, join, split }
+import shlex
+import ./samples { Sample, texts }
 
 test "blanks separate arguments" {
   expect split(" ls \t -l  café ", :posix) == ["ls", "-l", "café"]
@@ -63,4 +65,30 @@ test "a program may look like a keyword or an assignment" {
   expect split(each(`'A=b'`, `A\=b`), :posix) == ["A=b"]
   program = each("iffy", "./a=b", "--a=b", "1=b")
   expect split(program, :posix) == [program]
+}
+
+test "each argument gets its plainest quoting" {
+  expect join(["cp", "--mode=644", "me@web:/a_b,c+5%.txt"], :posix)
+    == "cp --mode=644 me@web:/a_b,c+5%.txt"
+  expect join(["a", "", "b c", "$HOME", "café"], :posix) == `a '' 'b c' '$HOME' 'café'`
+  expect join(["a", "it's", `"b"`], :posix) == `a "it's" '"b"'`
+  expect join(["a", "it's $5", "it's!", "'$'"], :posix) == `a 'it'\''s $5' 'it'\''s!' \''$'\'`
+  expect join([], :posix) == ""
+}
+
+test "what's safe depends on the position" {
+  word = each("A=b", "if", "time")
+  expect join([word, word], :posix) == "'{word}' {word}"
+  expect join(["a", "=b", "b="], :posix) == "a '=b' b="
+}
+
+test "a NUL can't be carried" {
+  expect join(["a", "b\0"], :posix) fails Refused { argument: 1, reason: :nul_byte, .. }
+}
+
+test "a joined line splits back, here and in shlex" (samples: List<Sample>) {
+  arguments = texts(samples)
+  line = join(arguments, :posix)
+  expect split(line, :posix) == arguments
+  expect shlex.split(line) == arguments
 }
