@@ -9,6 +9,8 @@ import ./conventions/problems
 pub type Convention =
   // A POSIX shell, such as dash or bash, with single quotes where they'll do: 'my file'
   | posix
+  // The same shells, with double quotes and backslashes only: "say \"hi\""
+  | posix_double
 
 pub type Reason = problems.Reason
 pub type Flaw = problems.Flaw
@@ -28,7 +30,8 @@ export fn join(arguments: [Text], convention: Convention) -> Text fails Refused 
   }
 
   as_text(match convention {
-    :posix => posix.join(arguments)
+    :posix => posix.join(arguments, none)
+    :posix_double => posix.join(arguments, :double)
   })
 }
 
@@ -37,7 +40,7 @@ export fn join(arguments: [Text], convention: Convention) -> Text fails Refused 
 export fn split(line: Str, convention: Convention) -> List<Text> fails Flaw {
   if line.find('\0') is some(at) { fail :nul_byte(at) }
   words = match convention {
-    :posix => posix.split(line)
+    :posix | :posix_double => posix.split(line)
   }
 
   words.map(word => as_text(word))

@@ -17,22 +17,23 @@ const plain_characters = ascii_set_where(
 
 // ## Joining
 
-// Returns a line that a shell reads as these arguments, none of which may have a NUL.
-pub fn join(arguments: [Text]) -> List<u8> {
+// Returns a line that a shell reads as these arguments, none of which may have a NUL. If `quote` is
+// none, it's chosen for each argument.
+pub fn join(arguments: [Text], quote: Quote?) -> List<u8> {
   var line = List<u8>()
   for index, argument in arguments {
     if index > 0 { line.push(' ') }
-    put_argument(edit line, argument, index == 0)
+    put_argument(edit line, argument, index == 0, quote)
   }
 
   line
 }
 
-fn put_argument(edit line: List<u8>, argument: [u8], is_program: Bool) {
+fn put_argument(edit line: List<u8>, argument: [u8], is_program: Bool, quote: Quote?) {
   if can_be_bare(argument, is_program) {
     line.extend(argument)
   } else {
-    put_quoted(edit line, argument, clearest_quote(argument))
+    put_quoted(edit line, argument, quote else clearest_quote(argument))
   }
 }
 
@@ -43,9 +44,9 @@ fn can_be_bare(argument: [u8], is_program: Bool) -> Bool {
   argument.all(byte => plain_characters.has(byte))
 }
 
-table Quote | mark: u8 {
-  single    | '\''
-  double    | '"'
+pub table Quote | mark: u8 {
+  single        | '\''
+  double        | '"'
 }
 
 // Chooses single quotes, unless they'd need escapes and double quotes wouldn't.

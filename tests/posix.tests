@@ -1,4 +1,4 @@
-import argquote { Refused, join, split }
+import argquote { Convention, Refused, join, split }
 import shlex
 import ./samples { Sample, texts }
 
@@ -76,6 +76,13 @@ test "each argument gets its plainest quoting" {
   expect join([], :posix) == ""
 }
 
+test "the double-quote style escapes what's still special inside its quotes" {
+  expect join(["a", "", "b c", "it's"], :posix_double) == `a "" "b c" "it's"`
+  expect join(["a", `say "hi"`, `$x\`], :posix_double) == `a "say \"hi\"" "\$x\\"`
+  expect join(["a", "`b`"], :posix_double) == "a \"\\`b\\`\""
+  expect join(["a", "hi! you", "!"], :posix_double) == `a "hi"\!" you" \!`
+}
+
 test "what's safe depends on the position" {
   word = each("A=b", "if", "time")
   expect join([word, word], :posix) == "'{word}' {word}"
@@ -88,7 +95,8 @@ test "a NUL can't be carried" {
 
 test "a joined line splits back, here and in shlex" (samples: List<Sample>) {
   arguments = texts(samples)
-  line = join(arguments, :posix)
-  expect split(line, :posix) == arguments
+  convention = each(Convention.posix, Convention.posix_double)
+  line = join(arguments, convention)
+  expect split(line, convention) == arguments
   expect shlex.split(line) == arguments
 }
