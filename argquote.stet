@@ -4,6 +4,7 @@ pub module
 
 import ./conventions/posix
 import ./conventions/problems
+import ./conventions/windows
 
 // The rules by which a line is written and read.
 pub type Convention =
@@ -11,6 +12,8 @@ pub type Convention =
   | posix
   // The same shells, with double quotes and backslashes only: "say \"hi\""
   | posix_double
+  // A Windows program that's started directly, with no shell: "C:\my files\\"
+  | windows
 
 pub type Reason = problems.Reason
 pub type Flaw = problems.Flaw
@@ -26,13 +29,24 @@ pub Refused is Shown {
 // Returns a line that carries these arguments, of which the first names the program.
 export fn join(arguments: [Text], convention: Convention) -> Text fails Refused {
   for index, argument in arguments {
-    if argument.has('\0') { fail Refused { argument: index, reason: :nul_byte } }
+    if refusal(argument, index == 0, convention) is some(reason) {
+      fail Refused { argument: index, reason }
+    }
   }
 
   as_text(match convention {
     :posix => posix.join(arguments, none)
     :posix_double => posix.join(arguments, :double)
+    :windows => windows.join(arguments)
   })
+}
+
+fn refusal(argument: Str, is_program: Bool, convention: Convention) -> Reason? {
+  if argument.has('\0') { return :nul_byte }
+  match convention {
+    :posix | :posix_double => none
+    :windows => windows.refusal(argument, is_program)
+  }
 }
 
 // Returns the arguments in a line, of which the first names the program. It fails if the line is
@@ -41,6 +55,7 @@ export fn split(line: Str, convention: Convention) -> List<Text> fails Flaw {
   if line.find('\0') is some(at) { fail :nul_byte(at) }
   words = match convention {
     :posix | :posix_double => posix.split(line)
+    :windows => windows.split(line)
   }
 
   words.map(word => as_text(word))

@@ -4,11 +4,14 @@
 pub type Reason =
   // No convention can carry a NUL, since it would end the line.
   | nul_byte
+  // Windows has no way to escape a double quote in a program's name.
+  | quote_in_program
 
 pub Reason is Shown {
   fn text(self) -> LogLine {
     match self {
       :nul_byte => "it has a NUL"
+      :quote_in_program => "a program's name can't have a double quote on Windows"
     }
   }
 }
