@@ -2,6 +2,7 @@
 
 pub module
 
+import ./conventions/cmd
 import ./conventions/posix
 import ./conventions/problems
 import ./conventions/windows
@@ -14,6 +15,8 @@ pub type Convention =
   | posix_double
   // A Windows program that's started directly, with no shell: "C:\my files\\"
   | windows
+  // A Windows program that's started by cmd.exe, with carets where it needs them: "\"a^&b\""
+  | cmd
 
 pub type Reason = problems.Reason
 pub type Flaw = problems.Flaw
@@ -37,7 +40,8 @@ export fn join(arguments: [Text], convention: Convention) -> Text fails Refused 
   as_text(match convention {
     :posix => posix.join(arguments, none)
     :posix_double => posix.join(arguments, :double)
-    :windows => windows.join(arguments)
+    :windows => windows.join(arguments, :direct)
+    :cmd => cmd.join(arguments)
   })
 }
 
@@ -46,6 +50,7 @@ fn refusal(argument: Str, is_program: Bool, convention: Convention) -> Reason? {
   match convention {
     :posix | :posix_double => none
     :windows => windows.refusal(argument, is_program)
+    :cmd => cmd.refusal(argument, is_program)
   }
 }
 
@@ -56,6 +61,7 @@ export fn split(line: Str, convention: Convention) -> List<Text> fails Flaw {
   words = match convention {
     :posix | :posix_double => posix.split(line)
     :windows => windows.split(line)
+    :cmd => cmd.split(line)
   }
 
   words.map(word => as_text(word))

@@ -6,12 +6,18 @@ pub type Reason =
   | nul_byte
   // Windows has no way to escape a double quote in a program's name.
   | quote_in_program
+  // cmd.exe ends a command at a line feed, and drops a carriage return.
+  | line_break
+  // cmd.exe expands %NAME% before it looks at quotes or carets.
+  | percent_sign
 
 pub Reason is Shown {
   fn text(self) -> LogLine {
     match self {
       :nul_byte => "it has a NUL"
       :quote_in_program => "a program's name can't have a double quote on Windows"
+      :line_break => "cmd.exe has no way to quote a line break"
+      :percent_sign => "cmd.exe has no sure way to quote a percent sign"
     }
   }
 }

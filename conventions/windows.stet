@@ -10,25 +10,38 @@ import ./problems { Reason }
 const plain_characters =
   ascii_set_where(c => c is 'a'..='z' | 'A'..='Z' | '0'..='9' or `%+,-./:=@\_`.has(c))
 
+const cmd_keywords: List<Text> = ["for", "if", "rem"]
+
+// Whether cmd.exe would take a line's first word, if it were bare, as something other than one
+// program's name.
+pub fn is_cmd_syntax(program: [u8]) -> Bool {
+  program.first() is some('@' | ':')
+    or program.any(byte => byte is ',' | ';' | '=' | '/')
+    or cmd_keywords.any(keyword => program.equals_no_case_ascii(keyword))
+}
+
 // ## Joining
+
+// Whether cmd.exe reads a line before the program does. Less can be left bare if it does.
+pub type Route = direct | through_cmd
 
 pub fn refusal(argument: [u8], is_program: Bool) -> Reason? {
   if is_program and argument.has('"') { :quote_in_program } else { none }
 }
 
 // Returns a line that a program reads as these arguments, none of which may have a `refusal`.
-pub fn join(arguments: [Text]) -> List<u8> {
+pub fn join(arguments: [Text], route: Route) -> List<u8> {
   var line = List<u8>()
   for index, argument in arguments {
     if index > 0 { line.push(' ') }
-    put_argument(edit line, argument, index == 0)
+    put_argument(edit line, argument, index == 0, route)
   }
 
   line
 }
 
-fn put_argument(edit line: List<u8>, argument: [u8], is_program: Bool) {
-  if can_be_bare(argument) {
+fn put_argument(edit line: List<u8>, argument: [u8], is_program: Bool, route: Route) {
+  if can_be_bare(argument, is_program, route) {
     line.extend(argument)
   } else if is_program {
     line.push('"')
@@ -39,7 +52,12 @@ fn put_argument(edit line: List<u8>, argument: [u8], is_program: Bool) {
   }
 }
 
-fn can_be_bare(argument: [u8]) -> Bool {
+fn can_be_bare(argument: [u8], is_program: Bool, route: Route) -> Bool {
+  if route is :through_cmd {
+    if is_program and is_cmd_syntax(argument) { return false }
+    if argument.has(',') or argument.has('=') { return false }  // A batch file splits at these.
+  }
+
   not argument.is_empty() and argument.all(byte => plain_characters.has(byte))
 }
 

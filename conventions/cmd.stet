@@ -1,0 +1,91 @@
+// A line for cmd.exe that starts a Windows program.
+//
+// It's read twice. cmd.exe removes its carets, and the program then splits what's left. cmd.exe
+// knows nothing of backslashes, so the two can disagree about which parts are in quotes.
+
+import ./problems { Flaw, Reason }
+import ./windows
+
+fn is_operator(byte: u8) -> Bool { byte is '&' | '|' | '<' | '>' | '(' | ')' }
+
+// ## Joining
+
+pub fn refusal(argument: [u8], is_program: Bool) -> Reason? {
+  if argument.has('\n') or argument.has('\r') { return :line_break }
+  if argument.has('%') { return :percent_sign }
+  windows.refusal(argument, is_program)
+}
+
+// Returns a line that gives a program these arguments, none of which may have a `refusal`.
+pub fn join(arguments: [Text]) -> List<u8> { add_carets(windows.join(arguments, :through_cmd)) }
+
+fn add_carets(plain: [u8]) -> List<u8> {
+  // An odd number of quotes would leave one open, to swallow whatever is put after the line. So
+  // they're then hidden from cmd.exe, except for the pair that it needs to find the program.
+  hides_quotes = plain.count(byte => byte == '"') % 2 == 1
+
+  var line = List<u8>(), is_quoted = false
+  for at, byte in plain {
+    is_special = is_operator(byte) or byte == '^' or (byte == '"' and hides_quotes and at > 0)
+    if is_special and not is_quoted {
+      line.push('^')
+    } else if byte == '"' {
+      is_quoted = not is_quoted
+    }
+
+    line.push(byte)
+  }
+
+  line
+}
+
+// ## Splitting
+
+// Where cmd.exe is in a line.
+type Mode = bare | quoted | after_caret
+
+// What it does with a byte, and the mode that it's in afterward.
+type Step = skip(Mode) | keep(Mode) | refuse
+
+table step(mode: Mode, byte: u8) -> Step {
+  _            | '%' or '\n' or '\r'                    => :refuse
+  :after_caret | _                                      => :keep(:bare)
+  :quoted      | '"'                                    => :keep(:bare)
+  :quoted      | _                                      => :keep(:quoted)
+  :bare        | '"'                                    => :keep(:quoted)
+  :bare        | '^'                                    => :skip(:after_caret)
+  :bare        | '&' or '|' or '<' or '>' or '(' or ')' => :refuse
+  :bare        | _                                      => :keep(:bare)
+}
+
+// Returns the arguments that the program would get, or fails if cmd.exe would do anything more than
+// start it.
+pub fn split(line: [u8]) -> List<List<u8>> fails Flaw {
+  words = windows.split(remove_carets(line))
+  if words.first() is some(program) { check_program(line, program) }
+  words
+}
+
+fn remove_carets(line: [u8]) -> List<u8> fails Flaw {
+  var plain = List<u8>(), mode = Mode.bare
+  for at, byte in line {
+    match step(mode, byte) {
+      :skip(next) => mode = next
+      :keep(next) => {
+        plain.push(byte)
+        mode = next
+      }
+      :refuse => fail :shell_syntax(at)
+    }
+  }
+
+  if mode is :after_caret { fail :unfinished_escape(line.size - 1) }
+  plain
+}
+
+const blanks = ascii_set(" \t")
+
+fn check_program(line: [u8], program: [u8]) fails Flaw {
+  start = line.skip(0, blanks)
+  if line.get(start) != '"' and windows.is_cmd_syntax(program) { fail :shell_syntax(start) }
+}

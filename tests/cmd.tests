@@ -1,0 +1,53 @@
+import argquote { Refused, join, split }
+import ./samples { Sample, texts }
+
+test "quotes protect operators, so most lines need no carets" {
+  arguments: List<Text> = [`C:\Program Files (x86)\p.exe`, "/q", "", "a&b", "^", "a=b", "a,b"]
+  expect join(arguments, :cmd) == `"C:\Program Files (x86)\p.exe" /q "" "a&b" "^" "a=b" "a,b"`
+}
+
+test "an operator gets a caret wherever cmd.exe sees it outside quotes" {
+  expect join(["p", `<a "b&c">`], :cmd) == `p "<a \"b^&c\">"`
+}
+
+test "a lone quote doesn't leave cmd.exe in quotes" {
+  expect join(["my p", `a"&b`, "c|d"], :cmd) == `"my p" ^"a\^"^&b^" ^"c^|d^"`
+}
+
+test "what's safe depends on the position" {
+  word = each("if", "FOR", "Rem", "@a", ":a", "bin/a")
+  expect join([word, word], :cmd) == "\"{word}\" {word}"
+  expect split(" {word} b", :cmd) fails :shell_syntax(1)
+}
+
+test "what cmd.exe can't carry is refused" {
+  expect join(["p", "%PATH%"], :cmd) fails Refused { argument: 1, reason: :percent_sign, .. }
+  expect join(["p", each("a\nb", "\r")], :cmd) fails Refused {
+    argument: 1,
+    reason: :line_break,
+    ..,
+  }
+
+  expect join(["p", "\0"], :cmd) fails Refused { argument: 1, reason: :nul_byte, .. }
+  expect join([`"p"`], :cmd) fails Refused { argument: 0, reason: :quote_in_program, .. }
+}
+
+test "carets are removed outside quotes, before the line is split" {
+  expect split(`p a^&b ^^ "^" ^"c d^" e^ f`, :cmd) == ["p", "a&b", "^", "^", "c d", "e", "f"]
+  expect split("p ^", :cmd) fails :unfinished_escape(2)
+}
+
+test "what cmd.exe would expand or act on is refused" {
+  syntax = each("&", "|", "<", ">", "(", ")", "%a%", "\n", "\r")
+  expect split("p {syntax}", :cmd) fails :shell_syntax(2)
+  expect split(each(`p "\"&b"`, `p "a %b%"`, `p ^"a&b^"`), :cmd) fails :shell_syntax(5)
+}
+
+test "a joined line splits back, and leaves no quote open" (samples: List<Sample>) {
+  var arguments =
+    texts(samples).map(text => text.replace("%", "").replace("\n", "").replace("\r", ""))
+  if not arguments.is_empty() { arguments[0] = arguments[0].replace(`"`, "") }
+  line = join(arguments, :cmd)
+  expect split(line, :cmd) == arguments
+  expect split("{line}&", :cmd) fails :shell_syntax(_)
+}
