@@ -31,8 +31,11 @@ pub Refused is Shown {
 
 // Returns a line that carries these arguments, of which the first names the program.
 export fn join(arguments: [Text], convention: Convention) -> Text fails Refused {
+  is_reread = convention is :windows | :cmd
+    and arguments.first() is some(program)
+    and cmd.rereads_arguments(program)
   for index, argument in arguments {
-    if refusal(argument, index == 0, convention) is some(reason) {
+    if refusal(argument, index == 0, convention, is_reread) is some(reason) {
       fail Refused { argument: index, reason }
     }
   }
@@ -40,13 +43,14 @@ export fn join(arguments: [Text], convention: Convention) -> Text fails Refused 
   as_text(match convention {
     :posix => posix.join(arguments, none)
     :posix_double => posix.join(arguments, :double)
-    :windows => windows.join(arguments, :direct)
+    :windows => windows.join(arguments, if is_reread { :through_cmd } else { :direct })
     :cmd => cmd.join(arguments)
   })
 }
 
-fn refusal(argument: Str, is_program: Bool, convention: Convention) -> Reason? {
+fn refusal(argument: Str, is_program: Bool, convention: Convention, is_reread: Bool) -> Reason? {
   if argument.has('\0') { return :nul_byte }
+  if is_reread and not cmd.survives_rereading(argument) { return :reread_by_cmd }
   match convention {
     :posix | :posix_double => none
     :windows => windows.refusal(argument, is_program)

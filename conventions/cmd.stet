@@ -6,7 +6,31 @@
 import ./problems { Flaw, Reason }
 import ./windows
 
+const blanks = ascii_set(" \t")
+const dots_and_spaces = ascii_set(". ")
+
 fn is_operator(byte: u8) -> Bool { byte is '&' | '|' | '<' | '>' | '(' | ')' }
+
+// ## Programs whose arguments cmd.exe reads again
+
+// Whether a program is cmd.exe, or a batch file, which Windows starts by way of cmd.exe.
+pub fn rereads_arguments(program: [u8]) -> Bool {
+  name_start = program.find_last_where(byte => byte is '\\' | '/' | ':').map(at => at + 1) else 0
+
+  // Windows ignores dots and spaces at the end of a file's name.
+  name = program[name_start..].trim_end_chars(dots_and_spaces).lower_ascii()
+  name == "cmd" or name == "cmd.exe" or name.ends_with(".bat") or name.ends_with(".cmd")
+}
+
+// Whether an argument gets through such a program unchanged. No escape can be relied on there,
+// since how many are removed depends on cmd.exe's switches, or on the batch file's own code.
+pub fn survives_rereading(argument: [u8]) -> Bool {
+  if argument.last() == '\\' and not windows.can_be_bare(argument, false, :through_cmd) {
+    return false
+  }
+
+  not argument.any(byte => byte is '"' | '%' | '^' | '&' | '|' | '<' | '>' | '\n' | '\r')
+}
 
 // ## Joining
 
@@ -82,8 +106,6 @@ fn remove_carets(line: [u8]) -> List<u8> fails Flaw {
   if mode is :after_caret { fail :unfinished_escape(line.size - 1) }
   plain
 }
-
-const blanks = ascii_set(" \t")
 
 fn check_program(line: [u8], program: [u8]) fails Flaw {
   start = line.skip(0, blanks)

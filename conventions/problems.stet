@@ -10,6 +10,8 @@ pub type Reason =
   | line_break
   // cmd.exe expands %NAME% before it looks at quotes or carets.
   | percent_sign
+  // The program is cmd.exe or a batch file, which would change the argument or run part of it.
+  | reread_by_cmd
 
 pub Reason is Shown {
   fn text(self) -> LogLine {
@@ -18,6 +20,7 @@ pub Reason is Shown {
       :quote_in_program => "a program's name can't have a double quote on Windows"
       :line_break => "cmd.exe has no way to quote a line break"
       :percent_sign => "cmd.exe has no sure way to quote a percent sign"
+      :reread_by_cmd => "cmd.exe or a batch file would change it, or run part of it"
     }
   }
 }

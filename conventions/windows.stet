@@ -52,7 +52,7 @@ fn put_argument(edit line: List<u8>, argument: [u8], is_program: Bool, route: Ro
   }
 }
 
-fn can_be_bare(argument: [u8], is_program: Bool, route: Route) -> Bool {
+pub fn can_be_bare(argument: [u8], is_program: Bool, route: Route) -> Bool {
   if route is :through_cmd {
     if is_program and is_cmd_syntax(argument) { return false }
     if argument.has(',') or argument.has('=') { return false }  // A batch file splits at these.

@@ -1,4 +1,4 @@
-import argquote { Refused, join, split }
+import argquote { Convention, Refused, join, split }
 import ./samples { Sample, texts }
 
 test "quotes protect operators, so most lines need no carets" {
@@ -50,4 +50,30 @@ test "a joined line splits back, and leaves no quote open" (samples: List<Sample
   line = join(arguments, :cmd)
   expect split(line, :cmd) == arguments
   expect split("{line}&", :cmd) fails :shell_syntax(_)
+}
+
+test "an argument can't inject a command through a batch file, or through cmd.exe as a program" {
+  convention = each(Convention.windows, Convention.cmd)
+  program = each("a.bat", `C:\b\A.CMD`, "a.bat. .", "cmd", `C:\Windows\System32\Cmd.exe`)
+  argument = each(`"&calc`, "a|b", "a>b", "%PATH%", "^", "a\nb", `a b\`)
+  expect join([program, argument], convention) fails Refused {
+    argument: 1,
+    reason: :reread_by_cmd,
+    ..,
+  }
+}
+
+test "a batch file's own name is read again too" {
+  expect join([`%TEMP%\a.bat`], :windows) fails Refused { argument: 0, reason: :reread_by_cmd, .. }
+}
+
+test "a batch file can have ordinary arguments" {
+  convention = each(Convention.windows, Convention.cmd)
+  expect join(["a.bat", "", "b (c)", "d=e", `C:\f\`], convention) == `a.bat "" "b (c)" "d=e" C:\f\`
+}
+
+test "other programs aren't mistaken for batch files" {
+  program = each("sqlcmd", "sqlcmd.exe", `cmd\a.exe`, "a.bat.exe")
+  expect join([program, "a&b"], :windows) == "{program} \"a&b\""
+  expect join(["a.bat", "a&b"], :posix) == "a.bat 'a&b'"
 }
