@@ -1,4 +1,5 @@
-// Joins arguments into a command line, and splits a line back into its arguments.
+// Joins arguments into a command line, and splits a line back into its arguments. A line may be
+// nested in other commands, each with its own quoting convention. Nothing here runs anything.
 
 pub module
 
@@ -18,25 +19,69 @@ pub type Convention =
   // A Windows program that's started by cmd.exe, with carets where it needs them: "\"a^&b\""
   | cmd
 
+// A command that takes a whole line as its last argument, such as `ssh web1` or `sudo sh -c`.
+pub data Layer {
+  // The convention of whatever reads this command, and not of the line that it passes on.
+  convention: Convention,
+  // The arguments that come before that line.
+  command: List<Text>,
+}
+
 pub type Reason = problems.Reason
 pub type Flaw = problems.Flaw
 
-// An argument that can't be carried. Arguments are numbered from 0.
-pub data Refused { argument: Int, reason: Reason }
+// An argument that can't be carried. Both numbers start at 0. Layers are counted from the outside,
+// and the innermost command comes last. A layer's last argument is the line that's nested in it.
+pub data Refused { layer: Int, argument: Int, reason: Reason }
 
 // The message leaves out the argument itself, which may be a secret.
 pub Refused is Shown {
-  fn text(self) -> LogLine { "can't carry argument {@argument}: {@reason}" }
+  fn text(self) -> LogLine {
+    "can't carry argument {@argument} of layer {@layer}: {@reason}"
+  }
 }
 
-// Returns a line that carries these arguments, of which the first names the program.
-export fn join(arguments: [Text], convention: Convention) -> Text fails Refused {
+// A line that can't be split. Layers are counted as in `Refused`.
+pub data Unreadable { layer: Int, flaw: Flaw }
+
+pub Unreadable is Shown {
+  fn text(self) -> LogLine { "can't split layer {@layer}: {@flaw}" }
+}
+
+// Returns a line that carries these arguments, of which the first names the program. They're quoted
+// by `convention`, and then nested in the layers of `through`, which lists the outermost first.
+export fn join(arguments: [Text], convention: Convention, through: [Layer] = []) -> Text
+    fails Refused {
+  var line = join_layer(arguments, convention, through.size)
+  for depth, layer in reverse through {
+    line = join_layer(layer.command + [line], layer.convention, depth)
+  }
+
+  line
+}
+
+// Undoes `join`, and reads lines that were quoted in other ways too. It fails if a line is
+// malformed, if a shell would do more with it than remove its quoting, or if a layer isn't its
+// command followed by one argument.
+export fn split(line: Str, convention: Convention, through: [Layer] = []) -> List<Text>
+    fails Unreadable {
+  var nested: Text = line
+  for depth, layer in through {
+    var command = split_layer(nested, layer.convention, depth)
+    nested = command.pop() else fail Unreadable { layer: depth, flaw: :wrong_command }
+    if command != layer.command { fail Unreadable { layer: depth, flaw: :wrong_command } }
+  }
+
+  split_layer(nested, convention, through.size)
+}
+
+fn join_layer(arguments: [Text], convention: Convention, depth: Int) -> Text fails Refused {
   is_reread = convention is :windows | :cmd
     and arguments.first() is some(program)
     and cmd.rereads_arguments(program)
   for index, argument in arguments {
     if refusal(argument, index == 0, convention, is_reread) is some(reason) {
-      fail Refused { argument: index, reason }
+      fail Refused { layer: depth, argument: index, reason }
     }
   }
 
@@ -58,14 +103,14 @@ fn refusal(argument: Str, is_program: Bool, convention: Convention, is_reread: B
   }
 }
 
-// Returns the arguments in a line, of which the first names the program. It fails if the line is
-// malformed, or if a shell would do more with it than remove its quoting.
-export fn split(line: Str, convention: Convention) -> List<Text> fails Flaw {
-  if line.find('\0') is some(at) { fail :nul_byte(at) }
+fn split_layer(line: Str, convention: Convention, depth: Int) -> List<Text> fails Unreadable {
+  if line.find('\0') is some(at) { fail Unreadable { layer: depth, flaw: :nul_byte(at) } }
   words = match convention {
     :posix | :posix_double => posix.split(line)
     :windows => windows.split(line)
     :cmd => cmd.split(line)
+  } catch flaw {
+    fail Unreadable { layer: depth, flaw }
   }
 
   words.map(word => as_text(word))

@@ -33,6 +33,8 @@ pub type Flaw =
   | unfinished_escape(Int)
   // A shell would expand or act on what's here, so the arguments can't be known.
   | shell_syntax(Int)
+  // The line isn't its layer's command followed by exactly one argument.
+  | wrong_command
 
 pub Flaw is Shown {
   fn text(self) -> LogLine {
@@ -41,6 +43,7 @@ pub Flaw is Shown {
       :unclosed_quote(at) => "the quote at byte {at} isn't closed"
       :unfinished_escape(at) => "nothing follows the escape character at byte {at}"
       :shell_syntax(at) => "a shell would expand or act on what's at byte {at}"
+      :wrong_command => "it isn't the layer's command followed by one argument"
     }
   }
 }

@@ -1,4 +1,4 @@
-import argquote { Convention, Refused, join, split }
+import argquote { Convention, Refused, Unreadable, join, split }
 import ./samples { Sample, texts }
 
 test "quotes protect operators, so most lines need no carets" {
@@ -17,7 +17,7 @@ test "a lone quote doesn't leave cmd.exe in quotes" {
 test "what's safe depends on the position" {
   word = each("if", "FOR", "Rem", "@a", ":a", "bin/a")
   expect join([word, word], :cmd) == "\"{word}\" {word}"
-  expect split(" {word} b", :cmd) fails :shell_syntax(1)
+  expect split(" {word} b", :cmd) fails Unreadable { flaw: :shell_syntax(1), .. }
 }
 
 test "what cmd.exe can't carry is refused" {
@@ -34,13 +34,16 @@ test "what cmd.exe can't carry is refused" {
 
 test "carets are removed outside quotes, before the line is split" {
   expect split(`p a^&b ^^ "^" ^"c d^" e^ f`, :cmd) == ["p", "a&b", "^", "^", "c d", "e", "f"]
-  expect split("p ^", :cmd) fails :unfinished_escape(2)
+  expect split("p ^", :cmd) fails Unreadable { flaw: :unfinished_escape(2), .. }
 }
 
 test "what cmd.exe would expand or act on is refused" {
   syntax = each("&", "|", "<", ">", "(", ")", "%a%", "\n", "\r")
-  expect split("p {syntax}", :cmd) fails :shell_syntax(2)
-  expect split(each(`p "\"&b"`, `p "a %b%"`, `p ^"a&b^"`), :cmd) fails :shell_syntax(5)
+  expect split("p {syntax}", :cmd) fails Unreadable { flaw: :shell_syntax(2), .. }
+  expect split(each(`p "\"&b"`, `p "a %b%"`, `p ^"a&b^"`), :cmd) fails Unreadable {
+    flaw: :shell_syntax(5),
+    ..,
+  }
 }
 
 test "a joined line splits back, and leaves no quote open" (samples: List<Sample>) {
@@ -49,7 +52,7 @@ test "a joined line splits back, and leaves no quote open" (samples: List<Sample
   if not arguments.is_empty() { arguments[0] = arguments[0].replace(`"`, "") }
   line = join(arguments, :cmd)
   expect split(line, :cmd) == arguments
-  expect split("{line}&", :cmd) fails :shell_syntax(_)
+  expect split("{line}&", :cmd) fails Unreadable { flaw: :shell_syntax(_), .. }
 }
 
 test "an argument can't inject a command through a batch file, or through cmd.exe as a program" {

@@ -1,4 +1,4 @@
-import argquote { Convention, Refused, join, split }
+import argquote { Convention, Refused, Unreadable, join, split }
 import shlex
 import ./samples { Sample, texts }
 
@@ -19,9 +19,13 @@ test "a backslash joins two lines, except in single quotes" {
 }
 
 test "a malformed line is refused" {
-  expect split(each(`a 'b`, `a "b`, `a "b\"`, `a "b\`), :posix) fails :unclosed_quote(2)
-  expect split(each(`a \`, `ab\`), :posix) fails :unfinished_escape(2)
-  expect split("a '\0'", :posix) fails :nul_byte(3)
+  expect split(each(`a 'b`, `a "b`, `a "b\"`, `a "b\`), :posix) fails Unreadable {
+    flaw: :unclosed_quote(2),
+    ..,
+  }
+
+  expect split(each(`a \`, `ab\`), :posix) fails Unreadable { flaw: :unfinished_escape(2), .. }
+  expect split("a '\0'", :posix) fails Unreadable { flaw: :nul_byte(3), .. }
 }
 
 test "what a shell would expand or act on is refused" {
@@ -45,8 +49,11 @@ test "what a shell would expand or act on is refused" {
     ")",
     "\nb",
   )
-  expect split("a {syntax}", :posix) fails :shell_syntax(2)
-  expect split(each(`a "b $x"`, "a \"b `x`\"", "a bc=~", "a b=:~"), :posix) fails :shell_syntax(5)
+  expect split("a {syntax}", :posix) fails Unreadable { flaw: :shell_syntax(2), .. }
+  expect split(each(`a "b $x"`, "a \"b `x`\"", "a bc=~", "a b=:~"), :posix) fails Unreadable {
+    flaw: :shell_syntax(5),
+    ..,
+  }
 }
 
 test "the same characters are accepted where they're literal" {
@@ -57,7 +64,7 @@ test "the same characters are accepted where they're literal" {
 
 test "a keyword or an assignment isn't taken for a program" {
   line = each(" if a", " ! a", " time", " A=b c", " A+='b' c", " A\\\n=b", " i\\\nf a")
-  expect split(line, :posix) fails :shell_syntax(1)
+  expect split(line, :posix) fails Unreadable { flaw: :shell_syntax(1), .. }
 }
 
 test "a program may look like a keyword or an assignment" {

@@ -1,4 +1,4 @@
-import argquote { Refused, join, split }
+import argquote { Refused, Unreadable, join, split }
 import ./samples { Sample, texts }
 
 test "the examples in Microsoft's documentation" {
@@ -33,7 +33,7 @@ test "a program's name has no escapes" {
 
 test "a NUL can't be carried" {
   expect join(["a", "\0"], :windows) fails Refused { argument: 1, reason: :nul_byte, .. }
-  expect split("a \0", :windows) fails :nul_byte(2)
+  expect split("a \0", :windows) fails Unreadable { flaw: :nul_byte(2), .. }
 }
 
 test "a joined line splits back" (samples: List<Sample>) {

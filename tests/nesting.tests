@@ -1,0 +1,93 @@
+import argquote { Convention, Layer, Refused, Unreadable, join, split }
+import ./samples { Sample, texts }
+
+fn ssh(host: Str, convention: Convention = :posix) -> Layer {
+  Layer { convention, command: ["ssh", host] }
+}
+
+test "layers are listed from the outside in" {
+  expect join(["cat", "a b"], :posix, through: [ssh("web")]) == `ssh web "cat 'a b'"`
+  expect join(["cat", "a b"], :posix, through: [ssh("gate"), ssh("web")])
+    == `ssh gate 'ssh web "cat '\''a b'\''"'`
+}
+
+test "each layer has its own convention" {
+  expect join(["p", `a b\`, ""], :cmd, through: [ssh("gate", :windows), ssh("win")])
+    == `ssh gate "ssh win 'p \"a b\\\\\" \"\"'"`
+}
+
+test "no arguments and empty arguments are told apart through any two layers" {
+  arguments = List<Text>.filled(each(0..3), "")
+  convention = each(Convention.all)
+  through = [ssh("a", each(Convention.all)), ssh("b", each(Convention.all))]
+  expect split(join(arguments, convention, through), convention, through) == arguments
+}
+
+test "a refusal names the layer that can't carry the argument" {
+  through = [ssh("a"), ssh("b", :cmd)]
+  expect join(["p", "5%"], :posix, through) fails Refused {
+    layer: 1,
+    argument: 2,
+    reason: :percent_sign,
+  }
+
+  expect join(["p", "\0"], :posix, through) fails Refused {
+    layer: 2,
+    argument: 1,
+    reason: :nul_byte,
+  }
+}
+
+test "cmd /c doesn't undo backslashes, so it only carries a line that needs none" {
+  through = [Layer { convention: :windows, command: ["cmd", "/c"] }]
+  expect join(["p", "a"], :cmd, through) == `cmd /c "p a"`
+  expect join(["p", "a b"], :cmd, through) fails Refused {
+    layer: 0,
+    argument: 2,
+    reason: :reread_by_cmd,
+  }
+}
+
+test "a layer has to be its command and one argument" {
+  line = each("", "ssh a", "ssh b p", "ssh a p q")
+  expect split(line, :posix, through: [ssh("a")]) fails Unreadable {
+    layer: 0,
+    flaw: :wrong_command,
+  }
+}
+
+test "a flaw's position is in its own layer's line" {
+  expect split(`ssh a 'p $x'`, :posix, through: [ssh("a")]) fails Unreadable {
+    layer: 1,
+    flaw: :shell_syntax(2),
+  }
+}
+
+test "failures say where and why" {
+  refused = Refused { layer: 1, argument: 2, reason: :nul_byte }
+  expect "{refused}" == "can't carry argument 2 of layer 1: it has a NUL"
+  unreadable = Unreadable { layer: 0, flaw: :unclosed_quote(4) }
+  expect "{unreadable}" == "can't split layer 0: the quote at byte 4 isn't closed"
+}
+
+// Each layer can multiply a line's size, so a generated list of them has to be short.
+type Conventions = List<Convention> where it.size <= 4
+
+test "a joined line splits back through every layer" (
+  samples: List<Sample>,
+  convention: Convention,
+  outer: Conventions,
+) {
+  var arguments = texts(samples)
+  arguments.insert(0, "p")
+  through = outer.map(each_one => ssh("my host", each_one))
+  meets_cmd = convention is :cmd or outer.has(:cmd)
+  if meets_cmd and arguments.any(text => text.has('%') or text.has('\n') or text.has('\r')) {
+    expect join(arguments, convention, through) fails Refused {
+      reason: :percent_sign | :line_break,
+      ..,
+    }
+  } else {
+    expect split(join(arguments, convention, through), convention, through) == arguments
+  }
+}
