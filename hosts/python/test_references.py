@@ -1,0 +1,116 @@
+"""Compares the package with readers and writers that share none of its code."""
+
+import itertools
+import pathlib
+import random
+import shutil
+import subprocess
+import tempfile
+import unittest
+
+from stet_argquote import Convention, Layer, Refused, Unreadable, join, split
+
+SH, BASH = shutil.which("sh"), shutil.which("bash")
+SHELLS = [[SH, "-c"], [BASH, "-O", "failglob", "-c"]]
+POSIX = [Convention.posix, Convention.posix_double]
+ASCII = [chr(code) for code in range(1, 128)]
+PIECES = list("'\"\\ \t\n\r$`!=:~#*?[]{},;&|<>()^%@-aé") + ["\\\n", "a=", "{}", "..", "''", " ", "a"]
+
+
+def random_text(rng):
+    return "".join(rng.choices(PIECES, k=rng.randrange(8)))
+
+
+def every_text(characters, longest):
+    for size in range(longest + 1):
+        yield from map("".join, itertools.product(characters, repeat=size))
+
+
+class RealShells(unittest.TestCase):
+    """Each shell runs in a scratch folder, whose programs are the only ones on its PATH."""
+
+    def setUp(self):
+        self.folder = pathlib.Path(self.enterContext(tempfile.TemporaryDirectory()))
+        self.add_program("p")
+
+    def add_program(self, name):
+        """Adds a program that prints its name and its arguments, with a NUL after each."""
+        program = self.folder / name
+        program.write_text('#!/bin/sh\nprintf "%s\\0" "${0##*/}" "$@"\n')
+        program.chmod(0o755)
+
+    def assert_shells_read(self, line, arguments):
+        for shell in SHELLS:
+            run = subprocess.run(
+                shell + [line],
+                cwd=self.folder,
+                env={"PATH": str(self.folder), "HOME": str(self.folder)},
+                stdin=subprocess.DEVNULL,
+                capture_output=True,
+                timeout=60,
+            )
+            printed = run.stdout.decode().split("\0")[:-1]
+            self.assertEqual((printed, run.stderr, run.returncode), (arguments, b"", 0), line)
+
+    def test_every_argument_of_up_to_two_ascii_characters(self):
+        texts = list(every_text(ASCII, 2))
+        for convention, start in itertools.product(POSIX, range(0, len(texts), 2000)):
+            arguments = ["p"] + texts[start : start + 2000]
+            self.assert_shells_read(join(arguments, convention), arguments)
+
+    def test_programs_with_odd_names(self):
+        keywords = subprocess.check_output([BASH, "-c", "compgen -k"], text=True).split()
+        names = keywords + ["A=b", "A+=b", "~", "#"] + ["a" + c for c in ASCII if c != "/"]
+        for name in names:
+            self.add_program(name)
+            for convention in POSIX:
+                self.assert_shells_read(join([name, "x"], convention), [name, "x"])
+
+    def test_shells_inside_shells(self):
+        rng = random.Random(1)
+        for _ in range(150):
+            arguments = ["p"] + [random_text(rng) for _ in range(rng.randrange(5))]
+            through = [
+                Layer(convention=rng.choice(POSIX), command=rng.choice(SHELLS))
+                for _ in range(rng.randint(1, 3))
+            ]
+            self.assert_shells_read(join(arguments, rng.choice(POSIX), through), arguments)
+
+    def test_a_line_that_splits_means_the_same_to_a_shell(self):
+        rng = random.Random(2)
+        accepted = 0
+        for _ in range(4000):
+            line = "p " + random_text(rng)
+            try:
+                arguments = split(line, Convention.posix)
+            except Unreadable:
+                continue
+            accepted += 1
+            self.assert_shells_read(line, arguments)
+        self.assertGreater(accepted, 1000)
+
+
+class Windows(unittest.TestCase):
+    def test_lines_that_python_writes_split_back(self):
+        for text in every_text('a "\\', 7):
+            arguments = ["p", text, text]
+            self.assertEqual(split(subprocess.list2cmdline(arguments), Convention.windows), arguments)
+
+    def test_quoted_arguments_are_written_as_python_writes_them(self):
+        for text in every_text('a "\\', 7):
+            arguments = ["p", " " + text]  # Python only adds quotes if there's a blank.
+            self.assertEqual(join(arguments, Convention.windows), subprocess.list2cmdline(arguments))
+
+
+class Calls(unittest.TestCase):
+    def test_a_refusal_is_an_exception(self):
+        with self.assertRaisesRegex(Refused, "argument 1 of layer 0: .* percent sign"):
+            join(["p", "5%"], Convention.cmd)
+
+    def test_commands_far_larger_than_any_system_runs(self):
+        size = 1_000_000
+        arguments = ["p", "\\" * size, "'\"" * size, "a" * size + "=" * size] + [""] * 100_000
+        for convention in Convention:
+            through = [Layer(convention=convention, command=["ssh", "a"])] * 2
+            line = join(arguments, convention, through)
+            self.assertTrue(split(line, convention, through) == arguments, convention)
