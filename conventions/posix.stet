@@ -1,6 +1,9 @@
 // The words of a simple command in a POSIX shell, such as dash or bash.
 
+part proofs/posix
+
 import ./problems { Flaw }
+import ./words { bytes_of }
 
 // A shell takes these as its own syntax if they're bare and come first. Some are only bash's.
 const keywords: List<Text> = [
@@ -15,13 +18,50 @@ const plain_characters = ascii_set_where(
   c => name_characters.has(c) or c is '%' | '+' | ',' | '-' | '.' | '/' | ':' | '=' | '@'
 )
 
+// The words that `split` is sure to return for a line. This covers every line that `join` writes.
+pub spec fn words_in(line: [u8]) -> List<List<u8>>? {
+  claim if result is not none { not line.has(0) }
+
+  if line.size == 0 { return some([]) }
+  end = try reading(line)
+  words = end.words + [end.word]
+  if end.mode is :word and (has_quoting_at(line, 0) or not may_be_syntax(words[0])) {
+    words
+  } else {
+    none
+  }
+}
+
+// Lists what's unsafe, where the code lists what's safe, so that a slip in either shows.
+spec fn is_safe(argument: [u8], is_program: Bool) -> Bool {
+  argument.size > 0
+    and argument[0] != '='
+    and not (is_program and may_be_syntax(argument))
+    and every byte in argument {
+      ' ' < byte <= '~'
+        and byte is not '\'' | '"' | '\\' | '$' | '`' | '~' | '#' | '!' | '^'
+        and byte is not ';' | '&' | '|' | '<' | '>' | '(' | ')' | '*' | '?' | '[' | ']' | '{' | '}'
+    }
+}
+
 // ## Joining
 
 // Returns a line that a shell reads as these arguments, none of which may have a NUL. If `quote` is
 // none, it's chosen for each argument.
 pub fn join(arguments: [Text], quote: Quote?) -> List<u8> {
+  proved require every argument in arguments { not argument.has(0) }
+  claim words_in(result) == bytes_of(arguments)
+
   var line = List<u8>()
   for index, argument in arguments {
+    invariant if index == 0 {
+      line.size == 0
+    } else {
+      is_in(line, :word, bytes_of(arguments[..index - 1]), arguments[index - 1].bytes)
+    }
+
+    invariant if index > 0 and may_be_syntax(arguments[0].bytes) { has_quoting_at(line, 0) }
+
     if index > 0 { line.push(' ') }
     put_argument(edit line, argument, index == 0, quote)
   }
@@ -30,7 +70,19 @@ pub fn join(arguments: [Text], quote: Quote?) -> List<u8> {
 }
 
 fn put_argument(edit line: List<u8>, argument: [u8], is_program: Bool, quote: Quote?) {
+  proved require is_in(line, :between, finished_words(line), []) and not argument.has(0)
+  claim is_in(line, :word, finished_words(old line), argument)
+  claim (old line).is_prefix_of(line)
+
+  // An argument is left bare exactly when it's safe in its position.
+  claim if is_safe(argument, is_program) {
+    line == old line + argument
+  } else {
+    has_quoting_at(line, old line.size)
+  }
+
   if can_be_bare(argument, is_program) {
+    proof reads_bare(line, argument)
     line.extend(argument)
   } else {
     put_quoted(edit line, argument, quote else clearest_quote(argument))
@@ -38,6 +90,8 @@ fn put_argument(edit line: List<u8>, argument: [u8], is_program: Bool, quote: Qu
 }
 
 fn can_be_bare(argument: [u8], is_program: Bool) -> Bool {
+  claim result == is_safe(argument, is_program)
+
   if argument.is_empty() { return false }
   if argument[0] == '=' { return false }  // zsh expands =name to a program's path.
   if is_program and (argument.has('=') or is_keyword(argument)) { return false }
@@ -75,13 +129,27 @@ table spelling(quote: Quote, byte: u8) -> Spelling {
 }
 
 fn put_quoted(edit line: List<u8>, argument: [u8], quote: Quote) {
+  proved require is_in(line, :between, finished_words(line), []) and not argument.has(0)
+  claim is_in(line, :word, finished_words(old line), argument)
+  claim (old line).is_prefix_of(line) and has_quoting_at(line, old line.size)
+
   if argument.is_empty() {
     line.extend([quote.mark, quote.mark])
     return
   }
 
   var is_open = false
-  for byte in argument {
+  for at, byte in argument {
+    spec mode = if at == 0 { Mode.between } else if is_open { inside(quote) } else { Mode.word }
+
+    invariant is_in(line, mode, finished_words(old line), argument[..at])
+    invariant (old line).is_prefix_of(line)
+    invariant if at == 0 {
+      line == old line and not is_open
+    } else {
+      has_quoting_at(line, old line.size)
+    }
+
     how = spelling(quote, byte)
     is_inside = how is not :escaped_outside
     if is_inside != is_open { line.push(quote.mark) }
@@ -159,9 +227,16 @@ table step(mode: Mode, byte: u8, starts_value: Bool) -> Step {
 // Returns the words that a shell would pass to the command, or fails if it would do anything more
 // than remove their quoting.
 pub fn split(line: [u8]) -> List<List<u8>> fails Flaw {
+  claim if words_in(line) is some(expected) { succeeds and result == expected }
+
   var words = List<List<u8>>(), word = List<u8>(), mode = Mode.between, has_equals = false
   var opened_at = 0  // Where the quote, escape or bracket that's being read began.
   for at, byte in line {
+    invariant if reading(line) is not none {
+      is_in(line[..at], mode, words, word) and has_equals == word.has('=')
+    }
+
+    proof reads_prefix(line, at + 1)
     if mode is :between | :word { opened_at = at }
 
     // bash expands the ~ in a=~ and in a=b:~, even in an argument.
@@ -201,6 +276,8 @@ pub fn split(line: [u8]) -> List<List<u8>> fails Flaw {
 
 // Fails if a shell would take the line's first word as a keyword or an assignment.
 fn check_program(line: [u8], program: [u8]) fails Flaw {
+  claim if has_quoting_at(line, 0) or not may_be_syntax(program) { succeeds }
+
   (start, bare_size) = bare_start(line)
   is_syntax = if assignment_size(program) is some(size) {
     bare_size >= size
@@ -213,6 +290,8 @@ fn check_program(line: [u8], program: [u8]) fails Flaw {
 
 // Returns where the first word begins, and how many of its bytes come before any quoting.
 fn bare_start(line: [u8]) -> (Int, Int) {
+  claim if has_quoting_at(line, 0) { result.1 == 0 }
+
   var at = 0, start = 0, size = 0
   while at < line.size {
     match line[at] {

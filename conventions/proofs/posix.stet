@@ -1,0 +1,59 @@
+// The writer's claims say what the reader will have made of the line so far, in these terms.
+
+part of posix
+
+spec data Reading { mode: Mode, words: List<List<u8>>, word: List<u8> }
+
+// The reader's state after a line, or none if it refuses one of the bytes.
+spec fn reading(line: [u8]) -> Reading? {
+  claim if result is not none { not line.has(0) }
+
+  last = line.last() else return Reading { mode: :between, words: [], word: [] }
+  advanced(try reading(line[..line.size - 1]), last)
+}
+
+spec fn advanced(now: Reading, byte: u8) -> Reading? {
+  if byte == 0 { return none }
+  match step(now.mode, byte, now.word.has('=') and now.word.last() is some('=' | ':')) {
+    :skip(mode) => Reading { ..now, mode }
+    :keep(mode) => Reading { ..now, mode, word: now.word + [byte] }
+    :keep_with_backslash(mode) => Reading { ..now, mode, word: now.word + ['\\', byte] }
+    :end_word(mode) => Reading { mode, words: now.words + [now.word], word: [] }
+    :refuse => none
+  }
+}
+
+spec fn is_in(line: [u8], mode: Mode, words: [List<u8>], word: [u8]) -> Bool {
+  reading(line) is some(now) and now.mode == mode and now.words == words and now.word == word
+}
+
+spec fn finished_words(line: [u8]) -> List<List<u8>> {
+  if reading(line) is some(now) { now.words } else { [] }
+}
+
+spec fn inside(quote: Quote) -> Mode {
+  if quote is :single { :single_quoted } else { :double_quoted }
+}
+
+spec fn has_quoting_at(line: [u8], at: Int) -> Bool {
+  line.get(at) is some('\'' | '"')
+    or (line.get(at) == '\\' and line.get(at + 1) is some('\'' | '!'))
+}
+
+spec fn may_be_syntax(program: [u8]) -> Bool {
+  program.has('=') or keywords.any(keyword => keyword.bytes == program)
+}
+
+proof fn reads_prefix(line: [u8], size: Int) {
+  require 0 <= size <= line.size
+  claim if reading(line) is not none { reading(line[..size]) is not none }
+
+  if size < line.size { reads_prefix(line[..line.size - 1], size) }
+}
+
+proof fn reads_bare(line: [u8], argument: [u8]) {
+  require is_in(line, :between, finished_words(line), []), is_safe(argument, false)
+  claim is_in(line + argument, :word, finished_words(line), argument)
+
+  if argument.size > 1 { reads_bare(line, argument[..argument.size - 1]) }
+}
