@@ -41,7 +41,11 @@ pub fn refusal(argument: [u8], is_program: Bool) -> Reason? {
 }
 
 // Returns a line that gives a program these arguments, none of which may have a `refusal`.
-pub fn join(arguments: [Text]) -> List<u8> { add_carets(windows.join(arguments, :through_cmd)) }
+pub fn join(arguments: [Text]) -> List<u8> {
+  proved require arguments.size == 0 or not arguments[0].has('"')
+
+  add_carets(windows.join(arguments, :through_cmd))
+}
 
 fn add_carets(plain: [u8]) -> List<u8> {
   // An odd number of quotes would leave one open, to swallow whatever is put after the line. So

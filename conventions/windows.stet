@@ -3,7 +3,10 @@
 // A backslash is literal unless its run ends at a double quote. There each pair stands for one
 // backslash, and one that's left over makes the quote literal. The program's name has no escapes.
 
+part proofs/windows
+
 import ./problems { Reason }
+import ./words { bytes_of }
 
 // This leaves out more than blanks and quotes, since programs that are built with MinGW or Cygwin
 // expand wildcards and remove single quotes in a bare argument.
@@ -15,9 +18,37 @@ const cmd_keywords: List<Text> = ["for", "if", "rem"]
 // Whether cmd.exe would take a line's first word, if it were bare, as something other than one
 // program's name.
 pub fn is_cmd_syntax(program: [u8]) -> Bool {
+  claim result == may_be_cmd_syntax(program)
+
   program.first() is some('@' | ':')
     or program.any(byte => byte is ',' | ';' | '=' | '/')
     or cmd_keywords.any(keyword => program.equals_no_case_ascii(keyword))
+}
+
+// The words that `split` returns for a line.
+pub spec fn words_in(line: [u8]) -> List<List<u8>> {
+  end = reading(line)
+  if end.mode is :start | :between { end.words } else { end.words + [end.word] }
+}
+
+pub spec fn may_be_cmd_syntax(program: [u8]) -> Bool {
+  program.first() is some('@' | ':')
+    or (any byte in program { byte is ',' | ';' | '=' | '/' })
+    or program is ['f' | 'F', 'o' | 'O', 'r' | 'R']
+      | ['i' | 'I', 'f' | 'F']
+      | ['r' | 'R', 'e' | 'E', 'm' | 'M']
+}
+
+// Lists what's unsafe, where the code lists what's safe, so that a slip in either shows.
+spec fn is_safe(argument: [u8], is_program: Bool, route: Route) -> Bool {
+  argument.size > 0
+    and not (route is :through_cmd and is_program and may_be_cmd_syntax(argument))
+    and every byte in argument {
+      ' ' < byte <= '~'
+        and byte is not '\'' | '"' | '$' | '`' | '~' | '#' | '!' | '^'
+        and byte is not ';' | '&' | '|' | '<' | '>' | '(' | ')' | '*' | '?' | '[' | ']' | '{' | '}'
+        and not (route is :through_cmd and byte is ',' | '=')
+    }
 }
 
 // ## Joining
@@ -29,10 +60,32 @@ pub fn refusal(argument: [u8], is_program: Bool) -> Reason? {
   if is_program and argument.has('"') { :quote_in_program } else { none }
 }
 
+pub spec fn only_adds_quoting(line: [u8], arguments: [Text]) -> Bool {
+  every byte in line {
+    byte is ' ' | '"' | '\\' or any argument in arguments { argument.has(byte) }
+  }
+}
+
 // Returns a line that a program reads as these arguments, none of which may have a `refusal`.
 pub fn join(arguments: [Text], route: Route) -> List<u8> {
+  proved require arguments.size == 0 or not arguments[0].has('"')
+  claim words_in(result) == bytes_of(arguments)
+  claim only_adds_quoting(result, arguments)
+  spec quotes_program =
+    route is :through_cmd and arguments.size > 0 and may_be_cmd_syntax(arguments[0].bytes)
+  claim if quotes_program { result.first() == '"' }
+
   var line = List<u8>()
   for index, argument in arguments {
+    invariant if index == 0 {
+      line.size == 0
+    } else {
+      has_read(line, bytes_of(arguments[..index - 1]), arguments[index - 1].bytes)
+    }
+
+    invariant only_adds_quoting(line, arguments)
+    invariant if index > 0 and quotes_program { line.first() == '"' }
+
     if index > 0 { line.push(' ') }
     put_argument(edit line, argument, index == 0, route)
   }
@@ -41,10 +94,23 @@ pub fn join(arguments: [Text], route: Route) -> List<u8> {
 }
 
 fn put_argument(edit line: List<u8>, argument: [u8], is_program: Bool, route: Route) {
+  proved require is_ready(line, is_program) and not (is_program and argument.has('"'))
+  claim has_read(line, reading(old line).words, argument)
+  claim appends(old line, line, argument)
+
+  // An argument is left bare exactly when it's safe in its position.
+  claim if is_safe(argument, is_program, route) {
+    line == old line + argument
+  } else {
+    line.get(old line.size) == '"' and line.last() == '"'
+  }
+
   if can_be_bare(argument, is_program, route) {
+    proof reads_bare(line, argument, is_program)
     line.extend(argument)
   } else if is_program {
     line.push('"')
+    proof reads_quoted_program(line, argument)
     line.extend(argument)
     line.push('"')
   } else {
@@ -53,6 +119,8 @@ fn put_argument(edit line: List<u8>, argument: [u8], is_program: Bool, route: Ro
 }
 
 pub fn can_be_bare(argument: [u8], is_program: Bool, route: Route) -> Bool {
+  claim result == is_safe(argument, is_program, route)
+
   if route is :through_cmd {
     if is_program and is_cmd_syntax(argument) { return false }
     if argument.has(',') or argument.has('=') { return false }  // A batch file splits at these.
@@ -63,16 +131,34 @@ pub fn can_be_bare(argument: [u8], is_program: Bool, route: Route) -> Bool {
 
 // A quote is always written as \" and never as "", on which Windows' own readers disagree.
 fn put_quoted(edit line: List<u8>, argument: [u8]) {
+  proved require is_ready(line, false)
+  claim has_read(line, reading(old line).words, argument)
+  claim appends(old line, line, argument) and line.get(old line.size) == '"' and line.last() == '"'
+
   line.push('"')
   var backslashes = 0
-  for byte in argument {
-    if byte == '"' { line.grow_by(backslashes + 1, '\\') }
+  for at, byte in argument {
+    invariant is_in_quotes(line, reading(old line).words, argument[..at], backslashes)
+    invariant appends(old line, line, argument) and line.get(old line.size) == '"'
+
+    if byte == '"' { put_backslashes(edit line, backslashes + 1) }
     line.push(byte)
     backslashes = if byte == '\\' { backslashes + 1 } else { 0 }
   }
 
-  line.grow_by(backslashes, '\\')
+  put_backslashes(edit line, backslashes)
   line.push('"')
+}
+
+fn put_backslashes(edit line: List<u8>, count: Int) {
+  proved require reading(line).mode is :quoted and count >= 0
+  spec run = repeated_byte('\\', count)
+  spec was = reading(old line)
+  claim line == old line + run
+  claim is_in_quotes(line, was.words, was.word + run, was.backslashes + count)
+
+  proof reads_backslashes(line, count)
+  line.grow_by(count, '\\')
 }
 
 // ## Splitting
@@ -106,8 +192,12 @@ fn can_escape(mode: Mode, byte: u8) -> Bool { byte == '\\' and mode is :word | :
 // Returns the arguments that a program would get. Every line has some, since Windows lets the end
 // of the line close a quote.
 pub fn split(line: [u8]) -> List<List<u8>> {
+  claim result == words_in(line)
+
   var words = List<List<u8>>(), word = List<u8>(), mode = Mode.start, backslashes = 0
-  for byte in line {
+  for at, byte in line {
+    invariant reading(line[..at]) == Reading { mode, words, word, backslashes }
+
     // Backslashes are kept as they come, so a quote takes back those that were escapes.
     if byte == '"' { word.truncate(word.size - backslashes.ceil_div(2)) }
     match step(mode, byte, backslashes % 2 == 1) {

@@ -1,0 +1,75 @@
+// The writer's claims say what the reader will have made of the line so far, in these terms.
+
+part of windows
+
+spec data Reading { mode: Mode, words: List<List<u8>>, word: List<u8>, backslashes: Int }
+
+// The reader's state after a line.
+spec fn reading(line: [u8]) -> Reading {
+  claim 0 <= result.backslashes <= result.word.size
+
+  last = line.last() else return Reading { mode: :start, words: [], word: [], backslashes: 0 }
+  advanced(reading(line[..line.size - 1]), last)
+}
+
+spec fn advanced(now: Reading, byte: u8) -> Reading {
+  require 0 <= now.backslashes <= now.word.size
+
+  word = if byte == '"' { now.word[..now.word.size - (now.backslashes + 1) / 2] } else { now.word }
+  match step(now.mode, byte, now.backslashes % 2 == 1) {
+    :skip(mode) => Reading { mode, words: now.words, word, backslashes: 0 }
+    :keep(mode) => {
+      backslashes = if can_escape(mode, byte) { now.backslashes + 1 } else { 0 }
+      Reading { mode, words: now.words, word: word + [byte], backslashes }
+    }
+    :end_word => Reading { mode: :between, words: now.words + [word], word: [], backslashes: 0 }
+  }
+}
+
+// The next byte that's added to the line would begin an argument.
+spec fn is_ready(line: [u8], is_program: Bool) -> Bool {
+  now = reading(line)
+  now.mode == (if is_program { Mode.start } else { Mode.between }) and now.word.size == 0
+}
+
+// The line has these words and then `word`, which a blank would end.
+spec fn has_read(line: [u8], words: [List<u8>], word: [u8]) -> Bool {
+  now = reading(line)
+  now.mode is :program | :word | :just_closed and now.words == words and now.word == word
+}
+
+spec fn is_in_quotes(line: [u8], words: [List<u8>], word: [u8], backslashes: Int) -> Bool {
+  now = reading(line)
+  now.mode is :quoted and now.words == words and now.word == word and now.backslashes == backslashes
+}
+
+// The line has only grown, and by nothing but the argument's bytes and quoting.
+spec fn appends(before: [u8], after: [u8], argument: [u8]) -> Bool {
+  before.is_prefix_of(after)
+    and every at in before.size..after.size { after[at] is '"' | '\\' or argument.has(after[at]) }
+}
+
+proof fn reads_bare(line: [u8], argument: [u8], is_program: Bool) {
+  require is_ready(line, is_program), argument.size > 0
+  require every byte in argument { byte is not ' ' | '\t' | '"' }
+  claim has_read(line + argument, reading(line).words, argument)
+
+  if argument.size > 1 { reads_bare(line, argument[..argument.size - 1], is_program) }
+}
+
+proof fn reads_quoted_program(line: [u8], name: [u8]) {
+  require reading(line).mode is :quoted_program, reading(line).word.size == 0, not name.has('"')
+  claim reading(line + name) == Reading { ..reading(line), word: name }
+
+  if name.size > 0 { reads_quoted_program(line, name[..name.size - 1]) }
+}
+
+proof fn reads_backslashes(line: [u8], count: Int) {
+  require reading(line).mode is :quoted, count >= 0
+
+  spec run = repeated_byte('\\', count)
+  spec now = reading(line)
+  claim is_in_quotes(line + run, now.words, now.word + run, now.backslashes + count)
+
+  if count > 0 { reads_backslashes(line, count - 1) }
+}
