@@ -3,13 +3,27 @@
 // It's read twice. cmd.exe removes its carets, and the program then splits what's left. cmd.exe
 // knows nothing of backslashes, so the two can disagree about which parts are in quotes.
 
+part proofs/cmd
+
 import ./problems { Flaw, Reason }
 import ./windows
+import ./words { bytes_of }
 
 const blanks = ascii_set(" \t")
 const dots_and_spaces = ascii_set(". ")
 
 fn is_operator(byte: u8) -> Bool { byte is '&' | '|' | '<' | '>' | '(' | ')' }
+
+// The words that `split` is sure to return for a line. This covers every line that `join` writes.
+pub spec fn words_in(line: [u8]) -> List<List<u8>>? {
+  words = windows.words_in(try without_carets(line))
+  may_be_syntax = words.size > 0 and line.first() != '"' and windows.may_be_cmd_syntax(words[0])
+  if may_be_syntax { none } else { words }
+}
+
+pub spec fn is_quotable(text: [u8]) -> Bool {
+  every byte in text { byte is not '%' | '\n' | '\r' }
+}
 
 // ## Programs whose arguments cmd.exe reads again
 
@@ -43,17 +57,26 @@ pub fn refusal(argument: [u8], is_program: Bool) -> Reason? {
 // Returns a line that gives a program these arguments, none of which may have a `refusal`.
 pub fn join(arguments: [Text]) -> List<u8> {
   proved require arguments.size == 0 or not arguments[0].has('"')
+  proved require every argument in arguments { is_quotable(argument.bytes) and not argument.has(0) }
+  claim words_in(result) == bytes_of(arguments) and not result.has(0)
 
   add_carets(windows.join(arguments, :through_cmd))
 }
 
 fn add_carets(plain: [u8]) -> List<u8> {
+  proved require is_quotable(plain) and not plain.has(0)
+  claim without_carets(result) == plain and not result.has(0)
+  claim if plain.first() == '"' { result.first() == '"' }
+
   // An odd number of quotes would leave one open, to swallow whatever is put after the line. So
   // they're then hidden from cmd.exe, except for the pair that it needs to find the program.
   hides_quotes = plain.count(byte => byte == '"') % 2 == 1
 
   var line = List<u8>(), is_quoted = false
   for at, byte in plain {
+    invariant is_in(line, if is_quoted { :quoted } else { :bare }, plain[..at]) and not line.has(0)
+    invariant if at == 0 { line.size == 0 } else if plain[0] == '"' { line.first() == '"' }
+
     is_special = is_operator(byte) or byte == '^' or (byte == '"' and hides_quotes and at > 0)
     if is_special and not is_quoted {
       line.push('^')
@@ -89,14 +112,21 @@ table step(mode: Mode, byte: u8) -> Step {
 // Returns the arguments that the program would get, or fails if cmd.exe would do anything more than
 // start it.
 pub fn split(line: [u8]) -> List<List<u8>> fails Flaw {
+  claim if words_in(line) is some(expected) { succeeds and result == expected }
+
   words = windows.split(remove_carets(line))
   if words.first() is some(program) { check_program(line, program) }
   words
 }
 
 fn remove_carets(line: [u8]) -> List<u8> fails Flaw {
+  claim if without_carets(line) is some(expected) { succeeds and result == expected }
+
   var plain = List<u8>(), mode = Mode.bare
   for at, byte in line {
+    invariant if reading(line) is not none { is_in(line[..at], mode, plain) }
+
+    proof reads_prefix(line, at + 1)
     match step(mode, byte) {
       :skip(next) => mode = next
       :keep(next) => {

@@ -1,0 +1,32 @@
+// The writer's claims say what cmd.exe will have made of the line so far, in these terms.
+
+part of cmd
+
+spec data Reading { mode: Mode, plain: List<u8> }
+
+// The reader's state after a line, or none if it refuses one of the bytes.
+spec fn reading(line: [u8]) -> Reading? {
+  last = line.last() else return Reading { mode: :bare, plain: [] }
+  now = try reading(line[..line.size - 1])
+  match step(now.mode, last) {
+    :skip(mode) => Reading { mode, plain: now.plain }
+    :keep(mode) => Reading { mode, plain: now.plain + [last] }
+    :refuse => none
+  }
+}
+
+spec fn is_in(line: [u8], mode: Mode, plain: [u8]) -> Bool {
+  reading(line) is some(now) and now.mode == mode and now.plain == plain
+}
+
+spec fn without_carets(line: [u8]) -> List<u8>? {
+  end = try reading(line)
+  if end.mode is :after_caret { none } else { end.plain }
+}
+
+proof fn reads_prefix(line: [u8], size: Int) {
+  require 0 <= size <= line.size
+  claim if reading(line) is not none { reading(line[..size]) is not none }
+
+  if size < line.size { reads_prefix(line[..line.size - 1], size) }
+}
