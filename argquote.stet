@@ -3,6 +3,8 @@
 
 pub module
 
+must only panic explicitly
+
 import ./conventions/cmd
 import ./conventions/posix
 import ./conventions/problems
@@ -117,5 +119,7 @@ fn split_layer(line: Str, convention: Convention, depth: Int) -> List<Text> fail
 }
 
 fn as_text(bytes: [u8]) -> Text {
+  proved require is_utf8(bytes)
+
   bytes.utf8() else panic("quoting only adds and removes ASCII, so text stays valid UTF-8")
 }

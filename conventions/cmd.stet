@@ -7,7 +7,7 @@ part proofs/cmd
 
 import ./problems { Flaw, Reason }
 import ./windows
-import ./words { bytes_of }
+import ./words { are_utf8, bytes_of, cuts_at_ascii }
 
 const blanks = ascii_set(" \t")
 const dots_and_spaces = ascii_set(". ")
@@ -58,7 +58,7 @@ pub fn refusal(argument: [u8], is_program: Bool) -> Reason? {
 pub fn join(arguments: [Text]) -> List<u8> {
   proved require arguments.size == 0 or not arguments[0].has('"')
   proved require every argument in arguments { is_quotable(argument.bytes) and not argument.has(0) }
-  claim words_in(result) == bytes_of(arguments) and not result.has(0)
+  claim words_in(result) == bytes_of(arguments) and not result.has(0) and is_utf8(result)
 
   add_carets(windows.join(arguments, :through_cmd))
 }
@@ -66,6 +66,7 @@ pub fn join(arguments: [Text]) -> List<u8> {
 fn add_carets(plain: [u8]) -> List<u8> {
   proved require is_quotable(plain) and not plain.has(0)
   claim without_carets(result) == plain and not result.has(0)
+  claim if is_utf8(plain) { is_utf8(result) }
   claim if plain.first() == '"' { result.first() == '"' }
 
   // An odd number of quotes would leave one open, to swallow whatever is put after the line. So
@@ -76,7 +77,9 @@ fn add_carets(plain: [u8]) -> List<u8> {
   for at, byte in plain {
     invariant is_in(line, if is_quoted { :quoted } else { :bare }, plain[..at]) and not line.has(0)
     invariant if at == 0 { line.size == 0 } else if plain[0] == '"' { line.first() == '"' }
+    invariant if is_utf8(plain) { is_utf8(line + plain[at..]) }
 
+    proof cuts_at_ascii(line, plain[at..])
     is_special = is_operator(byte) or byte == '^' or (byte == '"' and hides_quotes and at > 0)
     if is_special and not is_quoted {
       line.push('^')
@@ -113,6 +116,7 @@ table step(mode: Mode, byte: u8) -> Step {
 // start it.
 pub fn split(line: [u8]) -> List<List<u8>> fails Flaw {
   claim if words_in(line) is some(expected) { succeeds and result == expected }
+  claim if succeeds and is_utf8(line) { are_utf8(result) }
 
   words = windows.split(remove_carets(line))
   if words.first() is some(program) { check_program(line, program) }
@@ -121,12 +125,15 @@ pub fn split(line: [u8]) -> List<List<u8>> fails Flaw {
 
 fn remove_carets(line: [u8]) -> List<u8> fails Flaw {
   claim if without_carets(line) is some(expected) { succeeds and result == expected }
+  claim if succeeds and is_utf8(line) { is_utf8(result) }
 
   var plain = List<u8>(), mode = Mode.bare
   for at, byte in line {
     invariant if reading(line) is not none { is_in(line[..at], mode, plain) }
+    invariant if is_utf8(line) { is_utf8(plain + line[at..]) }
 
     proof reads_prefix(line, at + 1)
+    proof cuts_at_ascii(plain, line[at..])
     match step(mode, byte) {
       :skip(next) => mode = next
       :keep(next) => {

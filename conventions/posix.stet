@@ -3,7 +3,7 @@
 part proofs/posix
 
 import ./problems { Flaw }
-import ./words { bytes_of }
+import ./words { are_utf8, bytes_of, cuts_at_ascii }
 
 // A shell takes these as its own syntax if they're bare and come first. Some are only bash's.
 const keywords: List<Text> = [
@@ -50,10 +50,11 @@ spec fn is_safe(argument: [u8], is_program: Bool) -> Bool {
 // none, it's chosen for each argument.
 pub fn join(arguments: [Text], quote: Quote?) -> List<u8> {
   proved require every argument in arguments { not argument.has(0) }
-  claim words_in(result) == bytes_of(arguments)
+  claim words_in(result) == bytes_of(arguments) and is_utf8(result)
 
   var line = List<u8>()
   for index, argument in arguments {
+    invariant is_utf8(line)
     invariant if index == 0 {
       line.size == 0
     } else {
@@ -73,6 +74,7 @@ fn put_argument(edit line: List<u8>, argument: [u8], is_program: Bool, quote: Qu
   proved require is_in(line, :between, finished_words(line), []) and not argument.has(0)
   claim is_in(line, :word, finished_words(old line), argument)
   claim (old line).is_prefix_of(line)
+  claim if is_utf8(old line) and is_utf8(argument) { is_utf8(line) }
 
   // An argument is left bare exactly when it's safe in its position.
   claim if is_safe(argument, is_program) {
@@ -131,6 +133,7 @@ table spelling(quote: Quote, byte: u8) -> Spelling {
 fn put_quoted(edit line: List<u8>, argument: [u8], quote: Quote) {
   proved require is_in(line, :between, finished_words(line), []) and not argument.has(0)
   claim is_in(line, :word, finished_words(old line), argument)
+  claim if is_utf8(old line) and is_utf8(argument) { is_utf8(line) }
   claim (old line).is_prefix_of(line) and has_quoting_at(line, old line.size)
 
   if argument.is_empty() {
@@ -144,12 +147,17 @@ fn put_quoted(edit line: List<u8>, argument: [u8], quote: Quote) {
 
     invariant is_in(line, mode, finished_words(old line), argument[..at])
     invariant (old line).is_prefix_of(line)
+    invariant if is_utf8(old line) and is_utf8(argument) {
+      is_utf8(line + argument[at..]) and (is_open or (is_utf8(line) and is_utf8(argument[at..])))
+    }
+
     invariant if at == 0 {
       line == old line and not is_open
     } else {
       has_quoting_at(line, old line.size)
     }
 
+    proof cuts_at_ascii(line, argument[at..])
     how = spelling(quote, byte)
     is_inside = how is not :escaped_outside
     if is_inside != is_open { line.push(quote.mark) }
@@ -228,15 +236,22 @@ table step(mode: Mode, byte: u8, starts_value: Bool) -> Step {
 // than remove their quoting.
 pub fn split(line: [u8]) -> List<List<u8>> fails Flaw {
   claim if words_in(line) is some(expected) { succeeds and result == expected }
+  claim if succeeds and is_utf8(line) { are_utf8(result) }
 
   var words = List<List<u8>>(), word = List<u8>(), mode = Mode.between, has_equals = false
   var opened_at = 0  // Where the quote, escape or bracket that's being read began.
   for at, byte in line {
+    invariant if is_utf8(line) { are_utf8(words) and is_utf8(word + line[at..]) }
+    invariant if is_utf8(line) and mode is :escape_in_quotes {
+      is_utf8(word) and is_utf8(line[at..])
+    }
+
     invariant if reading(line) is not none {
       is_in(line[..at], mode, words, word) and has_equals == word.has('=')
     }
 
     proof reads_prefix(line, at + 1)
+    proof cuts_at_ascii(word, line[at..])
     if mode is :between | :word { opened_at = at }
 
     // bash expands the ~ in a=~ and in a=b:~, even in an argument.

@@ -6,7 +6,7 @@
 part proofs/windows
 
 import ./problems { Reason }
-import ./words { bytes_of }
+import ./words { are_utf8, bytes_of, cuts_at_ascii }
 
 // This leaves out more than blanks and quotes, since programs that are built with MinGW or Cygwin
 // expand wildcards and remove single quotes in a bare argument.
@@ -69,7 +69,7 @@ pub spec fn only_adds_quoting(line: [u8], arguments: [Text]) -> Bool {
 // Returns a line that a program reads as these arguments, none of which may have a `refusal`.
 pub fn join(arguments: [Text], route: Route) -> List<u8> {
   proved require arguments.size == 0 or not arguments[0].has('"')
-  claim words_in(result) == bytes_of(arguments)
+  claim words_in(result) == bytes_of(arguments) and is_utf8(result)
   claim only_adds_quoting(result, arguments)
   spec quotes_program =
     route is :through_cmd and arguments.size > 0 and may_be_cmd_syntax(arguments[0].bytes)
@@ -83,7 +83,7 @@ pub fn join(arguments: [Text], route: Route) -> List<u8> {
       has_read(line, bytes_of(arguments[..index - 1]), arguments[index - 1].bytes)
     }
 
-    invariant only_adds_quoting(line, arguments)
+    invariant only_adds_quoting(line, arguments) and is_utf8(line)
     invariant if index > 0 and quotes_program { line.first() == '"' }
 
     if index > 0 { line.push(' ') }
@@ -97,6 +97,7 @@ fn put_argument(edit line: List<u8>, argument: [u8], is_program: Bool, route: Ro
   proved require is_ready(line, is_program) and not (is_program and argument.has('"'))
   claim has_read(line, reading(old line).words, argument)
   claim appends(old line, line, argument)
+  claim if is_utf8(old line) and is_utf8(argument) { is_utf8(line) }
 
   // An argument is left bare exactly when it's safe in its position.
   claim if is_safe(argument, is_program, route) {
@@ -133,6 +134,7 @@ pub fn can_be_bare(argument: [u8], is_program: Bool, route: Route) -> Bool {
 fn put_quoted(edit line: List<u8>, argument: [u8]) {
   proved require is_ready(line, false)
   claim has_read(line, reading(old line).words, argument)
+  claim if is_utf8(old line) and is_utf8(argument) { is_utf8(line) }
   claim appends(old line, line, argument) and line.get(old line.size) == '"' and line.last() == '"'
 
   line.push('"')
@@ -140,7 +142,9 @@ fn put_quoted(edit line: List<u8>, argument: [u8]) {
   for at, byte in argument {
     invariant is_in_quotes(line, reading(old line).words, argument[..at], backslashes)
     invariant appends(old line, line, argument) and line.get(old line.size) == '"'
+    invariant if is_utf8(old line) and is_utf8(argument) { is_utf8(line + argument[at..]) }
 
+    proof cuts_at_ascii(line, argument[at..])
     if byte == '"' { put_backslashes(edit line, backslashes + 1) }
     line.push(byte)
     backslashes = if byte == '\\' { backslashes + 1 } else { 0 }
@@ -193,10 +197,15 @@ fn can_escape(mode: Mode, byte: u8) -> Bool { byte == '\\' and mode is :word | :
 // of the line close a quote.
 pub fn split(line: [u8]) -> List<List<u8>> {
   claim result == words_in(line)
+  claim if is_utf8(line) { are_utf8(result) }
 
   var words = List<List<u8>>(), word = List<u8>(), mode = Mode.start, backslashes = 0
   for at, byte in line {
+    invariant every i in word.size - backslashes..word.size { word.get(i) == '\\' }
     invariant reading(line[..at]) == Reading { mode, words, word, backslashes }
+    invariant if is_utf8(line) { are_utf8(words) and is_utf8(word + line[at..]) }
+
+    proof cuts_at_ascii(word, line[at..])
 
     // Backslashes are kept as they come, so a quote takes back those that were escapes.
     if byte == '"' { word.truncate(word.size - backslashes.ceil_div(2)) }
