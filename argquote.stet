@@ -9,6 +9,7 @@ import ./conventions/cmd
 import ./conventions/posix
 import ./conventions/problems
 import ./conventions/windows
+import ./conventions/words { bytes_of }
 
 // The rules by which a line is written and read.
 pub type Convention =
@@ -54,8 +55,14 @@ pub Unreadable is Shown {
 // by `convention`, and then nested in the layers of `through`, which lists the outermost first.
 export fn join(arguments: [Text], convention: Convention, through: [Layer] = []) -> Text
     fails Refused {
+  claim if succeeds {
+    arguments_in(result.bytes, convention, through) == bytes_of(arguments)
+  }
+
   var line = join_layer(arguments, convention, through.size)
   for depth, layer in reverse through {
+    invariant arguments_in(line.bytes, convention, through[depth..]) == bytes_of(arguments)
+
     line = join_layer(layer.command + [line], layer.convention, depth)
   }
 
@@ -67,8 +74,13 @@ export fn join(arguments: [Text], convention: Convention, through: [Layer] = [])
 // command followed by one argument.
 export fn split(line: Str, convention: Convention, through: [Layer] = []) -> List<Text>
     fails Unreadable {
+  spec whole = arguments_in(line.bytes, convention, through)
+  claim if whole is some(expected) { succeeds and bytes_of(result) == expected }
+
   var nested: Text = line
   for depth, layer in through {
+    invariant whole is none or arguments_in(nested.bytes, convention, through[depth..]) == whole
+
     var command = split_layer(nested, layer.convention, depth)
     nested = command.pop() else fail Unreadable { layer: depth, flaw: :wrong_command }
     if command != layer.command { fail Unreadable { layer: depth, flaw: :wrong_command } }
@@ -77,7 +89,18 @@ export fn split(line: Str, convention: Convention, through: [Layer] = []) -> Lis
   split_layer(nested, convention, through.size)
 }
 
+// Splitting a joined line gives back the original arguments, through every layer.
+pub proof fn splits_back(arguments: [Text], convention: Convention, through: [Layer]) {
+  claim if join(arguments, convention, through) returns line {
+    split(line, convention, through) == arguments
+  }
+}
+
+// ## One layer
+
 fn join_layer(arguments: [Text], convention: Convention, depth: Int) -> Text fails Refused {
+  claim if succeeds { words_in(result.bytes, convention) == bytes_of(arguments) }
+
   is_reread = convention is :windows | :cmd
     and arguments.first() is some(program)
     and cmd.rereads_arguments(program)
@@ -106,6 +129,10 @@ fn refusal(argument: Str, is_program: Bool, convention: Convention, is_reread: B
 }
 
 fn split_layer(line: Str, convention: Convention, depth: Int) -> List<Text> fails Unreadable {
+  claim if words_in(line.bytes, convention) is some(expected) {
+    succeeds and bytes_of(result) == expected
+  }
+
   if line.find('\0') is some(at) { fail Unreadable { layer: depth, flaw: :nul_byte(at) } }
   words = match convention {
     :posix | :posix_double => posix.split(line)
@@ -122,4 +149,24 @@ fn as_text(bytes: [u8]) -> Text {
   proved require is_utf8(bytes)
 
   bytes.utf8() else panic("quoting only adds and removes ASCII, so text stays valid UTF-8")
+}
+
+// ## Terms for the claims
+
+// What `split` is sure to return for a line, where that's known.
+spec fn arguments_in(line: [u8], convention: Convention, through: [Layer]) -> List<List<u8>>? {
+  if through.size == 0 { return words_in(line, convention) }
+  words = try words_in(line, through[0].convention)
+  nested = try words.last()
+  if words[..words.size - 1] != bytes_of(through[0].command) { return none }
+  arguments_in(nested, convention, through[1..])
+}
+
+spec fn words_in(line: [u8], convention: Convention) -> List<List<u8>>? {
+  if line.has(0) { return none }
+  match convention {
+    :posix | :posix_double => posix.words_in(line)
+    :windows => windows.words_in(line)
+    :cmd => cmd.words_in(line)
+  }
 }
