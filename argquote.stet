@@ -59,6 +59,14 @@ export fn join(arguments: [Text], convention: Convention, through: [Layer] = [])
     arguments_in(result.bytes, convention, through) == bytes_of(arguments)
   }
 
+  // What a convention can't carry is refused, and POSIX layers can carry all the rest.
+  spec has_posix_layers = every layer in through {
+    layer.convention is :posix | :posix_double and can_carry(layer.convention, layer.command)
+  }
+
+  claim if not can_carry(convention, arguments) { fails }
+  claim if can_carry(convention, arguments) and has_posix_layers { succeeds }
+
   var line = join_layer(arguments, convention, through.size)
   for depth, layer in reverse through {
     invariant arguments_in(line.bytes, convention, through[depth..]) == bytes_of(arguments)
@@ -98,7 +106,9 @@ pub proof fn splits_back(arguments: [Text], convention: Convention, through: [La
 
 // ## One layer
 
-fn join_layer(arguments: [Text], convention: Convention, depth: Int) -> Text fails Refused {
+fn join_layer(arguments: [Text], convention: Convention, depth: Int) -> Text fails Refused
+    uses nothing {
+  claim succeeds == can_carry(convention, arguments)
   claim if succeeds { words_in(result.bytes, convention) == bytes_of(arguments) }
 
   is_reread = convention is :windows | :cmd
@@ -128,7 +138,8 @@ fn refusal(argument: Str, is_program: Bool, convention: Convention, is_reread: B
   }
 }
 
-fn split_layer(line: Str, convention: Convention, depth: Int) -> List<Text> fails Unreadable {
+fn split_layer(line: Str, convention: Convention, depth: Int) -> List<Text> fails Unreadable
+    uses nothing {
   claim if words_in(line.bytes, convention) is some(expected) {
     succeeds and bytes_of(result) == expected
   }
@@ -152,6 +163,17 @@ fn as_text(bytes: [u8]) -> Text {
 }
 
 // ## Terms for the claims
+
+spec fn can_carry(convention: Convention, arguments: [Text]) -> Bool {
+  program = arguments.first() else return true
+  if any argument in arguments { argument.has(0) } { return false }
+  if convention is :posix | :posix_double { return true }
+
+  not program.has('"') and every argument in arguments {
+    not (convention is :cmd and (argument.has('%') or argument.has('\n') or argument.has('\r')))
+      and (not cmd.rereads_arguments(program) or cmd.survives_rereading(argument))
+  }
+}
 
 // What `split` is sure to return for a line, where that's known.
 spec fn arguments_in(line: [u8], convention: Convention, through: [Layer]) -> List<List<u8>>? {
