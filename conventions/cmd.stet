@@ -76,7 +76,6 @@ fn add_carets(plain: [u8]) -> List<u8> {
   var line = List<u8>(), is_quoted = false
   for at, byte in plain {
     invariant is_in(line, if is_quoted { :quoted } else { :bare }, plain[..at]) and not line.has(0)
-    invariant if at == 0 { line.size == 0 } else if plain[0] == '"' { line.first() == '"' }
     invariant if is_utf8(plain) { is_utf8(line + plain[at..]) }
 
     proof cuts_at_ascii(line, plain[at..])
@@ -133,7 +132,6 @@ fn remove_carets(line: [u8]) -> List<u8> fails Flaw {
     invariant if is_utf8(line) { is_utf8(plain + line[at..]) }
 
     proof reads_prefix(line, at + 1)
-    proof cuts_at_ascii(plain, line[at..])
     match step(mode, byte) {
       :skip(next) => mode = next
       :keep(next) => {

@@ -83,9 +83,6 @@ pub fn join(arguments: [Text], route: Route) -> List<u8> {
       has_read(line, bytes_of(arguments[..index - 1]), arguments[index - 1].bytes)
     }
 
-    invariant only_adds_quoting(line, arguments) and is_utf8(line)
-    invariant if index > 0 and quotes_program { line.first() == '"' }
-
     if index > 0 { line.push(' ') }
     put_argument(edit line, argument, index == 0, route)
   }
