@@ -54,7 +54,7 @@ pub Unreadable is Shown {
 // Returns a line that carries these arguments, of which the first names the program. They're quoted
 // by `convention`, and then nested in the layers of `through`, which lists the outermost first.
 export fn join(arguments: [Text], convention: Convention, through: [Layer] = []) -> Text
-    fails Refused {
+    fails Refused uses nothing {
   claim if succeeds {
     arguments_in(result.bytes, convention, through) == bytes_of(arguments)
   }
@@ -81,7 +81,7 @@ export fn join(arguments: [Text], convention: Convention, through: [Layer] = [])
 // malformed, if a shell would do more with it than remove its quoting, or if a layer isn't its
 // command followed by one argument.
 export fn split(line: Str, convention: Convention, through: [Layer] = []) -> List<Text>
-    fails Unreadable {
+    fails Unreadable uses nothing {
   spec whole = arguments_in(line.bytes, convention, through)
   claim if whole is some(expected) { succeeds and bytes_of(result) == expected }
 
@@ -106,8 +106,7 @@ pub proof fn splits_back(arguments: [Text], convention: Convention, through: [La
 
 // ## One layer
 
-fn join_layer(arguments: [Text], convention: Convention, depth: Int) -> Text fails Refused
-    uses nothing {
+fn join_layer(arguments: [Text], convention: Convention, depth: Int) -> Text fails Refused {
   claim succeeds == can_carry(convention, arguments)
   claim if succeeds { words_in(result.bytes, convention) == bytes_of(arguments) }
 
@@ -138,8 +137,7 @@ fn refusal(argument: Str, is_program: Bool, convention: Convention, is_reread: B
   }
 }
 
-fn split_layer(line: Str, convention: Convention, depth: Int) -> List<Text> fails Unreadable
-    uses nothing {
+fn split_layer(line: Str, convention: Convention, depth: Int) -> List<Text> fails Unreadable {
   claim if words_in(line.bytes, convention) is some(expected) {
     succeeds and bytes_of(result) == expected
   }
