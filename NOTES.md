@@ -11,3 +11,15 @@
 3. Nothing in my arguments is expanded, or run as another command, by the shell that reads the line.
 4. An argument that a convention can't carry is refused, and never changed or dropped. Nothing else is refused.
 5. Joining and splitting never run anything.
+
+## Other rules that a user would notice
+- No arguments join to an empty line, and a blank line splits to no arguments.
+- `:posix` uses double quotes for an argument with an apostrophe, if it then needs no escapes.
+- `:posix_double` writes `!` outside the quotes, as `\!`, so that a line can be pasted into an interactive bash.
+- The two POSIX conventions split alike, and each reads all of a shell's quotes and escapes, apart from bash's `$'…'` and `$"…"`.
+- Anything outside ASCII is quoted, and so are `~`, `#`, `!` and `^` in any position. Arguments and lines have to be UTF-8.
+- A program's name is quoted if it looks like a keyword or an assignment, such as `if`, `time` or `A=b`, and `split` refuses a line that begins with a bare one. To set a variable, use `env`.
+- A POSIX line that's split may end with a line break, but may not have a comment.
+- `split` takes a bare `[` or `{}` as literal only at the end of a word, as in `[ -f a ]` or `-I{}`.
+- Under `:windows` and `:cmd`, the end of the line closes an open quote, as it does on Windows. Blanks before the program are skipped.
+- A line's length isn't limited, though whatever runs it may have a limit.
