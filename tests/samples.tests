@@ -12,3 +12,15 @@ expect pieces.size == 40
 pub fn text(sample: Sample) -> Text { sample.map(piece => pieces[piece]).join("") }
 
 pub fn texts(samples: [Sample]) -> List<Text> { samples.map(text) }
+
+// Every text that's made of up to `longest` of these characters.
+pub fn every_text(alphabet: Str, longest: Int) -> List<Text> {
+  if longest == 0 { return [""] }
+  shorter = every_text(alphabet, longest - 1)
+  [""] + alphabet.char_list().flat_map(c => shorter.map(rest => "{c}{rest}"))
+}
+
+expect every_text("ab", 2) == ["", "a", "aa", "ab", "b", "ba", "bb"]
+
+// Every ASCII character but NUL.
+pub const ascii: Text = List.filled_by(127, i => "{Char(u8(i + 1))}").join("")

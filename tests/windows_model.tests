@@ -1,0 +1,116 @@
+// A slow, plain account of what Windows does with a line. It follows Microsoft's documentation, and
+// for cmd.exe, published studies of its parser. It shares nothing with the package, and has to stay
+// that way, so that it catches a slip that the package's writer and reader have in common.
+
+fn is_blank(c: Char) -> Bool { c is ' ' | '\t' }
+
+fn is_delimiter(c: Char) -> Bool { is_blank(c) or c is ',' | ';' | '=' }
+
+// The arguments that the C runtime gives to `main`.
+pub fn runtime_arguments(line: Str) -> List<Text> {
+  chars = line.char_list()
+  var arguments = List<Text>(), at = 0
+  loop {
+    while at < chars.size and is_blank(chars[at]) { at += 1 }
+    if at == chars.size { return arguments }
+    arguments.push(
+      if arguments.is_empty() { read_name(chars, edit at) } else { read_argument(chars, edit at) }
+    )
+  }
+}
+
+fn read_name(chars: [Char], edit at: Int) -> Text {
+  var name = "", in_quotes = false
+  while at < chars.size and (in_quotes or not is_blank(chars[at])) {
+    if chars[at] == '"' { in_quotes = not in_quotes } else { name.push_char(chars[at]) }
+    at += 1
+  }
+
+  name
+}
+
+fn read_argument(chars: [Char], edit at: Int) -> Text {
+  var argument = "", in_quotes = false
+  while at < chars.size and (in_quotes or not is_blank(chars[at])) {
+    run = chars[at..].find_where(c => c != '\\') else (chars.size - at)
+    if chars.get(at + run) == '"' {
+      argument.add(`\`.repeat(run / 2))
+      at += run + 1
+      if run % 2 == 1 {
+        argument.push('"')
+      } else if in_quotes and chars.get(at) == '"' {
+        argument.push('"')
+        at += 1
+      } else {
+        in_quotes = not in_quotes
+      }
+    } else {
+      argument.push_char(chars[at])
+      at += 1
+    }
+  }
+
+  argument
+}
+
+// The line that cmd.exe passes on, or none if it might expand, redirect or run anything in it.
+fn passed_on(line: Str) -> Text? {
+  if line.has('%') or line.has('\n') or line.has('\r') { return none }
+  chars = line.char_list()
+  var passed = "", at = 0
+  while at < chars.size {
+    var end = at + 1
+    match chars[at] {
+      '"' => end = chars[end..].find('"').map(n => end + n + 1) else chars.size
+      '^' => {
+        if end == chars.size { return none }
+        at += 1
+        end += 1
+      }
+      '&' | '|' | '<' | '>' | '(' | ')' => return none
+      else => {}
+    }
+
+    for c in chars[at..end] { passed.push_char(c) }
+    at = end
+  }
+
+  passed
+}
+
+// The file that cmd.exe looks for, or none if the line begins with cmd.exe's own syntax.
+fn file_to_start(line: Str) -> Text? {
+  var token = "", in_quotes = false
+  for c in line.trim_start_chars(ascii_set(" \t")).chars {
+    if c == '"' { in_quotes = not in_quotes }
+    if not in_quotes and (is_delimiter(c) or c == '/') { break }
+
+    // Whether an escaped blank or quote ends the name depends on what kind of path it is.
+    if not in_quotes and c == '^' { return none }
+    token.push_char(c)
+  }
+
+  is_keyword = token.lower_ascii() is "if" | "for" | "rem"
+  if is_keyword or token.starts_with("@") or token.starts_with(":") { return none }
+  token.replace(`"`, "")
+}
+
+// The arguments of the one program that cmd.exe starts, or none if it might do anything else.
+pub fn arguments_by_cmd(line: Str) -> List<Text>? {
+  arguments = runtime_arguments(try passed_on(line))
+  if arguments.first() is some(name) and file_to_start(line) != name { return none }
+  arguments
+}
+
+test "the model reads Microsoft's examples" {
+  expect runtime_arguments(`p "ab\"c" "\\" d`) == ["p", `ab"c`, `\`, "d"]
+  expect runtime_arguments(`p a\\\b d"e f"g h`) == ["p", `a\\\b`, "de fg", "h"]
+  expect runtime_arguments(`p a\\\"b c d`) == ["p", `a\"b`, "c", "d"]
+  expect runtime_arguments(`p a\\\\"b c" d e`) == ["p", `a\\b c`, "d", "e"]
+  expect runtime_arguments(`p a"b"" c d`) == ["p", `ab" c d`]
+}
+
+test "the model's cmd.exe knows quotes and carets, but not backslashes" {
+  expect arguments_by_cmd(`p "a&b" c^&d ^"e f^"`) == ["p", "a&b", "c&d", "e f"]
+  expect arguments_by_cmd(each(`p "a\"&b"`, "p %a%", "if a", "a/b", "@p", ";p")) is none
+}
