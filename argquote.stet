@@ -8,6 +8,7 @@ must only panic explicitly
 import ./conventions/cmd
 import ./conventions/posix
 import ./conventions/problems
+import ./conventions/rereading
 import ./conventions/windows
 import ./conventions/words { bytes_of }
 
@@ -112,7 +113,7 @@ fn join_layer(arguments: [Text], convention: Convention, depth: Int) -> Text fai
 
   is_reread = convention is :windows | :cmd
     and arguments.first() is some(program)
-    and cmd.rereads_arguments(program)
+    and rereading.applies_to(program)
   for index, argument in arguments {
     if refusal(argument, index == 0, convention, is_reread) is some(reason) {
       fail Refused { layer: depth, argument: index, reason }
@@ -129,7 +130,7 @@ fn join_layer(arguments: [Text], convention: Convention, depth: Int) -> Text fai
 
 fn refusal(argument: Str, is_program: Bool, convention: Convention, is_reread: Bool) -> Reason? {
   if argument.has('\0') { return :nul_byte }
-  if is_reread and not cmd.survives_rereading(argument) { return :reread_by_cmd }
+  if is_reread and not rereading.survives(argument) { return :reread_by_cmd }
   match convention {
     :posix | :posix_double => none
     :windows => windows.refusal(argument, is_program)
@@ -169,7 +170,7 @@ spec fn can_carry(convention: Convention, arguments: [Text]) -> Bool {
 
   not program.has('"') and every argument in arguments {
     not (convention is :cmd and (argument.has('%') or argument.has('\n') or argument.has('\r')))
-      and (not cmd.rereads_arguments(program) or cmd.survives_rereading(argument))
+      and (not rereading.is_reread(program.bytes) or rereading.is_inert(argument.bytes))
   }
 }
 

@@ -10,7 +10,6 @@ import ./windows
 import ./words { are_utf8, bytes_of, cuts_at_ascii }
 
 const blanks = ascii_set(" \t")
-const dots_and_spaces = ascii_set(". ")
 
 fn is_operator(byte: u8) -> Bool { byte is '&' | '|' | '<' | '>' | '(' | ')' }
 
@@ -23,27 +22,6 @@ pub spec fn words_in(line: [u8]) -> List<List<u8>>? {
 
 pub spec fn is_quotable(text: [u8]) -> Bool {
   every byte in text { byte is not '%' | '\n' | '\r' }
-}
-
-// ## Programs whose arguments cmd.exe reads again
-
-// Whether a program is cmd.exe, or a batch file, which Windows starts by way of cmd.exe.
-pub fn rereads_arguments(program: [u8]) -> Bool {
-  name_start = program.find_last_where(byte => byte is '\\' | '/' | ':').map(at => at + 1) else 0
-
-  // Windows ignores dots and spaces at the end of a file's name.
-  name = program[name_start..].trim_end_chars(dots_and_spaces).lower_ascii()
-  name == "cmd" or name == "cmd.exe" or name.ends_with(".bat") or name.ends_with(".cmd")
-}
-
-// Whether an argument gets through such a program unchanged. No escape can be relied on there,
-// since how many are removed depends on cmd.exe's switches, or on the batch file's own code.
-pub fn survives_rereading(argument: [u8]) -> Bool {
-  if argument.last() == '\\' and not windows.can_be_bare(argument, false, :through_cmd) {
-    return false
-  }
-
-  not argument.any(byte => byte is '"' | '%' | '^' | '&' | '|' | '<' | '>' | '\n' | '\r')
 }
 
 // ## Joining

@@ -40,7 +40,7 @@ pub spec fn may_be_cmd_syntax(program: [u8]) -> Bool {
 }
 
 // Lists what's unsafe, where the code lists what's safe, so that a slip in either shows.
-spec fn is_safe(argument: [u8], is_program: Bool, route: Route) -> Bool {
+pub spec fn is_safe(argument: [u8], is_program: Bool, route: Route) -> Bool {
   argument.size > 0
     and not (route is :through_cmd and is_program and may_be_cmd_syntax(argument))
     and every byte in argument {

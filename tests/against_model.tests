@@ -1,8 +1,8 @@
 // Compares :windows and :cmd with a model of Windows that shares none of their code.
 
-import argquote { join, split }
+import argquote { Convention, Refused, join, split }
 import ./samples { Sample, ascii, every_text, text, texts }
-import ./windows_model { arguments_by_cmd, runtime_arguments }
+import ./windows_model { arguments_by_batch_file, arguments_by_cmd, runtime_arguments }
 
 fn has_what_cmd_refuses(text: Str) -> Bool { text.has('%') or text.has('\n') or text.has('\r') }
 
@@ -45,6 +45,33 @@ test "one argument's quotes don't expose the next to cmd.exe" {
   program = each("p", "my&p")
   for first in every_text(`"\^& `, 3) {
     for second in every_text(`"\^& `, 2) { check_join([program, first, second]) }
+  }
+}
+
+// What's joined has to reach the batch file, and what's refused has to be an argument that wouldn't
+// have, if it were written as it is for any other program.
+fn check_batch_file(argument: Str) {
+  arguments: List<Text> = ["my a.bat", argument, "z"]
+  for convention in [Convention.windows, :cmd] {
+    line = join(arguments, convention) catch refused {
+      expect refused == Refused { layer: 0, argument: 1, reason: :reread_by_cmd }
+      unchecked = join(["my a.exe", argument, "z"], :windows).replace_first(".exe", ".bat")
+      expect arguments_by_batch_file(unchecked) != arguments
+      continue
+    }
+
+    expect arguments_by_batch_file(line) == arguments
+  }
+}
+
+test "a batch file is refused a drawn argument only if it wouldn't get it" (sample: Sample) {
+  check_batch_file(text(sample))
+}
+
+test "a batch file is refused a short argument only if it wouldn't get it" {
+  for argument in every_text(`a"\ ,(`, 4) { check_batch_file(argument) }
+  for c in ascii.chars {
+    for argument in ["{c}", "a{c}a", "{c}\\"] { check_batch_file(argument) }
   }
 }
 

@@ -102,6 +102,34 @@ pub fn arguments_by_cmd(line: Str) -> List<Text>? {
   arguments
 }
 
+// A batch file's %~1, %~2 and so on, after its own name. They're cut at cmd.exe's delimiters, and
+// lose their outer quotes.
+fn batch_parameters(line: Str) -> List<Text> {
+  var parameters: List<Text> = [""], in_quotes = false
+  for c in line.chars {
+    if c == '"' { in_quotes = not in_quotes }
+    if is_delimiter(c) and not in_quotes {
+      parameters.push("")
+    } else {
+      parameters[parameters.size - 1].push_char(c)
+    }
+  }
+
+  parameters.filter(raw => not raw.is_empty()).map(raw => "{raw.trim_prefix(`"`).trim_suffix(`"`)}")
+}
+
+// The arguments that a batch file gets, or none if its usual ways of using them might differ, or
+// run something. It may pass them on with %*, read each with %~1, or show one with `echo %~1`.
+pub fn arguments_by_batch_file(line: Str) -> List<Text>? {
+  arguments = try arguments_by_cmd(line)
+  parameters = batch_parameters(try passed_on(line))
+
+  // Parentheses are only special in a block, which `echo` isn't in.
+  shown = parameters.map(parameter => parameter.replace("(", "").replace(")", ""))
+  is_echoed = shown.all(parameter => passed_on(parameter) == parameter)
+  if is_echoed and parameters == arguments { arguments } else { none }
+}
+
 test "the model reads Microsoft's examples" {
   expect runtime_arguments(`p "ab\"c" "\\" d`) == ["p", `ab"c`, `\`, "d"]
   expect runtime_arguments(`p a\\\b d"e f"g h`) == ["p", `a\\\b`, "de fg", "h"]
@@ -113,4 +141,9 @@ test "the model reads Microsoft's examples" {
 test "the model's cmd.exe knows quotes and carets, but not backslashes" {
   expect arguments_by_cmd(`p "a&b" c^&d ^"e f^"`) == ["p", "a&b", "c&d", "e f"]
   expect arguments_by_cmd(each(`p "a\"&b"`, "p %a%", "if a", "a/b", "@p", ";p")) is none
+}
+
+test "the model's batch file has its own way of splitting" {
+  expect arguments_by_batch_file(`a.bat "" "b=c" d\`) == ["a.bat", "", "b=c", `d\`]
+  expect arguments_by_batch_file(each("a.bat b=c", `a.bat "b\\"`, `a.bat "b&c"`)) is none
 }
