@@ -4,6 +4,7 @@
 - **Which conventions?** The spec names two by example. "Backslashes before double quotes" could mean a POSIX shell's double quotes or the rules of Windows programs, so the package has both. It also has cmd.exe, since remote commands on Windows usually pass through it.
 - **What is a layer?** It's taken to be a command, such as `ssh web1`, that gets the next line as its last argument, along with the convention that this command is written in.
 - **What should splitting do with `$HOME`, `*.log` or `a | b`?** The arguments can't be known without running something, so the line is refused.
+- **Should `cmd /c "C:\a b\p.exe" x` be written?** cmd.exe keeps those quotes only if they're the only pair and the file exists. Otherwise it strips them and starts `C:\a`. That can't be known here, so it's refused. A single argument after `/c` is taken to be a whole line, as after `sh -c`, and is accepted.
 
 ## Rules that must always hold
 1. Splitting a joined line gives me back exactly my arguments, including empty ones, through every layer.

@@ -42,6 +42,8 @@ assert join(["rm", "my file"], Convention.posix) == "rm 'my file'"
 
 `join` fails with `Refused { layer, argument, reason }` for what can't be carried. Under `:windows` and `:cmd`, if the program is cmd.exe or ends in .bat or .cmd, it also refuses `" % ^ & | < >`, line breaks, and a final backslash in an argument that needs quotes. cmd.exe reads those arguments again, and no escape is reliable there.
 
+cmd.exe also strips two quotes from a command that begins with one. So after its `/c`, `/k` or `/r`, an argument that needs quotes is refused unless it's the last, and so is one that needs quotes and contains that switch. To start a program whose path has a space, run it without `cmd /c`, or write `["cmd", "/c", "call", path, …]`.
+
 `split` fails with `Unreadable { layer, flaw }` if a line is malformed, if a layer isn't the command that you named, or if a shell would do more than remove quoting, as with `$HOME`, `*.log` or `a | b`.
 
 ## What quoting can't do

@@ -120,6 +120,12 @@ fn join_layer(arguments: [Text], convention: Convention, depth: Int) -> Text fai
     }
   }
 
+  if is_reread {
+    if rereading.find_stripped(arguments, rereading.quoted_by_join(arguments)) is some(index) {
+      fail Refused { layer: depth, argument: index, reason: :reread_by_cmd }
+    }
+  }
+
   as_text(match convention {
     :posix => posix.join(arguments, none)
     :posix_double => posix.join(arguments, :double)
@@ -168,6 +174,8 @@ spec fn can_carry(convention: Convention, arguments: [Text]) -> Bool {
   if any argument in arguments { argument.has(0) } { return false }
   if convention is :posix | :posix_double { return true }
 
+  words = bytes_of(arguments)
+  if rereading.loses_quotes(words, rereading.need_quotes(words), 0) { return false }
   not program.has('"') and every argument in arguments {
     not (convention is :cmd and (argument.has('%') or argument.has('\n') or argument.has('\r')))
       and (not rereading.is_reread(program.bytes) or rereading.is_inert(argument.bytes))

@@ -2,6 +2,7 @@
 // starts by way of it.
 
 import ./windows
+import ./words { bytes_of }
 
 const dots_and_spaces = ascii_set(". ")
 
@@ -42,6 +43,67 @@ pub fn survives(argument: [u8]) -> Bool {
   not argument.any(byte => byte is '"' | '%' | '^' | '&' | '|' | '<' | '>' | '\n' | '\r')
 }
 
+// Returns the argument that would lose its quotes, if the program is cmd.exe and they matter.
+//
+// When the command after /c begins with a quote, cmd.exe removes that and the line's last quote.
+// That's only right if the command is a single argument. It may keep a lone pair around the name of
+// a file that exists, but nothing here can know whether one does.
+pub fn find_stripped(arguments: [Text], is_quoted: [Bool]) -> Int? {
+  proved require is_quoted.size == arguments.size
+  claim (result is not none) == loses_quotes(bytes_of(arguments), is_quoted, 0)
+
+  var program = 0  // The command may be another cmd.exe, which does the same.
+  while program < arguments.size and is_cmd_exe(arguments[program]) {
+    invariant 0 <= program
+    invariant loses_quotes(bytes_of(arguments), is_quoted, program)
+      == loses_quotes(bytes_of(arguments), is_quoted, 0)
+
+    switch = try find_switch(arguments, program + 1)
+    if is_quoted[switch] { return switch }  // Its closing quote would be part of the command.
+    if switch_end(arguments[switch]) != arguments[switch].size { return none }  // As in /cdir.
+    program = switch + 1
+    if program < arguments.size - 1 and is_quoted[program] { return program }
+  }
+
+  none
+}
+
+fn find_switch(arguments: [Text], start: Int) -> Int? {
+  proved require 0 <= start <= arguments.size
+  claim result == next_switch(bytes_of(arguments), start)
+
+  for index in start..arguments.size {
+    invariant next_switch(bytes_of(arguments), index) == next_switch(bytes_of(arguments), start)
+
+    if switch_end(arguments[index]) is not none { return index }
+  }
+
+  none
+}
+
+// Returns where the first /c, /k or /r in an argument ends. cmd.exe finds one anywhere, as in /q/c.
+fn switch_end(argument: [u8]) -> Int? {
+  claim (result is not none) == has_switch(argument)
+  claim if result is some(end) {
+    (end < argument.size) == has_switch(argument[..argument.size - 1])
+  }
+
+  for at, byte in argument {
+    invariant not has_switch(argument[..at])
+
+    if argument.get(at - 1) == '/' and byte.lower_ascii() is 'c' | 'k' | 'r' { return at + 1 }
+  }
+
+  none
+}
+
+// Which of these arguments `join` puts in quotes, leaving aside the stricter rule for a program.
+pub fn quoted_by_join(arguments: [Text]) -> List<Bool> {
+  claim result == need_quotes(bytes_of(arguments))
+
+  arguments.map(argument => not windows.can_be_bare(argument, false, :through_cmd))
+}
+
 // ## Terms for the claims
 // They call none of the code above, so that a slip in either shows.
 
@@ -73,4 +135,37 @@ pub spec fn is_inert(argument: [u8]) -> Bool {
     and every byte in argument {
       byte is not '"' | '^' | '%' | '\n' | '\r' and byte is not '&' | '|' | '<' | '>'
     }
+}
+
+pub spec fn need_quotes(words: [List<u8>]) -> List<Bool> {
+  words.map(word => not windows.is_safe(word, false, :through_cmd))
+}
+
+// The word at `program` is cmd.exe, and there are quotes around its switch, or around the first of
+// several words after that.
+pub spec fn loses_quotes(words: [List<u8>], is_quoted: [Bool], program: Int) -> Bool {
+  decreases words.size - program
+
+  if not (0 <= program < words.size and names_cmd_exe(words[program])) { return false }
+  switch = next_switch(words, program + 1) else return false
+  if is_quoted.get(switch) == true { return true }
+  if has_switch(words[switch][..words[switch].size - 1]) { return false }
+  (switch + 2 < words.size and is_quoted.get(switch + 1) == true)
+    or loses_quotes(words, is_quoted, switch + 1)
+}
+
+spec fn next_switch(words: [List<u8>], start: Int) -> Int? {
+  decreases words.size - start
+  claim if result is some(index) {
+    0 <= start <= index < words.size and has_switch(words[index])
+  }
+
+  word = try words.get(start)
+  if has_switch(word) { start } else { next_switch(words, start + 1) }
+}
+
+spec fn has_switch(word: [u8]) -> Bool {
+  any at in 1..word.size {
+    word[at - 1] == '/' and word[at] is 'c' | 'C' | 'k' | 'K' | 'r' | 'R'
+  }
 }

@@ -2,7 +2,9 @@
 
 import argquote { Convention, Refused, join, split }
 import ./samples { Sample, ascii, every_text, text, texts }
-import ./windows_model { arguments_by_batch_file, arguments_by_cmd, runtime_arguments }
+import ./windows_model {
+  after_switch, arguments_by_batch_file, arguments_by_cmd, runtime_arguments, without_outer_quotes,
+}
 
 fn has_what_cmd_refuses(text: Str) -> Bool { text.has('%') or text.has('\n') or text.has('\r') }
 
@@ -72,6 +74,32 @@ test "a batch file is refused a short argument only if it wouldn't get it" {
   for argument in every_text(`a"\ ,(`, 4) { check_batch_file(argument) }
   for c in ascii.chars {
     for argument in ["{c}", "a{c}a", "{c}\\"] { check_batch_file(argument) }
+  }
+}
+
+// Whether cmd.exe would run this command. A single argument is a whole line to it.
+fn runs(line: Str, command: [Text]) -> Bool {
+  stripped = without_outer_quotes(after_switch(line) else return false)
+  if command is [only] { stripped == only } else { runtime_arguments(stripped) == command }
+}
+
+test "cmd.exe is refused a command only if it wouldn't run it as given" {
+  convention = each(Convention.windows, Convention.cmd)
+  start = each("cmd /c", "cmd /K", "cmd /r", "CMD.exe /d /s /c", "cmd /q/C").words().map(w => "{w}")
+  words: List<Text> = ["p", "", `C:\a b\p.exe`, "x y", "/c"]
+  for first in words {
+    for second in words {
+      commands: List<List<Text>> = [[first], [first, second], [first, second, "z z"]]
+      for command in commands {
+        line = join(start + command, convention) catch refused {
+          expect refused == Refused { layer: 0, argument: start.size, reason: :reread_by_cmd }
+          expect not runs(join(["p"] + start[1..] + command, :windows), command)
+          continue
+        }
+
+        expect runs(line, command)
+      }
+    }
   }
 }
 

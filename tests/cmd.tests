@@ -75,6 +75,27 @@ test "a batch file can have ordinary arguments" {
   expect join(["a.bat", "", "b (c)", "d=e", `C:\f\`], convention) == `a.bat "" "b (c)" "d=e" C:\f\`
 }
 
+test "cmd.exe isn't given a command whose quotes it would strip" {
+  convention = each(Convention.windows, Convention.cmd)
+  expect join(["cmd", "/c", `C:\a b\p.exe`, each("x y", "x")], convention) fails Refused {
+    layer: 0,
+    argument: 2,
+    reason: :reread_by_cmd,
+  }
+
+  expect join(["cmd", "/cp a"], convention) fails Refused { argument: 1, .. }
+  expect join(["cmd", "/c", "cmd", "/c", "a p", "x"], convention) fails Refused { argument: 4, .. }
+}
+
+test "cmd.exe leaves quotes alone anywhere else" {
+  convention = each(Convention.windows, Convention.cmd)
+  expect join(["cmd", "/c", "call", `C:\a b\p.exe`, "x y"], convention)
+    == `cmd /c call "C:\a b\p.exe" "x y"`
+  expect join(["cmd", "/cp", "a b", "c"], convention) == `cmd /cp "a b" c`
+  expect join(["cmd", "/c", "xcopy", "/c", "a b", "c"], convention) == `cmd /c xcopy /c "a b" c`
+  expect join(["a.bat", "/c", "a b", "c"], convention) == `a.bat /c "a b" c`
+}
+
 test "other programs aren't mistaken for batch files" {
   program = each("sqlcmd", "sqlcmd.exe", `cmd\a.exe`, "a.bat.exe")
   expect join([program, "a&b"], :windows) == "{program} \"a&b\""

@@ -48,6 +48,15 @@ test "cmd /c doesn't undo backslashes, so it only carries a line that needs none
   }
 }
 
+test "a layer's own command can't lose its quotes to cmd /c" {
+  through = [Layer { convention: :windows, command: ["cmd", "/c", `C:\a b\ssh.exe`, "web"] }]
+  expect join(["ls"], :posix, through) fails Refused {
+    layer: 0,
+    argument: 2,
+    reason: :reread_by_cmd,
+  }
+}
+
 test "a layer has to be its command and one argument" {
   line = each("", "ssh a", "ssh b p", "ssh a p q")
   expect split(line, :posix, through: [ssh("a")]) fails Unreadable {

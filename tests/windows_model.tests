@@ -130,6 +130,21 @@ pub fn arguments_by_batch_file(line: Str) -> List<Text>? {
   if is_echoed and parameters == arguments { arguments } else { none }
 }
 
+// What follows /c, /k or /r in a line that starts cmd.exe.
+pub fn after_switch(line: Str) -> Text? {
+  lower = line.lower_ascii()
+  at = try ["/c", "/k", "/r"].filter_map(switch => lower.find_bytes(switch)).min()
+  "{line[at + 2..].trim_start_chars(ascii_set(" \t"))}"
+}
+
+// The line that cmd.exe makes of that, by the second rule in `cmd /?`. The first rule keeps the
+// quotes, but only if they're around the name of a file that exists, and this machine has none.
+pub fn without_outer_quotes(command: Str) -> Text {
+  rest = command.strip_prefix(`"`) else return command
+  (before, after) = rest.cut_last('"')
+  if rest.has('"') { "{before}{after else ""}" } else { rest }
+}
+
 test "the model reads Microsoft's examples" {
   expect runtime_arguments(`p "ab\"c" "\\" d`) == ["p", `ab"c`, `\`, "d"]
   expect runtime_arguments(`p a\\\b d"e f"g h`) == ["p", `a\\\b`, "de fg", "h"]
@@ -146,4 +161,11 @@ test "the model's cmd.exe knows quotes and carets, but not backslashes" {
 test "the model's batch file has its own way of splitting" {
   expect arguments_by_batch_file(`a.bat "" "b=c" d\`) == ["a.bat", "", "b=c", `d\`]
   expect arguments_by_batch_file(each("a.bat b=c", `a.bat "b\\"`, `a.bat "b&c"`)) is none
+}
+
+test without_outer_quotes {
+  `p "a b"`       => `p "a b"`
+  `"p a" b`       => "p a b"
+  `"a p" "b c" d` => `a p" "b c d`
+  `"p a`          => "p a"
 }
