@@ -60,6 +60,11 @@ export fn join(arguments: [Text], convention: Convention, through: [Layer] = [])
     arguments_in(result.bytes, convention, through) == bytes_of(arguments)
   }
 
+  // Each layer's line is written by its own convention, which leaves bare exactly what's safe.
+  claim if succeeds {
+    result.bytes == nested_line(bytes_of(arguments), convention, through)
+  }
+
   // What a convention can't carry is refused, and POSIX layers can carry all the rest.
   spec has_posix_layers = every layer in through {
     layer.convention is :posix | :posix_double and can_carry(layer.convention, layer.command)
@@ -71,6 +76,7 @@ export fn join(arguments: [Text], convention: Convention, through: [Layer] = [])
   var line = join_layer(arguments, convention, through.size)
   for depth, layer in reverse through {
     invariant arguments_in(line.bytes, convention, through[depth..]) == bytes_of(arguments)
+    invariant line.bytes == nested_line(bytes_of(arguments), convention, through[depth..])
 
     line = join_layer(layer.command + [line], layer.convention, depth)
   }
@@ -110,6 +116,7 @@ pub proof fn splits_back(arguments: [Text], convention: Convention, through: [La
 fn join_layer(arguments: [Text], convention: Convention, depth: Int) -> Text fails Refused {
   claim succeeds == can_carry(convention, arguments)
   claim if succeeds { words_in(result.bytes, convention) == bytes_of(arguments) }
+  claim if succeeds { result.bytes == line_of(bytes_of(arguments), convention) }
 
   is_reread = convention is :windows | :cmd
     and arguments.first() is some(program)
@@ -179,6 +186,22 @@ spec fn can_carry(convention: Convention, arguments: [Text]) -> Bool {
   not program.has('"') and every argument in arguments {
     not (convention is :cmd and (argument.has('%') or argument.has('\n') or argument.has('\r')))
       and (not rereading.is_reread(program.bytes) or rereading.is_inert(argument.bytes))
+  }
+}
+
+spec fn nested_line(words: [List<u8>], convention: Convention, through: [Layer]) -> [u8] {
+  if through.size == 0 { return line_of(words, convention) }
+  nested = nested_line(words, convention, through[1..])
+  line_of(bytes_of(through[0].command) + [nested], through[0].convention)
+}
+
+spec fn line_of(words: [List<u8>], convention: Convention) -> [u8] {
+  is_reread = words.size > 0 and rereading.is_reread(words[0])
+  match convention {
+    :posix => posix.line_of(words, none)
+    :posix_double => posix.line_of(words, :double)
+    :windows => windows.line_of(words, if is_reread { :through_cmd } else { :direct })
+    :cmd => cmd.line_of(words)
   }
 }
 

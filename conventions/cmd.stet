@@ -24,6 +24,12 @@ pub spec fn is_quotable(text: [u8]) -> Bool {
   every byte in text { byte is not '%' | '\n' | '\r' }
 }
 
+// The line that `join` writes. No bare argument has a byte that could get a caret.
+pub spec fn line_of(words: [List<u8>]) -> [u8] {
+  plain = windows.line_of(words, :through_cmd)
+  with_carets(plain, plain.count(byte => byte == '"') % 2 == 1).line
+}
+
 // ## Joining
 
 pub fn refusal(argument: [u8], is_program: Bool) -> Reason? {
@@ -37,6 +43,7 @@ pub fn join(arguments: [Text]) -> List<u8> {
   proved require arguments.size == 0 or not arguments[0].has('"')
   proved require every argument in arguments { is_quotable(argument.bytes) and not argument.has(0) }
   claim words_in(result) == bytes_of(arguments) and not result.has(0) and is_utf8(result)
+  claim result == line_of(bytes_of(arguments))
 
   add_carets(windows.join(arguments, :through_cmd))
 }
@@ -44,6 +51,7 @@ pub fn join(arguments: [Text]) -> List<u8> {
 fn add_carets(plain: [u8]) -> List<u8> {
   proved require is_quotable(plain) and not plain.has(0)
   claim without_carets(result) == plain and not result.has(0)
+  claim result == with_carets(plain, plain.count(byte => byte == '"') % 2 == 1).line
   claim if is_utf8(plain) { is_utf8(result) }
   claim if plain.first() == '"' { result.first() == '"' }
 
@@ -54,6 +62,7 @@ fn add_carets(plain: [u8]) -> List<u8> {
   var line = List<u8>(), is_quoted = false
   for at, byte in plain {
     invariant is_in(line, if is_quoted { :quoted } else { :bare }, plain[..at]) and not line.has(0)
+    invariant with_carets(plain[..at], hides_quotes) == Writing { line, is_quoted }
     invariant if is_utf8(plain) { is_utf8(line + plain[at..]) }
 
     proof cuts_at_ascii(line, plain[at..])

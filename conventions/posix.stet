@@ -44,6 +44,19 @@ spec fn is_safe(argument: [u8], is_program: Bool) -> Bool {
     }
 }
 
+// The line that `join` writes. An argument is bare exactly when it's safe in its position.
+pub spec fn line_of(words: [List<u8>], quote: Quote?) -> [u8] {
+  last = words.last() else return []
+  if words.size == 1 { return written(last, true, quote) }
+  line_of(words[..words.size - 1], quote) + [' '] + written(last, false, quote)
+}
+
+spec fn written(word: [u8], is_program: Bool, quote: Quote?) -> [u8] {
+  claim (result == word) == is_safe(word, is_program)
+
+  if is_safe(word, is_program) { word } else { in_quotes(word, quote else preferred_quote(word)) }
+}
+
 // ## Joining
 
 // Returns a line that a shell reads as these arguments, none of which may have a NUL. If `quote` is
@@ -51,10 +64,12 @@ spec fn is_safe(argument: [u8], is_program: Bool) -> Bool {
 pub fn join(arguments: [Text], quote: Quote?) -> List<u8> {
   proved require every argument in arguments { not argument.has(0) }
   claim words_in(result) == bytes_of(arguments) and is_utf8(result)
+  claim result == line_of(bytes_of(arguments), quote)
 
   var line = List<u8>()
   for index, argument in arguments {
     invariant is_utf8(line)
+    invariant line == line_of(bytes_of(arguments)[..index], quote)
     invariant if index == 0 {
       line.size == 0
     } else {
@@ -73,7 +88,7 @@ pub fn join(arguments: [Text], quote: Quote?) -> List<u8> {
 fn put_argument(edit line: List<u8>, argument: [u8], is_program: Bool, quote: Quote?) {
   proved require is_in(line, :between, finished_words(line), []) and not argument.has(0)
   claim is_in(line, :word, finished_words(old line), argument)
-  claim (old line).is_prefix_of(line)
+  claim line == old line + written(argument, is_program, quote)
   claim if is_utf8(old line) and is_utf8(argument) { is_utf8(line) }
 
   // An argument is left bare exactly when it's safe in its position.
@@ -107,6 +122,8 @@ pub table Quote | mark: u8 {
 
 // Chooses single quotes, unless they'd need escapes and double quotes wouldn't.
 fn clearest_quote(argument: [u8]) -> Quote {
+  claim result == preferred_quote(argument)
+
   if needs_escapes(argument, :single) and not needs_escapes(argument, :double) {
     :double
   } else {
@@ -134,7 +151,7 @@ fn put_quoted(edit line: List<u8>, argument: [u8], quote: Quote) {
   proved require is_in(line, :between, finished_words(line), []) and not argument.has(0)
   claim is_in(line, :word, finished_words(old line), argument)
   claim if is_utf8(old line) and is_utf8(argument) { is_utf8(line) }
-  claim (old line).is_prefix_of(line) and has_quoting_at(line, old line.size)
+  claim line == old line + in_quotes(argument, quote) and has_quoting_at(line, old line.size)
 
   if argument.is_empty() {
     line.extend([quote.mark, quote.mark])
@@ -146,7 +163,8 @@ fn put_quoted(edit line: List<u8>, argument: [u8], quote: Quote) {
     spec mode = if at == 0 { Mode.between } else if is_open { inside(quote) } else { Mode.word }
 
     invariant is_in(line, mode, finished_words(old line), argument[..at])
-    invariant (old line).is_prefix_of(line)
+    invariant line == old line + left_open(argument[..at], quote)
+    invariant is_open == ends_inside(argument[..at], quote)
     invariant if is_utf8(old line) and is_utf8(argument) {
       is_utf8(line + argument[at..]) and (is_open or (is_utf8(line) and is_utf8(argument[at..])))
     }

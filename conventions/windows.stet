@@ -51,6 +51,21 @@ pub spec fn is_safe(argument: [u8], is_program: Bool, route: Route) -> Bool {
     }
 }
 
+// The line that `join` writes. An argument is bare exactly when it's safe in its position.
+pub spec fn line_of(words: [List<u8>], route: Route) -> [u8] {
+  last = words.last() else return []
+  if words.size == 1 { return written(last, true, route) }
+  line_of(words[..words.size - 1], route) + [' '] + written(last, false, route)
+}
+
+pub spec fn written(word: [u8], is_program: Bool, route: Route) -> [u8] {
+  claim (result == word) == is_safe(word, is_program, route)
+
+  if is_safe(word, is_program, route) { return word }
+  if is_program { return ['"'] + word + ['"'] }
+  ['"'] + escaped(word) + repeated_byte('\\', final_backslashes(word)) + ['"']
+}
+
 // ## Joining
 
 // Whether cmd.exe reads a line before the program does. Less can be left bare if it does.
@@ -70,6 +85,7 @@ pub spec fn only_adds_quoting(line: [u8], arguments: [Text]) -> Bool {
 pub fn join(arguments: [Text], route: Route) -> List<u8> {
   proved require arguments.size == 0 or not arguments[0].has('"')
   claim words_in(result) == bytes_of(arguments) and is_utf8(result)
+  claim result == line_of(bytes_of(arguments), route)
   claim only_adds_quoting(result, arguments)
   spec quotes_program =
     route is :through_cmd and arguments.size > 0 and may_be_cmd_syntax(arguments[0].bytes)
@@ -77,6 +93,7 @@ pub fn join(arguments: [Text], route: Route) -> List<u8> {
 
   var line = List<u8>()
   for index, argument in arguments {
+    invariant line == line_of(bytes_of(arguments)[..index], route)
     invariant if index == 0 {
       line.size == 0
     } else {
@@ -93,6 +110,7 @@ pub fn join(arguments: [Text], route: Route) -> List<u8> {
 fn put_argument(edit line: List<u8>, argument: [u8], is_program: Bool, route: Route) {
   proved require is_ready(line, is_program) and not (is_program and argument.has('"'))
   claim has_read(line, reading(old line).words, argument)
+  claim line == old line + written(argument, is_program, route)
   claim appends(old line, line, argument)
   claim if is_utf8(old line) and is_utf8(argument) { is_utf8(line) }
 
@@ -133,11 +151,15 @@ fn put_quoted(edit line: List<u8>, argument: [u8]) {
   claim has_read(line, reading(old line).words, argument)
   claim if is_utf8(old line) and is_utf8(argument) { is_utf8(line) }
   claim appends(old line, line, argument) and line.get(old line.size) == '"' and line.last() == '"'
+  spec doubled = repeated_byte('\\', final_backslashes(argument))
+  claim line == old line + ['"'] + escaped(argument) + doubled + ['"']
 
   line.push('"')
   var backslashes = 0
   for at, byte in argument {
     invariant is_in_quotes(line, reading(old line).words, argument[..at], backslashes)
+    invariant line == old line + ['"'] + escaped(argument[..at])
+    invariant backslashes == final_backslashes(argument[..at])
     invariant appends(old line, line, argument) and line.get(old line.size) == '"'
     invariant if is_utf8(old line) and is_utf8(argument) { is_utf8(line + argument[at..]) }
 

@@ -24,6 +24,17 @@ spec fn without_carets(line: [u8]) -> List<u8>? {
   if end.mode is :after_caret { none } else { end.plain }
 }
 
+spec data Writing { line: List<u8>, is_quoted: Bool }
+
+spec fn with_carets(plain: [u8], hides_quotes: Bool) -> Writing {
+  last = plain.last() else return Writing { line: [], is_quoted: false }
+  now = with_carets(plain[..plain.size - 1], hides_quotes)
+  is_special = last is '^' | '&' | '|' | '<' | '>' | '(' | ')'
+    or (last == '"' and hides_quotes and plain.size > 1)
+  if is_special and not now.is_quoted { return Writing { ..now, line: now.line + ['^', last] } }
+  Writing { line: now.line + [last], is_quoted: now.is_quoted != (last == '"') }
+}
+
 proof fn reads_prefix(line: [u8], size: Int) {
   require 0 <= size <= line.size
   claim if reading(line) is not none { reading(line[..size]) is not none }

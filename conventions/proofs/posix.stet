@@ -44,6 +44,45 @@ spec fn may_be_syntax(program: [u8]) -> Bool {
   program.has('=') or keywords.any(keyword => keyword.bytes == program)
 }
 
+spec fn preferred_quote(word: [u8]) -> Quote {
+  has_escapes = any byte in word { byte is '$' | '`' | '"' | '\\' | '!' }
+  if word.has('\'') and not has_escapes { :double } else { :single }
+}
+
+spec fn mark_of(quote: Quote) -> u8 {
+  if quote is :single { '\'' } else { '"' }
+}
+
+spec fn in_quotes(word: [u8], quote: Quote) -> [u8] {
+  claim result.size > word.size
+
+  if word.size == 0 { return [mark_of(quote), mark_of(quote)] }
+  if ends_inside(word, quote) {
+    left_open(word, quote) + [mark_of(quote)]
+  } else {
+    left_open(word, quote)
+  }
+}
+
+// A quoted word, without the quote that closes it.
+spec fn left_open(word: [u8], quote: Quote) -> [u8] {
+  claim result.size >= word.size + Int(word.size > 0)
+
+  last = word.last() else return []
+  before = word[..word.size - 1]
+  var text = left_open(before, quote)
+  if ends_inside(before, quote) != ends_inside(word, quote) { text = text + [mark_of(quote)] }
+  if not ends_inside(word, quote) or (quote is :double and last is '$' | '`' | '"' | '\\') {
+    text = text + ['\\']
+  }
+
+  text + [last]
+}
+
+spec fn ends_inside(word: [u8], quote: Quote) -> Bool {
+  word.last() is some(last) and last != if quote is :single { '\'' } else { '!' }
+}
+
 proof fn reads_prefix(line: [u8], size: Int) {
   require 0 <= size <= line.size
   claim if reading(line) is not none { reading(line[..size]) is not none }

@@ -49,6 +49,22 @@ spec fn appends(before: [u8], after: [u8], argument: [u8]) -> Bool {
     and every at in before.size..after.size { after[at] is '"' | '\\' or argument.has(after[at]) }
 }
 
+// A word with a backslash before each quote, and those that were already there doubled.
+pub spec fn escaped(word: [u8]) -> [u8] {
+  claim result.size >= word.size
+
+  last = word.last() else return []
+  before = word[..word.size - 1]
+  if last != '"' { return escaped(before) + [last] }
+  escaped(before) + repeated_byte('\\', final_backslashes(before) + 1) + [last]
+}
+
+pub spec fn final_backslashes(word: [u8]) -> Int {
+  claim result >= 0
+
+  if word.last() == '\\' { final_backslashes(word[..word.size - 1]) + 1 } else { 0 }
+}
+
 proof fn reads_bare(line: [u8], argument: [u8], is_program: Bool) {
   require is_ready(line, is_program), argument.size > 0
   require every byte in argument { byte is not ' ' | '\t' | '"' }
