@@ -5,6 +5,8 @@ pub module
 
 must only panic explicitly
 
+part proofs/argquote
+
 import ./conventions/cmd
 import ./conventions/posix
 import ./conventions/problems
@@ -65,19 +67,17 @@ export fn join(arguments: [Text], convention: Convention, through: [Layer] = [])
     result.bytes == nested_line(bytes_of(arguments), convention, through)
   }
 
-  // What a convention can't carry is refused, and POSIX layers can carry all the rest.
-  spec has_posix_layers = every layer in through {
-    layer.convention is :posix | :posix_double and can_carry(layer.convention, layer.command)
-  }
+  // What a layer can't carry is refused, and nothing else is.
+  claim succeeds == can_nest(bytes_of(arguments), convention, through)
 
-  claim if not can_carry(convention, arguments) { fails }
-  claim if can_carry(convention, arguments) and has_posix_layers { succeeds }
-
+  proof nests_inner(bytes_of(arguments), convention, through, through.size)
   var line = join_layer(arguments, convention, through.size)
   for depth, layer in reverse through {
     invariant arguments_in(line.bytes, convention, through[depth..]) == bytes_of(arguments)
     invariant line.bytes == nested_line(bytes_of(arguments), convention, through[depth..])
+    invariant can_nest(bytes_of(arguments), convention, through[depth..])
 
+    proof nests_inner(bytes_of(arguments), convention, through, depth)
     line = join_layer(layer.command + [line], layer.convention, depth)
   }
 
@@ -111,10 +111,32 @@ pub proof fn splits_back(arguments: [Text], convention: Convention, through: [La
   }
 }
 
+// Quoting never makes a command harder to carry. Through ordinary layers, it's only refused if one
+// of the commands would be by itself, or if cmd.exe would meet a % or a line break further in.
+pub proof fn layers_refuse_nothing_more(
+  arguments: [Text],
+  convention: Convention,
+  through: [Layer],
+) {
+  require every layer in through { is_ordinary(layer) }
+
+  spec words = bytes_of(arguments)
+  claim can_nest(words, convention, through)
+    == (can_carry(convention, words) and every depth, layer in through {
+      can_carry(layer.convention, bytes_of(layer.command))
+        and not (layer.convention is :cmd and holds_what_cmd_refuses(words, through[depth + 1..]))
+    })
+
+  if through.size > 0 {
+    layers_refuse_nothing_more(arguments, convention, through[1..])
+    nesting_keeps_bytes(words, convention, through[1..])
+  }
+}
+
 // ## One layer
 
 fn join_layer(arguments: [Text], convention: Convention, depth: Int) -> Text fails Refused {
-  claim succeeds == can_carry(convention, arguments)
+  claim succeeds == can_carry(convention, bytes_of(arguments))
   claim if succeeds { words_in(result.bytes, convention) == bytes_of(arguments) }
   claim if succeeds { result.bytes == line_of(bytes_of(arguments), convention) }
 
@@ -176,17 +198,38 @@ fn as_text(bytes: [u8]) -> Text {
 
 // ## Terms for the claims
 
-spec fn can_carry(convention: Convention, arguments: [Text]) -> Bool {
-  program = arguments.first() else return true
-  if any argument in arguments { argument.has(0) } { return false }
+spec fn can_carry(convention: Convention, words: [List<u8>]) -> Bool {
+  program = words.first() else return true
+  if any word in words { word.has(0) } { return false }
   if convention is :posix | :posix_double { return true }
 
-  words = bytes_of(arguments)
-  if rereading.loses_quotes(words, rereading.need_quotes(words), 0) { return false }
-  not program.has('"') and every argument in arguments {
-    not (convention is :cmd and (argument.has('%') or argument.has('\n') or argument.has('\r')))
-      and (not rereading.is_reread(program.bytes) or rereading.is_inert(argument.bytes))
-  }
+  not program.has('"')
+    and not (convention is :cmd and has_what_cmd_refuses(words))
+    and not (rereading.is_reread(program) and any word in words { not rereading.is_inert(word) })
+    and not rereading.loses_quotes(words, rereading.need_quotes(words), 0)
+}
+
+spec fn has_what_cmd_refuses(words: [List<u8>]) -> Bool {
+  any word in words { word.has('%') or word.has('\n') or word.has('\r') }
+}
+
+spec fn holds_what_cmd_refuses(words: [List<u8>], through: [Layer]) -> Bool {
+  has_what_cmd_refuses(words)
+    or any layer in through { has_what_cmd_refuses(bytes_of(layer.command)) }
+}
+
+// Each layer can carry its own command, along with the line that's nested in it.
+spec fn can_nest(words: [List<u8>], convention: Convention, through: [Layer]) -> Bool {
+  if through.size == 0 { return can_carry(convention, words) }
+  nested = nested_line(words, convention, through[1..])
+  can_nest(words, convention, through[1..])
+    and can_carry(through[0].convention, bytes_of(through[0].command) + [nested])
+}
+
+// A POSIX command, or a Windows program that's neither cmd.exe nor a batch file.
+spec fn is_ordinary(layer: Layer) -> Bool {
+  layer.convention is :posix | :posix_double
+    or (layer.command.size > 0 and not rereading.is_reread(layer.command[0].bytes))
 }
 
 spec fn nested_line(words: [List<u8>], convention: Convention, through: [Layer]) -> [u8] {

@@ -57,6 +57,13 @@ test "a layer's own command can't lose its quotes to cmd /c" {
   }
 }
 
+test "a layer with no command takes the nested line for its program" {
+  through = [Layer { convention: each(Convention.windows, Convention.cmd), command: [] }]
+  expect join(["p", "a"], :posix, through) == `"p a"`
+  expect join(["p", "it's"], :posix, through) fails Refused { reason: :quote_in_program, .. }
+  expect join(["p", "&", "a.bat"], :posix, through) fails Refused { reason: :reread_by_cmd, .. }
+}
+
 test "a layer has to be its command and one argument" {
   line = each("", "ssh a", "ssh b p", "ssh a p q")
   expect split(line, :posix, through: [ssh("a")]) fails Unreadable {

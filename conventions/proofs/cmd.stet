@@ -41,3 +41,19 @@ proof fn reads_prefix(line: [u8], size: Int) {
 
   if size < line.size { reads_prefix(line[..line.size - 1], size) }
 }
+
+pub proof fn line_keeps(words: [List<u8>], byte: u8) {
+  require byte is not ' ' | '"' | '\\' | '^'
+  claim line_of(words).has(byte) == any word in words { word.has(byte) }
+
+  plain = windows.line_of(words, :through_cmd)
+  windows.line_keeps(words, :through_cmd, byte)
+  carets_keep(plain, plain.count(each => each == '"') % 2 == 1, byte)
+}
+
+proof fn carets_keep(plain: [u8], hides_quotes: Bool, byte: u8) {
+  require byte != '^'
+  claim with_carets(plain, hides_quotes).line.has(byte) == plain.has(byte)
+
+  if plain.size > 0 { carets_keep(plain[..plain.size - 1], hides_quotes, byte) }
+}

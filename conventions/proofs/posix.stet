@@ -96,3 +96,20 @@ proof fn reads_bare(line: [u8], argument: [u8]) {
 
   if argument.size > 1 { reads_bare(line, argument[..argument.size - 1]) }
 }
+
+pub proof fn line_keeps(words: [List<u8>], quote: Quote?, byte: u8) {
+  require byte is not ' ' | '\'' | '"' | '\\'
+  claim line_of(words, quote).has(byte) == any word in words { word.has(byte) }
+
+  if words.last() is some(last) {
+    line_keeps(words[..words.size - 1], quote, byte)
+    quoting_keeps(last, quote else preferred_quote(last), byte)
+  }
+}
+
+proof fn quoting_keeps(word: [u8], quote: Quote, byte: u8) {
+  require byte is not '\'' | '"' | '\\'
+  claim left_open(word, quote).has(byte) == word.has(byte)
+
+  if word.size > 0 { quoting_keeps(word[..word.size - 1], quote, byte) }
+}

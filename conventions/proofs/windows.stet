@@ -89,3 +89,20 @@ proof fn reads_backslashes(line: [u8], count: Int) {
 
   if count > 0 { reads_backslashes(line, count - 1) }
 }
+
+pub proof fn line_keeps(words: [List<u8>], route: Route, byte: u8) {
+  require byte is not ' ' | '"' | '\\'
+  claim line_of(words, route).has(byte) == any word in words { word.has(byte) }
+
+  if words.last() is some(last) {
+    line_keeps(words[..words.size - 1], route, byte)
+    escaping_keeps(last, byte)
+  }
+}
+
+proof fn escaping_keeps(word: [u8], byte: u8) {
+  require byte != '\\'
+  claim escaped(word).has(byte) == word.has(byte)
+
+  if word.size > 0 { escaping_keeps(word[..word.size - 1], byte) }
+}

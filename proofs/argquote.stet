@@ -1,0 +1,48 @@
+// Lemmas about layers.
+
+part of argquote
+
+proof fn nests_inner(words: [List<u8>], convention: Convention, through: [Layer], depth: Int) {
+  require 0 <= depth <= through.size
+  claim if can_nest(words, convention, through) { can_nest(words, convention, through[depth..]) }
+
+  if depth > 0 { nests_inner(words, convention, through[1..], depth - 1) }
+}
+
+// Quoting neither adds nor hides the bytes that a layer refuses.
+proof fn nesting_keeps_bytes(words: [List<u8>], convention: Convention, through: [Layer]) {
+  spec line = nested_line(words, convention, through)
+  claim if can_nest(words, convention, through) { not line.has(0) }
+  claim (line.has('%') or line.has('\n') or line.has('\r'))
+    == holds_what_cmd_refuses(words, through)
+
+  if through.size == 0 {
+    line_keeps_bytes(words, convention)
+  } else {
+    nesting_keeps_bytes(words, convention, through[1..])
+    nested = nested_line(words, convention, through[1..])
+    line_keeps_bytes(bytes_of(through[0].command) + [nested], through[0].convention)
+  }
+}
+
+proof fn line_keeps_bytes(words: [List<u8>], convention: Convention) {
+  spec line = line_of(words, convention)
+  claim line.has(0) == any word in words { word.has(0) }
+  claim (line.has('%') or line.has('\n') or line.has('\r')) == has_what_cmd_refuses(words)
+
+  line_keeps(words, convention, 0)
+  line_keeps(words, convention, '%')
+  line_keeps(words, convention, '\n')
+  line_keeps(words, convention, '\r')
+}
+
+proof fn line_keeps(words: [List<u8>], convention: Convention, byte: u8) {
+  require byte is 0 | '%' | '\n' | '\r'
+  claim line_of(words, convention).has(byte) == any word in words { word.has(byte) }
+
+  posix.line_keeps(words, none, byte)
+  posix.line_keeps(words, :double, byte)
+  windows.line_keeps(words, :direct, byte)
+  windows.line_keeps(words, :through_cmd, byte)
+  cmd.line_keeps(words, byte)
+}
