@@ -90,11 +90,11 @@ export fn join(arguments: [Text], convention: Convention, through: [Layer] = [])
 export fn split(line: Str, convention: Convention, through: [Layer] = []) -> List<Text>
     fails Unreadable uses nothing {
   spec whole = arguments_in(line.bytes, convention, through)
-  claim if whole is some(expected) { succeeds and bytes_of(result) == expected }
+  claim if whole is some(expected) { succeeds and bytes_of(result) == expected } else { fails }
 
   var nested: Text = line
   for depth, layer in through {
-    invariant whole is none or arguments_in(nested.bytes, convention, through[depth..]) == whole
+    invariant arguments_in(nested.bytes, convention, through[depth..]) == whole
 
     var command = split_layer(nested, layer.convention, depth)
     nested = command.pop() else fail Unreadable { layer: depth, flaw: :wrong_command }
@@ -176,6 +176,8 @@ fn refusal(argument: Str, is_program: Bool, convention: Convention, is_reread: B
 fn split_layer(line: Str, convention: Convention, depth: Int) -> List<Text> fails Unreadable {
   claim if words_in(line.bytes, convention) is some(expected) {
     succeeds and bytes_of(result) == expected
+  } else {
+    fails
   }
 
   if line.find('\0') is some(at) { fail Unreadable { layer: depth, flaw: :nul_byte(at) } }
@@ -248,7 +250,7 @@ spec fn line_of(words: [List<u8>], convention: Convention) -> [u8] {
   }
 }
 
-// What `split` is sure to return for a line, where that's known.
+// What `split` returns for a line, or none if it fails.
 spec fn arguments_in(line: [u8], convention: Convention, through: [Layer]) -> List<List<u8>>? {
   if through.size == 0 { return words_in(line, convention) }
   words = try words_in(line, through[0].convention)

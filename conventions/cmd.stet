@@ -13,11 +13,16 @@ const blanks = ascii_set(" \t")
 
 fn is_operator(byte: u8) -> Bool { byte is '&' | '|' | '<' | '>' | '(' | ')' }
 
-// The words that `split` is sure to return for a line. This covers every line that `join` writes.
+// The words that `split` returns for a line, or none if it fails.
 pub spec fn words_in(line: [u8]) -> List<List<u8>>? {
   words = windows.words_in(try without_carets(line))
-  may_be_syntax = words.size > 0 and line.first() != '"' and windows.may_be_cmd_syntax(words[0])
+  may_be_syntax =
+    words.size > 0 and not begins_with_quote(line) and windows.may_be_cmd_syntax(words[0])
   if may_be_syntax { none } else { words }
+}
+
+spec fn begins_with_quote(line: [u8]) -> Bool {
+  if line.first() is some(' ' | '\t') { begins_with_quote(line[1..]) } else { line.first() == '"' }
 }
 
 pub spec fn is_quotable(text: [u8]) -> Bool {
@@ -101,7 +106,7 @@ table step(mode: Mode, byte: u8) -> Step {
 // Returns the arguments that the program would get, or fails if cmd.exe would do anything more than
 // start it.
 pub fn split(line: [u8]) -> List<List<u8>> fails Flaw {
-  claim if words_in(line) is some(expected) { succeeds and result == expected }
+  claim if words_in(line) is some(expected) { succeeds and result == expected } else { fails }
   claim if succeeds and is_utf8(line) { are_utf8(result) }
 
   words = windows.split(remove_carets(line))
@@ -110,12 +115,12 @@ pub fn split(line: [u8]) -> List<List<u8>> fails Flaw {
 }
 
 fn remove_carets(line: [u8]) -> List<u8> fails Flaw {
-  claim if without_carets(line) is some(expected) { succeeds and result == expected }
+  claim if without_carets(line) is some(expected) { succeeds and result == expected } else { fails }
   claim if succeeds and is_utf8(line) { is_utf8(result) }
 
   var plain = List<u8>(), mode = Mode.bare
   for at, byte in line {
-    invariant if reading(line) is not none { is_in(line[..at], mode, plain) }
+    invariant is_in(line[..at], mode, plain)
     invariant if is_utf8(line) { is_utf8(plain + line[at..]) }
 
     proof reads_prefix(line, at + 1)

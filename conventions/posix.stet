@@ -18,18 +18,26 @@ const plain_characters = ascii_set_where(
   c => name_characters.has(c) or c is '%' | '+' | ',' | '-' | '.' | '/' | ':' | '=' | '@'
 )
 
-// The words that `split` is sure to return for a line. This covers every line that `join` writes.
+// The words that `split` returns for a line, or none if it fails.
 pub spec fn words_in(line: [u8]) -> List<List<u8>>? {
   claim if result is not none { not line.has(0) }
 
-  if line.size == 0 { return some([]) }
   end = try reading(line)
-  words = end.words + [end.word]
-  if end.mode is :word and (has_quoting_at(line, 0) or not may_be_syntax(words[0])) {
-    words
-  } else {
-    none
-  }
+  if end.mode is not :between | :finished | :word | :must_end { return none }
+  words = if end.mode is :word | :must_end { end.words + [end.word] } else { end.words }
+  if words.size > 0 and is_syntax(words[0], bare_size(line, 0)) { none } else { words }
+}
+
+// A first word is a keyword if it's all bare, and an assignment if its name and its = are.
+spec fn is_syntax(program: [u8], bare: Int) -> Bool {
+  claim if result { may_be_syntax(program) and bare > 0 }
+
+  (bare == program.size and keywords.any(keyword => keyword.bytes == program))
+    or any end in 1..program.size {
+      is_name(program[..end])
+        and ((program[end] == '=' and end < bare)
+          or (program[end] == '+' and program.get(end + 1) == '=' and end + 1 < bare))
+    }
 }
 
 // Lists what's unsafe, where the code lists what's safe, so that a slip in either shows.
@@ -253,7 +261,8 @@ table step(mode: Mode, byte: u8, starts_value: Bool) -> Step {
 // Returns the words that a shell would pass to the command, or fails if it would do anything more
 // than remove their quoting.
 pub fn split(line: [u8]) -> List<List<u8>> fails Flaw {
-  claim if words_in(line) is some(expected) { succeeds and result == expected }
+  proved require not line.has(0)
+  claim if words_in(line) is some(expected) { succeeds and result == expected } else { fails }
   claim if succeeds and is_utf8(line) { are_utf8(result) }
 
   var words = List<List<u8>>(), word = List<u8>(), mode = Mode.between, has_equals = false
@@ -264,9 +273,7 @@ pub fn split(line: [u8]) -> List<List<u8>> fails Flaw {
       is_utf8(word) and is_utf8(line[at..])
     }
 
-    invariant if reading(line) is not none {
-      is_in(line[..at], mode, words, word) and has_equals == word.has('=')
-    }
+    invariant is_in(line[..at], mode, words, word) and has_equals == word.has('=')
 
     proof reads_prefix(line, at + 1)
     proof cuts_at_ascii(word, line[at..])
@@ -309,24 +316,26 @@ pub fn split(line: [u8]) -> List<List<u8>> fails Flaw {
 
 // Fails if a shell would take the line's first word as a keyword or an assignment.
 fn check_program(line: [u8], program: [u8]) fails Flaw {
-  claim if has_quoting_at(line, 0) or not may_be_syntax(program) { succeeds }
+  claim fails == is_syntax(program, bare_size(line, 0))
 
-  (start, bare_size) = bare_start(line)
-  is_syntax = if assignment_size(program) is some(size) {
-    bare_size >= size
+  (start, bare) = bare_start(line)
+  is_shell_syntax = if assignment_size(program) is some(size) {
+    bare >= size
   } else {
-    is_keyword(program) and bare_size == program.size
+    is_keyword(program) and bare == program.size
   }
 
-  if is_syntax { fail :shell_syntax(start) }
+  if is_shell_syntax { fail :shell_syntax(start) }
 }
 
 // Returns where the first word begins, and how many of its bytes come before any quoting.
 fn bare_start(line: [u8]) -> (Int, Int) {
-  claim if has_quoting_at(line, 0) { result.1 == 0 }
+  claim result.1 == bare_size(line, 0)
 
   var at = 0, start = 0, size = 0
   while at < line.size {
+    invariant 0 <= size <= at <= line.size and bare_size(line[at..], size) == bare_size(line, 0)
+
     match line[at] {
       '\\' if line.get(at + 1) == '\n' => at += 1
       ' ' | '\t' if size == 0 => {}

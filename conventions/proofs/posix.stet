@@ -44,6 +44,19 @@ spec fn may_be_syntax(program: [u8]) -> Bool {
   program.has('=') or keywords.any(keyword => keyword.bytes == program)
 }
 
+spec fn is_name(text: [u8]) -> Bool {
+  text.first() is not some('0'..='9')
+    and every byte in text { byte is 'a'..='z' | 'A'..='Z' | '0'..='9' | '_' }
+}
+
+// How many bytes of the first word come before any quoting, if `size` have been passed already.
+spec fn bare_size(rest: [u8], size: Int) -> Int {
+  first = rest.first() else return size
+  if first == '\\' and rest.get(1) == '\n' { return bare_size(rest[2..], size) }
+  if first is ' ' | '\t' and size == 0 { return bare_size(rest[1..], 0) }
+  if first is ' ' | '\t' | '\n' | '\'' | '"' | '\\' { size } else { bare_size(rest[1..], size + 1) }
+}
+
 spec fn preferred_quote(word: [u8]) -> Quote {
   has_escapes = any byte in word { byte is '$' | '`' | '"' | '\\' | '!' }
   if word.has('\'') and not has_escapes { :double } else { :single }
