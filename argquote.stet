@@ -67,6 +67,9 @@ export fn join(arguments: [Text], convention: Convention, through: [Layer] = [])
     result.bytes == nested_line(bytes_of(arguments), convention, through)
   }
 
+  // No layer's shell finds anything in its line to expand or to run.
+  claim if succeeds { is_literal_throughout(result.bytes, convention, through) }
+
   // What a layer can't carry is refused, and nothing else is.
   claim succeeds == can_nest(bytes_of(arguments), convention, through)
 
@@ -91,6 +94,7 @@ export fn split(line: Str, convention: Convention, through: [Layer] = []) -> Lis
     fails Unreadable uses nothing {
   spec whole = arguments_in(line.bytes, convention, through)
   claim if whole is some(expected) { succeeds and bytes_of(result) == expected } else { fails }
+  claim if succeeds { is_literal_throughout(line.bytes, convention, through) }
 
   var nested: Text = line
   for depth, layer in through {
@@ -252,6 +256,8 @@ spec fn line_of(words: [List<u8>], convention: Convention) -> [u8] {
 
 // What `split` returns for a line, or none if it fails.
 spec fn arguments_in(line: [u8], convention: Convention, through: [Layer]) -> List<List<u8>>? {
+  claim if result is not none { is_literal_throughout(line, convention, through) }
+
   if through.size == 0 { return words_in(line, convention) }
   words = try words_in(line, through[0].convention)
   nested = try words.last()
@@ -265,5 +271,21 @@ spec fn words_in(line: [u8], convention: Convention) -> List<List<u8>>? {
     :posix | :posix_double => posix.words_in(line)
     :windows => windows.words_in(line)
     :cmd => cmd.words_in(line)
+  }
+}
+
+spec fn is_literal_throughout(line: [u8], convention: Convention, through: [Layer]) -> Bool {
+  if through.size == 0 { return is_literal(line, convention) }
+  words = words_in(line, through[0].convention) else return false
+  nested = words.last() else return false
+  is_literal(line, through[0].convention)
+    and is_literal_throughout(nested, convention, through[1..])
+}
+
+spec fn is_literal(line: [u8], convention: Convention) -> Bool {
+  match convention {
+    :posix | :posix_double => posix.is_literal(line)
+    :windows => true  // No shell reads it.
+    :cmd => cmd.is_literal(line)
   }
 }

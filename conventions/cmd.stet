@@ -15,6 +15,10 @@ fn is_operator(byte: u8) -> Bool { byte is '&' | '|' | '<' | '>' | '(' | ')' }
 
 // The words that `split` returns for a line, or none if it fails.
 pub spec fn words_in(line: [u8]) -> List<List<u8>>? {
+  claim if result is not none { is_literal(line) }
+
+  proof reads_literally(line)
+
   words = windows.words_in(try without_carets(line))
   may_be_syntax =
     words.size > 0 and not begins_with_quote(line) and windows.may_be_cmd_syntax(words[0])
@@ -23,6 +27,24 @@ pub spec fn words_in(line: [u8]) -> List<List<u8>>? {
 
 spec fn begins_with_quote(line: [u8]) -> Bool {
   if line.first() is some(' ' | '\t') { begins_with_quote(line[1..]) } else { line.first() == '"' }
+}
+
+// The line has no % or line break, and each operator is in quotes or after a caret. This follows
+// the quotes by itself, so that it shows a slip in `step`, which `words_in` shares.
+pub spec fn is_literal(line: [u8]) -> Bool {
+  is_quotable(line) and every at, byte in line {
+    byte is not '&' | '|' | '<' | '>' | '(' | ')' or mode_after(line[..at]) is not :bare
+  }
+}
+
+spec fn mode_after(line: [u8]) -> Mode {
+  last = line.last() else return :bare
+  match (mode_after(line[..line.size - 1]), last) {
+    (:bare, '"') => :quoted
+    (:bare, '^') => :after_caret
+    (:quoted, '"') | (:after_caret, _) => :bare
+    (mode, _) => mode
+  }
 }
 
 pub spec fn is_quotable(text: [u8]) -> Bool {

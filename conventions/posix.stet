@@ -20,12 +20,45 @@ const plain_characters = ascii_set_where(
 
 // The words that `split` returns for a line, or none if it fails.
 pub spec fn words_in(line: [u8]) -> List<List<u8>>? {
-  claim if result is not none { not line.has(0) }
+  claim if result is not none { not line.has(0) and is_literal(line) }
+
+  proof reads_literally(line)
 
   end = try reading(line)
   if end.mode is not :between | :finished | :word | :must_end { return none }
   words = if end.mode is :word | :must_end { end.words + [end.word] } else { end.words }
   if words.size > 0 and is_syntax(words[0], bare_size(line, 0)) { none } else { words }
+}
+
+// The line leaves no quote open, and has no operator, wildcard, substitution or second command.
+// This follows the quotes by itself, so that it shows a slip in `step`, which `words_in` shares.
+pub spec fn is_literal(line: [u8]) -> Bool {
+  context_after(line) is :bare | :ended
+    and every at, byte in line { not is_active(context_after(line[..at]), byte) }
+}
+
+spec type Context = bare | in_single | in_double | escaped | escaped_in_double | ended
+
+spec fn is_active(context: Context, byte: u8) -> Bool {
+  match context {
+    :bare => byte is '$' | '`' | '*' | '?' | ';' | '&' | '|' | '<' | '>' | '(' | ')'
+    :in_double => byte is '$' | '`'
+    :ended => byte is not ' ' | '\t' | '\n'
+    :in_single | :escaped | :escaped_in_double => false
+  }
+}
+
+spec fn context_after(line: [u8]) -> Context {
+  last = line.last() else return :bare
+  match (context_after(line[..line.size - 1]), last) {
+    (:bare, '\'') => :in_single
+    (:bare, '"') | (:escaped_in_double, _) => :in_double
+    (:bare, '\\') => :escaped
+    (:bare, '\n') => :ended
+    (:in_double, '\\') => :escaped_in_double
+    (:in_single, '\'') | (:in_double, '"') | (:escaped, _) => :bare
+    (context, _) => context
+  }
 }
 
 // A first word is a keyword if it's all bare, and an assignment if its name and its = are.

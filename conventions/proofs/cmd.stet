@@ -42,6 +42,12 @@ proof fn reads_prefix(line: [u8], size: Int) {
   if size < line.size { reads_prefix(line[..line.size - 1], size) }
 }
 
+proof fn reads_literally(line: [u8]) {
+  claim if reading(line) is some(now) { mode_after(line) == now.mode and is_literal(line) }
+
+  if line.size > 0 { reads_literally(line[..line.size - 1]) }
+}
+
 pub proof fn line_keeps(words: [List<u8>], byte: u8) {
   require byte is not ' ' | '"' | '\\' | '^'
   claim line_of(words).has(byte) == any word in words { word.has(byte) }

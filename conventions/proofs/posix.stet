@@ -103,6 +103,26 @@ proof fn reads_prefix(line: [u8], size: Int) {
   if size < line.size { reads_prefix(line[..line.size - 1], size) }
 }
 
+proof fn reads_literally(line: [u8]) {
+  claim if reading(line) is some(now) {
+    context_after(line) == context_of(now.mode)
+      and every at, byte in line { not is_active(context_after(line[..at]), byte) }
+  }
+
+  if line.size > 0 { reads_literally(line[..line.size - 1]) }
+}
+
+spec fn context_of(mode: Mode) -> Context {
+  match mode {
+    :between | :word | :brace | :must_end => :bare
+    :single_quoted => :in_single
+    :double_quoted => :in_double
+    :escape_between | :escape_in_word => :escaped
+    :escape_in_quotes => :escaped_in_double
+    :finished => :ended
+  }
+}
+
 proof fn reads_bare(line: [u8], argument: [u8]) {
   require is_in(line, :between, finished_words(line), []), is_safe(argument, false)
   claim is_in(line + argument, :word, finished_words(line), argument)
