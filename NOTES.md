@@ -5,6 +5,7 @@
 - **What is a layer?** It's taken to be a command, such as `ssh web1`, that gets the next line as its last argument, along with the convention that this command is written in.
 - **What should splitting do with `$HOME`, `*.log` or `a | b`?** The arguments can't be known without running something, so the line is refused.
 - **Should `cmd /c "C:\a b\p.exe" x` be written?** cmd.exe keeps those quotes only if they're the only pair and the file exists. Otherwise it strips them and starts `C:\a`. That can't be known here, so it's refused. A single argument after `/c` is taken to be a whole line, as after `sh -c`, and is accepted.
+- **Should `a.bat x=y` be split?** A batch file gets two arguments if it reads `%1` and `%2`, and passes on one if it uses `%*`. So a line for a batch file or cmd.exe is refused if it has a bare `,`, `;` or `=`, even `npm.cmd --save=x`.
 
 ## Rules that must always hold
 1. Splitting a joined line gives me back exactly my arguments, including empty ones, through every layer.
@@ -22,5 +23,6 @@
 - A program's name is quoted if it looks like a keyword or an assignment, such as `if`, `time` or `A=b`, and `split` refuses a line that begins with a bare one. To set a variable, use `env`.
 - A POSIX line that's split may end with a line break, but may not have a comment.
 - `split` takes a bare `[` or `{}` as literal only at the end of a word, as in `[ -f a ]` or `-I{}`.
-- Under `:windows` and `:cmd`, the end of the line closes an open quote, as it does on Windows. Blanks before the program are skipped.
+- Under `:windows` and `:cmd`, the end of the line closes an open quote, as it does on Windows, unless the program is a batch file or cmd.exe. Blanks before the program are skipped.
+- In a line for a batch file or cmd.exe, `split` refuses a bare parenthesis, a quote that's left open, and any quotes on cmd.exe's switch or on the first of several words after it, even where they'd do no harm, as in `cmd /c "p" x`.
 - A line's length isn't limited, though whatever runs it may have a limit.

@@ -44,7 +44,7 @@ assert join(["rm", "my file"], Convention.posix) == "rm 'my file'"
 
 cmd.exe also strips two quotes from a command that begins with one. So after its `/c`, `/k` or `/r`, an argument that needs quotes is refused unless it's the last, and so is one that needs quotes and contains that switch. To start a program whose path has a space, run it without `cmd /c`, or write `["cmd", "/c", "call", path, …]`.
 
-`split` fails with `Unreadable { layer, flaw }` if a line is malformed, if a layer isn't the command that you named, or if a shell would do more than remove quoting, as with `$HOME`, `*.log` or `a | b`.
+`split` fails with `Unreadable { layer, flaw }` if a line is malformed, if a layer isn't the command that you named, or if a shell would do more than remove quoting, as with `$HOME`, `*.log` or `a | b`. If the program is cmd.exe or a batch file, it also fails for arguments that `join` refuses, and for a line that cmd.exe would divide in another way, such as `a.bat x=y` or `cmd /c "p" "x y"`.
 
 ## What quoting can't do
 - A program still takes `-rf` as an option, and a shell still runs its own `eval` or `echo`. cmd.exe's built-in commands don't split their line by any of these rules.

@@ -154,17 +154,21 @@ fn join_layer(arguments: [Text], convention: Convention, depth: Int) -> Text fai
   }
 
   if is_reread {
-    if rereading.find_stripped(arguments, rereading.quoted_by_join(arguments)) is some(index) {
+    words = arguments.map(argument => copy argument.bytes)
+    if rereading.find_stripped(words, rereading.quoted_by_join(words)) is some(index) {
       fail Refused { layer: depth, argument: index, reason: :reread_by_cmd }
     }
   }
 
-  as_text(match convention {
+  line = as_text(match convention {
     :posix => posix.join(arguments, none)
     :posix_double => posix.join(arguments, :double)
     :windows => windows.join(arguments, if is_reread { :through_cmd } else { :direct })
     :cmd => cmd.join(arguments)
   })
+
+  proof if is_reread and convention is :windows { rereading.reads_back(bytes_of(arguments)) }
+  line
 }
 
 fn refusal(argument: Str, is_program: Bool, convention: Convention, is_reread: Bool) -> Reason? {
@@ -187,7 +191,7 @@ fn split_layer(line: Str, convention: Convention, depth: Int) -> List<Text> fail
   if line.find('\0') is some(at) { fail Unreadable { layer: depth, flaw: :nul_byte(at) } }
   words = match convention {
     :posix | :posix_double => posix.split(line)
-    :windows => windows.split(line)
+    :windows => rereading.split(line)
     :cmd => cmd.split(line)
   } catch flaw {
     fail Unreadable { layer: depth, flaw }
@@ -211,8 +215,7 @@ spec fn can_carry(convention: Convention, words: [List<u8>]) -> Bool {
 
   not program.has('"')
     and not (convention is :cmd and has_what_cmd_refuses(words))
-    and not (rereading.is_reread(program) and any word in words { not rereading.is_inert(word) })
-    and not rereading.loses_quotes(words, rereading.need_quotes(words), 0)
+    and rereading.can_carry(words)
 }
 
 spec fn has_what_cmd_refuses(words: [List<u8>]) -> Bool {
@@ -269,7 +272,7 @@ spec fn words_in(line: [u8], convention: Convention) -> List<List<u8>>? {
   if line.has(0) { return none }
   match convention {
     :posix | :posix_double => posix.words_in(line)
-    :windows => windows.words_in(line)
+    :windows => rereading.words_in(line)
     :cmd => cmd.words_in(line)
   }
 }
@@ -285,7 +288,9 @@ spec fn is_literal_throughout(line: [u8], convention: Convention, through: [Laye
 spec fn is_literal(line: [u8], convention: Convention) -> Bool {
   match convention {
     :posix | :posix_double => posix.is_literal(line)
-    :windows => true  // No shell reads it.
+    :windows => rereading.is_literal(line)
     :cmd => cmd.is_literal(line)
+      and cmd.without_carets(line) is some(plain)
+      and rereading.is_literal(plain)
   }
 }

@@ -6,6 +6,7 @@
 part proofs/cmd
 
 import ./problems { Flaw, Reason }
+import ./rereading
 import ./windows
 import ./words { are_utf8, bytes_of, cuts_at_ascii }
 
@@ -19,7 +20,7 @@ pub spec fn words_in(line: [u8]) -> List<List<u8>>? {
 
   proof reads_literally(line)
 
-  words = windows.words_in(try without_carets(line))
+  words = try rereading.words_in(try without_carets(line))
   may_be_syntax =
     words.size > 0 and not begins_with_quote(line) and windows.may_be_cmd_syntax(words[0])
   if may_be_syntax { none } else { words }
@@ -69,10 +70,13 @@ pub fn refusal(argument: [u8], is_program: Bool) -> Reason? {
 pub fn join(arguments: [Text]) -> List<u8> {
   proved require arguments.size == 0 or not arguments[0].has('"')
   proved require every argument in arguments { is_quotable(argument.bytes) and not argument.has(0) }
+  proved require rereading.can_carry(bytes_of(arguments))
   claim words_in(result) == bytes_of(arguments) and not result.has(0) and is_utf8(result)
   claim result == line_of(bytes_of(arguments))
 
-  add_carets(windows.join(arguments, :through_cmd))
+  plain = windows.join(arguments, :through_cmd)
+  proof rereading.reads_back(bytes_of(arguments))
+  add_carets(plain)
 }
 
 fn add_carets(plain: [u8]) -> List<u8> {
@@ -131,7 +135,7 @@ pub fn split(line: [u8]) -> List<List<u8>> fails Flaw {
   claim if words_in(line) is some(expected) { succeeds and result == expected } else { fails }
   claim if succeeds and is_utf8(line) { are_utf8(result) }
 
-  words = windows.split(remove_carets(line))
+  words = rereading.split(remove_carets(line))
   if words.first() is some(program) { check_program(line, program) }
   words
 }

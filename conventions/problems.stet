@@ -35,6 +35,8 @@ pub type Flaw =
   | shell_syntax(Int)
   // The line isn't its layer's command followed by exactly one argument.
   | wrong_command
+  // The program is cmd.exe or a batch file, which would change an argument or run part of it.
+  | reread_by_cmd
 
 pub Flaw is Shown {
   fn text(self) -> LogLine {
@@ -44,6 +46,7 @@ pub Flaw is Shown {
       :unfinished_escape(at) => "nothing follows the escape character at byte {at}"
       :shell_syntax(at) => "a shell would expand or act on what's at byte {at}"
       :wrong_command => "it isn't the layer's command followed by one argument"
+      :reread_by_cmd => "cmd.exe or a batch file would change an argument, or run part of it"
     }
   }
 }

@@ -1,8 +1,11 @@
 // Programs whose arguments cmd.exe reads again: cmd.exe itself, and batch files, which Windows
 // starts by way of it.
 
+part proofs/rereading
+
+import ./problems { Flaw }
 import ./windows
-import ./words { bytes_of }
+import ./words { are_utf8 }
 
 const dots_and_spaces = ascii_set(". ")
 
@@ -48,15 +51,14 @@ pub fn survives(argument: [u8]) -> Bool {
 // When the command after /c begins with a quote, cmd.exe removes that and the line's last quote.
 // That's only right if the command is a single argument. It may keep a lone pair around the name of
 // a file that exists, but nothing here can know whether one does.
-pub fn find_stripped(arguments: [Text], is_quoted: [Bool]) -> Int? {
+pub fn find_stripped(arguments: [List<u8>], is_quoted: [Bool]) -> Int? {
   proved require is_quoted.size == arguments.size
-  claim (result is not none) == loses_quotes(bytes_of(arguments), is_quoted, 0)
+  claim (result is not none) == loses_quotes(arguments, is_quoted, 0)
 
   var program = 0  // The command may be another cmd.exe, which does the same.
   while program < arguments.size and is_cmd_exe(arguments[program]) {
     invariant 0 <= program
-    invariant loses_quotes(bytes_of(arguments), is_quoted, program)
-      == loses_quotes(bytes_of(arguments), is_quoted, 0)
+    invariant loses_quotes(arguments, is_quoted, program) == loses_quotes(arguments, is_quoted, 0)
 
     switch = try find_switch(arguments, program + 1)
     if is_quoted[switch] { return switch }  // Its closing quote would be part of the command.
@@ -68,12 +70,12 @@ pub fn find_stripped(arguments: [Text], is_quoted: [Bool]) -> Int? {
   none
 }
 
-fn find_switch(arguments: [Text], start: Int) -> Int? {
+fn find_switch(arguments: [List<u8>], start: Int) -> Int? {
   proved require 0 <= start <= arguments.size
-  claim result == next_switch(bytes_of(arguments), start)
+  claim result == next_switch(arguments, start)
 
   for index in start..arguments.size {
-    invariant next_switch(bytes_of(arguments), index) == next_switch(bytes_of(arguments), start)
+    invariant next_switch(arguments, index) == next_switch(arguments, start)
 
     if switch_end(arguments[index]) is not none { return index }
   }
@@ -97,15 +99,102 @@ fn switch_end(argument: [u8]) -> Int? {
   none
 }
 
-// Which of these arguments `join` puts in quotes, leaving aside the stricter rule for a program.
-pub fn quoted_by_join(arguments: [Text]) -> List<Bool> {
-  claim result == need_quotes(bytes_of(arguments))
+// Which of these arguments `join` puts in quotes.
+pub fn quoted_by_join(arguments: [List<u8>]) -> List<Bool> {
+  claim result == need_quotes(arguments)
 
-  arguments.map(argument => not windows.can_be_bare(argument, false, :through_cmd))
+  List.filled_by(arguments.size, i => not windows.can_be_bare(arguments[i], i == 0, :through_cmd))
+}
+
+// ## Splitting
+
+// Returns the arguments of a Windows program. If cmd.exe reads them again, it fails unless they're
+// ones that `join` would carry, and cmd.exe would find the same ones in the line.
+pub fn split(line: [u8]) -> List<List<u8>> fails Flaw {
+  claim if words_in(line) is some(expected) { succeeds and result == expected } else { fails }
+  claim if succeeds and is_utf8(line) { are_utf8(result) }
+
+  arguments = windows.split(line)
+  if arguments.is_empty() or not applies_to(arguments[0]) { return arguments }
+
+  (words, is_quoted) = cut_as_cmd_does(line) else fail :reread_by_cmd
+  is_unchanged = words == arguments
+    and arguments.all(argument => survives(argument))
+    and find_stripped(arguments, is_quoted) is none
+    and find_stripped(arguments, quoted_by_join(arguments)) is none
+  if not is_unchanged { fail :reread_by_cmd }
+  arguments
+}
+
+// Returns a line's words as cmd.exe sees them, with no escapes, and whether each had quotes. It's
+// none if there's a bare parenthesis, a bare delimiter at which only a batch file would split, or a
+// quote that's left open, which would make cmd /c strip two that aren't a pair.
+fn cut_as_cmd_does(line: [u8]) -> (List<List<u8>>, List<Bool>)? {
+  claim if result is some((words, is_quoted)) {
+    words.size == is_quoted.size and cut_words(line) == between_words(words, is_quoted)
+  } else {
+    cut_words(line) is none
+  }
+
+  var words = List<List<u8>>(), is_quoted = List<Bool>()
+  var word = List<u8>(), has_quotes = false, is_open = false
+  for at, byte in line {
+    invariant cutting(line[..at]) == Cutting { words, is_quoted, word, has_quotes, is_open }
+    invariant words.size == is_quoted.size
+
+    proof cuts_prefix(line, at + 1)
+    match byte {
+      '"' => {
+        is_open = not is_open
+        has_quotes = true
+      }
+      ',' | ';' | '=' | '(' | ')' if not is_open => return none
+      ' ' | '\t' if not is_open => if has_quotes or not word.is_empty() {
+        words.push(replace(edit word, []))
+        is_quoted.push(replace(edit has_quotes, false))
+      }
+      else => word.push(byte)
+    }
+  }
+
+  if is_open { return none }
+  if has_quotes or not word.is_empty() {
+    words.push(word)
+    is_quoted.push(has_quotes)
+  }
+
+  (words, is_quoted)
 }
 
 // ## Terms for the claims
 // They call none of the code above, so that a slip in either shows.
+
+// Reading these words again, if that happens, wouldn't change them.
+pub spec fn can_carry(words: [List<u8>]) -> Bool {
+  if words.size == 0 or not is_reread(words[0]) { return true }
+  (every word in words { is_inert(word) }) and not loses_quotes(words, need_quotes(words), 0)
+}
+
+// The words that `split` returns for a line, or none if it fails.
+pub spec fn words_in(line: [u8]) -> List<List<u8>>? {
+  claim if result is not none { is_literal(line) }
+
+  proof cuts_keep_bytes(line)
+
+  words = windows.words_in(line)
+  if words.size == 0 or not is_reread(words[0]) { return words }
+  end = try cut_words(line)
+  is_unchanged =
+    end.words == words and can_carry(words) and not loses_quotes(words, end.is_quoted, 0)
+  if is_unchanged { words } else { none }
+}
+
+// If cmd.exe reads the line again, there's nothing in it to expand or to run, even inside quotes.
+pub spec fn is_literal(line: [u8]) -> Bool {
+  program = windows.words_in(line).first() else return true
+  not is_reread(program)
+    or every byte in line { byte is not '%' | '^' | '&' | '|' | '<' | '>' | '\n' | '\r' }
+}
 
 pub spec fn is_reread(program: [u8]) -> Bool { names_cmd_exe(program) or names_batch_file(program) }
 
@@ -130,20 +219,20 @@ spec fn unpadded(path: [u8]) -> [u8] {
 
 // Nothing in it could end its quotes, be expanded, or act as an operator once they're removed. A
 // backslash before a closing quote is doubled for a program, and a batch file wouldn't undo that.
-pub spec fn is_inert(argument: [u8]) -> Bool {
+spec fn is_inert(argument: [u8]) -> Bool {
   (argument.last() != '\\' or windows.is_safe(argument, false, :through_cmd))
     and every byte in argument {
       byte is not '"' | '^' | '%' | '\n' | '\r' and byte is not '&' | '|' | '<' | '>'
     }
 }
 
-pub spec fn need_quotes(words: [List<u8>]) -> List<Bool> {
-  words.map(word => not windows.is_safe(word, false, :through_cmd))
+spec fn need_quotes(words: [List<u8>]) -> List<Bool> {
+  range_list(0, words.size).map(i => not windows.is_safe(words[i], i == 0, :through_cmd))
 }
 
 // The word at `program` is cmd.exe, and there are quotes around its switch, or around the first of
 // several words after that.
-pub spec fn loses_quotes(words: [List<u8>], is_quoted: [Bool], program: Int) -> Bool {
+spec fn loses_quotes(words: [List<u8>], is_quoted: [Bool], program: Int) -> Bool {
   decreases words.size - program
 
   if not (0 <= program < words.size and names_cmd_exe(words[program])) { return false }

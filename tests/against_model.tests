@@ -3,7 +3,8 @@
 import argquote { Convention, Refused, join, split }
 import ./samples { Sample, ascii, every_text, text, texts }
 import ./windows_model {
-  after_switch, arguments_by_batch_file, arguments_by_cmd, runtime_arguments, without_outer_quotes,
+  after_switch, arguments_by_batch_file, arguments_by_cmd, batch_parameters, runtime_arguments,
+  without_outer_quotes,
 }
 
 fn has_what_cmd_refuses(text: Str) -> Bool { text.has('%') or text.has('\n') or text.has('\r') }
@@ -63,6 +64,7 @@ fn check_batch_file(argument: Str) {
     }
 
     expect arguments_by_batch_file(line) == arguments
+    expect split(line, convention) == arguments
   }
 }
 
@@ -98,6 +100,7 @@ test "cmd.exe is refused a command only if it wouldn't run it as given" {
         }
 
         expect runs(line, command)
+        expect split(line, convention) == start + command
       }
     }
   }
@@ -121,4 +124,38 @@ test "every short line splits as Windows reads it, or is refused" {
   for c in ascii.chars {
     for rest in ["{c}", "^{c}", "\"{c}\""] { check_split("p {rest}") }
   }
+}
+
+test "a batch file gets the arguments that its line splits into" {
+  var accepted = 0
+  for rest in every_text(`a"\^&= `, 5) {
+    line = "a.bat {rest}"
+    arguments = split(line, :windows) catch _ { continue }
+    accepted += 1
+    expect arguments_by_cmd(line) == arguments
+    expect arguments_by_batch_file(join(arguments, :windows)) == arguments
+
+    // A parameter keeps any quotes in its middle, as in /to:"a b".
+    expect batch_parameters(line).map(parameter => parameter.replace(`"`, "")) == arguments
+  }
+
+  expect accepted > 500
+}
+
+test "cmd /c runs the command that its line splits into" {
+  var accepted = 0
+  for rest in every_text(`a" `, 8) {
+    line = "cmd /c {rest}"
+    arguments = split(line, :windows) catch _ { continue }
+    accepted += 1
+    written = after_switch(line) else panic("the line has a switch")
+    started = runtime_arguments(without_outer_quotes(written))
+    if arguments is [_, _, whole_line] and written.starts_with(`"`) {
+      expect started == runtime_arguments(whole_line)
+    } else {
+      expect started == arguments[2..]
+    }
+  }
+
+  expect accepted > 1000
 }

@@ -1,4 +1,4 @@
-import argquote { Convention, Refused, Unreadable, join, split }
+import argquote { Convention, Layer, Refused, Unreadable, join, split }
 import ./samples { Sample, texts }
 
 test "quotes protect operators, so most lines need no carets" {
@@ -94,6 +94,42 @@ test "cmd.exe leaves quotes alone anywhere else" {
   expect join(["cmd", "/cp", "a b", "c"], convention) == `cmd /cp "a b" c`
   expect join(["cmd", "/c", "xcopy", "/c", "a b", "c"], convention) == `cmd /c xcopy /c "a b" c`
   expect join(["a.bat", "/c", "a b", "c"], convention) == `a.bat /c "a b" c`
+}
+
+test "a line isn't split if cmd.exe would change it or act on it when it reads it again" {
+  convention = each(Convention.windows, Convention.cmd)
+  line = each(
+    "a.bat a^&calc",
+    `a.bat "a&calc"`,
+    `a.bat \"a`,
+    `a.bat "a\\"`,
+    "a.bat a=b",
+    "cmd /c a^|b",
+    `cmd /c "C:\a b\p.exe" "x y"`,
+    `cmd /c "p" "x y"`,
+    `cmd /c ""C:\a b\p.exe" "x y""`,
+    `cmd "/c" p`,
+    `cmd /c "a b"c" d`,
+  )
+  expect split(line, convention) fails Unreadable { layer: 0, flaw: :reread_by_cmd }
+}
+
+test "a batch file's line is read by a shell even under :windows" {
+  line = each("a.bat a&calc", "a.bat %PATH%", "a.bat a\nb", "a.bat (a)")
+  expect split(line, :windows) fails Unreadable { layer: 0, flaw: :reread_by_cmd }
+  through = [Layer { convention: :posix, command: ["ssh", "a"] }]
+  expect split("ssh a '{line}'", :windows, through) fails Unreadable {
+    layer: 1,
+    flaw: :reread_by_cmd,
+  }
+}
+
+test "an ordinary line for a batch file or cmd.exe splits, however it's quoted" {
+  convention = each(Convention.windows, Convention.cmd)
+  expect split(` a.bat  "b" /to:"c d" café "" "e=f"`, convention)
+    == ["a.bat", "b", "/to:c d", "café", "", "e=f"]
+  expect split(`"cmd" /c p "a" "b c"`, convention) == ["cmd", "/c", "p", "a", "b c"]
+  expect split(`cmd /s /c "p a" `, convention) == ["cmd", "/s", "/c", "p a"]
 }
 
 test "other programs aren't mistaken for batch files" {

@@ -104,7 +104,7 @@ pub fn arguments_by_cmd(line: Str) -> List<Text>? {
 
 // A batch file's %~1, %~2 and so on, after its own name. They're cut at cmd.exe's delimiters, and
 // lose their outer quotes.
-fn batch_parameters(line: Str) -> List<Text> {
+pub fn batch_parameters(line: Str) -> List<Text> {
   var parameters: List<Text> = [""], in_quotes = false
   for c in line.chars {
     if c == '"' { in_quotes = not in_quotes }

@@ -19,7 +19,7 @@ spec fn is_in(line: [u8], mode: Mode, plain: [u8]) -> Bool {
   reading(line) is some(now) and now.mode == mode and now.plain == plain
 }
 
-spec fn without_carets(line: [u8]) -> List<u8>? {
+pub spec fn without_carets(line: [u8]) -> List<u8>? {
   end = try reading(line)
   if end.mode is :after_caret { none } else { end.plain }
 }

@@ -106,3 +106,10 @@ proof fn escaping_keeps(word: [u8], byte: u8) {
 
   if word.size > 0 { escaping_keeps(word[..word.size - 1], byte) }
 }
+
+pub proof fn needs_no_escapes(word: [u8]) {
+  require not word.has('"')
+  claim escaped(word) == word
+
+  if word.size > 0 { needs_no_escapes(word[..word.size - 1]) }
+}
