@@ -23,7 +23,19 @@ pub spec fn words_in(line: [u8]) -> List<List<u8>>? {
   words = try rereading.words_in(try without_carets(line))
   may_be_syntax =
     words.size > 0 and not begins_with_quote(line) and windows.may_be_cmd_syntax(words[0])
-  if may_be_syntax { none } else { words }
+  if may_be_syntax or not has_whole_name(line) { none } else { words }
+}
+
+spec fn has_whole_name(line: [u8]) -> Bool {
+  if line.first() is some(' ' | '\t') { has_whole_name(line[1..]) } else { is_whole(line, false) }
+}
+
+// The rest of a program's name has no caret or delimiter outside quotes.
+spec fn is_whole(rest: [u8], is_quoted: Bool) -> Bool {
+  first = rest.first() else return true
+  if not is_quoted and first is ' ' | '\t' { return true }
+  if not is_quoted and first is '^' | ',' | ';' | '=' | '/' { return false }
+  is_whole(rest[1..], is_quoted != (first == '"'))
 }
 
 spec fn begins_with_quote(line: [u8]) -> Bool {
@@ -76,6 +88,7 @@ pub fn join(arguments: [Text]) -> List<u8> {
 
   plain = windows.join(arguments, :through_cmd)
   proof rereading.reads_back(bytes_of(arguments))
+  proof writes_whole_name(bytes_of(arguments))
   add_carets(plain)
 }
 
@@ -137,6 +150,7 @@ pub fn split(line: [u8]) -> List<List<u8>> fails Flaw {
 
   words = rereading.split(remove_carets(line))
   if words.first() is some(program) { check_program(line, program) }
+  check_name(line)
   words
 }
 
@@ -167,4 +181,24 @@ fn remove_carets(line: [u8]) -> List<u8> fails Flaw {
 fn check_program(line: [u8], program: [u8]) fails Flaw {
   start = line.skip(0, blanks)
   if line.get(start) != '"' and windows.is_cmd_syntax(program) { fail :shell_syntax(start) }
+}
+
+// Fails if cmd.exe might end the program's name somewhere other than where the program does. Given
+// "a",b it would start a, and what it does with a^ b depends on the kind of path.
+fn check_name(line: [u8]) fails Flaw {
+  claim succeeds == has_whole_name(line)
+
+  start = line.skip(0, blanks)
+  proof skips_blanks(line, start)
+  var is_quoted = false
+  for at in start..line.size {
+    invariant is_whole(line[at..], is_quoted) == has_whole_name(line)
+
+    match line[at] {
+      '"' => is_quoted = not is_quoted
+      ' ' | '\t' if not is_quoted => return
+      '^' | ',' | ';' | '=' | '/' if not is_quoted => fail :shell_syntax(at)
+      else => {}
+    }
+  }
 }

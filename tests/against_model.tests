@@ -159,3 +159,17 @@ test "cmd /c runs the command that its line splits into" {
 
   expect accepted > 1000
 }
+
+fn check_program(line: Str) {
+  expect split(line, :windows) == runtime_arguments(line)
+  arguments = split(line, :cmd) catch _ { return }
+  expect arguments_by_cmd(line) == arguments
+}
+
+test "the program that a drawn line splits into is the one that would start" (sample: Sample) {
+  check_program(text(sample))
+}
+
+test "the program that a short line splits into is the one that would start" {
+  for line in every_text(`a"\^,/@ `, 5) { check_program(line) }
+}

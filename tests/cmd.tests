@@ -20,6 +20,15 @@ test "what's safe depends on the position" {
   expect split(" {word} b", :cmd) fails Unreadable { flaw: :shell_syntax(1), .. }
 }
 
+test "a line is refused if cmd.exe might cut its program's name short" {
+  expect split(each(`"a",b`, `"a"/b`, `abc^ d`), :cmd) fails Unreadable {
+    flaw: :shell_syntax(3),
+    ..,
+  }
+
+  expect split(`"C:\a b"\p.exe /c,d`, :cmd) == [`C:\a b\p.exe`, "/c,d"]
+}
+
 test "what cmd.exe can't carry is refused" {
   expect join(["p", "%PATH%"], :cmd) fails Refused { argument: 1, reason: :percent_sign, .. }
   expect join(["p", each("a\nb", "\r")], :cmd) fails Refused {

@@ -63,3 +63,80 @@ proof fn carets_keep(plain: [u8], hides_quotes: Bool, byte: u8) {
 
   if plain.size > 0 { carets_keep(plain[..plain.size - 1], hides_quotes, byte) }
 }
+
+proof fn skips_blanks(line: [u8], start: Int) {
+  require 0 <= start <= line.size, line.get(start) is not some(' ' | '\t')
+  require every byte in line[..start] { byte is ' ' | '\t' }
+  claim has_whole_name(line) == is_whole(line[start..], false)
+
+  if start > 0 { skips_blanks(line[1..], start - 1) }
+}
+
+// A joined line begins with its program's name and a blank, and neither gets a caret.
+proof fn writes_whole_name(words: [List<u8>]) {
+  require words.size == 0 or not words[0].has('"')
+  claim has_whole_name(line_of(words))
+
+  if words.size > 0 {
+    plain = windows.line_of(words, :through_cmd)
+    hides_quotes = plain.count(byte => byte == '"') % 2 == 1
+    name = windows.written(words[0], true, :through_cmd)
+    if windows.is_safe(words[0], true, :through_cmd) {
+      bare_gets_no_carets(name, hides_quotes)
+    } else {
+      quoted_gets_no_carets(words[0], hides_quotes)
+    }
+
+    prove with_carets(name, hides_quotes) == Writing { line: name, is_quoted: false }
+    if words.size > 1 {
+      windows.begins_with_program(words, :through_cmd)
+      prove plain[..name.size + 1] == name + [' ']
+      prove with_carets(name + [' '], hides_quotes).line == name + [' ']
+      carets_extend(plain, name.size + 1, hides_quotes)
+    }
+
+    line = line_of(words)
+    prove name.is_prefix_of(line) and line.get(name.size) is none | some(' ')
+    if windows.is_safe(words[0], true, :through_cmd) {
+      passes_over(line, name.size, false)
+    } else {
+      passes_over(line[1..], words[0].size, true)
+      prove is_whole(line[name.size..], false)
+      prove is_whole(line[1..][words[0].size..], true)
+    }
+  }
+}
+
+proof fn bare_gets_no_carets(name: [u8], hides_quotes: Bool) {
+  require every byte in name { byte is not '"' | '^' | '&' | '|' | '<' | '>' | '(' | ')' }
+  claim with_carets(name, hides_quotes) == Writing { line: name, is_quoted: false }
+
+  if name.size > 0 { bare_gets_no_carets(name[..name.size - 1], hides_quotes) }
+}
+
+proof fn quoted_gets_no_carets(name: [u8], hides_quotes: Bool) {
+  require not name.has('"')
+  claim with_carets(['"'] + name, hides_quotes) == Writing { line: ['"'] + name, is_quoted: true }
+
+  if name.size > 0 { quoted_gets_no_carets(name[..name.size - 1], hides_quotes) }
+}
+
+proof fn carets_extend(plain: [u8], size: Int, hides_quotes: Bool) {
+  require 0 <= size <= plain.size
+
+  spec start = with_carets(plain[..size], hides_quotes).line
+  claim start.is_prefix_of(with_carets(plain, hides_quotes).line)
+
+  if size < plain.size { carets_extend(plain[..plain.size - 1], size, hides_quotes) }
+}
+
+proof fn passes_over(rest: [u8], size: Int, is_quoted: Bool) {
+  require 0 <= size <= rest.size
+  require every byte in rest[..size] {
+    byte != '"' and (is_quoted or byte is not ' ' | '\t' | '^' | ',' | ';' | '=' | '/')
+  }
+
+  claim is_whole(rest, is_quoted) == is_whole(rest[size..], is_quoted)
+
+  if size > 0 { passes_over(rest[1..], size - 1, is_quoted) }
+}

@@ -113,3 +113,10 @@ pub proof fn needs_no_escapes(word: [u8]) {
 
   if word.size > 0 { needs_no_escapes(word[..word.size - 1]) }
 }
+
+pub proof fn begins_with_program(words: [List<u8>], route: Route) {
+  require words.size > 1
+  claim (written(words[0], true, route) + [' ']).is_prefix_of(line_of(words, route))
+
+  if words.size > 2 { begins_with_program(words[..words.size - 1], route) }
+}
