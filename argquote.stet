@@ -96,6 +96,9 @@ export fn split(line: Str, convention: Convention, through: [Layer] = []) -> Lis
   claim if whole is some(expected) { succeeds and bytes_of(result) == expected } else { fails }
   claim if succeeds { is_literal_throughout(line.bytes, convention, through) }
 
+  // It never returns arguments that their convention would refuse to join.
+  claim if succeeds { can_carry(convention, bytes_of(result)) }
+
   var nested: Text = line
   for depth, layer in through {
     invariant arguments_in(nested.bytes, convention, through[depth..]) == whole
@@ -260,6 +263,9 @@ spec fn line_of(words: [List<u8>], convention: Convention) -> [u8] {
 // What `split` returns for a line, or none if it fails.
 spec fn arguments_in(line: [u8], convention: Convention, through: [Layer]) -> List<List<u8>>? {
   claim if result is not none { is_literal_throughout(line, convention, through) }
+  claim if result is some(words) { can_carry(convention, words) }
+
+  proof splits_what_it_carries(line, convention)
 
   if through.size == 0 { return words_in(line, convention) }
   words = try words_in(line, through[0].convention)

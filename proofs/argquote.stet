@@ -46,3 +46,12 @@ proof fn line_keeps(words: [List<u8>], convention: Convention, byte: u8) {
   windows.line_keeps(words, :through_cmd, byte)
   cmd.line_keeps(words, byte)
 }
+
+proof fn splits_what_it_carries(line: [u8], convention: Convention) {
+  claim if words_in(line, convention) is some(words) { can_carry(convention, words) }
+
+  posix.reads_no_nul(line)
+  windows.reads_from_line(line)
+  cmd.reads_from_line(line)
+  if cmd.without_carets(line) is some(plain) { windows.reads_from_line(plain) }
+}

@@ -140,3 +140,11 @@ proof fn passes_over(rest: [u8], size: Int, is_quoted: Bool) {
 
   if size > 0 { passes_over(rest[1..], size - 1, is_quoted) }
 }
+
+pub proof fn reads_from_line(line: [u8]) {
+  claim if reading(line) is some(now) {
+    every byte in now.plain { line.has(byte) }
+  }
+
+  if line.size > 0 { reads_from_line(line[..line.size - 1]) }
+}

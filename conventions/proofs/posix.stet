@@ -146,3 +146,11 @@ proof fn quoting_keeps(word: [u8], quote: Quote, byte: u8) {
 
   if word.size > 0 { quoting_keeps(word[..word.size - 1], quote, byte) }
 }
+
+pub proof fn reads_no_nul(line: [u8]) {
+  claim if reading(line) is some(now) {
+    not now.word.has(0) and every word in now.words { not word.has(0) }
+  }
+
+  if line.size > 0 { reads_no_nul(line[..line.size - 1]) }
+}

@@ -120,3 +120,29 @@ pub proof fn begins_with_program(words: [List<u8>], route: Route) {
 
   if words.size > 2 { begins_with_program(words[..words.size - 1], route) }
 }
+
+// Every byte that's read comes from the line, and a program's name never gets a quote.
+pub proof fn reads_from_line(line: [u8]) {
+  claim every word in words_in(line) {
+    every byte in word { line.has(byte) }
+  }
+
+  claim if words_in(line).first() is some(program) { not program.has('"') }
+
+  keeps_from_line(line)
+}
+
+proof fn keeps_from_line(line: [u8]) {
+  spec now = reading(line)
+  claim every word in now.words + [now.word] {
+    every byte in word { line.has(byte) }
+  }
+
+  claim if now.mode is :start | :program | :quoted_program {
+    now.words.size == 0 and not now.word.has('"')
+  } else {
+    now.words.size > 0 and not now.words[0].has('"')
+  }
+
+  if line.size > 0 { keeps_from_line(line[..line.size - 1]) }
+}
