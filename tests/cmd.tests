@@ -100,6 +100,7 @@ test "cmd.exe leaves quotes alone anywhere else" {
   convention = each(Convention.windows, Convention.cmd)
   expect join(["cmd", "/c", "call", `C:\a b\p.exe`, "x y"], convention)
     == `cmd /c call "C:\a b\p.exe" "x y"`
+  expect join(["cmd", "/d", "a b", "c"], convention) == `cmd /d "a b" c`
   expect join(["cmd", "/cp", "a b", "c"], convention) == `cmd /cp "a b" c`
   expect join(["cmd", "/c", "xcopy", "/c", "a b", "c"], convention) == `cmd /c xcopy /c "a b" c`
   expect join(["a.bat", "/c", "a b", "c"], convention) == `a.bat /c "a b" c`

@@ -4,7 +4,7 @@ import ./samples { Sample, texts }
 
 test "blanks separate arguments" {
   expect split(" ls \t -l  café ", :posix) == ["ls", "-l", "café"]
-  expect split("ls -l\n", :posix) == ["ls", "-l"]
+  expect split(each("ls -l\n", "ls -l \n\t \n"), :posix) == ["ls", "-l"]
   expect split(each("", " \t", "\n"), :posix).is_empty()
 }
 

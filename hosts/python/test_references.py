@@ -66,6 +66,11 @@ class RealShells(unittest.TestCase):
             for convention in POSIX:
                 self.assert_shells_read(join([name, "x"], convention), [name, "x"])
 
+    def test_no_keyword_of_bash_is_split_as_a_program(self):
+        for keyword in subprocess.check_output([BASH, "-c", "compgen -k"], text=True).split():
+            with self.assertRaises(Unreadable, msg=keyword):
+                split(keyword + " x", Convention.posix)
+
     def test_shells_inside_shells(self):
         rng = random.Random(1)
         for _ in range(150):
