@@ -189,7 +189,6 @@ fn check_name(line: [u8]) fails Flaw {
   claim succeeds == has_whole_name(line)
 
   start = line.skip(0, blanks)
-  proof skips_blanks(line, start)
   var is_quoted = false
   for at in start..line.size {
     invariant is_whole(line[at..], is_quoted) == has_whole_name(line)

@@ -367,6 +367,7 @@ fn bare_start(line: [u8]) -> (Int, Int) {
 
   var at = 0, start = 0, size = 0
   while at < line.size {
+    // Counting on from here gives what counting from the start does.
     invariant 0 <= size <= at <= line.size and bare_size(line[at..], size) == bare_size(line, 0)
 
     match line[at] {

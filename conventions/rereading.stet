@@ -57,7 +57,6 @@ pub fn find_stripped(arguments: [List<u8>], is_quoted: [Bool]) -> Int? {
 
   var program = 0  // The command may be another cmd.exe, which does the same.
   while program < arguments.size and is_cmd_exe(arguments[program]) {
-    invariant 0 <= program
     invariant loses_quotes(arguments, is_quoted, program) == loses_quotes(arguments, is_quoted, 0)
 
     switch = try find_switch(arguments, program + 1)
@@ -75,8 +74,6 @@ fn find_switch(arguments: [List<u8>], start: Int) -> Int? {
   claim result == next_switch(arguments, start)
 
   for index in start..arguments.size {
-    invariant next_switch(arguments, index) == next_switch(arguments, start)
-
     if switch_end(arguments[index]) is not none { return index }
   }
 
@@ -91,8 +88,6 @@ fn switch_end(argument: [u8]) -> Int? {
   }
 
   for at, byte in argument {
-    invariant not has_switch(argument[..at])
-
     if argument.get(at - 1) == '/' and byte.lower_ascii() is 'c' | 'k' | 'r' { return at + 1 }
   }
 

@@ -93,7 +93,6 @@ pub fn join(arguments: [Text], route: Route) -> List<u8> {
 
   var line = List<u8>()
   for index, argument in arguments {
-    invariant line == line_of(bytes_of(arguments)[..index], route)
     invariant if index == 0 {
       line.size == 0
     } else {

@@ -30,10 +30,10 @@ proof fn line_keeps_bytes(words: [List<u8>], convention: Convention) {
   claim line.has(0) == any word in words { word.has(0) }
   claim (line.has('%') or line.has('\n') or line.has('\r')) == has_what_cmd_refuses(words)
 
-  line_keeps(words, convention, 0)
-  line_keeps(words, convention, '%')
-  line_keeps(words, convention, '\n')
-  line_keeps(words, convention, '\r')
+  line_keeps(words, convention, 0)     // Every convention refuses this,
+  line_keeps(words, convention, '%')   // and cmd.exe refuses this,
+  line_keeps(words, convention, '\n')  // a line feed
+  line_keeps(words, convention, '\r')  // and a carriage return.
 }
 
 proof fn line_keeps(words: [List<u8>], convention: Convention, byte: u8) {

@@ -64,14 +64,6 @@ proof fn carets_keep(plain: [u8], hides_quotes: Bool, byte: u8) {
   if plain.size > 0 { carets_keep(plain[..plain.size - 1], hides_quotes, byte) }
 }
 
-proof fn skips_blanks(line: [u8], start: Int) {
-  require 0 <= start <= line.size, line.get(start) is not some(' ' | '\t')
-  require every byte in line[..start] { byte is ' ' | '\t' }
-  claim has_whole_name(line) == is_whole(line[start..], false)
-
-  if start > 0 { skips_blanks(line[1..], start - 1) }
-}
-
 // A joined line begins with its program's name and a blank, and neither gets a caret.
 proof fn writes_whole_name(words: [List<u8>]) {
   require words.size == 0 or not words[0].has('"')
