@@ -13,6 +13,7 @@
 3. Nothing in my arguments is expanded, or run as another command, by the shell that reads the line.
 4. An argument that a convention can't carry is refused, and never changed or dropped. Nothing else is refused.
 5. Joining and splitting never run anything.
+6. A line isn't split if a shell would do more with it than remove its quoting, even a cmd.exe that reads it a second time.
 
 ## Other rules that a user would notice
 - No arguments join to an empty line, and a blank line splits to no arguments.
@@ -24,6 +25,6 @@
 - A POSIX line that's split may end with a line break, but may not have a comment.
 - `split` takes a bare `[` or `{}` as literal only at the end of a word, as in `[ -f a ]` or `-I{}`.
 - Under `:windows` and `:cmd`, the end of the line closes an open quote, as it does on Windows, unless the program is a batch file or cmd.exe. Blanks before the program are skipped.
-- Under `:cmd`, `split` refuses a program's name that has a caret, or a `,`, `;`, `=` or `/` outside quotes, since cmd.exe may end the name there.
+- Under `:cmd`, `split` refuses a program's name that has a `^`, `,`, `;`, `=` or `/` outside quotes, since cmd.exe may end the name there.
 - In a line for a batch file or cmd.exe, `split` refuses a bare parenthesis, a quote that's left open, and any quotes on cmd.exe's switch or on the first of several words after it, even where they'd do no harm, as in `cmd /c "p" x`.
 - A line's length isn't limited, though whatever runs it may have a limit.
