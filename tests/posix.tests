@@ -67,6 +67,13 @@ test "a keyword or an assignment isn't taken for a program" {
   expect split(line, :posix) fails Unreadable { flaw: :shell_syntax(1), .. }
 }
 
+test "an array's subscript isn't taken for a program and its arguments" {
+  line = each(" a[ '$(reboot)' ]=1", " a[ b ]", " a_1[", " a\\\n[ b ]")
+  expect split(line, :posix) fails Unreadable { flaw: :shell_syntax(1), .. }
+  expect split(each(`'a'[ b ]`, `a\[ b ]`), :posix) == ["a[", "b", "]"]
+  expect split("[ a[ = b ]", :posix) == ["[", "a[", "=", "b", "]"]
+}
+
 test "a program may look like a keyword or an assignment" {
   expect split(each(`'if'`, `\if`, `i"f"`), :posix) == ["if"]
   expect split(each(`'A=b'`, `A\=b`), :posix) == ["A=b"]
