@@ -26,6 +26,11 @@ def every_text(characters, longest):
         yield from map("".join, itertools.product(characters, repeat=size))
 
 
+def is_found_on_path(name):
+    """However they're quoted, the rest are paths, built-in commands, or bash's names for jobs."""
+    return name not in ["", ".", "..", ":", "["] and "/" not in name and not name.startswith("%")
+
+
 class RealShells(unittest.TestCase):
     """Each shell runs in a scratch folder, whose programs are the only ones on its PATH."""
 
@@ -93,6 +98,22 @@ class RealShells(unittest.TestCase):
             accepted += 1
             self.assert_shells_read(line, arguments)
         self.assertGreater(accepted, 1000)
+
+    def test_a_line_that_splits_starts_the_same_program_in_a_shell(self):
+        rng = random.Random(3)
+        starts = ["a" + c for c in ASCII] + [c + "a" for c in ASCII]
+        starts += [rng.choice(["", "a"]) + random_text(rng) for _ in range(2000)]
+        accepted = 0
+        for line in (start + " b ]=c" for start in starts):
+            try:
+                arguments = split(line, Convention.posix)
+            except Unreadable:
+                continue
+            if is_found_on_path(arguments[0]):
+                accepted += 1
+                self.add_program(arguments[0])
+                self.assert_shells_read(" " + line, arguments)  # The blank ends the shell's options.
+        self.assertGreater(accepted, 500)
 
 
 class Windows(unittest.TestCase):
