@@ -61,14 +61,14 @@ spec fn context_after(line: [u8]) -> Context {
   }
 }
 
-// A first word is a keyword if it's all bare, and an assignment if its name and its = are.
+// A first word is a keyword if it's all bare, and an assignment if its name and its = or [ are.
 spec fn is_syntax(program: [u8], bare: Int) -> Bool {
   claim if result { may_be_syntax(program) and bare > 0 }
 
   (bare == program.size and keywords.any(keyword => keyword.bytes == program))
     or any end in 1..program.size {
       is_name(program[..end])
-        and ((program[end] == '=' and end < bare)
+        and ((program[end] is '=' | '[' and end < bare)
           or (program[end] == '+' and program.get(end + 1) == '=' and end + 1 < bare))
     }
 }
@@ -388,10 +388,11 @@ fn bare_start(line: [u8]) -> (Int, Int) {
 
 fn is_keyword(word: [u8]) -> Bool { keywords.any(keyword => keyword.bytes == word) }
 
-// Returns the size of the NAME= or NAME+= that a word begins with.
+// Returns the size of the NAME=, NAME+= or NAME[ that a word begins with. After NAME[, bash reads
+// on to the ] as an array's subscript, and runs any $(…) in it, even one in single quotes.
 fn assignment_size(word: [u8]) -> Int? {
   end = word.skip(0, name_characters)
   if end == 0 or word[0].is_digit() { return none }
-  if word[end..].starts_with("=") { return end + 1 }
+  if word.get(end) is some('=' | '[') { return end + 1 }
   if word[end..].starts_with("+=") { end + 2 } else { none }
 }

@@ -41,7 +41,7 @@ spec fn has_quoting_at(line: [u8], at: Int) -> Bool {
 }
 
 spec fn may_be_syntax(program: [u8]) -> Bool {
-  program.has('=') or keywords.any(keyword => keyword.bytes == program)
+  program.has('=') or program.has('[') or keywords.any(keyword => keyword.bytes == program)
 }
 
 spec fn is_name(text: [u8]) -> Bool {
