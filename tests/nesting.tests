@@ -16,6 +16,14 @@ test "each layer has its own convention" {
     == `ssh gate "ssh win 'p \"a b\\\\\" \"\"'"`
 }
 
+test "a nested line isn't one of its layer's options" {
+  expect join(["-oProxyCommand", "reboot"], :posix, through: [ssh("web")])
+    == `ssh web "'-oProxyCommand' reboot"`
+  expect join(["+p", "-a", "+b"], :posix, through: [ssh("web")]) == `ssh web "'+p' -a +b"`
+  expect join(["-p", "-a"], each(Convention.windows, Convention.cmd), through: [ssh("win")])
+    == `ssh win '"-p" -a'`
+}
+
 test "no arguments and empty arguments are told apart through any two layers" {
   arguments = List<Text>.filled(each(0..3), "")
   convention = each(Convention.all)
