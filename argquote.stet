@@ -70,6 +70,11 @@ export fn join(arguments: [Text], convention: Convention, through: [Layer] = [])
   // No layer's shell finds anything in its line to expand or to run.
   claim if succeeds { is_literal_throughout(result.bytes, convention, through) }
 
+  // No layer's command can take the line that's nested in it for one of its own options.
+  claim every depth in 0..=through.size {
+    nested_line(bytes_of(arguments), convention, through[depth..]).first() is not some('-' | '+')
+  }
+
   // What a layer can't carry is refused, and nothing else is.
   claim succeeds == can_nest(bytes_of(arguments), convention, through)
 

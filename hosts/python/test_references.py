@@ -71,6 +71,13 @@ class RealShells(unittest.TestCase):
             for convention in POSIX:
                 self.assert_shells_read(join([name, "x"], convention), [name, "x"])
 
+    def test_programs_with_odd_names_inside_a_shell(self):
+        for name in filter(is_found_on_path, [c + "a" for c in ASCII]):
+            self.add_program(name)
+            for convention, shell in zip(POSIX, SHELLS):
+                through = [Layer(convention=convention, command=shell)]
+                self.assert_shells_read(join([name, "x"], convention, through), [name, "x"])
+
     def test_no_keyword_of_bash_is_split_as_a_program(self):
         for keyword in subprocess.check_output([BASH, "-c", "compgen -k"], text=True).split():
             with self.assertRaises(Unreadable, msg=keyword):
