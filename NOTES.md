@@ -22,6 +22,7 @@
 - The two POSIX conventions split alike, and each reads all of a shell's quotes and escapes, apart from bash's `$'…'` and `$"…"`.
 - Anything outside ASCII is quoted, and so are `~`, `#`, `!` and `^` in any position. Arguments and lines have to be UTF-8.
 - A program's name is quoted if it looks like a keyword or an assignment, such as `if`, `time` or `A=b`, and `split` refuses a line that begins with a bare one. To set a variable, use `env`.
+- In every convention, a program's name is quoted if it begins with `-` or `+`, so that `ssh` or `sh -c` can't take the line for an option.
 - A POSIX line that's split may end with a line break, but may not have a comment.
 - `split` takes a bare `[` or `{}` as literal only at the end of a word, as in `[ -f a ]` or `-I{}`. It refuses a line that begins like `a[ 1 ]`, which bash reads as an assignment to an array.
 - Under `:windows` and `:cmd`, the end of the line closes an open quote, as it does on Windows, unless the program is a batch file or cmd.exe. Blanks before the program are skipped.

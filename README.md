@@ -56,6 +56,7 @@ cmd.exe also strips two quotes from a command that begins with one. So the argum
 These hold for every call that returns, so they leave out running out of memory. Each holds through any layers, in any conventions.
 - **The round trip.** If `join` returns a line, `split` gives back exactly the arguments, including empty ones. That's about the package's own readers.
 - **What's bare.** In the line that `join` returns, an argument is bare exactly when it isn't empty and is safe in its position. The claim gives the whole line, with its choice of quotes. The lists of unsafe characters and keywords are the package's own.
+- **No options.** No line that `join` writes begins with `-` or `+`, so `ssh` or `sh -c` can't take a nested line for one of its own options.
 - **What `join` refuses.** It fails exactly when some layer's command, with the line that's nested in it, has something that's listed above as refused. That includes recognizing cmd.exe and batch files by name. If each Windows layer names some other program, commands that can be carried alone can be nested, unless there's a `%` or a line break anywhere inside a `:cmd` layer.
 - **Nothing to run.** In every line that `join` writes or `split` accepts:
   - A POSIX shell meets no unclosed quote, no bare `; & | < > ( ) * ?`, no `$` or backtick that it would expand, and nothing but blanks after a bare line break.

@@ -70,10 +70,8 @@ export fn join(arguments: [Text], convention: Convention, through: [Layer] = [])
   // No layer's shell finds anything in its line to expand or to run.
   claim if succeeds { is_literal_throughout(result.bytes, convention, through) }
 
-  // No layer's command can take the line that's nested in it for one of its own options.
-  claim every depth in 0..=through.size {
-    nested_line(bytes_of(arguments), convention, through[depth..]).first() is not some('-' | '+')
-  }
+  // No command can take this line for one of its options. `nested_line` says so of those inside it.
+  claim if succeeds { result.bytes.first() is not some('-' | '+') }
 
   // What a layer can't carry is refused, and nothing else is.
   claim succeeds == can_nest(bytes_of(arguments), convention, through)
@@ -250,6 +248,8 @@ spec fn is_ordinary(layer: Layer) -> Bool {
 }
 
 spec fn nested_line(words: [List<u8>], convention: Convention, through: [Layer]) -> [u8] {
+  claim result.first() is not some('-' | '+')
+
   if through.size == 0 { return line_of(words, convention) }
   nested = nested_line(words, convention, through[1..])
   line_of(bytes_of(through[0].command) + [nested], through[0].convention)

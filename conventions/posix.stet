@@ -3,7 +3,7 @@
 part proofs/posix
 
 import ./problems { Flaw }
-import ./words { are_utf8, bytes_of, cuts_at_ascii }
+import ./words { are_utf8, bytes_of, cuts_at_ascii, looks_like_option }
 
 // A shell takes these as its own syntax if they're bare and come first. Some are only bash's.
 const keywords: List<Text> = [
@@ -77,7 +77,7 @@ spec fn is_syntax(program: [u8], bare: Int) -> Bool {
 spec fn is_safe(argument: [u8], is_program: Bool) -> Bool {
   argument.size > 0
     and argument[0] != '='
-    and not (is_program and may_be_syntax(argument))
+    and not (is_program and (may_be_syntax(argument) or argument[0] is '-' | '+'))
     and every byte in argument {
       ' ' < byte <= '~'
         and byte is not '\'' | '"' | '\\' | '$' | '`' | '~' | '#' | '!' | '^'
@@ -87,6 +87,8 @@ spec fn is_safe(argument: [u8], is_program: Bool) -> Bool {
 
 // The line that `join` writes. An argument is bare exactly when it's safe in its position.
 pub spec fn line_of(words: [List<u8>], quote: Quote?) -> [u8] {
+  claim result.first() is not some('-' | '+')
+
   last = words.last() else return []
   if words.size == 1 { return written(last, true, quote) }
   line_of(words[..words.size - 1], quote) + [' '] + written(last, false, quote)
@@ -153,6 +155,7 @@ fn can_be_bare(argument: [u8], is_program: Bool) -> Bool {
   if argument.is_empty() { return false }
   if argument[0] == '=' { return false }  // zsh expands =name to a program's path.
   if is_program and (argument.has('=') or is_keyword(argument)) { return false }
+  if is_program and looks_like_option(argument) { return false }
   argument.all(byte => plain_characters.has(byte))
 }
 

@@ -6,7 +6,7 @@
 part proofs/windows
 
 import ./problems { Reason }
-import ./words { are_utf8, bytes_of, cuts_at_ascii }
+import ./words { are_utf8, bytes_of, cuts_at_ascii, looks_like_option }
 
 // This leaves out more than blanks and quotes, since programs that are built with MinGW or Cygwin
 // expand wildcards and remove single quotes in a bare argument.
@@ -42,6 +42,7 @@ pub spec fn may_be_cmd_syntax(program: [u8]) -> Bool {
 // Lists what's unsafe, where the code lists what's safe, so that a slip in either shows.
 pub spec fn is_safe(argument: [u8], is_program: Bool, route: Route) -> Bool {
   argument.size > 0
+    and not (is_program and argument[0] is '-' | '+')
     and not (route is :through_cmd and is_program and may_be_cmd_syntax(argument))
     and every byte in argument {
       ' ' < byte <= '~'
@@ -53,6 +54,8 @@ pub spec fn is_safe(argument: [u8], is_program: Bool, route: Route) -> Bool {
 
 // The line that `join` writes. An argument is bare exactly when it's safe in its position.
 pub spec fn line_of(words: [List<u8>], route: Route) -> [u8] {
+  claim result.first() is not some('-' | '+')
+
   last = words.last() else return []
   if words.size == 1 { return written(last, true, route) }
   line_of(words[..words.size - 1], route) + [' '] + written(last, false, route)
@@ -136,6 +139,7 @@ fn put_argument(edit line: List<u8>, argument: [u8], is_program: Bool, route: Ro
 pub fn can_be_bare(argument: [u8], is_program: Bool, route: Route) -> Bool {
   claim result == is_safe(argument, is_program, route)
 
+  if is_program and looks_like_option(argument) { return false }
   if route is :through_cmd {
     if is_program and is_cmd_syntax(argument) { return false }
     if argument.has(',') or argument.has('=') { return false }  // A batch file splits at these.

@@ -1,4 +1,10 @@
-// Terms that the claims of every convention share.
+// What every convention shares.
+
+// A line mustn't begin like this, or a command that's given it, such as `ssh web1` or `sh -c`,
+// would take it for options of its own.
+pub fn looks_like_option(program: [u8]) -> Bool { program.first() is some('-' | '+') }
+
+// ## Terms for the claims
 
 pub spec fn bytes_of(arguments: [Text]) -> List<List<u8>> {
   arguments.map(argument => argument.bytes)

@@ -27,6 +27,8 @@ pub spec fn without_carets(line: [u8]) -> List<u8>? {
 spec data Writing { line: List<u8>, is_quoted: Bool }
 
 spec fn with_carets(plain: [u8], hides_quotes: Bool) -> Writing {
+  claim result.line.first() == plain.first() or result.line.first() == '^'
+
   last = plain.last() else return Writing { line: [], is_quoted: false }
   now = with_carets(plain[..plain.size - 1], hides_quotes)
   is_special = last is '^' | '&' | '|' | '<' | '>' | '(' | ')'

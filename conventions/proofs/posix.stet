@@ -80,6 +80,7 @@ spec fn in_quotes(word: [u8], quote: Quote) -> [u8] {
 // A quoted word, without the quote that closes it.
 spec fn left_open(word: [u8], quote: Quote) -> [u8] {
   claim result.size >= word.size + Int(word.size > 0)
+  claim result.first() is none | some('\'' | '"' | '\\')
 
   last = word.last() else return []
   before = word[..word.size - 1]
