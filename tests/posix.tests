@@ -97,6 +97,12 @@ test "the double-quote style escapes what's still special inside its quotes" {
   expect join(["a", "hi! you", "!"], :posix_double) == `a "hi"\!" you" \!`
 }
 
+test "no escape comes right after a character outside ASCII" {
+  expect join(["a", "中$(reboot)"], :posix_double) == `a "中""\$(reboot)"`
+  expect join(["a", `中"`, "中 文", "中!"], :posix_double) == `a "中""\"" "中 文" "中"\!`
+  expect join(["a", `中$\`, "中'$"], :posix) == `a '中$\' '中'\''$'`
+}
+
 test "what's safe depends on the position" {
   word = each("A=b", "if", "time")
   expect join([word, word], :posix) == "'{word}' {word}"
