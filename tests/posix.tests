@@ -1,6 +1,6 @@
 import argquote { Convention, Refused, Unreadable, join, split }
 import shlex
-import ./samples { Sample, texts }
+import ./samples { Sample, ascii, texts }
 
 test "blanks separate arguments" {
   expect split(" ls \t -l  café ", :posix) == ["ls", "-l", "café"]
@@ -119,4 +119,34 @@ test "a joined line splits back, here and in shlex" (samples: List<Sample>) {
   line = join(arguments, convention)
   expect split(line, convention) == arguments
   expect shlex.split(line) == arguments
+}
+
+// In GBK, Big5 and Shift JIS, a byte outside ASCII may make one character with any byte from @ on,
+// which then means nothing to the shell. Here each such pair is hidden from `split`, and put back.
+fn check_in_two_byte_locale(arguments: [Text], convention: Convention) {
+  var line = join(arguments, convention), pairs = List<(Text, Text)>()
+  for wide in "é😀".chars {
+    for c in ascii.chars {
+      if c >= '@' { pairs.push(("{wide}{c}", "«{pairs.size}»")) }
+    }
+  }
+
+  for (pair, stand_in) in pairs { line = line.replace(pair, stand_in) }
+  var words = split(line, convention)
+  for edit word in words {
+    for (pair, stand_in) in pairs { word = word.replace(stand_in, pair) }
+  }
+
+  expect words == arguments
+}
+
+test "a drawn line means the same to a shell in a two-byte locale" (samples: List<Sample>) {
+  check_in_two_byte_locale(texts(samples), each(Convention.posix, Convention.posix_double))
+}
+
+test "every ASCII character can follow a wide one in a two-byte locale" {
+  convention = each(Convention.posix, Convention.posix_double)
+  for c in ascii.chars {
+    check_in_two_byte_locale(["p", "é{c}", "'é{c}a"], convention)
+  }
 }
