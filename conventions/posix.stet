@@ -191,6 +191,13 @@ table spelling(quote: Quote, byte: u8) -> Spelling {
   _       | _                         => :inside
 }
 
+// Whether the quotes are closed and opened again between two bytes. In a locale such as GBK, a
+// shell would take a backslash for part of the character before it, and act on what it was to
+// escape.
+fn must_part(previous: u8, byte: u8, quote: Quote) -> Bool {
+  previous >= 128 and spelling(quote, byte) is :escaped_inside
+}
+
 fn put_quoted(edit line: List<u8>, argument: [u8], quote: Quote) {
   proved require is_in(line, :between, finished_words(line), []) and not argument.has(0)
   claim is_in(line, :word, finished_words(old line), argument)
@@ -220,6 +227,7 @@ fn put_quoted(edit line: List<u8>, argument: [u8], quote: Quote) {
     }
 
     proof cuts_at_ascii(line, argument[at..])
+    if at > 0 and must_part(argument[at - 1], byte, quote) { line.extend([quote.mark, quote.mark]) }
     how = spelling(quote, byte)
     is_inside = how is not :escaped_outside
     if is_inside != is_open { line.push(quote.mark) }

@@ -85,6 +85,10 @@ spec fn left_open(word: [u8], quote: Quote) -> [u8] {
   last = word.last() else return []
   before = word[..word.size - 1]
   var text = left_open(before, quote)
+  if before.last() is some(128..=255) and quote is :double and last is '$' | '`' | '"' | '\\' {
+    text = text + [mark_of(quote), mark_of(quote)]
+  }
+
   if ends_inside(before, quote) != ends_inside(word, quote) { text = text + [mark_of(quote)] }
   if not ends_inside(word, quote) or (quote is :double and last is '$' | '`' | '"' | '\\') {
     text = text + ['\\']
