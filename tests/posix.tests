@@ -103,6 +103,11 @@ test "no escape comes right after a character outside ASCII" {
   expect join(["a", `中$\`, "中'$"], :posix) == `a '中$\' '中'\''$'`
 }
 
+test "a caret never begins one of the line's rows" {
+  expect join(["a", "b\n^c", "^d^"], :posix) == "a 'b\n''^c' '^d^'"
+  expect join(["a", "b\n^c", "^d^"], :posix_double) == "a \"b\n\"\"^c\" \"^d^\""
+}
+
 test "what's safe depends on the position" {
   word = each("A=b", "if", "time")
   expect join([word, word], :posix) == "'{word}' {word}"
