@@ -93,6 +93,23 @@ class RealShells(unittest.TestCase):
             ]
             self.assert_shells_read(join(arguments, rng.choice(POSIX), through), arguments)
 
+    def test_lines_pasted_into_an_interactive_bash(self):
+        texts = list(every_text("a!^#'\"\\\n", 4)) + ["\n" + c for c in ASCII]
+        for convention in POSIX:
+            commands = [["p"] + texts[start : start + 20] for start in range(0, len(texts), 20)]
+            run = subprocess.run(
+                [BASH, "--norc", "--noediting", "-i"],
+                cwd=self.folder,
+                env={"PATH": str(self.folder), "HOME": str(self.folder)},
+                input="".join(join(command, convention) + "\n" for command in commands).encode(),
+                capture_output=True,
+                start_new_session=True,  # Otherwise it would take over the terminal.
+                timeout=60,
+            )
+            printed = run.stdout.decode().split("\0")[:-1]
+            for expected, got in itertools.zip_longest(itertools.chain(*commands), printed):
+                self.assertEqual(got, expected, convention)
+
     def test_a_line_that_splits_means_the_same_to_a_shell(self):
         rng = random.Random(2)
         accepted = 0
