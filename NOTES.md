@@ -18,7 +18,7 @@
 ## Other rules that a user would notice
 - No arguments join to an empty line, and a blank line splits to no arguments.
 - `:posix` uses double quotes for an argument with an apostrophe, if it then needs no escapes.
-- `:posix_double` writes `!` outside the quotes, as `\!`, so that a line can be pasted into an interactive bash.
+- `:posix_double` writes `!` outside the quotes, as `\!`, so that a line can be pasted into an interactive bash. For the same reason, both POSIX conventions close and reopen their quotes between a line break and a `^`.
 - `:posix_double` closes and reopens its quotes between a character outside ASCII and an escape, as in `"é""\$"`, so that a shell in a locale such as GBK can't swallow the backslash. `split` always reads a line as UTF-8.
 - The two POSIX conventions split alike, and each reads all of a shell's quotes and escapes, apart from bash's `$'…'` and `$"…"`.
 - Anything outside ASCII is quoted, and so are `~`, `#`, `!` and `^` in any position. Arguments and lines have to be UTF-8.

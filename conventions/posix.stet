@@ -191,10 +191,12 @@ table spelling(quote: Quote, byte: u8) -> Spelling {
   _       | _                         => :inside
 }
 
-// Whether the quotes are closed and opened again between two bytes. In a locale such as GBK, a
-// shell would take a backslash for part of the character before it, and act on what it was to
-// escape.
+// Whether the quotes are closed and opened again between two bytes, to keep them apart.
 fn must_part(previous: u8, byte: u8, quote: Quote) -> Bool {
+  // An interactive bash takes a ^ after a line break for a history substitution, even in quotes.
+  if previous == '\n' { return byte == '^' }
+
+  // In a locale such as GBK, a shell would take the backslash for part of the character before it.
   previous >= 128 and spelling(quote, byte) is :escaped_inside
 }
 

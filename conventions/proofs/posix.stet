@@ -85,14 +85,13 @@ spec fn left_open(word: [u8], quote: Quote) -> [u8] {
   last = word.last() else return []
   before = word[..word.size - 1]
   var text = left_open(before, quote)
-  if before.last() is some(128..=255) and quote is :double and last is '$' | '`' | '"' | '\\' {
+  is_escaped = quote is :double and last is '$' | '`' | '"' | '\\'
+  if (before.last() is some(128..=255) and is_escaped) or (before.last() == '\n' and last == '^') {
     text = text + [mark_of(quote), mark_of(quote)]
   }
 
   if ends_inside(before, quote) != ends_inside(word, quote) { text = text + [mark_of(quote)] }
-  if not ends_inside(word, quote) or (quote is :double and last is '$' | '`' | '"' | '\\') {
-    text = text + ['\\']
-  }
+  if not ends_inside(word, quote) or is_escaped { text = text + ['\\'] }
 
   text + [last]
 }
