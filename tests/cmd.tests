@@ -96,6 +96,26 @@ test "cmd.exe isn't given a command whose quotes it would strip" {
   expect join(["cmd", "/c", "cmd", "/c", "a p", "x"], convention) fails Refused { argument: 4, .. }
 }
 
+test "cmd.exe isn't left to divide a program's name when it reads a line again" {
+  convention = each(Convention.windows, Convention.cmd)
+  for program in ["./build.bat", "bin/p", "@p", "rem"] {
+    expect join(["cmd", "/c", program, "x"], convention) fails Refused {
+      layer: 0,
+      argument: 2,
+      reason: :reread_by_cmd,
+    }
+  }
+
+  expect join(["C:/Windows/cmd.exe", "/c", "p"], convention) fails Refused { argument: 0, .. }
+  for line in ["./a.bat x", `"a"/b.bat`, "@a.bat", `@"a.bat"`, "cmd /c bin/p x"] {
+    expect split(line, convention) fails Unreadable { layer: 0, flaw: :reread_by_cmd }
+  }
+
+  expect split(`"./a.bat" /x @y`, convention) == ["./a.bat", "/x", "@y"]
+  expect join([`C:\Windows\cmd.exe`, "/c", `.\build.bat`, "a/b"], convention)
+    == `C:\Windows\cmd.exe /c .\build.bat a/b`
+}
+
 test "cmd.exe leaves quotes alone anywhere else" {
   convention = each(Convention.windows, Convention.cmd)
   expect join(["cmd", "/c", "call", `C:\a b\p.exe`, "x y"], convention)
