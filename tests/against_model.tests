@@ -82,13 +82,13 @@ test "a batch file is refused a short argument only if it wouldn't get it" {
 // Whether cmd.exe would run this command. A single argument is a whole line to it.
 fn runs(line: Str, command: [Text]) -> Bool {
   stripped = without_outer_quotes(after_switch(line) else return false)
-  if command is [only] { stripped == only } else { runtime_arguments(stripped) == command }
+  if command is [only] { stripped == only } else { arguments_by_cmd(stripped) == command }
 }
 
 test "cmd.exe is refused a command only if it wouldn't run it as given" {
   convention = each(Convention.windows, Convention.cmd)
   start = each("cmd /c", "cmd /K", "cmd /r", "CMD.exe /d /s /c", "cmd /q/C").words().map(w => "{w}")
-  words: List<Text> = ["p", "", `C:\a b\p.exe`, "x y", "/c"]
+  words: List<Text> = ["p", "", `C:\a b\p.exe`, "x y", "/c", "a/p", "@p", ":p", "IF", "a=p"]
   for first in words {
     for second in words {
       commands: List<List<Text>> = [[first], [first, second], [first, second, "z z"]]
@@ -103,6 +103,18 @@ test "cmd.exe is refused a command only if it wouldn't run it as given" {
         expect split(line, convention) == start + command
       }
     }
+  }
+}
+
+test "cmd.exe is refused a path only if it wouldn't then run its command" {
+  for folder in every_text(`acK/\ `, 3) {
+    program = folder + each("/cmd.exe", `\cmd.exe`)
+    line = join([program, "/c", "p", "x"], :windows) catch _ {
+      expect not runs("\"{program}\" /c p x", ["p", "x"])
+      continue
+    }
+
+    expect runs(line, ["p", "x"])
   }
 }
 
@@ -144,17 +156,19 @@ test "a batch file gets the arguments that its line splits into" {
 
 test "cmd /c runs the command that its line splits into" {
   var accepted = 0
-  for rest in every_text(`a" `, 8) {
+  for rest in every_text(`a" `, 8) + every_text(`a"/@ `, 5) {
     line = "cmd /c {rest}"
     arguments = split(line, :windows) catch _ { continue }
     accepted += 1
     written = after_switch(line) else panic("the line has a switch")
-    started = runtime_arguments(without_outer_quotes(written))
+    stripped = without_outer_quotes(written)
     if arguments is [_, _, whole_line] and written.starts_with(`"`) {
-      expect started == runtime_arguments(whole_line)
+      expect runtime_arguments(stripped) == runtime_arguments(whole_line)
     } else {
-      expect started == arguments[2..]
+      expect runtime_arguments(stripped) == arguments[2..]
     }
+
+    if arguments.size > 3 { expect arguments_by_cmd(stripped) == arguments[2..] }
   }
 
   expect accepted > 1000
@@ -172,4 +186,18 @@ test "the program that a drawn line splits into is the one that would start" (sa
 
 test "the program that a short line splits into is the one that would start" {
   for line in every_text(`a"\^,/@ `, 5) { check_program(line) }
+}
+
+test "the batch file that a short line splits into is the one that would start" {
+  var accepted = 0
+  for start in every_text(`a"\,/@: `, 4) {
+    line = "{start}.bat x"
+    arguments = split(line, :windows) catch _ { continue }
+    if arguments[0].ends_with(".bat") {
+      accepted += 1
+      expect arguments_by_cmd(line) == arguments
+    }
+  }
+
+  expect accepted > 100
 }
