@@ -27,6 +27,6 @@
 - A POSIX line that's split may end with a line break, but may not have a comment.
 - `split` takes a bare `[` or `{}` as literal only at the end of a word, as in `[ -f a ]` or `-I{}`. It refuses a line that begins like `a[ 1 ]`, which bash reads as an assignment to an array.
 - Under `:windows` and `:cmd`, the end of the line closes an open quote, as it does on Windows, unless the program is a batch file or cmd.exe. Blanks before the program are skipped.
-- Under `:cmd`, `split` refuses a program's name that has a `^`, `,`, `;`, `=` or `/` outside quotes, since cmd.exe may end the name there.
+- Under `:cmd`, `split` refuses a program's name that has a `^`, `,`, `;`, `=` or `/` outside quotes, since cmd.exe may end the name there. Under `:windows`, that goes for a batch file or cmd.exe too, as does a bare `@` or `:` at the start.
 - In a line for a batch file or cmd.exe, `split` refuses a bare parenthesis, a quote that's left open, and any quotes on cmd.exe's switch or on the first of several words after it, even where they'd do no harm, as in `cmd /c "p" x`.
 - A line's length isn't limited, though whatever runs it may have a limit.

@@ -42,9 +42,9 @@ assert join(["rm", "my file"], Convention.posix) == "rm 'my file'"
 
 `join` fails with `Refused { layer, argument, reason }` for what can't be carried. Under `:windows` and `:cmd`, if the program is cmd.exe or ends in .bat or .cmd, it also refuses `" % ^ & | < >`, line breaks, and a final backslash in an argument that needs quotes. cmd.exe reads those arguments again, and no escape is reliable there.
 
-cmd.exe also strips two quotes from a command that begins with one. So the argument right after its first `/c`, `/k` or `/r` is refused if it needs quotes and isn't the last. So is that switch itself, if it's part of an argument that needs quotes. To start a program whose path has a space, run it without `cmd /c`, or write `["cmd", "/c", "call", path, …]`.
+cmd.exe also strips two quotes from a command that begins with one. So the argument right after its first `/c`, `/k` or `/r` is refused if it isn't the last and would need quotes as a program's name, as `my p`, `./p`, `@p` and `if` do. So is that switch itself, if it's part of an argument that needs quotes, even a path such as `C:/Windows/cmd.exe`. Write paths with backslashes. To start a program whose path has a space, run it without `cmd /c`, or write `["cmd", "/c", "call", path, …]`.
 
-`split` fails with `Unreadable { layer, flaw }` if a line is malformed, if a layer isn't the command that you named, or if a shell would do more than remove quoting, as with `$HOME`, `*.log` or `a | b`. If the program is cmd.exe or a batch file, it also fails for arguments that `join` refuses, and for a line that cmd.exe would divide in another way, such as `a.bat x=y` or `cmd /c "p" "x y"`.
+`split` fails with `Unreadable { layer, flaw }` if a line is malformed, if a layer isn't the command that you named, or if a shell would do more than remove quoting, as with `$HOME`, `*.log` or `a | b`. If the program is cmd.exe or a batch file, it also fails for arguments that `join` refuses, and for a line that cmd.exe would divide in another way, such as `a.bat x=y`, `./a.bat` or `cmd /c "p" "x y"`.
 
 ## What quoting can't do
 - A program still takes `-rf` as an option, and a shell still runs its own `eval` or `echo`. cmd.exe's built-in commands don't split their line by any of these rules.

@@ -161,7 +161,7 @@ fn join_layer(arguments: [Text], convention: Convention, depth: Int) -> Text fai
 
   if is_reread {
     words = arguments.map(argument => copy argument.bytes)
-    if rereading.find_stripped(words, rereading.quoted_by_join(words)) is some(index) {
+    if rereading.find_misread(words, rereading.quoted_by_join(words)) is some(index) {
       fail Refused { layer: depth, argument: index, reason: :reread_by_cmd }
     }
   }

@@ -46,24 +46,27 @@ pub fn survives(argument: [u8]) -> Bool {
   not argument.any(byte => byte is '"' | '%' | '^' | '&' | '|' | '<' | '>' | '\n' | '\r')
 }
 
-// Returns the argument that would lose its quotes, if the program is cmd.exe and they matter.
+// Returns an argument that would make cmd.exe start some other command, if that's the program.
 //
 // When the command after /c begins with a quote, cmd.exe removes that and the line's last quote.
 // That's only right if the command is a single argument. It may keep a lone pair around the name of
-// a file that exists, but nothing here can know whether one does.
-pub fn find_stripped(arguments: [List<u8>], is_quoted: [Bool]) -> Int? {
+// a file that exists, but nothing here can know whether one does. So a name such as ./p, which
+// cmd.exe only takes whole if it's in quotes, can't begin the command either.
+pub fn find_misread(arguments: [List<u8>], is_quoted: [Bool]) -> Int? {
   proved require is_quoted.size == arguments.size
-  claim (result is not none) == loses_quotes(arguments, is_quoted, 0)
+  claim (result is not none) == is_misread(arguments, is_quoted, 0)
 
   var program = 0  // The command may be another cmd.exe, which does the same.
   while program < arguments.size and is_cmd_exe(arguments[program]) {
-    invariant loses_quotes(arguments, is_quoted, program) == loses_quotes(arguments, is_quoted, 0)
+    invariant is_misread(arguments, is_quoted, program) == is_misread(arguments, is_quoted, 0)
 
-    switch = try find_switch(arguments, program + 1)
+    switch = try find_switch(arguments, program)  // There's one in C:/Windows/cmd.exe itself.
     if is_quoted[switch] { return switch }  // Its closing quote would be part of the command.
     if switch_end(arguments[switch]) != arguments[switch].size { return none }  // As in /cdir.
     program = switch + 1
-    if program < arguments.size - 1 and is_quoted[program] { return program }
+    if program < arguments.size - 1 {
+      if is_quoted[program] or windows.is_cmd_syntax(arguments[program]) { return program }
+    }
   }
 
   none
@@ -115,15 +118,16 @@ pub fn split(line: [u8]) -> List<List<u8>> fails Flaw {
   (words, is_quoted) = cut_as_cmd_does(line) else fail :reread_by_cmd
   is_unchanged = words == arguments
     and arguments.all(argument => survives(argument))
-    and find_stripped(arguments, is_quoted) is none
-    and find_stripped(arguments, quoted_by_join(arguments)) is none
+    and find_misread(arguments, is_quoted) is none
+    and find_misread(arguments, quoted_by_join(arguments)) is none
   if not is_unchanged { fail :reread_by_cmd }
   arguments
 }
 
 // Returns a line's words as cmd.exe sees them, with no escapes, and whether each had quotes. It's
-// none if there's a bare parenthesis, a bare delimiter at which only a batch file would split, or a
-// quote that's left open, which would make cmd /c strip two that aren't a pair.
+// none if there's a bare parenthesis, a bare delimiter at which only a batch file would split, a
+// program's name that cmd.exe wouldn't take whole, or a quote that's left open, which would make
+// cmd /c strip two that aren't a pair.
 fn cut_as_cmd_does(line: [u8]) -> (List<List<u8>>, List<Bool>)? {
   claim if result is some((words, is_quoted)) {
     words.size == is_quoted.size and cut_words(line) == between_words(words, is_quoted)
@@ -144,6 +148,8 @@ fn cut_as_cmd_does(line: [u8]) -> (List<List<u8>>, List<Bool>)? {
         has_quotes = true
       }
       ',' | ';' | '=' | '(' | ')' if not is_open => return none
+      '/' if words.is_empty() and not is_open => return none
+      '@' | ':' if words.is_empty() and word.is_empty() and not has_quotes => return none
       ' ' | '\t' if not is_open => if has_quotes or not word.is_empty() {
         words.push(replace(edit word, []))
         is_quoted.push(replace(edit has_quotes, false))
@@ -167,7 +173,7 @@ fn cut_as_cmd_does(line: [u8]) -> (List<List<u8>>, List<Bool>)? {
 // Reading these words again, if that happens, wouldn't change them.
 pub spec fn can_carry(words: [List<u8>]) -> Bool {
   if words.size == 0 or not is_reread(words[0]) { return true }
-  (every word in words { is_inert(word) }) and not loses_quotes(words, need_quotes(words), 0)
+  (every word in words { is_inert(word) }) and not is_misread(words, need_quotes(words), 0)
 }
 
 // The words that `split` returns for a line, or none if it fails.
@@ -179,8 +185,7 @@ pub spec fn words_in(line: [u8]) -> List<List<u8>>? {
   words = windows.words_in(line)
   if words.size == 0 or not is_reread(words[0]) { return words }
   end = try cut_words(line)
-  is_unchanged =
-    end.words == words and can_carry(words) and not loses_quotes(words, end.is_quoted, 0)
+  is_unchanged = end.words == words and can_carry(words) and not is_misread(words, end.is_quoted, 0)
   if is_unchanged { words } else { none }
 }
 
@@ -225,17 +230,18 @@ spec fn need_quotes(words: [List<u8>]) -> List<Bool> {
   range_list(0, words.size).map(i => not windows.is_safe(words[i], i == 0, :through_cmd))
 }
 
-// The word at `program` is cmd.exe, and there are quotes around its switch, or around the first of
-// several words after that.
-spec fn loses_quotes(words: [List<u8>], is_quoted: [Bool], program: Int) -> Bool {
+// The word at `program` is cmd.exe, and there are quotes around its switch, or the first of several
+// words after that has quotes or needs them.
+spec fn is_misread(words: [List<u8>], is_quoted: [Bool], program: Int) -> Bool {
   decreases words.size - program
 
   if not (0 <= program < words.size and names_cmd_exe(words[program])) { return false }
-  switch = next_switch(words, program + 1) else return false
+  switch = next_switch(words, program) else return false
   if is_quoted.get(switch) == true { return true }
   if has_switch(words[switch][..words[switch].size - 1]) { return false }
-  (switch + 2 < words.size and is_quoted.get(switch + 1) == true)
-    or loses_quotes(words, is_quoted, switch + 1)
+  (switch + 2 < words.size
+      and (is_quoted.get(switch + 1) == true or windows.may_be_cmd_syntax(words[switch + 1])))
+    or is_misread(words, is_quoted, switch + 1)
 }
 
 spec fn next_switch(words: [List<u8>], start: Int) -> Int? {

@@ -107,8 +107,9 @@ test "cmd.exe is refused a command only if it wouldn't run it as given" {
 }
 
 test "cmd.exe is refused a path only if it wouldn't then run its command" {
+  name = each("/cmd.exe", `\cmd.exe`)
   for folder in every_text(`acK/\ `, 3) {
-    program = folder + each("/cmd.exe", `\cmd.exe`)
+    program = folder + name
     line = join([program, "/c", "p", "x"], :windows) catch _ {
       expect not runs("\"{program}\" /c p x", ["p", "x"])
       continue

@@ -19,6 +19,11 @@ spec fn cutting(line: [u8]) -> Cutting? {
   }
 
   if not now.is_open and last is ',' | ';' | '=' | '(' | ')' { return none }
+  if now.words.size == 0 and not now.is_open and last == '/' { return none }
+  if now.words.size == 0 and now.word.size == 0 and not now.has_quotes and last is '@' | ':' {
+    return none
+  }
+
   if not now.is_open and last is ' ' | '\t' { return finished(now) }
   Cutting { ..now, word: now.word + [last] }
 }
@@ -87,7 +92,9 @@ proof fn cuts_joined(words: [List<u8>]) {
 
 proof fn cuts_written(line: [u8], word: [u8], is_program: Bool) {
   require is_inert(word)
-  require cutting(line) is some(now) and now == between_words(now.words, now.is_quoted)
+  require cutting(line) is some(now)
+    and now == between_words(now.words, now.is_quoted)
+    and is_program == (now.words.size == 0)
 
   spec has_quotes = not windows.is_safe(word, is_program, :through_cmd)
   claim cutting(line) is some(now)
@@ -109,6 +116,9 @@ proof fn cuts_text(line: [u8], text: [u8]) {
   require cutting(line) is some(now)
     and now.word.size == 0
     and (now.is_open or every byte in text { byte is not ' ' | '\t' | ',' | ';' | '=' | '(' | ')' })
+    and (now.words.size > 0
+      or (now.is_open and now.has_quotes)
+      or (not text.has('/') and text.first() is not some('@' | ':')))
   claim cutting(line) is some(now) and cutting(line + text) == Cutting { ..now, word: text }
 
   if text.size > 0 { cuts_text(line, text[..text.size - 1]) }
