@@ -1,6 +1,10 @@
 # Notes
 
 ## Open questions about the spec
+- **Should `["npm", "a\"&calc"]` be refused under `:cmd`?** It's written for an .exe. If `npm` turns out to be npm.cmd, which passes on `%*`, it runs `calc`, against rule 3. The same goes for a cmd.exe that another program starts, and probably for a batch file that's named like `a.bat\.`. Treating every name without an extension as a batch file would close the first, but would also refuse most nested lines for `ssh` or `git`.
+- **Should `文1` be written as `'文''1'`?** It's written as `'文1'`, as Python's shlex does. bash in a GB18030 locale misses that closing quote, so a next argument of `;reboot;#` is run, against rule 3. Parting the quotes should prevent that, but would make such names harder to read for everyone.
+- **Should `!` be refused for cmd.exe and batch files?** It's carried, so `cmd /v:on /c p "!PATH!"` is expanded, as it is by a batch file that turns on delayed expansion. Refusing it would also refuse passwords with a `!` where they're safe.
+- **Should `split` refuse a nested line that begins with `-` or `+`?** `join` never writes one. `split` reads `ssh web1 '-oProxyCommand x'` as a program called `-oProxyCommand`, though ssh takes it for an option, because it can't know which layers do, and `sh -c --` doesn't.
 - **Which conventions?** The spec names two by example. "Backslashes before double quotes" could mean a POSIX shell's double quotes or the rules of Windows programs, so the package has both. It also has cmd.exe, since remote commands on Windows usually pass through it.
 - **What is a layer?** It's taken to be a command, such as `ssh web1`, that gets the next line as its last argument, along with the convention that this command is written in.
 - **What should splitting do with `$HOME`, `*.log` or `a | b`?** The arguments can't be known without running something, so the line is refused.

@@ -42,15 +42,17 @@ assert join(["rm", "my file"], Convention.posix) == "rm 'my file'"
 
 `join` fails with `Refused { layer, argument, reason }` for what can't be carried. Under `:windows` and `:cmd`, if the program is cmd.exe or ends in .bat or .cmd, it also refuses `" % ^ & | < >`, line breaks, and a final backslash in an argument that needs quotes. cmd.exe reads those arguments again, and no escape is reliable there.
 
-cmd.exe also strips two quotes from a command that begins with one. So the argument right after its first `/c`, `/k` or `/r` is refused if it isn't the last and would need quotes as a program's name, as `my p`, `./p`, `@p` and `if` do. So is that switch itself, if it's part of an argument that needs quotes, even a path such as `C:/Windows/cmd.exe`. Write paths with backslashes. To start a program whose path has a space, run it without `cmd /c`, or write `["cmd", "/c", "call", path, …]`.
+cmd.exe also strips two quotes from a command that begins with one. So the argument right after its first `/c`, `/k` or `/r` is refused if it isn't the last and cmd.exe would need it in quotes to take it for a program, as with `my p`, `./p`, `@p` or `if`. So is that switch itself, if it's part of an argument that needs quotes, even a path such as `C:/Windows/cmd.exe`. Write paths with backslashes. To start a program whose path has a space, run it without `cmd /c`, or write `["cmd", "/c", "call", path, …]`.
 
 `split` fails with `Unreadable { layer, flaw }` if a line is malformed, if a layer isn't the command that you named, or if a shell would do more than remove quoting, as with `$HOME`, `*.log` or `a | b`. If the program is cmd.exe or a batch file, it also fails for arguments that `join` refuses, and for a line that cmd.exe would divide in another way, such as `a.bat x=y`, `./a.bat` or `cmd /c "p" "x y"`.
 
 ## What quoting can't do
-- A program still takes `-rf` as an option, and a shell still runs its own `eval` or `echo`. cmd.exe's built-in commands don't split their line by any of these rules.
+- A program still takes `-rf` as an option, and a shell still runs its own `eval` or `echo`. bash takes a program's name that begins with `%` for a job. cmd.exe's built-in commands don't split their line by any of these rules.
+- A layer has to pass on its last argument whole. `ssh` runs together everything after the host, so `ssh web1 sudo sh -c` is two layers: `["ssh", "web1"]` and `["sudo", "sh", "-c"]`.
+- Lines are UTF-8. bash in a GB18030 locale misses the quote that closes an argument such as `文1`, and **may then run part of the next one.**
 - `:cmd` is for cmd.exe's default settings. With delayed expansion turned on, by `/v:on` or in a batch file, it expands `!NAME!`.
 - A `:cmd` line is the command itself. If you hand it to `cmd /c` yourself, write `cmd /s /c "LINE"`, so that the quotes it strips are your own.
-- A batch file is only recognized by its extension, so write `npm.cmd` and not `npm`. cmd.exe isn't recognized if some other program starts it, as in `["psexec", "cmd", "/c", …]`.
+- A batch file is only recognized by its extension, so write `npm.cmd` and not `npm`. cmd.exe isn't recognized if some other program starts it, as in `["psexec", "cmd", "/c", …]`. In both cases, **an argument such as `a"&calc` can run a command.**
 
 ## What's proved
 These hold for every call that returns, so they leave out running out of memory. Each holds through any layers, in any conventions.
@@ -58,7 +60,7 @@ These hold for every call that returns, so they leave out running out of memory.
 - **What's bare.** In the line that `join` returns, an argument is bare exactly when it isn't empty and is safe in its position. The claim gives the whole line, with its choice of quotes. The lists of unsafe characters and keywords are the package's own.
 - **No options.** No line that `join` writes begins with `-` or `+`, so `ssh` or `sh -c` can't take a nested line for one of its own options.
 - **What `join` refuses.** It fails exactly when some layer's command, with the line that's nested in it, has something that's listed above as refused. That includes recognizing cmd.exe and batch files by name. If each Windows layer names some other program, commands that can be carried alone can be nested, unless there's a `%` or a line break anywhere inside a `:cmd` layer.
-- **Nothing to run.** In every line that `join` writes or `split` accepts:
+- **Nothing to run.** In every line that `join` writes or `split` accepts, going by the package's account of where quotes begin and end:
   - A POSIX shell meets no unclosed quote, no bare `; & | < > ( ) * ?`, no `$` or backtick that it would expand, and nothing but blanks after a bare line break.
   - cmd.exe meets no `%` or line break, and no `& | < > ( )` that's outside quotes and has no caret.
   - Under `:windows` and `:cmd`, a batch file or cmd.exe as a program gets no `% ^ & | < >` or line break, even in quotes.
@@ -68,7 +70,8 @@ The compiler also checks that `join` and `split` can't start a program or reach 
 
 ## What's only tested
 No proof can say that these rules are the ones that real shells follow.
-- That POSIX shells read lines as `split` does. test/hosts.sh runs joined lines through sh and bash, up to four shells deep, along with random lines that `split` accepts.
+- That POSIX shells read lines as `split` does. test/hosts.sh runs joined lines through sh and bash, up to four shells deep, along with random lines that `split` accepts. It also pastes joined lines into an interactive bash.
+- That a joined line means the same to a shell in a two-byte locale, such as GBK. The test uses a model of one.
 - That Windows does. tests/windows_model.tests is a model of the C runtime, cmd.exe and batch files that shares no code with the package, and drawn lines and short ones are compared with it. It's the only check that `cmd /c` runs the command that was joined or split. `:windows` is also compared with Microsoft's examples and Python's `list2cmdline`. **Nothing has been run on Windows,** so a rule that the model and the package both have wrong would pass.
 - That `split` refuses a POSIX comment, `~`, `[…]` or `{…}`, and that it accepts ordinary lines that `join` didn't write. Its claims say exactly when it fails, but for these they use the reader's own table.
 - The layer, position and cause that a failure gives.
