@@ -167,3 +167,31 @@ test "other programs aren't mistaken for batch files" {
   expect join([program, "a&b"], :windows) == "{program} \"a&b\""
   expect join(["a.bat", "a&b"], :posix) == "a.bat 'a&b'"
 }
+
+test "an argument can't inject a command through a name that may be a batch file's" {
+  expect join(["npm", `a"&calc`], :cmd) fails Refused {
+    layer: 0,
+    argument: 1,
+    reason: :reread_by_cmd,
+  }
+
+  commands: List<List<Text>> = [["az", "tag", `{"k":"a&calc&"}`], ["npm", `a"b`, "x&calc"]]
+  for command in commands {
+    expect join(command, :cmd) fails Refused { layer: 0, argument: 2, reason: :reread_by_cmd }
+  }
+}
+
+test "a line isn't split if it would run a command through such a name" {
+  expect split(each("npm a^&calc", `npm "a""&calc"`), :cmd) fails Unreadable {
+    layer: 0,
+    flaw: :reread_by_cmd,
+  }
+}
+
+test "such a name can have operators that stay in quotes, and an .exe can have any" {
+  expect join(["az", "tag", `{"k":"v"}`, "R&D"], :cmd) == `az tag "{\"k\":\"v\"}" "R&D"`
+  expect join(["node.EXE", `a"&calc`], :cmd) == `node.EXE ^"a\^"^&calc^"`
+  expect join(["npm", `a"&calc`], :windows) == `npm "a\"&calc"`
+  expect split(`npm "a&calc"`, :cmd) == ["npm", "a&calc"]
+  expect split("node.exe a^&calc", :cmd) == ["node.exe", "a&calc"]
+}

@@ -65,6 +65,19 @@ test "a layer's own command can't lose its quotes to cmd /c" {
   }
 }
 
+test "a layer that may be a batch file only carries a line whose operators stay in quotes" {
+  expect join(["p.exe", "a&b"], :cmd, through: [ssh("h", :cmd)]) fails Refused {
+    layer: 0,
+    argument: 2,
+    reason: :reread_by_cmd,
+  }
+
+  through = [Layer { convention: :cmd, command: ["ssh.exe", "h"] }]
+  expect join(["p.exe", "a&b"], :cmd, through) == `ssh.exe h "p.exe \"a^&b\""`
+  expect join(["grep", "a|b", "my log"], :posix, through: [ssh("h", :cmd)])
+    == `ssh h "grep 'a|b' 'my log'"`
+}
+
 test "a layer with no command takes the nested line for its program" {
   through = [Layer { convention: each(Convention.windows, Convention.cmd), command: [] }]
   expect join(["p", "a"], :posix, through) == `"p a"`
