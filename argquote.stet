@@ -303,5 +303,6 @@ spec fn is_literal(line: [u8], convention: Convention) -> Bool {
     :cmd => cmd.is_literal(line)
       and cmd.without_carets(line) is some(plain)
       and rereading.is_literal(plain)
+      and cmd.can_be_passed_on(plain)
   }
 }

@@ -50,6 +50,17 @@ pub spec fn is_literal(line: [u8]) -> Bool {
   }
 }
 
+// If the program may turn out to be a batch file, cmd.exe would find nothing to run or to remove
+// when it read this line, which has already lost its carets, for the second time.
+pub spec fn can_be_passed_on(plain: [u8]) -> Bool {
+  program = windows.words_in(plain).first() else return true
+  names_executable(program) or (is_literal(plain) and without_carets(plain) == plain)
+}
+
+spec fn names_executable(program: [u8]) -> Bool {
+  program is [.., '.', 'e' | 'E', 'x' | 'X', 'e' | 'E'] | [.., '.', 'c' | 'C', 'o' | 'O', 'm' | 'M']
+}
+
 spec fn mode_after(line: [u8]) -> Mode {
   last = line.last() else return :bare
   match (mode_after(line[..line.size - 1]), last) {

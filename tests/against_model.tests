@@ -1,10 +1,10 @@
 // Compares :windows and :cmd with a model of Windows that shares none of their code.
 
-import argquote { Convention, Refused, join, split }
+import argquote { Convention, Refused, Unreadable, join, split }
 import ./samples { Sample, ascii, every_text, text, texts }
 import ./windows_model {
-  after_switch, arguments_by_batch_file, arguments_by_cmd, batch_parameters, runtime_arguments,
-  without_outer_quotes,
+  after_switch, arguments_by_batch_file, arguments_by_cmd, arguments_passed_along, batch_parameters,
+  runtime_arguments, without_outer_quotes,
 }
 
 fn has_what_cmd_refuses(text: Str) -> Bool { text.has('%') or text.has('\n') or text.has('\r') }
@@ -20,8 +20,34 @@ fn check_join(arguments: [Text]) {
   if arguments.any(argument => has_what_cmd_refuses(argument)) {
     expect join(arguments, :cmd) fails _
   } else {
-    expect arguments_by_cmd(join(arguments, :cmd)) == arguments
+    expect arguments_by_cmd(join(for_exe(arguments), :cmd)) == for_exe(arguments)
+    check_join_for_unknown_program(arguments)
   }
+}
+
+fn for_exe(arguments: [Text]) -> List<Text> {
+  if arguments.is_empty() { [] } else { [arguments[0] + ".exe"] + arguments[1..] }
+}
+
+// The first argument that a batch file couldn't pass along, if it were written as for an .exe.
+fn first_lost(arguments: [Text]) -> Int? {
+  for index in 0..arguments.size {
+    command = for_exe(arguments[..index + 1])
+    if arguments_passed_along(join(command, :cmd)) != command { return index }
+  }
+
+  none
+}
+
+fn check_join_for_unknown_program(arguments: [Text]) {
+  line = join(arguments, :cmd) catch refused {
+    expect refused.layer == 0 and refused.reason is :reread_by_cmd
+    expect first_lost(arguments) == refused.argument
+    return
+  }
+
+  expect arguments_passed_along(line) == arguments
+  expect split(line, :cmd) == arguments
 }
 
 test "Windows reads a drawn command as it was given" (samples: List<Sample>) {
@@ -48,6 +74,18 @@ test "one argument's quotes don't expose the next to cmd.exe" {
   program = each("p", "my&p")
   for first in every_text(`"\^& `, 3) {
     for second in every_text(`"\^& `, 2) { check_join([program, first, second]) }
+  }
+}
+
+test "only a name that ends in .exe or .com is trusted not to be a batch file's" {
+  for name in ["p.exe", "P.EXE", "p.cOm", `C:\a b\p.Com`, "a.bat.exe", ".exe"] {
+    expect arguments_by_cmd(join([name, `a"&b`], :cmd)) == [name, `a"&b`]
+    expect split("\"{name}\" a^&b", :cmd) == [name, "a&b"]
+  }
+
+  for name in ["", "exe", "pcom", "p.ex", "p.exe2", "p.exe.", "p.com ", `p.exe\p`, `a.bat\.`] {
+    expect join([name, `a"&b`], :cmd) fails Refused { argument: 1, reason: :reread_by_cmd, .. }
+    expect split("\"{name}\" a^&b", :cmd) fails Unreadable { flaw: :reread_by_cmd, .. }
   }
 }
 
@@ -119,23 +157,32 @@ test "cmd.exe is refused a path only if it wouldn't then run its command" {
   }
 }
 
-fn check_split(line: Str) {
+fn check_split(rest: Str) {
+  line = "p {rest}"
+  exe_line = "p.exe {rest}"
   expect split(line, :windows) == runtime_arguments(line)
-  if arguments_by_cmd(line) is some(arguments) {
+  arguments = arguments_by_cmd(line) else {
+    expect split(line, :cmd) fails _
+    expect split(exe_line, :cmd) fails _
+    return
+  }
+
+  expect split(exe_line, :cmd) == for_exe(arguments)
+  if arguments_passed_along(line) == arguments and first_lost(arguments) is none {
     expect split(line, :cmd) == arguments
   } else {
-    expect split(line, :cmd) fails _
+    expect split(line, :cmd) fails Unreadable { layer: 0, flaw: :reread_by_cmd }
   }
 }
 
 test "a drawn line splits as Windows reads it, or is refused" (sample: Sample) {
-  check_split("p {text(sample)}")
+  check_split(text(sample))
 }
 
 test "every short line splits as Windows reads it, or is refused" {
-  for rest in every_text(`a"\^& `, 5) { check_split("p {rest}") }
+  for rest in every_text(`a"\^& `, 5) { check_split(rest) }
   for c in ascii.chars {
-    for rest in ["{c}", "^{c}", "\"{c}\""] { check_split("p {rest}") }
+    for rest in ["{c}", "^{c}", "\"{c}\""] { check_split(rest) }
   }
 }
 
@@ -178,7 +225,7 @@ test "cmd /c runs the command that its line splits into" {
 fn check_program(line: Str) {
   expect split(line, :windows) == runtime_arguments(line)
   arguments = split(line, :cmd) catch _ { return }
-  expect arguments_by_cmd(line) == arguments
+  expect arguments_passed_along(line) == arguments
 }
 
 test "the program that a drawn line splits into is the one that would start" (sample: Sample) {

@@ -102,6 +102,13 @@ pub fn arguments_by_cmd(line: Str) -> List<Text>? {
   arguments
 }
 
+// The same, if the program turns out to be a batch file that passes its arguments on with %*. It's
+// also none if cmd.exe would change them, or act on them, when it reads them there.
+pub fn arguments_passed_along(line: Str) -> List<Text>? {
+  once = try passed_on(line)
+  if passed_on(once) == once { arguments_by_cmd(line) } else { none }
+}
+
 // A batch file's %~1, %~2 and so on, after its own name. They're cut at cmd.exe's delimiters, and
 // lose their outer quotes.
 pub fn batch_parameters(line: Str) -> List<Text> {
@@ -161,6 +168,11 @@ test "the model's cmd.exe knows quotes and carets, but not backslashes" {
 test "the model's batch file has its own way of splitting" {
   expect arguments_by_batch_file(`a.bat "" "b=c" d\`) == ["a.bat", "", "b=c", `d\`]
   expect arguments_by_batch_file(each("a.bat b=c", `a.bat "b\\"`, `a.bat "b&c"`)) is none
+}
+
+test "the model reads a line again when a batch file passes it on" {
+  expect arguments_passed_along(`p "a&b" ^"c^|d^"`) == ["p", "a&b", "c|d"]
+  expect arguments_passed_along(each("p a^&b", "p a^^b", `p "a\"^&b"`)) is none
 }
 
 test without_outer_quotes {
