@@ -1,7 +1,6 @@
 # Notes
 
 ## Open questions about the spec
-- **Should `["npm", "a\"&calc"]` be refused under `:cmd`?** It's written for an .exe. If `npm` turns out to be npm.cmd, which passes on `%*`, it runs `calc`, against rule 3. The same goes for a cmd.exe that another program starts, and probably for a batch file that's named like `a.bat\.`. Treating every name without an extension as a batch file would close the first, but would also refuse most nested lines for `ssh` or `git`.
 - **Should `文1` be written as `'文''1'`?** It's written as `'文1'`, as Python's shlex does. bash in a GB18030 locale misses that closing quote, so a next argument of `;reboot;#` is run, against rule 3. Parting the quotes should prevent that, but would make such names harder to read for everyone.
 - **Should `!` be refused for cmd.exe and batch files?** It's carried, so `cmd /v:on /c p "!PATH!"` is expanded, as it is by a batch file that turns on delayed expansion. Refusing it would also refuse passwords with a `!` where they're safe.
 - **Should `split` refuse a nested line that begins with `-` or `+`?** `join` never writes one. `split` reads `ssh web1 '-oProxyCommand x'` as a program called `-oProxyCommand`, though ssh takes it for an option, because it can't know which layers do, and `sh -c --` doesn't.
@@ -18,6 +17,7 @@
 4. An argument that a convention can't carry is refused, and never changed or dropped. Nothing else is refused.
 5. Joining and splitting never run anything.
 6. A line isn't split if a shell would do more with it than remove its quoting, even a cmd.exe that reads it a second time.
+7. Under `:cmd`, no argument is run as a command because a name without `.exe` or `.com` turned out to be a batch file that passes its arguments on.
 
 ## Other rules that a user would notice
 - No arguments join to an empty line, and a blank line splits to no arguments.
@@ -33,4 +33,5 @@
 - Under `:windows` and `:cmd`, the end of the line closes an open quote, as it does on Windows, unless the program is a batch file or cmd.exe. Blanks before the program are skipped.
 - Under `:cmd`, `split` refuses a program's name that has a `^`, `,`, `;`, `=` or `/` outside quotes, since cmd.exe may end the name there. Under `:windows`, that goes for a batch file or cmd.exe too, as does a bare `@` or `:` at the start.
 - In a line for a batch file or cmd.exe, `split` refuses a bare parenthesis, a quote that's left open, and any quotes on cmd.exe's switch or on the first of several words after it, even where they'd do no harm, as in `cmd /c "p" x`.
+- Under `:cmd`, a name has to end in exactly `.exe` or `.com` to be trusted, so `p.exe.` may be a batch file's. If a command or a line for such a name also has another fault, such as a `%`, that's the one reported.
 - A line's length isn't limited, though whatever runs it may have a limit.

@@ -42,9 +42,11 @@ assert join(["rm", "my file"], Convention.posix) == "rm 'my file'"
 
 `join` fails with `Refused { layer, argument, reason }` for what can't be carried. Under `:windows` and `:cmd`, if the program is cmd.exe or ends in .bat or .cmd, it also refuses `" % ^ & | < >`, line breaks, and a final backslash in an argument that needs quotes. cmd.exe reads those arguments again, and no escape is reliable there.
 
+Under `:cmd`, any other name that doesn't end in .exe or .com may turn out to be a batch file's, as `npm` and `az` do. For those, `join` refuses the first argument that would have one of `& | < > ( ) ^` outside quotes once cmd.exe has removed its carets, where every `"` opens or closes quotes. So `R&D` and `{"k":"v"}` are carried, but `{"k":"a&b"}` isn't, and nor is `R&D` after `a"b`. That goes for a layer's command too. **Write `ssh.exe` or `node.exe` to have such an argument carried.**
+
 cmd.exe also strips two quotes from a command that begins with one. So the argument right after its first `/c`, `/k` or `/r` is refused if it isn't the last and cmd.exe would need it in quotes to take it for a program, as with `my p`, `./p`, `@p` or `if`. So is that switch itself, if it's part of an argument that needs quotes, even a path such as `C:/Windows/cmd.exe`. Write paths with backslashes. To start a program whose path has a space, run it without `cmd /c`, or write `["cmd", "/c", "call", path, …]`.
 
-`split` fails with `Unreadable { layer, flaw }` if a line is malformed, if a layer isn't the command that you named, or if a shell would do more than remove quoting, as with `$HOME`, `*.log` or `a | b`. If the program is cmd.exe or a batch file, it also fails for arguments that `join` refuses, and for a line that cmd.exe would divide in another way, such as `a.bat x=y`, `./a.bat` or `cmd /c "p" "x y"`.
+`split` fails with `Unreadable { layer, flaw }` if a line is malformed, if a layer isn't the command that you named, or if a shell would do more than remove quoting, as with `$HOME`, `*.log` or `a | b`. If the program is cmd.exe or a batch file, it also fails for arguments that `join` refuses, and for a line that cmd.exe would divide in another way, such as `a.bat x=y`, `./a.bat` or `cmd /c "p" "x y"`. Under `:cmd`, if the name may be a batch file's, it fails for arguments that `join` refuses, and for a line such as `npm a^&calc`, which has an operator or a caret outside quotes when it's read again.
 
 ## What quoting can't do
 - A program still takes `-rf` as an option, and a shell still runs its own `eval` or `echo`. bash takes a program's name that begins with `%` for a job. cmd.exe's built-in commands don't split their line by any of these rules.
@@ -52,18 +54,19 @@ cmd.exe also strips two quotes from a command that begins with one. So the argum
 - Lines are UTF-8. bash in a GB18030 locale misses the quote that closes an argument such as `文1`, and **may then run part of the next one.**
 - `:cmd` is for cmd.exe's default settings. With delayed expansion turned on, by `/v:on` or in a batch file, it expands `!NAME!`.
 - A `:cmd` line is the command itself. If you hand it to `cmd /c` yourself, write `cmd /s /c "LINE"`, so that the quotes it strips are your own.
-- A batch file is only recognized by its extension, so write `npm.cmd` and not `npm`. cmd.exe isn't recognized if some other program starts it, as in `["psexec", "cmd", "/c", …]`. In both cases, **an argument such as `a"&calc` can run a command.**
+- Under `:windows`, a batch file is only recognized by its extension, so write `npm.cmd` and not `npm`. In neither convention is cmd.exe or a batch file recognized if some other program starts it, as in `["psexec.exe", "cmd", "/c", …]`. There **an argument such as `a"&calc` can run a command.**
 
 ## What's proved
 These hold for every call that returns, so they leave out running out of memory. Each holds through any layers, in any conventions.
 - **The round trip.** If `join` returns a line, `split` gives back exactly the arguments, including empty ones. That's about the package's own readers.
 - **What's bare.** In the line that `join` returns, an argument is bare exactly when it isn't empty and is safe in its position. The claim gives the whole line, with its choice of quotes. The lists of unsafe characters and keywords are the package's own.
 - **No options.** No line that `join` writes begins with `-` or `+`, so `ssh` or `sh -c` can't take a nested line for one of its own options.
-- **What `join` refuses.** It fails exactly when some layer's command, with the line that's nested in it, has something that's listed above as refused. That includes recognizing cmd.exe and batch files by name. If each Windows layer names some other program, commands that can be carried alone can be nested, unless there's a `%` or a line break anywhere inside a `:cmd` layer.
+- **What `join` refuses.** It fails exactly when some layer's command, with the line that's nested in it, has something that's listed above as refused. That includes recognizing cmd.exe and batch files by name. If each Windows layer names some other program, commands that can be carried alone can be nested, unless there's a `%` or a line break anywhere inside a `:cmd` layer, or a `:cmd` layer without .exe or .com would have an operator or a caret outside quotes.
 - **Nothing to run.** In every line that `join` writes or `split` accepts, going by the package's account of where quotes begin and end:
   - A POSIX shell meets no unclosed quote, no bare `; & | < > ( ) * ?`, no `$` or backtick that it would expand, and nothing but blanks after a bare line break.
   - cmd.exe meets no `%` or line break, and no `& | < > ( )` that's outside quotes and has no caret.
   - Under `:windows` and `:cmd`, a batch file or cmd.exe as a program gets no `% ^ & | < >` or line break, even in quotes.
+  - Under `:cmd`, unless the program's name ends in .exe or .com, cmd.exe finds no operator to act on and no caret to remove if it reads the line a second time.
 - **What else `split` refuses.** It fails on a NUL, on a layer that isn't the command that you named, on a bare keyword or assignment in place of a POSIX program, and on arguments that `join` would refuse as a single command.
 
 The compiler also checks that `join` and `split` can't start a program or reach anything else outside. Each result is proved to be UTF-8, and that's checked again on every call.

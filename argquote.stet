@@ -121,8 +121,9 @@ pub proof fn splits_back(arguments: [Text], convention: Convention, through: [La
   }
 }
 
-// Quoting never makes a command harder to carry. Through ordinary layers, it's only refused if one
-// of the commands would be by itself, or if cmd.exe would meet a % or a line break further in.
+// Through ordinary layers, a command is only refused if one of the commands would be by itself, if
+// cmd.exe would meet a % or a line break further in, or if a layer that may be a batch file would
+// find an operator outside quotes in the line that it's given.
 pub proof fn layers_refuse_nothing_more(
   arguments: [Text],
   convention: Convention,
@@ -135,11 +136,16 @@ pub proof fn layers_refuse_nothing_more(
     == (can_carry(convention, words) and every depth, layer in through {
       can_carry(layer.convention, bytes_of(layer.command))
         and not (layer.convention is :cmd and holds_what_cmd_refuses(words, through[depth + 1..]))
+        and not (layer.convention is :cmd
+          and cmd.exposes_operator(
+            bytes_of(layer.command) + [nested_line(words, convention, through[depth + 1..])]
+          ))
     })
 
   if through.size > 0 {
     layers_refuse_nothing_more(arguments, convention, through[1..])
     nesting_keeps_bytes(words, convention, through[1..])
+    cmd.stays_exposed(bytes_of(through[0].command), nested_line(words, convention, through[1..]))
   }
 }
 
@@ -162,6 +168,12 @@ fn join_layer(arguments: [Text], convention: Convention, depth: Int) -> Text fai
   if is_reread {
     words = arguments.map(argument => copy argument.bytes)
     if rereading.find_misread(words, rereading.quoted_by_join(words)) is some(index) {
+      fail Refused { layer: depth, argument: index, reason: :reread_by_cmd }
+    }
+  }
+
+  if convention is :cmd and arguments.first() is some(program) and cmd.may_be_batch_file(program) {
+    if cmd.find_exposed(arguments.map(argument => copy argument.bytes)) is some(index) {
       fail Refused { layer: depth, argument: index, reason: :reread_by_cmd }
     }
   }
@@ -220,7 +232,7 @@ spec fn can_carry(convention: Convention, words: [List<u8>]) -> Bool {
   if convention is :posix | :posix_double { return true }
 
   not program.has('"')
-    and not (convention is :cmd and has_what_cmd_refuses(words))
+    and not (convention is :cmd and (has_what_cmd_refuses(words) or cmd.exposes_operator(words)))
     and rereading.can_carry(words)
 }
 

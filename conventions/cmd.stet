@@ -2,6 +2,9 @@
 //
 // It's read twice. cmd.exe removes its carets, and the program then splits what's left. cmd.exe
 // knows nothing of backslashes, so the two can disagree about which parts are in quotes.
+//
+// A name such as npm may turn out to be a batch file's. If that passes its arguments on, cmd.exe
+// reads them once more, without the carets.
 
 part proofs/cmd
 
@@ -17,13 +20,39 @@ fn is_operator(byte: u8) -> Bool { byte is '&' | '|' | '<' | '>' | '(' | ')' }
 // The words that `split` returns for a line, or none if it fails.
 pub spec fn words_in(line: [u8]) -> List<List<u8>>? {
   claim if result is not none { is_literal(line) }
+  claim if result is not none {
+    without_carets(line) is some(plain) and can_be_passed_on(plain)
+  }
 
   proof reads_literally(line)
 
-  words = try rereading.words_in(try without_carets(line))
-  may_be_syntax =
-    words.size > 0 and not begins_with_quote(line) and windows.may_be_cmd_syntax(words[0])
-  if may_be_syntax or not has_whole_name(line) { none } else { words }
+  plain = try without_carets(line)
+  proof reads_from_line(line)
+  proof passes_unchanged(plain)
+
+  words = try rereading.words_in(plain)
+  program = words.first() else return if has_whole_name(line) { words } else { none }
+  may_be_syntax = not begins_with_quote(line) and windows.may_be_cmd_syntax(program)
+  if may_be_syntax or not has_whole_name(line) { return none }
+  is_exposed = not names_executable(program) and quoting_after(plain, false) is none
+  if is_exposed or exposes_operator(words) { none } else { words }
+}
+
+// The program may be a batch file, and the line that `join` would write for it has an operator or a
+// caret outside quotes once its own carets are gone.
+pub spec fn exposes_operator(words: [List<u8>]) -> Bool {
+  words.size > 0
+    and not names_executable(words[0])
+    and quoting_after(windows.line_of(words, :through_cmd), false) is none
+}
+
+// Whether a text ends in quotes, if every " opens or closes them. It's none if there's an operator
+// or a caret outside them.
+spec fn quoting_after(text: [u8], starts_quoted: Bool) -> Bool? {
+  last = text.last() else return starts_quoted
+  is_quoted = try quoting_after(text[..text.size - 1], starts_quoted)
+  if not is_quoted and last is '&' | '|' | '<' | '>' | '(' | ')' | '^' { return none }
+  is_quoted != (last == '"')
 }
 
 spec fn has_whole_name(line: [u8]) -> Bool {
@@ -89,11 +118,56 @@ pub fn refusal(argument: [u8], is_program: Bool) -> Reason? {
   windows.refusal(argument, is_program)
 }
 
+pub fn may_be_batch_file(program: [u8]) -> Bool {
+  claim result == not names_executable(program)
+
+  extension = program.last_items(4)
+  not (extension.equals_no_case_ascii(".exe") or extension.equals_no_case_ascii(".com"))
+}
+
+// Returns the first argument that would leave an operator or a caret outside quotes, if a batch
+// file passed on the line that `join` writes.
+pub fn find_exposed(arguments: [List<u8>]) -> Int? {
+  claim (result is none)
+    == (quoting_after(windows.line_of(arguments, :through_cmd), false) is not none)
+
+  // An argument that has an operator is put in quotes, so its own quotes are what take it out.
+  var is_quoted = true
+  for index, argument in arguments {
+    invariant quoting_after(windows.line_of(arguments[..index], :through_cmd), false)
+      == not is_quoted
+
+    proof passes_argument(arguments[..index + 1])
+    proof passes_first_arguments(arguments, index + 1)
+    is_quoted = follow_quotes(argument, is_quoted) else return index
+  }
+
+  none
+}
+
+// Returns whether cmd.exe is in quotes after a text, or none if it meets an operator or a caret
+// outside them.
+fn follow_quotes(text: [u8], starts_quoted: Bool) -> Bool? {
+  claim result == quoting_after(text, starts_quoted)
+
+  var is_quoted = starts_quoted
+  for at, byte in text {
+    invariant quoting_after(text[..at], starts_quoted) == is_quoted
+
+    proof passes_both(text[..at + 1], text[at + 1..], starts_quoted)
+    if not is_quoted and (is_operator(byte) or byte == '^') { return none }
+    if byte == '"' { is_quoted = not is_quoted }
+  }
+
+  is_quoted
+}
+
 // Returns a line that gives a program these arguments, none of which may have a `refusal`.
 pub fn join(arguments: [Text]) -> List<u8> {
   proved require arguments.size == 0 or not arguments[0].has('"')
   proved require every argument in arguments { is_quotable(argument.bytes) and not argument.has(0) }
   proved require rereading.can_carry(bytes_of(arguments))
+  proved require not exposes_operator(bytes_of(arguments))
   claim words_in(result) == bytes_of(arguments) and not result.has(0) and is_utf8(result)
   claim result == line_of(bytes_of(arguments))
 
@@ -159,9 +233,17 @@ pub fn split(line: [u8]) -> List<List<u8>> fails Flaw {
   claim if words_in(line) is some(expected) { succeeds and result == expected } else { fails }
   claim if succeeds and is_utf8(line) { are_utf8(result) }
 
-  words = rereading.split(remove_carets(line))
+  plain = remove_carets(line)
+  words = rereading.split(plain)
   if words.first() is some(program) { check_program(line, program) }
   check_name(line)
+
+  if words.first() is some(program) and may_be_batch_file(program) {
+    if follow_quotes(plain, false) is none or find_exposed(words) is not none {
+      fail :reread_by_cmd
+    }
+  }
+
   words
 }
 

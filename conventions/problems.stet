@@ -10,7 +10,8 @@ pub type Reason =
   | line_break
   // cmd.exe expands %NAME% before it looks at quotes or carets.
   | percent_sign
-  // The program is cmd.exe or a batch file, which would change the argument or run part of it.
+  // The program is cmd.exe or may be a batch file, which would change the argument or run some of
+  // it.
   | reread_by_cmd
 
 pub Reason is Shown {
@@ -35,7 +36,8 @@ pub type Flaw =
   | shell_syntax(Int)
   // The line isn't its layer's command followed by exactly one argument.
   | wrong_command
-  // The program is cmd.exe or a batch file, which would change an argument or run part of it.
+  // The program is cmd.exe or may be a batch file, which would change an argument or run some of
+  // it.
   | reread_by_cmd
 
 pub Flaw is Shown {

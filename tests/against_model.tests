@@ -48,6 +48,7 @@ fn check_join_for_unknown_program(arguments: [Text]) {
 
   expect arguments_passed_along(line) == arguments
   expect split(line, :cmd) == arguments
+  expect split("{line}&", :cmd) fails Unreadable { flaw: :shell_syntax(_), .. }
 }
 
 test "Windows reads a drawn command as it was given" (samples: List<Sample>) {

@@ -7,11 +7,11 @@ test "quotes protect operators, so most lines need no carets" {
 }
 
 test "an operator gets a caret wherever cmd.exe sees it outside quotes" {
-  expect join(["p", `<a "b&c">`], :cmd) == `p "<a \"b^&c\">"`
+  expect join(["p.exe", `<a "b&c">`], :cmd) == `p.exe "<a \"b^&c\">"`
 }
 
 test "a lone quote doesn't leave cmd.exe in quotes" {
-  expect join(["my p", `a"&b`, "c|d"], :cmd) == `"my p" ^"a\^"^&b^" ^"c^|d^"`
+  expect join(["my p.exe", `a"&b`, "c|d"], :cmd) == `"my p.exe" ^"a\^"^&b^" ^"c^|d^"`
 }
 
 test "what's safe depends on the position" {
@@ -42,7 +42,8 @@ test "what cmd.exe can't carry is refused" {
 }
 
 test "carets are removed outside quotes, before the line is split" {
-  expect split(`p a^&b ^^ "^" ^"c d^" e^ f`, :cmd) == ["p", "a&b", "^", "^", "c d", "e", "f"]
+  expect split(`p.exe a^&b ^^ "^" ^"c d^" e^ f`, :cmd)
+    == ["p.exe", "a&b", "^", "^", "c d", "e", "f"]
   expect split("p ^", :cmd) fails Unreadable { flaw: :unfinished_escape(2), .. }
 }
 
@@ -58,7 +59,7 @@ test "what cmd.exe would expand or act on is refused" {
 test "a joined line splits back, and leaves no quote open" (samples: List<Sample>) {
   var arguments =
     texts(samples).map(text => text.replace("%", "").replace("\n", "").replace("\r", ""))
-  if not arguments.is_empty() { arguments[0] = arguments[0].replace(`"`, "") }
+  if not arguments.is_empty() { arguments[0] = arguments[0].replace(`"`, "") + ".exe" }
   line = join(arguments, :cmd)
   expect split(line, :cmd) == arguments
   expect split("{line}&", :cmd) fails Unreadable { flaw: :shell_syntax(_), .. }
@@ -179,6 +180,11 @@ test "an argument can't inject a command through a name that may be a batch file
   for command in commands {
     expect join(command, :cmd) fails Refused { layer: 0, argument: 2, reason: :reread_by_cmd }
   }
+}
+
+test "such a name doesn't hide another cause of failure" {
+  expect join(["npm", `a"&b`, "5%"], :cmd) fails Refused { argument: 2, reason: :percent_sign, .. }
+  expect split("npm^& a", :cmd) fails Unreadable { flaw: :shell_syntax(3), .. }
 }
 
 test "a line isn't split if it would run a command through such a name" {

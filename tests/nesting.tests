@@ -1,5 +1,6 @@
 import argquote { Convention, Layer, Refused, Unreadable, join, split }
 import ./samples { Sample, texts }
+import ./windows_model { arguments_passed_along }
 
 fn ssh(host: Str, convention: Convention = :posix) -> Layer {
   Layer { convention, command: ["ssh", host] }
@@ -135,8 +136,8 @@ test "a joined line splits back through every layer" (
   outer: Conventions,
 ) {
   var arguments = texts(samples)
-  arguments.insert(0, "p")
-  through = outer.map(each_one => ssh("my host", each_one))
+  arguments.insert(0, "p.exe")
+  through = outer.map(each_one => Layer { convention: each_one, command: ["ssh.exe", "my host"] })
   meets_cmd = convention is :cmd or outer.has(:cmd)
   if meets_cmd and arguments.any(text => text.has('%') or text.has('\n') or text.has('\r')) {
     expect join(arguments, convention, through) fails Refused {
@@ -146,4 +147,32 @@ test "a joined line splits back through every layer" (
   } else {
     expect split(join(arguments, convention, through), convention, through) == arguments
   }
+}
+
+test "a line is nested in names with no extension unless a batch file couldn't pass it on" (
+  samples: List<Sample>,
+  conventions: Conventions,
+) {
+  var arguments =
+    texts(samples).map(text => text.replace("%", "").replace("\n", "").replace("\r", ""))
+  arguments.insert(0, "p")
+  convention = conventions.last() else return
+  through = conventions[..conventions.size - 1].map(each_one => ssh("my host", each_one))
+
+  var command = arguments
+  for depth, reader in reverse conventions {
+    if reader is :cmd and arguments_passed_along(join(["p.exe"] + command[1..], :cmd)) is none {
+      expect join(arguments, convention, through) fails Refused {
+        layer: depth,
+        reason: :reread_by_cmd,
+        ..,
+      }
+
+      return
+    }
+
+    command = ["ssh", "my host", join(command, reader)]
+  }
+
+  expect split(join(arguments, convention, through), convention, through) == arguments
 }
