@@ -103,6 +103,20 @@ test "no escape comes right after a character outside ASCII" {
   expect join(["a", `中$\`, "中'$"], :posix) == `a '中$\' '中'\''$'`
 }
 
+test "a digit is kept apart from a character outside ASCII if a quote or an escape comes next" {
+  line = join(["p", "文1", ";echo RAN;#"], :posix)
+  expect line == `p '文''1' ';echo RAN;#'`
+  expect split(line, :posix) == ["p", "文1", ";echo RAN;#"]
+  expect join(["p", `文1"`, "文12", "文1章", "a 1"], :posix_double)
+    == `p "文""1\"" "文12" "文1章" "a 1"`
+  expect join(["p", "文0'$", "'文9"], :posix) == `p '文''0'\''$' "'文""9"`
+  expect join(["p", "文1!", "文1"], :posix_double) == `p "文""1"\! "文""1"`
+}
+
+test "a digit stays where it is before a literal quote or backslash" {
+  expect join(["p", `文1"`, `文1\`, "文1's"], :posix) == `p '文1"' '文1\' "文1's"`
+}
+
 test "a caret never begins one of the line's rows" {
   expect join(["a", "b\n^c", "^d^"], :posix) == "a 'b\n''^c' '^d^'"
   expect join(["a", "b\n^c", "^d^"], :posix_double) == "a \"b\n\"\"^c\" \"^d^\""
