@@ -140,23 +140,23 @@ test "a joined line splits back, here and in shlex" (samples: List<Sample>) {
   expect shlex.split(line) == arguments
 }
 
-// In GBK, Big5 and Shift JIS, a byte outside ASCII may make one character with any byte from @ on,
-// which then means nothing to the shell. Here each such pair is hidden from `split`, and put back.
-fn check_in_two_byte_locale(arguments: [Text], convention: Convention) {
-  var line = join(arguments, convention), pairs = List<(Text, Text)>()
-  for wide in "é😀".chars {
-    for c in ascii.chars {
-      if c >= '@' { pairs.push(("{wide}{c}", "«{pairs.size}»")) }
-    }
-  }
-
-  for (pair, stand_in) in pairs { line = line.replace(pair, stand_in) }
+// A shell in another locale may take each of these runs for one character, which then means nothing
+// to it. Here they're hidden from `split`, and put back.
+fn check_with_hidden(runs: [Text], arguments: [Text], convention: Convention) {
+  var line = join(arguments, convention)
+  for index, run in runs { line = line.replace(run, "«{index}»") }
   var words = split(line, convention)
   for edit word in words {
-    for (pair, stand_in) in pairs { word = word.replace(stand_in, pair) }
+    for index, run in runs { word = word.replace("«{index}»", run) }
   }
 
   expect words == arguments
+}
+
+// In GBK, Big5 and Shift JIS, a byte outside ASCII may make one character with any byte from @ on.
+fn check_in_two_byte_locale(arguments: [Text], convention: Convention) {
+  runs = ascii.char_list().filter(c => c >= '@').flat_map(c => ["é{c}", "😀{c}"])
+  check_with_hidden(runs, arguments, convention)
 }
 
 test "a drawn line means the same to a shell in a two-byte locale" (samples: List<Sample>) {
@@ -168,4 +168,22 @@ test "every ASCII character can follow a wide one in a two-byte locale" {
   for c in ascii.chars {
     check_in_two_byte_locale(["p", "é{c}", "'é{c}a"], convention)
   }
+}
+
+// In GB18030, a byte outside ASCII and a digit may begin a four-byte character. bash passes over
+// the third byte, whatever it is, before it finds that they don't.
+fn check_in_four_byte_locale(arguments: [Text], convention: Convention, digit: Int = 1) {
+  runs = ascii.char_list().flat_map(c => ["é{digit}{c}", "😀{digit}{c}"])
+  check_with_hidden(runs, arguments, convention)
+}
+
+test "a drawn line means the same to a shell in a four-byte locale" (samples: List<Sample>) {
+  arguments = texts(samples).map(text => text.replace("a", "é1"))
+  check_in_four_byte_locale(arguments, each(Convention.posix, Convention.posix_double))
+}
+
+test "every ASCII character can follow a wide one and a digit in a four-byte locale" {
+  digit = each(0..10)
+  arguments = ascii.char_list().flat_map(c => ["é{digit}{c}", "$'é{digit}{c}a", "{c}é{digit}"])
+  check_in_four_byte_locale(arguments, each(Convention.posix, Convention.posix_double), digit)
 }

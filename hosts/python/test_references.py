@@ -13,6 +13,7 @@ from stet_argquote import Convention, Layer, Refused, Unreadable, join, split
 SH, BASH = shutil.which("sh"), shutil.which("bash")
 SHELLS = [[SH, "-c"], [BASH, "-O", "failglob", "-c"]]
 POSIX = [Convention.posix, Convention.posix_double]
+CHARMAPS = ["UTF-8", "GB18030", "GBK", "BIG5", "WINDOWS-31J", "EUC-JP", "EUC-KR"]
 ASCII = [chr(code) for code in range(1, 128)]
 PIECES = list("'\"\\ \t\n\r$`!=:~#*?[]{},;&|<>()^%@-aé") + ["\\\n", "a=", "{}", "..", "''", " ", "a"]
 
@@ -36,6 +37,7 @@ class RealShells(unittest.TestCase):
 
     def setUp(self):
         self.folder = pathlib.Path(self.enterContext(tempfile.TemporaryDirectory()))
+        self.environment = {"PATH": str(self.folder), "HOME": str(self.folder)}
         self.add_program("p")
 
     def add_program(self, name):
@@ -49,7 +51,7 @@ class RealShells(unittest.TestCase):
             run = subprocess.run(
                 shell + [line],
                 cwd=self.folder,
-                env={"PATH": str(self.folder), "HOME": str(self.folder)},
+                env=self.environment,
                 stdin=subprocess.DEVNULL,
                 capture_output=True,
                 timeout=60,
@@ -93,6 +95,27 @@ class RealShells(unittest.TestCase):
             ]
             self.assert_shells_read(join(arguments, rng.choice(POSIX), through), arguments)
 
+    @unittest.skipUnless(shutil.which("localedef"), "the locales are built by glibc's localedef")
+    def test_shells_in_other_locales(self):
+        # Whether a character's last byte begins another depends on its own bytes, and those before.
+        texts = list(every_text("文é1a'\"\\$!", 4))
+        wide = [chr(0x5000 + 65 * step) for step in range(64)] + ["😀"]
+        texts += map("".join, itertools.product(["", "中"], wide, ["", "0", "19"], ["", '"', "'$"]))
+        texts += [start + c for start in ["文", "文1", "文12"] for c in ASCII]
+
+        locales = pathlib.Path(self.enterContext(tempfile.TemporaryDirectory()))
+        for charmap in CHARMAPS:
+            name = "test." + charmap
+            subprocess.run(["localedef", "-i", "C", "-f", charmap, locales / name], check=True)
+            self.environment.update(LOCPATH=str(locales), LC_ALL=name)
+            with self.subTest(charmap):
+                for convention, start in itertools.product(POSIX, range(0, len(texts), 1000)):
+                    arguments = ["p"] + texts[start : start + 1000]
+                    self.assert_shells_read(join(arguments, convention), arguments)
+                    for outer in POSIX:
+                        through = [Layer(convention=outer, command=[BASH, "-c"])]
+                        self.assert_shells_read(join(arguments, convention, through), arguments)
+
     def test_lines_pasted_into_an_interactive_bash(self):
         texts = list(every_text("a!^#'\"\\\n", 4)) + ["\n" + c for c in ASCII]
         for convention in POSIX:
@@ -100,7 +123,7 @@ class RealShells(unittest.TestCase):
             run = subprocess.run(
                 [BASH, "--norc", "--noediting", "-i"],
                 cwd=self.folder,
-                env={"PATH": str(self.folder), "HOME": str(self.folder)},
+                env=self.environment,
                 input="".join(join(command, convention) + "\n" for command in commands).encode(),
                 capture_output=True,
                 start_new_session=True,  # Otherwise it would take over the terminal.
