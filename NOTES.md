@@ -1,7 +1,6 @@
 # Notes
 
 ## Open questions about the spec
-- **Should `文1` be written as `'文''1'`?** It's written as `'文1'`, as Python's shlex does. bash in a GB18030 locale misses that closing quote, so a next argument of `;reboot;#` is run, against rule 3. Parting the quotes should prevent that, but would make such names harder to read for everyone.
 - **Should `!` be refused for cmd.exe and batch files?** It's carried, so `cmd /v:on /c p "!PATH!"` is expanded, as it is by a batch file that turns on delayed expansion. Refusing it would also refuse passwords with a `!` where they're safe.
 - **Should `split` refuse a nested line that begins with `-` or `+`?** `join` never writes one. `split` reads `ssh web1 '-oProxyCommand x'` as a program called `-oProxyCommand`, though ssh takes it for an option, because it can't know which layers do, and `sh -c --` doesn't.
 - **Which conventions?** The spec names two by example. "Backslashes before double quotes" could mean a POSIX shell's double quotes or the rules of Windows programs, so the package has both. It also has cmd.exe, since remote commands on Windows usually pass through it.
@@ -24,6 +23,7 @@
 - `:posix` uses double quotes for an argument with an apostrophe, if it then needs no escapes.
 - `:posix_double` writes `!` outside the quotes, as `\!`, so that a line can be pasted into an interactive bash. For the same reason, both POSIX conventions close and reopen their quotes between a line break and a `^`.
 - `:posix_double` closes and reopens its quotes between a character outside ASCII and an escape, as in `"é""\$"`, so that a shell in a locale such as GBK can't swallow the backslash. `split` always reads a line as UTF-8.
+- For GB18030, both POSIX conventions close and reopen their quotes between a character outside ASCII and a digit, if a closing quote or the backslash of an escape is written right after that digit. So `文1` is `'文''1'`, and `文12` is `'文12'`.
 - The two POSIX conventions split alike, and each reads all of a shell's quotes and escapes, apart from bash's `$'…'` and `$"…"`.
 - Anything outside ASCII is quoted, and so are `~`, `#`, `!` and `^` in any position. Arguments and lines have to be UTF-8.
 - A program's name is quoted if it looks like a keyword or an assignment, such as `if`, `time` or `A=b`, and `split` refuses a line that begins with a bare one. To set a variable, use `env`.

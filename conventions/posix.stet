@@ -191,13 +191,20 @@ table spelling(quote: Quote, byte: u8) -> Spelling {
   _       | _                         => :inside
 }
 
-// Whether the quotes are closed and opened again between two bytes, to keep them apart.
-fn must_part(previous: u8, byte: u8, quote: Quote) -> Bool {
+// Whether the quotes are closed and opened again before a byte, to keep it from the previous one.
+fn must_part(previous: u8, byte: u8, next: u8?, quote: Quote) -> Bool {
   // An interactive bash takes a ^ after a line break for a history substitution, even in quotes.
   if previous == '\n' { return byte == '^' }
+  if previous < 128 { return false }
+
+  // In GB18030, a digit here may be the second byte of four. bash would take a closing quote or the
+  // backslash of an escape for the third.
+  if byte.is_digit() {
+    return not (next is some(after) and spelling(quote, after) is :inside)
+  }
 
   // In a locale such as GBK, a shell would take the backslash for part of the character before it.
-  previous >= 128 and spelling(quote, byte) is :escaped_inside
+  spelling(quote, byte) is :escaped_inside
 }
 
 fn put_quoted(edit line: List<u8>, argument: [u8], quote: Quote) {
@@ -216,7 +223,7 @@ fn put_quoted(edit line: List<u8>, argument: [u8], quote: Quote) {
     spec mode = if at == 0 { Mode.between } else if is_open { inside(quote) } else { Mode.word }
 
     invariant is_in(line, mode, finished_words(old line), argument[..at])
-    invariant line == old line + left_open(argument[..at], quote)
+    invariant line == old line + left_open(argument[..at], argument.get(at), quote)
     invariant is_open == ends_inside(argument[..at], quote)
     invariant if is_utf8(old line) and is_utf8(argument) {
       is_utf8(line + argument[at..]) and (is_open or (is_utf8(line) and is_utf8(argument[at..])))
@@ -229,7 +236,10 @@ fn put_quoted(edit line: List<u8>, argument: [u8], quote: Quote) {
     }
 
     proof cuts_at_ascii(line, argument[at..])
-    if at > 0 and must_part(argument[at - 1], byte, quote) { line.extend([quote.mark, quote.mark]) }
+    if at > 0 and must_part(argument[at - 1], byte, argument.get(at + 1), quote) {
+      line.extend([quote.mark, quote.mark])
+    }
+
     how = spelling(quote, byte)
     is_inside = how is not :escaped_outside
     if is_inside != is_open { line.push(quote.mark) }

@@ -71,22 +71,29 @@ spec fn in_quotes(word: [u8], quote: Quote) -> [u8] {
 
   if word.size == 0 { return [mark_of(quote), mark_of(quote)] }
   if ends_inside(word, quote) {
-    left_open(word, quote) + [mark_of(quote)]
+    left_open(word, none, quote) + [mark_of(quote)]
   } else {
-    left_open(word, quote)
+    left_open(word, none, quote)
   }
 }
 
-// A quoted word, without the quote that closes it.
-spec fn left_open(word: [u8], quote: Quote) -> [u8] {
+// The start of a quoted word, without a quote to close it. `next` is the word's next byte, if any.
+spec fn left_open(word: [u8], next: u8?, quote: Quote) -> [u8] {
   claim result.size >= word.size + Int(word.size > 0)
   claim result.first() is none | some('\'' | '"' | '\\')
 
   last = word.last() else return []
   before = word[..word.size - 1]
-  var text = left_open(before, quote)
+  var text = left_open(before, last, quote)
   is_escaped = quote is :double and last is '$' | '`' | '"' | '\\'
-  if (before.last() is some(128..=255) and is_escaped) or (before.last() == '\n' and last == '^') {
+  is_quoting_next = match quote {
+    :single => next is none | some('\'')
+    :double => next is none | some('$' | '`' | '"' | '\\' | '!')
+  }
+
+  may_hide_quoting = is_escaped or (last is '0'..='9' and is_quoting_next)
+  if (before.last() is some(128..=255) and may_hide_quoting)
+      or (before.last() == '\n' and last == '^') {
     text = text + [mark_of(quote), mark_of(quote)]
   }
 
@@ -140,15 +147,17 @@ pub proof fn line_keeps(words: [List<u8>], quote: Quote?, byte: u8) {
 
   if words.last() is some(last) {
     line_keeps(words[..words.size - 1], quote, byte)
-    quoting_keeps(last, quote else preferred_quote(last), byte)
+    quoting_keeps(last, none, quote else preferred_quote(last), byte)
   }
 }
 
-proof fn quoting_keeps(word: [u8], quote: Quote, byte: u8) {
+proof fn quoting_keeps(word: [u8], next: u8?, quote: Quote, byte: u8) {
   require byte is not '\'' | '"' | '\\'
-  claim left_open(word, quote).has(byte) == word.has(byte)
+  claim left_open(word, next, quote).has(byte) == word.has(byte)
 
-  if word.size > 0 { quoting_keeps(word[..word.size - 1], quote, byte) }
+  if word.size > 0 {
+    quoting_keeps(word[..word.size - 1], word.last(), quote, byte)
+  }
 }
 
 pub proof fn reads_no_nul(line: [u8]) {
