@@ -117,6 +117,11 @@ test "a digit stays where it is before a literal quote or backslash" {
   expect join(["p", `文1"`, `文1\`, "文1's"], :posix) == `p '文1"' '文1\' "文1's"`
 }
 
+test "a digit is also kept apart before a Ctrl-A in double quotes" {
+  expect join(["p", "文1\x01$(reboot)"], :posix_double) == "p \"文\"\"1\x01\\$(reboot)\""
+  expect join(["p", "文1\x01'", "文1\x01"], :posix) == "p \"文\"\"1\x01'\" '文1\x01'"
+}
+
 test "a caret never begins one of the line's rows" {
   expect join(["a", "b\n^c", "^d^"], :posix) == "a 'b\n''^c' '^d^'"
   expect join(["a", "b\n^c", "^d^"], :posix_double) == "a \"b\n\"\"^c\" \"^d^\""

@@ -101,7 +101,7 @@ class RealShells(unittest.TestCase):
         texts = list(every_text("文é1a'\"\\$!", 4))
         wide = [chr(0x5000 + 65 * step) for step in range(64)] + ["😀"]
         texts += map("".join, itertools.product(["", "中"], wide, ["", "0", "19"], ["", '"', "'$"]))
-        texts += [start + c for start in ["文", "文1", "文12"] for c in ASCII]
+        texts += map("".join, itertools.product(["文", "文1", "文12"], ASCII, ["", "'", "$(p)"]))
 
         locales = pathlib.Path(self.enterContext(tempfile.TemporaryDirectory()))
         for charmap in CHARMAPS:
