@@ -197,10 +197,12 @@ fn must_part(previous: u8, byte: u8, next: u8?, quote: Quote) -> Bool {
   if previous == '\n' { return byte == '^' }
   if previous < 128 { return false }
 
-  // In GB18030, a digit here may be the second byte of four. bash would take a closing quote or the
-  // backslash of an escape for the third.
+  // In GB18030, a digit here may be the second byte of four, and bash would take a closing quote or
+  // the backslash of an escape for the third. In double quotes, it would take a Ctrl-A there for
+  // the escape that it uses internally.
   if byte.is_digit() {
-    return not (next is some(after) and spelling(quote, after) is :inside)
+    third = next else return true
+    return spelling(quote, third) is not :inside or (quote is :double and third == '\x01')
   }
 
   // In a locale such as GBK, a shell would take the backslash for part of the character before it.

@@ -86,12 +86,12 @@ spec fn left_open(word: [u8], next: u8?, quote: Quote) -> [u8] {
   before = word[..word.size - 1]
   var text = left_open(before, last, quote)
   is_escaped = quote is :double and last is '$' | '`' | '"' | '\\'
-  is_quoting_next = match quote {
+  is_special_next = match quote {
     :single => next is none | some('\'')
-    :double => next is none | some('$' | '`' | '"' | '\\' | '!')
+    :double => next is none | some('$' | '`' | '"' | '\\' | '!' | '\x01')
   }
 
-  may_hide_quoting = is_escaped or (last is '0'..='9' and is_quoting_next)
+  may_hide_quoting = is_escaped or (last is '0'..='9' and is_special_next)
   if (before.last() is some(128..=255) and may_hide_quoting)
       or (before.last() == '\n' and last == '^') {
     text = text + [mark_of(quote), mark_of(quote)]
