@@ -25,6 +25,22 @@ test "a nested line isn't one of its layer's options" {
     == `ssh win '"-p" -a'`
 }
 
+test "a nested line isn't split if its layer would take it for an option" {
+  line = each("ssh web1 '-oProxyCommand reboot'", "ssh web1 +x")
+  expect split(line, :posix, through: [ssh("web1")]) fails Unreadable {
+    layer: 0,
+    flaw: :wrong_command,
+  }
+}
+
+test "a program may look like an option if it's quoted, or if its line is the outermost" {
+  expect split(`ssh web1 "'-x' y"`, :posix, through: [ssh("web1")]) == ["-x", "y"]
+  program = each("-x", "+x")
+  convention = each(Convention.all)
+  expect split("{program} y", convention) == [program, "y"]
+  expect split("{program} y", :posix, through: [Layer { convention, command: [program] }]) == ["y"]
+}
+
 test "no arguments and empty arguments are told apart through any two layers" {
   arguments = List<Text>.filled(each(0..3), "")
   convention = each(Convention.all)
