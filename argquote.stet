@@ -99,6 +99,9 @@ export fn split(line: Str, convention: Convention, through: [Layer] = []) -> Lis
   claim if whole is some(expected) { succeeds and bytes_of(result) == expected } else { fails }
   claim if succeeds { is_literal_throughout(line.bytes, convention, through) }
 
+  // No layer could take the line that it's given for one of its own options.
+  claim if succeeds { nests_no_option(line.bytes, through) }
+
   // It never returns arguments that their convention would refuse to join.
   claim if succeeds { can_carry(convention, bytes_of(result)) }
 
@@ -280,6 +283,7 @@ spec fn line_of(words: [List<u8>], convention: Convention) -> [u8] {
 // What `split` returns for a line, or none if it fails.
 spec fn arguments_in(line: [u8], convention: Convention, through: [Layer]) -> List<List<u8>>? {
   claim if result is not none { is_literal_throughout(line, convention, through) }
+  claim if result is not none { nests_no_option(line, through) }
   claim if result is some(words) { can_carry(convention, words) }
 
   proof splits_what_it_carries(line, convention)
@@ -298,6 +302,13 @@ spec fn words_in(line: [u8], convention: Convention) -> List<List<u8>>? {
     :windows => rereading.words_in(line)
     :cmd => cmd.words_in(line)
   }
+}
+
+spec fn nests_no_option(line: [u8], through: [Layer]) -> Bool {
+  if through.size == 0 { return true }
+  words = words_in(line, through[0].convention) else return false
+  nested = words.last() else return false
+  nested.first() is not some('-' | '+') and nests_no_option(nested, through[1..])
 }
 
 spec fn is_literal_throughout(line: [u8], convention: Convention, through: [Layer]) -> Bool {

@@ -33,6 +33,18 @@ test "a nested line isn't split if its layer would take it for an option" {
   }
 }
 
+test "an option is refused at any depth, in any convention, and after any command" {
+  command: List<Text> = each(["ssh", "h"], ["sh", "-c", "--"], [])
+  layer = Layer { convention: each(Convention.all), command }
+  depth = each(0..3)
+  outer = List.filled(depth, ssh("gate"))
+  line = join(command + [each("-", "+", "-x y", "+x $y")], layer.convention, through: outer)
+  expect split(line, each(Convention.all), through: outer + [layer]) fails Unreadable {
+    layer: depth,
+    flaw: :wrong_command,
+  }
+}
+
 test "a program may look like an option if it's quoted, or if its line is the outermost" {
   expect split(`ssh web1 "'-x' y"`, :posix, through: [ssh("web1")]) == ["-x", "y"]
   program = each("-x", "+x")
