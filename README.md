@@ -48,11 +48,13 @@ cmd.exe also strips two quotes from a command that begins with one. So the argum
 
 `split` fails with `Unreadable { layer, flaw }` if a line is malformed, if a layer isn't the command that you named, or if a shell would do more than remove quoting, as with `$HOME`, `*.log` or `a | b`. If the program is cmd.exe or a batch file, it also fails for arguments that `join` refuses, and for a line that cmd.exe would divide in another way, such as `a.bat x=y`, `./a.bat` or `cmd /c "p" "x y"`. Under `:cmd`, if the name may be a batch file's, it fails for arguments that `join` refuses, and for a line such as `npm a^&calc`, which has an operator or a caret outside quotes when it's read again.
 
+`split` also refuses a nested line that begins with `-` or `+`, as in `ssh web1 '-oProxyCommand reboot'`, since the layer could take it for an option. That's `:wrong_command`, at the layer that's given the line. The outermost line may begin with either.
+
 ## What quoting can't do
 - A program still takes `-rf` as an option, and a shell still runs its own `eval` or `echo`. bash takes a program's name that begins with `%` for a job. cmd.exe's built-in commands don't split their line by any of these rules.
 - A layer has to pass on its last argument whole. `ssh` runs together everything after the host, so `ssh web1 sudo sh -c` is two layers: `["ssh", "web1"]` and `["sudo", "sh", "-c"]`.
-- Lines are UTF-8, and a shell in another locale may take a quote for part of a character. Joined lines have been tried with dash and bash 5.2 on glibc, in the C, UTF-8, GB18030, GBK, Big5, Windows-31J (Shift JIS), EUC-JP and EUC-KR locales. **Nothing is promised for others.**
-- `:cmd` is for cmd.exe's default settings. With delayed expansion turned on, by `/v:on` or in a batch file, it expands `!NAME!`.
+- Lines are UTF-8, and a shell in another locale may take a quote for part of a character. Joined lines have been tried with dash and bash 5.2 on glibc, in the C, UTF-8, GB18030, GBK, Big5, Windows-31J (Shift JIS), EUC-JP and EUC-KR locales. **Nothing is promised for others.** EUC-TW is known to be unsafe: there bash misses the quote after `中厡`, and may run part of the next argument. `split` reads only UTF-8, so it accepts `'文1'`, which bash misreads in GB18030.
+- `:cmd` is for cmd.exe's default settings, so `!` is carried. With delayed expansion turned on, by `/v:on` or in a batch file, it expands `!NAME!`.
 - A `:cmd` line is the command itself. If you hand it to `cmd /c` yourself, write `cmd /s /c "LINE"`, so that the quotes it strips are your own.
 - Under `:windows`, a batch file is only recognized by its extension, so write `npm.cmd` and not `npm`. In neither convention is cmd.exe or a batch file recognized if some other program starts it, as in `["psexec.exe", "cmd", "/c", …]`. There **an argument such as `a"&calc` can run a command.**
 
@@ -60,7 +62,7 @@ cmd.exe also strips two quotes from a command that begins with one. So the argum
 These hold for every call that returns, so they leave out running out of memory. Each holds through any layers, in any conventions.
 - **The round trip.** If `join` returns a line, `split` gives back exactly the arguments, including empty ones. That's about the package's own readers.
 - **What's bare.** In the line that `join` returns, an argument is bare exactly when it isn't empty and is safe in its position. The claim gives the whole line, with its choice of quotes. The lists of unsafe characters and keywords are the package's own.
-- **No options.** No line that `join` writes begins with `-` or `+`, so `ssh` or `sh -c` can't take a nested line for one of its own options.
+- **No options.** No line that `join` writes begins with `-` or `+`, and nor does a nested line that `split` accepts, so `ssh` or `sh -c` can't take a nested line for one of its own options.
 - **What `join` refuses.** It fails exactly when some layer's command, with the line that's nested in it, has something that's listed above as refused. That includes recognizing cmd.exe and batch files by name. If each Windows layer names some other program, commands that can be carried alone can be nested, unless there's a `%` or a line break anywhere inside a `:cmd` layer, or a `:cmd` layer without .exe or .com would have an operator or a caret outside quotes.
 - **Nothing to run.** In every line that `join` writes or `split` accepts, going by the package's account of where quotes begin and end:
   - A POSIX shell meets no unclosed quote, no bare `; & | < > ( ) * ?`, no `$` or backtick that it would expand, and nothing but blanks after a bare line break.
@@ -74,7 +76,7 @@ The compiler also checks that `join` and `split` can't start a program or reach 
 ## What's only tested
 No proof can say that these rules are the ones that real shells follow.
 - That POSIX shells read lines as `split` does. test/hosts.sh runs joined lines through sh and bash, up to four shells deep, along with random lines that `split` accepts. It also pastes joined lines into an interactive bash.
-- That a joined line means the same to a shell in a two-byte locale, such as GBK. The test uses a model of one.
+- That a joined line means the same to a shell in the locales listed above. test/hosts.sh builds them with glibc's `localedef` and runs real shells in each, and drawn lines go through models of GBK and GB18030.
 - That Windows does. tests/windows_model.tests is a model of the C runtime, cmd.exe and batch files that shares no code with the package, and drawn lines and short ones are compared with it. It's the only check that `cmd /c` runs the command that was joined or split. `:windows` is also compared with Microsoft's examples and Python's `list2cmdline`. **Nothing has been run on Windows,** so a rule that the model and the package both have wrong would pass.
 - That `split` refuses a POSIX comment, `~`, `[…]` or `{…}`, and that it accepts ordinary lines that `join` didn't write. Its claims say exactly when it fails, but for these they use the reader's own table.
 - The layer, position and cause that a failure gives.

@@ -12,7 +12,7 @@ import ./conventions/posix
 import ./conventions/problems
 import ./conventions/rereading
 import ./conventions/windows
-import ./conventions/words { bytes_of }
+import ./conventions/words { bytes_of, looks_like_option }
 
 // The rules by which a line is written and read.
 pub type Convention =
@@ -92,7 +92,7 @@ export fn join(arguments: [Text], convention: Convention, through: [Layer] = [])
 
 // Undoes `join`, and reads lines that were quoted in other ways too. It fails if a line is
 // malformed, if a shell would do more with it than remove its quoting, or if a layer isn't its
-// command followed by one argument.
+// command followed by one argument, which mustn't begin with - or + as an option does.
 export fn split(line: Str, convention: Convention, through: [Layer] = []) -> List<Text>
     fails Unreadable uses nothing {
   spec whole = arguments_in(line.bytes, convention, through)
@@ -111,7 +111,9 @@ export fn split(line: Str, convention: Convention, through: [Layer] = []) -> Lis
 
     var command = split_layer(nested, layer.convention, depth)
     nested = command.pop() else fail Unreadable { layer: depth, flaw: :wrong_command }
-    if command != layer.command { fail Unreadable { layer: depth, flaw: :wrong_command } }
+    if command != layer.command or looks_like_option(nested) {
+      fail Unreadable { layer: depth, flaw: :wrong_command }
+    }
   }
 
   split_layer(nested, convention, through.size)
@@ -292,6 +294,7 @@ spec fn arguments_in(line: [u8], convention: Convention, through: [Layer]) -> Li
   words = try words_in(line, through[0].convention)
   nested = try words.last()
   if words[..words.size - 1] != bytes_of(through[0].command) { return none }
+  if nested.first() is some('-' | '+') { return none }
   arguments_in(nested, convention, through[1..])
 }
 
