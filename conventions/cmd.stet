@@ -151,10 +151,7 @@ fn follow_quotes(text: [u8], starts_quoted: Bool) -> Bool? {
   claim result == quoting_after(text, starts_quoted)
 
   var is_quoted = starts_quoted
-  for at, byte in text {
-    invariant quoting_after(text[..at], starts_quoted) == is_quoted
-
-    proof passes_both(text[..at + 1], text[at + 1..], starts_quoted)
+  for byte in text {
     if not is_quoted and (is_operator(byte) or byte == '^') { return none }
     if byte == '"' { is_quoted = not is_quoted }
   }

@@ -200,7 +200,7 @@ proof fn passes_written(word: [u8], is_program: Bool, is_quoted: Bool) {
 
   if windows.is_safe(word, is_program, :through_cmd) {
     passes_plain(word, true)
-    passes_plain(word, false)
+    passes_plain(word, false)  // A bare word reads the same in quotes and out of them.
   } else if is_program {
     passes_both(['"'], word, is_quoted)
   } else {
@@ -223,7 +223,7 @@ proof fn passes_argument(words: [List<u8>]) {
   }
 
   last = words[words.size - 1]
-  passes_written(last, words.size == 1, true)
+  passes_written(last, words.size == 1, true)  // An earlier word may have left a quote open.
   passes_written(last, words.size == 1, false)
   start = windows.line_of(words[..words.size - 1], :through_cmd) + [' ']
   passes_both(start, windows.written(last, false, :through_cmd), false)
