@@ -1,7 +1,8 @@
 # Notes
 
 ## Open questions about the spec
-- **Should lines be made safe in EUC-TW?** bash in that locale misses the quote that closes `'中厡'`, so a next argument of `;echo RAN;#` is run. Nothing is promised there, and README.md warns of it. A mend would change how some other names outside ASCII are written.
+- **Should variables be refused on a step that runs one of the shell's special built-ins,** such as `export`, `.` or `:`? POSIX has the shell keep them afterward, so in dash `A=1 . ./env; b` leaves `A` set for `b`, though variables are meant for one step alone. They're carried, since the ticket doesn't list that refusal, and README.md warns of it.
+- **Is one refusal beyond the ticket's list right?** bash runs the command in `RANDOM='a[$(reboot)]' export RANDOM`, against rule 9. So a value with anything but digits is refused for `HISTCMD`, `MAILCHECK`, `OPTIND`, `RANDOM`, `SECONDS` and `SRANDOM`, if the step's program is a special built-in, `source`, `declare`, `typeset` or `local`.
 
 ## Rules that must always hold
 1. Splitting a joined line gives me back exactly my arguments, including empty ones, through every layer.
@@ -9,8 +10,11 @@
 3. Nothing in my arguments is expanded, or run as another command, by the shell that reads the line.
 4. An argument that a convention can't carry is refused, and never changed or dropped. Nothing else is refused.
 5. Joining and splitting never run anything.
-6. A line isn't split if a shell would do more with it than remove its quoting, even a cmd.exe that reads it a second time.
+6. A line isn't split into arguments if a shell would do more with it than remove its quoting, even a cmd.exe that reads it a second time.
 7. Under `:cmd`, no argument is run as a command because a name without `.exe` or `.com` turned out to be a batch file that passes its arguments on.
+8. Splitting a joined script gives back exactly my steps, through every layer.
+9. The innermost shell acts on exactly the links, variables and redirections that I gave, or that splitting reports, and no outer layer acts on any. No text in an argument, value or file's name is expanded or becomes syntax.
+10. One step with only arguments joins to the same line as those arguments do alone.
 
 ## Other rules that a user would notice
 - No arguments join to an empty line, and a blank line splits to no arguments.
@@ -20,7 +24,7 @@
 - For GB18030, both POSIX conventions close and reopen their quotes between a character outside ASCII and a digit, if a closing quote or the backslash of an escape is written right after that digit. So `文1` is `'文''1'`, and `文12` is `'文12'`. In double quotes they also do so if a Ctrl-A (byte 1) follows the digit, since bash would drop it and could then run a `$(…)`.
 - The two POSIX conventions split alike, and each reads all of a shell's quotes and escapes, apart from bash's `$'…'` and `$"…"`.
 - Anything outside ASCII is quoted, and so are `~`, `#`, `!` and `^` in any position. Arguments and lines have to be UTF-8.
-- A program's name is quoted if it looks like a keyword or an assignment, such as `if`, `time` or `A=b`, and `split` refuses a line that begins with a bare one. To set a variable, use `env`.
+- A program's name is quoted if it looks like a keyword or an assignment, such as `if`, `time` or `A=b`, and `split` refuses a line that begins with a bare one. To set a variable, use a script or `env`.
 - In every convention, a program's name is quoted if it begins with `-` or `+`, so that `ssh` or `sh -c` can't take the line for an option. `split` refuses a nested line that begins with either even after `sh -c --`, where it would do no harm.
 - A POSIX line that's split may end with a line break, but may not have a comment.
 - `split` takes a bare `[` or `{}` as literal only at the end of a word, as in `[ -f a ]` or `-I{}`. It refuses a line that begins like `a[ 1 ]`, which bash reads as an assignment to an array.
@@ -30,3 +34,13 @@
 - A single argument after `cmd /c` is taken to be a whole line, as after `sh -c`, so it may be in quotes.
 - Under `:cmd`, a name has to end in exactly `.exe` or `.com` to be trusted, so `p.exe.` may be a batch file's. If a command or a line for such a name also has another fault, such as a `%`, that's the one reported.
 - A line's length isn't limited, though whatever runs it may have a limit.
+
+### Scripts
+- A link on the first step is refused, and so is a later step without one. A link's position is 0, and a step with no arguments is blamed at argument 0.
+- Among one step's arguments, the one that's blamed is the one that `join` would blame. A fault in the script is reported before any in a layer, whose command counts as step 0.
+- A missing step or file name is `:shell_syntax`, at the link or redirection that lacks it. So are variables with no program, at the first of them.
+- Bare digits right before `<` or `>` are a stream's number, so `a 12>f` and `a >2>f` aren't split. `2>&1` has to be written just so, and a blank has to come between it and another redirection, since dash rejects `2>&1>f`.
+- A POSIX script that's split may end with a line break, and may have a backslash and a line break wherever it may have a blank. One inside a link, a redirection's sign or a variable's name is refused.
+- Under `:cmd`, a `;` is plain text when a script is split, as it is to cmd.exe.
+- Under `:cmd`, a file's name isn't split if it has a blank, `,`, `;` or `=` outside quotes, even after a caret, since cmd.exe may end the name there. It may have a bare `/`.
+- Under `:cmd`, a link or a redirection is refused where the program would still be in quotes, as in `a.exe "C:\dir\" && b.exe`, since the blanks around it would end up in the argument.
