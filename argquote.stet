@@ -1,11 +1,11 @@
-// Joins arguments into a command line, and splits a line back into its arguments. A line may be
-// nested in other commands, each with its own quoting convention. Nothing here runs anything.
+// Joins arguments or a script into a command line, and splits a line back. A line may be nested in
+// other commands, each with its own quoting convention. Nothing here runs anything.
 
 pub module
 
 must only panic explicitly
 
-part proofs/argquote
+part scripts/steps, scripts/joining, proofs/argquote
 
 import ./conventions/cmd
 import ./conventions/posix
@@ -151,6 +151,22 @@ pub proof fn layers_refuse_nothing_more(
     layers_refuse_nothing_more(arguments, convention, through[1..])
     nesting_keeps_bytes(words, convention, through[1..])
     cmd.stays_exposed(bytes_of(through[0].command), nested_line(words, convention, through[1..]))
+  }
+}
+
+// ## Scripts
+
+// Returns a line that the innermost shell reads as these steps. They're written by `convention`,
+// and then nested in the layers of `through`, as in `join`.
+export fn join_script(steps: [Step], convention: Convention, through: [Layer] = []) -> Text
+    fails ScriptRefused uses nothing {
+  line = join_steps(steps, convention, through.size)
+  last = through.last() else return line
+
+  // To the layers, the script is just one more argument.
+  join(last.command + [line], last.convention, through[..through.size - 1]) catch refused {
+    Refused { layer, argument, reason } = refused
+    fail ScriptRefused { layer, step: 0, part: :argument, position: argument, reason }
   }
 }
 

@@ -1,6 +1,6 @@
 // What can go wrong in one layer, whatever its convention.
 
-// Why a convention can't carry an argument.
+// Why a convention can't carry an argument, or some other part of a script.
 pub type Reason =
   // No convention can carry a NUL, since it would end the line.
   | nul_byte
@@ -13,6 +13,12 @@ pub type Reason =
   // The program is cmd.exe or may be a batch file, which would change the argument or run some of
   // it.
   | reread_by_cmd
+  // The rest only apply to scripts.
+  | link_on_first_step
+  | missing_link
+  | no_arguments
+  // :cmd has no |, ; or variables, and :windows has no shell at all.
+  | not_in_convention
 
 pub Reason is Shown {
   fn text(self) -> LogLine {
@@ -22,6 +28,10 @@ pub Reason is Shown {
       :line_break => "cmd.exe has no way to quote a line break"
       :percent_sign => "cmd.exe has no sure way to quote a percent sign"
       :reread_by_cmd => "cmd.exe or a batch file would change it, or run part of it"
+      :link_on_first_step => "the first step has nothing to be linked to"
+      :missing_link => "every step after the first needs a link"
+      :no_arguments => "a step needs a program to run"
+      :not_in_convention => "this convention has no way to write it"
     }
   }
 }

@@ -1,0 +1,58 @@
+// Writes the line that the innermost shell reads.
+
+part of argquote
+
+// What's wrong with a step.
+data Fault { part: Part, position: Int, reason: Reason }
+
+fn join_steps(steps: [Step], convention: Convention, depth: Int) -> Text fails ScriptRefused {
+  var line = ""
+  for index, step in steps {
+    put_step(edit line, step, index == 0, convention) catch fault {
+      Fault { part, position, reason } = fault
+      fail ScriptRefused { layer: depth, step: index, part, position, reason }
+    }
+  }
+
+  line
+}
+
+fn put_step(edit line: Text, step: Step, is_first: Bool, convention: Convention) fails Fault {
+  put_link(edit line, step.link, is_first, convention)
+  put_arguments(edit line, step.arguments, convention)
+}
+
+fn put_link(edit line: Text, link: Link?, is_first: Bool, convention: Convention) fails Fault {
+  if link_refusal(link, is_first, convention) is some(reason) {
+    fail Fault { part: :link, position: 0, reason }
+  }
+
+  written = link else return
+  if written is not :then { line.push(' ') }
+  line.add(written.sign)
+  line.push(' ')
+}
+
+fn link_refusal(link: Link?, is_first: Bool, convention: Convention) -> Reason? {
+  given = link else return if is_first { none } else { :missing_link }
+  if is_first { return :link_on_first_step }
+  if has_link(convention, given) { none } else { :not_in_convention }
+}
+
+table has_link(convention: Convention, link: Link) -> Bool {
+  :posix or :posix_double | _                     => true
+  :cmd                    | :and_then or :or_else => true
+  _                       | _                     => false
+}
+
+fn put_arguments(edit line: Text, arguments: [Text], convention: Convention) fails Fault {
+  if arguments.is_empty() {
+    fail Fault { part: :argument, position: 0, reason: :no_arguments }
+  }
+
+  command = join_layer(arguments, convention, 0) catch refused {
+    fail Fault { part: :argument, position: refused.argument, reason: refused.reason }
+  }
+
+  line.add(command)
+}

@@ -1,0 +1,138 @@
+import argquote { Convention, Layer, Link, ScriptRefused, Step, join, join_script }
+import ./samples { Sample, texts }
+
+const ssh: Layer = Layer { convention: :posix, command: ["ssh", "web1"] }
+
+fn linked(link: Link) -> List<Step> {
+  [Step { arguments: ["a.exe"] }, Step { link, arguments: ["b.exe"] }]
+}
+
+test "a link has a space on each side, but none before a semicolon" {
+  convention = each(Convention.posix, Convention.posix_double)
+  expect Link.all.map(link => join_script(linked(link), convention))
+    == ["a.exe | b.exe", "a.exe && b.exe", "a.exe || b.exe", "a.exe; b.exe"]
+  expect join_script(linked(:and_then), :cmd) == "a.exe && b.exe"
+  expect join_script(linked(:or_else), :cmd) == "a.exe || b.exe"
+}
+
+test "no steps make an empty line" {
+  expect join_script([], each(Convention.all)) == ""
+  expect join_script([], each(Convention.all), through: [ssh]) == "ssh web1 ''"
+}
+
+test "each step has a program of its own, and its arguments never become links" {
+  steps = [Step { arguments: ["if", "&&"] }, Step { link: :or_else, arguments: ["if", "if", "|"] }]
+  expect join_script(steps, :posix) == "'if' '&&' || 'if' if '|'"
+  expect join_script(steps, :cmd) == `"if" "&&" || "if" if "|"`
+}
+
+test "a link is refused if its convention has no such thing" {
+  refused = ScriptRefused {
+    layer: 0,
+    step: 1,
+    part: :link,
+    position: 0,
+    reason: :not_in_convention,
+  }
+
+  expect join_script(linked(each(Link.pipe, Link.then)), :cmd) fails refused
+  expect join_script(linked(each(Link.all)), :windows) fails refused
+}
+
+test "every step but the first has a link" {
+  convention = each(Convention.all)
+  expect join_script(linked(:and_then)[1..], convention) fails ScriptRefused {
+    step: 0,
+    part: :link,
+    reason: :link_on_first_step,
+    ..,
+  }
+
+  expect join_script(List.filled(2, Step { arguments: ["a"] }), convention) fails ScriptRefused {
+    step: 1,
+    part: :link,
+    reason: :missing_link,
+    ..,
+  }
+}
+
+test "a step needs arguments" {
+  expect join_script([Step { arguments: [] }], each(Convention.all)) fails ScriptRefused {
+    layer: 0,
+    step: 0,
+    part: :argument,
+    position: 0,
+    reason: :no_arguments,
+  }
+}
+
+test "a later step's arguments are refused as they would be alone" {
+  steps = [Step { arguments: ["a.exe"] }, Step { link: :and_then, arguments: ["npm", `a"&calc`] }]
+  expect join_script(steps, :cmd) fails ScriptRefused {
+    layer: 0,
+    step: 1,
+    part: :argument,
+    position: 1,
+    reason: :reread_by_cmd,
+  }
+}
+
+test "a layer carries or refuses a script's line as it does any other" {
+  cmd = Layer { convention: :windows, command: ["cmd", "/c"] }
+  expect join_script(linked(:and_then), :cmd, through: [cmd]) fails ScriptRefused {
+    layer: 0,
+    step: 0,
+    part: :argument,
+    position: 2,
+    reason: :reread_by_cmd,
+  }
+
+  expect join_script(linked(:and_then), :cmd, through: [ssh, cmd]) fails ScriptRefused {
+    layer: 1,
+    step: 0,
+    part: :argument,
+    position: 2,
+    reason: :reread_by_cmd,
+  }
+
+  through = [Layer { convention: :posix, command: ["ssh", "win1"] }]
+  expect join_script(linked(:and_then), :cmd, through) == "ssh win1 'a.exe && b.exe'"
+}
+
+type Conventions = List<Convention> where it.size <= 2
+
+test "one step with only arguments is joined or refused as those arguments are" (
+  samples: List<Sample>,
+  convention: Convention,
+  outer: Conventions,
+) {
+  arguments = texts(samples) + ["z"]
+  through = outer.map(reader => Layer { ..ssh, convention: reader })
+  line = join(arguments, convention, through) catch refused {
+    expect join_script([Step { arguments }], convention, through) fails ScriptRefused {
+      layer: refused.layer,
+      step: 0,
+      part: :argument,
+      position: refused.argument,
+      reason: refused.reason,
+    }
+
+    return
+  }
+
+  expect join_script([Step { arguments }], convention, through) == line
+}
+
+fn message(steps: [Step], convention: Convention) -> Text {
+  join_script(steps, convention) catch refused { "{refused}" }
+}
+
+test "a refusal says where and why, and never shows the text" {
+  expect message([Step { arguments: ["a", "secret\0"] }], :posix)
+    == "can't carry argument 1 of step 0 of layer 0: it has a NUL"
+  expect message(linked(:pipe), :cmd)
+    == "can't carry link 0 of step 1 of layer 0: this convention has no way to write it"
+  expect message(linked(:pipe)[1..], :posix).ends_with("has nothing to be linked to")
+  expect message(List.filled(2, Step { arguments: ["a"] }), :posix).ends_with("needs a link")
+  expect message([Step { arguments: [] }], :posix).ends_with("needs a program to run")
+}
