@@ -11,6 +11,7 @@ import ./conventions/cmd
 import ./conventions/posix
 import ./conventions/problems
 import ./conventions/rereading
+import ./conventions/variables
 import ./conventions/windows
 import ./conventions/words { bytes_of, looks_like_option }
 

@@ -11,7 +11,7 @@ const keywords: List<Text> = [
   "if", "in", "select", "then", "time", "until", "while",
 ]
 
-const name_characters = ascii_set_where(c => c is 'a'..='z' | 'A'..='Z' | '0'..='9' | '_')
+pub const name_characters = ascii_set_where(c => c is 'a'..='z' | 'A'..='Z' | '0'..='9' | '_')
 
 // Characters that no shell gives a meaning to, apart from the positions that `can_be_bare` tests.
 const plain_characters = ascii_set_where(
@@ -125,6 +125,16 @@ pub fn join(arguments: [Text], quote: Quote?) -> List<u8> {
     put_argument(edit line, argument, index == 0, quote)
   }
 
+  line
+}
+
+// Returns a value or a file's name, written like an argument after the program.
+pub fn join_word(word: Str, quote: Quote?) -> List<u8> {
+  proved require not word.has(0)
+  claim result == written(word.bytes, false, quote) and is_utf8(result)
+
+  var line = List<u8>()
+  put_argument(edit line, word, false, quote)
   line
 }
 

@@ -19,6 +19,10 @@ pub type Reason =
   | no_arguments
   // :cmd has no |, ; or variables, and :windows has no shell at all.
   | not_in_convention
+  // A variable's name is an ASCII letter or an underscore, followed by any of those or digits.
+  | invalid_name
+  // bash would take this variable's value for arithmetic, in which it runs any $(…).
+  | evaluated_by_bash
 
 pub Reason is Shown {
   fn text(self) -> LogLine {
@@ -32,6 +36,8 @@ pub Reason is Shown {
       :missing_link => "every step after the first needs a link"
       :no_arguments => "a step needs a program to run"
       :not_in_convention => "this convention has no way to write it"
+      :invalid_name => "a shell wouldn't take that for a variable's name"
+      :evaluated_by_bash => "bash would evaluate it as arithmetic, which can run a command"
     }
   }
 }

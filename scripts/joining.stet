@@ -19,6 +19,7 @@ fn join_steps(steps: [Step], convention: Convention, depth: Int) -> Text fails S
 
 fn put_step(edit line: Text, step: Step, is_first: Bool, convention: Convention) fails Fault {
   put_link(edit line, step.link, is_first, convention)
+  put_variables(edit line, step, convention)
   put_arguments(edit line, step.arguments, convention)
 }
 
@@ -43,6 +44,35 @@ table has_link(convention: Convention, link: Link) -> Bool {
   :posix or :posix_double | _                     => true
   :cmd                    | :and_then or :or_else => true
   _                       | _                     => false
+}
+
+fn put_variables(edit line: Text, step: Step, convention: Convention) fails Fault {
+  for position, variable in step.variables {
+    if variable_refusal(variable, step.arguments, convention) is some(reason) {
+      fail Fault { part: :variable, position, reason }
+    }
+
+    line.add(variable.name)
+    line.push('=')
+    line.add(as_text(posix.join_word(variable.value, quote_of(convention))))
+    line.push(' ')
+  }
+}
+
+fn variable_refusal(variable: Variable, arguments: [Text], convention: Convention) -> Reason? {
+  if convention is :windows | :cmd { return :not_in_convention }
+  if variable.name.has('\0') or variable.value.has('\0') { return :nul_byte }
+  if not variables.is_name(variable.name) { return :invalid_name }
+  program = arguments.first() else return none
+  if variables.is_evaluated(variable.name, variable.value, program) {
+    :evaluated_by_bash
+  } else {
+    none
+  }
+}
+
+fn quote_of(convention: Convention) -> posix.Quote? {
+  if convention is :posix_double { :double } else { none }
 }
 
 fn put_arguments(edit line: Text, arguments: [Text], convention: Convention) fails Fault {

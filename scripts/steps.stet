@@ -6,6 +6,8 @@ part of argquote
 pub data Step {
   // How it's tied to the step before. The first step has none, and every other step has one.
   link: Link? = none,
+  // These are set for this step alone.
+  variables: List<Variable> = [],
   // The first of these names the program.
   arguments: List<Text>,
 }
@@ -18,8 +20,10 @@ pub table Link | sign: Str {
   then         | ";"
 }
 
+pub data Variable { name: Text, value: Text }
+
 // The parts of a step, in the order that they're written.
-pub type Part = link | argument
+pub type Part = link | variable | argument
 
 // A part of a script that can't be carried. The numbers start at 0, and `position` counts within
 // that part of the step. Layers are counted as in `Refused`, and a layer's own command is step 0.
