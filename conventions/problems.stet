@@ -23,6 +23,9 @@ pub type Reason =
   | invalid_name
   // bash would take this variable's value for arithmetic, in which it runs any $(…).
   | evaluated_by_bash
+  | empty_file_name
+  // cmd.exe removes every double quote from a file's name.
+  | quote_in_file_name
 
 pub Reason is Shown {
   fn text(self) -> LogLine {
@@ -38,6 +41,8 @@ pub Reason is Shown {
       :not_in_convention => "this convention has no way to write it"
       :invalid_name => "a shell wouldn't take that for a variable's name"
       :evaluated_by_bash => "bash would evaluate it as arithmetic, which can run a command"
+      :empty_file_name => "a file's name can't be empty"
+      :quote_in_file_name => "a file's name can't have a double quote on Windows"
     }
   }
 }

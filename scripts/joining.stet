@@ -21,6 +21,7 @@ fn put_step(edit line: Text, step: Step, is_first: Bool, convention: Convention)
   put_link(edit line, step.link, is_first, convention)
   put_variables(edit line, step, convention)
   put_arguments(edit line, step.arguments, convention)
+  put_redirections(edit line, step.redirections, convention)
 }
 
 fn put_link(edit line: Text, link: Link?, is_first: Bool, convention: Convention) fails Fault {
@@ -85,4 +86,39 @@ fn put_arguments(edit line: Text, arguments: [Text], convention: Convention) fai
   }
 
   line.add(command)
+}
+
+fn put_redirections(edit line: Text, redirections: [Redirection], convention: Convention)
+    fails Fault {
+  for position, redirection in redirections {
+    if redirection_refusal(redirection, convention) is some(reason) {
+      fail Fault { part: :redirection, position, reason }
+    }
+
+    line.push(' ')
+    line.add(redirection.sign())
+    if redirection.file() is some(file) {
+      line.push(' ')
+      line.add(join_file(file, convention))
+    }
+  }
+}
+
+fn redirection_refusal(redirection: Redirection, convention: Convention) -> Reason? {
+  if convention is :windows { return :not_in_convention }
+  file = try redirection.file()
+  if file.is_empty() { return :empty_file_name }
+  if file.has('\0') { return :nul_byte }
+  if convention is not :cmd { return none }
+  cmd.refusal(file, false) else if file.has('"') { Reason.quote_in_file_name } else { none }
+}
+
+fn join_file(file: Str, convention: Convention) -> Text {
+  as_text(
+    if convention is :cmd {
+      windows.join([file], :through_cmd)
+    } else {
+      posix.join_word(file, quote_of(convention))
+    }
+  )
 }

@@ -10,6 +10,7 @@ pub data Step {
   variables: List<Variable> = [],
   // The first of these names the program.
   arguments: List<Text>,
+  redirections: List<Redirection> = [],
 }
 
 // There's no grouping, so the shell's own precedence applies.
@@ -22,8 +23,36 @@ pub table Link | sign: Str {
 
 pub data Variable { name: Text, value: Text }
 
+// Each holds a file's name, apart from the last.
+pub type Redirection =
+  | input(Text)          // <
+  | output(Text)         // >
+  | append_output(Text)  // >>
+  | errors(Text)         // 2>
+  | append_errors(Text)  // 2>>
+  | errors_to_output     // 2>&1
+
+fn Redirection.sign(self) -> Str {
+  match self {
+    :input(_) => "<"
+    :output(_) => ">"
+    :append_output(_) => ">>"
+    :errors(_) => "2>"
+    :append_errors(_) => "2>>"
+    :errors_to_output => "2>&1"
+  }
+}
+
+fn Redirection.file(self) -> Str? {
+  match self {
+    :input(file) | :output(file) | :append_output(file) => file
+    :errors(file) | :append_errors(file) => file
+    :errors_to_output => none
+  }
+}
+
 // The parts of a step, in the order that they're written.
-pub type Part = link | variable | argument
+pub type Part = link | variable | argument | redirection
 
 // A part of a script that can't be carried. The numbers start at 0, and `position` counts within
 // that part of the step. Layers are counted as in `Refused`, and a layer's own command is step 0.

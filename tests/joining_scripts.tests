@@ -1,4 +1,7 @@
-import argquote { Convention, Layer, Link, ScriptRefused, Step, Variable, join, join_script }
+import argquote {
+  Convention, Layer, Link, Part, Reason, Redirection, ScriptRefused, Step, Variable, join,
+  join_script,
+}
 import ./samples { Sample, texts }
 
 const ssh: Layer = Layer { convention: :posix, command: ["ssh", "web1"] }
@@ -159,6 +162,79 @@ test "a value is refused only where bash would evaluate it" {
   expect join_script(setting("A", "$(a)", program), :posix) == "A='$(a)' {program}"
 }
 
+fn redirected(redirections: [Redirection]) -> List<Step> {
+  [Step { arguments: ["p"], redirections }]
+}
+
+test "redirections keep their order and repeats" {
+  steps = redirected([
+    :errors_to_output,
+    :input("a"),
+    :output("2"),
+    :output("2"),
+    :append_output("b"),
+    :errors("c"),
+    :append_errors("d"),
+  ])
+  expect join_script(steps, each(Convention.posix, Convention.posix_double, Convention.cmd))
+    == "p 2>&1 < a > 2 > 2 >> b 2> c 2>> d"
+}
+
+test "a file's name is quoted like a later argument under POSIX, and like a program under :cmd" {
+  steps = redirected([:output("if"), :output("a/b"), :output("-a"), :output(`a&^ b\`)])
+  expect join_script(steps, :posix) == `p > if > a/b > -a > 'a&^ b\'`
+  expect join_script(steps, :posix_double) == `p > if > a/b > -a > "a&^ b\\"`
+  expect join_script(steps, :cmd) == `p > "if" > "a/b" > "-a" > "a&^ b\"`
+  expect join_script(redirected([:output("a&b.bat")]), :cmd) == `p > "a&b.bat"`
+}
+
+test "a file's name that can't be carried is refused" {
+  cases: List<(Text, Convention, Reason)> = [
+    ("", :posix, :empty_file_name),
+    ("", :cmd, :empty_file_name),
+    ("a\0", :posix, :nul_byte),
+    ("a\0", :cmd, :nul_byte),
+    (`a"b`, :cmd, :quote_in_file_name),
+    ("5%", :cmd, :percent_sign),
+    ("a\n", :cmd, :line_break),
+    ("a\r", :cmd, :line_break),
+  ]
+  (file, convention, reason) = each(cases)
+  expect join_script(
+    redirected([:errors_to_output, :input(file)]),
+    convention,
+  ) fails ScriptRefused { layer: 0, step: 0, part: :redirection, position: 1, reason }
+}
+
+test "there are no redirections without a shell" {
+  expect join_script(
+    redirected([each(Redirection.errors_to_output, Redirection.input("a"))]),
+    :windows,
+  ) fails ScriptRefused { part: :redirection, position: 0, reason: :not_in_convention, .. }
+}
+
+test "the first part at fault is blamed, in written order" {
+  var step = Step {
+    link: :pipe,
+    variables: [Variable { name: "A", value: "1" }],
+    arguments: ["p", "%"],
+    redirections: [:output("")],
+  }
+
+  for expected in Part.all {
+    expect join_script(
+      [Step { arguments: ["a"] }, step, Step { arguments: [] }],
+      :cmd,
+    ) fails ScriptRefused { step: 1, part: expected, .. }
+    match expected {
+      :link => step.link = :and_then
+      :variable => step.variables = []
+      :argument => step.arguments = ["p"]
+      :redirection => {}
+    }
+  }
+}
+
 type Conventions = List<Convention> where it.size <= 2
 
 test "one step with only arguments is joined or refused as those arguments are" (
@@ -198,4 +274,7 @@ test "a refusal says where and why, and never shows the text" {
   expect message(setting("a secret", "1"), :posix)
     == "can't carry variable 0 of step 0 of layer 0: a shell wouldn't take that for a variable's name"
   expect message(setting("RANDOM", "a", ":"), :posix).ends_with("which can run a command")
+  expect message(redirected([:input("")]), :posix)
+    == "can't carry redirection 0 of step 0 of layer 0: a file's name can't be empty"
+  expect message(redirected([:input(`"`)]), :cmd).ends_with("a double quote on Windows")
 }
