@@ -5,12 +5,13 @@ pub module
 
 must only panic explicitly
 
-part scripts/steps, scripts/joining, proofs/argquote
+part scripts/steps, scripts/joining, scripts/splitting, proofs/argquote
 
 import ./conventions/cmd
 import ./conventions/posix
 import ./conventions/problems
 import ./conventions/rereading
+import ./conventions/scanning
 import ./conventions/variables
 import ./conventions/windows
 import ./conventions/words { bytes_of, looks_like_option }
@@ -110,11 +111,7 @@ export fn split(line: Str, convention: Convention, through: [Layer] = []) -> Lis
   for depth, layer in through {
     invariant arguments_in(nested.bytes, convention, through[depth..]) == whole
 
-    var command = split_layer(nested, layer.convention, depth)
-    nested = command.pop() else fail Unreadable { layer: depth, flaw: :wrong_command }
-    if command != layer.command or looks_like_option(nested) {
-      fail Unreadable { layer: depth, flaw: :wrong_command }
-    }
+    nested = line_given_to(layer, split_layer(nested, layer.convention, depth), depth)
   }
 
   split_layer(nested, convention, through.size)
@@ -169,6 +166,19 @@ export fn join_script(steps: [Step], convention: Convention, through: [Layer] = 
     Refused { layer, argument, reason } = refused
     fail ScriptRefused { layer, step: 0, part: :argument, position: argument, reason }
   }
+}
+
+// Undoes `join_script`, and reads scripts that people wrote too. It fails where `split` would for a
+// layer or for any one step, on what `join_script` refuses, and on all other shell syntax.
+export fn split_script(line: Str, convention: Convention, through: [Layer] = []) -> List<Step>
+    fails Unreadable uses nothing {
+  var script: Text = line
+  if through.last() is some(last) {
+    depth = through.size - 1
+    script = line_given_to(last, split(line, last.convention, through[..depth]), depth)
+  }
+
+  split_steps(script, convention) catch flaw { fail Unreadable { layer: through.size, flaw } }
 }
 
 // ## One layer
@@ -229,15 +239,27 @@ fn split_layer(line: Str, convention: Convention, depth: Int) -> List<Text> fail
   }
 
   if line.find('\0') is some(at) { fail Unreadable { layer: depth, flaw: :nul_byte(at) } }
+  split_command(line, convention) catch flaw { fail Unreadable { layer: depth, flaw } }
+}
+
+fn split_command(line: [u8], convention: Convention) -> List<Text> fails Flaw {
   words = match convention {
     :posix | :posix_double => posix.split(line)
     :windows => rereading.split(line)
     :cmd => cmd.split(line)
-  } catch flaw {
-    fail Unreadable { layer: depth, flaw }
   }
 
   words.map(word => as_text(word))
+}
+
+// Returns the line that's nested in a layer, given all of that layer's arguments.
+fn line_given_to(layer: Layer, take arguments: List<Text>, depth: Int) -> Text fails Unreadable {
+  nested = arguments.pop() else fail Unreadable { layer: depth, flaw: :wrong_command }
+  if arguments != layer.command or looks_like_option(nested) {
+    fail Unreadable { layer: depth, flaw: :wrong_command }
+  }
+
+  nested
 }
 
 fn as_text(bytes: [u8]) -> Text {

@@ -244,6 +244,11 @@ pub fn split(line: [u8]) -> List<List<u8>> fails Flaw {
   words
 }
 
+// Whether the program would be in quotes at the end of this line, even if cmd.exe isn't.
+pub fn leaves_program_in_quotes(line: [u8]) -> Bool fails Flaw {
+  windows.ends_in_quotes(remove_carets(line))
+}
+
 fn remove_carets(line: [u8]) -> List<u8> fails Flaw {
   claim if without_carets(line) is some(expected) { succeeds and result == expected } else { fails }
   claim if succeeds and is_utf8(line) { is_utf8(result) }

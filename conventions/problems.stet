@@ -61,6 +61,17 @@ pub type Flaw =
   // it.
   | reread_by_cmd
 
+// The same flaw, in a line that has `offset` more bytes before it.
+pub fn moved(flaw: Flaw, offset: Int) -> Flaw {
+  match flaw {
+    :nul_byte(at) => :nul_byte(at + offset)
+    :unclosed_quote(at) => :unclosed_quote(at + offset)
+    :unfinished_escape(at) => :unfinished_escape(at + offset)
+    :shell_syntax(at) => :shell_syntax(at + offset)
+    :wrong_command | :reread_by_cmd => flaw
+  }
+}
+
 pub Flaw is Shown {
   fn text(self) -> LogLine {
     match self {

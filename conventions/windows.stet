@@ -249,3 +249,18 @@ pub fn split(line: [u8]) -> List<List<u8>> {
   if mode is not :start | :between { words.push(word) }
   words
 }
+
+// Whether a blank after this line would be part of its last argument.
+pub fn ends_in_quotes(line: [u8]) -> Bool {
+  var mode = Mode.start, is_escaped = false
+  for byte in line {
+    mode = match step(mode, byte, is_escaped) {
+      :skip(next) | :keep(next) => next
+      :end_word => :between
+    }
+
+    is_escaped = can_escape(mode, byte) and not is_escaped
+  }
+
+  mode is :quoted | :quoted_program
+}

@@ -1,0 +1,66 @@
+// Reads the line that the innermost shell is given. Each `read_` function begins at `at`, and
+// leaves it after what it has read and the blanks that follow.
+
+part of argquote
+
+fn split_steps(line: [u8], convention: Convention) -> List<Step> fails Flaw {
+  if line.find(0) is some(at) { fail :nul_byte(at) }
+  if convention is :windows {
+    arguments = split_command(line, convention)
+    return if arguments.is_empty() { [] } else { [Step { arguments }] }
+  }
+
+  var steps = List<Step>(), at = 0
+  pass(line, edit at, 0, convention)
+  while at < line.size {
+    steps.push(read_step(line, edit at, steps.is_empty(), convention))
+  }
+
+  steps
+}
+
+fn read_step(line: [u8], edit at: Int, is_first: Bool, convention: Convention) -> Step fails Flaw {
+  start = at
+  link: Link? = if is_first { none } else { read_link(line, edit at, convention) }
+  arguments = read_arguments(line, edit at, convention)
+  if arguments.is_empty() { fail :shell_syntax(start) }
+  Step { link, arguments }
+}
+
+fn read_link(line: [u8], edit at: Int, convention: Convention) -> Link fails Flaw {
+  link: Link = match line[at..] {
+    ['&', '&', ..] => :and_then
+    ['|', '|', ..] => :or_else
+    ['|', ..] => :pipe
+    [';', ..] => :then
+    else => fail :shell_syntax(at)
+  }
+
+  if not has_link(convention, link) { fail :shell_syntax(at) }
+  pass(line, edit at, link.sign.size, convention)
+  link
+}
+
+fn read_arguments(line: [u8], edit at: Int, convention: Convention) -> List<Text> fails Flaw {
+  size = scanning.part_size(line[at..], shell_of(convention), :command)
+  text = line[at..at + size]
+  arguments = split_command(text, convention) catch flaw { fail problems.moved(flaw, at) }
+  pass(line, edit at, size, convention)
+
+  // cmd.exe passes on the blanks around an operator, and they'd be part of the last argument.
+  if convention is :cmd and at < line.size and cmd.leaves_program_in_quotes(text) {
+    fail :shell_syntax(at)
+  }
+
+  arguments
+}
+
+// Moves past `size` bytes, and the blanks after them.
+fn pass(line: [u8], edit at: Int, size: Int, convention: Convention) {
+  at += size
+  at += scanning.gap_size(line[at..], shell_of(convention))
+}
+
+fn shell_of(convention: Convention) -> scanning.Shell {
+  if convention is :cmd { :cmd } else { :posix }
+}

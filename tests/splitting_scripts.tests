@@ -1,0 +1,103 @@
+import argquote { Convention, Flaw, Layer, Step, Unreadable, split, split_script }
+import ./samples { Sample, text }
+
+const ssh: Layer = Layer { convention: :posix, command: ["ssh", "web1"] }
+
+fn flaw_in(line: Str, convention: Convention = :posix) -> Flaw? {
+  _ = split_script(line, convention) catch unreadable {
+    expect unreadable.layer == 0
+    return unreadable.flaw
+  }
+
+  none
+}
+
+test "blanks around a link are optional" {
+  line =
+    each("a 1|b&&c||d 2;e", " a 1 | b && c\t||\td 2 ; e ", "a 1 \\\n| b &&\\\n c || d 2; e \n\n")
+  expect split_script(line, each(Convention.posix, Convention.posix_double)) == [
+    Step { arguments: ["a", "1"] },
+    Step { link: :pipe, arguments: ["b"] },
+    Step { link: :and_then, arguments: ["c"] },
+    Step { link: :or_else, arguments: ["d", "2"] },
+    Step { link: :then, arguments: ["e"] },
+  ]
+}
+
+test "a blank line has no steps" {
+  expect split_script(each("", " \t"), each(Convention.all)).is_empty()
+  expect split_script(each("\n", " \\\n \n"), :posix).is_empty()
+}
+
+test "quoted or escaped syntax is plain text" {
+  expect split_script(`find . -exec rm {} \;`, :posix)
+    == [Step { arguments: ["find", ".", "-exec", "rm", `{}`, ";"] }]
+  expect split_script(`a '|' "\"&&" \> 'b\'`, :posix)
+    == [Step { arguments: ["a", "|", `"&&`, ">", `b\`] }]
+  expect split_script(`a.exe ^&^& "|| >" ; 'b`, :cmd)
+    == [Step { arguments: ["a.exe", "&&", "|| >", ";", "'b"] }]
+}
+
+test "under :windows, everything is plain text" {
+  expect split_script("a.exe && b.exe", :windows) == [Step { arguments: ["a.exe", "&&", "b.exe"] }]
+  expect split_script("A=1 b >c", :windows) == [Step { arguments: ["A=1", "b", ">c"] }]
+  expect flaw_in("a.bat && b.exe", :windows) == :reread_by_cmd
+}
+
+test "a link needs a step on each side" {
+  expect flaw_in(each("a &&", "a ;", "a |\n", "a | | b", "a ;; b", "a |& b")) == :shell_syntax(2)
+  expect flaw_in("a;") == :shell_syntax(1)
+  expect flaw_in(each("| a", "&& a", ";")) == :shell_syntax(0)
+  expect flaw_in(each("a &&", "a || || b"), :cmd) == :shell_syntax(2)
+}
+
+test "other shell syntax is refused" {
+  expect flaw_in(each("a & b", "a &", "a \nb", "a \n&& b", "a &&\nb", "a &\\\n& b"))
+    == :shell_syntax(2)
+  expect flaw_in(each("(a)", `{ a; }`)) == :shell_syntax(0)
+  expect flaw_in(each("a & b", "a | b", "a \n", "a (b)"), :cmd) == :shell_syntax(2)
+  expect flaw_in("a.exe | b.exe", :cmd) == :shell_syntax(6)
+}
+
+test "every step is refused for what a command is, at its position in the whole line" {
+  expect flaw_in("a && b $X") == :shell_syntax(7)
+  expect flaw_in(each("a && time b", "a && ! b", "a && #b", "a && b[ 1 ]")) == :shell_syntax(5)
+  expect flaw_in("é | 'b && c") == :unclosed_quote(5)
+  expect flaw_in(`a && b\`) == :unfinished_escape(6)
+  expect flaw_in("a && b\0", each(Convention.all)) == :nul_byte(6)
+  expect flaw_in(each("a && rem b", "a && @b", "a && %b%"), :cmd) == :shell_syntax(5)
+  expect flaw_in(each("a.exe && npm a^&calc", "a.exe && b.bat c=d"), :cmd) == :reread_by_cmd
+}
+
+test "under :cmd, a program can't be in quotes where cmd.exe finds a link" {
+  expect flaw_in(each(`a.exe "b\" && c`, `a.exe ^"bc && c`), :cmd) == :shell_syntax(11)
+  expect split_script(`a.exe "b\"" && c`, :cmd) == [Step { arguments: ["a.exe", `b"`, "&&", "c"] }]
+}
+
+test "a script is split through layers, which may not have scripts of their own" {
+  expect split_script("ssh web1 'a | b'", :posix, through: [ssh])
+    == [Step { arguments: ["a"] }, Step { link: :pipe, arguments: ["b"] }]
+  expect split_script("ssh web1 a | b", :posix, through: [ssh]) fails Unreadable {
+    layer: 0,
+    flaw: :shell_syntax(11),
+  }
+
+  expect split_script(`ssh web1 "ssh web1 'a | b &'"`, :posix, through: [
+    ssh,
+    ssh,
+  ]) fails Unreadable { layer: 2, flaw: :shell_syntax(6) }
+
+  inner = each("", "ssh web2 a", "ssh web1 a b", "ssh web1 -a")
+  expect split_script("ssh web1 '{inner}'", :posix, through: [ssh, ssh]) fails Unreadable {
+    layer: 1,
+    flaw: :wrong_command,
+  }
+}
+
+test "a line that splits into arguments is one step with those arguments" (sample: Sample) {
+  convention = each(Convention.all)
+  line = each("", "p ", "p.exe ") + text(sample)
+  arguments = split(line, convention) catch _ { return }
+  expect split_script(line, convention)
+    == if arguments.is_empty() { [] } else { [Step { arguments }] }
+}
