@@ -333,6 +333,21 @@ pub fn split(line: [u8]) -> List<List<u8>> fails Flaw {
   claim if words_in(line) is some(expected) { succeeds and result == expected } else { fails }
   claim if succeeds and is_utf8(line) { are_utf8(result) }
 
+  words = split_words(line)
+  if words.first() is some(program) { check_program(line, program) }
+  words
+}
+
+// Returns a value or a file's name, which is empty if the text has no word.
+pub fn split_word(text: [u8]) -> List<u8> fails Flaw {
+  match split_words(text) {
+    [] => []
+    [word] => word
+    else => fail :shell_syntax(0)
+  }
+}
+
+fn split_words(line: [u8]) -> List<List<u8>> fails Flaw {
   var words = List<List<u8>>(), word = List<u8>(), mode = Mode.between, has_equals = false
   var opened_at = 0  // Where the quote, escape or bracket that's being read began.
   for at, byte in line {
@@ -378,7 +393,6 @@ pub fn split(line: [u8]) -> List<List<u8>> fails Flaw {
     :single_quoted | :double_quoted | :escape_in_quotes => fail :unclosed_quote(opened_at)
   }
 
-  if words.first() is some(program) { check_program(line, program) }
   words
 }
 

@@ -18,6 +18,12 @@ pub fn is_name(text: [u8]) -> Bool {
     and text.skip(0, posix.name_characters) == text.size
 }
 
+// Returns the size of the name, if a text begins with a bare NAME=.
+pub fn name_size(text: [u8]) -> Int? {
+  size = text.skip(0, posix.name_characters)
+  if text.get(size) == '=' and is_name(text[..size]) { size } else { none }
+}
+
 pub fn is_evaluated(name: [u8], value: [u8], program: [u8]) -> Bool {
   numeric_names.any(numeric => numeric.bytes == name)
     and keeping_programs.any(keeping => keeping.bytes == program)

@@ -22,9 +22,18 @@ fn split_steps(line: [u8], convention: Convention) -> List<Step> fails Flaw {
 fn read_step(line: [u8], edit at: Int, is_first: Bool, convention: Convention) -> Step fails Flaw {
   start = at
   link: Link? = if is_first { none } else { read_link(line, edit at, convention) }
+  command_start = at
+  assigned: List<Variable> = if convention is :cmd { [] } else { read_variables(line, edit at) }
   arguments = read_arguments(line, edit at, convention)
+  if assigned.any(
+    variable => arguments.is_empty()
+      or variable_refusal(variable, arguments, convention) is not none
+  ) {
+    fail :shell_syntax(command_start)
+  }
+
   if arguments.is_empty() { fail :shell_syntax(start) }
-  Step { link, arguments }
+  Step { link, variables: assigned, arguments }
 }
 
 fn read_link(line: [u8], edit at: Int, convention: Convention) -> Link fails Flaw {
@@ -39,6 +48,29 @@ fn read_link(line: [u8], edit at: Int, convention: Convention) -> Link fails Fla
   if not has_link(convention, link) { fail :shell_syntax(at) }
   pass(line, edit at, link.sign.size, convention)
   link
+}
+
+fn read_variables(line: [u8], edit at: Int) -> List<Variable> fails Flaw {
+  var assigned = List<Variable>()
+  while variables.name_size(line[at..]) is some(size) {
+    name = as_text(line[at..at + size])
+    at += size
+
+    // The = is read with the value, since after one a shell expands a ~ and starts no comment.
+    word = read_word(line, edit at, :posix)
+    value = word.strip_prefix("=") else panic("a bare = is kept as it is")
+    assigned.push(Variable { name, value })
+  }
+
+  assigned
+}
+
+// Reads a value or a file's name, which is empty if there's none.
+fn read_word(line: [u8], edit at: Int, convention: Convention) -> Text fails Flaw {
+  size = scanning.part_size(line[at..], shell_of(convention), :word)
+  word = posix.split_word(line[at..at + size]) catch flaw { fail problems.moved(flaw, at) }
+  pass(line, edit at, size, convention)
+  as_text(word)
 }
 
 fn read_arguments(line: [u8], edit at: Int, convention: Convention) -> List<Text> fails Flaw {
