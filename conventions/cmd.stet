@@ -296,3 +296,39 @@ fn check_name(line: [u8]) fails Flaw {
     }
   }
 }
+
+// What cmd.exe does with a byte of a redirection's file name, which no program reads after it.
+table file_step(mode: Mode, byte: u8) -> Step {
+  _            | '%' or '\n' or '\r'                    => :refuse
+  :quoted      | '"'                                    => :skip(:bare)
+  :quoted      | _                                      => :keep(:quoted)
+  :bare        | '"'                                    => :skip(:quoted)
+  :after_caret | '"'                                    => :refuse
+
+  // cmd.exe may end the name at one of these, and give the rest to the program.
+  _            | ' ' or '\t' or '\x0b' or '\x0c'        => :refuse
+  _            | ',' or ';' or '='                      => :refuse
+
+  :after_caret | _                                      => :keep(:bare)
+  :bare        | '^'                                    => :skip(:after_caret)
+  :bare        | '&' or '|' or '<' or '>' or '(' or ')' => :refuse
+  :bare        | _                                      => :keep(:bare)
+}
+
+// Returns the file that cmd.exe would open for a redirection to this text.
+pub fn split_file_name(text: [u8]) -> List<u8> fails Flaw {
+  var name = List<u8>(), mode = Mode.bare
+  for at, byte in text {
+    match file_step(mode, byte) {
+      :skip(next) => mode = next
+      :keep(next) => {
+        name.push(byte)
+        mode = next
+      }
+      :refuse => fail :shell_syntax(at)
+    }
+  }
+
+  if mode is :after_caret { fail :unfinished_escape(text.size - 1) }
+  name
+}

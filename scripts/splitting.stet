@@ -33,7 +33,8 @@ fn read_step(line: [u8], edit at: Int, is_first: Bool, convention: Convention) -
   }
 
   if arguments.is_empty() { fail :shell_syntax(start) }
-  Step { link, variables: assigned, arguments }
+  redirections = read_redirections(line, edit at, convention)
+  Step { link, variables: assigned, arguments, redirections }
 }
 
 fn read_link(line: [u8], edit at: Int, convention: Convention) -> Link fails Flaw {
@@ -68,7 +69,15 @@ fn read_variables(line: [u8], edit at: Int) -> List<Variable> fails Flaw {
 // Reads a value or a file's name, which is empty if there's none.
 fn read_word(line: [u8], edit at: Int, convention: Convention) -> Text fails Flaw {
   size = scanning.part_size(line[at..], shell_of(convention), :word)
-  word = posix.split_word(line[at..at + size]) catch flaw { fail problems.moved(flaw, at) }
+  text = line[at..at + size]
+  word = (if convention is :cmd {
+    cmd.split_file_name(text)
+  } else {
+    posix.split_word(text)
+  }) catch flaw {
+    fail problems.moved(flaw, at)
+  }
+
   pass(line, edit at, size, convention)
   as_text(word)
 }
@@ -85,6 +94,41 @@ fn read_arguments(line: [u8], edit at: Int, convention: Convention) -> List<Text
   }
 
   arguments
+}
+
+fn read_redirections(line: [u8], edit at: Int, convention: Convention) -> List<Redirection>
+    fails Flaw {
+  var redirections = List<Redirection>()
+  while read_redirection(line, edit at, convention) is some(redirection) {
+    redirections.push(redirection)
+  }
+
+  redirections
+}
+
+fn read_redirection(line: [u8], edit at: Int, convention: Convention) -> Redirection? fails Flaw {
+  match line[at..] {
+    // Anything else would run on from the 1, as in 2>&12. dash takes even 2>&1>f that way.
+    ['2', '>', '&', '1'] | ['2', '>', '&', '1', ' ' | '\t' | '\n' | '&' | '|' | ';', ..] => {
+      pass(line, edit at, 4, convention)
+      :errors_to_output
+    }
+    ['2', '>', '>', ..] => :append_errors(read_file(line, edit at, 3, convention))
+    ['2', '>', ..] => :errors(read_file(line, edit at, 2, convention))
+    ['>', '>', ..] => :append_output(read_file(line, edit at, 2, convention))
+    ['>', ..] => :output(read_file(line, edit at, 1, convention))
+    ['<', ..] => :input(read_file(line, edit at, 1, convention))
+    else => none
+  }
+}
+
+// Reads a redirection's sign, and returns the name after it.
+fn read_file(line: [u8], edit at: Int, sign_size: Int, convention: Convention) -> Text fails Flaw {
+  start = at
+  pass(line, edit at, sign_size, convention)
+  file = read_word(line, edit at, convention)
+  if file.is_empty() { fail :shell_syntax(start) }
+  file
 }
 
 // Moves past `size` bytes, and the blanks after them.

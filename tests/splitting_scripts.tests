@@ -1,4 +1,6 @@
-import argquote { Convention, Flaw, Layer, Step, Unreadable, Variable, split, split_script }
+import argquote {
+  Convention, Flaw, Layer, Redirection, Step, Unreadable, Variable, split, split_script,
+}
 import ./samples { Sample, text }
 
 const ssh: Layer = Layer { convention: :posix, command: ["ssh", "web1"] }
@@ -102,6 +104,103 @@ test "nothing in a value may be expanded" {
   expect flaw_in(each("A=b:~ a", `A="b$C" a`)) == :shell_syntax(4)
   expect flaw_in("A='b a") == :unclosed_quote(2)
   expect flaw_in("a; RANDOM='b[$(reboot)]' export RANDOM") == :shell_syntax(3)
+}
+
+test "a POSIX script needs no blanks around its redirections" {
+  expect split_script("A=1 make B=2 2>err&&echo a2>f;echo '2'>f", :posix) == [
+    Step {
+      variables: [Variable { name: "A", value: "1" }],
+      arguments: ["make", "B=2"],
+      redirections: [:errors("err")],
+    },
+    Step { link: :and_then, arguments: ["echo", "a2"], redirections: [:output("f")] },
+    Step { link: :then, arguments: ["echo", "2"], redirections: [:output("f")] },
+  ]
+
+  expect split_script("a 2 <b>>'c d'>e2>2 2>>\\\n if 2>&1 \n", :posix)[0] == Step {
+    arguments: ["a", "2"],
+    redirections: [
+      :input("b"),
+      :append_output("c d"),
+      :output("e2"),
+      :output("2"),
+      :append_errors("if"),
+      :errors_to_output,
+    ],
+  }
+}
+
+test "under :cmd, a redirection follows a blank" {
+  expect split_script("a.exe x^&y||b.exe >nul 2>&1", :cmd) == [
+    Step { arguments: ["a.exe", "x&y"] },
+    Step {
+      link: :or_else,
+      arguments: ["b.exe"],
+      redirections: [:output("nul"), :errors_to_output],
+    },
+  ]
+
+  expect flaw_in(each("a.exe x>f", "a.ex x2>f", "a.e x^ >f", "a.ex >f>g", "a.e >f2>g"), :cmd)
+    == :shell_syntax(7)
+}
+
+test "a redirection needs a file, and comes after the last argument" {
+  convention = each(Convention.posix, Convention.cmd)
+  expect flaw_in(each("a >", `a > ""`, "a > && b", "a > > f", "a >2>f"), convention)
+    == :shell_syntax(2)
+  expect flaw_in("a > ''") == :shell_syntax(2)
+  expect flaw_in("a > f b", convention) == :shell_syntax(6)
+  expect flaw_in("a 2>&1 b", convention) == :shell_syntax(7)
+  expect flaw_in(each(">f a", "2>f", "<f"), convention) == :shell_syntax(0)
+}
+
+test "any other redirection is refused" {
+  line = each(
+    "a &> f",
+    "a 3> f",
+    "a 1> f",
+    "a 0< f",
+    "a 2< f",
+    "a 12>f",
+    "a 02>f",
+    "a >&2",
+    "a <&0",
+    "a << f",
+    "a <> f",
+    "a >| f",
+    "a >>> f",
+    "a 2>&2",
+    "a 2>&-",
+    "a 2>& 1",
+    "a 2>&12",
+    "a 2>&12>f",
+    "a 2>&1>f",
+    `a 2>&1""`,
+  )
+  expect flaw_in(line, each(Convention.posix, Convention.cmd)) == :shell_syntax(2)
+  expect flaw_in(each("a 2\\\n>f", `a {b}>f`, "a 2>&1\\\n2>f")) == :shell_syntax(2)
+}
+
+test "nothing in a file's name may be expanded" {
+  expect flaw_in(each("a > *.log", "a > ~/f", "a > $f", `a > {f,g}`, "a > #f", "a > (f)"))
+    == :shell_syntax(4)
+  expect flaw_in(each("a > %f%", `a >"%f%"`, "a > (f)", "a >f\r"), :cmd) == :shell_syntax(4)
+  expect flaw_in("a > 'f") == :unclosed_quote(4)
+  expect flaw_in("a >f^", :cmd) == :unfinished_escape(4)
+}
+
+test "under :cmd, a file's name is read without backslashes, and has to be one that cmd.exe takes whole" {
+  files: List<Redirection> = [
+    :output(`C:\a b\`),
+    :input("c/d&e"),
+    :errors("f,g"),
+    :output("h && i"),
+  ]
+  expect split_script(`a.bat >"C:\a b\" <c/d^&e 2>f","g >"h && i`, :cmd)
+    == [Step { arguments: ["a.bat"], redirections: files }]
+  expect flaw_in(each("a >f,g", "a >f;g", "a >f=g", "a >^ g", `a >^"g`, "a >f\x0cg"), :cmd)
+    == :shell_syntax(4)
+  expect flaw_in(`a.exe "b\" >f`, :cmd) == :shell_syntax(11)
 }
 
 test "a script is split through layers, which may not have scripts of their own" {
