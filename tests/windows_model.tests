@@ -152,6 +152,78 @@ pub fn without_outer_quotes(command: Str) -> Text {
   if rest.has('"') { "{before}{after else ""}" } else { rest }
 }
 
+// One of the commands in a line, with the link before it and its redirections, as in `2> my file`.
+pub data Command { link: Text, arguments: List<Text>, redirections: List<Text> }
+
+// The commands that cmd.exe finds in a line, or none if it might do anything else. It takes each
+// redirection out of its command, wherever it stands, and passes on all the rest, blanks included.
+pub fn commands_by_cmd(line: Str) -> List<Command>? {
+  var commands = List<Command>(), link = "", command = "", redirections = List<Text>()
+  var rest: Text = line
+  while not rest.is_empty() {
+    unit = take_unit(edit rest)
+    if unit is "&" | "|" {
+      commands.push(Command { link, arguments: try arguments_by_cmd(command), redirections })
+      link = if rest.starts_with(unit) { unit + take_unit(edit rest) } else { unit }
+      command = ""
+      redirections = []
+    } else if unit is "<" | ">" {
+      redirections.push(take_handle(edit command) + unit + try take_target(edit rest))
+    } else {
+      command.add(unit)
+    }
+  }
+
+  commands + [Command { link, arguments: try arguments_by_cmd(command), redirections }]
+}
+
+// Removes one character, or a caret and the next one, or all that's in a pair of quotes.
+fn take_unit(edit rest: Text) -> Text {
+  chars = rest.char_list()
+  count = match chars[0] {
+    '"' => chars[1..].find('"').map(n => n + 2) else chars.size
+    '^' => 2
+    else => 1
+  }
+
+  unit = chars.first_items(count).map(c => "{c}").join("")
+  rest = "{rest[unit.size..]}"
+  unit
+}
+
+// A digit right before a redirection is its handle, if it stands apart from what's before it.
+fn take_handle(edit command: Text) -> Text {
+  match command.char_list() {
+    ['0'..='9'] | [.., ' ' | '\t' | ',' | ';' | '=' | '"', '0'..='9'] => "{command.pop() else ' '}"
+    else => ""
+  }
+}
+
+// Removes the rest of a redirection, after its first < or >.
+fn take_target(edit rest: Text) -> Text? {
+  if rest.starts_with("&") {
+    return if rest.size < 2 { none } else { take_unit(edit rest) + take_unit(edit rest) }
+  }
+
+  sign: Text = if rest.starts_with(">") { take_unit(edit rest) } else { "" }
+  while rest.char_list() is [c, ..] and is_delimiter(c) { _ = take_unit(edit rest) }
+
+  var name = ""
+  while rest.char_list() is [c, ..] and not is_delimiter(c) and c is not '&' | '|' | '<' | '>' {
+    name.add(take_unit(edit rest))
+  }
+
+  "{sign} {(try passed_on(name)).replace(`"`, "")}"
+}
+
+test "the model takes redirections out of commands, wherever they are" {
+  expect commands_by_cmd(`a x>"f g" y 2>>h&b ^"c 2>&1 ||d x2<e,f`) == [
+    Command { link: "", arguments: ["a", "x", "y"], redirections: ["> f g", "2>> h"] },
+    Command { link: "&", arguments: ["b", "c  "], redirections: ["2>&1"] },
+    Command { link: "||", arguments: ["d", "x2,f"], redirections: ["< e"] },
+  ]
+}
+
 test "the model reads Microsoft's examples" {
   expect runtime_arguments(`p "ab\"c" "\\" d`) == ["p", `ab"c`, `\`, "d"]
   expect runtime_arguments(`p a\\\b d"e f"g h`) == ["p", `a\\\b`, "de fg", "h"]
