@@ -13,7 +13,6 @@ pub type Reason =
   // The program is cmd.exe or may be a batch file, which would change the argument or run some of
   // it.
   | reread_by_cmd
-  // The rest only apply to scripts.
   | link_on_first_step
   | missing_link
   | no_arguments

@@ -2,14 +2,14 @@
 
 part of argquote
 
-// One command in a script.
+// One command in a script. `arguments` is listed first so that Python can leave out the rest.
 pub data Step {
+  // The first of these names the program.
+  arguments: List<Text>,
   // How it's tied to the step before. The first step has none, and every other step has one.
   link: Link? = none,
   // These are set for this step alone.
   variables: List<Variable> = [],
-  // The first of these names the program.
-  arguments: List<Text>,
   redirections: List<Redirection> = [],
 }
 

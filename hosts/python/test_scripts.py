@@ -1,0 +1,176 @@
+"""Runs scripts in real shells, and compares what they do with the same steps written plainly."""
+
+import pathlib
+import random
+import shlex
+import shutil
+import subprocess
+import tempfile
+import unittest
+
+from stet_argquote import (
+    Convention, Layer, Link, Part, Reason, Redirection, ScriptRefused, Step, Unreadable, Variable,
+    join_script, split_script,
+)
+from test_references import ASCII, BASH, POSIX, SHELLS, random_text
+
+LINKS = {None: "", Link.pipe: "|", Link.and_then: "&&", Link.or_else: "||", Link.then: ";"}
+SIGNS = {"input": "<", "output": ">", "append_output": ">>", "errors": "2>", "append_errors": "2>>"}
+
+# It shows its arguments, variables and input, and fails if it has an odd number of arguments.
+PROGRAM = f"""#!/bin/sh
+echo error >&2
+printf '%s\\0' "$@" "A=${{A-unset}}" "B=${{B-unset}}"
+{shutil.which("cat")}
+exit $(($# % 2))
+"""
+
+
+def files_of(steps):
+    return [each._0 for step in steps for each in step.redirections if each.name in SIGNS]
+
+
+def plain_line(steps):
+    words = []
+    for step in steps:
+        words.append(LINKS[step.link])
+        words += [name + "=" + shlex.quote(value) for name, value in step.variables]
+        words += map(shlex.quote, step.arguments)
+        for each in step.redirections:
+            words += [SIGNS[each.name], shlex.quote(each._0)] if each.name in SIGNS else ["2>&1"]
+    return " ".join(words)
+
+
+def some(rng, choices):
+    return rng.choices(choices, k=rng.randrange(3))
+
+
+def random_script(rng):
+    """No two files have the same name, so the steps of a pipe can't race for one."""
+    names = iter(rng.sample(range(100), 20))
+    return [
+        Step(
+            link=rng.choice(list(Link)) if index > 0 else None,
+            variables=[Variable(name, random_text(rng)) for name in some(rng, "AB")],
+            arguments=["p"] + some(rng, ["2", random_text(rng), random_text(rng)]),
+            redirections=[
+                getattr(Redirection, kind)(random_text(rng) + str(next(names)))
+                if kind in SIGNS
+                else Redirection.errors_to_output
+                for kind in some(rng, [*SIGNS, "errors_to_output"])
+            ],
+        )
+        for index in range(rng.randint(1, 4))
+    ]
+
+
+class RealShells(unittest.TestCase):
+    def setUp(self):
+        self.programs = pathlib.Path(self.enterContext(tempfile.TemporaryDirectory()))
+        (self.programs / "p").write_text(PROGRAM)
+        (self.programs / "p").chmod(0o755)
+
+    def outcome(self, shell, line, files=()):
+        """All that a line does, in a scratch folder that begins with these files."""
+        with tempfile.TemporaryDirectory() as folder:
+            for name in files:
+                pathlib.Path(folder, name).write_text("was " + name)
+            run = subprocess.run(
+                shell + [line],
+                cwd=folder,
+                env={"PATH": str(self.programs), "HOME": folder},
+                stdin=subprocess.DEVNULL,
+                capture_output=True,
+                timeout=60,
+            )
+            contents = {file.name: file.read_bytes() for file in pathlib.Path(folder).iterdir()}
+        return run.stdout, run.stderr, run.returncode, contents
+
+    def assert_shells_run(self, line, steps):
+        for shell in SHELLS:
+            expected = self.outcome(shell, plain_line(steps), files_of(steps))
+            self.assertEqual(self.outcome(shell, line, files_of(steps)), expected, line)
+
+    def test_a_pipe_has_its_last_steps_status(self):
+        steps = [
+            Step(variables=[Variable("A", "$B")], arguments=["p", "fails"]),
+            Step(link=Link.pipe, arguments=["p"], redirections=[Redirection.output("~ f")]),
+            Step(link=Link.or_else, arguments=["p", "skipped"]),
+        ]
+        written = b"A=unset\0B=unset\0fails\0A=$B\0B=unset\0"
+        for shell in SHELLS:
+            outcome = self.outcome(shell, join_script(steps, Convention.posix))
+            self.assertEqual(outcome, (b"", b"error\nerror\n", 0, {"~ f": written}))
+
+    def test_drawn_scripts_inside_shells(self):
+        rng = random.Random(4)
+        for _ in range(200):
+            steps = random_script(rng)
+            through = [
+                Layer(convention=rng.choice(POSIX), command=rng.choice(SHELLS))
+                for _ in range(rng.randrange(3))
+            ]
+            self.assert_shells_run(join_script(steps, rng.choice(POSIX), through), steps)
+
+    def test_every_ascii_character_in_a_value_and_a_files_name(self):
+        for convention in POSIX:
+            for c in ASCII:
+                variables = [Variable("A", c), Variable("B", f"a{c}~")]
+                files = [] if c in "/." else [Redirection.output(c), Redirection.errors("a" + c)]
+                steps = [Step(variables=variables, arguments=["p"], redirections=files)]
+                self.assert_shells_run(join_script(steps, convention), steps)
+
+    def test_a_line_that_splits_means_the_same_to_a_shell(self):
+        rng = random.Random(5)
+        pieces = ["|p", "&&p", "||p", ";p", ";A=", "|B=", " p", "2>&1", "2>", ">>", "''", "{}"]
+        pieces += ["\\\n"] + list("   <>&|;122ab=:~#[]'\"\\\n")
+        accepted = 0
+        for _ in range(8000):
+            start = rng.choice(["p", "p ", "A="])
+            line = start + "".join(rng.choices(pieces, k=rng.randrange(2, 8)))
+            try:
+                steps = split_script(line, Convention.posix)
+            except Unreadable:
+                continue
+            files = files_of(steps)
+            if all(step.arguments[0] == "p" for step in steps) and len(set(files)) == len(files):
+                accepted += 1
+                self.assert_shells_run(line, steps)
+        self.assertGreater(accepted, 500)
+
+    def test_no_variable_of_bash_runs_its_value(self):
+        names = subprocess.check_output([BASH, "-c", "compgen -v"], text=True, env={}).split()
+        builtins = subprocess.check_output([BASH, "-c", "compgen -b"], text=True).split()
+        cases = [(name, program) for name in names for program in ["p", ":", "export"]]
+        cases += [("RANDOM", program) for program in builtins if program != "suspend"]
+        for name, program in cases:
+            step = Step(variables=[Variable(name, "a[$(>ran)]")], arguments=[program, name])
+            try:
+                line = join_script([step], Convention.posix)
+            except ScriptRefused as refused:
+                self.assertEqual(refused.reason, Reason.evaluated_by_bash)
+                continue
+            for shell in [[BASH, "-c"], [BASH, "--posix", "-c"]]:
+                # `let` is there to evaluate its arguments, as `eval` is.
+                self.assertEqual("ran" in self.outcome(shell, line)[3], program == "let", line)
+
+
+class Calls(unittest.TestCase):
+    def test_a_refusal_is_an_exception(self):
+        steps = [Step(["p"], redirections=[Redirection.input("")])]
+        with self.assertRaises(ScriptRefused) as caught:
+            join_script(steps, Convention.cmd)
+        self.assertEqual(caught.exception.part, Part.redirection)
+
+    def test_scripts_far_larger_than_any_system_runs(self):
+        size = 100_000
+        for convention in POSIX + [Convention.cmd]:
+            first = Step(
+                variables=[] if convention == Convention.cmd else [Variable("A", "a b")] * size,
+                arguments=["p.exe", "2" * size * 10] + ["2"] * size,
+                redirections=[Redirection.errors("a b"), Redirection.errors_to_output] * size,
+            )
+            steps = [first] + [Step(link=Link.and_then, arguments=["p", "a b"])] * size
+            through = [Layer(convention=convention, command=["ssh.exe", "a"])] * 2
+            line = join_script(steps, convention, through)
+            self.assertTrue(split_script(line, convention, through) == steps, convention)
