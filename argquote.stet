@@ -5,7 +5,8 @@ pub module
 
 must only panic explicitly
 
-part scripts/steps, scripts/joining, scripts/splitting, proofs/argquote
+part scripts/steps, scripts/joining, scripts/splitting
+part proofs/argquote, scripts/proofs/reading
 
 import ./conventions/cmd
 import ./conventions/posix
@@ -172,6 +173,9 @@ export fn join_script(steps: [Step], convention: Convention, through: [Layer] = 
 // layer or for any one step, on what `join_script` refuses, and on all other shell syntax.
 export fn split_script(line: Str, convention: Convention, through: [Layer] = []) -> List<Step>
     fails Unreadable uses nothing {
+  spec whole = script_through(line.bytes, convention, through)
+  claim if whole is some(expected) { succeeds and outlines(result) == expected } else { fails }
+
   var script: Text = line
   if through.last() is some(last) {
     depth = through.size - 1
@@ -243,6 +247,13 @@ fn split_layer(line: Str, convention: Convention, depth: Int) -> List<Text> fail
 }
 
 fn split_command(line: [u8], convention: Convention) -> List<Text> fails Flaw {
+  proved require is_utf8(line) and not line.has(0)
+  claim if words_in(line, convention) is some(expected) {
+    succeeds and bytes_of(result) == expected
+  } else {
+    fails
+  }
+
   words = match convention {
     :posix | :posix_double => posix.split(line)
     :windows => rereading.split(line)
@@ -370,4 +381,17 @@ spec fn is_literal(line: [u8], convention: Convention) -> Bool {
       and rereading.is_literal(plain)
       and cmd.can_be_passed_on(plain)
   }
+}
+
+// What `split_script` returns for a line, or none if it fails.
+spec fn script_through(line: [u8], convention: Convention, through: [Layer]) -> List<Outline>? {
+  script_in(try innermost_line(line, through), convention)
+}
+
+spec fn innermost_line(line: [u8], through: [Layer]) -> [u8]? {
+  last = through.last() else return line
+  words = try arguments_in(line, last.convention, through[..through.size - 1])
+  nested = try words.last()
+  if words[..words.size - 1] != bytes_of(last.command) { return none }
+  if nested.first() is some('-' | '+') { none } else { nested }
 }

@@ -38,6 +38,16 @@ pub spec fn words_in(line: [u8]) -> List<List<u8>>? {
   if is_exposed or exposes_operator(words) { none } else { words }
 }
 
+pub spec fn has_open_argument(line: [u8]) -> Bool {
+  without_carets(line) is some(plain) and windows.has_open_quote(plain)
+}
+
+// What `split_file_name` returns for a text, or none if it fails.
+pub spec fn file_in(text: [u8]) -> List<u8>? {
+  end = try file_reading(text)
+  if end.mode is :after_caret { none } else { end.plain }
+}
+
 // The program may be a batch file, and the line that `join` would write for it has an operator or a
 // caret outside quotes once its own carets are gone.
 pub spec fn exposes_operator(words: [List<u8>]) -> Bool {
@@ -246,6 +256,8 @@ pub fn split(line: [u8]) -> List<List<u8>> fails Flaw {
 
 // Whether the program would be in quotes at the end of this line, even if cmd.exe isn't.
 pub fn leaves_program_in_quotes(line: [u8]) -> Bool fails Flaw {
+  claim if without_carets(line) is not none { succeeds and result == has_open_argument(line) }
+
   windows.ends_in_quotes(remove_carets(line))
 }
 
@@ -317,8 +329,16 @@ table file_step(mode: Mode, byte: u8) -> Step {
 
 // Returns the file that cmd.exe would open for a redirection to this text.
 pub fn split_file_name(text: [u8]) -> List<u8> fails Flaw {
+  claim if file_in(text) is some(expected) { succeeds and result == expected } else { fails }
+  claim if succeeds and is_utf8(text) { is_utf8(result) }
+
   var name = List<u8>(), mode = Mode.bare
   for at, byte in text {
+    invariant file_reading(text[..at]) == Reading { mode, plain: name }
+    invariant if is_utf8(text) { is_utf8(name + text[at..]) }
+
+    proof reads_file_prefix(text, at + 1)
+    proof cuts_at_ascii(name, text[at..])
     match file_step(mode, byte) {
       :skip(next) => mode = next
       :keep(next) => {

@@ -24,10 +24,20 @@ pub spec fn words_in(line: [u8]) -> List<List<u8>>? {
 
   proof reads_literally(line)
 
+  words = try unchecked_words_in(line)
+  if words.size > 0 and is_syntax(words[0], bare_size(line, 0)) { none } else { words }
+}
+
+spec fn unchecked_words_in(line: [u8]) -> List<List<u8>>? {
   end = try reading(line)
   if end.mode is not :between | :finished | :word | :must_end { return none }
-  words = if end.mode is :word | :must_end { end.words + [end.word] } else { end.words }
-  if words.size > 0 and is_syntax(words[0], bare_size(line, 0)) { none } else { words }
+  if end.mode is :word | :must_end { end.words + [end.word] } else { end.words }
+}
+
+// What `split_word` returns for a text, or none if it fails.
+pub spec fn word_in(text: [u8]) -> List<u8>? {
+  words = try unchecked_words_in(text)
+  if words.size > 1 { none } else { words.first() else [] }
 }
 
 // The line leaves no quote open, and has no operator, wildcard, substitution or second command.
@@ -340,6 +350,10 @@ pub fn split(line: [u8]) -> List<List<u8>> fails Flaw {
 
 // Returns a value or a file's name, which is empty if the text has no word.
 pub fn split_word(text: [u8]) -> List<u8> fails Flaw {
+  proved require not text.has(0)
+  claim if word_in(text) is some(expected) { succeeds and result == expected } else { fails }
+  claim if succeeds and is_utf8(text) { is_utf8(result) }
+
   match split_words(text) {
     [] => []
     [word] => word
@@ -348,6 +362,15 @@ pub fn split_word(text: [u8]) -> List<u8> fails Flaw {
 }
 
 fn split_words(line: [u8]) -> List<List<u8>> fails Flaw {
+  proved require not line.has(0)
+  claim if unchecked_words_in(line) is some(expected) {
+    succeeds and result == expected
+  } else {
+    fails
+  }
+
+  claim if succeeds and is_utf8(line) { are_utf8(result) }
+
   var words = List<List<u8>>(), word = List<u8>(), mode = Mode.between, has_equals = false
   var opened_at = 0  // Where the quote, escape or bracket that's being read began.
   for at, byte in line {

@@ -63,12 +63,16 @@ pub type Flaw =
 // The same flaw, in a line that has `offset` more bytes before it.
 pub fn moved(flaw: Flaw, offset: Int) -> Flaw {
   match flaw {
-    :nul_byte(at) => :nul_byte(at + offset)
-    :unclosed_quote(at) => :unclosed_quote(at + offset)
-    :unfinished_escape(at) => :unfinished_escape(at + offset)
-    :shell_syntax(at) => :shell_syntax(at + offset)
+    :nul_byte(at) => :nul_byte(sum(at, offset))
+    :unclosed_quote(at) => :unclosed_quote(sum(at, offset))
+    :unfinished_escape(at) => :unfinished_escape(sum(at, offset))
+    :shell_syntax(at) => :shell_syntax(sum(at, offset))
     :wrong_command | :reread_by_cmd => flaw
   }
+}
+
+fn sum(at: Int, offset: Int) -> Int {
+  at.checked_add(offset) else panic("their sum is a position in a line")
 }
 
 pub Flaw is Shown {

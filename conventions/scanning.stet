@@ -58,8 +58,13 @@ table move(shell: Shell, place: Place, byte: u8) -> Move {
 
 // Returns the size of the part that `rest` begins with. Blanks before an operator aren't in it.
 pub fn part_size(rest: [u8], shell: Shell, extent: Extent) -> Int {
+  claim result == size_of_part(rest, shell, extent)
+
   var place = Place.between, last_end = 0
   for at, byte in rest {
+    invariant 0 <= last_end <= at
+    invariant scan(rest, at, place, last_end, shell, extent) == size_of_part(rest, shell, extent)
+
     match move(shell, place, byte) {
       :go(next) => place = next
       :end_word if extent is :command => {
@@ -79,8 +84,14 @@ const white_space = ascii_set(" \t\n")
 // Returns the size of the blanks that `rest` begins with. Under POSIX, they take in a line break
 // that has a backslash before it, or that nothing follows.
 pub fn gap_size(rest: [u8], shell: Shell) -> Int {
+  claim 0 <= result <= rest.size and rest[result..] == without_gap(rest, shell)
+  claim every byte in rest[..result] { byte < 128 }
+
   var at = 0
   while at < rest.size {
+    invariant 0 <= at <= rest.size and without_gap(rest[at..], shell) == without_gap(rest, shell)
+    invariant every byte in rest[..at] { byte < 128 }
+
     match rest[at] {
       ' ' | '\t' => at += 1
       '\\' if shell is :posix and rest.get(at + 1) == '\n' => at += 2
@@ -90,4 +101,45 @@ pub fn gap_size(rest: [u8], shell: Shell) -> Int {
   }
 
   at
+}
+
+// ## Terms for the claims
+
+pub spec fn size_of_part(rest: [u8], shell: Shell, extent: Extent) -> Int {
+  claim 0 <= result <= rest.size
+  claim result == 0 or result == rest.size or rest[result] < 128
+
+  scan(rest, 0, :between, 0, shell, extent)
+}
+
+// Where the part ends, if the bytes before `at` have left the shell in this place.
+spec fn scan(
+  rest: [u8],
+  at: Int,
+  place: Place,
+  last_end: Int,
+  shell: Shell,
+  extent: Extent,
+) -> Int {
+  decreases rest.size - at
+  claim result == last_end
+    or result == rest.size
+    or (0 <= at <= result < rest.size and rest[result] < 128)
+
+  byte = rest.get(at) else return rest.size
+  match move(shell, place, byte) {
+    :go(next) => scan(rest, at + 1, next, last_end, shell, extent)
+    :end_word if extent is :command => scan(rest, at + 1, :between, at, shell, extent)
+    :end_word | :stop => at
+    :stop_at_last_word => last_end
+  }
+}
+
+pub spec fn without_gap(rest: [u8], shell: Shell) -> [u8] {
+  claim result.size <= rest.size
+
+  if rest.first() is some(' ' | '\t') { return without_gap(rest[1..], shell) }
+  if shell is :cmd { return rest }
+  if rest.first() == '\\' and rest.get(1) == '\n' { return without_gap(rest[2..], shell) }
+  if every byte in rest { byte is ' ' | '\t' | '\n' } { [] } else { rest }
 }

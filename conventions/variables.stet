@@ -13,6 +13,8 @@ const keeping_programs: List<Text> = [
 ]
 
 pub fn is_name(text: [u8]) -> Bool {
+  claim result == is_valid_name(text)
+
   not text.is_empty()
     and not text[0].is_digit()
     and text.skip(0, posix.name_characters) == text.size
@@ -20,12 +22,41 @@ pub fn is_name(text: [u8]) -> Bool {
 
 // Returns the size of the name, if a text begins with a bare NAME=.
 pub fn name_size(text: [u8]) -> Int? {
+  claim result == size_of_name(text)
+
   size = text.skip(0, posix.name_characters)
   if text.get(size) == '=' and is_name(text[..size]) { size } else { none }
 }
 
 pub fn is_evaluated(name: [u8], value: [u8], program: [u8]) -> Bool {
+  claim result == would_be_evaluated(name, value, program)
+
   numeric_names.any(numeric => numeric.bytes == name)
     and keeping_programs.any(keeping => keeping.bytes == program)
     and not value.all(byte => byte.is_digit())
+}
+
+// ## Terms for the claims
+
+pub spec fn is_valid_name(text: [u8]) -> Bool {
+  text.size > 0 and text[0] is not '0'..='9' and every byte in text { is_in_name(byte) }
+}
+
+spec fn is_in_name(byte: u8) -> Bool { byte is 'a'..='z' | 'A'..='Z' | '0'..='9' | '_' }
+
+pub spec fn size_of_name(text: [u8]) -> Int? {
+  claim if result is some(size) {
+    0 < size < text.size and text[size] == '=' and is_valid_name(text[..size])
+  }
+
+  size = try text.find_where(byte => not is_in_name(byte))
+  if text[size] == '=' and is_valid_name(text[..size]) { size } else { none }
+}
+
+pub spec fn would_be_evaluated(name: [u8], value: [u8], program: [u8]) -> Bool {
+  opaque
+
+  numeric_names.any(numeric => numeric.bytes == name)
+    and keeping_programs.any(keeping => keeping.bytes == program)
+    and any byte in value { byte is not '0'..='9' }
 }

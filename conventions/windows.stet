@@ -31,6 +31,8 @@ pub spec fn words_in(line: [u8]) -> List<List<u8>> {
   if end.mode is :start | :between { end.words } else { end.words + [end.word] }
 }
 
+pub spec fn has_open_quote(line: [u8]) -> Bool { reading(line).mode is :quoted | :quoted_program }
+
 pub spec fn may_be_cmd_syntax(program: [u8]) -> Bool {
   program.first() is some('@' | ':')
     or (any byte in program { byte is ',' | ';' | '=' | '/' })
@@ -252,8 +254,13 @@ pub fn split(line: [u8]) -> List<List<u8>> {
 
 // Whether a blank after this line would be part of its last argument.
 pub fn ends_in_quotes(line: [u8]) -> Bool {
+  claim result == has_open_quote(line)
+
   var mode = Mode.start, is_escaped = false
-  for byte in line {
+  for at, byte in line {
+    invariant reading(line[..at]).mode == mode
+    invariant is_escaped == (reading(line[..at]).backslashes % 2 == 1)
+
     mode = match step(mode, byte, is_escaped) {
       :skip(next) | :keep(next) => next
       :end_word => :between

@@ -61,6 +61,8 @@ fn put_variables(edit line: Text, step: Step, convention: Convention) fails Faul
 }
 
 fn variable_refusal(variable: Variable, arguments: [Text], convention: Convention) -> Reason? {
+  claim (result is none) == can_set(variable_pairs([variable]), bytes_of(arguments), convention)
+
   if convention is :windows | :cmd { return :not_in_convention }
   if variable.name.has('\0') or variable.value.has('\0') { return :nul_byte }
   if not variables.is_name(variable.name) { return :invalid_name }
@@ -114,6 +116,8 @@ fn redirection_refusal(redirection: Redirection, convention: Convention) -> Reas
 }
 
 fn join_file(file: Str, convention: Convention) -> Text {
+  proved require not file.has(0) and not (convention is :cmd and file.has('"'))
+
   as_text(
     if convention is :cmd {
       windows.join([file], :through_cmd)

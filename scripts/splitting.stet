@@ -4,6 +4,13 @@
 part of argquote
 
 fn split_steps(line: [u8], convention: Convention) -> List<Step> fails Flaw {
+  proved require is_utf8(line)
+  claim if script_in(line, convention) is some(expected) {
+    succeeds and outlines(result) == expected
+  } else {
+    fails
+  }
+
   if line.find(0) is some(at) { fail :nul_byte(at) }
   if convention is :windows {
     arguments = split_command(line, convention)
@@ -13,6 +20,15 @@ fn split_steps(line: [u8], convention: Convention) -> List<Step> fails Flaw {
   var steps = List<Step>(), at = 0
   pass(line, edit at, 0, convention)
   while at < line.size {
+    spec whole = script_in(line, convention)
+
+    invariant is_ready(line, at)
+    invariant if steps_in(line[at..], steps.size == 0, convention) is some(others) {
+      whole == outlines(steps) + others
+    } else {
+      whole is none
+    }
+
     steps.push(read_step(line, edit at, steps.is_empty(), convention))
   }
 
@@ -20,10 +36,19 @@ fn split_steps(line: [u8], convention: Convention) -> List<Step> fails Flaw {
 }
 
 fn read_step(line: [u8], edit at: Int, is_first: Bool, convention: Convention) -> Step fails Flaw {
+  proved require convention is not :windows
+  proved require is_ready(line, at)
+  claim if succeeds { is_ready(line, at) }
+  claim if step_in(line[old at..], is_first, convention) is some((expected, remaining)) {
+    succeeds and outline(result) == expected and line[at..] == remaining
+  } else {
+    fails
+  }
+
   start = at
   link: Link? = if is_first { none } else { read_link(line, edit at, convention) }
   command_start = at
-  assigned: List<Variable> = if convention is :cmd { [] } else { read_variables(line, edit at) }
+  assigned = read_variables(line, edit at, convention)
   arguments = read_arguments(line, edit at, convention)
   if assigned.any(
     variable => arguments.is_empty()
@@ -38,6 +63,17 @@ fn read_step(line: [u8], edit at: Int, is_first: Bool, convention: Convention) -
 }
 
 fn read_link(line: [u8], edit at: Int, convention: Convention) -> Link fails Flaw {
+  proved require convention is not :windows
+  proved require is_ready(line, at)
+  claim if succeeds { is_ready(line, at) }
+  claim if link_in(line[old at..], convention) is some(expected) {
+    succeeds
+      and result == expected
+      and line[at..] == after(line[old at..], sign_of(expected).size, convention)
+  } else {
+    fails
+  }
+
   link: Link = match line[at..] {
     ['&', '&', ..] => :and_then
     ['|', '|', ..] => :or_else
@@ -51,9 +87,26 @@ fn read_link(line: [u8], edit at: Int, convention: Convention) -> Link fails Fla
   link
 }
 
-fn read_variables(line: [u8], edit at: Int) -> List<Variable> fails Flaw {
+fn read_variables(line: [u8], edit at: Int, convention: Convention) -> List<Variable> fails Flaw {
+  proved require is_ready(line, at)
+  claim if succeeds { is_ready(line, at) }
+  claim if variables_in(line[old at..], convention) is some((expected, remaining)) {
+    succeeds and variable_pairs(result) == expected and line[at..] == remaining
+  } else {
+    fails
+  }
+
   var assigned = List<Variable>()
-  while variables.name_size(line[at..]) is some(size) {
+  while convention is not :cmd and variables.name_size(line[at..]) is some(size) {
+    spec whole = variables_in(line[old at..], convention)
+
+    invariant is_ready(line, at)
+    invariant if variables_in(line[at..], convention) is some((others, remaining)) {
+      whole == (variable_pairs(assigned) + others, remaining)
+    } else {
+      whole is none
+    }
+
     name = as_text(line[at..at + size])
     at += size
 
@@ -68,6 +121,14 @@ fn read_variables(line: [u8], edit at: Int) -> List<Variable> fails Flaw {
 
 // Reads a value or a file's name, which is empty if there's none.
 fn read_word(line: [u8], edit at: Int, convention: Convention) -> Text fails Flaw {
+  proved require is_ready(line, at)
+  claim if succeeds { is_ready(line, at) }
+  claim if word_in(line[old at..], convention) is some((expected, remaining)) {
+    succeeds and result.bytes == expected and line[at..] == remaining
+  } else {
+    fails
+  }
+
   size = scanning.part_size(line[at..], shell_of(convention), :word)
   text = line[at..at + size]
   word = (if convention is :cmd {
@@ -83,6 +144,14 @@ fn read_word(line: [u8], edit at: Int, convention: Convention) -> Text fails Fla
 }
 
 fn read_arguments(line: [u8], edit at: Int, convention: Convention) -> List<Text> fails Flaw {
+  proved require is_ready(line, at)
+  claim if succeeds { is_ready(line, at) }
+  claim if command_in(line[old at..], convention) is some((expected, remaining)) {
+    succeeds and bytes_of(result) == expected and line[at..] == remaining
+  } else {
+    fails
+  }
+
   size = scanning.part_size(line[at..], shell_of(convention), :command)
   text = line[at..at + size]
   arguments = split_command(text, convention) catch flaw { fail problems.moved(flaw, at) }
@@ -98,8 +167,25 @@ fn read_arguments(line: [u8], edit at: Int, convention: Convention) -> List<Text
 
 fn read_redirections(line: [u8], edit at: Int, convention: Convention) -> List<Redirection>
     fails Flaw {
+  proved require is_ready(line, at)
+  claim if succeeds { is_ready(line, at) }
+  claim if redirections_in(line[old at..], convention) is some((expected, remaining)) {
+    succeeds and redirection_pairs(result) == expected and line[at..] == remaining
+  } else {
+    fails
+  }
+
   var redirections = List<Redirection>()
   while read_redirection(line, edit at, convention) is some(redirection) {
+    spec whole = redirections_in(line[old at..], convention)
+
+    invariant is_ready(line, at)
+    invariant if redirections_in(line[at..], convention) is some((others, remaining)) {
+      whole == (redirection_pairs(redirections) + others, remaining)
+    } else {
+      whole is none
+    }
+
     redirections.push(redirection)
   }
 
@@ -107,6 +193,19 @@ fn read_redirections(line: [u8], edit at: Int, convention: Convention) -> List<R
 }
 
 fn read_redirection(line: [u8], edit at: Int, convention: Convention) -> Redirection? fails Flaw {
+  proved require is_ready(line, at)
+  claim if succeeds { is_ready(line, at) }
+  claim if size_of_sign(line[old at..]) == 0 {
+    succeeds and result is none and at == old at
+  } else if redirection_in(line[old at..], convention) is some((expected, remaining)) {
+    succeeds
+      and result is some(found)
+      and redirection_pair(found) == expected
+      and line[at..] == remaining
+  } else {
+    fails
+  }
+
   match line[at..] {
     // Anything else would run on from the 1, as in 2>&12. dash takes even 2>&1>f that way.
     ['2', '>', '&', '1'] | ['2', '>', '&', '1', ' ' | '\t' | '\n' | '&' | '|' | ';', ..] => {
@@ -124,6 +223,16 @@ fn read_redirection(line: [u8], edit at: Int, convention: Convention) -> Redirec
 
 // Reads a redirection's sign, and returns the name after it.
 fn read_file(line: [u8], edit at: Int, sign_size: Int, convention: Convention) -> Text fails Flaw {
+  proved require is_ready(line, at) and is_ready(line, at + sign_size) and sign_size >= 0
+  claim if succeeds { is_ready(line, at) }
+  claim if word_in(after(line[old at..], sign_size, convention), convention)
+        is some((expected, remaining))
+      and expected.size > 0 {
+    succeeds and result.bytes == expected and line[at..] == remaining
+  } else {
+    fails
+  }
+
   start = at
   pass(line, edit at, sign_size, convention)
   file = read_word(line, edit at, convention)
@@ -133,6 +242,9 @@ fn read_file(line: [u8], edit at: Int, sign_size: Int, convention: Convention) -
 
 // Moves past `size` bytes, and the blanks after them.
 fn pass(line: [u8], edit at: Int, size: Int, convention: Convention) {
+  proved require is_ready(line, at) and is_ready(line, at + size) and size >= 0
+  claim is_ready(line, at) and line[at..] == after(line[old at..], size, convention)
+
   at += size
   at += scanning.gap_size(line[at..], shell_of(convention))
 }

@@ -246,3 +246,22 @@ pub proof fn stays_exposed(words: [List<u8>], next: [u8]) {
 
   passes_argument(words + [next])
 }
+
+// ## A file's name
+
+spec fn file_reading(text: [u8]) -> Reading? {
+  last = text.last() else return Reading { mode: :bare, plain: [] }
+  now = try file_reading(text[..text.size - 1])
+  match file_step(now.mode, last) {
+    :skip(mode) => Reading { mode, plain: now.plain }
+    :keep(mode) => Reading { mode, plain: now.plain + [last] }
+    :refuse => none
+  }
+}
+
+proof fn reads_file_prefix(text: [u8], size: Int) {
+  require 0 <= size <= text.size
+  claim if file_reading(text) is not none { file_reading(text[..size]) is not none }
+
+  if size < text.size { reads_file_prefix(text[..text.size - 1], size) }
+}
