@@ -6,7 +6,7 @@ pub module
 must only panic explicitly
 
 part scripts/steps, scripts/joining, scripts/splitting
-part proofs/argquote, scripts/proofs/reading
+part proofs/argquote, scripts/proofs/reading, scripts/proofs/writing
 
 import ./conventions/cmd
 import ./conventions/posix
@@ -159,6 +159,14 @@ pub proof fn layers_refuse_nothing_more(
 // and then nested in the layers of `through`, as in `join`.
 export fn join_script(steps: [Step], convention: Convention, through: [Layer] = []) -> Text
     fails ScriptRefused uses nothing {
+  spec script = script_line(outlines(steps), convention)
+
+  // What the innermost shell or a layer can't carry is refused, and nothing else is.
+  claim succeeds == (can_carry_script(outlines(steps), convention) and can_wrap(script, through))
+  claim if succeeds { result.bytes == wrapped(script, through) }
+  claim if succeeds { innermost_line(result.bytes, through) == script }
+  claim if succeeds { result.bytes.first() is not some('-' | '+') }
+
   line = join_steps(steps, convention, through.size)
   last = through.last() else return line
 
@@ -183,6 +191,20 @@ export fn split_script(line: Str, convention: Convention, through: [Layer] = [])
   }
 
   split_steps(script, convention) catch flaw { fail Unreadable { layer: through.size, flaw } }
+}
+
+// One step with only arguments is joined, or refused, as those arguments are.
+pub proof fn one_step_is_a_command(step: Step, convention: Convention, through: [Layer]) {
+  require step.link is none, step.variables.size == 0, step.redirections.size == 0
+  require step.arguments.size > 0
+
+  spec script = script_line(outlines([step]), convention)
+  spec words = bytes_of(step.arguments)
+  claim wrapped(script, through) == nested_line(words, convention, through)
+  claim (can_carry_script(outlines([step]), convention) and can_wrap(script, through))
+    == can_nest(words, convention, through)
+
+  if through.size > 0 { one_step_is_a_command(step, convention, through[1..]) }
 }
 
 // ## One layer
@@ -394,4 +416,15 @@ spec fn innermost_line(line: [u8], through: [Layer]) -> [u8]? {
   nested = try words.last()
   if words[..words.size - 1] != bytes_of(last.command) { return none }
   if nested.first() is some('-' | '+') { none } else { nested }
+}
+
+// To the layers, a script's line is the last argument of the innermost one.
+spec fn wrapped(script: [u8], through: [Layer]) -> [u8] {
+  last = through.last() else return script
+  nested_line(bytes_of(last.command) + [script], last.convention, through[..through.size - 1])
+}
+
+spec fn can_wrap(script: [u8], through: [Layer]) -> Bool {
+  last = through.last() else return true
+  can_nest(bytes_of(last.command) + [script], last.convention, through[..through.size - 1])
 }

@@ -104,7 +104,7 @@ pub spec fn line_of(words: [List<u8>], quote: Quote?) -> [u8] {
   line_of(words[..words.size - 1], quote) + [' '] + written(last, false, quote)
 }
 
-spec fn written(word: [u8], is_program: Bool, quote: Quote?) -> [u8] {
+pub spec fn written(word: [u8], is_program: Bool, quote: Quote?) -> [u8] {
   claim (result == word) == is_safe(word, is_program)
 
   if is_safe(word, is_program) { word } else { in_quotes(word, quote else preferred_quote(word)) }

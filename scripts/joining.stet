@@ -6,8 +6,16 @@ part of argquote
 data Fault { part: Part, position: Int, reason: Reason }
 
 fn join_steps(steps: [Step], convention: Convention, depth: Int) -> Text fails ScriptRefused {
+  claim succeeds == can_carry_script(outlines(steps), convention)
+  claim if succeeds { result.bytes == script_line(outlines(steps), convention) }
+  claim if succeeds { result.bytes.first() is not some('-' | '+') }
+
   var line = ""
   for index, step in steps {
+    invariant can_carry_script(outlines(steps)[..index], convention)
+    invariant line.bytes == script_line(outlines(steps)[..index], convention)
+    invariant line.bytes.first() is not some('-' | '+') and (line.size == 0) == (index == 0)
+
     put_step(edit line, step, index == 0, convention) catch fault {
       Fault { part, position, reason } = fault
       fail ScriptRefused { layer: depth, step: index, part, position, reason }
@@ -18,6 +26,13 @@ fn join_steps(steps: [Step], convention: Convention, depth: Int) -> Text fails S
 }
 
 fn put_step(edit line: Text, step: Step, is_first: Bool, convention: Convention) fails Fault {
+  spec text = link_text(step.link) + step_text(outline(step), convention)
+  claim succeeds
+    == (can_link(step.link, is_first, convention) and can_carry_step(outline(step), convention))
+  claim if succeeds { line.bytes == (old line).bytes + text }
+  claim if succeeds { text.size > 0 and text[0] is not '-' | '+' }
+
+  proof begins_with_no_option(outline(step), convention)
   put_link(edit line, step.link, is_first, convention)
   put_variables(edit line, step, convention)
   put_arguments(edit line, step.arguments, convention)
@@ -25,6 +40,9 @@ fn put_step(edit line: Text, step: Step, is_first: Bool, convention: Convention)
 }
 
 fn put_link(edit line: Text, link: Link?, is_first: Bool, convention: Convention) fails Fault {
+  claim succeeds == can_link(link, is_first, convention)
+  claim if succeeds { line.bytes == (old line).bytes + link_text(link) }
+
   if link_refusal(link, is_first, convention) is some(reason) {
     fail Fault { part: :link, position: 0, reason }
   }
@@ -48,14 +66,23 @@ table has_link(convention: Convention, link: Link) -> Bool {
 }
 
 fn put_variables(edit line: Text, step: Step, convention: Convention) fails Fault {
+  spec pairs = variable_pairs(step.variables)
+  claim succeeds == can_set(pairs, bytes_of(step.arguments), convention)
+  claim if succeeds {
+    line.bytes == (old line).bytes + variables_text(pairs, convention)
+  }
+
   for position, variable in step.variables {
+    invariant can_set(pairs[..position], bytes_of(step.arguments), convention)
+    invariant line.bytes == (old line).bytes + variables_text(pairs[..position], convention)
+
     if variable_refusal(variable, step.arguments, convention) is some(reason) {
       fail Fault { part: :variable, position, reason }
     }
 
     line.add(variable.name)
     line.push('=')
-    line.add(as_text(posix.join_word(variable.value, quote_of(convention))))
+    line.add(join_word(variable.value, convention))
     line.push(' ')
   }
 }
@@ -74,11 +101,12 @@ fn variable_refusal(variable: Variable, arguments: [Text], convention: Conventio
   }
 }
 
-fn quote_of(convention: Convention) -> posix.Quote? {
-  if convention is :posix_double { :double } else { none }
-}
-
 fn put_arguments(edit line: Text, arguments: [Text], convention: Convention) fails Fault {
+  spec words = bytes_of(arguments)
+  claim succeeds == (words.size > 0 and can_carry(convention, words))
+  claim if succeeds { line.bytes == (old line).bytes + line_of(words, convention) }
+  claim if succeeds { words_in(line_of(words, convention), convention) == words }
+
   if arguments.is_empty() {
     fail Fault { part: :argument, position: 0, reason: :no_arguments }
   }
@@ -92,7 +120,16 @@ fn put_arguments(edit line: Text, arguments: [Text], convention: Convention) fai
 
 fn put_redirections(edit line: Text, redirections: [Redirection], convention: Convention)
     fails Fault {
+  spec pairs = redirection_pairs(redirections)
+  claim succeeds == every pair in pairs { can_redirect(pair, convention) }
+  claim if succeeds {
+    line.bytes == (old line).bytes + redirections_text(pairs, convention)
+  }
+
   for position, redirection in redirections {
+    invariant every pair in pairs[..position] { can_redirect(pair, convention) }
+    invariant line.bytes == (old line).bytes + redirections_text(pairs[..position], convention)
+
     if redirection_refusal(redirection, convention) is some(reason) {
       fail Fault { part: :redirection, position, reason }
     }
@@ -101,12 +138,14 @@ fn put_redirections(edit line: Text, redirections: [Redirection], convention: Co
     line.add(redirection.sign())
     if redirection.file() is some(file) {
       line.push(' ')
-      line.add(join_file(file, convention))
+      line.add(join_word(file, convention))
     }
   }
 }
 
 fn redirection_refusal(redirection: Redirection, convention: Convention) -> Reason? {
+  claim (result is none) == can_redirect(redirection_pair(redirection), convention)
+
   if convention is :windows { return :not_in_convention }
   file = try redirection.file()
   if file.is_empty() { return :empty_file_name }
@@ -115,14 +154,14 @@ fn redirection_refusal(redirection: Redirection, convention: Convention) -> Reas
   cmd.refusal(file, false) else if file.has('"') { Reason.quote_in_file_name } else { none }
 }
 
-fn join_file(file: Str, convention: Convention) -> Text {
-  proved require not file.has(0) and not (convention is :cmd and file.has('"'))
+// Returns a value or a file's name, as it's written.
+fn join_word(word: Str, convention: Convention) -> Text {
+  proved require not word.has(0) and not (convention is :windows | :cmd and word.has('"'))
+  claim result.bytes == word_text(word.bytes, convention)
 
-  as_text(
-    if convention is :cmd {
-      windows.join([file], :through_cmd)
-    } else {
-      posix.join_word(file, quote_of(convention))
-    }
-  )
+  as_text(match convention {
+    :posix => posix.join_word(word, none)
+    :posix_double => posix.join_word(word, :double)
+    :windows | :cmd => windows.join([word], :through_cmd)
+  })
 }
