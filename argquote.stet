@@ -6,7 +6,7 @@ pub module
 must only panic explicitly
 
 part scripts/steps, scripts/joining, scripts/splitting
-part proofs/argquote, scripts/proofs/reading, scripts/proofs/writing
+part proofs/argquote, scripts/proofs/reading, scripts/proofs/writing, scripts/proofs/round_trip
 
 import ./conventions/cmd
 import ./conventions/posix
@@ -160,6 +160,9 @@ pub proof fn layers_refuse_nothing_more(
 export fn join_script(steps: [Step], convention: Convention, through: [Layer] = []) -> Text
     fails ScriptRefused uses nothing {
   spec script = script_line(outlines(steps), convention)
+  claim if succeeds {
+    script_through(result.bytes, convention, through) == outlines(steps)
+  }
 
   // What the innermost shell or a layer can't carry is refused, and nothing else is.
   claim succeeds == (can_carry_script(outlines(steps), convention) and can_wrap(script, through))
@@ -193,6 +196,13 @@ export fn split_script(line: Str, convention: Convention, through: [Layer] = [])
   split_steps(script, convention) catch flaw { fail Unreadable { layer: through.size, flaw } }
 }
 
+// Splitting a joined script gives back exactly its steps, through every layer.
+pub proof fn script_splits_back(steps: [Step], convention: Convention, through: [Layer]) {
+  claim if join_script(steps, convention, through) returns line {
+    split_script(line, convention, through) == steps
+  }
+}
+
 // One step with only arguments is joined, or refused, as those arguments are.
 pub proof fn one_step_is_a_command(step: Step, convention: Convention, through: [Layer]) {
   require step.link is none, step.variables.size == 0, step.redirections.size == 0
@@ -213,6 +223,7 @@ fn join_layer(arguments: [Text], convention: Convention, depth: Int) -> Text fai
   claim succeeds == can_carry(convention, bytes_of(arguments))
   claim if succeeds { words_in(result.bytes, convention) == bytes_of(arguments) }
   claim if succeeds { result.bytes == line_of(bytes_of(arguments), convention) }
+  claim if succeeds and convention is :cmd { not cmd.has_open_argument(result.bytes) }
 
   is_reread = convention is :windows | :cmd
     and arguments.first() is some(program)

@@ -8,8 +8,9 @@
 
 part proofs/cmd
 
-import ./problems { Flaw, Reason }
+import ./problems { Flaw, Reason, is_within }
 import ./rereading
+import ./scanning
 import ./windows
 import ./words { are_utf8, bytes_of, cuts_at_ascii }
 
@@ -176,7 +177,7 @@ pub fn join(arguments: [Text]) -> List<u8> {
   proved require rereading.can_carry(bytes_of(arguments))
   proved require not exposes_operator(bytes_of(arguments))
   claim words_in(result) == bytes_of(arguments) and not result.has(0) and is_utf8(result)
-  claim result == line_of(bytes_of(arguments))
+  claim result == line_of(bytes_of(arguments)) and not has_open_argument(result)
 
   plain = windows.join(arguments, :through_cmd)
   proof rereading.reads_back(bytes_of(arguments))
@@ -237,6 +238,7 @@ table step(mode: Mode, byte: u8) -> Step {
 // Returns the arguments that the program would get, or fails if cmd.exe would do anything more than
 // start it.
 pub fn split(line: [u8]) -> List<List<u8>> fails Flaw {
+  claim if fails flaw { is_within(flaw, line.size) }
   claim if words_in(line) is some(expected) { succeeds and result == expected } else { fails }
   claim if succeeds and is_utf8(line) { are_utf8(result) }
 
@@ -262,6 +264,7 @@ pub fn leaves_program_in_quotes(line: [u8]) -> Bool fails Flaw {
 }
 
 fn remove_carets(line: [u8]) -> List<u8> fails Flaw {
+  claim if fails flaw { is_within(flaw, line.size) }
   claim if without_carets(line) is some(expected) { succeeds and result == expected } else { fails }
   claim if succeeds and is_utf8(line) { is_utf8(result) }
 
@@ -286,6 +289,9 @@ fn remove_carets(line: [u8]) -> List<u8> fails Flaw {
 }
 
 fn check_program(line: [u8], program: [u8]) fails Flaw {
+  claim fails == (not begins_with_quote(line) and windows.may_be_cmd_syntax(program))
+  claim if fails flaw { is_within(flaw, line.size) }
+
   start = line.skip(0, blanks)
   if line.get(start) != '"' and windows.is_cmd_syntax(program) { fail :shell_syntax(start) }
 }
@@ -294,6 +300,7 @@ fn check_program(line: [u8], program: [u8]) fails Flaw {
 // "a",b it would start a, and what it does with a^ b depends on the kind of path.
 fn check_name(line: [u8]) fails Flaw {
   claim succeeds == has_whole_name(line)
+  claim if fails flaw { is_within(flaw, line.size) }
 
   start = line.skip(0, blanks)
   var is_quoted = false
@@ -329,6 +336,7 @@ table file_step(mode: Mode, byte: u8) -> Step {
 
 // Returns the file that cmd.exe would open for a redirection to this text.
 pub fn split_file_name(text: [u8]) -> List<u8> fails Flaw {
+  claim if fails flaw { is_within(flaw, text.size) }
   claim if file_in(text) is some(expected) { succeeds and result == expected } else { fails }
   claim if succeeds and is_utf8(text) { is_utf8(result) }
 

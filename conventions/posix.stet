@@ -2,7 +2,8 @@
 
 part proofs/posix
 
-import ./problems { Flaw }
+import ./problems { Flaw, is_within }
+import ./scanning
 import ./words { are_utf8, bytes_of, cuts_at_ascii, looks_like_option }
 
 // A shell takes these as its own syntax if they're bare and come first. Some are only bash's.
@@ -340,6 +341,7 @@ table step(mode: Mode, byte: u8, starts_value: Bool) -> Step {
 // than remove their quoting.
 pub fn split(line: [u8]) -> List<List<u8>> fails Flaw {
   proved require not line.has(0)
+  claim if fails flaw { is_within(flaw, line.size) }
   claim if words_in(line) is some(expected) { succeeds and result == expected } else { fails }
   claim if succeeds and is_utf8(line) { are_utf8(result) }
 
@@ -351,6 +353,7 @@ pub fn split(line: [u8]) -> List<List<u8>> fails Flaw {
 // Returns a value or a file's name, which is empty if the text has no word.
 pub fn split_word(text: [u8]) -> List<u8> fails Flaw {
   proved require not text.has(0)
+  claim if fails flaw { is_within(flaw, text.size) }
   claim if word_in(text) is some(expected) { succeeds and result == expected } else { fails }
   claim if succeeds and is_utf8(text) { is_utf8(result) }
 
@@ -363,6 +366,7 @@ pub fn split_word(text: [u8]) -> List<u8> fails Flaw {
 
 fn split_words(line: [u8]) -> List<List<u8>> fails Flaw {
   proved require not line.has(0)
+  claim if fails flaw { is_within(flaw, line.size) }
   claim if unchecked_words_in(line) is some(expected) {
     succeeds and result == expected
   } else {

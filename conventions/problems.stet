@@ -61,18 +61,25 @@ pub type Flaw =
   | reread_by_cmd
 
 // The same flaw, in a line that has `offset` more bytes before it.
-pub fn moved(flaw: Flaw, offset: Int) -> Flaw {
+pub fn moved(flaw: Flaw, offset: Size) -> Flaw {
+  proved require is_within(flaw, 1 << 56)
+
   match flaw {
-    :nul_byte(at) => :nul_byte(sum(at, offset))
-    :unclosed_quote(at) => :unclosed_quote(sum(at, offset))
-    :unfinished_escape(at) => :unfinished_escape(sum(at, offset))
-    :shell_syntax(at) => :shell_syntax(sum(at, offset))
+    :nul_byte(at) => :nul_byte(at + offset)
+    :unclosed_quote(at) => :unclosed_quote(at + offset)
+    :unfinished_escape(at) => :unfinished_escape(at + offset)
+    :shell_syntax(at) => :shell_syntax(at + offset)
     :wrong_command | :reread_by_cmd => flaw
   }
 }
 
-fn sum(at: Int, offset: Int) -> Int {
-  at.checked_add(offset) else panic("their sum is a position in a line")
+// The flaw has no position, or one in a line of this size.
+pub spec fn is_within(flaw: Flaw, size: Int) -> Bool {
+  match flaw {
+    :nul_byte(at) | :unclosed_quote(at) | :unfinished_escape(at) | :shell_syntax(at) =>
+      0 <= at <= size
+    :wrong_command | :reread_by_cmd => true
+  }
 }
 
 pub Flaw is Shown {

@@ -1,13 +1,15 @@
 // Finds where the parts of a script begin and end. It only follows the quoting, and leaves what's
 // in each part to the reader of its convention, which refuses all that a shell would act on.
 
+part proofs/scanning
+
 pub type Shell = posix | cmd
 
 // How far a part runs: a value or a file's name is one word, and a command goes on to an operator.
 pub type Extent = word | command
 
 // Where the shell is in a line.
-type Place =
+pub type Place =
   | between
   // In a word that's only bare digits so far, which a < or a > would make a stream's number.
   | number

@@ -60,3 +60,25 @@ pub spec fn would_be_evaluated(name: [u8], value: [u8], program: [u8]) -> Bool {
     and keeping_programs.any(keeping => keeping.bytes == program)
     and any byte in value { byte is not '0'..='9' }
 }
+
+pub proof fn finds_name(name: [u8], value: [u8]) {
+  require is_valid_name(name), value.first() == '='
+  claim size_of_name(name + value) == name.size
+}
+
+// A joined command doesn't begin with a variable.
+pub proof fn sets_nothing(words: [List<u8>], quote: posix.Quote?, more: [u8]) {
+  require words.size > 0, more.first() is none | some(' ' | ';')
+  claim size_of_name(posix.line_of(words, quote) + more) is none
+
+  if words.size > 1 {
+    last = [' '] + posix.written(words[words.size - 1], false, quote)
+    sets_nothing(words[..words.size - 1], quote, last + more)
+    prove posix.line_of(words, quote) + more
+      == posix.line_of(words[..words.size - 1], quote) + (last + more)
+  } else {
+    program = posix.written(words[0], true, quote)
+    prove not program.has('=') or program.first() is some('\'' | '"' | '\\')
+    prove (program + more).get(program.size) is none | some(' ' | ';')
+  }
+}

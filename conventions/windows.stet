@@ -91,7 +91,7 @@ pub fn join(arguments: [Text], route: Route) -> List<u8> {
   proved require arguments.size == 0 or not arguments[0].has('"')
   claim words_in(result) == bytes_of(arguments) and is_utf8(result)
   claim result == line_of(bytes_of(arguments), route)
-  claim only_adds_quoting(result, arguments)
+  claim only_adds_quoting(result, arguments) and not has_open_quote(result)
   spec quotes_program =
     route is :through_cmd and arguments.size > 0 and may_be_cmd_syntax(arguments[0].bytes)
   claim if quotes_program { result.first() == '"' }

@@ -8,12 +8,14 @@ data Fault { part: Part, position: Int, reason: Reason }
 fn join_steps(steps: [Step], convention: Convention, depth: Int) -> Text fails ScriptRefused {
   claim succeeds == can_carry_script(outlines(steps), convention)
   claim if succeeds { result.bytes == script_line(outlines(steps), convention) }
+  claim if succeeds { script_in(result.bytes, convention) == outlines(steps) }
   claim if succeeds { result.bytes.first() is not some('-' | '+') }
 
   var line = ""
   for index, step in steps {
     invariant can_carry_script(outlines(steps)[..index], convention)
     invariant line.bytes == script_line(outlines(steps)[..index], convention)
+    invariant every done in outlines(steps)[..index] { reads_back(done.words, convention) }
     invariant line.bytes.first() is not some('-' | '+') and (line.size == 0) == (index == 0)
 
     put_step(edit line, step, index == 0, convention) catch fault {
@@ -22,6 +24,7 @@ fn join_steps(steps: [Step], convention: Convention, depth: Int) -> Text fails S
     }
   }
 
+  proof reads_script(outlines(steps), convention)
   line
 }
 
@@ -30,6 +33,7 @@ fn put_step(edit line: Text, step: Step, is_first: Bool, convention: Convention)
   claim succeeds
     == (can_link(step.link, is_first, convention) and can_carry_step(outline(step), convention))
   claim if succeeds { line.bytes == (old line).bytes + text }
+  claim if succeeds { reads_back(bytes_of(step.arguments), convention) }
   claim if succeeds { text.size > 0 and text[0] is not '-' | '+' }
 
   proof begins_with_no_option(outline(step), convention)
@@ -105,7 +109,7 @@ fn put_arguments(edit line: Text, arguments: [Text], convention: Convention) fai
   spec words = bytes_of(arguments)
   claim succeeds == (words.size > 0 and can_carry(convention, words))
   claim if succeeds { line.bytes == (old line).bytes + line_of(words, convention) }
-  claim if succeeds { words_in(line_of(words, convention), convention) == words }
+  claim if succeeds { reads_back(words, convention) }
 
   if arguments.is_empty() {
     fail Fault { part: :argument, position: 0, reason: :no_arguments }

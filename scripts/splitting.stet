@@ -112,7 +112,7 @@ fn read_variables(line: [u8], edit at: Int, convention: Convention) -> List<Vari
 
     // The = is read with the value, since after one a shell expands a ~ and starts no comment.
     word = read_word(line, edit at, :posix)
-    value = word.strip_prefix("=") else panic("a bare = is kept as it is")
+    value = word.trim_prefix("=")
     assigned.push(Variable { name, value })
   }
 

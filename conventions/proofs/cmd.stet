@@ -265,3 +265,76 @@ proof fn reads_file_prefix(text: [u8], size: Int) {
 
   if size < text.size { reads_file_prefix(text[..text.size - 1], size) }
 }
+
+pub proof fn reads_file_name(file: [u8]) {
+  require not file.has('"'), is_quotable(file)
+
+  spec text = windows.written(file, true, :through_cmd)
+  claim file_in(text) == file and scanning.is_whole(text, :cmd, :word)
+
+  if windows.is_safe(file, true, :through_cmd) {
+    reads_bare_name(file)
+  } else {
+    reads_quoted_name(file)
+  }
+}
+
+proof fn reads_bare_name(file: [u8]) {
+  require windows.is_safe(file, false, :through_cmd), is_quotable(file)
+  claim file_reading(file) == Reading { mode: :bare, plain: file }
+  claim scanning.place_after(file, :cmd, :word) is some(:word | :number)
+
+  if file.size > 1 { reads_bare_name(file[..file.size - 1]) }
+}
+
+proof fn reads_quoted_name(file: [u8]) {
+  require not file.has('"'), is_quotable(file)
+  claim file_reading(['"'] + file) == Reading { mode: :quoted, plain: file }
+  claim scanning.place_after(['"'] + file, :cmd, :word) == :double_quoted
+
+  if file.size > 0 { reads_quoted_name(file[..file.size - 1]) }
+}
+
+// ## A command in a script
+
+// A joined line leaves cmd.exe outside quotes, so that it sees the link or redirection that
+// follows.
+pub proof fn writes_whole_command(words: [List<u8>]) {
+  require words.size > 0, words_in(line_of(words)) is not none
+  claim scanning.is_whole(line_of(words), :cmd, :command)
+
+  plain = windows.line_of(words, :through_cmd)
+  hides_quotes = plain.count(byte => byte == '"') % 2 == 1
+  windows.has_no_loose_ends(words, :through_cmd)
+  follows_carets(plain, hides_quotes)
+  prove not with_carets(plain, hides_quotes).is_quoted
+  prove line_of(words).last() == plain.last()
+  reads_literally(line_of(words))
+  scans_as_it_reads(line_of(words))
+}
+
+proof fn follows_carets(plain: [u8], hides_quotes: Bool) {
+  spec now = with_carets(plain, hides_quotes)
+  claim mode_after(now.line) == if now.is_quoted { Mode.quoted } else { Mode.bare }
+  claim now.is_quoted
+    == if hides_quotes {
+      plain.first() == '"' and not plain[1..].has('"')
+    } else {
+      plain.count(byte => byte == '"') % 2 == 1
+    }
+
+  if plain.size > 0 { follows_carets(plain[..plain.size - 1], hides_quotes) }
+}
+
+proof fn scans_as_it_reads(line: [u8]) {
+  claim if reading(line) is some(now) {
+    scanning.place_after(line, :cmd, :command) is some(place) and match now.mode {
+      :bare =>
+        place is :word | :number or (place is :between and line.last() is none | some(' ' | '\t'))
+      :quoted => place is :double_quoted
+      :after_caret => place is :escape_in_word
+    }
+  }
+
+  if line.size > 0 { scans_as_it_reads(line[..line.size - 1]) }
+}

@@ -167,3 +167,140 @@ pub proof fn reads_no_nul(line: [u8]) {
 
   if line.size > 0 { reads_no_nul(line[..line.size - 1]) }
 }
+
+// ## In a script
+
+// A value after its =, or a file's name, is one word that's read back.
+pub proof fn reads_word(start: [u8], word: [u8], quote: Quote?) {
+  require start is [] | ['='], not word.has(0)
+
+  spec text = start + written(word, false, quote)
+  claim word_in(text) == start + word and scanning.is_whole(text, :posix, :word)
+
+  prove is_in(start, if start.size == 0 { :between } else { :word }, [], start)
+  reads_written(start, [], start, word, false, quote)
+  scans_as_it_reads(text, :word)
+  begins_word(word, false, quote)
+}
+
+pub proof fn writes_whole_command(words: [List<u8>], quote: Quote?) {
+  require words.size > 0, every word in words { not word.has(0) }
+  claim scanning.is_whole(line_of(words, quote), :posix, :command)
+
+  reads_line(words, quote)
+  scans_as_it_reads(line_of(words, quote), :command)
+}
+
+proof fn reads_line(words: [List<u8>], quote: Quote?) {
+  require words.size > 0, every word in words { not word.has(0) }
+
+  spec before = words[..words.size - 1]
+  claim is_in(line_of(words, quote), :word, before, words[words.size - 1])
+  claim scanning.begins_word(line_of(words, quote), :posix)
+
+  if words.size == 1 {
+    reads_written([], [], [], words[0], true, quote)
+    begins_word(words[0], true, quote)
+  } else {
+    reads_line(before, quote)
+    reads_written(line_of(before, quote) + [' '], before, [], words[words.size - 1], false, quote)
+  }
+}
+
+proof fn begins_word(word: [u8], is_program: Bool, quote: Quote?) {
+  claim scanning.begins_word(written(word, is_program, quote), :posix)
+
+  if word.size > 0 {
+    begins_with_quoting(word, none, quote else preferred_quote(word))
+  }
+}
+
+proof fn begins_with_quoting(word: [u8], next: u8?, quote: Quote) {
+  require word.size > 0
+  claim has_quoting_at(left_open(word, next, quote), 0)
+
+  if word.size > 1 {
+    begins_with_quoting(word[..word.size - 1], word.last(), quote)
+  }
+}
+
+// The next byte would begin a word, or go on from `start`.
+spec fn is_open_to(line: [u8], words: [List<u8>], start: [u8]) -> Bool {
+  is_in(line, if start.size == 0 { :between } else { :word }, words, start)
+}
+
+proof fn reads_written(
+  line: [u8],
+  words: [List<u8>],
+  start: [u8],
+  word: [u8],
+  is_program: Bool,
+  quote: Quote?,
+) {
+  require is_open_to(line, words, start), not word.has(0)
+  claim is_in(line + written(word, is_program, quote), :word, words, start + word)
+
+  chosen = quote else preferred_quote(word)
+  if is_safe(word, is_program) {
+    reads_safe(line, words, start, word)
+  } else if word.size == 0 {
+    prove is_in(line + [mark_of(chosen)], inside(chosen), words, start)
+    prove line + in_quotes(word, chosen) == line + [mark_of(chosen)] + [mark_of(chosen)]
+  } else {
+    reads_left_open(line, words, start, word, none, chosen)
+    prove if ends_inside(word, chosen) {
+      line + in_quotes(word, chosen) == line + left_open(word, none, chosen) + [mark_of(chosen)]
+    }
+  }
+}
+
+proof fn reads_safe(line: [u8], words: [List<u8>], start: [u8], word: [u8]) {
+  require is_open_to(line, words, start), is_safe(word, false)
+  claim is_in(line + word, :word, words, start + word)
+
+  if word.size > 1 { reads_safe(line, words, start, word[..word.size - 1]) }
+}
+
+proof fn reads_left_open(
+  line: [u8],
+  words: [List<u8>],
+  start: [u8],
+  word: [u8],
+  next: u8?,
+  quote: Quote,
+) {
+  require is_open_to(line, words, start), not word.has(0)
+
+  spec text = line + left_open(word, next, quote)
+  claim if ends_inside(word, quote) {
+    is_in(text, inside(quote), words, start + word)
+  } else {
+    is_open_to(text, words, start + word)
+  }
+
+  if word.size > 0 {
+    reads_left_open(line, words, start, word[..word.size - 1], word.last(), quote)
+  }
+}
+
+proof fn scans_as_it_reads(text: [u8], extent: scanning.Extent) {
+  claim if reading(text) is some(now)
+      and now.mode is not :finished
+      and (extent is :command or now.words.size == 0) {
+    scanning.place_after(text, :posix, extent) is some(place) and is_same_place(now.mode, place)
+  }
+
+  if text.size > 0 { scans_as_it_reads(text[..text.size - 1], extent) }
+}
+
+spec fn is_same_place(mode: Mode, place: scanning.Place) -> Bool {
+  match mode {
+    :between | :finished => place is :between
+    :word | :brace | :must_end => place is :word | :number
+    :single_quoted => place is :single_quoted
+    :double_quoted => place is :double_quoted
+    :escape_between => place is :escape_between
+    :escape_in_word => place is :escape_in_word | :escape_in_number
+    :escape_in_quotes => place is :escape_in_quotes
+  }
+}

@@ -146,3 +146,14 @@ proof fn keeps_from_line(line: [u8]) {
 
   if line.size > 0 { keeps_from_line(line[..line.size - 1]) }
 }
+
+// A line has no blank at either end, and a quote that begins it is closed.
+pub proof fn has_no_loose_ends(words: [List<u8>], route: Route) {
+  require words.size > 0
+
+  spec line = line_of(words, route)
+  claim line.size > 0 and line[0] > ' ' and line[line.size - 1] > ' '
+  claim if line[0] == '"' { line[1..].has('"') }
+
+  if words.size > 1 { has_no_loose_ends(words[..words.size - 1], route) }
+}

@@ -112,9 +112,9 @@ spec fn variables_in(rest: [u8], convention: Convention) -> (List<Pair>, [u8])? 
   if convention is :cmd { return ([], rest) }
   size = variables.size_of_name(rest) else return ([], rest)
   (word, tail) = try word_in(rest[size..], :posix)
-  if word.first() != '=' { return none }
+  value = if word.first() == '=' { word[1..] } else { word }
   (others, remaining) = try variables_in(tail, convention)
-  ([Pair { key: rest[..size], text: word[1..] }] + others, remaining)
+  ([Pair { key: rest[..size], text: value }] + others, remaining)
 }
 
 spec fn word_in(rest: [u8], convention: Convention) -> (List<u8>, [u8])? {
