@@ -7,6 +7,7 @@ must only panic explicitly
 
 part scripts/steps, scripts/joining, scripts/splitting
 part proofs/argquote, scripts/proofs/reading, scripts/proofs/writing, scripts/proofs/round_trip
+part scripts/proofs/operators
 
 import ./conventions/cmd
 import ./conventions/posix
@@ -168,6 +169,13 @@ export fn join_script(steps: [Step], convention: Convention, through: [Layer] = 
   claim succeeds == (can_carry_script(outlines(steps), convention) and can_wrap(script, through))
   claim if succeeds { result.bytes == wrapped(script, through) }
   claim if succeeds { innermost_line(result.bytes, through) == script }
+
+  // The innermost shell finds no operators but those of these steps, and no outer one finds any.
+  claim if succeeds {
+    runs_only(result.bytes, outlines(steps), convention, through)
+  }
+
+  // No command can take this line for one of its options.
   claim if succeeds { result.bytes.first() is not some('-' | '+') }
 
   line = join_steps(steps, convention, through.size)
@@ -186,6 +194,12 @@ export fn split_script(line: Str, convention: Convention, through: [Layer] = [])
     fails Unreadable uses nothing {
   spec whole = script_through(line.bytes, convention, through)
   claim if whole is some(expected) { succeeds and outlines(result) == expected } else { fails }
+
+  // The innermost shell finds no operators but those of these steps, and no outer one finds any.
+  claim if succeeds { runs_only(line.bytes, outlines(result), convention, through) }
+
+  // It never returns steps that their convention would refuse to join.
+  claim if succeeds { can_carry_script(outlines(result), convention) }
 
   var script: Text = line
   if through.last() is some(last) {
@@ -418,7 +432,21 @@ spec fn is_literal(line: [u8], convention: Convention) -> Bool {
 
 // What `split_script` returns for a line, or none if it fails.
 spec fn script_through(line: [u8], convention: Convention, through: [Layer]) -> List<Outline>? {
-  script_in(try innermost_line(line, through), convention)
+  claim if result is some(steps) {
+    runs_only(line, steps, convention, through) and can_carry_script(steps, convention)
+  }
+
+  script = try innermost_line(line, through)
+  proof accounts_for_script(script, convention)
+  script_in(script, convention)
+}
+
+spec fn runs_only(line: [u8], steps: [Outline], convention: Convention, through: [Layer]) -> Bool {
+  script = innermost_line(line, through) else return false
+  has_only_operators_of(script, steps, convention)
+    and if through.last() is some(last) {
+      is_literal_throughout(line, last.convention, through[..through.size - 1])
+    }
 }
 
 spec fn innermost_line(line: [u8], through: [Layer]) -> [u8]? {

@@ -90,6 +90,17 @@ pub spec fn is_literal(line: [u8]) -> Bool {
   }
 }
 
+// The bytes that keep a line from being literal, in order.
+pub spec fn active_bytes(line: [u8]) -> [u8] {
+  last = line.last() else return []
+  before = line[..line.size - 1]
+  is_active =
+    last is '%' | '\n' | '\r' or (last is '&' | '|' | '<' | '>' | '(' | ')' and ends_bare(before))
+  if is_active { active_bytes(before) + [last] } else { active_bytes(before) }
+}
+
+pub spec fn ends_bare(line: [u8]) -> Bool { mode_after(line) is :bare }
+
 // If the program may turn out to be a batch file, cmd.exe would find nothing to run or to remove
 // when it read this line, which has already lost its carets, for the second time.
 pub spec fn can_be_passed_on(plain: [u8]) -> Bool {
@@ -336,6 +347,7 @@ table file_step(mode: Mode, byte: u8) -> Step {
 
 // Returns the file that cmd.exe would open for a redirection to this text.
 pub fn split_file_name(text: [u8]) -> List<u8> fails Flaw {
+  proved require not text.has(0)
   claim if fails flaw { is_within(flaw, text.size) }
   claim if file_in(text) is some(expected) { succeeds and result == expected } else { fails }
   claim if succeeds and is_utf8(text) { is_utf8(result) }

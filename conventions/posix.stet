@@ -48,6 +48,19 @@ pub spec fn is_literal(line: [u8]) -> Bool {
     and every at, byte in line { not is_active(context_after(line[..at]), byte) }
 }
 
+// The bytes that keep a line from being literal, in order.
+pub spec fn active_bytes(line: [u8]) -> [u8] {
+  last = line.last() else return []
+  before = line[..line.size - 1]
+  if is_active(context_after(before), last) {
+    active_bytes(before) + [last]
+  } else {
+    active_bytes(before)
+  }
+}
+
+pub spec fn ends_bare(line: [u8]) -> Bool { context_after(line) is :bare }
+
 spec type Context = bare | in_single | in_double | escaped | escaped_in_double | ended
 
 spec fn is_active(context: Context, byte: u8) -> Bool {

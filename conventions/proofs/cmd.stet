@@ -252,6 +252,7 @@ pub proof fn stays_exposed(words: [List<u8>], next: [u8]) {
 spec fn file_reading(text: [u8]) -> Reading? {
   last = text.last() else return Reading { mode: :bare, plain: [] }
   now = try file_reading(text[..text.size - 1])
+  if last == 0 { return none }
   match file_step(now.mode, last) {
     :skip(mode) => Reading { mode, plain: now.plain }
     :keep(mode) => Reading { mode, plain: now.plain + [last] }
@@ -267,7 +268,7 @@ proof fn reads_file_prefix(text: [u8], size: Int) {
 }
 
 pub proof fn reads_file_name(file: [u8]) {
-  require not file.has('"'), is_quotable(file)
+  require not file.has(0), not file.has('"'), is_quotable(file)
 
   spec text = windows.written(file, true, :through_cmd)
   claim file_in(text) == file and scanning.is_whole(text, :cmd, :word)
@@ -288,7 +289,7 @@ proof fn reads_bare_name(file: [u8]) {
 }
 
 proof fn reads_quoted_name(file: [u8]) {
-  require not file.has('"'), is_quotable(file)
+  require not file.has(0), not file.has('"'), is_quotable(file)
   claim file_reading(['"'] + file) == Reading { mode: :quoted, plain: file }
   claim scanning.place_after(['"'] + file, :cmd, :word) == :double_quoted
 
@@ -337,4 +338,42 @@ proof fn scans_as_it_reads(line: [u8]) {
   }
 
   if line.size > 0 { scans_as_it_reads(line[..line.size - 1]) }
+}
+
+pub proof fn scans_quotes(text: [u8], extent: scanning.Extent) {
+  claim if scanning.place_after(text, :cmd, extent) is some(place) {
+    match mode_after(text) {
+      :bare => place is :between | :word | :number
+      :quoted => place is :double_quoted
+      :after_caret => place is :escape_in_word
+    }
+  }
+
+  if text.size > 0 { scans_quotes(text[..text.size - 1], extent) }
+}
+
+pub proof fn splits_activity(first: [u8], second: [u8]) {
+  require ends_bare(first)
+  claim mode_after(first + second) == mode_after(second)
+  claim active_bytes(first + second) == active_bytes(first) + active_bytes(second)
+
+  if second.size > 0 { splits_activity(first, second[..second.size - 1]) }
+}
+
+pub proof fn finds_nothing_active(line: [u8]) {
+  claim if reading(line) is some(now) {
+    mode_after(line) == now.mode and active_bytes(line).size == 0
+  }
+
+  if line.size > 0 { finds_nothing_active(line[..line.size - 1]) }
+}
+
+pub proof fn reads_file_literally(text: [u8]) {
+  claim if file_reading(text) is some(now) {
+    mode_after(text) == now.mode
+      and active_bytes(text).size == 0
+      and every byte in now.plain { byte is not 0 | '"' | '%' | '\n' | '\r' }
+  }
+
+  if text.size > 0 { reads_file_literally(text[..text.size - 1]) }
 }

@@ -304,3 +304,45 @@ spec fn is_same_place(mode: Mode, place: scanning.Place) -> Bool {
     :escape_in_quotes => place is :escape_in_quotes
   }
 }
+
+pub proof fn scans_quotes(text: [u8], extent: scanning.Extent) {
+  claim if scanning.place_after(text, :posix, extent) is some(place) {
+    context_after(text) == match place {
+      :between | :word | :number => Context.bare
+      :single_quoted => Context.in_single
+      :double_quoted => Context.in_double
+      :escape_between | :escape_in_word | :escape_in_number => Context.escaped
+      :escape_in_quotes => Context.escaped_in_double
+    }
+  }
+
+  if text.size > 0 { scans_quotes(text[..text.size - 1], extent) }
+}
+
+pub proof fn splits_activity(first: [u8], second: [u8]) {
+  require ends_bare(first)
+  claim context_after(first + second) == context_after(second)
+  claim active_bytes(first + second) == active_bytes(first) + active_bytes(second)
+
+  if second.size > 0 { splits_activity(first, second[..second.size - 1]) }
+}
+
+pub proof fn finds_nothing_active(line: [u8]) {
+  claim if reading(line) is not none { active_bytes(line).size == 0 }
+
+  reads_literally(line)
+  if line.size > 0 { finds_nothing_active(line[..line.size - 1]) }
+}
+
+pub proof fn reads_word_literally(text: [u8]) {
+  claim if word_in(text) is some(word) { active_bytes(text).size == 0 and not word.has(0) }
+
+  finds_nothing_active(text)
+  reads_no_nul(text)
+}
+
+pub proof fn passes_white_space(text: [u8]) {
+  claim if every byte in text { byte is ' ' | '\t' | '\n' } { active_bytes(text).size == 0 }
+
+  if text.size > 0 { passes_white_space(text[..text.size - 1]) }
+}

@@ -53,3 +53,39 @@ proof fn scans_on(text: [u8], more: [u8], at: Int, last_end: Int, shell: Shell, 
     prove scan(text + more, at + 1, :between, at, shell, extent) == at
   }
 }
+
+spec fn ends_outside_quotes(text: [u8], shell: Shell, extent: Extent) -> Bool {
+  place_after(text, shell, extent) is some(:between | :word | :number)
+}
+
+pub proof fn stops_outside_quotes(rest: [u8], shell: Shell, extent: Extent) {
+  spec size = size_of_part(rest, shell, extent)
+  claim size == rest.size or ends_outside_quotes(rest[..size], shell, extent)
+
+  goes_on_outside_quotes(rest, 0, :between, 0, shell, extent)
+}
+
+proof fn goes_on_outside_quotes(
+  rest: [u8],
+  at: Int,
+  place: Place,
+  last_end: Int,
+  shell: Shell,
+  extent: Extent,
+) {
+  require 0 <= last_end <= at <= rest.size, place_after(rest[..at], shell, extent) == place
+  require ends_outside_quotes(rest[..last_end], shell, extent)
+  decreases rest.size - at
+
+  spec size = scan(rest, at, place, last_end, shell, extent)
+  claim size == rest.size or ends_outside_quotes(rest[..size], shell, extent)
+
+  if at < rest.size {
+    match move(shell, place, rest[at]) {
+      :go(next) => goes_on_outside_quotes(rest, at + 1, next, last_end, shell, extent)
+      :end_word if extent is :command =>
+        goes_on_outside_quotes(rest, at + 1, :between, at, shell, extent)
+      else => {}
+    }
+  }
+}
