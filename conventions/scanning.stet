@@ -64,7 +64,6 @@ pub fn part_size(rest: [u8], shell: Shell, extent: Extent) -> Int {
 
   var place = Place.between, last_end = 0
   for at, byte in rest {
-    invariant 0 <= last_end <= at
     invariant scan(rest, at, place, last_end, shell, extent) == size_of_part(rest, shell, extent)
 
     match move(shell, place, byte) {
@@ -91,9 +90,6 @@ pub fn gap_size(rest: [u8], shell: Shell) -> Int {
 
   var at = 0
   while at < rest.size {
-    invariant 0 <= at <= rest.size and without_gap(rest[at..], shell) == without_gap(rest, shell)
-    invariant every byte in rest[..at] { byte < 128 }
-
     match rest[at] {
       ' ' | '\t' => at += 1
       '\\' if shell is :posix and rest.get(at + 1) == '\n' => at += 2

@@ -74,11 +74,9 @@ pub proof fn sets_nothing(words: [List<u8>], quote: posix.Quote?, more: [u8]) {
   if words.size > 1 {
     last = [' '] + posix.written(words[words.size - 1], false, quote)
     sets_nothing(words[..words.size - 1], quote, last + more)
-    prove posix.line_of(words, quote) + more
-      == posix.line_of(words[..words.size - 1], quote) + (last + more)
   } else {
+    // A program's name that has an = is quoted from its first byte.
     program = posix.written(words[0], true, quote)
     prove not program.has('=') or program.first() is some('\'' | '"' | '\\')
-    prove (program + more).get(program.size) is none | some(' ' | ';')
   }
 }

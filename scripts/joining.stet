@@ -15,8 +15,6 @@ fn join_steps(steps: [Step], convention: Convention, depth: Int) -> Text fails S
   for index, step in steps {
     invariant can_carry_script(outlines(steps)[..index], convention)
     invariant line.bytes == script_line(outlines(steps)[..index], convention)
-    invariant every done in outlines(steps)[..index] { reads_back(done.words, convention) }
-    invariant line.bytes.first() is not some('-' | '+') and (line.size == 0) == (index == 0)
 
     put_step(edit line, step, index == 0, convention) catch fault {
       Fault { part, position, reason } = fault
@@ -77,9 +75,6 @@ fn put_variables(edit line: Text, step: Step, convention: Convention) fails Faul
   }
 
   for position, variable in step.variables {
-    invariant can_set(pairs[..position], bytes_of(step.arguments), convention)
-    invariant line.bytes == (old line).bytes + variables_text(pairs[..position], convention)
-
     if variable_refusal(variable, step.arguments, convention) is some(reason) {
       fail Fault { part: :variable, position, reason }
     }
@@ -131,7 +126,6 @@ fn put_redirections(edit line: Text, redirections: [Redirection], convention: Co
   }
 
   for position, redirection in redirections {
-    invariant every pair in pairs[..position] { can_redirect(pair, convention) }
     invariant line.bytes == (old line).bytes + redirections_text(pairs[..position], convention)
 
     if redirection_refusal(redirection, convention) is some(reason) {

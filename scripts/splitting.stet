@@ -22,7 +22,6 @@ fn split_steps(line: [u8], convention: Convention) -> List<Step> fails Flaw {
   while at < line.size {
     spec whole = script_in(line, convention)
 
-    invariant is_ready(line, at)
     invariant if steps_in(line[at..], steps.size == 0, convention) is some(others) {
       whole == outlines(steps) + others
     } else {
@@ -100,7 +99,6 @@ fn read_variables(line: [u8], edit at: Int, convention: Convention) -> List<Vari
   while convention is not :cmd and variables.name_size(line[at..]) is some(size) {
     spec whole = variables_in(line[old at..], convention)
 
-    invariant is_ready(line, at)
     invariant if variables_in(line[at..], convention) is some((others, remaining)) {
       whole == (variable_pairs(assigned) + others, remaining)
     } else {
@@ -179,7 +177,6 @@ fn read_redirections(line: [u8], edit at: Int, convention: Convention) -> List<R
   while read_redirection(line, edit at, convention) is some(redirection) {
     spec whole = redirections_in(line[old at..], convention)
 
-    invariant is_ready(line, at)
     invariant if redirections_in(line[at..], convention) is some((others, remaining)) {
       whole == (redirection_pairs(redirections) + others, remaining)
     } else {

@@ -308,8 +308,10 @@ pub proof fn writes_whole_command(words: [List<u8>]) {
   hides_quotes = plain.count(byte => byte == '"') % 2 == 1
   windows.has_no_loose_ends(words, :through_cmd)
   follows_carets(plain, hides_quotes)
+
+  // An even number of quotes all close. Of an odd number, only the program's pair is left to be
+  // seen.
   prove not with_carets(plain, hides_quotes).is_quoted
-  prove line_of(words).last() == plain.last()
   reads_literally(line_of(words))
   scans_as_it_reads(line_of(words))
 }

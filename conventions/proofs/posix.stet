@@ -177,7 +177,6 @@ pub proof fn reads_word(start: [u8], word: [u8], quote: Quote?) {
   spec text = start + written(word, false, quote)
   claim word_in(text) == start + word and scanning.is_whole(text, :posix, :word)
 
-  prove is_in(start, if start.size == 0 { :between } else { :word }, [], start)
   reads_written(start, [], start, word, false, quote)
   scans_as_it_reads(text, :word)
   begins_word(word, false, quote)
@@ -243,10 +242,7 @@ proof fn reads_written(
   chosen = quote else preferred_quote(word)
   if is_safe(word, is_program) {
     reads_safe(line, words, start, word)
-  } else if word.size == 0 {
-    prove is_in(line + [mark_of(chosen)], inside(chosen), words, start)
-    prove line + in_quotes(word, chosen) == line + [mark_of(chosen)] + [mark_of(chosen)]
-  } else {
+  } else if word.size > 0 {
     reads_left_open(line, words, start, word, none, chosen)
     prove if ends_inside(word, chosen) {
       line + in_quotes(word, chosen) == line + left_open(word, none, chosen) + [mark_of(chosen)]
@@ -339,10 +335,4 @@ pub proof fn reads_word_literally(text: [u8]) {
 
   finds_nothing_active(text)
   reads_no_nul(text)
-}
-
-pub proof fn passes_white_space(text: [u8]) {
-  claim if every byte in text { byte is ' ' | '\t' | '\n' } { active_bytes(text).size == 0 }
-
-  if text.size > 0 { passes_white_space(text[..text.size - 1]) }
 }

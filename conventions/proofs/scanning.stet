@@ -48,9 +48,6 @@ proof fn scans_on(text: [u8], more: [u8], at: Int, last_end: Int, shell: Shell, 
   if at < text.size {
     scans_on(text, more, at + 1, last_end, shell, extent)
     scans_on(text, more, at + 1, at, shell, extent)
-  } else if more.first() == ' ' and extent is :command {
-    prove if more[1] == '2' { scan(text + more, at + 2, :number, at, shell, extent) == at }
-    prove scan(text + more, at + 1, :between, at, shell, extent) == at
   }
 }
 

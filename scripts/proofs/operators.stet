@@ -68,7 +68,7 @@ proof fn accounts_for_step(rest: [u8], is_first: Bool, convention: Convention) {
   }
 
   if is_first {
-    accounts_for_unlinked_step(rest, convention)
+    accounts_for_unlinked_step(rest, convention)  // The first step has no link to pass.
   } else if link_in(rest, convention) is some(link) {
     passes_link(link, convention)
     passes(rest, sign_of(link).size, convention)
@@ -80,8 +80,6 @@ proof fn passes_link(link: Link, convention: Convention) {
   require can_link(link, false, convention)
   claim ends_bare(sign_of(link), convention)
     and active_bytes(sign_of(link), convention) == sign_of(link)
-
-  passes_sign(sign_of(link), convention)
 }
 
 proof fn passes_sign(sign: [u8], convention: Convention) {
@@ -121,7 +119,6 @@ proof fn accounts_for_variables(rest: [u8], convention: Convention) {
   if convention is not :cmd and variables.size_of_name(rest) is some(size) {
     passes_name(rest[..size])
     posix.splits_activity(rest[..size], rest[size..])
-    prove rest == rest[..size] + rest[size..]
     accounts_for_word(rest[size..], :posix)
     if word_in(rest[size..], :posix) is some((_, tail)) { accounts_for_variables(tail, convention) }
   }
@@ -213,8 +210,6 @@ proof fn passes(rest: [u8], size: Int, convention: Convention) {
     == active_bytes(rest[..size], convention)
       + active_bytes(after(rest, size, convention), convention)
 
-  prove rest == rest[..size] + rest[size..]
-
   splits_activity(rest[..size], rest[size..], convention)
   passes_gap(rest[size..], convention)
 }
@@ -227,11 +222,8 @@ proof fn passes_gap(rest: [u8], convention: Convention) {
   if is_continued or rest.first() is some(' ' | '\t') {
     size = if is_continued { 2 } else { 1 }
     prove ends_bare(rest[..size], convention) and active_bytes(rest[..size], convention).size == 0
-    prove rest == rest[..size] + rest[size..]
     splits_activity(rest[..size], rest[size..], convention)
     passes_gap(rest[size..], convention)
-  } else {
-    posix.passes_white_space(rest)
   }
 }
 

@@ -51,7 +51,6 @@ proof fn reads_linked_steps(steps: [Outline], convention: Convention) {
   if steps.size > 0 {
     more = script_line(steps[1..], convention)
     prove steps == [steps[0]] + steps[1..]
-    prove line == link_text(steps[0].link) + step_text(steps[0], convention) + more
     reads_linked_steps(steps[1..], convention)
     reads_linked_step(steps[0], more, convention)
   }
@@ -71,7 +70,6 @@ proof fn reads_linked_step(step: Outline, more: [u8], convention: Convention) {
   if step.link is some(link) {
     text = step_text(step, convention) + more
     reads_link(link, text, convention)
-    prove line == link_text(link) + text
   }
 }
 
@@ -80,9 +78,6 @@ proof fn reads_link(link: Link, text: [u8], convention: Convention) {
 
   spec rest = after(link_text(link) + text, 0, convention)
   claim link_in(rest, convention) == link and after(rest, sign_of(link).size, convention) == text
-
-  prove rest == sign_of(link) + ([' '] + text)
-  prove rest[sign_of(link).size..] == [' '] + text
 }
 
 proof fn reads_step(step: Outline, more: [u8], convention: Convention) {
@@ -96,7 +91,6 @@ proof fn reads_step(step: Outline, more: [u8], convention: Convention) {
 
   tail = redirections_text(step.redirections, convention) + more
   command = line_of(step.words, convention) + tail
-  prove line == variables_text(step.variables, convention) + command
   reads_redirections(step.redirections, more, convention)
   reads_command(step.words, tail, convention)
   reads_variables(step.variables, step.words, command, convention)
@@ -119,12 +113,10 @@ proof fn reads_variables(
     name = assigned[0].key
     others = variables_text(assigned[1..], convention) + command
     value = ['='] + word_text(assigned[0].text, convention) + ([' '] + others)
-    prove assigned == [assigned[0]] + assigned[1..]
     prove line == name + value
     reads_variables(assigned[1..], words, command, convention)
     variables.finds_name(name, value)
     reads_value(assigned[0].text, others, convention)
-    prove line[name.size..] == value and line[..name.size] == name
   }
 }
 
@@ -160,7 +152,6 @@ proof fn reads_command(words: [List<u8>], more: [u8], convention: Convention) {
   }
 
   scanning.stops_after(text, more, shell_of(convention), :command)
-  prove (text + more)[..text.size] == text and (text + more)[text.size..] == more
 }
 
 proof fn reads_redirections(redirections: [Pair], more: [u8], convention: Convention) {
@@ -178,8 +169,6 @@ proof fn reads_redirections(redirections: [Pair], more: [u8], convention: Conven
     prove line == redirection_text(redirections[0], convention) + others
     reads_redirections(redirections[1..], more, convention)
     reads_redirection(redirections[0], others, convention)
-  } else {
-    prove size_of_sign(after(more, 0, convention)) == 0
   }
 }
 
@@ -198,10 +187,8 @@ proof fn reads_redirection(redirection: Pair, more: [u8], convention: Convention
     [' '] + (word_text(redirection.text, convention) + more)
   }
 
-  prove line == [' '] + (sign + tail)
   prove rest == sign + tail
   prove size_of_sign(rest) == sign.size
-  prove rest[..sign.size] == sign and rest[sign.size..] == tail
   if redirection.text.size > 0 { reads_file(redirection.text, more, convention) }
 }
 
@@ -221,7 +208,6 @@ proof fn reads_file(file: [u8], more: [u8], convention: Convention) {
 
   scanning.stops_after(text, more, shell_of(convention), :word)
   prove after([' '] + (text + more), 0, convention) == text + more
-  prove (text + more)[..text.size] == text and (text + more)[text.size..] == more
 }
 
 proof fn has_no_nul(steps: [Outline], convention: Convention) {
@@ -245,8 +231,7 @@ proof fn has_no_nul(steps: [Outline], convention: Convention) {
 proof fn word_keeps_nul(word: [u8], convention: Convention) {
   claim word_text(word, convention).has(0) == word.has(0)
 
-  posix.line_keeps([[], word], none, 0)
-  posix.line_keeps([[], word], :double, 0)
+  posix.line_keeps([[], word], none, 0)  // The word is written as a second argument is.
 }
 
 // Steps are the same if their outlines are.

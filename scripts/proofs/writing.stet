@@ -79,9 +79,5 @@ proof fn begins_with_no_option(step: Outline, convention: Convention) {
 
   if step.variables.size > 0 {
     prove step.variables == [step.variables[0]] + step.variables[1..]
-    prove step.variables[0].key.is_prefix_of(variables_text(step.variables, convention))
-  } else if step.words.size > 0 {
-    prove line_of(step.words, convention).size > 0
-    prove line_of(step.words, convention).first() is not some('-' | '+')
   }
 }
