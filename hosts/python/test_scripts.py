@@ -1,5 +1,6 @@
 """Runs scripts in real shells, and compares what they do with the same steps written plainly."""
 
+import itertools
 import pathlib
 import random
 import shlex
@@ -12,7 +13,7 @@ from stet_argquote import (
     Convention, Layer, Link, Part, Reason, Redirection, ScriptRefused, Step, Unreadable, Variable,
     join_script, split_script,
 )
-from test_references import ASCII, BASH, POSIX, SHELLS, random_text
+from test_references import ASCII, BASH, CHARMAPS, POSIX, SHELLS, every_text, random_text
 
 LINKS = {None: "", Link.pipe: "|", Link.and_then: "&&", Link.or_else: "||", Link.then: ";"}
 SIGNS = {"input": "<", "output": ">", "append_output": ">>", "errors": "2>", "append_errors": "2>>"}
@@ -69,6 +70,7 @@ class RealShells(unittest.TestCase):
         self.programs = pathlib.Path(self.enterContext(tempfile.TemporaryDirectory()))
         (self.programs / "p").write_text(PROGRAM)
         (self.programs / "p").chmod(0o755)
+        self.environment = {"PATH": str(self.programs)}
 
     def outcome(self, shell, line, files=()):
         """All that a line does, in a scratch folder that begins with these files."""
@@ -78,7 +80,7 @@ class RealShells(unittest.TestCase):
             run = subprocess.run(
                 shell + [line],
                 cwd=folder,
-                env={"PATH": str(self.programs), "HOME": folder},
+                env=self.environment | {"HOME": folder},
                 stdin=subprocess.DEVNULL,
                 capture_output=True,
                 timeout=60,
@@ -119,6 +121,27 @@ class RealShells(unittest.TestCase):
                 files = [] if c in "/." else [Redirection.output(c), Redirection.errors("a" + c)]
                 steps = [Step(variables=variables, arguments=["p"], redirections=files)]
                 self.assert_shells_run(join_script(steps, convention), steps)
+
+    @unittest.skipUnless(shutil.which("localedef"), "the locales are built by glibc's localedef")
+    def test_values_and_files_in_other_locales(self):
+        texts = ["文" + text for text in every_text("文1'\"\\\x01", 3)]
+        texts += [text + "$(p)" for text in texts]
+        variables = [Variable(f"V{index}", text) for index, text in enumerate(texts)]
+        steps = [
+            Step(["p", "文1"], redirections=[Redirection.errors(text) for text in texts]),
+            Step([shutil.which("printenv"), "-0", *dict(variables)], Link.then, variables),
+        ]
+        printed = "".join(text + "\0" for text in ["文1", "A=unset", "B=unset"] + texts).encode()
+
+        locales = pathlib.Path(self.enterContext(tempfile.TemporaryDirectory()))
+        for charmap in CHARMAPS:
+            name = "test." + charmap
+            subprocess.run(["localedef", "-i", "C", "-f", charmap, locales / name], check=True)
+            self.environment.update(LOCPATH=str(locales), LC_ALL=name)
+            for convention, shell in itertools.product(POSIX, SHELLS):
+                output, errors, status, files = self.outcome(shell, join_script(steps, convention))
+                self.assertEqual((output, errors, status), (printed, b"", 0), charmap)
+                self.assertEqual(set(files), set(texts), charmap)
 
     def test_a_line_that_splits_means_the_same_to_a_shell(self):
         rng = random.Random(5)
