@@ -38,9 +38,9 @@
 ### Scripts
 - A link on the first step is refused, and so is a later step without one. A link's position is 0, and a step with no arguments is blamed at argument 0.
 - Among one step's arguments, the one that's blamed is the one that `join` would blame. A fault in the script is reported before any in a layer, whose command counts as step 0.
-- A missing step or file name is `:shell_syntax`, at the link or redirection that lacks it. So are variables with no program, at the first of them.
+- A missing step or file name is `:shell_syntax`, at the link or redirection that lacks it. So are variables with no program, or with a value that bash would evaluate, at the step's first variable.
 - Bare digits right before `<` or `>` are a stream's number, so `a 12>f` and `a >2>f` aren't split. `2>&1` has to be written just so, and a blank has to come between it and another redirection, since dash rejects `2>&1>f`.
-- A POSIX script that's split may end with a line break, and may have a backslash and a line break wherever it may have a blank. One inside a link, a redirection's sign or a variable's name is refused.
+- A POSIX script that's split may end with a line break, and may go on after a backslash and a line break. Those are refused inside a link or a redirection's sign, right after `2>&1`, and in a variable's name.
 - Under `:cmd`, a `;` is plain text when a script is split, as it is to cmd.exe.
 - Under `:cmd`, a file's name isn't split if it has a blank, `,`, `;` or `=` outside quotes, even after a caret, since cmd.exe may end the name there. It may have a bare `/`.
 - Under `:cmd`, a link or a redirection is refused where the program would still be in quotes, as in `a.exe "C:\dir\" && b.exe`, since the blanks around it would end up in the argument.

@@ -1,6 +1,6 @@
 # argquote
 
-Joins arguments into a command line and splits them back, under several quoting conventions and through commands nested in other commands. It never runs anything.
+Joins arguments, or a script of several commands, into a command line and splits them back, under several quoting conventions and through commands nested in other commands. It never runs anything.
 
 Add it to a Stet program with `stet add DIR deploy/argquote`, where DIR is this folder.
 
@@ -50,8 +50,60 @@ cmd.exe also strips two quotes from a command that begins with one. So the argum
 
 `split` also refuses a nested line that begins with `-` or `+`, as in `ssh web1 '-oProxyCommand reboot'`, since the layer could take it for an option. That's `:wrong_command`, at the layer that's given the line. The outermost line may begin with either.
 
+## Scripts
+
+`join_script` and `split_script` do the same for a list of steps, which the innermost shell reads.
+
+```stet
+import deploy/argquote { Layer, Step, Variable }
+
+test "a deployment through ssh" {
+  route = [Layer { convention: :posix, command: ["ssh", "web1"] }]
+  steps = [
+    Step { arguments: ["cd", "/srv/my app"] },
+    Step {
+      link: :and_then,
+      variables: [Variable { name: "MODE", value: "prod" }],
+      arguments: ["migrate"],
+      redirections: [:output("log"), :errors_to_output],
+    },
+    Step { link: :and_then, arguments: ["pg_dump", "app"] },
+    Step { link: :pipe, arguments: ["gzip"], redirections: [:output("db.gz")] },
+  ]
+  line = argquote.join_script(steps, :posix, through: route)
+  expect line
+    == `ssh web1 "cd '/srv/my app' && MODE=prod migrate > log 2>&1 && pg_dump app | gzip > db.gz"`
+  expect argquote.split_script(line, :posix, through: route) == steps
+}
+```
+
+**A pipe's status is its last step's,** so that line succeeds even if `pg_dump` fails. There's no grouping, so the shell's precedence applies: in `a && b; c`, `c` runs even if `a` fails.
+
+| Part of a step | Written as | POSIX | `:cmd` | `:windows` |
+|-|-|-|-|-|
+| `link`: `:and_then`, `:or_else` | `&&`, `\|\|` | yes | yes | no |
+| `link`: `:pipe`, `:then` | `\|`, `;` | yes | no | no |
+| `variables` | `NAME=value` | yes | no | no |
+| `arguments` | as by `join` | yes | yes | yes |
+| `redirections`: `:input`, `:output`, `:append_output`, `:errors`, `:append_errors`, each with a file's name, and `:errors_to_output` | `<`, `>`, `>>`, `2>`, `2>>`, `2>&1` | yes | yes | no |
+
+In Python, a step is written as `Step(["gzip"], link=Link.pipe, redirections=[Redirection.output("db.gz")])`.
+
+`join_script` fails with `ScriptRefused { layer, step, part, position, reason }`, for the first part at fault. Besides what the table rules out, it refuses:
+- a link on the first step, or a later step without one
+- a step with no arguments, or with ones that `join` refuses
+- any NUL, an empty file name, and under `:cmd` a file's name with `"`, `%` or a line break
+- a variable's name that isn't an ASCII letter or underscore followed by any of those or digits
+- a value that bash would evaluate as arithmetic, as in `RANDOM='a[$(reboot)]' export RANDOM`. NOTES.md lists those variables and programs.
+
+A layer carries or refuses the script's line as it does any other argument.
+
+`split_script` also reads scripts that people wrote. Blanks around links and redirections are optional, except that under `:cmd` a redirection has to follow a blank. Redirections have to come after their step's last argument. Quoted or escaped syntax is plain text, and under `:windows` everything is. It fails with `Unreadable` for a missing step or file name, for steps that `join_script` refuses, for what `split` refuses in any one step, for an expansion in a value or a file's name, and for all other syntax, such as `&`, `<<`, `>&2`, `1>`, parentheses or a line break between steps.
+
 ## What quoting can't do
 - A program still takes `-rf` as an option, and a shell still runs its own `eval` or `echo`. bash takes a program's name that begins with `%` for a job. cmd.exe's built-in commands don't split their line by any of these rules.
+- A shell's built-in commands can change later steps, as `cd` and `exec` do. **The special ones, such as `export`, `.` and `:`, may keep their step's variables** for the rest of the script. cmd.exe's `echo` and `set` take in the blank before a link or a redirection.
+- A shell or a program may give a name a meaning of its own, as bash does the variable `BASH_ENV` and the file `/dev/tcp/host/80`, or Windows the file `nul`.
 - A layer has to pass on its last argument whole. `ssh` runs together everything after the host, so `ssh web1 sudo sh -c` is two layers: `["ssh", "web1"]` and `["sudo", "sh", "-c"]`.
 - Lines are UTF-8, and a shell in another locale may take a quote for part of a character. Joined lines have been tried with dash and bash 5.2 on glibc, in the C, UTF-8, GB18030, GBK, Big5, Windows-31J (Shift JIS), EUC-JP and EUC-KR locales. **Nothing is promised for others.** EUC-TW is known to be unsafe: there bash misses the quote after `中厡`, and may run part of the next argument. `split` reads only UTF-8, so it accepts `'文1'`, which bash misreads in GB18030.
 - `:cmd` is for cmd.exe's default settings, so `!` is carried. With delayed expansion turned on, by `/v:on` or in a batch file, it expands `!NAME!`.
@@ -71,7 +123,13 @@ These hold for every call that returns, so they leave out running out of memory.
   - Under `:cmd`, unless the program's name ends in .exe or .com, cmd.exe finds no operator to act on and no caret to remove if it reads the line a second time.
 - **What else `split` refuses.** It fails on a NUL, on a layer that isn't the command that you named, on a bare keyword or assignment in place of a POSIX program, and on arguments that `join` would refuse as a single command.
 
-The compiler also checks that `join` and `split` can't start a program or reach anything else outside. Each result is proved to be UTF-8, and that's checked again on every call.
+For scripts:
+- **The round trip.** If `join_script` returns a line, `split_script` gives back exactly the steps.
+- **The line.** The claim gives the whole line, with each step's arguments as `join` writes them. One step with only arguments is joined or refused as those arguments are. No line begins with `-` or `+`.
+- **What's refused.** `join_script` fails exactly when the script has something that's listed above, or a layer can't carry its line. The lists of bash's variables and built-ins are the package's own. `split_script` only returns steps that have none of those faults.
+- **No other operators.** In every line that `join_script` writes or `split_script` accepts, no outer layer finds anything to run, as above. Of the characters listed there, the innermost shell meets just those that spell the steps' links and redirections, in their order. That leaves out the digits in `2>` and `2>&1`, and which words the shell takes for variables or files.
+
+The compiler also checks that none of these calls can start a program or reach anything else outside. Each result is proved to be UTF-8, and that's checked again on every call.
 
 ## What's only tested
 No proof can say that these rules are the ones that real shells follow.
@@ -79,4 +137,6 @@ No proof can say that these rules are the ones that real shells follow.
 - That a joined line means the same to a shell in the locales listed above. test/hosts.sh builds them with glibc's `localedef` and runs real shells in each, and drawn lines go through models of GBK and GB18030.
 - That Windows does. tests/windows_model.tests is a model of the C runtime, cmd.exe and batch files that shares no code with the package, and drawn lines and short ones are compared with it. It's the only check that `cmd /c` runs the command that was joined or split. `:windows` is also compared with Microsoft's examples and Python's `list2cmdline`. **Nothing has been run on Windows,** so a rule that the model and the package both have wrong would pass.
 - That `split` refuses a POSIX comment, `~`, `[…]` or `{…}`, and that it accepts ordinary lines that `join` didn't write. Its claims say exactly when it fails, but for these they use the reader's own table.
-- The layer, position and cause that a failure gives.
+- That a shell sets the variables and opens the files that a script's steps give, on the right streams. test/host_scripts.sh runs drawn scripts in sh and bash, up to three shells deep, along with random lines that `split_script` accepts, and values and files' names in those locales. Scripts under `:cmd` are only compared with the model.
+- That `split_script` accepts ordinary scripts that `join_script` didn't write.
+- The layer, step, part, position and cause that a failure gives.

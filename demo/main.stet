@@ -1,5 +1,5 @@
 // Builds the lines that a deployment tool would hand to a shell, and prints them.
-import argquote { Layer }
+import argquote { Layer, Step }
 
 fn main() {
   // A local shell runs ssh, the gateway's shell runs ssh again, and web1's shell runs cat.
@@ -10,6 +10,13 @@ fn main() {
   line = argquote.join(["cat", "my notes"], :posix, through: route)
   Console.print(line)
   Console.print("{argquote.split(line, :posix, through: route)}")
+
+  // web1's shell runs the pipe, and writes the file there.
+  backup = [
+    Step { arguments: ["pg_dump", "app"] },
+    Step { link: :pipe, arguments: ["gzip"], redirections: [:output("my db.gz")] },
+  ]
+  Console.print(argquote.join_script(backup, :posix, through: route[1..]))
 
   // This host's ssh server hands its line to cmd.exe, which can't carry everything.
   to_windows = [Layer { convention: :posix, command: ["ssh", "win1"] }]
