@@ -1,11 +1,11 @@
 # Notes
 
 ## Open questions about the spec
-- **Should variables be refused on a step that runs one of the shell's special built-ins,** such as `export`, `.` or `:`? POSIX has the shell keep them afterward, so in dash `A=1 . ./env; b` leaves `A` set for `b`, though variables are meant for one step alone. They're carried, since the ticket doesn't list that refusal, and README.md warns of it.
-- **Is one refusal beyond the ticket's list right?** bash runs the command in `RANDOM='a[$(reboot)]' export RANDOM`, against rule 9. So a value with anything but digits is refused for `HISTCMD`, `MAILCHECK`, `OPTIND`, `RANDOM`, `SECONDS` and `SRANDOM`, if the step's program is a special built-in, `source`, `declare`, `typeset` or `local`.
+- **Should a program whose name begins with `-` or `+` be refused after a layer that takes arguments?** No quoting stops `sudo -u app` from taking `-u`, `root`, `ls` for more of its own options. It's carried and split, by rule 4 and the ticket's rule for splitting, and README.md says to end the layer's command with `--`.
+- **Should cmd.exe or a batch file be recognized after a layer that takes arguments?** The ticket has them written as one command, so only that command's first word counts as a program, as when the words were pasted together by hand. So through the `:cmd` layer `psexec.exe`, the arguments `npm`, `a"&calc` are carried, though they're refused alone. README.md warns of it.
 
 ## Rules that must always hold
-1. Splitting a joined line gives me back exactly my arguments, including empty ones, through every layer.
+1. Splitting a joined line gives me back exactly my arguments, including empty ones, through any mix of layers that take a line and layers that take arguments.
 2. An argument is left bare only when all its characters are safe in that position.
 3. Nothing in my arguments is expanded, or run as another command, by the shell that reads the line.
 4. An argument that a convention can't carry is refused, and never changed or dropped. Nothing else is refused.
@@ -15,6 +15,7 @@
 8. Splitting a joined script gives back exactly my steps, through every layer.
 9. The innermost shell acts on exactly the links, variables and redirections that I gave, or that splitting reports, and no outer layer acts on any. No text in an argument, value or file's name is expanded or becomes syntax.
 10. One step with only arguments joins to the same line as those arguments do alone.
+11. A step's variables don't outlast it.
 
 ## Other rules that a user would notice
 - No arguments join to an empty line, and a blank line splits to no arguments.
@@ -35,10 +36,17 @@
 - Under `:cmd`, a name has to end in exactly `.exe` or `.com` to be trusted, so `p.exe.` may be a batch file's. If a command or a line for such a name also has another fault, such as a `%`, that's the one reported.
 - A line's length isn't limited, though whatever runs it may have a limit.
 
+### Layers that take arguments
+- Layers that share a line are all written and read by the outermost one's convention. Only the line's first word is treated as a program's name.
+- Lines are joined from the inside out. If a shared line has several faults, the one that's blamed is the one that `join` would blame in that single command.
+- If the innermost layer takes arguments, no shell reads the script, so it has to be one step with only arguments. A link, a variable or a redirection is refused with `:not_in_convention`, and no steps with `:no_arguments`. `split_script` reads such a line as `split` does.
+
 ### Scripts
+- A step may keep its variables if its program is a special built-in, `source`, `declare`, `typeset` or `local`. Unless it's the last step, any variable on it is refused with `:outlasts_step`, even in a pipe. A variable that has another fault too is refused for that one.
+- On such a step, even the last, a value with anything but digits is refused for `HISTCMD`, `MAILCHECK`, `OPTIND`, `RANDOM`, `SECONDS` and `SRANDOM`.
 - A link on the first step is refused, and so is a later step without one. A link's position is 0, and a step with no arguments is blamed at argument 0.
-- Among one step's arguments, the one that's blamed is the one that `join` would blame. A fault in the script is reported before any in a layer, whose command counts as step 0.
-- A missing step or file name is `:shell_syntax`, at the link or redirection that lacks it. So are variables with no program, or with a value that bash would evaluate, at the step's first variable.
+- Among one step's arguments, the one that's blamed is the one that `join` would blame. A fault in the script is reported before any in a layer, whose command counts as step 0, unless that layer shares the script's line.
+- A missing step or file name is `:shell_syntax`, at the link or redirection that lacks it. So are variables with no program, or with a value that bash would evaluate, at the step's first variable. So are variables that would outlast their step, if the line has no other flaw.
 - Bare digits right before `<` or `>` are a stream's number, so `a 12>f` and `a >2>f` aren't split. `2>&1` has to be written just so, and a blank has to come between it and another redirection, since dash rejects `2>&1>f`.
 - A POSIX script that's split may end with a line break, and may go on after a backslash and a line break. Those are refused inside a link or a redirection's sign, right after `2>&1`, and in a variable's name.
 - Under `:cmd`, a `;` is plain text when a script is split, as it is to cmd.exe.
