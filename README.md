@@ -95,6 +95,7 @@ In Python, a step is written as `Step(["gzip"], link=Link.pipe, redirections=[Re
 - any NUL, an empty file name, and under `:cmd` a file's name with `"`, `%` or a line break
 - a variable's name that isn't an ASCII letter or underscore followed by any of those or digits
 - a value that bash would evaluate as arithmetic, as in `RANDOM='a[$(reboot)]' export RANDOM`. NOTES.md lists those variables and programs.
+- any variable on a step that runs one of those programs, such as `export`, `.` or `exec`, unless it's the last step, since the shell may leave it set for later ones
 
 A layer carries or refuses the script's line as it does any other argument.
 
@@ -102,7 +103,7 @@ A layer carries or refuses the script's line as it does any other argument.
 
 ## What quoting can't do
 - A program still takes `-rf` as an option, and a shell still runs its own `eval` or `echo`. bash takes a program's name that begins with `%` for a job. cmd.exe's built-in commands don't split their line by any of these rules.
-- A shell's built-in commands can change later steps, as `cd` and `exec` do. **The special ones, such as `export`, `.` and `:`, may keep their step's variables** for the rest of the script. cmd.exe's `echo` and `set` take in the blank before a link or a redirection.
+- A shell's built-in commands can change later steps, as `cd` and `exec` do. cmd.exe's `echo` and `set` take in the blank before a link or a redirection.
 - A shell or a program may give a name a meaning of its own, as bash does the variable `BASH_ENV` and the file `/dev/tcp/host/80`, or Windows the file `nul`.
 - A layer has to pass on its last argument whole. `ssh` runs together everything after the host, so `ssh web1 sudo sh -c` is two layers: `["ssh", "web1"]` and `["sudo", "sh", "-c"]`.
 - Lines are UTF-8, and a shell in another locale may take a quote for part of a character. Joined lines have been tried with dash and bash 5.2 on glibc, in the C, UTF-8, GB18030, GBK, Big5, Windows-31J (Shift JIS), EUC-JP and EUC-KR locales. **Nothing is promised for others.** EUC-TW is known to be unsafe: there bash misses the quote after `中厡`, and may run part of the next argument. `split` reads only UTF-8, so it accepts `'文1'`, which bash misreads in GB18030.

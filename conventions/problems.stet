@@ -25,6 +25,8 @@ pub type Reason =
   | empty_file_name
   // cmd.exe removes every double quote from a file's name.
   | quote_in_file_name
+  // The step runs a built-in command that may leave this variable set for later steps.
+  | outlasts_step
 
 pub Reason is Shown {
   fn text(self) -> LogLine {
@@ -42,6 +44,7 @@ pub Reason is Shown {
       :evaluated_by_bash => "bash would evaluate it as arithmetic, which can run a command"
       :empty_file_name => "a file's name can't be empty"
       :quote_in_file_name => "a file's name can't have a double quote on Windows"
+      :outlasts_step => "the shell may leave it set for later steps"
     }
   }
 }

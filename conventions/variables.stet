@@ -1,6 +1,7 @@
 // The variables that a POSIX shell sets for one command, as in NAME=value program.
 
 import ./posix
+import ./words { bytes_of }
 
 // bash takes a value for one of these as arithmetic. That runs the command in a[$(reboot)], even if
 // it's in quotes, or in another variable that the value names.
@@ -28,12 +29,18 @@ pub fn name_size(text: [u8]) -> Int? {
   if text.get(size) == '=' and is_name(text[..size]) { size } else { none }
 }
 
-pub fn is_evaluated(name: [u8], value: [u8], program: [u8]) -> Bool {
-  claim result == would_be_evaluated(name, value, program)
+// Whether this command may set its variables in the shell itself.
+pub fn are_kept_by(arguments: [Text]) -> Bool {
+  claim result == would_be_kept(bytes_of(arguments))
 
-  numeric_names.any(numeric => numeric.bytes == name)
-    and keeping_programs.any(keeping => keeping.bytes == program)
-    and not value.all(byte => byte.is_digit())
+  arguments.first() is some(program) and keeping_programs.has(program)
+}
+
+// Whether bash would evaluate this variable, if it were kept.
+pub fn is_evaluated(name: [u8], value: [u8]) -> Bool {
+  claim result == would_be_evaluated(name, value)
+
+  numeric_names.any(numeric => numeric.bytes == name) and not value.all(byte => byte.is_digit())
 }
 
 // ## Terms for the claims
@@ -53,11 +60,16 @@ pub spec fn size_of_name(text: [u8]) -> Int? {
   if text[size] == '=' and is_valid_name(text[..size]) { size } else { none }
 }
 
-pub spec fn would_be_evaluated(name: [u8], value: [u8], program: [u8]) -> Bool {
+pub spec fn would_be_kept(words: [List<u8>]) -> Bool {
+  opaque
+
+  words.size > 0 and keeping_programs.any(keeping => keeping.bytes == words[0])
+}
+
+pub spec fn would_be_evaluated(name: [u8], value: [u8]) -> Bool {
   opaque
 
   numeric_names.any(numeric => numeric.bytes == name)
-    and keeping_programs.any(keeping => keeping.bytes == program)
     and any byte in value { byte is not '0'..='9' }
 }
 

@@ -13,10 +13,14 @@ fn join_steps(steps: [Step], convention: Convention, depth: Int) -> Text fails S
 
   var line = ""
   for index, step in steps {
-    invariant can_carry_script(outlines(steps)[..index], convention)
+    invariant can_carry_steps(outlines(steps)[..index], convention)
+    invariant every done in 0..min(index, steps.size - 1) {
+      not leaves_variables_set(outlines(steps)[done])
+    }
+
     invariant line.bytes == script_line(outlines(steps)[..index], convention)
 
-    put_step(edit line, step, index == 0, convention) catch fault {
+    put_step(edit line, step, index == 0, index == steps.size - 1, convention) catch fault {
       Fault { part, position, reason } = fault
       fail ScriptRefused { layer: depth, step: index, part, position, reason }
     }
@@ -26,17 +30,20 @@ fn join_steps(steps: [Step], convention: Convention, depth: Int) -> Text fails S
   line
 }
 
-fn put_step(edit line: Text, step: Step, is_first: Bool, convention: Convention) fails Fault {
+fn put_step(edit line: Text, step: Step, is_first: Bool, is_last: Bool, convention: Convention)
+    fails Fault {
   spec text = link_text(step.link) + step_text(outline(step), convention)
   claim succeeds
-    == (can_link(step.link, is_first, convention) and can_carry_step(outline(step), convention))
+    == (can_link(step.link, is_first, convention)
+      and can_carry_step(outline(step), convention)
+      and (is_last or not leaves_variables_set(outline(step))))
   claim if succeeds { line.bytes == (old line).bytes + text }
   claim if succeeds { reads_back(bytes_of(step.arguments), convention) }
   claim if succeeds { text.size > 0 and text[0] is not '-' | '+' }
 
   proof begins_with_no_option(outline(step), convention)
   put_link(edit line, step.link, is_first, convention)
-  put_variables(edit line, step, convention)
+  put_variables(edit line, step, is_last, convention)
   put_arguments(edit line, step.arguments, convention)
   put_redirections(edit line, step.redirections, convention)
 }
@@ -67,16 +74,23 @@ table has_link(convention: Convention, link: Link) -> Bool {
   _                       | _                     => false
 }
 
-fn put_variables(edit line: Text, step: Step, convention: Convention) fails Fault {
+fn put_variables(edit line: Text, step: Step, is_last: Bool, convention: Convention) fails Fault {
   spec pairs = variable_pairs(step.variables)
-  claim succeeds == can_set(pairs, bytes_of(step.arguments), convention)
+  claim succeeds
+    == (can_set(pairs, bytes_of(step.arguments), convention)
+      and (is_last or not leaves_variables_set(outline(step))))
   claim if succeeds {
     line.bytes == (old line).bytes + variables_text(pairs, convention)
   }
 
+  is_kept = step.keeps_variables()
   for position, variable in step.variables {
-    if variable_refusal(variable, step.arguments, convention) is some(reason) {
+    if variable_refusal(variable, is_kept, convention) is some(reason) {
       fail Fault { part: :variable, position, reason }
+    }
+
+    if is_kept and not is_last {
+      fail Fault { part: :variable, position, reason: :outlasts_step }
     }
 
     line.add(variable.name)
@@ -86,14 +100,14 @@ fn put_variables(edit line: Text, step: Step, convention: Convention) fails Faul
   }
 }
 
-fn variable_refusal(variable: Variable, arguments: [Text], convention: Convention) -> Reason? {
-  claim (result is none) == can_set(variable_pairs([variable]), bytes_of(arguments), convention)
+fn variable_refusal(variable: Variable, is_kept: Bool, convention: Convention) -> Reason? {
+  claim (result is none)
+    == can_set_one(variable.name.bytes, variable.value.bytes, is_kept, convention)
 
   if convention is :windows | :cmd { return :not_in_convention }
   if variable.name.has('\0') or variable.value.has('\0') { return :nul_byte }
   if not variables.is_name(variable.name) { return :invalid_name }
-  program = arguments.first() else return none
-  if variables.is_evaluated(variable.name, variable.value, program) {
+  if is_kept and variables.is_evaluated(variable.name, variable.value) {
     :evaluated_by_bash
   } else {
     none

@@ -17,29 +17,38 @@ fn split_steps(line: [u8], convention: Convention) -> List<Step> fails Flaw {
     return if arguments.is_empty() { [] } else { [Step { arguments }] }
   }
 
-  var steps = List<Step>(), at = 0
+  var steps = List<Step>(), starts = List<Int>(), at = 0
   pass(line, edit at, 0, convention)
   while at < line.size {
-    spec whole = script_in(line, convention)
+    spec whole = steps_in(after(line, 0, convention), true, convention)
 
+    invariant starts.size == steps.size
     invariant if steps_in(line[at..], steps.size == 0, convention) is some(others) {
       whole == outlines(steps) + others
     } else {
       whole is none
     }
 
-    steps.push(read_step(line, edit at, steps.is_empty(), convention))
+    (step, start) = read_step(line, edit at, steps.is_empty(), convention)
+    steps.push(step)
+    starts.push(start)
+  }
+
+  if steps.find_where(step => step.keeps_variables()) is some(index) and index < steps.size - 1 {
+    fail :shell_syntax(starts[index])
   }
 
   steps
 }
 
-fn read_step(line: [u8], edit at: Int, is_first: Bool, convention: Convention) -> Step fails Flaw {
+// Returns a step, and where it begins after its link.
+fn read_step(line: [u8], edit at: Int, is_first: Bool, convention: Convention) -> (Step, Int)
+    fails Flaw {
   proved require convention is not :windows
   proved require is_ready(line, at)
   claim if succeeds { is_ready(line, at) }
   claim if step_in(line[old at..], is_first, convention) is some((expected, remaining)) {
-    succeeds and outline(result) == expected and line[at..] == remaining
+    succeeds and outline(result.0) == expected and line[at..] == remaining
   } else {
     fails
   }
@@ -49,16 +58,16 @@ fn read_step(line: [u8], edit at: Int, is_first: Bool, convention: Convention) -
   command_start = at
   assigned = read_variables(line, edit at, convention)
   arguments = read_arguments(line, edit at, convention)
+  is_kept = not assigned.is_empty() and variables.are_kept_by(arguments)
   if assigned.any(
-    variable => arguments.is_empty()
-      or variable_refusal(variable, arguments, convention) is not none
+    variable => arguments.is_empty() or variable_refusal(variable, is_kept, convention) is not none
   ) {
     fail :shell_syntax(command_start)
   }
 
   if arguments.is_empty() { fail :shell_syntax(start) }
   redirections = read_redirections(line, edit at, convention)
-  Step { link, variables: assigned, arguments, redirections }
+  (Step { link, variables: assigned, arguments, redirections }, command_start)
 }
 
 fn read_link(line: [u8], edit at: Int, convention: Convention) -> Link fails Flaw {

@@ -79,6 +79,19 @@ test "a drawn script splits back through every layer" (
   }
 
   through = outer.map(reader => Layer { convention: reader, command: ["ssh.exe", "my host"] })
+  kept = steps.find_where(step => step.arguments[0] == ":" and not step.variables.is_empty())
+  if kept is some(step) and step < steps.size - 1 {
+    expect join_script(steps, convention, through) fails ScriptRefused {
+      layer: through.size,
+      step,
+      part: :variable,
+      position: 0,
+      reason: :outlasts_step,
+    }
+
+    return
+  }
+
   expect split_script(join_script(steps, convention, through), convention, through) == steps
 }
 

@@ -13,7 +13,7 @@ pub data StepSample {
   files: List<(Stream, Sample)>,
 }
 
-// A script that a POSIX shell can carry.
+// A script that a POSIX shell can carry, unless it has variables on a `:` before its last step.
 pub fn posix_script(samples: [StepSample]) -> List<Step> {
   var steps = samples.map(sample => Step {
     link: sample.link,

@@ -177,6 +177,20 @@ class RealShells(unittest.TestCase):
                 # `let` is there to evaluate its arguments, as `eval` is.
                 self.assertEqual("ran" in self.outcome(shell, line)[3], program == "let", line)
 
+    def test_no_built_in_command_keeps_a_variable(self):
+        for program in subprocess.check_output([BASH, "-c", "compgen -b"], text=True).split():
+            if program == "suspend":
+                continue
+            for arguments in [[program, "A"], [program, "-x", "A"]]:
+                steps = [Step(arguments, variables=[Variable("A", "kept")]), Step(["p"], Link.then)]
+                try:
+                    line = join_script(steps, Convention.posix)
+                except ScriptRefused as refused:
+                    self.assertEqual(refused.reason, Reason.outlasts_step)
+                    continue
+                for shell in SHELLS + [[BASH, "--posix", "-c"]]:
+                    self.assertNotIn(b"A=kept\0", self.outcome(shell, line)[0], line)
+
 
 class Calls(unittest.TestCase):
     def test_a_refusal_is_an_exception(self):

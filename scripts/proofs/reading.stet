@@ -56,7 +56,8 @@ spec fn sign_of(link: Link) -> [u8] {
 spec fn script_in(line: [u8], convention: Convention) -> List<Outline>? {
   if line.has(0) { return none }
   if convention is not :windows {
-    return steps_in(after(line, 0, convention), true, convention)
+    steps = try steps_in(after(line, 0, convention), true, convention)
+    return if confines_variables(steps) { steps } else { none }
   }
 
   words = try words_in(line, convention)
@@ -188,12 +189,15 @@ spec fn after(rest: [u8], size: Int, convention: Convention) -> [u8] {
 
 spec fn can_set(assigned: [Pair], words: [List<u8>], convention: Convention) -> Bool {
   every variable in assigned {
-    convention is :posix | :posix_double
-      and variables.is_valid_name(variable.key)
-      and not variable.text.has(0)
-      and not (words.size > 0
-        and variables.would_be_evaluated(variable.key, variable.text, words[0]))
+    can_set_one(variable.key, variable.text, variables.would_be_kept(words), convention)
   }
+}
+
+spec fn can_set_one(name: [u8], value: [u8], is_kept: Bool, convention: Convention) -> Bool {
+  convention is :posix | :posix_double
+    and variables.is_valid_name(name)
+    and not value.has(0)
+    and not (is_kept and variables.would_be_evaluated(name, value))
 }
 
 // A reader can begin here, since it isn't in the middle of a character.

@@ -40,6 +40,19 @@ spec fn word_text(word: [u8], convention: Convention) -> [u8] {
 }
 
 spec fn can_carry_script(steps: [Outline], convention: Convention) -> Bool {
+  can_carry_steps(steps, convention) and confines_variables(steps)
+}
+
+// No step can see the variables of one before it.
+spec fn confines_variables(steps: [Outline]) -> Bool {
+  every index in 0..steps.size - 1 { not leaves_variables_set(steps[index]) }
+}
+
+spec fn leaves_variables_set(step: Outline) -> Bool {
+  step.variables.size > 0 and variables.would_be_kept(step.words)
+}
+
+spec fn can_carry_steps(steps: [Outline], convention: Convention) -> Bool {
   every index, step in steps {
     can_link(step.link, index == 0, convention) and can_carry_step(step, convention)
   }

@@ -1,0 +1,90 @@
+// Variables on the built-in commands that may leave them set.
+
+import argquote {
+  Convention, Layer, Link, ScriptRefused, Step, Unreadable, Variable, join_script, split_script,
+}
+
+const built_ins: List<Text> = [
+  "break", ":", "continue", ".", "eval", "exec", "exit", "export", "readonly", "return", "set",
+  "shift", "times", "trap", "unset", "source", "declare", "typeset", "local",
+]
+
+const run: Step = Step { link: :and_then, arguments: ["run"] }
+
+fn setting(arguments: [Text], name: Str = "A", value: Str = "1") -> Step {
+  Step { variables: [Variable { name, value }], arguments }
+}
+
+test "a variable that would outlast its step is neither joined nor split" {
+  refused = ScriptRefused {
+    layer: 0,
+    step: 0,
+    part: :variable,
+    position: 0,
+    reason: :outlasts_step,
+  }
+
+  expect join_script([setting([".", "./env"]), run], :posix) fails refused
+  expect "{refused}".ends_with("the shell may leave it set for later steps")
+  expect split_script("A=1 . ./env && run", :posix) fails Unreadable {
+    layer: 0,
+    flaw: :shell_syntax(0),
+  }
+}
+
+test "each built-in's variables are refused before any link" {
+  program = each(built_ins)
+  link = each(Link.all)
+  convention = each(Convention.posix, Convention.posix_double)
+  through = [Layer { convention: :posix, command: ["ssh", "web1"] }]
+  steps = [
+    Step { arguments: ["a"] },
+    Step { ..setting([program]), link: :then },
+    Step { ..run, link },
+  ]
+  expect join_script(steps, convention, through) fails ScriptRefused {
+    layer: 1,
+    step: 1,
+    part: :variable,
+    position: 0,
+    reason: :outlasts_step,
+  }
+
+  line = "ssh web1 'a; A=1 B=2 \"{program}\" >f {link.sign} run'"
+  expect split_script(line, convention, through) fails Unreadable {
+    layer: 1,
+    flaw: :shell_syntax(3),
+  }
+}
+
+test "variables are carried on the last step, and on any other program" {
+  lines: List<Text> = [
+    ". ./env && A=1 run",
+    "cd /srv && MODE=prod exec app",
+    "A=1 cd . && A=1 ./export; b",
+  ]
+  line = each(lines + built_ins.map(program => "a; A=1 {program}"))
+  expect join_script(split_script(line + each("", " \n"), :posix), :posix) == line
+}
+
+test "a variable's other fault, or a line's other flaw, is the one reported" {
+  expect join_script([setting([":"], "9"), run], :posix) fails ScriptRefused {
+    reason: :invalid_name,
+    ..,
+  }
+
+  expect join_script([setting([":"], "RANDOM", "a"), run], :posix) fails ScriptRefused {
+    reason: :evaluated_by_bash,
+    ..,
+  }
+
+  expect join_script([setting(["set"]), run], :cmd) fails ScriptRefused {
+    reason: :not_in_convention,
+    ..,
+  }
+
+  expect split_script(
+    each("A=1 exec a;", "A=1 exec a& b", "A=1 :; b; $c"),
+    :posix,
+  ) fails Unreadable { layer: 0, flaw: :shell_syntax(10) }
+}
