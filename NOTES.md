@@ -1,6 +1,7 @@
 # Notes
 
 ## Open questions about the spec
+- **Is it right that a step also "runs" a built-in by way of `command` or `builtin`?** bash leaves `A` set after `A=1 command export A`, against rule 11, and runs the command in `RANDOM='a[$(reboot)]' command export RANDOM`, against rule 9. So both are refused, though the second was carried before, and the ticket asks that other answers stay as they were.
 - **Should a program whose name begins with `-` or `+` be refused after a layer that takes arguments?** No quoting stops `sudo -u app` from taking `-u`, `root`, `ls` for more of its own options. It's carried and split, by rule 4 and the ticket's rule for splitting, and README.md says to end the layer's command with `--`.
 - **Should cmd.exe or a batch file be recognized after a layer that takes arguments?** The ticket has them written as one command, so only that command's first word counts as a program, as when the words were pasted together by hand. So through the `:cmd` layer `psexec.exe`, the arguments `npm`, `a"&calc` are carried, though they're refused alone. README.md warns of it.
 
@@ -43,6 +44,7 @@
 
 ### Scripts
 - A step may keep its variables if its program is a special built-in, `source`, `declare`, `typeset` or `local`. Unless it's the last step, any variable on it is refused with `:outlasts_step`, even in a pipe. A variable that has another fault too is refused for that one.
+- That includes one that's run by way of `builtin`. By way of `command` alone, it includes just `export`, `readonly`, `declare`, `typeset` and `local`, so `A=1 command . ./env && run` is carried.
 - On such a step, even the last, a value with anything but digits is refused for `HISTCMD`, `MAILCHECK`, `OPTIND`, `RANDOM`, `SECONDS` and `SRANDOM`.
 - A link on the first step is refused, and so is a later step without one. A link's position is 0, and a step with no arguments is blamed at argument 0.
 - Among one step's arguments, the one that's blamed is the one that `join` would blame. A fault in the script is reported before any in a layer, whose command counts as step 0, unless that layer shares the script's line.

@@ -94,7 +94,7 @@ In Python, a step is written as `Step(["gzip"], link=Link.pipe, redirections=[Re
 - a step with no arguments, or with ones that `join` refuses
 - any NUL, an empty file name, and under `:cmd` a file's name with `"`, `%` or a line break
 - a variable's name that isn't an ASCII letter or underscore followed by any of those or digits
-- a value that bash would evaluate as arithmetic, as in `RANDOM='a[$(reboot)]' export RANDOM`. NOTES.md lists those variables and programs.
+- a value that bash would evaluate as arithmetic, as in `RANDOM='a[$(reboot)]' export RANDOM`. NOTES.md lists those variables and programs, and says which count after `command` or `builtin`.
 - any variable on a step that runs one of those programs, such as `export`, `.` or `exec`, unless it's the last step, since the shell may leave it set for later ones
 
 A layer carries or refuses the script's line as it does any other argument.

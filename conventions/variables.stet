@@ -7,10 +7,13 @@ import ./words { bytes_of }
 // it's in quotes, or in another variable that the value names.
 const numeric_names: List<Text> = ["HISTCMD", "MAILCHECK", "OPTIND", "RANDOM", "SECONDS", "SRANDOM"]
 
-// The built-in commands that may set their variables in the shell itself.
-const keeping_programs: List<Text> = [
-  ".", ":", "break", "continue", "declare", "eval", "exec", "exit", "export", "local", "readonly",
-  "return", "set", "shift", "source", "times", "trap", "typeset", "unset",
+// The built-in commands that may set their variables in the shell itself. bash does so for the
+// first of these lists even after `command`, which POSIX has turn that off.
+const declaring_programs: List<Text> = ["declare", "export", "local", "readonly", "typeset"]
+
+const special_programs: List<Text> = [
+  ".", ":", "break", "continue", "eval", "exec", "exit", "return", "set", "shift", "source",
+  "times", "trap", "unset",
 ]
 
 pub fn is_name(text: [u8]) -> Bool {
@@ -33,7 +36,18 @@ pub fn name_size(text: [u8]) -> Int? {
 pub fn are_kept_by(arguments: [Text]) -> Bool {
   claim result == would_be_kept(bytes_of(arguments))
 
-  arguments.first() is some(program) and keeping_programs.has(program)
+  at = arguments.find_where(word => not leads_to_built_in(word)) else return false
+  if arguments[0].starts_with("-") { return false }
+  declaring_programs.has(arguments[at])
+    or (special_programs.has(arguments[at]) and (at == 0 or arguments[..at].has("builtin")))
+}
+
+// `command` and `builtin` run the built-in command that's named after their options.
+fn leads_to_built_in(word: Str) -> Bool {
+  claim result == is_lead_in(word.bytes)
+
+  word is "command" | "builtin" | "--"
+    or (word.starts_with("-p") and word.bytes[1..].all(byte => byte == 'p'))
 }
 
 // Whether bash would evaluate this variable, if it were kept.
@@ -63,7 +77,18 @@ pub spec fn size_of_name(text: [u8]) -> Int? {
 pub spec fn would_be_kept(words: [List<u8>]) -> Bool {
   opaque
 
-  words.size > 0 and keeping_programs.any(keeping => keeping.bytes == words[0])
+  at = words.find_where(word => not is_lead_in(word)) else return false
+  is_special = at == 0 or any word in words[..at] { word == "builtin".bytes }
+  words[0].first() != '-'
+    and (declaring_programs.any(program => program.bytes == words[at])
+      or (is_special and special_programs.any(program => program.bytes == words[at])))
+}
+
+spec fn is_lead_in(word: [u8]) -> Bool {
+  word == "command".bytes
+    or word == "builtin".bytes
+    or word == "--".bytes
+    or (word is ['-', 'p', ..] and every byte in word[1..] { byte == 'p' })
 }
 
 pub spec fn would_be_evaluated(name: [u8], value: [u8]) -> Bool {

@@ -88,3 +88,41 @@ test "a variable's other fault, or a line's other flaw, is the one reported" {
     :posix,
   ) fails Unreadable { layer: 0, flaw: :shell_syntax(10) }
 }
+
+fn words_of(command: Str) -> List<Text> { command.words().map(word => "{word}") }
+
+test "a built-in is recognized after `command` or `builtin`, where bash still keeps its variables" {
+  command = each(
+    "command export",
+    "command -p -- readonly",
+    "command -pp command declare -x",
+    "builtin eval",
+    "command builtin -- .",
+  )
+  expect join_script([setting(words_of(command)), run], :posix) fails ScriptRefused {
+    reason: :outlasts_step,
+    ..,
+  }
+
+  expect join_script([setting(words_of(command), "RANDOM", "a")], :posix) fails ScriptRefused {
+    reason: :evaluated_by_bash,
+    ..,
+  }
+
+  line = each("A=1 {command} && run", "RANDOM=a {command}")
+  expect split_script(line, :posix) fails Unreadable { layer: 0, flaw: :shell_syntax(0) }
+}
+
+test "a built-in's name is carried where it isn't run, or can't keep its variables" {
+  command = each(
+    "command",
+    "builtin cd",
+    "command . ./env",
+    "command -v export",
+    "command -pv export",
+    "env export",
+    "'-p' export",
+  )
+  line = "RANDOM=a {command} && run"
+  expect join_script(split_script(line, :posix), :posix) == line
+}

@@ -65,6 +65,14 @@ def random_script(rng):
     ]
 
 
+def built_in_commands(name):
+    """Each of bash's built-in commands, run in each way, and given a variable's name."""
+    programs = subprocess.check_output([BASH, "-c", "compgen -b"], text=True).split()
+    programs.remove("suspend")
+    ways = itertools.product([[], ["command"], ["builtin"]], programs, [[], ["-x"]])
+    return [before + [program] + options + [name] for before, program, options in ways]
+
+
 class RealShells(unittest.TestCase):
     def setUp(self):
         self.programs = pathlib.Path(self.enterContext(tempfile.TemporaryDirectory()))
@@ -178,18 +186,26 @@ class RealShells(unittest.TestCase):
                 self.assertEqual("ran" in self.outcome(shell, line)[3], program == "let", line)
 
     def test_no_built_in_command_keeps_a_variable(self):
-        for program in subprocess.check_output([BASH, "-c", "compgen -b"], text=True).split():
-            if program == "suspend":
+        for arguments in built_in_commands("A"):
+            steps = [Step(arguments, variables=[Variable("A", "kept")]), Step(["p"], Link.then)]
+            try:
+                line = join_script(steps, Convention.posix)
+            except ScriptRefused as refused:
+                self.assertEqual(refused.reason, Reason.outlasts_step)
                 continue
-            for arguments in [[program, "A"], [program, "-x", "A"]]:
-                steps = [Step(arguments, variables=[Variable("A", "kept")]), Step(["p"], Link.then)]
-                try:
-                    line = join_script(steps, Convention.posix)
-                except ScriptRefused as refused:
-                    self.assertEqual(refused.reason, Reason.outlasts_step)
-                    continue
-                for shell in SHELLS + [[BASH, "--posix", "-c"]]:
-                    self.assertNotIn(b"A=kept\0", self.outcome(shell, line)[0], line)
+            for shell in SHELLS + [[BASH, "--posix", "-c"]]:
+                self.assertNotIn(b"A=kept\0", self.outcome(shell, line)[0], line)
+
+    def test_no_built_in_command_runs_a_value(self):
+        for arguments in built_in_commands("RANDOM"):
+            step = Step(arguments, variables=[Variable("RANDOM", "a[$(>ran)]")])
+            try:
+                line = join_script([step], Convention.posix)
+            except ScriptRefused as refused:
+                self.assertEqual(refused.reason, Reason.evaluated_by_bash)
+                continue
+            for shell in [[BASH, "-c"], [BASH, "--posix", "-c"]]:
+                self.assertEqual("ran" in self.outcome(shell, line)[3], "let" in arguments, line)
 
 
 class Calls(unittest.TestCase):
