@@ -29,19 +29,23 @@ pub type Convention =
   // A Windows program that's started by cmd.exe, with carets where it needs them: "\"a^&b\""
   | cmd
 
-// A command that takes a whole line as its last argument, such as `ssh web1` or `sudo sh -c`.
+// A command that runs another. It takes a whole line as its last argument, as `ssh web1` and
+// `sh -c` do, unless it's marked as taking arguments.
 pub data Layer {
   // The convention of whatever reads this command, and not of the line that it passes on.
   convention: Convention,
-  // The arguments that come before that line.
+  // The arguments that come before the nested command.
   command: List<Text>,
+  // The nested command's arguments follow these, as after `sudo -u app` or `docker exec db`.
+  // They're all written as one command, so the nested command's own convention isn't used.
+  takes_arguments: Bool = false,
 }
 
 pub type Reason = problems.Reason
 pub type Flaw = problems.Flaw
 
 // An argument that can't be carried. Both numbers start at 0. Layers are counted from the outside,
-// and the innermost command comes last. A layer's last argument is the line that's nested in it.
+// and the innermost command comes last. If a layer takes a line, that's its last argument.
 pub data Refused { layer: Int, argument: Int, reason: Reason }
 
 // The message leaves out the argument itself, which may be a secret.
@@ -81,14 +85,16 @@ export fn join(arguments: [Text], convention: Convention, through: [Layer] = [])
   claim succeeds == can_nest(bytes_of(arguments), convention, through)
 
   proof nests_inner(bytes_of(arguments), convention, through, through.size)
-  var line = join_layer(arguments, convention, through.size)
+  var line = join_shared(arguments, convention, through)
   for depth, layer in reverse through {
     invariant arguments_in(line.bytes, convention, through[depth..]) == bytes_of(arguments)
     invariant line.bytes == nested_line(bytes_of(arguments), convention, through[depth..])
     invariant can_nest(bytes_of(arguments), convention, through[depth..])
 
     proof nests_inner(bytes_of(arguments), convention, through, depth)
-    line = join_layer(layer.command + [line], layer.convention, depth)
+    if not layer.takes_arguments {
+      line = join_shared(layer.command + [line], layer.convention, through[..depth])
+    }
   }
 
   line
@@ -229,6 +235,39 @@ pub proof fn one_step_is_a_command(step: Step, convention: Convention, through: 
     == can_nest(words, convention, through)
 
   if through.size > 0 { one_step_is_a_command(step, convention, through[1..]) }
+}
+
+// ## Layers that share a line
+
+// Joins the command that's inside the layers of `outer`, after those that share its line.
+fn join_shared(arguments: [Text], convention: Convention, outer: [Layer]) -> Text fails Refused {
+  start = first_sharing(outer)
+  if start == outer.size { return join_layer(arguments, convention, start) }
+  if arguments.is_empty() {
+    fail Refused { layer: outer.size, argument: 0, reason: :no_arguments }
+  }
+
+  command = outer[start..].flat_map(layer => layer.command) + arguments
+  join_layer(command, outer[start].convention, start) catch refused {
+    fail where_given(refused.argument, refused.reason, outer, start)
+  }
+}
+
+// Returns the depth of the outermost layer that shares a line with the command inside `outer`. If
+// none does, that's the command's own depth.
+fn first_sharing(outer: [Layer]) -> Int {
+  outer.find_last_where(layer => not layer.takes_arguments).map(depth => depth + 1) else 0
+}
+
+// Blames the argument at `position` in the line that's shared from the layer at `start`.
+fn where_given(position: Int, reason: Reason, outer: [Layer], start: Size) -> Refused {
+  var layer = start, argument = position
+  while layer < outer.size and argument >= outer[layer].command.size {
+    argument -= outer[layer].command.size
+    layer += 1
+  }
+
+  Refused { layer, argument, reason }
 }
 
 // ## One layer

@@ -15,6 +15,7 @@ pub type Reason =
   | reread_by_cmd
   | link_on_first_step
   | missing_link
+  // A step has none, or there are none to follow a layer that takes arguments.
   | no_arguments
   // :cmd has no |, ; or variables, and :windows has no shell at all.
   | not_in_convention

@@ -1,0 +1,110 @@
+// Joins through layers that take arguments.
+
+import argquote { Convention, Layer, Refused, join }
+import ./routes { RouteSample, route, taking_arguments, taking_line }
+import ./samples { Sample, texts }
+
+const sudo: Layer = taking_arguments("sudo -u app")
+const ssh: Layer = taking_line("ssh web1")
+
+test "arguments follow their layer's command, in its convention and not their own" {
+  own = each(Convention.all)
+  expect join([`"p`, "5% off", ""], own, through: [sudo]) == `sudo -u app '"p' '5% off' ''`
+  through = [
+    taking_arguments("nice", :posix_double),
+    taking_arguments("a.bat", own),
+    taking_line("ssh h", own),
+  ]
+  expect join(["p", "5%&"], :posix, through) == `nice a.bat ssh h "p '5%&'"`
+}
+
+test "only a shared line's first word is quoted as a program's name" {
+  name = each("if", "A=b", "-x", "+x")
+  expect join([name], :posix, through: [sudo]) == "sudo -u app {name}"
+  expect join([name], :posix, through: [taking_arguments(name)]) == "'{name}' {name}"
+  expect join([name], :posix, through: [taking_arguments("")]) == "'{name}'"
+}
+
+test "a layer that takes arguments needs one, even if it's empty" {
+  convention = each(Convention.all)
+  expect join([], convention, through: [sudo]) fails Refused {
+    layer: 1,
+    argument: 0,
+    reason: :no_arguments,
+  }
+
+  expect join([], convention, through: [ssh, sudo, sudo]) fails Refused {
+    layer: 3,
+    argument: 0,
+    reason: :no_arguments,
+  }
+
+  expect join([""], convention, through: [sudo]) == "sudo -u app ''"
+  expect join([], convention, through: [sudo, ssh]) == "sudo -u app ssh web1 ''"
+}
+
+test "a layer's convention refuses what it can't carry" {
+  through = [taking_arguments("docker.exe exec db", :cmd)]
+  expect join(["echo", "it's 5%"], :posix, through) fails Refused {
+    layer: 1,
+    argument: 1,
+    reason: :percent_sign,
+  }
+}
+
+test "a refused argument is blamed where it was given" {
+  var through = [ssh, sudo, taking_arguments(""), sudo, ssh, sudo, sudo]
+  layer = each(0, 1, 3, 4, 5, 6)
+  argument = each(0..through[layer].command.size)
+  through[layer].command[argument] = "\0"
+  expect join(["p"], :posix, through) fails Refused { layer, argument, reason: :nul_byte }
+}
+
+test "a nested line is blamed as its own layer's last argument" {
+  through = [taking_arguments("run.exe as", :cmd), ssh]
+  expect join(["p", "5%"], :posix, through) fails Refused {
+    layer: 1,
+    argument: 2,
+    reason: :percent_sign,
+  }
+}
+
+test "a batch file or cmd.exe reads the arguments that follow it again" {
+  layer = each(
+    taking_arguments("a.bat", :windows),
+    taking_arguments("cmd /c", :windows),
+    taking_arguments("npx", :cmd),
+  )
+  expect join(["p.exe", `a"&calc`], :posix, through: [layer]) fails Refused {
+    layer: 1,
+    argument: 1,
+    reason: :reread_by_cmd,
+  }
+
+  expect join(["my p", "a"], :posix, through: [
+    taking_arguments("cmd /c", :windows),
+  ]) fails Refused { layer: 1, argument: 0, reason: :reread_by_cmd }
+}
+
+// What users did by hand, with no route.
+fn pasted(arguments: [Text], convention: Convention, through: [Layer]) -> Text fails Refused {
+  last = through.last() else return join(arguments, convention)
+  nested: List<Text> = if last.takes_arguments { arguments } else { [join(arguments, convention)] }
+  pasted(last.command + nested, last.convention, through[..through.size - 1])
+}
+
+test "a drawn route joins or refuses as pasting its commands by hand does" (
+  first: Sample,
+  rest: List<Sample>,
+  convention: Convention,
+  layers: RouteSample,
+) {
+  arguments = texts([first] + rest)
+  through = route(layers)
+  line = pasted(arguments, convention, through) catch refused {
+    expect join(arguments, convention, through) fails Refused { reason: refused.reason, .. }
+    return
+  }
+
+  expect join(arguments, convention, through) == line
+}
