@@ -55,7 +55,8 @@ pub Refused is Shown {
   }
 }
 
-// A line that can't be split. Layers are counted as in `Refused`.
+// A line that can't be split. Layers are counted as in `Refused`. If several share a line that
+// can't be read, the outermost is blamed.
 pub data Unreadable { layer: Int, flaw: Flaw }
 
 pub Unreadable is Shown {
@@ -102,7 +103,8 @@ export fn join(arguments: [Text], convention: Convention, through: [Layer] = [])
 
 // Undoes `join`, and reads lines that were quoted in other ways too. It fails if a line is
 // malformed, if a shell would do more with it than remove its quoting, or if a layer isn't its
-// command followed by one argument, which mustn't begin with - or + as an option does.
+// command followed by what it takes. That's one line, which mustn't begin with - or + as an option
+// does, or else at least one argument.
 export fn split(line: Str, convention: Convention, through: [Layer] = []) -> List<Text>
     fails Unreadable uses nothing {
   spec whole = arguments_in(line.bytes, convention, through)
@@ -119,10 +121,12 @@ export fn split(line: Str, convention: Convention, through: [Layer] = []) -> Lis
   for depth, layer in through {
     invariant arguments_in(nested.bytes, convention, through[depth..]) == whole
 
-    nested = line_given_to(layer, split_layer(nested, layer.convention, depth), depth)
+    if not layer.takes_arguments {
+      nested = line_given_to(layer, split_shared(nested, layer.convention, through[..depth]), depth)
+    }
   }
 
-  split_layer(nested, convention, through.size)
+  split_shared(nested, convention, through)
 }
 
 // Splitting a joined line gives back the original arguments, through every layer.
@@ -251,6 +255,24 @@ fn join_shared(arguments: [Text], convention: Convention, outer: [Layer]) -> Tex
   join_layer(command, outer[start].convention, start) catch refused {
     fail where_given(refused.argument, refused.reason, outer, start)
   }
+}
+
+// Returns the arguments of the command that's inside the layers of `outer`, given the line it's on.
+fn split_shared(line: Str, convention: Convention, outer: [Layer]) -> List<Text> fails Unreadable {
+  start = first_sharing(outer)
+  if start == outer.size { return split_layer(line, convention, start) }
+
+  var arguments = split_layer(line, outer[start].convention, start), at = 0
+  for depth in start..outer.size {
+    command = outer[depth].command
+    if command.size >= arguments.size - at or arguments[at..at + command.size] != command {
+      fail Unreadable { layer: depth, flaw: :wrong_command }
+    }
+
+    at += command.size
+  }
+
+  arguments.split_off(at)
 }
 
 // Returns the depth of the outermost layer that shares a line with the command inside `outer`. If

@@ -58,7 +58,8 @@ pub type Flaw =
   | unfinished_escape(Int)
   // A shell would expand or act on what's here, so the arguments can't be known.
   | shell_syntax(Int)
-  // The line isn't its layer's command followed by exactly one argument, or that's an option.
+  // The line isn't its layer's command followed by exactly one argument, or that's an option. If
+  // the layer takes arguments, it isn't that command followed by at least one.
   | wrong_command
   // The program is cmd.exe or may be a batch file, which would change an argument or run some of
   // it.
