@@ -47,7 +47,7 @@
 - That includes one that's run by way of `builtin`. By way of `command` alone, it includes just `export`, `readonly`, `declare`, `typeset` and `local`, so `A=1 command . ./env && run` is carried.
 - On such a step, even the last, a value with anything but digits is refused for `HISTCMD`, `MAILCHECK`, `OPTIND`, `RANDOM`, `SECONDS` and `SRANDOM`.
 - A link on the first step is refused, and so is a later step without one. A link's position is 0, and a step with no arguments is blamed at argument 0.
-- Among one step's arguments, the one that's blamed is the one that `join` would blame. A fault in the script is reported before any in a layer, whose command counts as step 0, unless that layer shares the script's line.
+- Among one step's arguments, the one that's blamed is the one that `join` would blame. A fault in the script is reported before any in a layer, whose command counts as step 0. But on a shared line, a fault in a layer's command can hide one in the step's arguments.
 - A missing step or file name is `:shell_syntax`, at the link or redirection that lacks it. So are variables with no program, or with a value that bash would evaluate, at the step's first variable. So are variables that would outlast their step, if the line has no other flaw.
 - Bare digits right before `<` or `>` are a stream's number, so `a 12>f` and `a >2>f` aren't split. `2>&1` has to be written just so, and a blank has to come between it and another redirection, since dash rejects `2>&1>f`.
 - A POSIX script that's split may end with a line break, and may go on after a backslash and a line break. Those are refused inside a link or a redirection's sign, right after `2>&1`, and in a variable's name.

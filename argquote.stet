@@ -167,7 +167,8 @@ pub proof fn layers_refuse_nothing_more(
 // ## Scripts
 
 // Returns a line that the innermost shell reads as these steps. They're written by `convention`,
-// and then nested in the layers of `through`, as in `join`.
+// and then nested in the layers of `through`, as in `join`. If the innermost layer takes arguments,
+// no shell reads the script, so it has to be one step with only arguments.
 export fn join_script(steps: [Step], convention: Convention, through: [Layer] = []) -> Text
     fails ScriptRefused uses nothing {
   spec script = script_line(outlines(steps), convention)
@@ -188,13 +189,14 @@ export fn join_script(steps: [Step], convention: Convention, through: [Layer] = 
   // No command can take this line for one of its options.
   claim if succeeds { result.bytes.first() is not some('-' | '+') }
 
+  if ends_in_arguments(through) { return join_without_shell(steps, convention, through) }
+
   line = join_steps(steps, convention, through.size)
   last = through.last() else return line
 
   // To the layers, the script is just one more argument.
   join(last.command + [line], last.convention, through[..through.size - 1]) catch refused {
-    Refused { layer, argument, reason } = refused
-    fail ScriptRefused { layer, step: 0, part: :argument, position: argument, reason }
+    fail in_first_step(refused)
   }
 }
 
@@ -210,6 +212,10 @@ export fn split_script(line: Str, convention: Convention, through: [Layer] = [])
 
   // It never returns steps that their convention would refuse to join.
   claim if succeeds { can_carry_script(outlines(result), convention) }
+
+  if ends_in_arguments(through) {
+    return [Step { arguments: split(line, convention, through) }]
+  }
 
   var script: Text = line
   if through.last() is some(last) {
@@ -279,6 +285,10 @@ fn split_shared(line: Str, convention: Convention, outer: [Layer]) -> List<Text>
 // none does, that's the command's own depth.
 fn first_sharing(outer: [Layer]) -> Int {
   outer.find_last_where(layer => not layer.takes_arguments).map(depth => depth + 1) else 0
+}
+
+fn ends_in_arguments(through: [Layer]) -> Bool {
+  through.last() is some(last) and last.takes_arguments
 }
 
 // Blames the argument at `position` in the line that's shared from the layer at `start`.

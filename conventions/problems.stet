@@ -17,7 +17,8 @@ pub type Reason =
   | missing_link
   // A step has none, or there are none to follow a layer that takes arguments.
   | no_arguments
-  // :cmd has no |, ; or variables, and :windows has no shell at all.
+  // :cmd has no |, ; or variables, and :windows has no shell at all. Nor does a layer that takes
+  // arguments.
   | not_in_convention
   // A variable's name is an ASCII letter or an underscore, followed by any of those or digits.
   | invalid_name

@@ -30,6 +30,49 @@ fn join_steps(steps: [Step], convention: Convention, depth: Int) -> Text fails S
   line
 }
 
+// Joins a script whose innermost layer takes arguments. Any link, variable or redirection would be
+// acted on by the shell outside that layer, or be passed to the program as text.
+fn join_without_shell(steps: [Step], convention: Convention, through: [Layer]) -> Text
+    fails ScriptRefused {
+  layer = through.size
+  step = steps.first()
+    else fail ScriptRefused { layer, step: 0, part: :argument, position: 0, reason: :no_arguments }
+  if step.link is not none {
+    fail ScriptRefused { layer, step: 0, part: :link, position: 0, reason: :link_on_first_step }
+  }
+
+  if not step.variables.is_empty() {
+    fail ScriptRefused { layer, step: 0, part: :variable, position: 0, reason: :not_in_convention }
+  }
+
+  if step.redirections.is_empty() and steps.size == 1 {
+    return join(step.arguments, convention, through) catch refused { fail in_first_step(refused) }
+  }
+
+  // The step's arguments come before the rest, so a fault in them is blamed first.
+  _ = join_shared(step.arguments, convention, through) catch refused {
+    if refused.layer == layer { fail in_first_step(refused) }
+  }
+
+  if not step.redirections.is_empty() {
+    fail ScriptRefused {
+      layer,
+      step: 0,
+      part: :redirection,
+      position: 0,
+      reason: :not_in_convention,
+    }
+  }
+
+  reason: Reason = if steps[1].link is none { :missing_link } else { :not_in_convention }
+  fail ScriptRefused { layer, step: 1, part: :link, position: 0, reason }
+}
+
+fn in_first_step(refused: Refused) -> ScriptRefused {
+  Refused { layer, argument, reason } = refused
+  ScriptRefused { layer, step: 0, part: :argument, position: argument, reason }
+}
+
 fn put_step(edit line: Text, step: Step, is_first: Bool, is_last: Bool, convention: Convention)
     fails Fault {
   spec text = link_text(step.link) + step_text(outline(step), convention)
