@@ -95,6 +95,18 @@ class RealShells(unittest.TestCase):
             ]
             self.assert_shells_read(join(arguments, rng.choice(POSIX), through), arguments)
 
+    def test_shells_and_programs_that_take_arguments_in_any_order(self):
+        rng = random.Random(6)
+        programs = [[shutil.which("env"), "A=it's $a"], [shutil.which("timeout"), "30"]]
+        for _ in range(150):
+            arguments = ["p"] + [random_text(rng) for _ in range(rng.randrange(5))]
+            through, conventions = [], POSIX
+            for command in rng.choices(SHELLS + programs, k=rng.randint(1, 4)):
+                takes_arguments = command in programs
+                through.append(Layer(rng.choice(conventions), command, takes_arguments))
+                conventions = list(Convention) if takes_arguments else POSIX
+            self.assert_shells_read(join(arguments, rng.choice(conventions), through), arguments)
+
     @unittest.skipUnless(shutil.which("localedef"), "the locales are built by glibc's localedef")
     def test_shells_in_other_locales(self):
         # Whether a character's last byte begins another depends on its own bytes, and those before.
@@ -185,5 +197,12 @@ class Calls(unittest.TestCase):
         arguments = ["p", "\\" * size, "'\"" * size, "a" * size + "=" * size] + [""] * 100_000
         for convention in Convention:
             through = [Layer(convention=convention, command=["ssh", "a"])] * 2
+            line = join(arguments, convention, through)
+            self.assertTrue(split(line, convention, through) == arguments, convention)
+
+    def test_a_line_that_very_many_layers_share(self):
+        arguments = ["p"] + ["a b"] * 100_000
+        for convention in Convention:
+            through = [Layer(convention, ["sudo", "-u", "my app"], takes_arguments=True)] * 100_000
             line = join(arguments, convention, through)
             self.assertTrue(split(line, convention, through) == arguments, convention)
