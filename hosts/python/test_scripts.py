@@ -10,7 +10,7 @@ import tempfile
 import unittest
 
 from stet_argquote import (
-    Convention, Layer, Link, Part, Reason, Redirection, ScriptRefused, Step, Unreadable, Variable,
+    Convention, Layer, Link, Part, Redirection, ScriptRefused, Step, Unreadable, Variable,
     join_script, split_script,
 )
 from test_references import ASCII, BASH, CHARMAPS, POSIX, SHELLS, every_text, random_text
@@ -65,15 +65,7 @@ def random_script(rng):
     ]
 
 
-def built_in_commands(name):
-    """Each of bash's built-in commands, run in each way, and given a variable's name."""
-    programs = subprocess.check_output([BASH, "-c", "compgen -b"], text=True).split()
-    programs.remove("suspend")
-    ways = itertools.product([[], ["command"], ["builtin"]], programs, [[], ["-x"]])
-    return [before + [program] + options + [name] for before, program, options in ways]
-
-
-class RealShells(unittest.TestCase):
+class ShellTest(unittest.TestCase):
     def setUp(self):
         self.programs = pathlib.Path(self.enterContext(tempfile.TemporaryDirectory()))
         (self.programs / "p").write_text(PROGRAM)
@@ -96,6 +88,8 @@ class RealShells(unittest.TestCase):
             contents = {file.name: file.read_bytes() for file in pathlib.Path(folder).iterdir()}
         return run.stdout, run.stderr, run.returncode, contents
 
+
+class RealShells(ShellTest):
     def assert_shells_run(self, line, steps):
         for shell in SHELLS:
             expected = self.outcome(shell, plain_line(steps), files_of(steps))
@@ -168,44 +162,6 @@ class RealShells(unittest.TestCase):
                 accepted += 1
                 self.assert_shells_run(line, steps)
         self.assertGreater(accepted, 500)
-
-    def test_no_variable_of_bash_runs_its_value(self):
-        names = subprocess.check_output([BASH, "-c", "compgen -v"], text=True, env={}).split()
-        builtins = subprocess.check_output([BASH, "-c", "compgen -b"], text=True).split()
-        cases = [(name, program) for name in names for program in ["p", ":", "export"]]
-        cases += [("RANDOM", program) for program in builtins if program != "suspend"]
-        for name, program in cases:
-            step = Step(variables=[Variable(name, "a[$(>ran)]")], arguments=[program, name])
-            try:
-                line = join_script([step], Convention.posix)
-            except ScriptRefused as refused:
-                self.assertEqual(refused.reason, Reason.evaluated_by_bash)
-                continue
-            for shell in [[BASH, "-c"], [BASH, "--posix", "-c"]]:
-                # `let` is there to evaluate its arguments, as `eval` is.
-                self.assertEqual("ran" in self.outcome(shell, line)[3], program == "let", line)
-
-    def test_no_built_in_command_keeps_a_variable(self):
-        for arguments in built_in_commands("A"):
-            steps = [Step(arguments, variables=[Variable("A", "kept")]), Step(["p"], Link.then)]
-            try:
-                line = join_script(steps, Convention.posix)
-            except ScriptRefused as refused:
-                self.assertEqual(refused.reason, Reason.outlasts_step)
-                continue
-            for shell in SHELLS + [[BASH, "--posix", "-c"]]:
-                self.assertNotIn(b"A=kept\0", self.outcome(shell, line)[0], line)
-
-    def test_no_built_in_command_runs_a_value(self):
-        for arguments in built_in_commands("RANDOM"):
-            step = Step(arguments, variables=[Variable("RANDOM", "a[$(>ran)]")])
-            try:
-                line = join_script([step], Convention.posix)
-            except ScriptRefused as refused:
-                self.assertEqual(refused.reason, Reason.evaluated_by_bash)
-                continue
-            for shell in [[BASH, "-c"], [BASH, "--posix", "-c"]]:
-                self.assertEqual("ran" in self.outcome(shell, line)[3], "let" in arguments, line)
 
 
 class Calls(unittest.TestCase):
