@@ -6,7 +6,8 @@ pub module
 must only panic explicitly
 
 part scripts/steps, scripts/joining, scripts/splitting
-part proofs/argquote, scripts/proofs/reading, scripts/proofs/writing, scripts/proofs/round_trip
+part proofs/argquote, proofs/sharing
+part scripts/proofs/reading, scripts/proofs/writing, scripts/proofs/round_trip
 part scripts/proofs/operators
 
 import ./conventions/cmd
@@ -85,15 +86,22 @@ export fn join(arguments: [Text], convention: Convention, through: [Layer] = [])
   // What a layer can't carry is refused, and nothing else is.
   claim succeeds == can_nest(bytes_of(arguments), convention, through)
 
-  proof nests_inner(bytes_of(arguments), convention, through, through.size)
+  spec words = bytes_of(arguments)
+  spec whole = nested_line(words, convention, through)
+  proof reads_shared_line(whole, convention, through)
   var line = join_shared(arguments, convention, through)
   for depth, layer in reverse through {
-    invariant arguments_in(line.bytes, convention, through[depth..]) == bytes_of(arguments)
-    invariant line.bytes == nested_line(bytes_of(arguments), convention, through[depth..])
-    invariant can_nest(bytes_of(arguments), convention, through[depth..])
+    spec outer = around_line(through[..depth])
 
-    proof nests_inner(bytes_of(arguments), convention, through, depth)
+    invariant wrapped(line.bytes, outer) == whole
+    invariant can_wrap(line.bytes, outer) == can_nest(words, convention, through)
+    invariant line.bytes.first() is not some('-' | '+')
+    invariant if innermost_line(whole, outer) == line.bytes {
+      arguments_in(whole, convention, through) == words
+    }
+
     if not layer.takes_arguments {
+      proof reads_shared_line(whole, layer.convention, through[..depth])
       line = join_shared(layer.command + [line], layer.convention, through[..depth])
     }
   }
@@ -114,18 +122,21 @@ export fn split(line: Str, convention: Convention, through: [Layer] = []) -> Lis
   // No layer could take the line that it's given for one of its own options.
   claim if succeeds { nests_no_option(line.bytes, through) }
 
-  // It never returns arguments that their convention would refuse to join.
-  claim if succeeds { can_carry(convention, bytes_of(result)) }
+  // It never returns arguments that `join` would refuse to write on their line.
+  claim if succeeds { can_share(bytes_of(result), convention, through) }
 
   var nested: Text = line
   for depth, layer in through {
-    invariant arguments_in(nested.bytes, convention, through[depth..]) == whole
+    invariant innermost_line(line.bytes, around_line(through[..depth])) == nested.bytes
 
+    proof reads_outer_layers(line.bytes, convention, through, depth)
+    proof reads_shared_line(line.bytes, layer.convention, through[..depth])
     if not layer.takes_arguments {
       nested = line_given_to(layer, split_shared(nested, layer.convention, through[..depth]), depth)
     }
   }
 
+  proof reads_shared_line(line.bytes, convention, through)
   split_shared(nested, convention, through)
 }
 
@@ -158,9 +169,27 @@ pub proof fn layers_refuse_nothing_more(
     })
 
   if through.size > 0 {
+    nests_in_outermost(words, convention, through)
     layers_refuse_nothing_more(arguments, convention, through[1..])
     nesting_keeps_bytes(words, convention, through[1..])
     cmd.stays_exposed(bytes_of(through[0].command), nested_line(words, convention, through[1..]))
+  }
+}
+
+// Under POSIX, layers of both kinds refuse only a NUL, or no arguments where a layer takes some.
+pub proof fn posix_layers_refuse_nothing_more(
+  arguments: [Text],
+  convention: Convention,
+  through: [Layer],
+) {
+  require convention is :posix | :posix_double
+  require every layer in through { layer.convention is :posix | :posix_double }
+
+  spec words = bytes_of(arguments)
+  claim if is_free_of_nul(words, through) and (words.size > 0 or has_own_line(through)) {
+    can_nest(words, convention, through)
+  } by {
+    nests_under_posix(words, convention, through)
   }
 }
 
@@ -177,9 +206,12 @@ export fn join_script(steps: [Step], convention: Convention, through: [Layer] = 
   }
 
   // What the innermost shell or a layer can't carry is refused, and nothing else is.
-  claim succeeds == (can_carry_script(outlines(steps), convention) and can_wrap(script, through))
-  claim if succeeds { result.bytes == wrapped(script, through) }
-  claim if succeeds { innermost_line(result.bytes, through) == script }
+  claim succeeds == can_nest_script(outlines(steps), convention, through)
+  claim if succeeds {
+    result.bytes == nested_script(outlines(steps), convention, through)
+  }
+
+  claim if succeeds and has_own_line(through) { innermost_line(result.bytes, through) == script }
 
   // The innermost shell finds no operators but those of these steps, and no outer one finds any.
   claim if succeeds {
@@ -210,8 +242,8 @@ export fn split_script(line: Str, convention: Convention, through: [Layer] = [])
   // The innermost shell finds no operators but those of these steps, and no outer one finds any.
   claim if succeeds { runs_only(line.bytes, outlines(result), convention, through) }
 
-  // It never returns steps that their convention would refuse to join.
-  claim if succeeds { can_carry_script(outlines(result), convention) }
+  // It never returns steps that `join_script` would refuse to write on their line.
+  claim if succeeds { can_write_script(outlines(result), convention, through) }
 
   if ends_in_arguments(through) {
     return [Step { arguments: split(line, convention, through) }]
@@ -238,19 +270,27 @@ pub proof fn one_step_is_a_command(step: Step, convention: Convention, through: 
   require step.link is none, step.variables.size == 0, step.redirections.size == 0
   require step.arguments.size > 0
 
-  spec script = script_line(outlines([step]), convention)
   spec words = bytes_of(step.arguments)
-  claim wrapped(script, through) == nested_line(words, convention, through)
-  claim (can_carry_script(outlines([step]), convention) and can_wrap(script, through))
+  claim nested_script(outlines([step]), convention, through)
+    == nested_line(words, convention, through)
+  claim can_nest_script(outlines([step]), convention, through)
     == can_nest(words, convention, through)
-
-  if through.size > 0 { one_step_is_a_command(step, convention, through[1..]) }
 }
 
 // ## Layers that share a line
 
 // Joins the command that's inside the layers of `outer`, after those that share its line.
 fn join_shared(arguments: [Text], convention: Convention, outer: [Layer]) -> Text fails Refused {
+  spec words = bytes_of(arguments)
+  claim can_nest(words, convention, outer)
+    == (succeeds and can_wrap(result.bytes, around_line(outer)))
+  claim if succeeds {
+    wrapped(result.bytes, around_line(outer)) == nested_line(words, convention, outer)
+  }
+
+  claim if succeeds { arguments_sharing(result.bytes, convention, outer) == words }
+  claim if succeeds { result.bytes.first() is not some('-' | '+') }
+
   start = first_sharing(outer)
   if start == outer.size { return join_layer(arguments, convention, start) }
   if arguments.is_empty() {
@@ -258,6 +298,14 @@ fn join_shared(arguments: [Text], convention: Convention, outer: [Layer]) -> Tex
   }
 
   command = outer[start..].flat_map(layer => layer.command) + arguments
+  proof joins_as_one_command(words, convention, outer, start)
+  proof strips_commands(
+    line_of(bytes_of(command), outer[start].convention),
+    words,
+    convention,
+    outer,
+    start,
+  )
   join_layer(command, outer[start].convention, start) catch refused {
     fail where_given(refused.argument, refused.reason, outer, start)
   }
@@ -265,11 +313,26 @@ fn join_shared(arguments: [Text], convention: Convention, outer: [Layer]) -> Tex
 
 // Returns the arguments of the command that's inside the layers of `outer`, given the line it's on.
 fn split_shared(line: Str, convention: Convention, outer: [Layer]) -> List<Text> fails Unreadable {
+  claim if arguments_sharing(line.bytes, convention, outer) is some(expected) {
+    succeeds and bytes_of(result) == expected
+  } else {
+    fails
+  }
+
   start = first_sharing(outer)
   if start == outer.size { return split_layer(line, convention, start) }
 
+  proof reads_sharing_layers(line.bytes, convention, outer, start)
   var arguments = split_layer(line, outer[start].convention, start), at = 0
   for depth in start..outer.size {
+    invariant 0 <= at <= arguments.size
+    invariant arguments_sharing(
+      line.bytes,
+      if depth < outer.size { outer[depth].convention } else { convention },
+      outer[..depth],
+    ) == bytes_of(arguments)[at..]
+
+    proof reads_sharing_layers(line.bytes, convention, outer, depth + 1)
     command = outer[depth].command
     if command.size >= arguments.size - at or arguments[at..at + command.size] != command {
       fail Unreadable { layer: depth, flaw: :wrong_command }
@@ -284,6 +347,8 @@ fn split_shared(line: Str, convention: Convention, outer: [Layer]) -> List<Text>
 // Returns the depth of the outermost layer that shares a line with the command inside `outer`. If
 // none does, that's the command's own depth.
 fn first_sharing(outer: [Layer]) -> Int {
+  claim shares_from(outer, result)
+
   outer.find_last_where(layer => not layer.takes_arguments).map(depth => depth + 1) else 0
 }
 
@@ -293,8 +358,16 @@ fn ends_in_arguments(through: [Layer]) -> Bool {
 
 // Blames the argument at `position` in the line that's shared from the layer at `start`.
 fn where_given(position: Int, reason: Reason, outer: [Layer], start: Size) -> Refused {
+  proved require start <= outer.size
+  claim start <= result.layer <= outer.size
+  claim position == outer[start..result.layer].sum(before => before.command.size) + result.argument
+  claim if position >= 0 { result.argument >= 0 }
+  claim if result.layer < outer.size { result.argument < outer[result.layer].command.size }
+
   var layer = start, argument = position
   while layer < outer.size and argument >= outer[layer].command.size {
+    invariant position == outer[start..layer].sum(before => before.command.size) + argument
+
     argument -= outer[layer].command.size
     layer += 1
   }
@@ -418,26 +491,60 @@ spec fn holds_what_cmd_refuses(words: [List<u8>], through: [Layer]) -> Bool {
     or any layer in through { has_what_cmd_refuses(bytes_of(layer.command)) }
 }
 
-// Each layer can carry its own command, along with the line that's nested in it.
-spec fn can_nest(words: [List<u8>], convention: Convention, through: [Layer]) -> Bool {
-  if through.size == 0 { return can_carry(convention, words) }
-  nested = nested_line(words, convention, through[1..])
-  can_nest(words, convention, through[1..])
-    and can_carry(through[0].convention, bytes_of(through[0].command) + [nested])
+spec fn is_free_of_nul(words: [List<u8>], through: [Layer]) -> Bool {
+  (every word in words { not word.has(0) }) and every layer in through {
+    every word in bytes_of(layer.command) { not word.has(0) }
+  }
 }
 
-// A POSIX command, or a Windows program that's neither cmd.exe nor a batch file.
+// Each line can carry the commands that share it, along with the line that's nested in it. A layer
+// that takes arguments is given at least one.
+spec fn can_nest(words: [List<u8>], convention: Convention, through: [Layer]) -> Bool {
+  decreases through.size
+
+  last = through.last() else return can_carry(convention, words)
+  (if last.takes_arguments { words.size > 0 } else { can_carry(convention, words) })
+    and can_nest(
+      words_around(words, convention, last),
+      last.convention,
+      through[..through.size - 1],
+    )
+}
+
+// The same, of just the line that these words are on.
+spec fn can_share(words: [List<u8>], convention: Convention, through: [Layer]) -> Bool {
+  decreases through.size
+
+  if has_own_line(through) { return can_carry(convention, words) }
+  last = through[through.size - 1]
+  words.size > 0
+    and can_share(bytes_of(last.command) + words, last.convention, through[..through.size - 1])
+}
+
+// The command inside these layers shares its line with none of them.
+spec fn has_own_line(through: [Layer]) -> Bool {
+  through.size == 0 or not through[through.size - 1].takes_arguments
+}
+
+// It takes a line, and is a POSIX command, or a Windows program that's neither cmd.exe nor a batch
+// file.
 spec fn is_ordinary(layer: Layer) -> Bool {
+  if layer.takes_arguments { return false }
   layer.convention is :posix | :posix_double
     or (layer.command.size > 0 and not rereading.is_reread(layer.command[0].bytes))
 }
 
 spec fn nested_line(words: [List<u8>], convention: Convention, through: [Layer]) -> [u8] {
+  decreases through.size
   claim result.first() is not some('-' | '+')
 
-  if through.size == 0 { return line_of(words, convention) }
-  nested = nested_line(words, convention, through[1..])
-  line_of(bytes_of(through[0].command) + [nested], through[0].convention)
+  last = through.last() else return line_of(words, convention)
+  nested_line(words_around(words, convention, last), last.convention, through[..through.size - 1])
+}
+
+// All of a layer's arguments, given those of the command that's nested in it.
+spec fn words_around(words: [List<u8>], convention: Convention, layer: Layer) -> List<List<u8>> {
+  bytes_of(layer.command) + if layer.takes_arguments { words } else { [line_of(words, convention)] }
 }
 
 spec fn line_of(words: [List<u8>], convention: Convention) -> [u8] {
@@ -454,16 +561,26 @@ spec fn line_of(words: [List<u8>], convention: Convention) -> [u8] {
 spec fn arguments_in(line: [u8], convention: Convention, through: [Layer]) -> List<List<u8>>? {
   claim if result is not none { is_literal_throughout(line, convention, through) }
   claim if result is not none { nests_no_option(line, through) }
-  claim if result is some(words) { can_carry(convention, words) }
+  claim if result is some(words) { can_share(words, convention, through) }
+  claim if result is some(words) { words.last() == last_word(line, convention, through) }
 
   proof splits_what_it_carries(line, convention)
 
-  if through.size == 0 { return words_in(line, convention) }
-  words = try words_in(line, through[0].convention)
-  nested = try words.last()
-  if words[..words.size - 1] != bytes_of(through[0].command) { return none }
-  if nested.first() is some('-' | '+') { return none }
-  arguments_in(nested, convention, through[1..])
+  last = through.last() else return words_in(line, convention)
+  given =
+    try words_given_to(last, try arguments_in(line, last.convention, through[..through.size - 1]))
+  if last.takes_arguments { return given }
+  [nested] = given else return none
+  proof splits_what_it_carries(nested, convention)
+  if nested.first() is some('-' | '+') { none } else { words_in(nested, convention) }
+}
+
+// What follows a layer's command, if that comes first and anything does.
+spec fn words_given_to(layer: Layer, words: [List<u8>]) -> List<List<u8>>? {
+  claim if result is some(given) { words == bytes_of(layer.command) + given }
+
+  size = layer.command.size
+  if size < words.size and words[..size] == bytes_of(layer.command) { words[size..] } else { none }
 }
 
 spec fn words_in(line: [u8], convention: Convention) -> List<List<u8>>? {
@@ -476,18 +593,26 @@ spec fn words_in(line: [u8], convention: Convention) -> List<List<u8>>? {
 }
 
 spec fn nests_no_option(line: [u8], through: [Layer]) -> Bool {
-  if through.size == 0 { return true }
-  words = words_in(line, through[0].convention) else return false
-  nested = words.last() else return false
-  nested.first() is not some('-' | '+') and nests_no_option(nested, through[1..])
+  last = through.last() else return true
+  outer = through[..through.size - 1]
+  nested = last_word(line, last.convention, outer) else return false
+  nests_no_option(line, outer) and (last.takes_arguments or nested.first() is not some('-' | '+'))
 }
 
 spec fn is_literal_throughout(line: [u8], convention: Convention, through: [Layer]) -> Bool {
-  if through.size == 0 { return is_literal(line, convention) }
-  words = words_in(line, through[0].convention) else return false
-  nested = words.last() else return false
-  is_literal(line, through[0].convention)
-    and is_literal_throughout(nested, convention, through[1..])
+  last = through.last() else return is_literal(line, convention)
+  outer = through[..through.size - 1]
+  nested = last_word(line, last.convention, outer) else return false
+  is_literal_throughout(line, last.convention, outer)
+    and (last.takes_arguments or is_literal(nested, convention))
+}
+
+// The last word of the line that holds the command inside these layers, whatever their commands
+// are.
+spec fn last_word(line: [u8], convention: Convention, through: [Layer]) -> List<u8>? {
+  last = through.last() else return (try words_in(line, convention)).last()
+  word = try last_word(line, last.convention, through[..through.size - 1])
+  if last.takes_arguments { word } else { (try words_in(word, convention)).last() }
 }
 
 spec fn is_literal(line: [u8], convention: Convention) -> Bool {
@@ -504,7 +629,12 @@ spec fn is_literal(line: [u8], convention: Convention) -> Bool {
 // What `split_script` returns for a line, or none if it fails.
 spec fn script_through(line: [u8], convention: Convention, through: [Layer]) -> List<Outline>? {
   claim if result is some(steps) {
-    runs_only(line, steps, convention, through) and can_carry_script(steps, convention)
+    runs_only(line, steps, convention, through) and can_write_script(steps, convention, through)
+  }
+
+  if not has_own_line(through) {
+    words = try arguments_in(line, convention, through)
+    return [Outline { link: none, variables: [], words, redirections: [] }]
   }
 
   script = try innermost_line(line, through)
@@ -513,6 +643,10 @@ spec fn script_through(line: [u8], convention: Convention, through: [Layer]) -> 
 }
 
 spec fn runs_only(line: [u8], steps: [Outline], convention: Convention, through: [Layer]) -> Bool {
+  if not has_own_line(through) {
+    return plain_words(steps) is not none and is_literal_throughout(line, convention, through)
+  }
+
   script = innermost_line(line, through) else return false
   has_only_operators_of(script, steps, convention)
     and if through.last() is some(last) {
@@ -528,7 +662,35 @@ spec fn innermost_line(line: [u8], through: [Layer]) -> [u8]? {
   if nested.first() is some('-' | '+') { none } else { nested }
 }
 
-// To the layers, a script's line is the last argument of the innermost one.
+spec fn nested_script(steps: [Outline], convention: Convention, through: [Layer]) -> [u8] {
+  if not has_own_line(through) and plain_words(steps) is some(words) {
+    return nested_line(words, convention, through)
+  }
+
+  wrapped(script_line(steps, convention), through)
+}
+
+spec fn can_nest_script(steps: [Outline], convention: Convention, through: [Layer]) -> Bool {
+  if not has_own_line(through) {
+    return plain_words(steps) is some(words) and can_nest(words, convention, through)
+  }
+
+  can_carry_script(steps, convention) and can_wrap(script_line(steps, convention), through)
+}
+
+spec fn can_write_script(steps: [Outline], convention: Convention, through: [Layer]) -> Bool {
+  if has_own_line(through) { return can_carry_script(steps, convention) }
+  plain_words(steps) is some(words) and can_share(words, convention, through)
+}
+
+// A script's arguments, if it's one step with nothing else.
+spec fn plain_words(steps: [Outline]) -> List<List<u8>>? {
+  [step] = steps else return none
+  is_plain = step.link is none and step.variables.size == 0 and step.redirections.size == 0
+  if is_plain { step.words } else { none }
+}
+
+// To the layers, a line is the last argument of the innermost one.
 spec fn wrapped(script: [u8], through: [Layer]) -> [u8] {
   last = through.last() else return script
   nested_line(bytes_of(last.command) + [script], last.convention, through[..through.size - 1])

@@ -2,15 +2,47 @@
 
 part of argquote
 
-proof fn nests_inner(words: [List<u8>], convention: Convention, through: [Layer], depth: Int) {
-  require 0 <= depth <= through.size
-  claim if can_nest(words, convention, through) { can_nest(words, convention, through[depth..]) }
+proof fn nests_in_outermost(words: [List<u8>], convention: Convention, through: [Layer]) {
+  require through.size > 0, not through[0].takes_arguments
+  decreases through.size
 
-  if depth > 0 { nests_inner(words, convention, through[1..], depth - 1) }
+  spec outermost = bytes_of(through[0].command) + [nested_line(words, convention, through[1..])]
+  claim nested_line(words, convention, through) == line_of(outermost, through[0].convention)
+  claim can_nest(words, convention, through)
+    == (can_nest(words, convention, through[1..]) and can_carry(through[0].convention, outermost))
+
+  if through.size > 1 {
+    last = through[through.size - 1]
+    prove through[..through.size - 1][1..] == through[1..][..through.size - 2]
+    nests_in_outermost(
+      words_around(words, convention, last),
+      last.convention,
+      through[..through.size - 1],
+    )
+  }
+}
+
+proof fn nests_under_posix(words: [List<u8>], convention: Convention, through: [Layer]) {
+  require convention is :posix | :posix_double
+  require every layer in through { layer.convention is :posix | :posix_double }
+  require is_free_of_nul(words, through), words.size > 0 or has_own_line(through)
+  decreases through.size
+  claim can_nest(words, convention, through)
+
+  if through.last() is some(last) {
+    line_keeps_bytes(words, convention)
+    nests_under_posix(
+      words_around(words, convention, last),
+      last.convention,
+      through[..through.size - 1],
+    )
+  }
 }
 
 // Quoting neither adds nor hides the bytes that a layer refuses.
 proof fn nesting_keeps_bytes(words: [List<u8>], convention: Convention, through: [Layer]) {
+  require every layer in through { not layer.takes_arguments }
+
   spec line = nested_line(words, convention, through)
   claim if can_nest(words, convention, through) { not line.has(0) }
   claim (line.has('%') or line.has('\n') or line.has('\r'))
@@ -19,6 +51,7 @@ proof fn nesting_keeps_bytes(words: [List<u8>], convention: Convention, through:
   if through.size == 0 {
     line_keeps_bytes(words, convention)
   } else {
+    nests_in_outermost(words, convention, through)
     nesting_keeps_bytes(words, convention, through[1..])
     nested = nested_line(words, convention, through[1..])
     line_keeps_bytes(bytes_of(through[0].command) + [nested], through[0].convention)

@@ -1,0 +1,131 @@
+// The claims go one layer at a time, and the code one line at a time. This is why they agree.
+
+part of argquote
+
+// The layers from `start` on are those that share a line with the command inside `outer`.
+spec fn shares_from(outer: [Layer], start: Int) -> Bool {
+  0 <= start <= outer.size
+    and (start == 0 or not outer[start - 1].takes_arguments)
+    and every depth in start..outer.size { outer[depth].takes_arguments }
+}
+
+// The layers that are left, outside that line.
+spec fn around_line(outer: [Layer]) -> [Layer] {
+  if has_own_line(outer) { outer } else { around_line(outer[..outer.size - 1]) }
+}
+
+// The command's arguments, given just that line.
+spec fn arguments_sharing(line: [u8], convention: Convention, outer: [Layer]) -> List<List<u8>>? {
+  if has_own_line(outer) { return words_in(line, convention) }
+  last = outer[outer.size - 1]
+  words_given_to(last, try arguments_sharing(line, last.convention, outer[..outer.size - 1]))
+}
+
+spec fn commands_of(layers: [Layer]) -> List<List<u8>> {
+  bytes_of(layers.flat_map(layer => layer.command))
+}
+
+proof fn ends_with_last_command(outer: [Layer], start: Int) {
+  require 0 <= start < outer.size
+  claim commands_of(outer[start..])
+    == commands_of(outer[..outer.size - 1][start..]) + bytes_of(outer[outer.size - 1].command)
+
+  prove outer[start..] == outer[..outer.size - 1][start..] + [outer[outer.size - 1]]
+}
+
+proof fn joins_as_one_command(
+  words: [List<u8>],
+  convention: Convention,
+  outer: [Layer],
+  start: Int,
+) {
+  require shares_from(outer, start), start < outer.size, words.size > 0
+  decreases outer.size
+
+  spec command = commands_of(outer[start..]) + words
+  claim around_line(outer) == outer[..start]
+  claim nested_line(words, convention, outer)
+    == nested_line(command, outer[start].convention, outer[..start])
+  claim can_nest(words, convention, outer)
+    == can_nest(command, outer[start].convention, outer[..start])
+
+  ends_with_last_command(outer, start)
+  if start < outer.size - 1 {
+    last = outer[outer.size - 1]
+    joins_as_one_command(
+      bytes_of(last.command) + words,
+      last.convention,
+      outer[..outer.size - 1],
+      start,
+    )
+  }
+}
+
+proof fn strips_commands(
+  line: [u8],
+  words: [List<u8>],
+  convention: Convention,
+  outer: [Layer],
+  start: Int,
+) {
+  require shares_from(outer, start), start < outer.size, words.size > 0
+  decreases outer.size
+  claim if words_in(line, outer[start].convention) == commands_of(outer[start..]) + words {
+    arguments_sharing(line, convention, outer) == words
+  }
+
+  ends_with_last_command(outer, start)
+  if start < outer.size - 1 {
+    last = outer[outer.size - 1]
+    strips_commands(
+      line,
+      bytes_of(last.command) + words,
+      last.convention,
+      outer[..outer.size - 1],
+      start,
+    )
+  }
+}
+
+proof fn reads_shared_line(line: [u8], convention: Convention, outer: [Layer]) {
+  claim if innermost_line(line, around_line(outer)) is some(nested) {
+    arguments_in(line, convention, outer) == arguments_sharing(nested, convention, outer)
+  } else {
+    arguments_in(line, convention, outer) is none
+  }
+
+  if not has_own_line(outer) {
+    reads_shared_line(line, outer[outer.size - 1].convention, outer[..outer.size - 1])
+  }
+}
+
+// A line only splits if it does as far as each layer, so the code can stop at the first that fails.
+proof fn reads_outer_layers(line: [u8], convention: Convention, through: [Layer], depth: Int) {
+  require 0 <= depth < through.size
+  claim if arguments_in(line, convention, through) is not none
+      and not through[depth].takes_arguments {
+    innermost_line(line, through[..depth + 1]) is not none
+  }
+
+  if depth < through.size - 1 {
+    reads_outer_layers(
+      line,
+      through[through.size - 1].convention,
+      through[..through.size - 1],
+      depth,
+    )
+  }
+}
+
+// The same, among the layers that share a line.
+proof fn reads_sharing_layers(line: [u8], convention: Convention, outer: [Layer], depth: Int) {
+  require 0 <= depth <= outer.size,
+    every inner in depth..outer.size { outer[inner].takes_arguments }
+  claim if depth < outer.size and arguments_sharing(line, convention, outer) is not none {
+    arguments_sharing(line, outer[depth].convention, outer[..depth]) is not none
+  }
+
+  if depth < outer.size {
+    reads_sharing_layers(line, outer[outer.size - 1].convention, outer[..outer.size - 1], depth)
+  }
+}
