@@ -101,6 +101,7 @@ export fn join(arguments: [Text], convention: Convention, through: [Layer] = [])
     }
 
     if not layer.takes_arguments {
+      // Reading the whole line as far as this layer comes to reading just the line that it's on.
       proof reads_shared_line(whole, layer.convention, through[..depth])
       line = join_shared(layer.command + [line], layer.convention, through[..depth])
     }
@@ -136,7 +137,6 @@ export fn split(line: Str, convention: Convention, through: [Layer] = []) -> Lis
     }
   }
 
-  proof reads_shared_line(line.bytes, convention, through)
   split_shared(nested, convention, through)
 }
 
@@ -325,7 +325,6 @@ fn split_shared(line: Str, convention: Convention, outer: [Layer]) -> List<Text>
   proof reads_sharing_layers(line.bytes, convention, outer, start)
   var arguments = split_layer(line, outer[start].convention, start), at = 0
   for depth in start..outer.size {
-    invariant 0 <= at <= arguments.size
     invariant arguments_sharing(
       line.bytes,
       if depth < outer.size { outer[depth].convention } else { convention },
@@ -366,8 +365,6 @@ fn where_given(position: Int, reason: Reason, outer: [Layer], start: Size) -> Re
 
   var layer = start, argument = position
   while layer < outer.size and argument >= outer[layer].command.size {
-    invariant position == outer[start..layer].sum(before => before.command.size) + argument
-
     argument -= outer[layer].command.size
     layer += 1
   }

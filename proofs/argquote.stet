@@ -13,7 +13,6 @@ proof fn nests_in_outermost(words: [List<u8>], convention: Convention, through: 
 
   if through.size > 1 {
     last = through[through.size - 1]
-    prove through[..through.size - 1][1..] == through[1..][..through.size - 2]
     nests_in_outermost(
       words_around(words, convention, last),
       last.convention,

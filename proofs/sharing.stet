@@ -29,8 +29,6 @@ proof fn ends_with_last_command(outer: [Layer], start: Int) {
   require 0 <= start < outer.size
   claim commands_of(outer[start..])
     == commands_of(outer[..outer.size - 1][start..]) + bytes_of(outer[outer.size - 1].command)
-
-  prove outer[start..] == outer[..outer.size - 1][start..] + [outer[outer.size - 1]]
 }
 
 proof fn joins_as_one_command(
@@ -74,7 +72,6 @@ proof fn strips_commands(
     arguments_sharing(line, convention, outer) == words
   }
 
-  ends_with_last_command(outer, start)
   if start < outer.size - 1 {
     last = outer[outer.size - 1]
     strips_commands(

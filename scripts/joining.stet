@@ -18,6 +18,7 @@ fn join_steps(steps: [Step], convention: Convention, depth: Int) -> Text fails S
       not leaves_variables_set(outlines(steps)[done])
     }
 
+    // The line so far is that of the steps so far.
     invariant line.bytes == script_line(outlines(steps)[..index], convention)
 
     put_step(edit line, step, index == 0, index == steps.size - 1, convention) catch fault {

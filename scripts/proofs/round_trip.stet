@@ -165,7 +165,6 @@ proof fn reads_redirections(redirections: [Pair], more: [u8], convention: Conven
 
   if redirections.size > 0 {
     others = redirections_text(redirections[1..], convention) + more
-    prove redirections == [redirections[0]] + redirections[1..]
     prove line == redirection_text(redirections[0], convention) + others
     reads_redirections(redirections[1..], more, convention)
     reads_redirection(redirections[0], others, convention)
