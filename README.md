@@ -21,7 +21,7 @@ test "two hops" {
 }
 ```
 
-The first argument names the program. A layer is a command that takes the next line as its last argument. List the outermost first, each with the convention of whatever reads *that command*. demo/main.stet is a whole program to start from.
+The first argument names the program. A layer is a command that takes the next line as its last argument, unless it's marked as [taking arguments](#layers-that-take-arguments). List the outermost first, each with the convention of whatever reads *that command*. demo/main.stet is a whole program to start from.
 
 For Python, `stet build --lib python argquote.stet -o dist/python` writes a wheel:
 
@@ -49,6 +49,32 @@ cmd.exe also strips two quotes from a command that begins with one. So the argum
 `split` fails with `Unreadable { layer, flaw }` if a line is malformed, if a layer isn't the command that you named, or if a shell would do more than remove quoting, as with `$HOME`, `*.log` or `a | b`. If the program is cmd.exe or a batch file, it also fails for arguments that `join` refuses, and for a line that cmd.exe would divide in another way, such as `a.bat x=y`, `./a.bat` or `cmd /c "p" "x y"`. Under `:cmd`, if the name may be a batch file's, it fails for arguments that `join` refuses, and for a line such as `npm a^&calc`, which has an operator or a caret outside quotes when it's read again.
 
 `split` also refuses a nested line that begins with `-` or `+`, as in `ssh web1 '-oProxyCommand reboot'`, since the layer could take it for an option. That's `:wrong_command`, at the layer that's given the line. The outermost line may begin with either.
+
+## Layers that take arguments
+
+`sudo -u app`, `timeout 30` and `docker exec db` take their command as further arguments. Mark such a layer with `takes_arguments`. It can stand anywhere in a route, in all four calls.
+
+```stet
+import deploy/argquote { Layer }
+
+test "through ssh and sudo" {
+  route = [
+    Layer { convention: :posix, command: ["ssh", "web1"] },
+    Layer { convention: :posix, command: ["sudo", "-u", "app", "--"], takes_arguments: true },
+  ]
+  line = argquote.join(["ls", "/srv/my app"], :posix, through: route)
+  expect line == `ssh web1 "sudo -u app -- ls '/srv/my app'"`
+  expect argquote.split(line, :posix, through: route) == ["ls", "/srv/my app"]
+}
+```
+
+In Python, write `Layer(Convention.posix, ["timeout", "30"], takes_arguments=True)`.
+
+The layer's command and the nested arguments are written, or refused, as one command in the layer's convention. The nested command's own convention isn't used. No word is added, so **end the command with `--` if it could take more options.** Otherwise the arguments `-u`, `root`, `ls` are joined and split like any others, and `sudo` takes the first two for its own.
+
+- Failures count layers of both kinds. A refused argument is blamed at the layer and position where you gave it. If there are none to follow the layer, that's `:no_arguments`.
+- `split` fails with `:wrong_command`, at that layer, unless its command comes first and at least one argument follows. A line that can't be read is blamed on the outermost layer that shares it.
+- If the innermost layer takes arguments, there's no shell to read a script, so it has to be one step with only arguments. For any other script, add a layer such as `sh -c` after it.
 
 ## Scripts
 
@@ -97,7 +123,7 @@ In Python, a step is written as `Step(["gzip"], link=Link.pipe, redirections=[Re
 - a value that bash would evaluate as arithmetic, as in `RANDOM='a[$(reboot)]' export RANDOM`. NOTES.md lists those variables and programs, and says which count after `command` or `builtin`.
 - any variable on a step that runs one of those programs, such as `export`, `.` or `exec`, unless it's the last step, since the shell may leave it set for later ones
 
-A layer carries or refuses the script's line as it does any other argument.
+A layer that takes a line carries or refuses the script's as it does any other argument.
 
 `split_script` also reads scripts that people wrote. Blanks around links and redirections are optional, except that under `:cmd` a redirection has to follow a blank. Redirections have to come after their step's last argument. Quoted or escaped syntax is plain text, and under `:windows` everything is. It fails with `Unreadable` for a missing step or file name, for steps that `join_script` refuses, for what `split` refuses in any one step, for an expansion in a value or a file's name, and for all other syntax, such as `&`, `<<`, `>&2`, `1>`, parentheses or a line break between steps.
 
@@ -105,39 +131,41 @@ A layer carries or refuses the script's line as it does any other argument.
 - A program still takes `-rf` as an option, and a shell still runs its own `eval` or `echo`. bash takes a program's name that begins with `%` for a job. cmd.exe's built-in commands don't split their line by any of these rules.
 - A shell's built-in commands can change later steps, as `cd` and `exec` do. cmd.exe's `echo` and `set` take in the blank before a link or a redirection.
 - A shell or a program may give a name a meaning of its own, as bash does the variable `BASH_ENV` and the file `/dev/tcp/host/80`, or Windows the file `nul`.
-- A layer has to pass on its last argument whole. `ssh` runs together everything after the host, so `ssh web1 sudo sh -c` is two layers: `["ssh", "web1"]` and `["sudo", "sh", "-c"]`.
+- A layer has to pass on its line, or each of its arguments, whole. `ssh` runs together everything after the host, so `ssh web1 sudo sh -c` is two layers: `["ssh", "web1"]` and `["sudo", "sh", "-c"]`. For the same reason, never mark `ssh` or `eval` as taking arguments.
+- A layer that takes arguments may give the first a meaning of its own, as `env` and `sudo` do `A=b`.
 - Lines are UTF-8, and a shell in another locale may take a quote for part of a character. Joined lines have been tried with dash and bash 5.2 on glibc, in the C, UTF-8, GB18030, GBK, Big5, Windows-31J (Shift JIS), EUC-JP and EUC-KR locales. **Nothing is promised for others.** EUC-TW is known to be unsafe: there bash misses the quote after `中厡`, and may run part of the next argument. `split` reads only UTF-8, so it accepts `'文1'`, which bash misreads in GB18030.
 - `:cmd` is for cmd.exe's default settings, so `!` is carried. With delayed expansion turned on, by `/v:on` or in a batch file, it expands `!NAME!`.
 - A `:cmd` line is the command itself. If you hand it to `cmd /c` yourself, write `cmd /s /c "LINE"`, so that the quotes it strips are your own.
-- Under `:windows`, a batch file is only recognized by its extension, so write `npm.cmd` and not `npm`. In neither convention is cmd.exe or a batch file recognized if some other program starts it, as in `["psexec.exe", "cmd", "/c", …]`. There **an argument such as `a"&calc` can run a command.**
+- Under `:windows`, a batch file is only recognized by its extension, so write `npm.cmd` and not `npm`. In neither convention is cmd.exe or a batch file recognized if some other program starts it, as in `["psexec.exe", "cmd", "/c", …]`, even if that program is a layer that takes arguments. There **an argument such as `a"&calc` can run a command.**
 
 ## What's proved
-These hold for every call that returns, so they leave out running out of memory. Each holds through any layers, in any conventions.
+These hold for every call that returns, so they leave out running out of memory. Each holds through any mix of the two kinds of layer, in any conventions, unless it says otherwise.
 - **The round trip.** If `join` returns a line, `split` gives back exactly the arguments, including empty ones. That's about the package's own readers.
 - **What's bare.** In the line that `join` returns, an argument is bare exactly when it isn't empty and is safe in its position. The claim gives the whole line, with its choice of quotes. The lists of unsafe characters and keywords are the package's own.
-- **No options.** No line that `join` writes begins with `-` or `+`, and nor does a nested line that `split` accepts, so `ssh` or `sh -c` can't take a nested line for one of its own options.
-- **What `join` refuses.** It fails exactly when some layer's command, with the line that's nested in it, has something that's listed above as refused. That includes recognizing cmd.exe and batch files by name. If each Windows layer names some other program, commands that can be carried alone can be nested, unless there's a `%` or a line break anywhere inside a `:cmd` layer, or a `:cmd` layer without .exe or .com would have an operator or a caret outside quotes.
+- **No options.** No line that `join` writes begins with `-` or `+`, and nor does a nested line that `split` accepts, so `ssh` or `sh -c` can't take a nested line for one of its own options. That doesn't cover the arguments after a layer that takes them.
+- **What `join` refuses.** It fails exactly when some layer's command, with the line or the arguments that are nested in it, has something that's listed above as refused. That includes recognizing cmd.exe and batch files by name. If every convention is POSIX, it refuses only a NUL, or no arguments after a layer that takes them. If every layer takes a line, and each Windows layer names some other program, commands that can be carried alone can be nested, unless there's a `%` or a line break anywhere inside a `:cmd` layer, or a `:cmd` layer without .exe or .com would have an operator or a caret outside quotes.
 - **Nothing to run.** In every line that `join` writes or `split` accepts, going by the package's account of where quotes begin and end:
   - A POSIX shell meets no unclosed quote, no bare `; & | < > ( ) * ?`, no `$` or backtick that it would expand, and nothing but blanks after a bare line break.
   - cmd.exe meets no `%` or line break, and no `& | < > ( )` that's outside quotes and has no caret.
-  - Under `:windows` and `:cmd`, a batch file or cmd.exe as a program gets no `% ^ & | < >` or line break, even in quotes.
-  - Under `:cmd`, unless the program's name ends in .exe or .com, cmd.exe finds no operator to act on and no caret to remove if it reads the line a second time.
-- **What else `split` refuses.** It fails on a NUL, on a layer that isn't the command that you named, on a bare keyword or assignment in place of a POSIX program, and on arguments that `join` would refuse as a single command.
+  - Under `:windows` and `:cmd`, a batch file or cmd.exe as a line's first word gets no `% ^ & | < >` or line break, even in quotes.
+  - Under `:cmd`, unless the line's first word ends in .exe or .com, cmd.exe finds no operator to act on and no caret to remove if it reads the line a second time.
+- **What else `split` refuses.** It fails on a NUL, on a layer that isn't the command that you named, on a bare keyword or assignment at the start of a POSIX line, and on arguments that `join` would refuse as a single command, along with any layers that share their line.
 
 For scripts:
 - **The round trip.** If `join_script` returns a line, `split_script` gives back exactly the steps.
 - **The line.** The claim gives the whole line, with each step's arguments as `join` writes them. One step with only arguments is joined or refused as those arguments are. No line begins with `-` or `+`.
-- **What's refused.** `join_script` fails exactly when the script has something that's listed above, or a layer can't carry its line. The lists of bash's variables and built-ins are the package's own. `split_script` only returns steps that have none of those faults.
-- **No other operators.** In every line that `join_script` writes or `split_script` accepts, no outer layer finds anything to run, as above. Of the characters listed there, the innermost shell meets just those that spell the steps' links and redirections, in their order. That leaves out the digits in `2>` and `2>&1`, and which words the shell takes for variables or files.
+- **What's refused.** `join_script` fails exactly when the script has something that's listed above, or a layer can't carry it. That includes variables on those built-ins before the last step. The lists of bash's variables and built-ins are the package's own. `split_script` only returns steps that have none of those faults.
+- **No other operators.** In every line that `join_script` writes or `split_script` accepts, no outer layer finds anything to run, as above. Of the characters listed there, the innermost shell meets just those that spell the steps' links and redirections, in their order. That leaves out the digits in `2>` and `2>&1`, and which words the shell takes for variables or files. If the innermost layer takes arguments, the script is one step with only arguments, and no shell finds anything to run.
 
 The compiler also checks that none of these calls can start a program or reach anything else outside. Each result is proved to be UTF-8, and that's checked again on every call.
 
 ## What's only tested
 No proof can say that these rules are the ones that real shells follow.
-- That POSIX shells read lines as `split` does. test/hosts.sh runs joined lines through sh and bash, up to four shells deep, along with random lines that `split` accepts. It also pastes joined lines into an interactive bash.
+- That POSIX shells read lines as `split` does. test/hosts.sh runs joined lines through sh and bash, up to four shells deep and with `env` and `timeout` as layers that take arguments, along with random lines that `split` accepts. It also pastes joined lines into an interactive bash.
 - That a joined line means the same to a shell in the locales listed above. test/hosts.sh builds them with glibc's `localedef` and runs real shells in each, and drawn lines go through models of GBK and GB18030.
 - That Windows does. tests/windows_model.tests is a model of the C runtime, cmd.exe and batch files that shares no code with the package, and drawn lines and short ones are compared with it. It's the only check that `cmd /c` runs the command that was joined or split. `:windows` is also compared with Microsoft's examples and Python's `list2cmdline`. **Nothing has been run on Windows,** so a rule that the model and the package both have wrong would pass.
 - That `split` refuses a POSIX comment, `~`, `[…]` or `{…}`, and that it accepts ordinary lines that `join` didn't write. Its claims say exactly when it fails, but for these they use the reader's own table.
 - That a shell sets the variables and opens the files that a script's steps give, on the right streams. test/host_scripts.sh runs drawn scripts in sh and bash, up to three shells deep, along with random lines that `split_script` accepts, and values and files' names in those locales. Scripts under `:cmd` are only compared with the model.
+- That no other built-in keeps a variable or runs its value. test/host_variables.sh tries each of bash's, alone and after `command` or `builtin`.
 - That `split_script` accepts ordinary scripts that `join_script` didn't write.
 - The layer, step, part, position and cause that a failure gives.

@@ -18,6 +18,10 @@ fn main() {
   ]
   Console.print(argquote.join_script(backup, :posix, through: route[1..]))
 
+  // docker exec takes its command as further arguments, so it adds no level of quoting.
+  container = Layer { convention: :posix, command: ["docker", "exec", "db"], takes_arguments: true }
+  Console.print(argquote.join(["psql", "-c", "select 1"], :posix, through: [route[1], container]))
+
   // This host's ssh server hands its line to cmd.exe, which can't carry everything.
   to_windows = [Layer { convention: :posix, command: ["ssh", "win1"] }]
   for folder in [`C:\R&D\`, "%TEMP%"] {
