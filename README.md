@@ -139,33 +139,39 @@ A layer that takes a line carries or refuses the script's as it does any other a
 - Under `:windows`, a batch file is only recognized by its extension, so write `npm.cmd` and not `npm`. In neither convention is cmd.exe or a batch file recognized if some other program starts it, as in `["psexec.exe", "cmd", "/c", …]`, even if that program is a layer that takes arguments. There **an argument such as `a"&calc` can run a command.**
 
 ## What's proved
-These hold for every call that returns, so they leave out running out of memory. Each holds through any mix of the two kinds of layer, in any conventions, unless it says otherwise.
-- **The round trip.** If `join` returns a line, `split` gives back exactly the arguments, including empty ones. That's about the package's own readers.
-- **What's bare.** In the line that `join` returns, an argument is bare exactly when it isn't empty and is safe in its position. The claim gives the whole line, with its choice of quotes. The lists of unsafe characters and keywords are the package's own.
-- **No options.** No line that `join` writes begins with `-` or `+`, and nor does a nested line that `split` accepts, so `ssh` or `sh -c` can't take a nested line for one of its own options. That doesn't cover the arguments after a layer that takes them.
-- **What `join` refuses.** It fails exactly when some layer's command, with the line or the arguments that are nested in it, has something that's listed above as refused. That includes recognizing cmd.exe and batch files by name. If every convention is POSIX, it refuses only a NUL, or no arguments after a layer that takes them. If every layer takes a line, and each Windows layer names some other program, commands that can be carried alone can be nested, unless there's a `%` or a line break anywhere inside a `:cmd` layer, or a `:cmd` layer without .exe or .com would have an operator or a caret outside quotes.
-- **Nothing to run.** In every line that `join` writes or `split` accepts, going by the package's account of where quotes begin and end:
-  - A POSIX shell meets no unclosed quote, no bare `; & | < > ( ) * ?`, no `$` or backtick that it would expand, and nothing but blanks after a bare line break.
-  - cmd.exe meets no `%` or line break, and no `& | < > ( )` that's outside quotes and has no caret.
-  - Under `:windows` and `:cmd`, a batch file or cmd.exe as a line's first word gets no `% ^ & | < >` or line break, even in quotes.
-  - Under `:cmd`, unless the line's first word ends in .exe or .com, cmd.exe finds no operator to act on and no caret to remove if it reads the line a second time.
-- **What else `split` refuses.** It fails on a NUL, on a layer that isn't the command that you named, on a bare keyword or assignment at the start of a POSIX line, and on arguments that `join` would refuse as a single command, along with any layers that share their line.
+These hold for every call that returns, so they leave out running out of memory. Each holds through any mix of the two kinds of layer, in any conventions, unless it says otherwise. They share two limits:
+- **They go by the package's own account of each shell:** where its quotes begin and end, and which characters, keywords, variables and built-ins are special. That real shells agree is [only tested](#whats-only-tested), and bash is known to differ in two ways.
+- **A layer that takes arguments counts as one command with all that follows it on its line.** That's judged by the outermost convention on the line, and only its first word counts as a program. So nothing is proved about an option, a cmd.exe or a batch file that comes after such a layer.
+
+For arguments:
+- **The round trip.** If `join` returns a line, `split` gives back exactly the arguments, including empty ones.
+- **What's bare.** `join` leaves an argument bare exactly when it isn't empty and is safe in its position. How it quotes the others is proved too, byte for byte.
+- **No options.** No line that `join` writes begins with `-` or `+`, and nor does a nested line that `split` accepts. So `ssh` or `sh -c` can't take a nested line for one of its own options.
+- **What `join` refuses.** It fails exactly when a command, along with what's nested in it, has something that's listed above as refused. That includes recognizing cmd.exe and batch files by name.
+  - If every convention is POSIX, it refuses only a NUL, or no arguments after a layer that takes them.
+  - If every layer takes a line, commands that can be carried alone can be nested. The exceptions are all on Windows: a layer that's cmd.exe, a batch file or an empty command; a `%` or a line break anywhere inside a `:cmd` layer; and an operator or a caret that a `:cmd` layer without .exe or .com would find outside quotes.
+- **No shell syntax.** In every line that `join` writes or `split` accepts:
+  - Under POSIX, there's no unclosed quote, no bare `; & | < > ( ) * ?`, and nothing but blanks after a bare line break. Every `$` and backtick is escaped or in single quotes.
+  - Under `:cmd`, there's no `%` or line break, and every `& | < > ( )` is in quotes or has a caret.
+  - Under `:windows` and `:cmd`, if the program is cmd.exe or a batch file, it gets no `% ^ & | < >` or line break, even in quotes.
+  - Under `:cmd`, unless the program ends in .exe or .com, cmd.exe finds no operator to act on and no caret to remove if it reads the line a second time.
+- **What else `split` refuses.** It fails on a NUL, on a layer that isn't the command that you named, on a bare keyword or assignment at the start of a POSIX line, and on arguments that `join` would refuse to write on their line.
 
 For scripts:
 - **The round trip.** If `join_script` returns a line, `split_script` gives back exactly the steps.
-- **The line.** The claim gives the whole line, with each step's arguments as `join` writes them. One step with only arguments is joined or refused as those arguments are. No line begins with `-` or `+`.
-- **What's refused.** `join_script` fails exactly when the script has something that's listed above, or a layer can't carry it. That includes variables on those built-ins before the last step. The lists of bash's variables and built-ins are the package's own. `split_script` only returns steps that have none of those faults.
-- **No other operators.** In every line that `join_script` writes or `split_script` accepts, no outer layer finds anything to run, as above. Of the characters listed there, the innermost shell meets just those that spell the steps' links and redirections, in their order. That leaves out the digits in `2>` and `2>&1`, and which words the shell takes for variables or files. If the innermost layer takes arguments, the script is one step with only arguments, and no shell finds anything to run.
+- **The line.** What `join_script` writes is proved byte for byte, with each step's arguments as `join` writes them. One step with only arguments is joined or refused as those arguments are. No joined line begins with `-` or `+`.
+- **What's refused.** `join_script` fails exactly when the script has something that's listed above, or a layer can't carry it. `split_script` returns no steps with anything on that list. That includes variables on the built-ins that NOTES.md lists, before the last step. It isn't proved that no other variable outlasts its step.
+- **No other operators.** In every line that `join_script` writes or `split_script` accepts, the outer layers have no shell syntax, as above. The only operators in the innermost line are the steps' own links and redirections, in their order, and it has no substitution or bare `*` or `?`. That leaves out the digits in `2>` and `2>&1`, and which words the shell takes for variables or files. If the innermost layer takes arguments, the script is one step with only arguments, and no line has any shell syntax.
 
 The compiler also checks that none of these calls can start a program or reach anything else outside. Each result is proved to be UTF-8, and that's checked again on every call.
 
 ## What's only tested
 No proof can say that these rules are the ones that real shells follow.
-- That POSIX shells read lines as `split` does. test/hosts.sh runs joined lines through sh and bash, up to four shells deep and with `env` and `timeout` as layers that take arguments, along with random lines that `split` accepts. It also pastes joined lines into an interactive bash.
+- That POSIX shells read lines as `split` does. test/hosts.sh runs joined lines through sh and bash, up to four shells deep and with `env` and `timeout` as layers that take arguments, along with random lines that `split` accepts. It also pastes joined lines into an interactive bash, with line editing off. **bash is known to differ:** after a backslash and a Ctrl-A in double quotes, it runs a `\$(…)` that `split` and `split_script` take for plain text (REVIEWS.md, bug 1). So if you split a line to approve it, join the result and run that.
 - That a joined line means the same to a shell in the locales listed above. test/hosts.sh builds them with glibc's `localedef` and runs real shells in each, and drawn lines go through models of GBK and GB18030.
 - That Windows does. tests/windows_model.tests is a model of the C runtime, cmd.exe and batch files that shares no code with the package, and drawn lines and short ones are compared with it. It's the only check that `cmd /c` runs the command that was joined or split. `:windows` is also compared with Microsoft's examples and Python's `list2cmdline`. **Nothing has been run on Windows,** so a rule that the model and the package both have wrong would pass.
 - That `split` refuses a POSIX comment, `~`, `[…]` or `{…}`, and that it accepts ordinary lines that `join` didn't write. Its claims say exactly when it fails, but for these they use the reader's own table.
 - That a shell sets the variables and opens the files that a script's steps give, on the right streams. test/host_scripts.sh runs drawn scripts in sh and bash, up to three shells deep, along with random lines that `split_script` accepts, and values and files' names in those locales. Scripts under `:cmd` are only compared with the model.
-- That no other built-in keeps a variable or runs its value. test/host_variables.sh tries each of bash's, alone and after `command` or `builtin`.
+- That no other built-in keeps a variable or runs its value. test/host_variables.sh tries each of bash's, alone and after `command` or `builtin`. **It misses one that does:** `jobs -x export` is carried, and in bash it can do both (REVIEWS.md, bug 2).
 - That `split_script` accepts ordinary scripts that `join_script` didn't write.
 - The layer, step, part, position and cause that a failure gives.
