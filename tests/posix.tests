@@ -56,6 +56,23 @@ test "what a shell would expand or act on is refused" {
   }
 }
 
+test "in double quotes, a backslash before a Ctrl-A or a DEL is refused" {
+  convention = each(Convention.posix, Convention.posix_double)
+  byte = each("\x01", "\x7f")
+  expect split("echo \"\\{byte}\\$(>ran)\"", convention) fails Unreadable {
+    layer: 0,
+    flaw: :shell_syntax(6),
+  }
+
+  expect split("p \"a\\\\\\{byte}\"", convention) fails Unreadable { flaw: :shell_syntax(6), .. }
+}
+
+test "a backslash before a Ctrl-A or a DEL is carried if it's quoted itself" {
+  byte = each("\x01", "\x7f")
+  expect split(each("p \"\\\\{byte}\"", "p '\\{byte}'"), :posix) == ["p", "\\{byte}"]
+  expect join(["p", "\\{byte}"], :posix_double) == "p \"\\\\{byte}\""
+}
+
 test "the same characters are accepted where they're literal" {
   word =
     each("a#b", "HEAD~1", "--from=HEAD~1", "host:~/a", "[", "]", `{}`, `-I{}`, "!", "if", "A=b")

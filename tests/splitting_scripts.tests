@@ -106,6 +106,12 @@ test "nothing in a value may be expanded" {
   expect flaw_in("a; RANDOM='b[$(reboot)]' export RANDOM") == :shell_syntax(3)
 }
 
+test "in double quotes, no part of a step has a backslash before a Ctrl-A or a DEL" {
+  expect flaw_in("echo \"\\\x01\\$(>ran)\"") == :shell_syntax(6)
+  expect flaw_in("A=\"a\\\x7fb\" printenv A") == :shell_syntax(4)
+  expect flaw_in("a; b >\"\\\x01\"") == :shell_syntax(7)
+}
+
 test "a POSIX script needs no blanks around its redirections" {
   expect split_script("A=1 make B=2 2>err&&echo a2>f;echo '2'>f", :posix) == [
     Step {
