@@ -68,7 +68,9 @@ spec fn is_active(context: Context, byte: u8) -> Bool {
     :bare => byte is '$' | '`' | '*' | '?' | ';' | '&' | '|' | '<' | '>' | '(' | ')'
     :in_double => byte is '$' | '`'
     :ended => byte is not ' ' | '\t' | '\n'
-    :in_single | :escaped | :escaped_in_double => false
+    // bash uses these two bytes for escapes of its own, and doesn't keep them literal here.
+    :escaped_in_double => byte is '\x01' | '\x7f'
+    :in_single | :escaped => false
   }
 }
 

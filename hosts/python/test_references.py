@@ -27,6 +27,19 @@ def every_text(characters, longest):
         yield from map("".join, itertools.product(characters, repeat=size))
 
 
+def words_that_split():
+    """Words that `split` accepts, with their texts, which have each ASCII character in each quoting."""
+    quotes, befores, afters = ["", "'", '"'], ["", "a", "\\", "\\\\"], ["", "a", "\\$a", "\\\\"]
+    for quote, before, c, after in itertools.product(quotes, befores, ASCII + ["é"], afters):
+        word = quote + before + c + after + quote
+        try:
+            arguments = split(f"p {word} end", Convention.posix)
+        except Unreadable:
+            continue
+        if len(arguments) == 3 and arguments[2] == "end" and word == word.strip(" \t"):
+            yield word, arguments[1]
+
+
 def is_found_on_path(name):
     """However they're quoted, the rest are paths, built-in commands, or bash's names for jobs."""
     return name not in ["", ".", "..", ":", "["] and "/" not in name and not name.startswith("%")
@@ -157,6 +170,13 @@ class RealShells(unittest.TestCase):
             accepted += 1
             self.assert_shells_read(line, arguments)
         self.assertGreater(accepted, 1000)
+
+    def test_any_character_in_any_quoting_means_the_same_to_a_shell(self):
+        words, texts = zip(*words_that_split())
+        self.assertGreater(len(words), 5000)
+        for start in range(0, len(words), 100):
+            batch = slice(start, start + 100)
+            self.assert_shells_read(" ".join(["p", *words[batch]]), ["p", *texts[batch]])
 
     def test_a_line_that_splits_starts_the_same_program_in_a_shell(self):
         rng = random.Random(3)

@@ -13,7 +13,9 @@ from stet_argquote import (
     Convention, Layer, Link, Part, Redirection, ScriptRefused, Step, Unreadable, Variable,
     join_script, split_script,
 )
-from test_references import ASCII, BASH, CHARMAPS, POSIX, SHELLS, every_text, random_text
+from test_references import (
+    ASCII, BASH, CHARMAPS, POSIX, SHELLS, every_text, random_text, words_that_split,
+)
 
 LINKS = {None: "", Link.pipe: "|", Link.and_then: "&&", Link.or_else: "||", Link.then: ";"}
 SIGNS = {"input": "<", "output": ">", "append_output": ">>", "errors": "2>", "append_errors": "2>>"}
@@ -162,6 +164,25 @@ class RealShells(ShellTest):
                 accepted += 1
                 self.assert_shells_run(line, steps)
         self.assertGreater(accepted, 500)
+
+    def test_any_character_in_any_quoting_gives_a_shell_the_same_value_and_file(self):
+        words = list(enumerate(word for word, text in words_that_split() if "/" not in text))
+        for start in range(0, len(words), 1000):
+            batch = words[start : start + 1000]
+            line = " ".join(
+                [f"V{index}={word}" for index, word in batch]
+                + [shutil.which("printenv"), "-0"]
+                + [f"V{index}" for index, _ in batch]
+                + [f"2>{index}.{word}" for index, word in batch]
+            )
+            [step] = split_script(line, Convention.posix)
+            for shell in SHELLS:
+                output, errors, status, files = self.outcome(shell, line)
+                self.assertEqual((errors, status), (b"", 0))
+                values = output.decode().split("\0")[:-1]
+                for (_, word), (_, value), got in zip(batch, step.variables, values, strict=True):
+                    self.assertEqual(got, value, word)
+                self.assertEqual(set(files), set(files_of([step])))
 
 
 class Calls(unittest.TestCase):
