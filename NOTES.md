@@ -25,6 +25,7 @@
 - `:posix_double` closes and reopens its quotes between a character outside ASCII and an escape, as in `"é""\$"`, so that a shell in a locale such as GBK can't swallow the backslash. `split` always reads a line as UTF-8.
 - For GB18030, both POSIX conventions close and reopen their quotes between a character outside ASCII and a digit, if a closing quote or the backslash of an escape is written right after that digit. So `文1` is `'文''1'`, and `文12` is `'文12'`. In double quotes they also do so if a Ctrl-A (byte 1) follows the digit, since bash would drop it and could then run a `$(…)`.
 - The two POSIX conventions split alike, and each reads all of a shell's quotes and escapes, apart from bash's `$'…'` and `$"…"`.
+- In double quotes, an unescaped backslash right before a Ctrl-A or a DEL (byte 127) is `:shell_syntax`, at that backslash, since bash misreads it. `join` never writes one, so it refuses no argument for this.
 - Anything outside ASCII is quoted, and so are `~`, `#`, `!` and `^` in any position. Arguments and lines have to be UTF-8.
 - A program's name is quoted if it looks like a keyword or an assignment, such as `if`, `time` or `A=b`, and `split` refuses a line that begins with a bare one. To set a variable, use a script or `env`.
 - In every convention, a program's name is quoted if it begins with `-` or `+`, so that `ssh` or `sh -c` can't take the line for an option. `split` refuses a nested line that begins with either even after `sh -c --`, where it would do no harm.

@@ -151,7 +151,7 @@ For arguments:
   - If every convention is POSIX, it refuses only a NUL, or no arguments after a layer that takes them.
   - If every layer takes a line, commands that can be carried alone can be nested. The exceptions are all on Windows: a layer that's cmd.exe, a batch file or an empty command; a `%` or a line break anywhere inside a `:cmd` layer; and an operator or a caret that a `:cmd` layer without .exe or .com would find outside quotes.
 - **No shell syntax.** In every line that `join` writes or `split` accepts:
-  - Under POSIX, there's no unclosed quote, no bare `; & | < > ( ) * ?`, and nothing but blanks after a bare line break. Every `$` and backtick is escaped or in single quotes.
+  - Under POSIX, there's no unclosed quote, no bare `; & | < > ( ) * ?`, and nothing but blanks after a bare line break. Every `$` and backtick is escaped or in single quotes. In double quotes, no unescaped backslash comes right before a Ctrl-A or a DEL.
   - Under `:cmd`, there's no `%` or line break, and every `& | < > ( )` is in quotes or has a caret.
   - Under `:windows` and `:cmd`, if the program is cmd.exe or a batch file, it gets no `% ^ & | < >` or line break, even in quotes.
   - Under `:cmd`, unless the program ends in .exe or .com, cmd.exe finds no operator to act on and no caret to remove if it reads the line a second time.
@@ -167,7 +167,7 @@ The compiler also checks that none of these calls can start a program or reach a
 
 ## What's only tested
 No proof can say that these rules are the ones that real shells follow.
-- That POSIX shells read lines as `split` does. test/hosts.sh runs joined lines through sh and bash, up to four shells deep and with `env` and `timeout` as layers that take arguments, along with random lines that `split` accepts. It also pastes joined lines into an interactive bash, with line editing off. **bash is known to differ:** after a backslash and a Ctrl-A in double quotes, it runs a `\$(…)` that `split` and `split_script` take for plain text (REVIEWS.md, bug 1). So if you split a line to approve it, join the result and run that.
+- That POSIX shells read lines as `split` does. test/hosts.sh runs joined lines through sh and bash, up to four shells deep and with `env` and `timeout` as layers that take arguments, along with random lines that `split` accepts, and each ASCII character in each quoting. It also pastes joined lines into an interactive bash, with line editing off. A shell may still read a line in some way that no test has found, so **if you split a line to approve it, join the result and run that.**
 - That a joined line means the same to a shell in the locales listed above. test/hosts.sh builds them with glibc's `localedef` and runs real shells in each, and drawn lines go through models of GBK and GB18030.
 - That Windows does. tests/windows_model.tests is a model of the C runtime, cmd.exe and batch files that shares no code with the package, and drawn lines and short ones are compared with it. It's the only check that `cmd /c` runs the command that was joined or split. `:windows` is also compared with Microsoft's examples and Python's `list2cmdline`. **Nothing has been run on Windows,** so a rule that the model and the package both have wrong would pass.
 - That `split` refuses a POSIX comment, `~`, `[…]` or `{…}`, and that it accepts ordinary lines that `join` didn't write. Its claims say exactly when it fails, but for these they use the reader's own table.

@@ -321,6 +321,8 @@ table step(mode: Mode, byte: u8, starts_value: Bool) -> Step {
 
   :escape_in_quotes  | '\n'                      | _    => :skip(:double_quoted)
   :escape_in_quotes  | '$' or '`' or '"' or '\\' | _    => :keep(:double_quoted)
+  // After these, bash may drop a byte, or miss the next escape and run a $(…).
+  :escape_in_quotes  | '\x01' or '\x7f'          | _    => :refuse
   :escape_in_quotes  | _                         | _    => :keep_with_backslash(:double_quoted)
   :escape_between    | '\n'                      | _    => :skip(:between)
   :escape_between    | _                         | _    => :keep(:word)
@@ -421,7 +423,11 @@ fn split_words(line: [u8]) -> List<List<u8>> fails Flaw {
         has_equals = false
         mode = next
       }
-      :refuse => fail :shell_syntax(if mode is :double_quoted { at } else { opened_at })
+      :refuse => fail :shell_syntax(match mode {
+        :double_quoted => at
+        :escape_in_quotes => at - 1
+        else => opened_at
+      })
     }
 
     if byte == '=' { has_equals = true }
