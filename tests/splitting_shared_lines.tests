@@ -91,6 +91,25 @@ test "what follows a layer's command may look like an option, a keyword or a var
   check([name, "ls"], [sudo], "sudo -u app {name} ls")
 }
 
+test "a program that its layer could take for an option or a variable isn't split" {
+  rest = each("-u root ls", "A=b p", "+x", `'-u' root ls`, `A\=b p`)
+  expect split("sudo -u app {rest}", :posix, through: [sudo]) fails Unreadable {
+    layer: 0,
+    flaw: :wrong_command,
+  }
+
+  through = [ssh, sudo, each(sudo, ssh)]
+  expect split("ssh web1 \"sudo -u app {rest}\"", :posix, through) fails Unreadable {
+    layer: 1,
+    flaw: :wrong_command,
+  }
+}
+
+test "options and variables are carried after the program, and in a layer's own command" {
+  check(["env", "A=b", "p", "-l"], [sudo], "sudo -u app env A=b p -l")
+  check(["p"], [sudo, taking_arguments("env -i A=b")], "sudo -u app env -i A=b p")
+}
+
 test "a line isn't split if the layer's batch file would run part of it" {
   through = [taking_arguments("npx", :cmd), sudo]
   expect split("npx sudo -u app a^&calc", :posix, through) fails Unreadable {
