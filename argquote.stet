@@ -147,6 +147,27 @@ pub proof fn splits_back(arguments: [Text], convention: Convention, through: [La
   }
 }
 
+// In a line that splits, and so in any joined line, no layer that takes arguments finds an option
+// or a variable where the next program should be.
+pub proof fn layers_find_a_program(
+  line: Str,
+  convention: Convention,
+  through: [Layer],
+  depth: Int,
+) {
+  require 0 <= depth < through.size, through[depth].takes_arguments
+
+  spec layer = through[depth]
+  claim if split(line, convention, through) returns _ {
+    split(line, layer.convention, through[..depth]) returns words
+      and words.get(layer.command.size) is some(next)
+      and next.get(0) is not some('-' | '+')
+      and not next.has('=')
+  }
+
+  reads_outer_layers(line.bytes, convention, through, depth)
+}
+
 // Through ordinary layers, a command is only refused if one of the commands would be by itself, if
 // cmd.exe would meet a % or a line break further in, or if a layer that may be a batch file would
 // find an operator outside quotes in the line that it's given.
@@ -353,6 +374,11 @@ fn first_sharing(outer: [Layer]) -> Int {
 
 fn ends_in_arguments(through: [Layer]) -> Bool {
   through.last() is some(last) and last.takes_arguments
+}
+
+// The convention of the command that's nested in the layer at `depth`.
+spec fn convention_inside(through: [Layer], depth: Int, innermost: Convention) -> Convention {
+  if through.get(depth + 1) is some(next) { next.convention } else { innermost }
 }
 
 // Blames the argument at `position` in the line that's shared from the layer at `start`.

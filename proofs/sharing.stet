@@ -104,6 +104,11 @@ proof fn reads_outer_layers(line: [u8], convention: Convention, through: [Layer]
     innermost_line(line, through[..depth + 1]) is not none
   }
 
+  claim if arguments_in(line, convention, through) is not none {
+    arguments_in(line, convention_inside(through, depth, convention), through[..depth + 1])
+      is not none
+  }
+
   if depth < through.size - 1 {
     reads_outer_layers(
       line,

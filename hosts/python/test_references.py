@@ -120,6 +120,21 @@ class RealShells(unittest.TestCase):
                 conventions = list(Convention) if takes_arguments else POSIX
             self.assert_shells_read(join(arguments, rng.choice(conventions), through), arguments)
 
+    def test_a_program_that_takes_arguments_starts_any_name_that_is_carried(self):
+        names = [c + "a" for c in ASCII] + ["a" + c for c in ASCII]
+        commands = [[shutil.which("env")], [shutil.which("timeout"), "30"]]
+        carried = 0
+        for name, command in itertools.product(filter(is_found_on_path, names), commands):
+            through = [Layer(Convention.posix, command, takes_arguments=True)]
+            try:
+                line = join([name, "p"], Convention.posix, through)
+            except Refused:
+                continue
+            carried += 1
+            self.add_program(name)
+            self.assert_shells_read(line, [name, "p"])
+        self.assertGreater(carried, 240 * len(commands))
+
     @unittest.skipUnless(shutil.which("localedef"), "the locales are built by glibc's localedef")
     def test_shells_in_other_locales(self):
         # Whether a character's last byte begins another depends on its own bytes, and those before.
