@@ -60,20 +60,22 @@ import deploy/argquote { Layer }
 test "through ssh and sudo" {
   route = [
     Layer { convention: :posix, command: ["ssh", "web1"] },
-    Layer { convention: :posix, command: ["sudo", "-u", "app", "--"], takes_arguments: true },
+    Layer { convention: :posix, command: ["sudo", "-u", "app"], takes_arguments: true },
   ]
   line = argquote.join(["ls", "/srv/my app"], :posix, through: route)
-  expect line == `ssh web1 "sudo -u app -- ls '/srv/my app'"`
+  expect line == `ssh web1 "sudo -u app ls '/srv/my app'"`
   expect argquote.split(line, :posix, through: route) == ["ls", "/srv/my app"]
 }
 ```
 
 In Python, write `Layer(Convention.posix, ["timeout", "30"], takes_arguments=True)`.
 
-The layer's command and the nested arguments are written, or refused, as one command in the layer's convention. The nested command's own convention isn't used. No word is added, so **end the command with `--` if it could take more options.** Otherwise the arguments `-u`, `root`, `ls` are joined and split like any others, and `sudo` takes the first two for its own.
+The layer's command and the nested arguments are written, or refused, as one command in the layer's convention. The nested command's own convention isn't used. No word is added.
+
+The first word after the layer is refused with `:option_or_variable` if it begins with `-` or `+`, or has a `=`, since the layer could take it for its own, as `env` does `-S` and `A=b`. That goes for the next layer's command too. Put options and variables in the layer's own command, or begin the arguments with `env`.
 
 - Failures count layers of both kinds. A refused argument is blamed at the layer and position where you gave it. If there are none to follow the layer, that's `:no_arguments`.
-- `split` fails with `:wrong_command`, at that layer, unless its command comes first and at least one argument follows. A line that can't be read is blamed on the outermost layer that shares it.
+- `split` fails with `:wrong_command`, at that layer, unless its command comes first and is followed by at least one argument, the first of which isn't such a word. A line that can't be read is blamed on the outermost layer that shares it.
 - If the innermost layer takes arguments, there's no shell to read a script, so it has to be one step with only arguments. For any other script, add a layer such as `sh -c` after it.
 
 ## Scripts
@@ -132,7 +134,7 @@ A layer that takes a line carries or refuses the script's as it does any other a
 - A shell's built-in commands can change later steps, as `cd` and `exec` do. cmd.exe's `echo` and `set` take in the blank before a link or a redirection.
 - A shell or a program may give a name a meaning of its own, as bash does the variable `BASH_ENV` and the file `/dev/tcp/host/80`, or Windows the file `nul`.
 - A layer has to pass on its line, or each of its arguments, whole. `ssh` runs together everything after the host, so `ssh web1 sudo sh -c` is two layers: `["ssh", "web1"]` and `["sudo", "sh", "-c"]`. For the same reason, never mark `ssh` or `eval` as taking arguments.
-- A layer that takes arguments may give the first a meaning of its own, as `env` and `sudo` do `A=b`.
+- A layer that takes arguments has to have all of its own in its command. `timeout` without a duration would take the program for one.
 - Lines are UTF-8, and a shell in another locale may take a quote for part of a character. Joined lines have been tried with dash and bash 5.2 on glibc, in the C, UTF-8, GB18030, GBK, Big5, Windows-31J (Shift JIS), EUC-JP and EUC-KR locales. **Nothing is promised for others.** EUC-TW is known to be unsafe: there bash misses the quote after `中厡`, and may run part of the next argument. `split` reads only UTF-8, so it accepts `'文1'`, which bash misreads in GB18030.
 - `:cmd` is for cmd.exe's default settings, so `!` is carried. With delayed expansion turned on, by `/v:on` or in a batch file, it expands `!NAME!`.
 - A `:cmd` line is the command itself. If you hand it to `cmd /c` yourself, write `cmd /s /c "LINE"`, so that the quotes it strips are your own.
@@ -141,14 +143,14 @@ A layer that takes a line carries or refuses the script's as it does any other a
 ## What's proved
 These hold for every call that returns, so they leave out running out of memory. Each holds through any mix of the two kinds of layer, in any conventions, unless it says otherwise. They share two limits:
 - **They go by the package's own account of each shell:** where its quotes begin and end, and which characters, keywords, variables and built-ins are special. That real shells agree is [only tested](#whats-only-tested), and bash is known to differ in two ways.
-- **A layer that takes arguments counts as one command with all that follows it on its line.** That's judged by the outermost convention on the line, and only its first word counts as a program. So nothing is proved about an option, a cmd.exe or a batch file that comes after such a layer.
+- **A layer that takes arguments counts as one command with all that follows it on its line.** That's judged by the outermost convention on the line, and only its first word counts as a program. So nothing is proved about a cmd.exe or a batch file that comes after such a layer.
 
 For arguments:
 - **The round trip.** If `join` returns a line, `split` gives back exactly the arguments, including empty ones.
 - **What's bare.** `join` leaves an argument bare exactly when it isn't empty and is safe in its position. How it quotes the others is proved too, byte for byte.
-- **No options.** No line that `join` writes begins with `-` or `+`, and nor does a nested line that `split` accepts. So `ssh` or `sh -c` can't take a nested line for one of its own options.
+- **No options.** No line that `join` writes begins with `-` or `+`, and nor does a nested line that `split` accepts. So `ssh` or `sh -c` can't take a nested line for one of its own options. In those lines, the first word after a layer that takes arguments doesn't begin with either, and has no `=`.
 - **What `join` refuses.** It fails exactly when a command, along with what's nested in it, has something that's listed above as refused. That includes recognizing cmd.exe and batch files by name.
-  - If every convention is POSIX, it refuses only a NUL, or no arguments after a layer that takes them.
+  - If every convention is POSIX, it refuses only a NUL, or a layer that takes arguments and is followed by none, or first by one that begins with `-` or `+` or has a `=`.
   - If every layer takes a line, commands that can be carried alone can be nested. The exceptions are all on Windows: a layer that's cmd.exe, a batch file or an empty command; a `%` or a line break anywhere inside a `:cmd` layer; and an operator or a caret that a `:cmd` layer without .exe or .com would find outside quotes.
 - **No shell syntax.** In every line that `join` writes or `split` accepts:
   - Under POSIX, there's no unclosed quote, no bare `; & | < > ( ) * ?`, and nothing but blanks after a bare line break. Every `$` and backtick is escaped or in single quotes. In double quotes, no unescaped backslash comes right before a Ctrl-A or a DEL.
@@ -167,7 +169,7 @@ The compiler also checks that none of these calls can start a program or reach a
 
 ## What's only tested
 No proof can say that these rules are the ones that real shells follow.
-- That POSIX shells read lines as `split` does. test/hosts.sh runs joined lines through sh and bash, up to four shells deep and with `env` and `timeout` as layers that take arguments, along with random lines that `split` accepts, and each ASCII character in each quoting. It also pastes joined lines into an interactive bash, with line editing off. A shell may still read a line in some way that no test has found, so **if you split a line to approve it, join the result and run that.**
+- That POSIX shells read lines as `split` does. test/hosts.sh runs joined lines through sh and bash, up to four shells deep and with `env` and `timeout` as layers that take arguments, which are also handed programs with odd names. It does so too for random lines that `split` accepts, and each ASCII character in each quoting. It also pastes joined lines into an interactive bash, with line editing off. A shell may still read a line in some way that no test has found, so **if you split a line to approve it, join the result and run that.**
 - That a joined line means the same to a shell in the locales listed above. test/hosts.sh builds them with glibc's `localedef` and runs real shells in each, and drawn lines go through models of GBK and GB18030.
 - That Windows does. tests/windows_model.tests is a model of the C runtime, cmd.exe and batch files that shares no code with the package, and drawn lines and short ones are compared with it. It's the only check that `cmd /c` runs the command that was joined or split. `:windows` is also compared with Microsoft's examples and Python's `list2cmdline`. **Nothing has been run on Windows,** so a rule that the model and the package both have wrong would pass.
 - That `split` refuses a POSIX comment, `~`, `[…]` or `{…}`, and that it accepts ordinary lines that `join` didn't write. Its claims say exactly when it fails, but for these they use the reader's own table.

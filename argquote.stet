@@ -113,7 +113,7 @@ export fn join(arguments: [Text], convention: Convention, through: [Layer] = [])
 // Undoes `join`, and reads lines that were quoted in other ways too. It fails if a line is
 // malformed, if a shell would do more with it than remove its quoting, or if a layer isn't its
 // command followed by what it takes. That's one line, which mustn't begin with - or + as an option
-// does, or else at least one argument.
+// does, or else at least one argument, the first of which mustn't either, or have a =.
 export fn split(line: Str, convention: Convention, through: [Layer] = []) -> List<Text>
     fails Unreadable uses nothing {
   spec whole = arguments_in(line.bytes, convention, through)
@@ -197,7 +197,8 @@ pub proof fn layers_refuse_nothing_more(
   }
 }
 
-// Under POSIX, layers of both kinds refuse only a NUL, or no arguments where a layer takes some.
+// Under POSIX, layers of both kinds refuse only a NUL, or anything but a program's name after a
+// layer that takes arguments.
 pub proof fn posix_layers_refuse_nothing_more(
   arguments: [Text],
   convention: Convention,
@@ -207,7 +208,7 @@ pub proof fn posix_layers_refuse_nothing_more(
   require every layer in through { layer.convention is :posix | :posix_double }
 
   spec words = bytes_of(arguments)
-  claim if is_free_of_nul(words, through) and (words.size > 0 or has_own_line(through)) {
+  claim if is_free_of_nul(words, through) and has_programs(words, convention, through) {
     can_nest(words, convention, through)
   } by {
     nests_under_posix(words, convention, through)
@@ -327,10 +328,37 @@ fn join_shared(arguments: [Text], convention: Convention, outer: [Layer]) -> Tex
     outer,
     start,
   )
-  join_layer(command, outer[start].convention, start) catch refused {
+  line = join_layer(command, outer[start].convention, start) catch refused {
     fail where_given(refused.argument, refused.reason, outer, start)
   }
+
+  check_nested(command, outer, start)
+  line
 }
+
+// Fails if a layer, from `start` on, can't be given what follows it in their shared `command`.
+fn check_nested(command: [Text], outer: [Layer], start: Int) fails Refused {
+  spec own = commands_of(outer[start..])
+  spec words = bytes_of(command)[own.size..]
+  proved require shares_from(outer, start)
+  proved require own.size < command.size and bytes_of(command)[..own.size] == own
+  claim succeeds == can_all_follow(words, outer)
+
+  var at = 0
+  for depth in start..outer.size {
+    invariant at + commands_of(outer[depth..]).size == own.size
+    invariant bytes_of(command)[at..] == commands_of(outer[depth..]) + words
+    invariant can_all_follow(bytes_of(command)[at..], outer[..depth])
+
+    proof begins_with_first_command(outer, depth)
+    proof follows_outer_layers(words, outer, depth + 1)
+    at += outer[depth].command.size
+    if may_be_for_layer(command[at]) { fail where_given(at, :option_or_variable, outer, start) }
+  }
+}
+
+// Whether a layer could take the word after its command for its own, as env does -S and A=b.
+fn may_be_for_layer(word: Str) -> Bool { looks_like_option(word) or word.has('=') }
 
 // Returns the arguments of the command that's inside the layers of `outer`, given the line it's on.
 fn split_shared(line: Str, convention: Convention, outer: [Layer]) -> List<Text> fails Unreadable {
@@ -346,11 +374,8 @@ fn split_shared(line: Str, convention: Convention, outer: [Layer]) -> List<Text>
   proof reads_sharing_layers(line.bytes, convention, outer, start)
   var arguments = split_layer(line, outer[start].convention, start), at = 0
   for depth in start..outer.size {
-    invariant arguments_sharing(
-      line.bytes,
-      if depth < outer.size { outer[depth].convention } else { convention },
-      outer[..depth],
-    ) == bytes_of(arguments)[at..]
+    invariant arguments_sharing(line.bytes, convention_at(depth, convention, outer), outer[..depth])
+      == bytes_of(arguments)[at..]
 
     proof reads_sharing_layers(line.bytes, convention, outer, depth + 1)
     command = outer[depth].command
@@ -359,6 +384,7 @@ fn split_shared(line: Str, convention: Convention, outer: [Layer]) -> List<Text>
     }
 
     at += command.size
+    if may_be_for_layer(arguments[at]) { fail Unreadable { layer: depth, flaw: :wrong_command } }
   }
 
   arguments.split_off(at)
@@ -376,9 +402,9 @@ fn ends_in_arguments(through: [Layer]) -> Bool {
   through.last() is some(last) and last.takes_arguments
 }
 
-// The convention of the command that's nested in the layer at `depth`.
-spec fn convention_inside(through: [Layer], depth: Int, innermost: Convention) -> Convention {
-  if through.get(depth + 1) is some(next) { next.convention } else { innermost }
+// The own convention of the command at `depth`, which is a layer's or else the innermost.
+fn convention_at(depth: Int, innermost: Convention, through: [Layer]) -> Convention {
+  if through.get(depth) is some(layer) { layer.convention } else { innermost }
 }
 
 // Blames the argument at `position` in the line that's shared from the layer at `start`.
@@ -520,13 +546,28 @@ spec fn is_free_of_nul(words: [List<u8>], through: [Layer]) -> Bool {
   }
 }
 
+// After each layer that takes arguments there's a word, which looks like no option or variable.
+spec fn has_programs(words: [List<u8>], convention: Convention, through: [Layer]) -> Bool {
+  decreases through.size
+
+  last = through.last() else return true
+  (if last.takes_arguments {
+    words.size > 0 and words[0].first() is not some('-' | '+') and not words[0].has('=')
+  })
+    and has_programs(
+      words_around(words, convention, last),
+      last.convention,
+      through[..through.size - 1],
+    )
+}
+
 // Each line can carry the commands that share it, along with the line that's nested in it. A layer
-// that takes arguments is given at least one.
+// that takes arguments is given ones that can follow it.
 spec fn can_nest(words: [List<u8>], convention: Convention, through: [Layer]) -> Bool {
   decreases through.size
 
   last = through.last() else return can_carry(convention, words)
-  (if last.takes_arguments { words.size > 0 } else { can_carry(convention, words) })
+  (if last.takes_arguments { can_follow(words) } else { can_carry(convention, words) })
     and can_nest(
       words_around(words, convention, last),
       last.convention,
@@ -540,8 +581,13 @@ spec fn can_share(words: [List<u8>], convention: Convention, through: [Layer]) -
 
   if has_own_line(through) { return can_carry(convention, words) }
   last = through[through.size - 1]
-  words.size > 0
+  can_follow(words)
     and can_share(bytes_of(last.command) + words, last.convention, through[..through.size - 1])
+}
+
+// These words can follow a layer that takes arguments.
+spec fn can_follow(words: [List<u8>]) -> Bool {
+  words.first() is some(program) and program.first() is not some('-' | '+') and not program.has('=')
 }
 
 // The command inside these layers shares its line with none of them.
@@ -592,7 +638,10 @@ spec fn arguments_in(line: [u8], convention: Convention, through: [Layer]) -> Li
   last = through.last() else return words_in(line, convention)
   given =
     try words_given_to(last, try arguments_in(line, last.convention, through[..through.size - 1]))
-  if last.takes_arguments { return given }
+  if last.takes_arguments {
+    return if can_follow(given) { given } else { none }
+  }
+
   [nested] = given else return none
   proof splits_what_it_carries(nested, convention)
   if nested.first() is some('-' | '+') { none } else { words_in(nested, convention) }

@@ -29,6 +29,8 @@ pub type Reason =
   | quote_in_file_name
   // The step runs a built-in command that may leave this variable set for later steps.
   | outlasts_step
+  // It's the first word after a layer that takes arguments, and begins with - or +, or has a =.
+  | option_or_variable
 
 pub Reason is Shown {
   fn text(self) -> LogLine {
@@ -47,6 +49,7 @@ pub Reason is Shown {
       :empty_file_name => "a file's name can't be empty"
       :quote_in_file_name => "a file's name can't have a double quote on Windows"
       :outlasts_step => "the shell may leave it set for later steps"
+      :option_or_variable => "the layer before it could take it for an option or a variable"
     }
   }
 }
@@ -60,7 +63,8 @@ pub type Flaw =
   // A shell would expand or act on what's here, so the arguments can't be known.
   | shell_syntax(Int)
   // The line isn't its layer's command followed by exactly one argument, or that's an option. If
-  // the layer takes arguments, it isn't that command followed by at least one.
+  // the layer takes arguments, it isn't that command followed by at least one, or the first could
+  // be an option or a variable.
   | wrong_command
   // The program is cmd.exe or may be a batch file, which would change an argument or run some of
   // it.

@@ -24,7 +24,7 @@ proof fn nests_in_outermost(words: [List<u8>], convention: Convention, through: 
 proof fn nests_under_posix(words: [List<u8>], convention: Convention, through: [Layer]) {
   require convention is :posix | :posix_double
   require every layer in through { layer.convention is :posix | :posix_double }
-  require is_free_of_nul(words, through), words.size > 0 or has_own_line(through)
+  require is_free_of_nul(words, through), has_programs(words, convention, through)
   decreases through.size
   claim can_nest(words, convention, through)
 

@@ -18,7 +18,18 @@ spec fn around_line(outer: [Layer]) -> [Layer] {
 spec fn arguments_sharing(line: [u8], convention: Convention, outer: [Layer]) -> List<List<u8>>? {
   if has_own_line(outer) { return words_in(line, convention) }
   last = outer[outer.size - 1]
-  words_given_to(last, try arguments_sharing(line, last.convention, outer[..outer.size - 1]))
+  given =
+    try words_given_to(last, try arguments_sharing(line, last.convention, outer[..outer.size - 1]))
+  if can_follow(given) { given } else { none }
+}
+
+// Each layer on that line can be followed by all that's after it.
+spec fn can_all_follow(words: [List<u8>], outer: [Layer]) -> Bool {
+  decreases outer.size
+
+  if has_own_line(outer) { return true }
+  last = outer[outer.size - 1]
+  can_follow(words) and can_all_follow(bytes_of(last.command) + words, outer[..outer.size - 1])
 }
 
 spec fn commands_of(layers: [Layer]) -> List<List<u8>> {
@@ -29,6 +40,27 @@ proof fn ends_with_last_command(outer: [Layer], start: Int) {
   require 0 <= start < outer.size
   claim commands_of(outer[start..])
     == commands_of(outer[..outer.size - 1][start..]) + bytes_of(outer[outer.size - 1].command)
+}
+
+proof fn begins_with_first_command(outer: [Layer], start: Int) {
+  require 0 <= start < outer.size
+  claim commands_of(outer[start..])
+    == bytes_of(outer[start].command) + commands_of(outer[start + 1..])
+}
+
+proof fn follows_outer_layers(words: [List<u8>], outer: [Layer], depth: Int) {
+  require 0 <= depth <= outer.size,
+    every inner in depth..outer.size { outer[inner].takes_arguments }
+  decreases outer.size
+  claim if can_all_follow(words, outer) {
+    can_all_follow(commands_of(outer[depth..]) + words, outer[..depth])
+  }
+
+  if depth < outer.size {
+    last = outer[outer.size - 1]
+    ends_with_last_command(outer, depth)
+    follows_outer_layers(bytes_of(last.command) + words, outer[..outer.size - 1], depth)
+  }
 }
 
 proof fn joins_as_one_command(
@@ -45,7 +77,7 @@ proof fn joins_as_one_command(
   claim nested_line(words, convention, outer)
     == nested_line(command, outer[start].convention, outer[..start])
   claim can_nest(words, convention, outer)
-    == can_nest(command, outer[start].convention, outer[..start])
+    == (can_all_follow(words, outer) and can_nest(command, outer[start].convention, outer[..start]))
 
   ends_with_last_command(outer, start)
   if start < outer.size - 1 {
@@ -68,7 +100,8 @@ proof fn strips_commands(
 ) {
   require shares_from(outer, start), start < outer.size, words.size > 0
   decreases outer.size
-  claim if words_in(line, outer[start].convention) == commands_of(outer[start..]) + words {
+  claim if words_in(line, outer[start].convention) == commands_of(outer[start..]) + words
+      and can_all_follow(words, outer) {
     arguments_sharing(line, convention, outer) == words
   }
 
@@ -105,7 +138,7 @@ proof fn reads_outer_layers(line: [u8], convention: Convention, through: [Layer]
   }
 
   claim if arguments_in(line, convention, through) is not none {
-    arguments_in(line, convention_inside(through, depth, convention), through[..depth + 1])
+    arguments_in(line, convention_at(depth + 1, convention, through), through[..depth + 1])
       is not none
   }
 

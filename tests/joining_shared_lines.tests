@@ -1,6 +1,6 @@
 // Joins through layers that take arguments.
 
-import argquote { Convention, Layer, Refused, join }
+import argquote { Convention, Layer, Reason, Refused, join }
 import ./routes { RouteSample, route, taking_arguments, taking_line }
 import ./samples { Sample, texts }
 
@@ -20,9 +20,9 @@ test "arguments follow their layer's command, in its convention and not their ow
 
 test "only a shared line's first word is quoted as a program's name" {
   name = each("if", "A=b", "-x", "+x")
-  expect join([name], :posix, through: [sudo]) == "sudo -u app {name}"
-  expect join([name], :posix, through: [taking_arguments(name)]) == "'{name}' {name}"
-  expect join([name], :posix, through: [taking_arguments("")]) == "'{name}'"
+  expect join(["if", name], :posix, through: [sudo]) == "sudo -u app if {name}"
+  expect join(["if"], :posix, through: [taking_arguments(name)]) == "'{name}' if"
+  expect join(["if"], :posix, through: [taking_arguments("")]) == "'if'"
 }
 
 test "a program that its layer could take for an option or a variable is refused" {
@@ -39,7 +39,7 @@ test "a program that its layer could take for an option or a variable is refused
   expect join(each(cases), each(Convention.all), through) fails Refused {
     layer: 1,
     argument: 0,
-    ..,
+    reason: :option_or_variable,
   }
 }
 
@@ -49,7 +49,7 @@ test "that program may be another layer's, or a line that follows no command" {
   expect join(["p", "a=b"], :posix, through: [ssh, sudo, inner]) fails Refused {
     layer: 2,
     argument: 0,
-    ..,
+    reason: :option_or_variable,
   }
 }
 
@@ -114,11 +114,28 @@ test "a batch file or cmd.exe reads the arguments that follow it again" {
   ]) fails Refused { layer: 1, argument: 0, reason: :reread_by_cmd }
 }
 
-// What users did by hand, with no route.
+// What users did by hand, with no route, along with a look at each word that follows a layer.
 fn pasted(arguments: [Text], convention: Convention, through: [Layer]) -> Text fails Refused {
-  last = through.last() else return join(arguments, convention)
-  nested: List<Text> = if last.takes_arguments { arguments } else { [join(arguments, convention)] }
-  pasted(last.command + nested, last.convention, through[..through.size - 1])
+  var command = copy arguments, reader = convention, refusal: Reason? = none
+  for layer in reverse through {
+    if not layer.takes_arguments {
+      command = [pasted_line(command, reader, refusal)]
+    } else if command[0].starts_with("-") or command[0].starts_with("+") or command[0].has('=') {
+      refusal = :option_or_variable
+    }
+
+    command = layer.command + command
+    reader = layer.convention
+  }
+
+  pasted_line(command, reader, refusal)
+}
+
+// The line's own faults come first.
+fn pasted_line(command: [Text], reader: Convention, refusal: Reason?) -> Text fails Refused {
+  line = join(command, reader)
+  if refusal is some(reason) { fail Refused { layer: 0, argument: 0, reason } }
+  line
 }
 
 test "a drawn route joins or refuses as pasting its commands by hand does" (

@@ -23,10 +23,10 @@ test "one step with only arguments follows a layer's command" {
     "sudo -u app ls '/srv/my app'",
   )
   check(
-    [Step { arguments: ["A=1", "&&", ">"] }],
+    [Step { arguments: ["a", "A=1", "&&", ">"] }],
     :posix,
     [ssh, sudo],
-    `ssh web1 "sudo -u app A=1 '&&' '>'"`,
+    `ssh web1 "sudo -u app a A=1 '&&' '>'"`,
   )
 }
 
@@ -59,6 +59,17 @@ test "a script with no arguments can't follow a layer's command" {
     part: :argument,
     position: 0,
     reason: :no_arguments,
+  }
+}
+
+test "a step's program can't look like an option or a variable to its layer" {
+  steps = [Step { arguments: [each("-u", "A=1"), "a"] }]
+  expect join_script(steps, :posix, through: [sudo]) fails ScriptRefused {
+    layer: 1,
+    step: 0,
+    part: :argument,
+    position: 0,
+    reason: :option_or_variable,
   }
 }
 
@@ -123,7 +134,7 @@ test "syntax after a layer's arguments belongs to the shell outside it, so it is
 test "a script's layer has to be its command and at least one argument" {
   through = [sudo] + List.filled(each(0, 1), ssh)
   expect split_script(
-    each("sudo -u app", "sudo -u root ssh web1 a"),
+    each("sudo -u app", "sudo -u root ssh web1 a", "sudo -u app A=1 ssh web1 a"),
     :posix,
     through,
   ) fails Unreadable { layer: 0, flaw: :wrong_command }

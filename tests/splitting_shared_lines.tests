@@ -86,9 +86,8 @@ test "a layer that takes a line still takes just one, after a layer that takes a
   expect split("sudo -u app {rest}", :posix, through: [sudo, ssh]) fails Unreadable { layer, flaw }
 }
 
-test "what follows a layer's command may look like an option, a keyword or a variable" {
-  name = each("-u", "+x", "if", "A=b")
-  check([name, "ls"], [sudo], "sudo -u app {name} ls")
+test "what follows a layer's command may look like a keyword" {
+  check(["if", "ls"], [sudo], "sudo -u app if ls")
 }
 
 test "a program that its layer could take for an option or a variable isn't split" {
