@@ -1,0 +1,83 @@
+// A Windows command after a layer that takes arguments.
+
+import argquote {
+  Convention, Layer, Reason, Refused, ScriptRefused, Step, Unreadable, join, join_script, split,
+  split_script,
+}
+import ./routes { taking_arguments, taking_line }
+
+const sudo: Layer = taking_arguments("sudo -u app")
+const docker: Layer = taking_arguments("docker.exe exec db", :windows)
+
+test "a layer doesn't hide a batch file" {
+  cases: List<(Convention, Text, Text)> = [
+    (:cmd, "npm", `psexec.exe npm ^"a\^"^&calc^"`),
+    (:windows, "npm.cmd", `psexec.exe npm.cmd "a\"&calc"`),
+  ]
+  (convention, program, line) = each(cases)
+  through = [taking_arguments("psexec.exe", convention)]
+  arguments = [program, `a"&calc`]
+  expect join(arguments, convention, through) fails Refused {
+    layer: 1,
+    argument: 1,
+    reason: :reread_by_cmd,
+  }
+
+  expect join_script([Step { arguments }], convention, through) fails ScriptRefused {
+    layer: 1,
+    step: 0,
+    part: :argument,
+    position: 1,
+    reason: :reread_by_cmd,
+  }
+
+  unreadable = Unreadable { layer: 1, flaw: :reread_by_cmd }
+  expect split(line, convention, through) fails unreadable
+  expect split_script(line, convention, through) fails unreadable
+}
+
+test "a layer doesn't hide a cmd.exe that takes a line" {
+  through = [taking_arguments("psexec.exe", :windows), taking_line("cmd /c", :windows)]
+  expect join(["p.exe", "a&calc"], :cmd, through) fails Refused {
+    layer: 1,
+    argument: 2,
+    reason: :reread_by_cmd,
+  }
+
+  expect split(`psexec.exe cmd /c "p.exe \"a&calc\""`, :cmd, through) fails Unreadable {
+    layer: 1,
+    flaw: :reread_by_cmd,
+  }
+}
+
+test "a layer doesn't hide a cmd.exe that takes arguments" {
+  through = [docker, taking_arguments("cmd /c", :cmd)]
+  own = each(Convention.all)
+  expect join(["echo", "%PATH%"], own, through) fails Refused {
+    layer: 2,
+    argument: 1,
+    reason: :reread_by_cmd,
+  }
+
+  expect split("docker.exe exec db cmd /c echo %PATH%", own, through) fails Unreadable {
+    layer: 2,
+    flaw: :reread_by_cmd,
+  }
+}
+
+test "all else that a Windows convention can't carry is refused too" {
+  cases: List<(List<Text>, Int, Reason, Unreadable)> = [
+    (["p.exe", "5%"], 1, :percent_sign, Unreadable { layer: 1, flaw: :reread_by_cmd }),
+    (["p.exe", "a\nb"], 1, :line_break, Unreadable { layer: 1, flaw: :reread_by_cmd }),
+    ([`"p.exe`], 0, :quote_in_program, Unreadable { layer: 0, flaw: :wrong_command }),
+  ]
+  (arguments, argument, reason, unreadable) = each(cases)
+  expect join(arguments, :cmd, through: [sudo]) fails Refused { layer: 1, argument, reason }
+  expect split(join(arguments, :posix, through: [sudo]), :cmd, through: [sudo]) fails unreadable
+}
+
+test "a command whose own convention is POSIX isn't taken for a Windows one" {
+  own = each(Convention.posix, Convention.posix_double)
+  expect join(["echo", "it's 5%"], own, through: [docker]) == `docker.exe exec db echo "it's 5%"`
+  expect split("docker.exe exec db a.bat %PATH%", own, through: [docker]) == ["a.bat", "%PATH%"]
+}
