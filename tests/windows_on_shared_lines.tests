@@ -81,3 +81,69 @@ test "a command whose own convention is POSIX isn't taken for a Windows one" {
   expect join(["echo", "it's 5%"], own, through: [docker]) == `docker.exe exec db echo "it's 5%"`
   expect split("docker.exe exec db a.bat %PATH%", own, through: [docker]) == ["a.bat", "%PATH%"]
 }
+
+// Programs that Windows treats specially, and what they do and don't get through.
+const words: List<Text> = [
+  "p.exe",
+  "npm",
+  "a.bat",
+  "cmd",
+  "C:/Windows/cmd.exe",
+  "/c",
+  "/cdir",
+  "a /c",
+  "x y",
+  "./p",
+  "a&b",
+  `a"b`,
+  `"&"`,
+  "5%",
+  `a b\`,
+]
+
+type Word = Int where 0 <= it < 15
+
+expect words.size == 15
+
+// A POSIX layer in front changes nothing but the count of layers.
+fn check_as_alone(arguments: [Text], convention: Convention, through: [Layer]) {
+  behind = [sudo] + through
+  _ = join(arguments, convention, through) catch refused {
+    further_in = Refused { ..refused, layer: refused.layer + 1 }
+    expect join(arguments, convention, behind) fails further_in
+    pasted = behind.flat_map(layer => layer.command) + arguments
+    expect split(join(pasted, :posix), convention, behind) fails _
+    return
+  }
+
+  expect split(join(arguments, convention, behind), convention, behind) == arguments
+}
+
+test "a short Windows command is refused after a layer exactly as it is alone" {
+  convention = each(Convention.windows, Convention.cmd)
+  start: List<List<Text>> = [[], ["cmd"], ["cmd", "/c"], ["cmd", "/c", "cmd"], ["npm", `a"b`]]
+  for before in start {
+    for first in words {
+      check_as_alone(before + [first], convention, [])
+      for second in words {
+        check_as_alone(before + [first, second], convention, [])
+        check_as_alone(before + [first, second, "z"], convention, [])
+      }
+    }
+  }
+}
+
+test "a drawn route that begins on Windows is refused after a layer exactly as it is alone" (
+  layers: List<(Convention, List<Word>)>,
+  rest: List<Word>,
+  convention: Convention,
+) {
+  first = taking_arguments(each("p.exe", "cmd /c", ""), each(Convention.windows, Convention.cmd))
+  through = [first] + layers.map(((own, command)) => Layer {
+    convention: own,
+    command: command.map(word => words[word]),
+    takes_arguments: true,
+  })
+
+  check_as_alone(rest.map(word => words[word]) + ["z"], convention, through)
+}
