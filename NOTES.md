@@ -2,7 +2,6 @@
 
 ## Open questions about the spec
 - **Is it right that a step also "runs" a built-in by way of `command` or `builtin`?** bash leaves `A` set after `A=1 command export A`, against rule 11, and runs the command in `RANDOM='a[$(reboot)]' command export RANDOM`, against rule 9. So both are refused, though the second was carried before, and the ticket asks that other answers stay as they were.
-- **Should cmd.exe or a batch file be recognized after a layer that takes arguments?** The ticket has them written as one command, so only that command's first word counts as a program, as when the words were pasted together by hand. So through the `:cmd` layer `psexec.exe`, the arguments `npm`, `a"&calc` are carried, though they're refused alone. README.md warns of it.
 
 ## Rules that must always hold
 1. Splitting a joined line gives me back exactly my arguments, including empty ones, through any mix of layers that take a line and layers that take arguments.
@@ -17,6 +16,7 @@
 10. One step with only arguments joins to the same line as those arguments do alone.
 11. A step's variables don't outlast it.
 12. The first word after a layer that takes arguments never looks like one of its options or variables.
+13. A `:windows` or `:cmd` command that's refused alone is refused after a layer that takes arguments.
 
 ## Other rules that a user would notice
 - No arguments join to an empty line, and a blank line splits to no arguments.
@@ -39,7 +39,8 @@
 - A line's length isn't limited, though whatever runs it may have a limit.
 
 ### Layers that take arguments
-- Layers that share a line are all written and read by the outermost one's convention. Only the line's first word is treated as a program's name.
+- Layers that share a line are all written and read by the outermost one's convention. Only the line's first word is quoted as a program's name.
+- After such a layer, `split` judges a Windows command by its arguments, and not by how the line quotes them. So `psexec.exe npm a^&calc` splits under `:cmd`, though `npm a^&calc` doesn't. It matches all the commands on the line first.
 - The first word after such a layer is refused for a `-`, `+` or `=` even where it would do no harm, as after `--`, after an empty command, or in `./a=b`. If the next layer takes a line and has no command, that word is the whole line.
 - Lines are joined from the inside out. If a shared line has several faults, the one that's blamed is the one that `join` would blame in that single command. If it has none of those, it's the fault after the outermost layer that has one.
 - If the innermost layer takes arguments, no shell reads the script, so it has to be one step with only arguments. A link, a variable or a redirection is refused with `:not_in_convention`, and no steps with `:no_arguments`. `split_script` reads such a line as `split` does.

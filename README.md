@@ -70,12 +70,16 @@ test "through ssh and sudo" {
 
 In Python, write `Layer(Convention.posix, ["timeout", "30"], takes_arguments=True)`.
 
-The layer's command and the nested arguments are written, or refused, as one command in the layer's convention. The nested command's own convention isn't used. No word is added.
+The layer's command and the nested arguments are written, or refused, as one command in the layer's convention. No word is added.
 
 The first word after the layer is refused with `:option_or_variable` if it begins with `-` or `+`, or has a `=`, since the layer could take it for its own, as `env` does `-S` and `A=b`. That goes for the next layer's command too. Put options and variables in the layer's own command, or begin the arguments with `env`.
 
+If the nested command's own convention is `:windows` or `:cmd`, whatever would be refused in it with no layer before it is refused too, so `psexec.exe` doesn't hide a batch file or cmd.exe. That command may be another layer's, with what's nested in it. This has two limits:
+- **If its own convention is POSIX, a batch file or cmd.exe isn't recognized,** and an argument such as `a"&calc` can run a command. So give a Windows program its own convention, even inside a POSIX layer.
+- **A layer may quote its arguments anew,** or pass on its line as it stands, and nothing here knows which. The arguments are judged as `join` would write them alone, so `npm`, `R&D` is carried under `:cmd`, and it's up to the layer to keep the quotes around `R&D`.
+
 - Failures count layers of both kinds. A refused argument is blamed at the layer and position where you gave it. If there are none to follow the layer, that's `:no_arguments`.
-- `split` fails with `:wrong_command`, at that layer, unless its command comes first and is followed by at least one argument, the first of which isn't such a word. A line that can't be read is blamed on the outermost layer that shares it.
+- `split` fails with `:wrong_command`, at that layer, unless its command comes first and is followed by at least one argument, the first of which isn't such a word, or a Windows program's name with a `"`. For anything else that the nested command's own convention refuses, it fails with `:reread_by_cmd`, at the layer where that argument stands. A line that can't be read is blamed on the outermost layer that shares it.
 - If the innermost layer takes arguments, there's no shell to read a script, so it has to be one step with only arguments. For any other script, add a layer such as `sh -c` after it.
 
 ## Scripts
@@ -138,17 +142,18 @@ A layer that takes a line carries or refuses the script's as it does any other a
 - Lines are UTF-8, and a shell in another locale may take a quote for part of a character. Joined lines have been tried with dash and bash 5.2 on glibc, in the C, UTF-8, GB18030, GBK, Big5, Windows-31J (Shift JIS), EUC-JP and EUC-KR locales. **Nothing is promised for others.** EUC-TW is known to be unsafe: there bash misses the quote after `中厡`, and may run part of the next argument. `split` reads only UTF-8, so it accepts `'文1'`, which bash misreads in GB18030.
 - `:cmd` is for cmd.exe's default settings, so `!` is carried. With delayed expansion turned on, by `/v:on` or in a batch file, it expands `!NAME!`.
 - A `:cmd` line is the command itself. If you hand it to `cmd /c` yourself, write `cmd /s /c "LINE"`, so that the quotes it strips are your own.
-- Under `:windows`, a batch file is only recognized by its extension, so write `npm.cmd` and not `npm`. In neither convention is cmd.exe or a batch file recognized if some other program starts it, as in `["psexec.exe", "cmd", "/c", …]`, even if that program is a layer that takes arguments. There **an argument such as `a"&calc` can run a command.**
+- Under `:windows`, a batch file is only recognized by its extension, so write `npm.cmd` and not `npm`. In neither convention is cmd.exe or a batch file recognized if some other program starts it, as in `["psexec.exe", "cmd", "/c", …]`. There **an argument such as `a"&calc` can run a command,** so make that program a [layer that takes arguments](#layers-that-take-arguments).
 
 ## What's proved
 These hold for every call that returns, so they leave out running out of memory. Each holds through any mix of the two kinds of layer, in any conventions, unless it says otherwise. They share two limits:
 - **They go by the package's own account of each shell:** where its quotes begin and end, and which characters, keywords, variables and built-ins are special. That real shells agree is [only tested](#whats-only-tested), and bash is known to differ in two ways.
-- **A layer that takes arguments counts as one command with all that follows it on its line.** That's judged by the outermost convention on the line, and only its first word counts as a program. So nothing is proved about a cmd.exe or a batch file that comes after such a layer.
+- **A layer that takes arguments counts as one command with all that follows it on its line.** That line is written and read by its outermost convention. Of a Windows command after such a layer, it's proved only that its arguments could be carried alone, and not what it makes of the line that the layer gives it.
 
 For arguments:
 - **The round trip.** If `join` returns a line, `split` gives back exactly the arguments, including empty ones.
 - **What's bare.** `join` leaves an argument bare exactly when it isn't empty and is safe in its position. How it quotes the others is proved too, byte for byte.
 - **No options.** No line that `join` writes begins with `-` or `+`, and nor does a nested line that `split` accepts. So `ssh` or `sh -c` can't take a nested line for one of its own options. In those lines, the first word after a layer that takes arguments doesn't begin with either, and has no `=`.
+- **Nothing hidden.** In those lines, a `:windows` or `:cmd` command after a layer that takes arguments has nothing that `join` would refuse in it alone.
 - **What `join` refuses.** It fails exactly when a command, along with what's nested in it, has something that's listed above as refused. That includes recognizing cmd.exe and batch files by name.
   - If every convention is POSIX, it refuses only a NUL, or a layer that takes arguments and is followed by none, or first by one that begins with `-` or `+` or has a `=`.
   - If every layer takes a line, commands that can be carried alone can be nested. The exceptions are all on Windows: a layer that's cmd.exe, a batch file or an empty command; a `%` or a line break anywhere inside a `:cmd` layer; and an operator or a caret that a `:cmd` layer without .exe or .com would find outside quotes.

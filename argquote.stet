@@ -38,7 +38,8 @@ pub data Layer {
   // The arguments that come before the nested command.
   command: List<Text>,
   // The nested command's arguments follow these, as after `sudo -u app` or `docker exec db`.
-  // They're all written as one command, so the nested command's own convention isn't used.
+  // They're all written as one command, in this convention. If the nested command's own is
+  // :windows or :cmd, what that can't carry is refused too.
   takes_arguments: Bool = false,
 }
 
@@ -126,6 +127,10 @@ export fn split(line: Str, convention: Convention, through: [Layer] = []) -> Lis
   // It never returns arguments that `join` would refuse to write on their line.
   claim if succeeds { can_share(bytes_of(result), convention, through) }
 
+  // With these, the round trip doesn't have to suppose that it returns.
+  claim terminates
+  claim never panics
+
   var nested: Text = line
   for depth, layer in through {
     invariant innermost_line(line.bytes, around_line(through[..depth])) == nested.bytes
@@ -174,7 +179,7 @@ pub proof fn layers_hide_nothing(line: Str, convention: Convention, through: [La
 
   spec own = convention_at(depth + 1, convention, through)
   claim if own is :windows | :cmd and split(line, convention, through) returns _ {
-    split(line, own, through[..depth + 1]) returns command and join(command, own) returns _
+    split(line, own, through[..depth + 1]) returns command and can_carry(own, bytes_of(command))
   }
 
   reads_outer_layers(line.bytes, convention, through, depth)
@@ -344,29 +349,69 @@ fn join_shared(arguments: [Text], convention: Convention, outer: [Layer]) -> Tex
     fail where_given(refused.argument, refused.reason, outer, start)
   }
 
-  check_nested(command, outer, start)
+  check_nested(command, convention, outer, start)
   line
 }
 
 // Fails if a layer, from `start` on, can't be given what follows it in their shared `command`.
-fn check_nested(command: [Text], outer: [Layer], start: Int) fails Refused {
+fn check_nested(command: [Text], convention: Convention, outer: [Layer], start: Int) fails Refused {
   spec own = commands_of(outer[start..])
   spec words = bytes_of(command)[own.size..]
   proved require shares_from(outer, start)
   proved require own.size < command.size and bytes_of(command)[..own.size] == own
-  claim succeeds == can_all_follow(words, outer)
+  claim succeeds == can_all_follow(words, convention, outer)
 
-  var at = 0
+  var at = 0, on_windows = List<Bool>(), on_cmd = List<Bool>()
   for depth in start..outer.size {
+    invariant on_windows.size == 0 or tells_tails(on_windows, bytes_of(command), :windows)
+    invariant on_cmd.size == 0 or tells_tails(on_cmd, bytes_of(command), :cmd)
     invariant at + commands_of(outer[depth..]).size == own.size
     invariant bytes_of(command)[at..] == commands_of(outer[depth..]) + words
-    invariant can_all_follow(bytes_of(command)[at..], outer[..depth])
+    invariant can_all_follow(
+      bytes_of(command)[at..],
+      convention_at(depth, convention, outer),
+      outer[..depth],
+    )
 
     proof begins_with_first_command(outer, depth)
-    proof follows_outer_layers(words, outer, depth + 1)
+    proof follows_outer_layers(words, convention, outer, depth + 1)
     at += outer[depth].command.size
     if may_be_for_layer(command[at]) { fail where_given(at, :option_or_variable, outer, start) }
+
+    // Checking each layer's command in turn would take too long, so that's only done to find the
+    // blame.
+    inner = convention_at(depth + 1, convention, outer)
+    if inner is :posix | :posix_double { continue }
+    edit carried = if inner is :cmd { on_cmd } else { on_windows }
+    if carried.is_empty() { carried = carried_tails(command, inner) }
+    if not carried[at] {
+      check_command(command[at..], inner, depth + 1) catch refused {
+        fail where_given(refused.argument, refused.reason, outer, depth + 1)
+      }
+    }
   }
+}
+
+// Returns whether the command that begins at each argument could be carried alone.
+fn carried_tails(arguments: [Text], convention: Convention) -> List<Bool> {
+  proved require convention is :windows | :cmd
+  claim tells_tails(result, bytes_of(arguments), convention)
+
+  words = arguments.map(argument => copy argument.bytes)
+  surviving = rereading.surviving_tails(words)
+  exposed = if convention is :cmd {
+    cmd.exposed_tails(words)
+  } else {
+    List.filled(words.size, false)
+  }
+
+  last_refused = arguments.find_last_where(
+    argument => refusal(argument, false, convention, false) is not none
+  ) else -1
+  List.filled_by(
+    words.size,
+    at => at > last_refused and not words[at].has('"') and surviving[at] and not exposed[at],
+  )
 }
 
 // Whether a layer could take the word after its command for its own, as env does -S and A=b.
@@ -386,9 +431,15 @@ fn split_shared(line: Str, convention: Convention, outer: [Layer]) -> List<Text>
   proof reads_sharing_layers(line.bytes, convention, outer, start)
   var arguments = split_layer(line, outer[start].convention, start), at = 0
   for depth in start..outer.size {
-    invariant arguments_sharing(line.bytes, convention_at(depth, convention, outer), outer[..depth])
-      == bytes_of(arguments)[at..]
+    spec own = convention_at(depth, convention, outer)
+    spec rest = bytes_of(arguments)[at..]
 
+    invariant arguments_sharing(line.bytes, own, outer[..depth])
+      == if can_all_follow(rest, own, outer[..depth]) { some(rest) } else { none }
+    invariant bytes_of(arguments)[..at] == commands_of(outer[..depth][start..])
+    invariant if depth > start { at < arguments.size }
+
+    proof ends_with_last_command(outer[..depth + 1], start)
     proof reads_sharing_layers(line.bytes, convention, outer, depth + 1)
     command = outer[depth].command
     if command.size >= arguments.size - at or arguments[at..at + command.size] != command {
@@ -397,6 +448,14 @@ fn split_shared(line: Str, convention: Convention, outer: [Layer]) -> List<Text>
 
     at += command.size
     if may_be_for_layer(arguments[at]) { fail Unreadable { layer: depth, flaw: :wrong_command } }
+  }
+
+  check_nested(arguments, convention, outer, start) catch refused {
+    fail if refused.reason is :quote_in_program {
+      Unreadable { layer: refused.layer - 1, flaw: :wrong_command }
+    } else {
+      Unreadable { layer: refused.layer, flaw: :reread_by_cmd }
+    }
   }
 
   arguments.split_off(at)
@@ -444,9 +503,24 @@ fn join_layer(arguments: [Text], convention: Convention, depth: Int) -> Text fai
   claim if succeeds { result.bytes == line_of(bytes_of(arguments), convention) }
   claim if succeeds and convention is :cmd { not cmd.has_open_argument(result.bytes) }
 
-  is_reread = convention is :windows | :cmd
-    and arguments.first() is some(program)
-    and rereading.applies_to(program)
+  check_command(arguments, convention, depth)
+  is_reread = is_read_again(arguments, convention)
+  line = as_text(match convention {
+    :posix => posix.join(arguments, none)
+    :posix_double => posix.join(arguments, :double)
+    :windows => windows.join(arguments, if is_reread { :through_cmd } else { :direct })
+    :cmd => cmd.join(arguments)
+  })
+
+  proof if is_reread and convention is :windows { rereading.reads_back(bytes_of(arguments)) }
+  line
+}
+
+// Fails if a convention can't carry these arguments as one command.
+fn check_command(arguments: [Text], convention: Convention, depth: Int) fails Refused {
+  claim succeeds == can_carry(convention, bytes_of(arguments))
+
+  is_reread = is_read_again(arguments, convention)
   for index, argument in arguments {
     if refusal(argument, index == 0, convention, is_reread) is some(reason) {
       fail Refused { layer: depth, argument: index, reason }
@@ -465,16 +539,12 @@ fn join_layer(arguments: [Text], convention: Convention, depth: Int) -> Text fai
       fail Refused { layer: depth, argument: index, reason: :reread_by_cmd }
     }
   }
+}
 
-  line = as_text(match convention {
-    :posix => posix.join(arguments, none)
-    :posix_double => posix.join(arguments, :double)
-    :windows => windows.join(arguments, if is_reread { :through_cmd } else { :direct })
-    :cmd => cmd.join(arguments)
-  })
-
-  proof if is_reread and convention is :windows { rereading.reads_back(bytes_of(arguments)) }
-  line
+fn is_read_again(arguments: [Text], convention: Convention) -> Bool {
+  convention is :windows | :cmd
+    and arguments.first() is some(program)
+    and rereading.applies_to(program)
 }
 
 fn refusal(argument: Str, is_program: Bool, convention: Convention, is_reread: Bool) -> Reason? {
@@ -579,7 +649,7 @@ spec fn can_nest(words: [List<u8>], convention: Convention, through: [Layer]) ->
   decreases through.size
 
   last = through.last() else return can_carry(convention, words)
-  (if last.takes_arguments { can_follow(words) } else { can_carry(convention, words) })
+  (if last.takes_arguments { can_follow(words, convention) } else { can_carry(convention, words) })
     and can_nest(
       words_around(words, convention, last),
       last.convention,
@@ -593,13 +663,16 @@ spec fn can_share(words: [List<u8>], convention: Convention, through: [Layer]) -
 
   if has_own_line(through) { return can_carry(convention, words) }
   last = through[through.size - 1]
-  can_follow(words)
+  can_follow(words, convention)
     and can_share(bytes_of(last.command) + words, last.convention, through[..through.size - 1])
 }
 
-// These words can follow a layer that takes arguments.
-spec fn can_follow(words: [List<u8>]) -> Bool {
-  words.first() is some(program) and program.first() is not some('-' | '+') and not program.has('=')
+// These words, whose own convention this is, can follow a layer that takes arguments.
+spec fn can_follow(words: [List<u8>], convention: Convention) -> Bool {
+  program = words.first() else return false
+  program.first() is not some('-' | '+')
+    and not program.has('=')
+    and (convention is :posix | :posix_double or can_carry(convention, words))
 }
 
 // The command inside these layers shares its line with none of them.
@@ -651,7 +724,7 @@ spec fn arguments_in(line: [u8], convention: Convention, through: [Layer]) -> Li
   given =
     try words_given_to(last, try arguments_in(line, last.convention, through[..through.size - 1]))
   if last.takes_arguments {
-    return if can_follow(given) { given } else { none }
+    return if can_follow(given, convention) { given } else { none }
   }
 
   [nested] = given else return none

@@ -167,6 +167,33 @@ pub fn find_exposed(arguments: [List<u8>]) -> Int? {
   none
 }
 
+// Returns whether the command that begins at each argument would expose an operator. It goes
+// through them just once, since a line may have a command for each of very many layers.
+pub fn exposed_tails(arguments: [List<u8>]) -> List<Bool> {
+  claim result.size == arguments.size
+  claim every at in 0..arguments.size { result[at] == exposes_operator(arguments[at..]) }
+
+  var exposed = List.filled(arguments.size, false)
+  var passes = [true, true]  // Whether the rest expose nothing, from outside quotes and inside.
+  for at, argument in reverse arguments {
+    invariant passes[0] == stay_quoted(arguments[at..], false)
+    invariant passes[1] == stay_quoted(arguments[at..], true)
+    invariant exposed.size == arguments.size
+    invariant every done in at..arguments.size {
+      exposed[done] == exposes_operator(arguments[done..])
+    }
+
+    proof passes_last_arguments(arguments[at..], 0)
+    passes = [
+      follow_quotes(argument, false) is some(is_quoted) and passes[Int(is_quoted)],
+      follow_quotes(argument, true) is some(is_quoted) and passes[Int(is_quoted)],
+    ]
+    exposed[at] = may_be_batch_file(argument) and not passes[1]
+  }
+
+  exposed
+}
+
 // Returns whether cmd.exe is in quotes after a text, or none if it meets an operator or a caret
 // outside them.
 fn follow_quotes(text: [u8], starts_quoted: Bool) -> Bool? {

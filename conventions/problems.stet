@@ -67,7 +67,7 @@ pub type Flaw =
   // be an option or a variable.
   | wrong_command
   // The program is cmd.exe or may be a batch file, which would change an argument or run some of
-  // it.
+  // it. After a layer that takes arguments, it's also for a % or a line break in a :cmd command.
   | reread_by_cmd
 
 // The same flaw, in a line that has `offset` more bytes before it.

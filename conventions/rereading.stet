@@ -87,7 +87,7 @@ fn find_switch(arguments: [List<u8>], start: Int) -> Int? {
 fn switch_end(argument: [u8]) -> Int? {
   claim (result is not none) == has_switch(argument)
   claim if result is some(end) {
-    (end < argument.size) == has_switch(argument[..argument.size - 1])
+    end <= argument.size and (end < argument.size) == has_switch(argument[..argument.size - 1])
   }
 
   for at, byte in argument {
@@ -102,6 +102,44 @@ pub fn quoted_by_join(arguments: [List<u8>]) -> List<Bool> {
   claim result == need_quotes(arguments)
 
   List.filled_by(arguments.size, i => not windows.can_be_bare(arguments[i], i == 0, :through_cmd))
+}
+
+// Returns whether the command that begins at each argument would get through, if it were read
+// again. It goes through them just once, since a line may have a command for each of very many
+// layers.
+pub fn surviving_tails(arguments: [List<u8>]) -> List<Bool> {
+  claim result.size == arguments.size
+  claim every at in 0..arguments.size { result[at] == can_carry(arguments[at..]) }
+
+  is_quoted = quoted_by_join(arguments)
+  var surviving = List.filled(arguments.size, false), all_survive = true
+  var misleads = false  // Whether the next switch would make a cmd.exe start some other command.
+  for at, argument in reverse arguments {
+    invariant all_survive == every word in arguments[at..] { is_inert(word) }
+    invariant misleads == is_misleading(arguments, is_quoted, at)
+    invariant surviving.size == arguments.size
+    invariant every done in at..arguments.size { surviving[done] == can_carry(arguments[done..]) }
+
+    proof misreads_tail(arguments, at, 0)
+    all_survive = all_survive and survives(argument)
+    end = switch_end(argument)
+    if end is not none {
+      next = at + 1
+      prove is_misread(arguments, is_quoted, next)
+        == (next < arguments.size and names_cmd_exe(arguments[next]) and misleads)
+      prove next_switch(arguments, at) == at
+      loses_quotes =
+        next < arguments.size - 1 and (is_quoted[next] or windows.is_cmd_syntax(arguments[next]))
+      passes_it_on = misleads and is_cmd_exe(arguments[next])
+      misleads = is_quoted[at] or (end == argument.size and (loses_quotes or passes_it_on))
+    }
+
+    // A program's name that has a switch in it is always in quotes.
+    is_lost = is_cmd_exe(argument) and (end is not none or misleads)
+    surviving[at] = not applies_to(argument) or (all_survive and not is_lost)
+  }
+
+  surviving
 }
 
 // ## Splitting

@@ -20,16 +20,23 @@ spec fn arguments_sharing(line: [u8], convention: Convention, outer: [Layer]) ->
   last = outer[outer.size - 1]
   given =
     try words_given_to(last, try arguments_sharing(line, last.convention, outer[..outer.size - 1]))
-  if can_follow(given) { given } else { none }
+  if can_follow(given, convention) { given } else { none }
 }
 
 // Each layer on that line can be followed by all that's after it.
-spec fn can_all_follow(words: [List<u8>], outer: [Layer]) -> Bool {
+spec fn can_all_follow(words: [List<u8>], convention: Convention, outer: [Layer]) -> Bool {
   decreases outer.size
 
   if has_own_line(outer) { return true }
   last = outer[outer.size - 1]
-  can_follow(words) and can_all_follow(bytes_of(last.command) + words, outer[..outer.size - 1])
+  can_follow(words, convention)
+    and can_all_follow(bytes_of(last.command) + words, last.convention, outer[..outer.size - 1])
+}
+
+// Each of these says whether the words from its position on could be carried alone.
+spec fn tells_tails(carried: [Bool], words: [List<u8>], convention: Convention) -> Bool {
+  carried.size == words.size
+    and every at in 0..words.size { carried[at] == can_carry(convention, words[at..]) }
 }
 
 spec fn commands_of(layers: [Layer]) -> List<List<u8>> {
@@ -48,18 +55,32 @@ proof fn begins_with_first_command(outer: [Layer], start: Int) {
     == bytes_of(outer[start].command) + commands_of(outer[start + 1..])
 }
 
-proof fn follows_outer_layers(words: [List<u8>], outer: [Layer], depth: Int) {
+proof fn follows_outer_layers(
+  words: [List<u8>],
+  convention: Convention,
+  outer: [Layer],
+  depth: Int,
+) {
   require 0 <= depth <= outer.size,
     every inner in depth..outer.size { outer[inner].takes_arguments }
   decreases outer.size
-  claim if can_all_follow(words, outer) {
-    can_all_follow(commands_of(outer[depth..]) + words, outer[..depth])
+  claim if can_all_follow(words, convention, outer) {
+    can_all_follow(
+      commands_of(outer[depth..]) + words,
+      convention_at(depth, convention, outer),
+      outer[..depth],
+    )
   }
 
   if depth < outer.size {
     last = outer[outer.size - 1]
     ends_with_last_command(outer, depth)
-    follows_outer_layers(bytes_of(last.command) + words, outer[..outer.size - 1], depth)
+    follows_outer_layers(
+      bytes_of(last.command) + words,
+      last.convention,
+      outer[..outer.size - 1],
+      depth,
+    )
   }
 }
 
@@ -77,7 +98,8 @@ proof fn joins_as_one_command(
   claim nested_line(words, convention, outer)
     == nested_line(command, outer[start].convention, outer[..start])
   claim can_nest(words, convention, outer)
-    == (can_all_follow(words, outer) and can_nest(command, outer[start].convention, outer[..start]))
+    == (can_all_follow(words, convention, outer)
+      and can_nest(command, outer[start].convention, outer[..start]))
 
   ends_with_last_command(outer, start)
   if start < outer.size - 1 {
@@ -101,7 +123,7 @@ proof fn strips_commands(
   require shares_from(outer, start), start < outer.size, words.size > 0
   decreases outer.size
   claim if words_in(line, outer[start].convention) == commands_of(outer[start..]) + words
-      and can_all_follow(words, outer) {
+      and can_all_follow(words, convention, outer) {
     arguments_sharing(line, convention, outer) == words
   }
 

@@ -9,13 +9,15 @@ const ssh: Layer = taking_line("ssh web1")
 
 test "arguments follow their layer's command, in its convention and not their own" {
   own = each(Convention.all)
-  expect join([`"p`, "5% off", ""], own, through: [sudo]) == `sudo -u app '"p' '5% off' ''`
+  (program, text) = if own is :windows | :cmd { ("my p", "5*") } else { (`"p`, "5%&") }
+  expect join([program, "{text} off", ""], own, through: [sudo])
+    == "sudo -u app '{program}' '{text} off' ''"
   through = [
     taking_arguments("nice", :posix_double),
     taking_arguments("a.bat", own),
     taking_line("ssh h", own),
   ]
-  expect join(["p", "5%&"], :posix, through) == `nice a.bat ssh h "p '5%&'"`
+  expect join(["p", text], :posix, through) == "nice a.bat ssh h \"p '{text}'\""
 }
 
 test "only a shared line's first word is quoted as a program's name" {
@@ -114,7 +116,7 @@ test "a batch file or cmd.exe reads the arguments that follow it again" {
   ]) fails Refused { layer: 1, argument: 0, reason: :reread_by_cmd }
 }
 
-// What users did by hand, with no route, along with a look at each word that follows a layer.
+// What users did by hand, with no route, along with a look at each command that follows a layer.
 fn pasted(arguments: [Text], convention: Convention, through: [Layer]) -> Text fails Refused {
   var command = copy arguments, reader = convention, refusal: Reason? = none
   for layer in reverse through {
@@ -122,6 +124,8 @@ fn pasted(arguments: [Text], convention: Convention, through: [Layer]) -> Text f
       command = [pasted_line(command, reader, refusal)]
     } else if command[0].starts_with("-") or command[0].starts_with("+") or command[0].has('=') {
       refusal = :option_or_variable
+    } else if reader is :windows | :cmd {
+      _ = join(command, reader) catch refused { refusal = refused.reason }
     }
 
     command = layer.command + command

@@ -35,8 +35,13 @@ test "a shared line is read by its outermost layer's convention" {
     [taking_arguments("docker.exe exec db", :windows)],
     `docker.exe exec db echo "it's 5%"`,
   )
-  expect split(`sudo -u app a.bat '"5%&'`, each(Convention.all), through: [sudo])
-    == ["a.bat", `"5%&`]
+  expect split(
+    `sudo -u app a.bat '"5%&'`,
+    each(Convention.posix, Convention.posix_double),
+    through: [sudo],
+  ) == ["a.bat", `"5%&`]
+  expect split("sudo -u app a.bat 'a b' ''", each(Convention.all), through: [sudo])
+    == ["a.bat", "a b", ""]
 }
 
 test "a layer's command may be quoted in any way, and what follows isn't split again" {

@@ -241,6 +241,25 @@ proof fn passes_first_arguments(words: [List<u8>], count: Int) {
   }
 }
 
+// None of these words has an operator or a caret outside quotes, if they're read as they are.
+spec fn stay_quoted(words: [List<u8>], starts_quoted: Bool) -> Bool {
+  first = words.first() else return true
+  quoting_after(first, starts_quoted) is some(is_quoted) and stay_quoted(words[1..], is_quoted)
+}
+
+proof fn passes_last_arguments(words: [List<u8>], start: Int) {
+  require 0 <= start <= words.size
+  decreases words.size - start
+  claim (quoting_after(windows.line_of(words, :through_cmd), false) is not none)
+    == (quoting_after(windows.line_of(words[..start], :through_cmd), false) is some(is_quoted)
+      and stay_quoted(words[start..], not is_quoted))
+
+  if start < words.size {
+    passes_argument(words[..start + 1])
+    passes_last_arguments(words, start + 1)
+  }
+}
+
 pub proof fn stays_exposed(words: [List<u8>], next: [u8]) {
   claim if exposes_operator(words) { exposes_operator(words + [next]) }
 

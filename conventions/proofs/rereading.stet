@@ -123,3 +123,41 @@ proof fn cuts_text(line: [u8], text: [u8]) {
 
   if text.size > 0 { cuts_text(line, text[..text.size - 1]) }
 }
+
+// ## The commands that share a line
+
+// A cmd.exe would be misread, if the first switch from `start` on were its own.
+spec fn is_misleading(words: [List<u8>], is_quoted: [Bool], start: Int) -> Bool {
+  switch = next_switch(words, start) else return false
+  if is_quoted.get(switch) == true { return true }
+  if has_switch(words[switch][..words[switch].size - 1]) { return false }
+  (switch + 2 < words.size
+      and (is_quoted.get(switch + 1) == true or windows.may_be_cmd_syntax(words[switch + 1])))
+    or is_misread(words, is_quoted, switch + 1)
+}
+
+// A command is read the same alone as at the end of a line, apart from the quotes on its program.
+proof fn misreads_tail(words: [List<u8>], start: Int, program: Int) {
+  require 0 <= start < words.size, 0 <= program <= words.size - start
+  decreases words.size - program
+
+  spec tail = words[start..]
+  claim is_misread(tail, need_quotes(tail), program)
+    == (is_misread(words, need_quotes(words), start + program)
+      or (program == 0 and names_cmd_exe(tail[0]) and has_switch(tail[0])))
+
+  finds_switch_in_tail(words, start, program)
+  if next_switch(tail, program) is some(switch) { misreads_tail(words, start, switch + 1) }
+}
+
+proof fn finds_switch_in_tail(words: [List<u8>], start: Int, from: Int) {
+  require 0 <= start <= words.size, 0 <= from
+  decreases words.size - from
+  claim if next_switch(words[start..], from) is some(at) {
+    next_switch(words, start + from) == start + at
+  } else {
+    next_switch(words, start + from) is none
+  }
+
+  if start + from < words.size { finds_switch_in_tail(words, start, from + 1) }
+}

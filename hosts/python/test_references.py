@@ -118,7 +118,16 @@ class RealShells(unittest.TestCase):
                 takes_arguments = command in programs
                 through.append(Layer(rng.choice(conventions), command, takes_arguments))
                 conventions = list(Convention) if takes_arguments else POSIX
-            self.assert_shells_read(join(arguments, rng.choice(conventions), through), arguments)
+            try:
+                line = join(arguments, rng.choice(conventions), through)
+            except Refused:
+                # Only a Windows convention refuses any of these, and none of them writes a line.
+                through = [
+                    Layer(own if own in POSIX else Convention.posix, command, takes_arguments)
+                    for own, command, takes_arguments in through
+                ]
+                line = join(arguments, Convention.posix, through)
+            self.assert_shells_read(line, arguments)
 
     def test_a_program_that_takes_arguments_starts_any_name_that_is_carried(self):
         names = [c + "a" for c in ASCII] + ["a" + c for c in ASCII]
@@ -241,3 +250,11 @@ class Calls(unittest.TestCase):
             through = [Layer(convention, ["sudo", "-u", "my app"], takes_arguments=True)] * 100_000
             line = join(arguments, convention, through)
             self.assertTrue(split(line, convention, through) == arguments, convention)
+
+    def test_a_line_that_very_many_windows_shells_share(self):
+        arguments = ["p"] + ["a b"] * 100_000
+        for command in [["cmd"], ["cmd", "/c"]]:
+            conventions = [Convention.windows, Convention.cmd]
+            through = [Layer(own, command, takes_arguments=True) for own in conventions] * 50_000
+            line = join(arguments, Convention.cmd, through)
+            self.assertTrue(split(line, Convention.cmd, through) == arguments, command)
