@@ -126,3 +126,52 @@ test "a built-in's name is carried where it isn't run, or can't keep its variabl
   line = "RANDOM=a {command} && run"
   expect join_script(split_script(line, :posix), :posix) == line
 }
+
+test "`jobs` may run `export`, so it's treated alike" {
+  jobs = words_of(each("jobs", "command jobs", "builtin jobs") + " -x export")
+  printenv = Step { link: :then, arguments: ["printenv", "A"] }
+  expect join_script([setting(jobs + ["A"]), printenv], :posix) fails ScriptRefused {
+    layer: 0,
+    step: 0,
+    part: :variable,
+    position: 0,
+    reason: :outlasts_step,
+  }
+
+  expect join_script(
+    [setting(jobs + ["RANDOM"], "RANDOM", "a[$(>ran)]")],
+    :posix,
+  ) fails ScriptRefused { reason: :evaluated_by_bash, .. }
+
+  command = jobs.join(" ")
+  line = each("A=1 {command} A; printenv A", "RANDOM='a[$(>ran)]' {command} RANDOM")
+  expect split_script(line, :posix) fails Unreadable { layer: 0, flaw: :shell_syntax(0) }
+}
+
+test "a name that the shell has its own use for is refused on any step, whatever its value" {
+  name = each("UID", "GROUPS", "PS4", "PWD", "BASH_XTRACEFD", "LC_CTYPE")
+  step = setting([each("p", "cd", "export")], name, each("1", ""))
+  convention = each(Convention.posix, Convention.posix_double)
+  expect join_script([step] + List.filled(each(0, 1), run), convention) fails ScriptRefused {
+    layer: 0,
+    step: 0,
+    part: :variable,
+    position: 0,
+    ..,
+  }
+
+  expect split_script("ls; A=1 {name}=1000 p", convention) fails Unreadable {
+    layer: 0,
+    flaw: :shell_syntax(4),
+  }
+}
+
+test "other names are carried, and so is any name after `env`" {
+  line = each(
+    "env UID=1000 docker compose up",
+    "LC_ALL=C TZ=UTC sort f | uniq && PATH=/opt/bin p",
+    "HOME=/srv LANG=C p",
+    "uid=1 MY_UID=1 UIDS=1 p",
+  )
+  expect join_script(split_script(line, :posix), :posix) == line
+}
