@@ -1,19 +1,46 @@
-"""Looks for a variable that a real shell keeps after its step, or whose value it runs."""
+"""Looks for a variable that a real shell drops, runs, or lets change later steps."""
 
 import itertools
+import pathlib
+import re
+import shutil
 import subprocess
+import tempfile
+import unittest
 
 from stet_argquote import Convention, Link, Reason, ScriptRefused, Step, Variable, join_script
-from test_references import BASH, SHELLS
+from test_references import BASH, SH, SHELLS
 from test_scripts import ShellTest
+
+OPTIONS = [[], ["-x"], ["export"], ["-x", "export"]]
+
+# These give the shell some state to lose, and then show what a later step could find.
+BEFORE = [
+    "cd /", "cd -", "shopt -s dotglob expand_aliases", "set -o ignoreeof", "history -s a",
+    "history -s b", "HISTFILE=~/history", "history -w",
+]
+AFTER = [
+    "export -p", "set -o", "shopt", "history", "echo $0", "cd -", "getopts a o -a", "echo $o",
+    r"printf '\u00e9 %.1f %(%a)T' 1 0", "[[ a < B ]]", "echo $?", "type cd",
+]
+SCRATCH_FOLDER = re.compile(re.escape(tempfile.gettempdir()).encode() + rb"/\w+")
 
 
 def built_in_commands(name):
-    """Each of bash's built-in commands, run in each way, and given a variable's name."""
+    """Each of bash's built-in commands, run in each way, and given a variable's name or its export."""
     programs = subprocess.check_output([BASH, "-c", "compgen -b"], text=True).split()
     programs.remove("suspend")
-    ways = itertools.product([[], ["command"], ["builtin"]], programs, [[], ["-x"]])
+    ways = itertools.product([[], ["command"], ["builtin"]], programs, OPTIONS)
     return [before + [program] + options + [name] for before, program, options in ways]
+
+
+def names_in_shells():
+    """Every variable that bash sets, and each text in either shell's own file that could be one."""
+    names = subprocess.check_output([BASH, "-c", "compgen -v"], text=True, env={}).split()
+    for shell in [SH, BASH]:
+        code = pathlib.Path(shell).read_bytes().decode("latin-1")
+        names += re.findall(r"[A-Z][A-Z0-9_]{2,}(?=[=\0])", code)
+    return sorted({*names, "auto_resume", "histchars", "ignoreeof"})
 
 
 class RealShells(ShellTest):
@@ -54,3 +81,37 @@ class RealShells(ShellTest):
                 continue
             for shell in [[BASH, "-c"], [BASH, "--posix", "-c"]]:
                 self.assertEqual("ran" in self.outcome(shell, line)[3], "let" in arguments, line)
+
+    def later_state(self, shell, steps):
+        output, _, _, files = self.outcome(shell, "; ".join([*BEFORE, *steps, *AFTER]))
+        return SCRATCH_FOLDER.sub(b"", output), files
+
+    @unittest.skipUnless(shutil.which("localedef"), "the locale is built by glibc's localedef")
+    def test_a_variable_that_is_carried_only_reaches_its_program(self):
+        locales = pathlib.Path(self.enterContext(tempfile.TemporaryDirectory()))
+        subprocess.run(["localedef", "-i", "de_DE", "-f", "UTF-8", locales / "de_DE"], check=True)
+        self.environment.update(LOCPATH=str(locales))
+        printenv, true = shutil.which("printenv"), shutil.which("true")
+        commands = [["cd", "/usr"], [true]]
+        plain = [self.later_state(shell, map(" ".join, commands)) for shell in SHELLS]
+
+        def join(name, value, arguments):
+            return join_script([Step(arguments, variables=[Variable(name, value)])], Convention.posix)
+
+        carried, strays = 0, set()
+        for name in names_in_shells():
+            try:
+                traced = "set -x; " + join(name, "a[$(>ran)]", [printenv, name])
+            except ScriptRefused:
+                continue
+            carried += 1
+            for shell, expected in zip(SHELLS, plain):
+                output, _, _, files = self.outcome(shell, traced)
+                if (output, files) != (b"a[$(>ran)]\n", {}):
+                    strays.add(name)
+                for value in ["0", "1", "de_DE"]:
+                    steps = [join(name, value, command) for command in commands]
+                    if self.later_state(shell, steps) != expected:
+                        strays.add(name)
+        self.assertEqual(" ".join(sorted(strays)), "")
+        self.assertGreater(carried, 150)
