@@ -1,7 +1,7 @@
 # Notes
 
 ## Open questions about the spec
-- **Is it right that a step also "runs" a built-in by way of `command` or `builtin`?** bash leaves `A` set after `A=1 command export A`, against rule 11, and runs the command in `RANDOM='a[$(reboot)]' command export RANDOM`, against rule 9. So both are refused, though the second was carried before, and the ticket asks that other answers stay as they were.
+None.
 
 ## Rules that must always hold
 1. Splitting a joined line gives me back exactly my arguments, including empty ones, through any mix of layers that take a line and layers that take arguments.
@@ -14,7 +14,7 @@
 8. Splitting a joined script gives back exactly my steps, through every layer.
 9. The innermost shell acts on exactly the links, variables and redirections that I gave, or that splitting reports, and no outer layer acts on any. No text in an argument, value or file's name is expanded or becomes syntax.
 10. One step with only arguments joins to the same line as those arguments do alone.
-11. A step's variables don't outlast it.
+11. A step's variables reach its program, and don't outlast it.
 12. The first word after a layer that takes arguments never looks like one of its options or variables.
 13. A `:windows` or `:cmd` command that's refused alone is refused after a layer that takes arguments.
 
@@ -46,12 +46,16 @@
 - If the innermost layer takes arguments, no shell reads the script, so it has to be one step with only arguments. A link, a variable or a redirection is refused with `:not_in_convention`, and no steps with `:no_arguments`. `split_script` reads such a line as `split` does.
 
 ### Scripts
-- A step may keep its variables if its program is a special built-in, `source`, `declare`, `typeset` or `local`. Unless it's the last step, any variable on it is refused with `:outlasts_step`, even in a pipe. A variable that has another fault too is refused for that one.
-- That includes one that's run by way of `builtin`. By way of `command` alone, it includes just `export`, `readonly`, `declare`, `typeset` and `local`, so `A=1 command . ./env && run` is carried.
+- A step may keep its variables if its program is a special built-in, `source`, `declare`, `typeset`, `local` or `jobs`. Unless it's the last step, any variable on it is refused with `:outlasts_step`, even in a pipe. A variable that has another fault too is refused for that one.
+- That includes one that's run by way of `builtin`. By way of `command` alone, it includes just `export`, `readonly`, `declare`, `typeset`, `local` and `jobs`, so `A=1 command . ./env && run` is carried.
 - On such a step, even the last, a value with anything but digits is refused for `HISTCMD`, `MAILCHECK`, `OPTIND`, `RANDOM`, `SECONDS` and `SRANDOM`.
+- On any step, and whatever the value, these names are refused with `:reserved_name`, unless the rule above refuses the value. `PATH`, `HOME`, `TZ`, `LANG` and `LC_ALL` are carried.
+  - bash drops or replaces `BASHOPTS`, `BASH_ARGC`, `BASH_ARGV`, `BASH_LINENO`, `BASH_SOURCE`, `BASH_VERSINFO`, `EUID`, `FUNCNAME`, `GROUPS`, `PPID`, `SHELLOPTS`, `SHLVL`, `UID` and `_`.
+  - Both shells may run `PS4`.
+  - Later steps can be changed by `BASH_XTRACEFD`, `GLOBIGNORE`, `HISTFILESIZE`, `HISTSIZE`, `LC_COLLATE`, `LC_CTYPE`, `LC_MESSAGES`, `LC_NUMERIC`, `LC_TIME`, `OLDPWD`, `OPTIND`, `POSIXLY_CORRECT`, `PWD` and `ignoreeof`.
 - A link on the first step is refused, and so is a later step without one. A link's position is 0, and a step with no arguments is blamed at argument 0.
 - Among one step's arguments, the one that's blamed is the one that `join` would blame. A fault in the script is reported before any in a layer, whose command counts as step 0. But on a shared line, a fault in a layer's command can hide one in the step's arguments.
-- A missing step or file name is `:shell_syntax`, at the link or redirection that lacks it. So are variables with no program, or with a value that bash would evaluate, at the step's first variable. So are variables that would outlast their step, if the line has no other flaw.
+- A missing step or file name is `:shell_syntax`, at the link or redirection that lacks it. So are variables with no program, with one of those names, or with a value that bash would evaluate, at the step's first variable. So are variables that would outlast their step, if the line has no other flaw.
 - Bare digits right before `<` or `>` are a stream's number, so `a 12>f` and `a >2>f` aren't split. `2>&1` has to be written just so, and a blank has to come between it and another redirection, since dash rejects `2>&1>f`.
 - A POSIX script that's split may end with a line break, and may go on after a backslash and a line break. Those are refused inside a link or a redirection's sign, right after `2>&1`, and in a variable's name.
 - Under `:cmd`, a `;` is plain text when a script is split, as it is to cmd.exe.

@@ -126,8 +126,9 @@ In Python, a step is written as `Step(["gzip"], link=Link.pipe, redirections=[Re
 - a step with no arguments, or with ones that `join` refuses
 - any NUL, an empty file name, and under `:cmd` a file's name with `"`, `%` or a line break
 - a variable's name that isn't an ASCII letter or underscore followed by any of those or digits
+- a name that bash or dash drops, runs, or lets change later steps, such as `UID`, `PS4`, `PWD` or `LC_CTYPE`. NOTES.md lists them. To set one, begin the step's arguments with `env`, `NAME=value`.
 - a value that bash would evaluate as arithmetic, as in `RANDOM='a[$(reboot)]' export RANDOM`. NOTES.md lists those variables and programs, and says which count after `command` or `builtin`.
-- any variable on a step that runs one of those programs, such as `export`, `.` or `exec`, unless it's the last step, since the shell may leave it set for later ones
+- any variable on a step that runs one of those programs, such as `export`, `jobs`, `.` or `exec`, unless it's the last step, since the shell may leave it set for later ones
 
 A layer that takes a line carries or refuses the script's as it does any other argument.
 
@@ -140,13 +141,14 @@ A layer that takes a line carries or refuses the script's as it does any other a
 - A layer has to pass on its line, or each of its arguments, whole. `ssh` runs together everything after the host, so `ssh web1 sudo sh -c` is two layers: `["ssh", "web1"]` and `["sudo", "sh", "-c"]`. For the same reason, never mark `ssh` or `eval` as taking arguments.
 - A layer that takes arguments has to have all of its own in its command. `timeout` without a duration would take the program for one.
 - Lines are UTF-8, and a shell in another locale may take a quote for part of a character. Joined lines have been tried with dash and bash 5.2 on glibc, in the C, UTF-8, GB18030, GBK, Big5, Windows-31J (Shift JIS), EUC-JP and EUC-KR locales. **Nothing is promised for others.** EUC-TW is known to be unsafe: there bash misses the quote after `中厡`, and may run part of the next argument. `split` reads only UTF-8, so it accepts `'文1'`, which bash misreads in GB18030.
+- **A line can choose its own locale,** since `LANG` and `LC_ALL` are carried. In a UTF-8 bash with GBK installed, `LC_ALL=zh_CN.GBK cd . > "中\$(>ran)"` runs the command, though `split_script` takes it for a file's name. So after you approve a line that you split, **join the result and run that.** It's then safe in the locales above, so check that it chooses no other.
 - `:cmd` is for cmd.exe's default settings, so `!` is carried. With delayed expansion turned on, by `/v:on` or in a batch file, it expands `!NAME!`.
 - A `:cmd` line is the command itself. If you hand it to `cmd /c` yourself, write `cmd /s /c "LINE"`, so that the quotes it strips are your own.
 - Under `:windows`, a batch file is only recognized by its extension, so write `npm.cmd` and not `npm`. In neither convention is cmd.exe or a batch file recognized if some other program starts it, as in `["psexec.exe", "cmd", "/c", …]`. There **an argument such as `a"&calc` can run a command,** so make that program a [layer that takes arguments](#layers-that-take-arguments).
 
 ## What's proved
 These hold for every call that returns, so they leave out running out of memory. Each holds through any mix of the two kinds of layer, in any conventions, unless it says otherwise. They share two limits:
-- **They go by the package's own account of each shell:** where its quotes begin and end, and which characters, keywords, variables and built-ins are special. That real shells agree is [only tested](#whats-only-tested), and bash is known to differ in two ways.
+- **They go by the package's own account of each shell:** where its quotes begin and end, and which characters, keywords, variables and built-ins are special. That real shells agree is [only tested](#whats-only-tested).
 - **A layer that takes arguments counts as one command with all that follows it on its line.** That line is written and read by its outermost convention. Of a Windows command after such a layer, it's proved only that its arguments could be carried alone, and not what it makes of the line that the layer gives it.
 
 For arguments:
@@ -167,7 +169,7 @@ For arguments:
 For scripts:
 - **The round trip.** If `join_script` returns a line, `split_script` gives back exactly the steps.
 - **The line.** What `join_script` writes is proved byte for byte, with each step's arguments as `join` writes them. One step with only arguments is joined or refused as those arguments are. No joined line begins with `-` or `+`.
-- **What's refused.** `join_script` fails exactly when the script has something that's listed above, or a layer can't carry it. `split_script` returns no steps with anything on that list. That includes variables on the built-ins that NOTES.md lists, before the last step. It isn't proved that no other variable outlasts its step.
+- **What's refused.** `join_script` fails exactly when the script has something that's listed above, or a layer can't carry it. `split_script` returns no steps with anything on that list. That includes the names that NOTES.md lists, and variables on the built-ins that it lists, before the last step. It isn't proved that every other variable reaches its program, or that none outlasts its step.
 - **No other operators.** In every line that `join_script` writes or `split_script` accepts, the outer layers have no shell syntax, as above. The only operators in the innermost line are the steps' own links and redirections, in their order, and it has no substitution or bare `*` or `?`. That leaves out the digits in `2>` and `2>&1`, and which words the shell takes for variables or files. If the innermost layer takes arguments, the script is one step with only arguments, and no line has any shell syntax.
 
 The compiler also checks that none of these calls can start a program or reach anything else outside. Each result is proved to be UTF-8, and that's checked again on every call.
@@ -179,6 +181,7 @@ No proof can say that these rules are the ones that real shells follow.
 - That Windows does. tests/windows_model.tests is a model of the C runtime, cmd.exe and batch files that shares no code with the package, and drawn lines and short ones are compared with it. It's the only check that `cmd /c` runs the command that was joined or split. `:windows` is also compared with Microsoft's examples and Python's `list2cmdline`. **Nothing has been run on Windows,** so a rule that the model and the package both have wrong would pass.
 - That `split` refuses a POSIX comment, `~`, `[…]` or `{…}`, and that it accepts ordinary lines that `join` didn't write. Its claims say exactly when it fails, but for these they use the reader's own table.
 - That a shell sets the variables and opens the files that a script's steps give, on the right streams. test/host_scripts.sh runs drawn scripts in sh and bash, up to three shells deep, along with random lines that `split_script` accepts, and values and files' names in those locales. Scripts under `:cmd` are only compared with the model.
-- That no other built-in keeps a variable or runs its value. test/host_variables.sh tries each of bash's, alone and after `command` or `builtin`. **It misses one that does:** `jobs -x export` is carried, and in bash it can do both (REVIEWS.md, bug 2).
+- That no other built-in keeps a variable or runs its value. test/host_variables.sh tries each of bash's, alone and after `command` or `builtin`.
+- That no other name is dropped, run, or changes later steps. The same script tries each name that's in sh's and bash's own files, with a few values. Other versions and other shells may have more.
 - That `split_script` accepts ordinary scripts that `join_script` didn't write.
 - The layer, step, part, position and cause that a failure gives.

@@ -31,6 +31,8 @@ pub type Reason =
   | outlasts_step
   // It's the first word after a layer that takes arguments, and begins with - or +, or has a =.
   | option_or_variable
+  // bash or dash drops a variable of this name, runs its value, or lets it change later steps.
+  | reserved_name
 
 pub Reason is Shown {
   fn text(self) -> LogLine {
@@ -50,6 +52,7 @@ pub Reason is Shown {
       :quote_in_file_name => "a file's name can't have a double quote on Windows"
       :outlasts_step => "the shell may leave it set for later steps"
       :option_or_variable => "the layer before it could take it for an option or a variable"
+      :reserved_name => "a shell has its own use for that name, so set it with `env NAME=value`"
     }
   }
 }

@@ -7,9 +7,22 @@ import ./words { bytes_of }
 // it's in quotes, or in another variable that the value names.
 const numeric_names: List<Text> = ["HISTCMD", "MAILCHECK", "OPTIND", "RANDOM", "SECONDS", "SRANDOM"]
 
+// The names that bash or dash doesn't simply pass on to a step's program.
+const reserved_names: List<Text> = [
+  // bash starts the program without these, or with another value.
+  "BASHOPTS", "BASH_ARGC", "BASH_ARGV", "BASH_LINENO", "BASH_SOURCE", "BASH_VERSINFO", "EUID",
+  "FUNCNAME", "GROUPS", "PPID", "SHELLOPTS", "SHLVL", "UID", "_",
+  // After `set -x`, both run any $(…) in this.
+  "PS4",
+  // These can change the shell's locale, folders, options, streams or history, or end the script.
+  "BASH_XTRACEFD", "GLOBIGNORE", "HISTFILESIZE", "HISTSIZE", "LC_COLLATE", "LC_CTYPE",
+  "LC_MESSAGES", "LC_NUMERIC", "LC_TIME", "OLDPWD", "OPTIND", "POSIXLY_CORRECT", "PWD", "ignoreeof",
+]
+
 // The built-in commands that may set their variables in the shell itself. bash does so for the
-// first of these lists even after `command`, which POSIX has turn that off.
-const declaring_programs: List<Text> = ["declare", "export", "local", "readonly", "typeset"]
+// first of these lists even after `command`, which POSIX has turn that off. `jobs -x` can run any
+// built-in.
+const declaring_programs: List<Text> = ["declare", "export", "jobs", "local", "readonly", "typeset"]
 
 const special_programs: List<Text> = [
   ".", ":", "break", "continue", "eval", "exec", "exit", "return", "set", "shift", "source",
@@ -30,6 +43,12 @@ pub fn name_size(text: [u8]) -> Int? {
 
   size = text.skip(0, posix.name_characters)
   if text.get(size) == '=' and is_name(text[..size]) { size } else { none }
+}
+
+pub fn is_reserved(name: [u8]) -> Bool {
+  claim result == would_be_reserved(name)
+
+  reserved_names.any(reserved => reserved.bytes == name)
 }
 
 // Whether this command may set its variables in the shell itself.
@@ -72,6 +91,12 @@ pub spec fn size_of_name(text: [u8]) -> Int? {
 
   size = try text.find_where(byte => not is_in_name(byte))
   if text[size] == '=' and is_valid_name(text[..size]) { size } else { none }
+}
+
+pub spec fn would_be_reserved(name: [u8]) -> Bool {
+  opaque
+
+  reserved_names.any(reserved => reserved.bytes == name)
 }
 
 pub spec fn would_be_kept(words: [List<u8>]) -> Bool {

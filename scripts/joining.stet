@@ -151,11 +151,8 @@ fn variable_refusal(variable: Variable, is_kept: Bool, convention: Convention) -
   if convention is :windows | :cmd { return :not_in_convention }
   if variable.name.has('\0') or variable.value.has('\0') { return :nul_byte }
   if not variables.is_name(variable.name) { return :invalid_name }
-  if is_kept and variables.is_evaluated(variable.name, variable.value) {
-    :evaluated_by_bash
-  } else {
-    none
-  }
+  if is_kept and variables.is_evaluated(variable.name, variable.value) { return :evaluated_by_bash }
+  if variables.is_reserved(variable.name) { :reserved_name } else { none }
 }
 
 fn put_arguments(edit line: Text, arguments: [Text], convention: Convention) fails Fault {

@@ -116,7 +116,7 @@ test "variables keep their order and repeats, and values are quoted like later a
 }
 
 test "a variable's name is a letter or an underscore, and then any of those or digits" {
-  for name in ["_", "a", "Z_9", "if"] {
+  for name in ["_a", "__", "a", "Z_9", "if"] {
     expect join_script(setting(name, "1"), :posix) == "{name}=1 p"
   }
 
@@ -157,8 +157,16 @@ test "a value is refused only where bash would evaluate it" {
     setting(name, each("a[$(reboot)]", "B"), program),
     :posix,
   ) fails ScriptRefused { part: :variable, reason: :evaluated_by_bash, .. }
-  expect join_script(setting(name, "12", program), :posix) == "{name}=12 {program}"
-  expect join_script(setting(name, "$(a)"), :posix) == "{name}='$(a)' p"
+  if name == "OPTIND" {
+    expect join_script(
+      each(setting(name, "12", program), setting(name, "$(a)")),
+      :posix,
+    ) fails ScriptRefused { reason: :reserved_name, .. }
+  } else {
+    expect join_script(setting(name, "12", program), :posix) == "{name}=12 {program}"
+    expect join_script(setting(name, "$(a)"), :posix) == "{name}='$(a)' p"
+  }
+
   expect join_script(setting("A", "$(a)", program), :posix) == "A='$(a)' {program}"
 }
 
@@ -274,6 +282,7 @@ test "a refusal says where and why, and never shows the text" {
   expect message(setting("a secret", "1"), :posix)
     == "can't carry variable 0 of step 0 of layer 0: a shell wouldn't take that for a variable's name"
   expect message(setting("RANDOM", "a", ":"), :posix).ends_with("which can run a command")
+  expect message(setting("UID", "secret"), :posix).ends_with("so set it with `env NAME=value`")
   expect message(redirected([:input("")]), :posix)
     == "can't carry redirection 0 of step 0 of layer 0: a file's name can't be empty"
   expect message(redirected([:input(`"`)]), :cmd).ends_with("a double quote on Windows")

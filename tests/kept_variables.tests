@@ -1,4 +1,4 @@
-// Variables on the built-in commands that may leave them set.
+// Variables that a shell wouldn't simply pass on to their step's program.
 
 import argquote {
   Convention, Layer, Link, ScriptRefused, Step, Unreadable, Variable, join_script, split_script,
@@ -6,7 +6,7 @@ import argquote {
 
 const built_ins: List<Text> = [
   "break", ":", "continue", ".", "eval", "exec", "exit", "export", "readonly", "return", "set",
-  "shift", "times", "trap", "unset", "source", "declare", "typeset", "local",
+  "shift", "times", "trap", "unset", "source", "declare", "typeset", "local", "jobs",
 ]
 
 const run: Step = Step { link: :and_then, arguments: ["run"] }
@@ -157,7 +157,7 @@ test "a name that the shell has its own use for is refused on any step, whatever
     step: 0,
     part: :variable,
     position: 0,
-    ..,
+    reason: :reserved_name,
   }
 
   expect split_script("ls; A=1 {name}=1000 p", convention) fails Unreadable {

@@ -28,7 +28,7 @@ def every_text(characters, longest):
 
 
 def words_that_split():
-    """Words that `split` accepts, with their texts, which have each ASCII character in each quoting."""
+    """Each ASCII character in each quoting, as a word and its text, if `split` accepts it."""
     quotes, befores, afters = ["", "'", '"'], ["", "a", "\\", "\\\\"], ["", "a", "\\$a", "\\\\"]
     for quote, before, c, after in itertools.product(quotes, befores, ASCII + ["é"], afters):
         word = quote + before + c + after + quote

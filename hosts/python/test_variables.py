@@ -27,7 +27,7 @@ SCRATCH_FOLDER = re.compile(re.escape(tempfile.gettempdir()).encode() + rb"/\w+"
 
 
 def built_in_commands(name):
-    """Each of bash's built-in commands, run in each way, and given a variable's name or its export."""
+    """Each of bash's built-in commands, run in each way, and given a name or an export of it."""
     programs = subprocess.check_output([BASH, "-c", "compgen -b"], text=True).split()
     programs.remove("suspend")
     ways = itertools.product([[], ["command"], ["builtin"]], programs, OPTIONS)
@@ -54,7 +54,7 @@ class RealShells(ShellTest):
             try:
                 line = join_script([step], Convention.posix)
             except ScriptRefused as refused:
-                self.assertEqual(refused.reason, Reason.evaluated_by_bash)
+                self.assertIn(refused.reason, [Reason.evaluated_by_bash, Reason.reserved_name])
                 continue
             for shell in [[BASH, "-c"], [BASH, "--posix", "-c"]]:
                 # `let` is there to evaluate its arguments, as `eval` is.
@@ -96,7 +96,8 @@ class RealShells(ShellTest):
         plain = [self.later_state(shell, map(" ".join, commands)) for shell in SHELLS]
 
         def join(name, value, arguments):
-            return join_script([Step(arguments, variables=[Variable(name, value)])], Convention.posix)
+            step = Step(arguments, variables=[Variable(name, value)])
+            return join_script([step], Convention.posix)
 
         carried, strays = 0, set()
         for name in names_in_shells():

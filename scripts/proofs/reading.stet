@@ -196,6 +196,7 @@ spec fn can_set(assigned: [Pair], words: [List<u8>], convention: Convention) -> 
 spec fn can_set_one(name: [u8], value: [u8], is_kept: Bool, convention: Convention) -> Bool {
   convention is :posix | :posix_double
     and variables.is_valid_name(name)
+    and not variables.would_be_reserved(name)
     and not value.has(0)
     and not (is_kept and variables.would_be_evaluated(name, value))
 }
