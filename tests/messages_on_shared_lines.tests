@@ -1,7 +1,9 @@
 // What a failure says after a layer that takes arguments.
 
-import argquote { Layer, Step, join, join_script, split }
-import ./routes { taking_arguments }
+import argquote { Convention, Layer, Step, join, join_script, split }
+import ./routes { RouteSample, route, taking_arguments, taking_line }
+import ./samples { Sample, texts }
+import ./script_samples { StepSample, posix_script }
 
 const sudo: Layer = taking_arguments("sudo -u app")
 
@@ -19,4 +21,35 @@ test "a script that no shell reads is told how to get one" {
   steps = [Step { arguments: ["a"] }, Step { link: :and_then, arguments: ["b"] }]
   message = join_script(steps, :posix, through: [sudo]) catch refused { "{refused}" }
   expect message.contains("no shell reads it") and message.contains("`sh -c`")
+}
+
+test "whatever `join` refuses, it speaks of no step" (
+  samples: List<Sample>,
+  convention: Convention,
+  layers: RouteSample,
+) {
+  _ = join(texts(samples), convention, route(layers)) catch refused {
+    expect not "{refused}".contains("step")
+  }
+}
+
+test "whatever a layer that takes arguments is blamed for, they aren't counted" (
+  joined: RouteSample,
+  expected: RouteSample,
+) {
+  line = join(["p", "a"], :posix, route(joined)) catch _ { return }
+  through = route(expected)
+  _ = split(line, :posix, through) catch unreadable {
+    if through.get(unreadable.layer) is some(layer) and layer.takes_arguments {
+      expect not "{unreadable}".contains("one argument")
+    }
+  }
+}
+
+test "whatever script only lacks a shell is told to add one" (samples: List<StepSample>) {
+  steps = posix_script(samples)
+  _ = join_script(steps, :posix, through: [sudo, taking_line("sh -c")]) catch _ { return }
+  _ = join_script(steps, :posix, through: [sudo]) catch refused {
+    expect refused.part is :argument or "{refused}".contains("`sh -c`")
+  }
 }
