@@ -44,8 +44,8 @@ pub Reason is Shown {
       :reread_by_cmd => "cmd.exe or a batch file would change it, or run part of it"
       :link_on_first_step => "the first step has nothing to be linked to"
       :missing_link => "every step after the first needs a link"
-      :no_arguments => "a step needs a program to run"
-      :not_in_convention => "this convention has no way to write it"
+      :no_arguments => "a command needs a program to run"
+      :not_in_convention => "no shell reads it that has such syntax. If the last layer takes arguments, add a layer such as `sh -c`"
       :invalid_name => "a shell wouldn't take that for a variable's name"
       :evaluated_by_bash => "bash would evaluate it as arithmetic, which can run a command"
       :empty_file_name => "a file's name can't be empty"
@@ -102,7 +102,7 @@ pub Flaw is Shown {
       :unclosed_quote(at) => "the quote at byte {at} isn't closed"
       :unfinished_escape(at) => "nothing follows the escape character at byte {at}"
       :shell_syntax(at) => "a shell would expand or act on what's at byte {at}"
-      :wrong_command => "it isn't the layer's command followed by one argument"
+      :wrong_command => "it isn't the layer's command followed by what that takes, or what follows looks like an option or a variable"
       :reread_by_cmd => "cmd.exe or a batch file would change an argument, or run part of it"
     }
   }

@@ -23,6 +23,12 @@ test "a script that no shell reads is told how to get one" {
   expect message.contains("no shell reads it") and message.contains("`sh -c`")
 }
 
+test "a program that looks like an option is told so" {
+  message = join(["-u"], :posix, through: [sudo]) catch refused { "{refused}" }
+  expect message
+    == "can't carry argument 0 of layer 1: the layer before it could take it for an option or a variable"
+}
+
 test "whatever `join` refuses, it speaks of no step" (
   samples: List<Sample>,
   convention: Convention,

@@ -151,7 +151,8 @@ test "each cause has its own message" {
   expect message_of_split("\0") == "can't split layer 0: there's a NUL at byte 0"
   expect message_of_split("ssh a ^").ends_with("nothing follows the escape character at byte 0")
   expect message_of_split("ssh a $b").ends_with("would expand or act on what's at byte 6")
-  expect message_of_split("ssh b p").ends_with("isn't the layer's command followed by one argument")
+  expect message_of_split("ssh b p")
+    == "can't split layer 0: it isn't the layer's command followed by what that takes, or what follows looks like an option or a variable"
   expect message_of_split("ssh a 'a.bat b=c'").ends_with("an argument, or run part of it")
 }
 
