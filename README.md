@@ -78,9 +78,11 @@ If the nested command's own convention is `:windows` or `:cmd`, whatever would b
 - **If its own convention is POSIX, a batch file or cmd.exe isn't recognized,** and an argument such as `a"&calc` can run a command. So give a Windows program its own convention, even inside a POSIX layer.
 - **A layer may quote its arguments anew,** or pass on its line as it stands, and nothing here knows which. The arguments are judged as `join` would write them alone, so `npm`, `R&D` is carried under `:cmd`, and it's up to the layer to keep the quotes around `R&D`.
 
-- Failures count layers of both kinds. A refused argument is blamed at the layer and position where you gave it. If there are none to follow the layer, that's `:no_arguments`.
-- `split` fails with `:wrong_command`, at that layer, unless its command comes first and is followed by at least one argument, the first of which isn't such a word, or a Windows program's name with a `"`. For anything else that the nested command's own convention refuses, it fails with `:reread_by_cmd`, at the layer where that argument stands. A line that can't be read is blamed on the outermost layer that shares it.
-- If the innermost layer takes arguments, there's no shell to read a script, so it has to be one step with only arguments. For any other script, add a layer such as `sh -c` after it.
+When a call fails:
+- Layers of both kinds are counted. A refused argument is blamed at the layer and position where you gave it. If there are none to follow the layer, that's `:no_arguments`.
+- `split` fails with `:wrong_command`, at that layer, unless its command comes first and a program follows. That isn't a word that looks like an option or a variable, or a Windows name with a `"`. For anything else that the nested command's own convention refuses, it fails with `:reread_by_cmd`, at the layer where that argument stands. A line that can't be read is blamed on the outermost layer that shares it.
+
+If the innermost layer takes arguments, there's no shell to read a script, so it has to be one step with only arguments. For any other script, add a layer such as `sh -c` after it.
 
 ## Scripts
 

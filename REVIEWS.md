@@ -1,4 +1,5 @@
 # Reviews
+Each says what was found at that commit. Bugs 1 to 4 have been mended since. README.md and NOTES.md say what holds today.
 
 ## 2027-01-06, at d908a27
 Two bugs, both seen with bash 5.2.15 and the Python build. `>ran` stands for any command: it makes a file named `ran`.
