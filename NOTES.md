@@ -7,7 +7,7 @@ None.
 1. Splitting a joined line gives me back exactly my arguments, including empty ones, through any mix of layers that take a line and layers that take arguments.
 2. An argument is left bare only when all its characters are safe in that position.
 3. Nothing in my arguments is expanded, or run as another command, by the shell that reads the line.
-4. An argument that a convention can't carry is refused, and never changed or dropped. Nothing else is refused.
+4. An argument that a convention or a layer can't carry is refused, and never changed or dropped. Nothing else is refused.
 5. Joining and splitting never run anything.
 6. A line isn't split into arguments if a shell would do more with it than remove its quoting, even a cmd.exe that reads it a second time.
 7. Under `:cmd`, no argument is run as a command because a name without `.exe` or `.com` turned out to be a batch file that passes its arguments on.

@@ -156,8 +156,8 @@ These hold for every call that returns, so they leave out running out of memory.
 For arguments:
 - **The round trip.** If `join` returns a line, `split` gives back exactly the arguments, including empty ones.
 - **What's bare.** `join` leaves an argument bare exactly when it isn't empty and is safe in its position. How it quotes the others is proved too, byte for byte.
-- **No options.** No line that `join` writes begins with `-` or `+`, and nor does a nested line that `split` accepts. So `ssh` or `sh -c` can't take a nested line for one of its own options. In those lines, the first word after a layer that takes arguments doesn't begin with either, and has no `=`.
-- **Nothing hidden.** In those lines, a `:windows` or `:cmd` command after a layer that takes arguments has nothing that `join` would refuse in it alone.
+- **No options.** No line that `join` writes begins with `-` or `+`, and nor does a nested line that `split` accepts. So `ssh` or `sh -c` can't take a nested line for one of its own options. In every line that `join` writes or `split` accepts, the first word after a layer that takes arguments doesn't begin with either, and has no `=`.
+- **Nothing hidden.** In the same lines, a `:windows` or `:cmd` command after a layer that takes arguments has nothing that `join` would refuse in it alone.
 - **What `join` refuses.** It fails exactly when a command, along with what's nested in it, has something that's listed above as refused. That includes recognizing cmd.exe and batch files by name.
   - If every convention is POSIX, it refuses only a NUL, or a layer that takes arguments and is followed by none, or first by one that begins with `-` or `+` or has a `=`.
   - If every layer takes a line, commands that can be carried alone can be nested. The exceptions are all on Windows: a layer that's cmd.exe, a batch file or an empty command; a `%` or a line break anywhere inside a `:cmd` layer; and an operator or a caret that a `:cmd` layer without .exe or .com would find outside quotes.

@@ -178,7 +178,8 @@ pub fn exposed_tails(arguments: [List<u8>]) -> List<Bool> {
   for at, argument in reverse arguments {
     invariant passes[0] == stay_quoted(arguments[at..], false)
     invariant passes[1] == stay_quoted(arguments[at..], true)
-    invariant exposed.size == arguments.size
+
+    // The commands that begin further on have been judged.
     invariant every done in at..arguments.size {
       exposed[done] == exposes_operator(arguments[done..])
     }
@@ -188,6 +189,8 @@ pub fn exposed_tails(arguments: [List<u8>]) -> List<Bool> {
       follow_quotes(argument, false) is some(is_quoted) and passes[Int(is_quoted)],
       follow_quotes(argument, true) is some(is_quoted) and passes[Int(is_quoted)],
     ]
+
+    // As in `find_exposed`, a command begins inside the quotes that its arguments would be given.
     exposed[at] = may_be_batch_file(argument) and not passes[1]
   }
 

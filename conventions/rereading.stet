@@ -117,7 +117,6 @@ pub fn surviving_tails(arguments: [List<u8>]) -> List<Bool> {
   for at, argument in reverse arguments {
     invariant all_survive == every word in arguments[at..] { is_inert(word) }
     invariant misleads == is_misleading(arguments, is_quoted, at)
-    invariant surviving.size == arguments.size
     invariant every done in at..arguments.size { surviving[done] == can_carry(arguments[done..]) }
 
     proof misreads_tail(arguments, at, 0)
@@ -125,9 +124,6 @@ pub fn surviving_tails(arguments: [List<u8>]) -> List<Bool> {
     end = switch_end(argument)
     if end is not none {
       next = at + 1
-      prove is_misread(arguments, is_quoted, next)
-        == (next < arguments.size and names_cmd_exe(arguments[next]) and misleads)
-      prove next_switch(arguments, at) == at
       loses_quotes =
         next < arguments.size - 1 and (is_quoted[next] or windows.is_cmd_syntax(arguments[next]))
       passes_it_on = misleads and is_cmd_exe(arguments[next])
