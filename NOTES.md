@@ -4,24 +4,21 @@
 None.
 
 ## Rules that must always hold
-1. Splitting a joined line gives me back exactly my arguments, including empty ones, through any mix of layers that take a line and layers that take arguments.
+1. Splitting a joined line or script gives me back exactly my arguments or steps, including empty arguments, through any mix of layers.
 2. An argument is left bare only when all its characters are safe in that position.
-3. Nothing in my arguments is expanded, or run as another command, by the shell that reads the line.
-4. An argument that a convention or a layer can't carry is refused, and never changed or dropped. Nothing else is refused.
-5. Joining and splitting never run anything.
-6. A line isn't split into arguments if a shell would do more with it than remove its quoting, even a cmd.exe that reads it a second time.
-7. Under `:cmd`, no argument is run as a command because a name without `.exe` or `.com` turned out to be a batch file that passes its arguments on.
-8. Splitting a joined script gives back exactly my steps, through every layer.
-9. The innermost shell acts on exactly the links, variables and redirections that I gave, or that splitting reports, and no outer layer acts on any. No text in an argument, value or file's name is expanded or becomes syntax.
-10. One step with only arguments joins to the same line as those arguments do alone.
-11. A step's variables reach its program, and don't outlast it.
-12. The first word after a layer that takes arguments never looks like one of its options or variables.
-13. A `:windows` or `:cmd` command that's refused alone is refused after a layer that takes arguments.
+3. No text in an argument, a value or a file's name is expanded, becomes syntax or is run as another command. The innermost shell acts on exactly the links, variables and redirections that I gave, and no outer layer acts on any. Under `:cmd`, that holds even if a name without `.exe` or `.com` turns out to be a batch file that passes its arguments on.
+4. A line isn't split if a shell would do more with it than remove its quoting and act on the steps that are reported, even a cmd.exe that reads it a second time.
+5. What a convention or a layer can't carry is refused, and never changed or dropped. Nothing else is refused.
+6. Joining and splitting never run anything.
+7. One step with only arguments joins to the same line as those arguments do alone.
+8. A step's variables reach its program, and don't outlast it.
+9. The first word after a layer that takes arguments never looks like one of its options or variables.
+10. A `:windows` or `:cmd` command that's refused alone is refused after a layer that takes arguments.
 
 ## Other rules that a user would notice
 - No arguments join to an empty line, and a blank line splits to no arguments.
 - `:posix` uses double quotes for an argument with an apostrophe, if it then needs no escapes.
-- `:posix_double` writes `!` outside the quotes, as `\!`, so that a line can be pasted into an interactive bash. For the same reason, both POSIX conventions close and reopen their quotes between a line break and a `^`.
+- `:posix_double` writes `!` outside the quotes, as `\!`, so that a line can be pasted into an interactive bash that has line editing off. For the same reason, both POSIX conventions close and reopen their quotes between a line break and a `^`.
 - `:posix_double` closes and reopens its quotes between a character outside ASCII and an escape, as in `"é""\$"`, so that a shell in a locale such as GBK can't swallow the backslash. `split` always reads a line as UTF-8.
 - For GB18030, both POSIX conventions close and reopen their quotes between a character outside ASCII and a digit, if a closing quote or the backslash of an escape is written right after that digit. So `文1` is `'文''1'`, and `文12` is `'文12'`. In double quotes they also do so if a Ctrl-A (byte 1) follows the digit, since bash would drop it and could then run a `$(…)`.
 - The two POSIX conventions split alike, and each reads all of a shell's quotes and escapes, apart from bash's `$'…'` and `$"…"`.
