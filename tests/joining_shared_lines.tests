@@ -90,6 +90,26 @@ test "a refused argument is blamed where it was given" {
   expect join(["p"], :posix, through) fails Refused { layer, argument, reason: :nul_byte }
 }
 
+test "a shared line's own fault comes first, and then the one after the outermost layer" {
+  expect join(["-S", "a\0"], :posix, through: [taking_arguments("env")]) fails Refused {
+    layer: 1,
+    argument: 1,
+    reason: :nul_byte,
+  }
+
+  expect join(["A=b"], :posix, through: [
+    taking_arguments("sudo"),
+    taking_arguments("-E"),
+  ]) fails Refused { layer: 1, argument: 0, reason: :option_or_variable }
+}
+
+test "a shared line that an outer layer can't carry is blamed as that layer's last argument" {
+  expect join(["echo", "5%"], :posix, through: [
+    taking_line("ssh.exe web1", :cmd),
+    sudo,
+  ]) fails Refused { layer: 0, argument: 2, reason: :percent_sign }
+}
+
 test "a nested line is blamed as its own layer's last argument" {
   through = [taking_arguments("run.exe as", :cmd), ssh]
   expect join(["p", "5%"], :posix, through) fails Refused {

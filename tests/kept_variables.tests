@@ -89,6 +89,38 @@ test "a variable's other fault, or a line's other flaw, is the one reported" {
   ) fails Unreadable { layer: 0, flaw: :shell_syntax(10) }
 }
 
+test "a variable that would outlast its step is blamed before a later one's fault, unless it's split" {
+  variables = [Variable { name: "A", value: "1" }, Variable { name: "UID", value: "2" }]
+  step = Step { variables, arguments: ["export"] }
+  expect join_script([step], :posix) fails ScriptRefused {
+    layer: 0,
+    step: 0,
+    part: :variable,
+    position: 1,
+    reason: :reserved_name,
+  }
+
+  expect join_script([step, Step { link: :then, arguments: ["p"] }], :posix) fails ScriptRefused {
+    layer: 0,
+    step: 0,
+    part: :variable,
+    position: 0,
+    reason: :outlasts_step,
+  }
+
+  expect split_script("A=1 export; UID=2 p", :posix) fails Unreadable {
+    layer: 0,
+    flaw: :shell_syntax(12),
+  }
+}
+
+test "a line is blamed at the first step whose variables would outlast it" {
+  expect split_script("a; A=1 :; B=2 :; b", :posix) fails Unreadable {
+    layer: 0,
+    flaw: :shell_syntax(3),
+  }
+}
+
 fn words_of(command: Str) -> List<Text> { command.words().map(word => "{word}") }
 
 test "a built-in is recognized after `command` or `builtin`, where bash still keeps its variables" {
@@ -149,7 +181,18 @@ test "`jobs` may run `export`, so it's treated alike" {
 }
 
 test "a name that the shell has its own use for is refused on any step, whatever its value" {
-  name = each("UID", "GROUPS", "PS4", "PWD", "BASH_XTRACEFD", "LC_CTYPE")
+  name = each(
+    "UID",
+    "GROUPS",
+    "PS4",
+    "PWD",
+    "BASH_XTRACEFD",
+    "LC_CTYPE",
+    "_",
+    "SHLVL",
+    "OLDPWD",
+    "ignoreeof",
+  )
   step = setting([each("p", "cd", "export")], name, each("1", ""))
   convention = each(Convention.posix, Convention.posix_double)
   expect join_script([step] + List.filled(each(0, 1), run), convention) fails ScriptRefused {
@@ -174,4 +217,9 @@ test "other names are carried, and so is any name after `env`" {
     "uid=1 MY_UID=1 UIDS=1 p",
   )
   expect join_script(split_script(line, :posix), :posix) == line
+}
+
+test "a name that means something to a shell is carried if it reaches its program" {
+  name = each("BASH_ENV", "IFS")
+  expect join_script([setting(["p"], name, "x")], :posix) == "{name}=x p"
 }

@@ -1,6 +1,6 @@
 // What a failure says after a layer that takes arguments.
 
-import argquote { Convention, Layer, Step, join, join_script, split }
+import argquote { Convention, Layer, ScriptRefused, Step, join, join_script, split }
 import ./routes { RouteSample, route, taking_arguments, taking_line }
 import ./samples { Sample, texts }
 import ./script_samples { StepSample, posix_script }
@@ -21,6 +21,22 @@ test "a script that no shell reads is told how to get one" {
   steps = [Step { arguments: ["a"] }, Step { link: :and_then, arguments: ["b"] }]
   message = join_script(steps, :posix, through: [sudo]) catch refused { "{refused}" }
   expect message.contains("no shell reads it") and message.contains("`sh -c`")
+}
+
+test "what a convention can't write is only put down to it if there are no layers" {
+  steps = [Step { arguments: ["a.exe"] }, Step { link: :pipe, arguments: ["b.exe"] }]
+  refused = ScriptRefused {
+    layer: 1,
+    step: 1,
+    part: :link,
+    position: 0,
+    reason: :not_in_convention,
+  }
+
+  expect join_script(steps, :cmd, through: [taking_line("ssh win1")]) fails refused
+  expect "{refused}".contains("`sh -c`")
+  message = join_script(steps, :cmd) catch alone { "{alone}" }
+  expect message.ends_with("this convention has no way to write it")
 }
 
 test "a program that looks like an option is told so" {

@@ -73,6 +73,17 @@ test "a step's program can't look like an option or a variable to its layer" {
   }
 }
 
+test "such a program is blamed before its step's redirection" {
+  steps = [Step { arguments: ["-u"], redirections: [:output("f")] }]
+  expect join_script(steps, :posix, through: [sudo]) fails ScriptRefused {
+    layer: 1,
+    step: 0,
+    part: :argument,
+    position: 0,
+    reason: :option_or_variable,
+  }
+}
+
 test "with no shell to read it, a script's first part at fault is blamed, and then a layer" {
   var steps = [
     Step {

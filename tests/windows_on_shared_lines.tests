@@ -76,6 +76,32 @@ test "all else that a Windows convention can't carry is refused too" {
   expect split(join(arguments, :posix, through: [sudo]), :cmd, through: [sudo]) fails unreadable
 }
 
+test "a name with a quote is blamed on the layer right before it, even one with no command" {
+  expect split(`sudo -u app '"p.exe'`, :posix, through: [
+    sudo,
+    taking_arguments("", :windows),
+  ]) fails Unreadable { layer: 1, flaw: :wrong_command }
+}
+
+test "splitting matches every layer's command before it judges a Windows one" {
+  through = [taking_arguments("psexec.exe", :cmd), taking_arguments("npm exec", :cmd)]
+  expect split(`psexec.exe npm run p ^"a\^"^&calc^"`, :posix, through) fails Unreadable {
+    layer: 1,
+    flaw: :wrong_command,
+  }
+
+  expect split(`psexec.exe npm exec p ^"a\^"^&calc^"`, :posix, through) fails Unreadable {
+    layer: 2,
+    flaw: :reread_by_cmd,
+  }
+}
+
+test "a Windows command is judged by its arguments, and not by how the line quotes them" {
+  through = [taking_arguments("psexec.exe", :cmd)]
+  expect split("psexec.exe npm a^&calc", :cmd, through) == ["npm", "a&calc"]
+  expect join(["npm", "a&calc"], :cmd, through) == `psexec.exe npm "a&calc"`
+}
+
 test "a command whose own convention is POSIX isn't taken for a Windows one" {
   own = each(Convention.posix, Convention.posix_double)
   expect join(["echo", "it's 5%"], own, through: [docker]) == `docker.exe exec db echo "it's 5%"`
