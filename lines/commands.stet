@@ -1,0 +1,56 @@
+// Joins and splits one command, by its convention.
+
+part of argquote
+
+fn join_layer(arguments: [Text], convention: Convention, depth: Int) -> Text fails Refused {
+  claim succeeds == can_carry(convention, bytes_of(arguments))
+  claim if succeeds { words_in(result.bytes, convention) == bytes_of(arguments) }
+  claim if succeeds { result.bytes == line_of(bytes_of(arguments), convention) }
+  claim if succeeds and convention is :cmd { not cmd.has_open_argument(result.bytes) }
+
+  check_command(arguments, convention, depth)
+  is_reread = is_read_again(arguments, convention)
+  line = as_text(match convention {
+    :posix => posix.join(arguments, none)
+    :posix_double => posix.join(arguments, :double)
+    :windows => windows.join(arguments, if is_reread { :through_cmd } else { :direct })
+    :cmd => cmd.join(arguments)
+  })
+
+  proof if is_reread and convention is :windows { rereading.reads_back(bytes_of(arguments)) }
+  line
+}
+
+fn split_layer(line: Str, convention: Convention, depth: Int) -> List<Text> fails Unreadable {
+  claim if words_in(line.bytes, convention) is some(expected) {
+    succeeds and bytes_of(result) == expected
+  } else {
+    fails
+  }
+
+  if line.find('\0') is some(at) { fail Unreadable { layer: depth, flaw: :nul_byte(at) } }
+  split_command(line, convention) catch flaw { fail Unreadable { layer: depth, flaw } }
+}
+
+fn split_command(line: [u8], convention: Convention) -> List<Text> fails Flaw {
+  proved require is_utf8(line) and not line.has(0)
+  claim if words_in(line, convention) is some(expected) {
+    succeeds and bytes_of(result) == expected
+  } else {
+    fails
+  }
+
+  words = match convention {
+    :posix | :posix_double => posix.split(line)
+    :windows => rereading.split(line)
+    :cmd => cmd.split(line)
+  }
+
+  words.map(word => as_text(word))
+}
+
+fn as_text(bytes: [u8]) -> Text {
+  proved require is_utf8(bytes)
+
+  bytes.utf8() else panic("quoting only adds and removes ASCII, so text stays valid UTF-8")
+}
