@@ -92,7 +92,7 @@ export fn join(arguments: [Text], convention: Convention, through: [Layer] = [])
   spec words = bytes_of(arguments)
   spec whole = nested_line(words, convention, through)
   proof reads_shared_line(whole, convention, through)
-  var line = join_shared(arguments, convention, through)
+  var line = join_line(arguments, convention, through)
   for depth, layer in reverse through {
     spec outer = around_line(through[..depth])
 
@@ -106,7 +106,7 @@ export fn join(arguments: [Text], convention: Convention, through: [Layer] = [])
     if not layer.takes_arguments {
       // Reading the whole line as far as this layer comes to reading just the line that it's on.
       proof reads_shared_line(whole, layer.convention, through[..depth])
-      line = join_shared(layer.command + [line], layer.convention, through[..depth])
+      line = join_line(layer.command + [line], layer.convention, through[..depth])
     }
   }
 
@@ -140,11 +140,11 @@ export fn split(line: Str, convention: Convention, through: [Layer] = []) -> Lis
     proof reads_outer_layers(line.bytes, convention, through, depth)
     proof reads_shared_line(line.bytes, layer.convention, through[..depth])
     if not layer.takes_arguments {
-      nested = line_given_to(layer, split_shared(nested, layer.convention, through[..depth]), depth)
+      nested = line_given_to(layer, split_line(nested, layer.convention, through[..depth]), depth)
     }
   }
 
-  split_shared(nested, convention, through)
+  split_line(nested, convention, through)
 }
 
 // ## Scripts

@@ -2,13 +2,13 @@
 
 part of argquote
 
-fn join_layer(arguments: [Text], convention: Convention, depth: Int) -> Text fails Refused {
+fn join_command(arguments: [Text], convention: Convention) -> Text fails BadArgument {
   claim succeeds == can_carry(convention, bytes_of(arguments))
   claim if succeeds { words_in(result.bytes, convention) == bytes_of(arguments) }
   claim if succeeds { result.bytes == line_of(bytes_of(arguments), convention) }
   claim if succeeds and convention is :cmd { not cmd.has_open_argument(result.bytes) }
 
-  check_command(arguments, convention, depth)
+  check_command(arguments, convention)
   is_reread = is_read_again(arguments, convention)
   line = as_text(match convention {
     :posix => posix.join(arguments, none)
@@ -19,17 +19,6 @@ fn join_layer(arguments: [Text], convention: Convention, depth: Int) -> Text fai
 
   proof if is_reread and convention is :windows { rereading.reads_back(bytes_of(arguments)) }
   line
-}
-
-fn split_layer(line: Str, convention: Convention, depth: Int) -> List<Text> fails Unreadable {
-  claim if words_in(line.bytes, convention) is some(expected) {
-    succeeds and bytes_of(result) == expected
-  } else {
-    fails
-  }
-
-  if line.find('\0') is some(at) { fail Unreadable { layer: depth, flaw: :nul_byte(at) } }
-  split_command(line, convention) catch flaw { fail Unreadable { layer: depth, flaw } }
 }
 
 fn split_command(line: [u8], convention: Convention) -> List<Text> fails Flaw {

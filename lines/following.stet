@@ -28,7 +28,9 @@ fn check_nested(command: [Text], convention: Convention, outer: [Layer], start: 
     proof begins_with_first_command(outer, depth)
     proof follows_outer_layers(words, convention, outer, depth + 1)
     at += outer[depth].command.size
-    if may_be_for_layer(command[at]) { fail where_given(at, :option_or_variable, outer, start) }
+    if may_be_for_layer(command[at]) {
+      fail where_given(BadArgument { position: at, reason: :option_or_variable }, outer, start)
+    }
 
     // Checking each layer's command in turn would take too long, so that's only done to find the
     // blame.
@@ -37,9 +39,7 @@ fn check_nested(command: [Text], convention: Convention, outer: [Layer], start: 
     edit carried = if inner is :cmd { on_cmd } else { on_windows }
     if carried.is_empty() { carried = carried_tails(command, inner) }
     if not carried[at] {
-      check_command(command[at..], inner, depth + 1) catch refused {
-        fail where_given(refused.argument, refused.reason, outer, depth + 1)
-      }
+      check_command(command[at..], inner) catch bad { fail where_given(bad, outer, depth + 1) }
     }
   }
 }

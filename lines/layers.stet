@@ -3,8 +3,8 @@
 
 part of argquote
 
-// Joins the command that's inside the layers of `outer`, after those that share its line.
-fn join_shared(arguments: [Text], convention: Convention, outer: [Layer]) -> Text fails Refused {
+// Returns the line that holds a command, along with any layers that share it.
+fn join_line(arguments: [Text], convention: Convention, outer: [Layer]) -> Text fails Refused {
   spec words = bytes_of(arguments)
   claim can_nest(words, convention, outer)
     == (succeeds and can_wrap(result.bytes, around_line(outer)))
@@ -16,7 +16,10 @@ fn join_shared(arguments: [Text], convention: Convention, outer: [Layer]) -> Tex
   claim if succeeds { result.bytes.first() is not some('-' | '+') }
 
   start = first_sharing(outer)
-  if start == outer.size { return join_layer(arguments, convention, start) }
+  if start == outer.size {
+    return join_command(arguments, convention) catch bad { fail where_given(bad, outer, start) }
+  }
+
   if arguments.is_empty() {
     fail Refused { layer: outer.size, argument: 0, reason: :no_arguments }
   }
@@ -30,16 +33,16 @@ fn join_shared(arguments: [Text], convention: Convention, outer: [Layer]) -> Tex
     outer,
     start,
   )
-  line = join_layer(command, outer[start].convention, start) catch refused {
-    fail where_given(refused.argument, refused.reason, outer, start)
+  line = join_command(command, outer[start].convention) catch bad {
+    fail where_given(bad, outer, start)
   }
 
   check_nested(command, convention, outer, start)
   line
 }
 
-// Returns the arguments of the command that's inside the layers of `outer`, given the line it's on.
-fn split_shared(line: Str, convention: Convention, outer: [Layer]) -> List<Text> fails Unreadable {
+// Undoes `join_line`.
+fn split_line(line: Str, convention: Convention, outer: [Layer]) -> List<Text> fails Unreadable {
   claim if arguments_sharing(line.bytes, convention, outer) is some(expected) {
     succeeds and bytes_of(result) == expected
   } else {
@@ -47,10 +50,15 @@ fn split_shared(line: Str, convention: Convention, outer: [Layer]) -> List<Text>
   }
 
   start = first_sharing(outer)
-  if start == outer.size { return split_layer(line, convention, start) }
-
   proof reads_sharing_layers(line.bytes, convention, outer, start)
-  var arguments = split_layer(line, outer[start].convention, start), at = 0
+  if line.find('\0') is some(at) { fail Unreadable { layer: start, flaw: :nul_byte(at) } }
+  var arguments = split_command(line, convention_at(start, convention, outer)) catch flaw {
+    fail Unreadable { layer: start, flaw }
+  }
+
+  if start == outer.size { return arguments }
+
+  var at = 0
   for depth in start..outer.size {
     spec own = convention_at(depth, convention, outer)
     spec rest = bytes_of(arguments)[at..]
@@ -109,19 +117,21 @@ fn convention_at(depth: Int, innermost: Convention, through: [Layer]) -> Convent
   if through.get(depth) is some(layer) { layer.convention } else { innermost }
 }
 
-// Blames the argument at `position` in the line that's shared from the layer at `start`.
-fn where_given(position: Int, reason: Reason, outer: [Layer], start: Size) -> Refused {
+// Blames an argument whose position counts from the command at depth `start`, through those that
+// follow it on its line.
+fn where_given(bad: BadArgument, outer: [Layer], start: Size) -> Refused {
   proved require start <= outer.size
   claim start <= result.layer <= outer.size
-  claim position == outer[start..result.layer].sum(before => before.command.size) + result.argument
-  claim if position >= 0 { result.argument >= 0 }
+  claim bad.position
+    == outer[start..result.layer].sum(before => before.command.size) + result.argument
+  claim if bad.position >= 0 { result.argument >= 0 }
   claim if result.layer < outer.size { result.argument < outer[result.layer].command.size }
 
-  var layer = start, argument = position
+  var layer = start, argument = bad.position
   while layer < outer.size and argument >= outer[layer].command.size {
     argument -= outer[layer].command.size
     layer += 1
   }
 
-  Refused { layer, argument, reason }
+  Refused { layer, argument, reason: bad.reason }
 }

@@ -2,6 +2,9 @@
 
 part of argquote
 
+// An argument that can't be carried. `position` counts from the start of its command.
+data BadArgument { position: Int, reason: Reason }
+
 fn refusal(argument: Str, is_program: Bool, convention: Convention, is_reread: Bool) -> Reason? {
   if argument.has('\0') { return :nul_byte }
   if is_reread and not rereading.survives(argument) { return :reread_by_cmd }
@@ -19,26 +22,26 @@ fn is_read_again(arguments: [Text], convention: Convention) -> Bool {
 }
 
 // Fails if a convention can't carry these arguments as one command.
-fn check_command(arguments: [Text], convention: Convention, depth: Int) fails Refused {
+fn check_command(arguments: [Text], convention: Convention) fails BadArgument {
   claim succeeds == can_carry(convention, bytes_of(arguments))
 
   is_reread = is_read_again(arguments, convention)
-  for index, argument in arguments {
-    if refusal(argument, index == 0, convention, is_reread) is some(reason) {
-      fail Refused { layer: depth, argument: index, reason }
+  for position, argument in arguments {
+    if refusal(argument, position == 0, convention, is_reread) is some(reason) {
+      fail BadArgument { position, reason }
     }
   }
 
   if is_reread {
     words = arguments.map(argument => copy argument.bytes)
-    if rereading.find_misread(words, rereading.quoted_by_join(words)) is some(index) {
-      fail Refused { layer: depth, argument: index, reason: :reread_by_cmd }
+    if rereading.find_misread(words, rereading.quoted_by_join(words)) is some(position) {
+      fail BadArgument { position, reason: :reread_by_cmd }
     }
   }
 
   if convention is :cmd and arguments.first() is some(program) and cmd.may_be_batch_file(program) {
-    if cmd.find_exposed(arguments.map(argument => copy argument.bytes)) is some(index) {
-      fail Refused { layer: depth, argument: index, reason: :reread_by_cmd }
+    if cmd.find_exposed(arguments.map(argument => copy argument.bytes)) is some(position) {
+      fail BadArgument { position, reason: :reread_by_cmd }
     }
   }
 }

@@ -51,7 +51,7 @@ fn join_without_shell(steps: [Step], convention: Convention, through: [Layer]) -
   }
 
   // The step's arguments come before the rest, so a fault in them is blamed first.
-  _ = join_shared(step.arguments, convention, through) catch refused {
+  _ = join_line(step.arguments, convention, through) catch refused {
     if refused.layer == layer { fail in_first_step(refused) }
   }
 
@@ -165,8 +165,8 @@ fn put_arguments(edit line: Text, arguments: [Text], convention: Convention) fai
     fail Fault { part: :argument, position: 0, reason: :no_arguments }
   }
 
-  command = join_layer(arguments, convention, 0) catch refused {
-    fail Fault { part: :argument, position: refused.argument, reason: refused.reason }
+  command = join_command(arguments, convention) catch bad {
+    fail Fault { part: :argument, position: bad.position, reason: bad.reason }
   }
 
   line.add(command)
