@@ -37,7 +37,7 @@ fn join_line(arguments: [Text], convention: Convention, outer: [Layer]) -> Text 
     fail where_given(bad, outer, start)
   }
 
-  check_nested(command, convention, outer, start)
+  check_following(command, convention, outer, start)
   line
 }
 
@@ -67,6 +67,9 @@ fn split_line(line: Str, convention: Convention, outer: [Layer]) -> List<Text> f
       == if can_all_follow(rest, own, outer[..depth]) { some(rest) } else { none }
     invariant bytes_of(arguments)[..at] == commands_of(outer[..depth][start..])
     invariant if depth > start { at < arguments.size }
+    invariant every done in start..depth {
+      is_program(bytes_of(arguments), commands_of(outer[start..done + 1]).size)
+    }
 
     proof ends_with_last_command(outer[..depth + 1], start)
     proof reads_sharing_layers(line.bytes, convention, outer, depth + 1)
@@ -79,14 +82,7 @@ fn split_line(line: Str, convention: Convention, outer: [Layer]) -> List<Text> f
     if may_be_for_layer(arguments[at]) { fail Unreadable { layer: depth, flaw: :wrong_command } }
   }
 
-  check_nested(arguments, convention, outer, start) catch refused {
-    fail if refused.reason is :quote_in_program {
-      Unreadable { layer: refused.layer - 1, flaw: :wrong_command }
-    } else {
-      Unreadable { layer: refused.layer, flaw: :reread_by_cmd }
-    }
-  }
-
+  check_windows_commands(arguments, convention, outer, start)
   arguments.split_off(at)
 }
 

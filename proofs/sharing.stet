@@ -39,8 +39,43 @@ spec fn tells_tails(carried: [Bool], words: [List<u8>], convention: Convention) 
     and every at in 0..words.size { carried[at] == can_carry(convention, words[at..]) }
 }
 
+spec fn are_tails_of(tails: Tails, words: [List<u8>]) -> Bool {
+  (if tails.on_windows is some(carried) { tells_tails(carried, words, :windows) })
+    and if tails.on_cmd is some(carried) { tells_tails(carried, words, :cmd) }
+}
+
 spec fn commands_of(layers: [Layer]) -> List<List<u8>> {
   bytes_of(layers.flat_map(layer => layer.command))
+}
+
+// These words are the commands of the layers from `start` on, which share a line, and then more.
+spec fn is_shared_by(command: [List<u8>], outer: [Layer], start: Int) -> Bool {
+  if not shares_from(outer, start) { return false }
+  own = commands_of(outer[start..])
+  own.size < command.size and command[..own.size] == own
+}
+
+// A shared line's words from the layer at `depth` on, given the innermost command's.
+spec fn from_layer(depth: Int, words: [List<u8>], outer: [Layer]) -> List<List<u8>> {
+  require 0 <= depth <= outer.size
+
+  commands_of(outer[depth..]) + words
+}
+
+spec fn can_follow_layer(
+  depth: Int,
+  words: [List<u8>],
+  convention: Convention,
+  outer: [Layer],
+) -> Bool {
+  require 0 <= depth < outer.size
+
+  can_follow(from_layer(depth + 1, words, outer), convention_at(depth + 1, convention, outer))
+}
+
+// There's a word here, which looks like no option or variable.
+spec fn is_program(words: [List<u8>], at: Int) -> Bool {
+  words.get(at) is some(word) and word.first() is not some('-' | '+') and not word.has('=')
 }
 
 proof fn ends_with_last_command(outer: [Layer], start: Int) {
@@ -55,32 +90,24 @@ proof fn begins_with_first_command(outer: [Layer], start: Int) {
     == bytes_of(outer[start].command) + commands_of(outer[start + 1..])
 }
 
-proof fn follows_outer_layers(
-  words: [List<u8>],
-  convention: Convention,
-  outer: [Layer],
-  depth: Int,
-) {
-  require 0 <= depth <= outer.size,
-    every inner in depth..outer.size { outer[inner].takes_arguments }
+proof fn follows_each_layer(words: [List<u8>], convention: Convention, outer: [Layer], start: Int) {
+  require shares_from(outer, start)
   decreases outer.size
-  claim if can_all_follow(words, convention, outer) {
-    can_all_follow(
-      commands_of(outer[depth..]) + words,
-      convention_at(depth, convention, outer),
-      outer[..depth],
-    )
-  }
+  claim can_all_follow(words, convention, outer)
+    == every depth in start..outer.size { can_follow_layer(depth, words, convention, outer) }
 
-  if depth < outer.size {
+  if start < outer.size {
     last = outer[outer.size - 1]
-    ends_with_last_command(outer, depth)
-    follows_outer_layers(
-      bytes_of(last.command) + words,
-      last.convention,
-      outer[..outer.size - 1],
-      depth,
-    )
+    around = bytes_of(last.command) + words
+    follows_each_layer(around, last.convention, outer[..outer.size - 1], start)
+    prove can_follow_layer(outer.size - 1, words, convention, outer)
+      == can_follow(words, convention)
+    prove every depth in start..outer.size - 1 {
+      can_follow_layer(depth, words, convention, outer)
+        == can_follow_layer(depth, around, last.convention, outer[..outer.size - 1])
+    } by {
+      ends_with_last_command(outer, depth + 1)
+    }
   }
 }
 
