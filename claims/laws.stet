@@ -58,7 +58,7 @@ pub proof fn layers_refuse_nothing_more(
       can_carry(layer.convention, bytes_of(layer.command))
         and not (layer.convention is :cmd and holds_what_cmd_refuses(words, through[depth + 1..]))
         and not (layer.convention is :cmd
-          and cmd.exposes_operator(
+          and rereading.exposes_operator(
             bytes_of(layer.command) + [nested_line(words, convention, through[depth + 1..])]
           ))
     })
@@ -67,7 +67,10 @@ pub proof fn layers_refuse_nothing_more(
     nests_in_outermost(words, convention, through)
     layers_refuse_nothing_more(arguments, convention, through[1..])
     nesting_keeps_bytes(words, convention, through[1..])
-    cmd.stays_exposed(bytes_of(through[0].command), nested_line(words, convention, through[1..]))
+    rereading.stays_exposed(
+      bytes_of(through[0].command),
+      nested_line(words, convention, through[1..]),
+    )
   }
 }
 

@@ -8,7 +8,8 @@ spec fn can_carry(convention: Convention, words: [List<u8>]) -> Bool {
   if convention is :posix | :posix_double { return true }
 
   not program.has('"')
-    and not (convention is :cmd and (has_what_cmd_refuses(words) or cmd.exposes_operator(words)))
+    and not (convention is :cmd
+      and (has_what_cmd_refuses(words) or rereading.exposes_operator(words)))
     and rereading.can_carry(words)
 }
 

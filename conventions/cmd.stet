@@ -16,8 +16,6 @@ import ./words { are_utf8, bytes_of, cuts_at_ascii }
 
 const blanks = ascii_set(" \t")
 
-fn is_operator(byte: u8) -> Bool { byte is '&' | '|' | '<' | '>' | '(' | ')' }
-
 // The words that `split` returns for a line, or none if it fails.
 pub spec fn words_in(line: [u8]) -> List<List<u8>>? {
   claim if result is not none { is_literal(line) }
@@ -35,8 +33,9 @@ pub spec fn words_in(line: [u8]) -> List<List<u8>>? {
   program = words.first() else return if has_whole_name(line) { words } else { none }
   may_be_syntax = not begins_with_quote(line) and windows.may_be_cmd_syntax(program)
   if may_be_syntax or not has_whole_name(line) { return none }
-  is_exposed = not names_executable(program) and quoting_after(plain, false) is none
-  if is_exposed or exposes_operator(words) { none } else { words }
+  is_exposed =
+    not rereading.names_executable(program) and rereading.quoting_after(plain, false) is none
+  if is_exposed or rereading.exposes_operator(words) { none } else { words }
 }
 
 pub spec fn has_open_argument(line: [u8]) -> Bool {
@@ -47,23 +46,6 @@ pub spec fn has_open_argument(line: [u8]) -> Bool {
 pub spec fn file_in(text: [u8]) -> List<u8>? {
   end = try file_reading(text)
   if end.mode is :after_caret { none } else { end.plain }
-}
-
-// The program may be a batch file, and the line that `join` would write for it has an operator or a
-// caret outside quotes once its own carets are gone.
-pub spec fn exposes_operator(words: [List<u8>]) -> Bool {
-  words.size > 0
-    and not names_executable(words[0])
-    and quoting_after(windows.line_of(words, :through_cmd), false) is none
-}
-
-// Whether a text ends in quotes, if every " opens or closes them. It's none if there's an operator
-// or a caret outside them.
-spec fn quoting_after(text: [u8], starts_quoted: Bool) -> Bool? {
-  last = text.last() else return starts_quoted
-  is_quoted = try quoting_after(text[..text.size - 1], starts_quoted)
-  if not is_quoted and last is '&' | '|' | '<' | '>' | '(' | ')' | '^' { return none }
-  is_quoted != (last == '"')
 }
 
 spec fn has_whole_name(line: [u8]) -> Bool {
@@ -105,11 +87,7 @@ pub spec fn ends_bare(line: [u8]) -> Bool { mode_after(line) is :bare }
 // when it read this line, which has already lost its carets, for the second time.
 pub spec fn can_be_passed_on(plain: [u8]) -> Bool {
   program = windows.words_in(plain).first() else return true
-  names_executable(program) or (is_literal(plain) and without_carets(plain) == plain)
-}
-
-spec fn names_executable(program: [u8]) -> Bool {
-  program is [.., '.', 'e' | 'E', 'x' | 'X', 'e' | 'E'] | [.., '.', 'c' | 'C', 'o' | 'O', 'm' | 'M']
+  rereading.names_executable(program) or (is_literal(plain) and without_carets(plain) == plain)
 }
 
 spec fn mode_after(line: [u8]) -> Mode {
@@ -140,83 +118,12 @@ pub fn refusal(argument: [u8], is_program: Bool) -> Reason? {
   windows.refusal(argument, is_program)
 }
 
-pub fn may_be_batch_file(program: [u8]) -> Bool {
-  claim result == not names_executable(program)
-
-  extension = program.last_items(4)
-  not (extension.equals_no_case_ascii(".exe") or extension.equals_no_case_ascii(".com"))
-}
-
-// Returns the first argument that would leave an operator or a caret outside quotes, if a batch
-// file passed on the line that `join` writes.
-pub fn find_exposed(arguments: [List<u8>]) -> Int? {
-  claim (result is none)
-    == (quoting_after(windows.line_of(arguments, :through_cmd), false) is not none)
-
-  // An argument that has an operator is put in quotes, so its own quotes are what take it out.
-  var is_quoted = true
-  for index, argument in arguments {
-    invariant quoting_after(windows.line_of(arguments[..index], :through_cmd), false)
-      == not is_quoted
-
-    proof passes_argument(arguments[..index + 1])
-    proof passes_first_arguments(arguments, index + 1)
-    is_quoted = follow_quotes(argument, is_quoted) else return index
-  }
-
-  none
-}
-
-// Returns whether the command that begins at each argument would expose an operator. It goes
-// through them just once, since a line may have a command for each of very many layers.
-pub fn exposed_tails(arguments: [List<u8>]) -> List<Bool> {
-  claim result.size == arguments.size
-  claim every at in 0..arguments.size { result[at] == exposes_operator(arguments[at..]) }
-
-  var exposed = List.filled(arguments.size, false)
-  var passes = [true, true]  // Whether the rest expose nothing, from outside quotes and inside.
-  for at, argument in reverse arguments {
-    invariant passes[0] == stay_quoted(arguments[at..], false)
-    invariant passes[1] == stay_quoted(arguments[at..], true)
-
-    // The commands that begin further on have been judged.
-    invariant every done in at..arguments.size {
-      exposed[done] == exposes_operator(arguments[done..])
-    }
-
-    proof passes_last_arguments(arguments[at..], 0)
-    passes = [
-      follow_quotes(argument, false) is some(is_quoted) and passes[Int(is_quoted)],
-      follow_quotes(argument, true) is some(is_quoted) and passes[Int(is_quoted)],
-    ]
-
-    // As in `find_exposed`, a command begins inside the quotes that its arguments would be given.
-    exposed[at] = may_be_batch_file(argument) and not passes[1]
-  }
-
-  exposed
-}
-
-// Returns whether cmd.exe is in quotes after a text, or none if it meets an operator or a caret
-// outside them.
-fn follow_quotes(text: [u8], starts_quoted: Bool) -> Bool? {
-  claim result == quoting_after(text, starts_quoted)
-
-  var is_quoted = starts_quoted
-  for byte in text {
-    if not is_quoted and (is_operator(byte) or byte == '^') { return none }
-    if byte == '"' { is_quoted = not is_quoted }
-  }
-
-  is_quoted
-}
-
 // Returns a line that gives a program these arguments, none of which may have a `refusal`.
 pub fn join(arguments: [Text]) -> List<u8> {
   proved require arguments.size == 0 or not arguments[0].has('"')
   proved require every argument in arguments { is_quotable(argument.bytes) and not argument.has(0) }
   proved require rereading.can_carry(bytes_of(arguments))
-  proved require not exposes_operator(bytes_of(arguments))
+  proved require not rereading.exposes_operator(bytes_of(arguments))
   claim words_in(result) == bytes_of(arguments) and not result.has(0) and is_utf8(result)
   claim result == line_of(bytes_of(arguments)) and not has_open_argument(result)
 
@@ -244,7 +151,8 @@ fn add_carets(plain: [u8]) -> List<u8> {
     invariant if is_utf8(plain) { is_utf8(line + plain[at..]) }
 
     proof cuts_at_ascii(line, plain[at..])
-    is_special = is_operator(byte) or byte == '^' or (byte == '"' and hides_quotes and at > 0)
+    is_special =
+      rereading.is_operator(byte) or byte == '^' or (byte == '"' and hides_quotes and at > 0)
     if is_special and not is_quoted {
       line.push('^')
     } else if byte == '"' {
@@ -288,8 +196,8 @@ pub fn split(line: [u8]) -> List<List<u8>> fails Flaw {
   if words.first() is some(program) { check_program(line, program) }
   check_name(line)
 
-  if words.first() is some(program) and may_be_batch_file(program) {
-    if follow_quotes(plain, false) is none or find_exposed(words) is not none {
+  if words.first() is some(program) and rereading.may_be_batch_file(program) {
+    if rereading.follow_quotes(plain, false) is none or rereading.find_exposed(words) is not none {
       fail :reread_by_cmd
     }
   }

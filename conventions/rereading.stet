@@ -1,7 +1,7 @@
 // Programs whose arguments cmd.exe reads again: cmd.exe itself, and batch files, which Windows
 // starts by way of it.
 
-part proofs/rereading
+part whole_commands, proofs/rereading
 
 import ./problems { Flaw }
 import ./windows
@@ -27,6 +27,14 @@ fn is_batch_file(program: [u8]) -> Bool {
   extension.equals_no_case_ascii(".bat") or extension.equals_no_case_ascii(".cmd")
 }
 
+// Under :cmd, a name such as npm may turn out to be a batch file's.
+pub fn may_be_batch_file(program: [u8]) -> Bool {
+  claim result == not names_executable(program)
+
+  extension = program.last_items(4)
+  not (extension.equals_no_case_ascii(".exe") or extension.equals_no_case_ascii(".com"))
+}
+
 // Windows ignores dots and spaces at the end of a file's name.
 fn trim_padding(path: [u8]) -> [u8] {
   claim result == unpadded(path)
@@ -46,97 +54,7 @@ pub fn survives(argument: [u8]) -> Bool {
   not argument.any(byte => byte is '"' | '%' | '^' | '&' | '|' | '<' | '>' | '\n' | '\r')
 }
 
-// Returns an argument that would make cmd.exe start some other command, if that's the program.
-//
-// When the command after /c begins with a quote, cmd.exe removes that and the line's last quote.
-// That's only right if the command is a single argument. It may keep a lone pair around the name of
-// a file that exists, but nothing here can know whether one does. So a name such as ./p, which
-// cmd.exe only takes whole if it's in quotes, can't begin the command either.
-pub fn find_misread(arguments: [List<u8>], is_quoted: [Bool]) -> Int? {
-  proved require is_quoted.size == arguments.size
-  claim (result is not none) == is_misread(arguments, is_quoted, 0)
-
-  var program = 0  // The command may be another cmd.exe, which does the same.
-  while program < arguments.size and is_cmd_exe(arguments[program]) {
-    invariant is_misread(arguments, is_quoted, program) == is_misread(arguments, is_quoted, 0)
-
-    switch = try find_switch(arguments, program)  // There's one in C:/Windows/cmd.exe itself.
-    if is_quoted[switch] { return switch }  // Its closing quote would be part of the command.
-    if switch_end(arguments[switch]) != arguments[switch].size { return none }  // As in /cdir.
-    program = switch + 1
-    if program < arguments.size - 1 {
-      if is_quoted[program] or windows.is_cmd_syntax(arguments[program]) { return program }
-    }
-  }
-
-  none
-}
-
-fn find_switch(arguments: [List<u8>], start: Int) -> Int? {
-  proved require 0 <= start <= arguments.size
-  claim result == next_switch(arguments, start)
-
-  for index in start..arguments.size {
-    if switch_end(arguments[index]) is not none { return index }
-  }
-
-  none
-}
-
-// Returns where the first /c, /k or /r in an argument ends. cmd.exe finds one anywhere, as in /q/c.
-fn switch_end(argument: [u8]) -> Int? {
-  claim (result is not none) == has_switch(argument)
-  claim if result is some(end) {
-    end <= argument.size and (end < argument.size) == has_switch(argument[..argument.size - 1])
-  }
-
-  for at, byte in argument {
-    if argument.get(at - 1) == '/' and byte.lower_ascii() is 'c' | 'k' | 'r' { return at + 1 }
-  }
-
-  none
-}
-
-// Which of these arguments `join` puts in quotes.
-pub fn quoted_by_join(arguments: [List<u8>]) -> List<Bool> {
-  claim result == need_quotes(arguments)
-
-  List.filled_by(arguments.size, i => not windows.can_be_bare(arguments[i], i == 0, :through_cmd))
-}
-
-// Returns whether the command that begins at each argument would get through, if it were read
-// again. It goes through them just once, since a line may have a command for each of very many
-// layers.
-pub fn surviving_tails(arguments: [List<u8>]) -> List<Bool> {
-  claim result.size == arguments.size
-  claim every at in 0..arguments.size { result[at] == can_carry(arguments[at..]) }
-
-  is_quoted = quoted_by_join(arguments)
-  var surviving = List.filled(arguments.size, false), all_survive = true
-  var misleads = false  // Whether the next switch would make a cmd.exe start some other command.
-  for at, argument in reverse arguments {
-    invariant all_survive == every word in arguments[at..] { is_inert(word) }
-    invariant misleads == is_misleading(arguments, is_quoted, at)
-    invariant every done in at..arguments.size { surviving[done] == can_carry(arguments[done..]) }
-
-    proof misreads_tail(arguments, at, 0)
-    all_survive = all_survive and survives(argument)
-    end = switch_end(argument)
-    if end is not none {
-      next = at + 1
-      loses_quotes =
-        next < arguments.size - 1 and (is_quoted[next] or windows.is_cmd_syntax(arguments[next]))
-      passes_it_on = misleads and is_cmd_exe(arguments[next])
-      misleads = is_quoted[at] or (end == argument.size and (loses_quotes or passes_it_on))
-    }
-
-    // A program's name that has a switch in it is always in quotes.
-    is_lost = is_cmd_exe(argument) and (end is not none or misleads)
-    surviving[at] = not applies_to(argument) or (all_survive and not is_lost)
-  }
-
-  surviving
-}
+pub fn is_operator(byte: u8) -> Bool { byte is '&' | '|' | '<' | '>' | '(' | ')' }
 
 // ## Splitting
 
@@ -292,4 +210,25 @@ spec fn has_switch(word: [u8]) -> Bool {
   any at in 1..word.size {
     word[at - 1] == '/' and word[at] is 'c' | 'C' | 'k' | 'K' | 'r' | 'R'
   }
+}
+
+// The program may be a batch file, and the line that `join` would write for it has an operator or a
+// caret outside quotes once its own carets are gone.
+pub spec fn exposes_operator(words: [List<u8>]) -> Bool {
+  words.size > 0
+    and not names_executable(words[0])
+    and quoting_after(windows.line_of(words, :through_cmd), false) is none
+}
+
+// Whether a text ends in quotes, if every " opens or closes them. It's none if there's an operator
+// or a caret outside them.
+pub spec fn quoting_after(text: [u8], starts_quoted: Bool) -> Bool? {
+  last = text.last() else return starts_quoted
+  is_quoted = try quoting_after(text[..text.size - 1], starts_quoted)
+  if not is_quoted and last is '&' | '|' | '<' | '>' | '(' | ')' | '^' { return none }
+  is_quoted != (last == '"')
+}
+
+pub spec fn names_executable(program: [u8]) -> Bool {
+  program is [.., '.', 'e' | 'E', 'x' | 'X', 'e' | 'E'] | [.., '.', 'c' | 'C', 'o' | 'O', 'm' | 'M']
 }

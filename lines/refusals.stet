@@ -39,8 +39,10 @@ fn check_command(arguments: [Text], convention: Convention) fails BadArgument {
     }
   }
 
-  if convention is :cmd and arguments.first() is some(program) and cmd.may_be_batch_file(program) {
-    if cmd.find_exposed(arguments.map(argument => copy argument.bytes)) is some(position) {
+  if convention is :cmd
+      and arguments.first() is some(program)
+      and rereading.may_be_batch_file(program) {
+    if rereading.find_exposed(arguments.map(argument => copy argument.bytes)) is some(position) {
       fail BadArgument { position, reason: :reread_by_cmd }
     }
   }
@@ -54,7 +56,7 @@ fn carried_tails(arguments: [Text], convention: Convention) -> List<Bool> {
   words = arguments.map(argument => copy argument.bytes)
   surviving = rereading.surviving_tails(words)
   exposed = if convention is :cmd {
-    cmd.exposed_tails(words)
+    rereading.exposed_tails(words)
   } else {
     List.filled(words.size, false)
   }

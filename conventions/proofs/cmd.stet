@@ -146,124 +146,12 @@ pub proof fn reads_from_line(line: [u8]) {
 // ## A second reading
 
 proof fn passes_unchanged(plain: [u8]) {
-  claim if is_quotable(plain) and quoting_after(plain, false) is some(is_quoted) {
+  claim if is_quotable(plain) and rereading.quoting_after(plain, false) is some(is_quoted) {
     is_in(plain, if is_quoted { :quoted } else { :bare }, plain) and is_literal(plain)
   }
 
   reads_literally(plain)
   if plain.size > 0 { passes_unchanged(plain[..plain.size - 1]) }
-}
-
-proof fn passes_both(first: [u8], second: [u8], starts_quoted: Bool) {
-  claim if quoting_after(first, starts_quoted) is some(is_quoted) {
-    quoting_after(first + second, starts_quoted) == quoting_after(second, is_quoted)
-  } else {
-    quoting_after(first + second, starts_quoted) is none
-  }
-
-  if second.size > 0 { passes_both(first, second[..second.size - 1], starts_quoted) }
-}
-
-proof fn passes_plain(text: [u8], is_quoted: Bool) {
-  require every byte in text { byte is not '"' | '^' | '&' | '|' | '<' | '>' | '(' | ')' }
-  claim quoting_after(text, is_quoted) == is_quoted
-
-  if text.size > 0 { passes_plain(text[..text.size - 1], is_quoted) }
-}
-
-proof fn passes_backslashes(text: [u8], count: Int, is_quoted: Bool) {
-  require count >= 0
-  claim quoting_after(text + repeated_byte('\\', count), is_quoted)
-    == quoting_after(text, is_quoted)
-
-  if count > 0 { passes_backslashes(text, count - 1, is_quoted) }
-}
-
-proof fn passes_escaped(word: [u8], is_quoted: Bool) {
-  claim quoting_after(windows.escaped(word), is_quoted) == quoting_after(word, is_quoted)
-
-  if word.size > 0 {
-    before = word[..word.size - 1]
-    passes_escaped(before, is_quoted)
-    passes_backslashes(windows.escaped(before), windows.final_backslashes(before) + 1, is_quoted)
-  }
-}
-
-// Reading an argument as it's written is like reading it as it is, with the quotes the other way.
-proof fn passes_written(word: [u8], is_program: Bool, is_quoted: Bool) {
-  spec text = windows.written(word, is_program, :through_cmd)
-  claim if quoting_after(word, not is_quoted) is some(end) {
-    quoting_after(text, is_quoted) == not end
-  } else {
-    quoting_after(text, is_quoted) is none
-  }
-
-  if windows.is_safe(word, is_program, :through_cmd) {
-    passes_plain(word, true)
-    passes_plain(word, false)  // A bare word reads the same in quotes and out of them.
-  } else if is_program {
-    passes_both(['"'], word, is_quoted)
-  } else {
-    passes_escaped(word, not is_quoted)
-    passes_both(['"'], windows.escaped(word), is_quoted)
-    passes_backslashes(['"'] + windows.escaped(word), windows.final_backslashes(word), is_quoted)
-  }
-}
-
-proof fn passes_argument(words: [List<u8>]) {
-  require words.size > 0
-
-  spec before = quoting_after(windows.line_of(words[..words.size - 1], :through_cmd), false)
-  spec after = quoting_after(windows.line_of(words, :through_cmd), false)
-  claim if before is some(is_quoted)
-      and quoting_after(words[words.size - 1], not is_quoted) is some(end) {
-    after == not end
-  } else {
-    after is none
-  }
-
-  last = words[words.size - 1]
-  passes_written(last, words.size == 1, true)  // An earlier word may have left a quote open.
-  passes_written(last, words.size == 1, false)
-  start = windows.line_of(words[..words.size - 1], :through_cmd) + [' ']
-  passes_both(start, windows.written(last, false, :through_cmd), false)
-}
-
-proof fn passes_first_arguments(words: [List<u8>], count: Int) {
-  require 0 <= count <= words.size
-  claim if quoting_after(windows.line_of(words, :through_cmd), false) is not none {
-    quoting_after(windows.line_of(words[..count], :through_cmd), false) is not none
-  }
-
-  if count < words.size {
-    passes_argument(words)
-    passes_first_arguments(words[..words.size - 1], count)
-  }
-}
-
-// None of these words has an operator or a caret outside quotes, if they're read as they are.
-spec fn stay_quoted(words: [List<u8>], starts_quoted: Bool) -> Bool {
-  first = words.first() else return true
-  quoting_after(first, starts_quoted) is some(is_quoted) and stay_quoted(words[1..], is_quoted)
-}
-
-proof fn passes_last_arguments(words: [List<u8>], start: Int) {
-  require 0 <= start <= words.size
-  decreases words.size - start
-  claim (quoting_after(windows.line_of(words, :through_cmd), false) is not none)
-    == (quoting_after(windows.line_of(words[..start], :through_cmd), false) is some(is_quoted)
-      and stay_quoted(words[start..], not is_quoted))
-
-  if start < words.size {
-    passes_argument(words[..start + 1])
-    passes_last_arguments(words, start + 1)
-  }
-}
-
-pub proof fn stays_exposed(words: [List<u8>], next: [u8]) {
-  claim if exposes_operator(words) { exposes_operator(words + [next]) }
-
-  passes_argument(words + [next])
 }
 
 // ## A file's name
