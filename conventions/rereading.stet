@@ -5,7 +5,7 @@ part whole_commands, proofs/rereading
 
 import ./problems { Flaw }
 import ./windows
-import ./words { are_utf8 }
+import ./words { are_utf8, bytes_of }
 
 const dots_and_spaces = ascii_set(". ")
 
@@ -126,6 +126,10 @@ fn cut_as_cmd_does(line: [u8]) -> (List<List<u8>>, List<Bool>)? {
 pub spec fn can_carry(words: [List<u8>]) -> Bool {
   if words.size == 0 or not is_reread(words[0]) { return true }
   (every word in words { is_inert(word) }) and not is_misread(words, need_quotes(words), 0)
+}
+
+pub spec fn is_misread_as_joined(words: [List<u8>]) -> Bool {
+  is_misread(words, need_quotes(words), 0)
 }
 
 // The words that `split` returns for a line, or none if it fails.

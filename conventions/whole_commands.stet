@@ -10,6 +10,40 @@
 
 part of rereading
 
+// Returns an argument that either rule refuses. `is_read_again` says that it's a Windows command
+// whose program this module `applies_to`, and `under_cmd` that its convention is :cmd.
+pub fn find_refused(arguments: [Text], is_read_again: Bool, under_cmd: Bool) -> Int? {
+  spec words = bytes_of(arguments)
+  claim (result is not none)
+    == ((is_read_again and is_misread_as_joined(words)) or (under_cmd and exposes_operator(words)))
+
+  if is_read_again {
+    copies = arguments.map(argument => copy argument.bytes)
+    if find_misread(copies, quoted_by_join(copies)) is some(position) { return position }
+  }
+
+  if not (under_cmd and arguments.first() is some(program) and may_be_batch_file(program)) {
+    return none
+  }
+
+  find_exposed(arguments.map(argument => copy argument.bytes))
+}
+
+// Returns whether either rule refuses the command that begins at each argument.
+pub fn refused_tails(arguments: [Text], under_cmd: Bool) -> List<Bool> {
+  spec words = bytes_of(arguments)
+  claim result.size == arguments.size
+  claim every at in 0..arguments.size {
+    result[at]
+      == (is_misread_as_joined(words[at..]) or (under_cmd and exposes_operator(words[at..])))
+  }
+
+  misread = misread_tails(arguments)
+  if not under_cmd { return misread }
+  exposed = exposed_tails(arguments)
+  List.filled_by(arguments.size, at => misread[at] or exposed[at])
+}
+
 // ## cmd.exe starts some other command
 
 // Returns an argument that would make cmd.exe start some other command, if that's the program.
@@ -18,7 +52,7 @@ part of rereading
 // That's only right if the command is a single argument. It may keep a lone pair around the name of
 // a file that exists, but nothing here can know whether one does. So a name such as ./p, which
 // cmd.exe only takes whole if it's in quotes, can't begin the command either.
-pub fn find_misread(arguments: [List<u8>], is_quoted: [Bool]) -> Int? {
+fn find_misread(arguments: [List<u8>], is_quoted: [Bool]) -> Int? {
   proved require is_quoted.size == arguments.size
   claim (result is not none) == is_misread(arguments, is_quoted, 0)
 
@@ -38,37 +72,36 @@ pub fn find_misread(arguments: [List<u8>], is_quoted: [Bool]) -> Int? {
   none
 }
 
-// Returns whether the command that begins at each argument would get through, if it were read
-// again.
-pub fn surviving_tails(arguments: [List<u8>]) -> List<Bool> {
+// Returns whether the command that begins at each argument would be misread, as `join` quotes it.
+fn misread_tails(arguments: [Text]) -> List<Bool> {
+  spec words = bytes_of(arguments)
   claim result.size == arguments.size
-  claim every at in 0..arguments.size { result[at] == can_carry(arguments[at..]) }
+  claim every at in 0..arguments.size { result[at] == is_misread_as_joined(words[at..]) }
 
-  is_quoted = quoted_by_join(arguments)
-  var surviving = List.filled(arguments.size, false), all_survive = true
+  var misread = List.filled(arguments.size, false)
   var misleads = false  // Whether the next switch would make a cmd.exe start some other command.
   for at, argument in reverse arguments {
-    invariant all_survive == every word in arguments[at..] { is_inert(word) }
-    invariant misleads == is_misleading(arguments, is_quoted, at)
-    invariant every done in at..arguments.size { surviving[done] == can_carry(arguments[done..]) }
+    invariant misleads == is_misleading(words, need_quotes(words), at)
+    invariant every done in at..arguments.size {
+      misread[done] == is_misread_as_joined(words[done..])
+    }
 
-    proof misreads_tail(arguments, at, 0)
-    all_survive = all_survive and survives(argument)
+    proof misreads_tail(words, at, 0)
     end = switch_end(argument)
     if end is not none {
       next = at + 1
-      loses_quotes =
-        next < arguments.size - 1 and (is_quoted[next] or windows.is_cmd_syntax(arguments[next]))
+      loses_quotes = next < arguments.size - 1
+        and (is_quoted_by_join(arguments[next], next) or windows.is_cmd_syntax(arguments[next]))
       passes_it_on = misleads and is_cmd_exe(arguments[next])
-      misleads = is_quoted[at] or (end == argument.size and (loses_quotes or passes_it_on))
+      misleads =
+        is_quoted_by_join(argument, at) or (end == argument.size and (loses_quotes or passes_it_on))
     }
 
     // A program's name that has a switch in it is always in quotes.
-    is_lost = is_cmd_exe(argument) and (end is not none or misleads)
-    surviving[at] = not applies_to(argument) or (all_survive and not is_lost)
+    misread[at] = (end is not none or misleads) and is_cmd_exe(argument)
   }
 
-  surviving
+  misread
 }
 
 fn find_switch(arguments: [List<u8>], start: Int) -> Int? {
@@ -97,10 +130,14 @@ fn switch_end(argument: [u8]) -> Int? {
 }
 
 // Which of these arguments `join` puts in quotes.
-pub fn quoted_by_join(arguments: [List<u8>]) -> List<Bool> {
+fn quoted_by_join(arguments: [List<u8>]) -> List<Bool> {
   claim result == need_quotes(arguments)
 
-  List.filled_by(arguments.size, i => not windows.can_be_bare(arguments[i], i == 0, :through_cmd))
+  List.filled_by(arguments.size, at => is_quoted_by_join(arguments[at], at))
+}
+
+fn is_quoted_by_join(argument: [u8], position: Int) -> Bool {
+  not windows.can_be_bare(argument, position == 0, :through_cmd)
 }
 
 // ## A batch file exposes an operator
@@ -126,22 +163,21 @@ pub fn find_exposed(arguments: [List<u8>]) -> Int? {
 }
 
 // Returns whether the command that begins at each argument would expose an operator.
-pub fn exposed_tails(arguments: [List<u8>]) -> List<Bool> {
+fn exposed_tails(arguments: [Text]) -> List<Bool> {
+  spec words = bytes_of(arguments)
   claim result.size == arguments.size
-  claim every at in 0..arguments.size { result[at] == exposes_operator(arguments[at..]) }
+  claim every at in 0..arguments.size { result[at] == exposes_operator(words[at..]) }
 
   var exposed = List.filled(arguments.size, false)
   var passes = [true, true]  // Whether the rest expose nothing, from outside quotes and inside.
   for at, argument in reverse arguments {
-    invariant passes[0] == stay_quoted(arguments[at..], false)
-    invariant passes[1] == stay_quoted(arguments[at..], true)
+    invariant passes[0] == stay_quoted(words[at..], false)
+    invariant passes[1] == stay_quoted(words[at..], true)
 
     // The commands that begin further on have been judged.
-    invariant every done in at..arguments.size {
-      exposed[done] == exposes_operator(arguments[done..])
-    }
+    invariant every done in at..arguments.size { exposed[done] == exposes_operator(words[done..]) }
 
-    proof passes_last_arguments(arguments[at..], 0)
+    proof passes_last_arguments(words[at..], 0)
     passes = [
       follow_quotes(argument, false) is some(is_quoted) and passes[Int(is_quoted)],
       follow_quotes(argument, true) is some(is_quoted) and passes[Int(is_quoted)],

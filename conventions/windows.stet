@@ -138,7 +138,7 @@ fn put_argument(edit line: List<u8>, argument: [u8], is_program: Bool, route: Ro
   }
 }
 
-pub fn can_be_bare(argument: [u8], is_program: Bool, route: Route) -> Bool {
+pub inline fn can_be_bare(argument: [u8], is_program: Bool, route: Route) -> Bool {
   claim result == is_safe(argument, is_program, route)
 
   if is_program and looks_like_option(argument) { return false }

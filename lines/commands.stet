@@ -9,7 +9,7 @@ fn join_command(arguments: [Text], convention: Convention) -> Text fails BadArgu
   claim if succeeds and convention is :cmd { not cmd.has_open_argument(result.bytes) }
 
   check_command(arguments, convention)
-  is_reread = is_read_again(arguments, convention)
+  is_reread = convention is :windows and is_read_again(arguments, convention)
   line = as_text(match convention {
     :posix => posix.join(arguments, none)
     :posix_double => posix.join(arguments, :double)
@@ -17,7 +17,7 @@ fn join_command(arguments: [Text], convention: Convention) -> Text fails BadArgu
     :cmd => cmd.join(arguments)
   })
 
-  proof if is_reread and convention is :windows { rereading.reads_back(bytes_of(arguments)) }
+  proof if is_reread { rereading.reads_back(bytes_of(arguments)) }
   line
 }
 

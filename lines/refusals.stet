@@ -1,4 +1,6 @@
-// What a convention can't carry in one command.
+// What a convention can't carry in one command. A rule about a single argument goes in `refusal`.
+// One about a whole Windows command goes in conventions/whole_commands.stet, which says why speed
+// needs both `check_command` and `carried_tails`. Neither has any rule of its own.
 
 part of argquote
 
@@ -32,19 +34,8 @@ fn check_command(arguments: [Text], convention: Convention) fails BadArgument {
     }
   }
 
-  if is_reread {
-    words = arguments.map(argument => copy argument.bytes)
-    if rereading.find_misread(words, rereading.quoted_by_join(words)) is some(position) {
-      fail BadArgument { position, reason: :reread_by_cmd }
-    }
-  }
-
-  if convention is :cmd
-      and arguments.first() is some(program)
-      and rereading.may_be_batch_file(program) {
-    if rereading.find_exposed(arguments.map(argument => copy argument.bytes)) is some(position) {
-      fail BadArgument { position, reason: :reread_by_cmd }
-    }
+  if rereading.find_refused(arguments, is_reread, convention is :cmd) is some(position) {
+    fail BadArgument { position, reason: :reread_by_cmd }
   }
 }
 
@@ -53,19 +44,28 @@ fn carried_tails(arguments: [Text], convention: Convention) -> List<Bool> {
   proved require convention is :windows | :cmd
   claim tells_tails(result, bytes_of(arguments), convention)
 
-  words = arguments.map(argument => copy argument.bytes)
-  surviving = rereading.surviving_tails(words)
-  exposed = if convention is :cmd {
-    rereading.exposed_tails(words)
-  } else {
-    List.filled(words.size, false)
+  refused_whole = rereading.refused_tails(arguments, convention is :cmd)
+  var carried = List.filled(arguments.size, false)
+
+  // Whether the later arguments all get through, if they're read once and if they're read again.
+  // Whatever gets through two readings gets through one.
+  var pass_once = true, pass_again = true
+  for at, argument in reverse arguments {
+    invariant pass_once
+      == every later in arguments[at..] { refusal(later, false, convention, false) is none }
+    invariant pass_again
+      == every later in arguments[at..] { refusal(later, false, convention, true) is none }
+    invariant every done in at..arguments.size {
+      carried[done] == can_carry(convention, bytes_of(arguments)[done..])
+    }
+
+    is_reread = is_read_again(arguments[at..], convention)
+    carried[at] = (if is_reread { pass_again } else { pass_once })
+      and refusal(argument, true, convention, is_reread) is none
+      and not refused_whole[at]
+    pass_again = pass_again and refusal(argument, false, convention, true) is none
+    pass_once = pass_again or (pass_once and refusal(argument, false, convention, false) is none)
   }
 
-  last_refused = arguments.find_last_where(
-    argument => refusal(argument, false, convention, false) is not none
-  ) else -1
-  List.filled_by(
-    words.size,
-    at => at > last_refused and not words[at].has('"') and surviving[at] and not exposed[at],
-  )
+  carried
 }
