@@ -6,7 +6,7 @@ pub module
 must only panic explicitly
 
 part lines/layers, lines/following, lines/commands, lines/refusals
-part scripts/steps, scripts/joining, scripts/splitting
+part scripts/steps, scripts/refusals, scripts/joining, scripts/splitting
 part claims/laws, claims/terms
 part proofs/argquote, proofs/sharing
 part scripts/proofs/reading, scripts/proofs/writing, scripts/proofs/round_trip
@@ -177,7 +177,7 @@ export fn join_script(steps: [Step], convention: Convention, through: [Layer] = 
 
   if ends_in_arguments(through) { return join_without_shell(steps, convention, through) }
 
-  line = join_steps(steps, convention, through.size)
+  line = join_steps(steps, convention, through)
   last = through.last() else return line
 
   // To the layers, the script is just one more argument.

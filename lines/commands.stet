@@ -6,9 +6,17 @@ fn join_command(arguments: [Text], convention: Convention) -> Text fails BadArgu
   claim succeeds == can_carry(convention, bytes_of(arguments))
   claim if succeeds { words_in(result.bytes, convention) == bytes_of(arguments) }
   claim if succeeds { result.bytes == line_of(bytes_of(arguments), convention) }
-  claim if succeeds and convention is :cmd { not cmd.has_open_argument(result.bytes) }
 
   check_command(arguments, convention)
+  write_command(arguments, convention)
+}
+
+fn write_command(arguments: [Text], convention: Convention) -> Text {
+  proved require can_carry(convention, bytes_of(arguments))
+  claim words_in(result.bytes, convention) == bytes_of(arguments)
+  claim result.bytes == line_of(bytes_of(arguments), convention)
+  claim if convention is :cmd { not cmd.has_open_argument(result.bytes) }
+
   is_reread = convention is :windows and is_read_again(arguments, convention)
   line = as_text(match convention {
     :posix => posix.join(arguments, none)

@@ -13,6 +13,10 @@ pub data Step {
   redirections: List<Redirection> = [],
 }
 
+fn Step.has_only_arguments(self) -> Bool {
+  @link is none and @variables.is_empty() and @redirections.is_empty()
+}
+
 // Whether it has variables, and the shell may leave them set after it.
 fn Step.keeps_variables(self) -> Bool {
   claim result == leaves_variables_set(outline(self))

@@ -2,7 +2,7 @@
 
 part of argquote
 
-// What `join_command` says of a command's line.
+// What `write_command` says of a command's line.
 spec fn reads_back(words: [List<u8>], convention: Convention) -> Bool {
   line = line_of(words, convention)
   words_in(line, convention) == words and not (convention is :cmd and cmd.has_open_argument(line))
