@@ -4,7 +4,8 @@ import ./posix
 import ./words { bytes_of }
 
 // bash takes a value for one of these as arithmetic. That runs the command in a[$(reboot)], even if
-// it's in quotes, or in another variable that the value names.
+// it's in quotes, or in another variable that the value names. OPTIND is reserved too, and is
+// refused with any value. It's listed here so that one that bash would evaluate gets that reason.
 const numeric_names: List<Text> = ["HISTCMD", "MAILCHECK", "OPTIND", "RANDOM", "SECONDS", "SRANDOM"]
 
 // The names that bash or dash doesn't simply pass on to a step's program.

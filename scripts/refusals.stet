@@ -23,7 +23,7 @@ fn check_step(steps: [Step], index: Int, convention: Convention, through: [Layer
   step = steps[index]
   {
     check_link(step.link, index == 0, syntax)
-    check_variables(step, index == steps.size - 1, syntax)
+    check_variables(step, syntax, is_last: index == steps.size - 1)
     check_arguments(step.arguments, convention, through)
     check_redirections(step.redirections, syntax)
   } catch fault {
@@ -52,32 +52,45 @@ table has_link(convention: Convention, link: Link) -> Bool {
   _                       | _                     => false
 }
 
-fn check_variables(step: Step, is_last: Bool, convention: Convention) fails Fault {
+// How far a shell may let a step's variables reach: to its program alone, into the shell itself, or
+// from there to later steps.
+type Reach = program | shell | later_steps
+
+fn Step.reach(self, is_last: Bool) -> Reach {
+  claim (result is not :program) == leaves_variables_set(outline(self))
+  claim (result is :later_steps) == (leaves_variables_set(outline(self)) and not is_last)
+
+  if @variables.is_empty() or not variables.are_kept_by(@arguments) { return :program }
+  if is_last { :shell } else { :later_steps }
+}
+
+fn check_variables(step: Step, convention: Convention, is_last: Bool) fails Fault {
   claim succeeds
     == (can_set(variable_pairs(step.variables), bytes_of(step.arguments), convention)
       and (is_last or not leaves_variables_set(outline(step))))
 
-  is_kept = step.keeps_variables()
+  reach = step.reach(is_last)
   for position, variable in step.variables {
-    if variable_refusal(variable, is_kept, convention) is some(reason) {
+    if variable_refusal(variable, reach, convention) is some(reason) {
       fail Fault { part: :variable, position, reason }
-    }
-
-    if is_kept and not is_last {
-      fail Fault { part: :variable, position, reason: :outlasts_step }
     }
   }
 }
 
-fn variable_refusal(variable: Variable, is_kept: Bool, convention: Convention) -> Reason? {
+fn variable_refusal(variable: Variable, reach: Reach, convention: Convention) -> Reason? {
   claim (result is none)
-    == can_set_one(variable.name.bytes, variable.value.bytes, is_kept, convention)
+    == (can_set_one(variable.name.bytes, variable.value.bytes, reach is not :program, convention)
+      and reach is not :later_steps)
 
   if convention is :windows | :cmd { return :not_in_convention }
   if variable.name.has('\0') or variable.value.has('\0') { return :nul_byte }
   if not variables.is_name(variable.name) { return :invalid_name }
-  if is_kept and variables.is_evaluated(variable.name, variable.value) { return :evaluated_by_bash }
-  if variables.is_reserved(variable.name) { :reserved_name } else { none }
+  if reach is not :program and variables.is_evaluated(variable.name, variable.value) {
+    return :evaluated_by_bash
+  }
+
+  if variables.is_reserved(variable.name) { return :reserved_name }
+  if reach is :later_steps { :outlasts_step } else { none }
 }
 
 fn check_arguments(arguments: [Text], convention: Convention, through: [Layer]) fails Fault {

@@ -17,12 +17,16 @@ fn split_steps(line: [u8], convention: Convention) -> List<Step> fails Flaw {
     return if arguments.is_empty() { [] } else { [Step { arguments }] }
   }
 
-  var steps = List<Step>(), starts = List<Int>(), at = 0
+  var steps = List<Step>(), at = 0
+  var outlasting: Flaw? = none  // It's only reported if the line has no other flaw.
   pass(line, edit at, 0, convention)
   while at < line.size {
     spec whole = steps_in(after(line, 0, convention), true, convention)
 
-    invariant starts.size == steps.size
+    invariant (outlasting is none) == every index, step in outlines(steps) {
+      not leaves_variables_set(step) or (index == steps.size - 1 and at == line.size)
+    }
+
     invariant if steps_in(line[at..], steps.size == 0, convention) is some(others) {
       whole == outlines(steps) + others
     } else {
@@ -30,14 +34,14 @@ fn split_steps(line: [u8], convention: Convention) -> List<Step> fails Flaw {
     }
 
     (step, start) = read_step(line, edit at, steps.is_empty(), convention)
+    if outlasting is none and step.reach(is_last: at == line.size) is :later_steps {
+      outlasting = :shell_syntax(start)
+    }
+
     steps.push(step)
-    starts.push(start)
   }
 
-  if steps.find_where(step => step.keeps_variables()) is some(index) and index < steps.size - 1 {
-    fail :shell_syntax(starts[index])
-  }
-
+  if outlasting is some(flaw) { fail flaw }
   steps
 }
 
@@ -58,16 +62,16 @@ fn read_step(line: [u8], edit at: Int, is_first: Bool, convention: Convention) -
   command_start = at
   assigned = read_variables(line, edit at, convention)
   arguments = read_arguments(line, edit at, convention)
-  is_kept = not assigned.is_empty() and variables.are_kept_by(arguments)
-  if assigned.any(
-    variable => arguments.is_empty() or variable_refusal(variable, is_kept, convention) is not none
-  ) {
-    fail :shell_syntax(command_start)
+  if arguments.is_empty() {
+    fail :shell_syntax(if assigned.is_empty() { start } else { command_start })
   }
 
-  if arguments.is_empty() { fail :shell_syntax(start) }
-  redirections = read_redirections(line, edit at, convention)
-  (Step { link, variables: assigned, arguments, redirections }, command_start)
+  // Whether another step follows isn't known yet, so that's left to `split_steps`.
+  var step = Step { link, variables: assigned, arguments }
+  check_variables(step, convention, is_last: true) catch _ { fail :shell_syntax(command_start) }
+
+  step.redirections = read_redirections(line, edit at, convention)
+  (step, command_start)
 }
 
 fn read_link(line: [u8], edit at: Int, convention: Convention) -> Link fails Flaw {

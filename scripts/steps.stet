@@ -17,13 +17,6 @@ fn Step.has_only_arguments(self) -> Bool {
   @link is none and @variables.is_empty() and @redirections.is_empty()
 }
 
-// Whether it has variables, and the shell may leave them set after it.
-fn Step.keeps_variables(self) -> Bool {
-  claim result == leaves_variables_set(outline(self))
-
-  not @variables.is_empty() and variables.are_kept_by(@arguments)
-}
-
 // There's no grouping, so the shell's own precedence applies.
 pub table Link | sign: Str {
   pipe         | "|"
