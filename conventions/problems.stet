@@ -35,25 +35,29 @@ pub type Reason =
   | reserved_name
 
 pub Reason is Shown {
-  fn text(self) -> LogLine {
-    match self {
-      :nul_byte => "it has a NUL"
-      :quote_in_program => "a program's name can't have a double quote on Windows"
-      :line_break => "cmd.exe has no way to quote a line break"
-      :percent_sign => "cmd.exe has no sure way to quote a percent sign"
-      :reread_by_cmd => "cmd.exe or a batch file would change it, or run part of it"
-      :link_on_first_step => "the first step has nothing to be linked to"
-      :missing_link => "every step after the first needs a link"
-      :no_arguments => "a command needs a program to run"
-      :not_in_convention => "no shell reads it that has such syntax. If the last layer takes arguments, add a layer such as `sh -c`"
-      :invalid_name => "a shell wouldn't take that for a variable's name"
-      :evaluated_by_bash => "bash would evaluate it as arithmetic, which can run a command"
-      :empty_file_name => "a file's name can't be empty"
-      :quote_in_file_name => "a file's name can't have a double quote on Windows"
-      :outlasts_step => "the shell may leave it set for later steps"
-      :option_or_variable => "the layer before it could take it for an option or a variable"
-      :reserved_name => "a shell has its own use for that name, so set it with `env NAME=value`"
-    }
+  fn text(self) -> LogLine { explain(self, may_have_layers: true) }
+}
+
+pub fn explain(reason: Reason, may_have_layers: Bool) -> LogLine {
+  match reason {
+    :nul_byte => "it has a NUL"
+    :quote_in_program => "a program's name can't have a double quote on Windows"
+    :line_break => "cmd.exe has no way to quote a line break"
+    :percent_sign => "cmd.exe has no sure way to quote a percent sign"
+    :reread_by_cmd => "cmd.exe or a batch file would change it, or run part of it"
+    :link_on_first_step => "the first step has nothing to be linked to"
+    :missing_link => "every step after the first needs a link"
+    :no_arguments => "a command needs a program to run"
+    // With no layers, only the convention can be at fault.
+    :not_in_convention if not may_have_layers => "this convention has no way to write it"
+    :not_in_convention => "no shell reads it that has such syntax. If the last layer takes arguments, add a layer such as `sh -c`"
+    :invalid_name => "a shell wouldn't take that for a variable's name"
+    :evaluated_by_bash => "bash would evaluate it as arithmetic, which can run a command"
+    :empty_file_name => "a file's name can't be empty"
+    :quote_in_file_name => "a file's name can't have a double quote on Windows"
+    :outlasts_step => "the shell may leave it set for later steps"
+    :option_or_variable => "the layer before it could take it for an option or a variable"
+    :reserved_name => "a shell has its own use for that name, so set it with `env NAME=value`"
   }
 }
 

@@ -65,13 +65,7 @@ pub data ScriptRefused { layer: Int, step: Int, part: Part, position: Int, reaso
 // The message leaves out the part's text, which may be a secret.
 pub ScriptRefused is Shown {
   fn text(self) -> LogLine {
-    // With no layers, only the convention can be at fault.
-    cause: LogLine = if @reason is :not_in_convention and @layer == 0 {
-      "this convention has no way to write it"
-    } else {
-      "{@reason}"
-    }
-
+    cause = problems.explain(@reason, may_have_layers: @layer != 0)
     "can't carry {@part} {@position} of step {@step} of layer {@layer}: {cause}"
   }
 }
