@@ -65,7 +65,7 @@ spec fn begins_with_quote(line: [u8]) -> Bool {
 }
 
 // The line has no % or line break, and each operator is in quotes or after a caret. This follows
-// the quotes by itself, so that it shows a slip in `step`, which `words_in` shares.
+// the quotes by itself, so that it shows a slip in `action`, which `words_in` shares.
 pub spec fn is_literal(line: [u8]) -> Bool {
   is_quotable(line) and every at, byte in line {
     byte is not '&' | '|' | '<' | '>' | '(' | ')' or mode_after(line[..at]) is not :bare
@@ -171,9 +171,9 @@ fn add_carets(plain: [u8]) -> List<u8> {
 type Mode = bare | quoted | after_caret
 
 // What it does with a byte, and the mode that it's in afterward.
-type Step = skip(Mode) | keep(Mode) | refuse
+type Action = skip(Mode) | keep(Mode) | refuse
 
-table step(mode: Mode, byte: u8) -> Step {
+table action(mode: Mode, byte: u8) -> Action {
   _            | '%' or '\n' or '\r'                    => :refuse
   :after_caret | _                                      => :keep(:bare)
   :quoted      | '"'                                    => :keep(:bare)
@@ -223,7 +223,7 @@ fn remove_carets(line: [u8]) -> List<u8> fails Flaw {
     invariant if is_utf8(line) { is_utf8(plain + line[at..]) }
 
     proof reads_prefix(line, at + 1)
-    match step(mode, byte) {
+    match action(mode, byte) {
       :skip(next) => mode = next
       :keep(next) => {
         plain.push(byte)
@@ -266,7 +266,7 @@ fn check_name(line: [u8]) fails Flaw {
 }
 
 // What cmd.exe does with a byte of a redirection's file name, which no program reads after it.
-table file_step(mode: Mode, byte: u8) -> Step {
+table file_action(mode: Mode, byte: u8) -> Action {
   _            | '%' or '\n' or '\r'                    => :refuse
   :quoted      | '"'                                    => :skip(:bare)
   :quoted      | _                                      => :keep(:quoted)
@@ -297,7 +297,7 @@ pub fn split_file_name(text: [u8]) -> List<u8> fails Flaw {
 
     proof reads_file_prefix(text, at + 1)
     proof cuts_at_ascii(name, text[at..])
-    match file_step(mode, byte) {
+    match file_action(mode, byte) {
       :skip(next) => mode = next
       :keep(next) => {
         name.push(byte)

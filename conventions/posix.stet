@@ -42,7 +42,7 @@ pub spec fn word_in(text: [u8]) -> List<u8>? {
 }
 
 // The line leaves no quote open, and has no operator, wildcard, substitution or second command.
-// This follows the quotes by itself, so that it shows a slip in `step`, which `words_in` shares.
+// This follows the quotes by itself, so that it shows a slip in `action`, which `words_in` shares.
 pub spec fn is_literal(line: [u8]) -> Bool {
   context_after(line) is :bare | :ended
     and every at, byte in line { not is_active(context_after(line[..at]), byte) }
@@ -308,9 +308,9 @@ type Mode =
   | finished
 
 // What the reader does with a byte, and the mode that it's in afterward.
-type Step = skip(Mode) | keep(Mode) | keep_with_backslash(Mode) | end_word(Mode) | refuse
+type Action = skip(Mode) | keep(Mode) | keep_with_backslash(Mode) | end_word(Mode) | refuse
 
-table step(mode: Mode, byte: u8, starts_value: Bool) -> Step {
+table action(mode: Mode, byte: u8, starts_value: Bool) -> Action {
   :single_quoted     | '\''                      | _    => :skip(:word)
   :single_quoted     | _                         | _    => :keep(:single_quoted)
 
@@ -408,7 +408,7 @@ fn split_words(line: [u8]) -> List<List<u8>> fails Flaw {
 
     // bash expands the ~ in a=~ and in a=b:~, even in an argument.
     starts_value = has_equals and word.last() is some('=' | ':')
-    match step(mode, byte, starts_value) {
+    match action(mode, byte, starts_value) {
       :skip(next) => mode = next
       :keep(next) => {
         word.push(byte)

@@ -42,31 +42,31 @@ pub spec fn may_be_cmd_syntax(program: [u8]) -> Bool {
 }
 
 // Lists what's unsafe, where the code lists what's safe, so that a slip in either shows.
-pub spec fn is_safe(argument: [u8], is_program: Bool, route: Route) -> Bool {
+pub spec fn is_safe(argument: [u8], is_program: Bool, launch: Launch) -> Bool {
   argument.size > 0
     and not (is_program and argument[0] is '-' | '+')
-    and not (route is :through_cmd and is_program and may_be_cmd_syntax(argument))
+    and not (launch is :through_cmd and is_program and may_be_cmd_syntax(argument))
     and every byte in argument {
       ' ' < byte <= '~'
         and byte is not '\'' | '"' | '$' | '`' | '~' | '#' | '!' | '^'
         and byte is not ';' | '&' | '|' | '<' | '>' | '(' | ')' | '*' | '?' | '[' | ']' | '{' | '}'
-        and not (route is :through_cmd and byte is ',' | '=')
+        and not (launch is :through_cmd and byte is ',' | '=')
     }
 }
 
 // The line that `join` writes. An argument is bare exactly when it's safe in its position.
-pub spec fn line_of(words: [List<u8>], route: Route) -> [u8] {
+pub spec fn line_of(words: [List<u8>], launch: Launch) -> [u8] {
   claim result.first() is not some('-' | '+')
 
   last = words.last() else return []
-  if words.size == 1 { return written(last, true, route) }
-  line_of(words[..words.size - 1], route) + [' '] + written(last, false, route)
+  if words.size == 1 { return written(last, true, launch) }
+  line_of(words[..words.size - 1], launch) + [' '] + written(last, false, launch)
 }
 
-pub spec fn written(word: [u8], is_program: Bool, route: Route) -> [u8] {
-  claim (result == word) == is_safe(word, is_program, route)
+pub spec fn written(word: [u8], is_program: Bool, launch: Launch) -> [u8] {
+  claim (result == word) == is_safe(word, is_program, launch)
 
-  if is_safe(word, is_program, route) { return word }
+  if is_safe(word, is_program, launch) { return word }
   if is_program { return ['"'] + word + ['"'] }
   ['"'] + escaped(word) + repeated_byte('\\', final_backslashes(word)) + ['"']
 }
@@ -74,7 +74,7 @@ pub spec fn written(word: [u8], is_program: Bool, route: Route) -> [u8] {
 // ## Joining
 
 // Whether cmd.exe reads a line before the program does. Less can be left bare if it does.
-pub type Route = direct | through_cmd
+pub type Launch = direct | through_cmd
 
 pub fn refusal(argument: [u8], is_program: Bool) -> Reason? {
   if is_program and argument.has('"') { :quote_in_program } else { none }
@@ -87,13 +87,13 @@ pub spec fn only_adds_quoting(line: [u8], arguments: [Text]) -> Bool {
 }
 
 // Returns a line that a program reads as these arguments, none of which may have a `refusal`.
-pub fn join(arguments: [Text], route: Route) -> List<u8> {
+pub fn join(arguments: [Text], launch: Launch) -> List<u8> {
   proved require arguments.size == 0 or not arguments[0].has('"')
   claim words_in(result) == bytes_of(arguments) and is_utf8(result)
-  claim result == line_of(bytes_of(arguments), route)
+  claim result == line_of(bytes_of(arguments), launch)
   claim only_adds_quoting(result, arguments) and not has_open_quote(result)
   spec quotes_program =
-    route is :through_cmd and arguments.size > 0 and may_be_cmd_syntax(arguments[0].bytes)
+    launch is :through_cmd and arguments.size > 0 and may_be_cmd_syntax(arguments[0].bytes)
   claim if quotes_program { result.first() == '"' }
 
   var line = List<u8>()
@@ -105,27 +105,27 @@ pub fn join(arguments: [Text], route: Route) -> List<u8> {
     }
 
     if index > 0 { line.push(' ') }
-    put_argument(edit line, argument, index == 0, route)
+    put_argument(edit line, argument, index == 0, launch)
   }
 
   line
 }
 
-fn put_argument(edit line: List<u8>, argument: [u8], is_program: Bool, route: Route) {
+fn put_argument(edit line: List<u8>, argument: [u8], is_program: Bool, launch: Launch) {
   proved require is_ready(line, is_program) and not (is_program and argument.has('"'))
   claim has_read(line, reading(old line).words, argument)
-  claim line == old line + written(argument, is_program, route)
+  claim line == old line + written(argument, is_program, launch)
   claim appends(old line, line, argument)
   claim if is_utf8(old line) and is_utf8(argument) { is_utf8(line) }
 
   // An argument is left bare exactly when it's safe in its position.
-  claim if is_safe(argument, is_program, route) {
+  claim if is_safe(argument, is_program, launch) {
     line == old line + argument
   } else {
     line.get(old line.size) == '"' and line.last() == '"'
   }
 
-  if can_be_bare(argument, is_program, route) {
+  if can_be_bare(argument, is_program, launch) {
     proof reads_bare(line, argument, is_program)
     line.extend(argument)
   } else if is_program {
@@ -138,11 +138,11 @@ fn put_argument(edit line: List<u8>, argument: [u8], is_program: Bool, route: Ro
   }
 }
 
-pub inline fn can_be_bare(argument: [u8], is_program: Bool, route: Route) -> Bool {
-  claim result == is_safe(argument, is_program, route)
+pub inline fn can_be_bare(argument: [u8], is_program: Bool, launch: Launch) -> Bool {
+  claim result == is_safe(argument, is_program, launch)
 
   if is_program and looks_like_option(argument) { return false }
-  if route is :through_cmd {
+  if launch is :through_cmd {
     if is_program and is_cmd_syntax(argument) { return false }
     if argument.has(',') or argument.has('=') { return false }  // A batch file splits at these.
   }
@@ -195,9 +195,9 @@ fn put_backslashes(edit line: List<u8>, count: Int) {
 type Mode = start | program | quoted_program | between | word | quoted | just_closed
 
 // What the reader does with a byte, and the mode that it's in afterward.
-type Step = skip(Mode) | keep(Mode) | end_word
+type Action = skip(Mode) | keep(Mode) | end_word
 
-table step(mode: Mode, byte: u8, is_escaped: Bool) -> Step {
+table action(mode: Mode, byte: u8, is_escaped: Bool) -> Action {
   :quoted_program    | '"'         | _     => :skip(:program)
   :quoted_program    | _           | _     => :keep(:quoted_program)
   :start             | ' ' or '\t' | _     => :skip(:start)
@@ -233,7 +233,7 @@ pub fn split(line: [u8]) -> List<List<u8>> {
 
     // Backslashes are kept as they come, so a quote takes back those that were escapes.
     if byte == '"' { word.truncate(word.size - backslashes.ceil_div(2)) }
-    match step(mode, byte, backslashes % 2 == 1) {
+    match action(mode, byte, backslashes % 2 == 1) {
       :skip(next) => mode = next
       :keep(next) => {
         word.push(byte)
@@ -261,7 +261,7 @@ pub fn ends_in_quotes(line: [u8]) -> Bool {
     invariant reading(line[..at]).mode == mode
     invariant is_escaped == (reading(line[..at]).backslashes % 2 == 1)
 
-    mode = match step(mode, byte, is_escaped) {
+    mode = match action(mode, byte, is_escaped) {
       :skip(next) | :keep(next) => next
       :end_word => :between
     }

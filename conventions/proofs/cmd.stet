@@ -8,7 +8,7 @@ spec data Reading { mode: Mode, plain: List<u8> }
 spec fn reading(line: [u8]) -> Reading? {
   last = line.last() else return Reading { mode: :bare, plain: [] }
   now = try reading(line[..line.size - 1])
-  match step(now.mode, last) {
+  match action(now.mode, last) {
     :skip(mode) => Reading { mode, plain: now.plain }
     :keep(mode) => Reading { mode, plain: now.plain + [last] }
     :refuse => none
@@ -160,7 +160,7 @@ spec fn file_reading(text: [u8]) -> Reading? {
   last = text.last() else return Reading { mode: :bare, plain: [] }
   now = try file_reading(text[..text.size - 1])
   if last == 0 { return none }
-  match file_step(now.mode, last) {
+  match file_action(now.mode, last) {
     :skip(mode) => Reading { mode, plain: now.plain }
     :keep(mode) => Reading { mode, plain: now.plain + [last] }
     :refuse => none

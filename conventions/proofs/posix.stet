@@ -14,7 +14,7 @@ spec fn reading(line: [u8]) -> Reading? {
 
 spec fn advanced(now: Reading, byte: u8) -> Reading? {
   if byte == 0 { return none }
-  match step(now.mode, byte, now.word.has('=') and now.word.last() is some('=' | ':')) {
+  match action(now.mode, byte, now.word.has('=') and now.word.last() is some('=' | ':')) {
     :skip(mode) => Reading { ..now, mode }
     :keep(mode) => Reading { ..now, mode, word: now.word + [byte] }
     :keep_with_backslash(mode) => Reading { ..now, mode, word: now.word + ['\\', byte] }

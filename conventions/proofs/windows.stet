@@ -16,7 +16,7 @@ spec fn advanced(now: Reading, byte: u8) -> Reading {
   require 0 <= now.backslashes <= now.word.size
 
   word = if byte == '"' { now.word[..now.word.size - (now.backslashes + 1) / 2] } else { now.word }
-  match step(now.mode, byte, now.backslashes % 2 == 1) {
+  match action(now.mode, byte, now.backslashes % 2 == 1) {
     :skip(mode) => Reading { mode, words: now.words, word, backslashes: 0 }
     :keep(mode) => {
       backslashes = if can_escape(mode, byte) { now.backslashes + 1 } else { 0 }
@@ -90,12 +90,12 @@ proof fn reads_backslashes(line: [u8], count: Int) {
   if count > 0 { reads_backslashes(line, count - 1) }
 }
 
-pub proof fn line_keeps(words: [List<u8>], route: Route, byte: u8) {
+pub proof fn line_keeps(words: [List<u8>], launch: Launch, byte: u8) {
   require byte is not ' ' | '"' | '\\'
-  claim line_of(words, route).has(byte) == any word in words { word.has(byte) }
+  claim line_of(words, launch).has(byte) == any word in words { word.has(byte) }
 
   if words.last() is some(last) {
-    line_keeps(words[..words.size - 1], route, byte)
+    line_keeps(words[..words.size - 1], launch, byte)
     escaping_keeps(last, byte)
   }
 }
@@ -114,11 +114,11 @@ pub proof fn needs_no_escapes(word: [u8]) {
   if word.size > 0 { needs_no_escapes(word[..word.size - 1]) }
 }
 
-pub proof fn begins_with_program(words: [List<u8>], route: Route) {
+pub proof fn begins_with_program(words: [List<u8>], launch: Launch) {
   require words.size > 1
-  claim (written(words[0], true, route) + [' ']).is_prefix_of(line_of(words, route))
+  claim (written(words[0], true, launch) + [' ']).is_prefix_of(line_of(words, launch))
 
-  if words.size > 2 { begins_with_program(words[..words.size - 1], route) }
+  if words.size > 2 { begins_with_program(words[..words.size - 1], launch) }
 }
 
 // Every byte that's read comes from the line, and a program's name never gets a quote.
@@ -148,12 +148,12 @@ proof fn keeps_from_line(line: [u8]) {
 }
 
 // A line has no blank at either end, and a quote that begins it is closed.
-pub proof fn has_no_loose_ends(words: [List<u8>], route: Route) {
+pub proof fn has_no_loose_ends(words: [List<u8>], launch: Launch) {
   require words.size > 0
 
-  spec line = line_of(words, route)
+  spec line = line_of(words, launch)
   claim line.size > 0 and line[0] > ' ' and line[line.size - 1] > ' '
   claim if line[0] == '"' { line[1..].has('"') }
 
-  if words.size > 1 { has_no_loose_ends(words[..words.size - 1], route) }
+  if words.size > 1 { has_no_loose_ends(words[..words.size - 1], launch) }
 }
