@@ -46,8 +46,9 @@ fn split_command(line: [u8], convention: Convention) -> List<Text> fails Flaw {
   words.map(word => as_text(word))
 }
 
-fn as_text(bytes: [u8]) -> Text {
+fn as_text(take bytes: List<u8>) -> Text {
   proved require is_utf8(bytes)
+  claim result.bytes == old bytes
 
-  bytes.utf8() else panic("quoting only adds and removes ASCII, so text stays valid UTF-8")
+  bytes.into_text() else panic("quoting only adds and removes ASCII, so text stays valid UTF-8")
 }

@@ -42,8 +42,7 @@ fn join_line(arguments: [Text], convention: Convention, outer: [Layer]) -> Text 
 }
 
 // Undoes `join_line`.
-inline fn split_line(line: Str, convention: Convention, outer: [Layer]) -> List<Text>
-    fails Unreadable {
+fn split_line(line: Str, convention: Convention, outer: [Layer]) -> List<Text> fails Unreadable {
   claim if arguments_sharing(line.bytes, convention, outer) is some(expected) {
     succeeds and bytes_of(result) == expected
   } else {
