@@ -1,13 +1,13 @@
 // Compares :windows and :cmd with a model of Windows that shares none of their code.
 
 import argquote { Convention, Refused, Unreadable, join, split }
-import ./samples { Sample, ascii, every_text, text, texts }
+import ./samples {
+  Sample, ascii, every_text, has_what_cmd_refuses, text, text_for_cmd, texts, words_of,
+}
 import ./windows_model {
   after_switch, arguments_by_batch_file, arguments_by_cmd, arguments_passed_along, batch_parameters,
   runtime_arguments, without_outer_quotes,
 }
-
-fn has_what_cmd_refuses(text: Str) -> Bool { text.has('%') or text.has('\n') or text.has('\r') }
 
 fn check_join(arguments: [Text]) {
   if arguments.first() is some(program) and program.has('"') {
@@ -55,8 +55,7 @@ test "Windows reads a drawn command as it was given" (samples: List<Sample>) {
   check_join(texts(samples))
 
   // Most drawn commands are refused under :cmd, so each is also tried without the cause.
-  var arguments =
-    texts(samples).map(text => text.replace("%", "").replace("\n", "").replace("\r", ""))
+  var arguments = samples.map(text_for_cmd)
   if not arguments.is_empty() { arguments[0] = arguments[0].replace(`"`, "") }
   check_join(arguments)
 }
@@ -126,7 +125,7 @@ fn runs(line: Str, command: [Text]) -> Bool {
 
 test "cmd.exe is refused a command only if it wouldn't run it as given" {
   convention = each(Convention.windows, Convention.cmd)
-  start = each("cmd /c", "cmd /K", "cmd /r", "CMD.exe /d /s /c", "cmd /q/C").words().map(w => "{w}")
+  start = words_of(each("cmd /c", "cmd /K", "cmd /r", "CMD.exe /d /s /c", "cmd /q/C"))
   words: List<Text> = ["p", "", `C:\a b\p.exe`, "x y", "/c", "a/p", "@p", ":p", "IF", "a=p"]
   for first in words {
     for second in words {

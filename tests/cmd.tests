@@ -1,5 +1,6 @@
-import argquote { Convention, Layer, Refused, Unreadable, join, split }
-import ./samples { Sample, texts }
+import argquote { Convention, Refused, Unreadable, join, split }
+import ./routes { taking_line }
+import ./samples { Sample, text_for_cmd }
 
 test "quotes protect operators, so most lines need no carets" {
   arguments: List<Text> = [`C:\Program Files (x86)\p.exe`, "/q", "", "a&b", "^", "a=b", "a,b"]
@@ -57,8 +58,7 @@ test "what cmd.exe would expand or act on is refused" {
 }
 
 test "a joined line splits back, and leaves no quote open" (samples: List<Sample>) {
-  var arguments =
-    texts(samples).map(text => text.replace("%", "").replace("\n", "").replace("\r", ""))
+  var arguments = samples.map(text_for_cmd)
   if not arguments.is_empty() { arguments[0] = arguments[0].replace(`"`, "") + ".exe" }
   line = join(arguments, :cmd)
   expect split(line, :cmd) == arguments
@@ -148,7 +148,7 @@ test "a line isn't split if cmd.exe would change it or act on it when it reads i
 test "a batch file's line is read by a shell even under :windows" {
   line = each("a.bat a&calc", "a.bat %PATH%", "a.bat a\nb", "a.bat (a)")
   expect split(line, :windows) fails Unreadable { layer: 0, flaw: :reread_by_cmd }
-  through = [Layer { convention: :posix, command: ["ssh", "a"] }]
+  through = [taking_line("ssh a")]
   expect split("ssh a '{line}'", :windows, through) fails Unreadable {
     layer: 1,
     flaw: :reread_by_cmd,

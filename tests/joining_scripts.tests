@@ -2,9 +2,8 @@ import argquote {
   Convention, Layer, Link, Part, Reason, Redirection, ScriptRefused, Step, Variable, join,
   join_script,
 }
+import ./routes { Conventions, hops, ssh, taking_line }
 import ./samples { Sample, texts }
-
-const ssh: Layer = Layer { convention: :posix, command: ["ssh", "web1"] }
 
 fn linked(link: Link) -> List<Step> {
   [Step { arguments: ["a.exe"] }, Step { link, arguments: ["b.exe"] }]
@@ -98,7 +97,7 @@ test "a layer carries or refuses a script's line as it does any other" {
     reason: :reread_by_cmd,
   }
 
-  through = [Layer { convention: :posix, command: ["ssh", "win1"] }]
+  through = [taking_line("ssh win1")]
   expect join_script(linked(:and_then), :cmd, through) == "ssh win1 'a.exe && b.exe'"
 }
 
@@ -243,15 +242,13 @@ test "the first part at fault is blamed, in written order" {
   }
 }
 
-type Conventions = List<Convention> where it.size <= 2
-
 test "one step with only arguments is joined or refused as those arguments are" (
   samples: List<Sample>,
   convention: Convention,
   outer: Conventions,
 ) {
   arguments = texts(samples) + ["z"]
-  through = outer.map(reader => Layer { ..ssh, convention: reader })
+  through = hops(outer, ssh.command)
   line = join(arguments, convention, through) catch refused {
     expect join_script([Step { arguments }], convention, through) fails ScriptRefused {
       layer: refused.layer,

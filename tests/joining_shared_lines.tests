@@ -1,11 +1,8 @@
 // Joins through layers that take arguments.
 
 import argquote { Convention, Layer, Reason, Refused, join }
-import ./routes { RouteSample, route, taking_arguments, taking_line }
+import ./routes { RouteSample, route, ssh, sudo, taking_arguments, taking_line }
 import ./samples { Sample, texts }
-
-const sudo: Layer = taking_arguments("sudo -u app")
-const ssh: Layer = taking_line("ssh web1")
 
 test "arguments follow their layer's command, in its convention and not their own" {
   own = each(Convention.all)

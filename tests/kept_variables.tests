@@ -1,8 +1,10 @@
 // Variables that a shell wouldn't simply pass on to their step's program.
 
 import argquote {
-  Convention, Layer, Link, ScriptRefused, Step, Unreadable, Variable, join_script, split_script,
+  Convention, Link, ScriptRefused, Step, Unreadable, Variable, join_script, split_script,
 }
+import ./routes { ssh }
+import ./samples { words_of }
 
 const built_ins: List<Text> = [
   "break", ":", "continue", ".", "eval", "exec", "exit", "export", "readonly", "return", "set",
@@ -36,7 +38,7 @@ test "each built-in's variables are refused before any link" {
   program = each(built_ins)
   link = each(Link.all)
   convention = each(Convention.posix, Convention.posix_double)
-  through = [Layer { convention: :posix, command: ["ssh", "web1"] }]
+  through = [ssh]
   steps = [
     Step { arguments: ["a"] },
     Step { ..setting([program]), link: :then },
@@ -120,8 +122,6 @@ test "a line is blamed at the first step whose variables would outlast it" {
     flaw: :shell_syntax(3),
   }
 }
-
-fn words_of(command: Str) -> List<Text> { command.words().map(word => "{word}") }
 
 test "a built-in is recognized after `command` or `builtin`, where bash still keeps its variables" {
   command = each(

@@ -1,11 +1,9 @@
 // What a failure says after a layer that takes arguments.
 
-import argquote { Convention, Layer, ScriptRefused, Step, join, join_script, split }
-import ./routes { RouteSample, route, taking_arguments, taking_line }
+import argquote { Convention, ScriptRefused, Step, join, join_script, split }
+import ./routes { RouteSample, route, sudo, taking_line }
 import ./samples { Sample, texts }
 import ./script_samples { StepSample, posix_script }
-
-const sudo: Layer = taking_arguments("sudo -u app")
 
 test "a wrong command isn't told to have just one argument" {
   message = split("sudo -u root ls", :posix, through: [sudo]).join(" ") catch e { "{e}" }

@@ -1,43 +1,41 @@
 import argquote { Convention, Layer, Refused, Unreadable, join, split }
-import ./samples { Sample, texts }
+import ./routes { Conventions, hops, ssh, taking_line }
+import ./samples { Sample, has_what_cmd_refuses, text_for_cmd, texts }
 import ./windows_model { arguments_passed_along }
 
-fn ssh(host: Str, convention: Convention = :posix) -> Layer {
-  Layer { convention, command: ["ssh", host] }
-}
-
 test "layers are listed from the outside in" {
-  expect join(["cat", "a b"], :posix, through: [ssh("web")]) == `ssh web "cat 'a b'"`
-  expect join(["cat", "a b"], :posix, through: [ssh("gate"), ssh("web")])
+  expect join(["cat", "a b"], :posix, through: [taking_line("ssh web")]) == `ssh web "cat 'a b'"`
+  expect join(["cat", "a b"], :posix, through: [taking_line("ssh gate"), taking_line("ssh web")])
     == `ssh gate 'ssh web "cat '\''a b'\''"'`
 }
 
 test "each layer has its own convention" {
-  expect join(["p", `a b\`, ""], :cmd, through: [ssh("gate", :windows), ssh("win")])
-    == `ssh gate "ssh win 'p \"a b\\\\\" \"\"'"`
+  expect join(["p", `a b\`, ""], :cmd, through: [
+    taking_line("ssh gate", :windows),
+    taking_line("ssh win"),
+  ]) == `ssh gate "ssh win 'p \"a b\\\\\" \"\"'"`
 }
 
 test "a nested line isn't one of its layer's options" {
-  expect join(["-oProxyCommand", "reboot"], :posix, through: [ssh("web")])
+  expect join(["-oProxyCommand", "reboot"], :posix, through: [taking_line("ssh web")])
     == `ssh web "'-oProxyCommand' reboot"`
-  expect join(["+p", "-a", "+b"], :posix, through: [ssh("web")]) == `ssh web "'+p' -a +b"`
-  expect join(["-p", "-a"], each(Convention.windows, Convention.cmd), through: [ssh("win")])
-    == `ssh win '"-p" -a'`
+  expect join(["+p", "-a", "+b"], :posix, through: [taking_line("ssh web")])
+    == `ssh web "'+p' -a +b"`
+  expect join(["-p", "-a"], each(Convention.windows, Convention.cmd), through: [
+    taking_line("ssh win"),
+  ]) == `ssh win '"-p" -a'`
 }
 
 test "a nested line isn't split if its layer would take it for an option" {
   line = each("ssh web1 '-oProxyCommand reboot'", "ssh web1 +x")
-  expect split(line, :posix, through: [ssh("web1")]) fails Unreadable {
-    layer: 0,
-    flaw: :wrong_command,
-  }
+  expect split(line, :posix, through: [ssh]) fails Unreadable { layer: 0, flaw: :wrong_command }
 }
 
 test "an option is refused at any depth, in any convention, and after any command" {
   command: List<Text> = each(["ssh", "h"], ["sh", "-c", "--"], [])
   layer = Layer { convention: each(Convention.all), command }
   depth = each(0..3)
-  outer = List.filled(depth, ssh("gate"))
+  outer = List.filled(depth, taking_line("ssh gate"))
   line = join(command + [each("-", "+", "-x y", "+x $y")], layer.convention, through: outer)
   expect split(line, each(Convention.all), through: outer + [layer]) fails Unreadable {
     layer: depth,
@@ -46,7 +44,7 @@ test "an option is refused at any depth, in any convention, and after any comman
 }
 
 test "a program may look like an option if it's quoted, or if its line is the outermost" {
-  expect split(`ssh web1 "'-x' y"`, :posix, through: [ssh("web1")]) == ["-x", "y"]
+  expect split(`ssh web1 "'-x' y"`, :posix, through: [ssh]) == ["-x", "y"]
   program = each("-x", "+x")
   convention = each(Convention.all)
   expect split("{program} y", convention) == [program, "y"]
@@ -56,12 +54,12 @@ test "a program may look like an option if it's quoted, or if its line is the ou
 test "no arguments and empty arguments are told apart through any two layers" {
   arguments = List<Text>.filled(each(0..3), "")
   convention = each(Convention.all)
-  through = [ssh("a", each(Convention.all)), ssh("b", each(Convention.all))]
+  through = [taking_line("ssh a", each(Convention.all)), taking_line("ssh b", each(Convention.all))]
   expect split(join(arguments, convention, through), convention, through) == arguments
 }
 
 test "a refusal names the layer that can't carry the argument" {
-  through = [ssh("a"), ssh("b", :cmd)]
+  through = [taking_line("ssh a"), taking_line("ssh b", :cmd)]
   expect join(["p", "5%"], :posix, through) fails Refused {
     layer: 1,
     argument: 2,
@@ -95,7 +93,7 @@ test "a layer's own command can't lose its quotes to cmd /c" {
 }
 
 test "a layer that may be a batch file only carries a line whose operators stay in quotes" {
-  expect join(["p.exe", "a&b"], :cmd, through: [ssh("h", :cmd)]) fails Refused {
+  expect join(["p.exe", "a&b"], :cmd, through: [taking_line("ssh h", :cmd)]) fails Refused {
     layer: 0,
     argument: 2,
     reason: :reread_by_cmd,
@@ -103,7 +101,7 @@ test "a layer that may be a batch file only carries a line whose operators stay 
 
   through = [Layer { convention: :cmd, command: ["ssh.exe", "h"] }]
   expect join(["p.exe", "a&b"], :cmd, through) == `ssh.exe h "p.exe \"a^&b\""`
-  expect join(["grep", "a|b", "my log"], :posix, through: [ssh("h", :cmd)])
+  expect join(["grep", "a|b", "my log"], :posix, through: [taking_line("ssh h", :cmd)])
     == `ssh h "grep 'a|b' 'my log'"`
 }
 
@@ -116,14 +114,14 @@ test "a layer with no command takes the nested line for its program" {
 
 test "a layer has to be its command and one argument" {
   line = each("", "ssh a", "ssh b p", "ssh a p q")
-  expect split(line, :posix, through: [ssh("a")]) fails Unreadable {
+  expect split(line, :posix, through: [taking_line("ssh a")]) fails Unreadable {
     layer: 0,
     flaw: :wrong_command,
   }
 }
 
 test "a flaw's position is in its own layer's line" {
-  expect split(`ssh a 'p $x'`, :posix, through: [ssh("a")]) fails Unreadable {
+  expect split(`ssh a 'p $x'`, :posix, through: [taking_line("ssh a")]) fails Unreadable {
     layer: 1,
     flaw: :shell_syntax(2),
   }
@@ -141,7 +139,7 @@ fn message_of_join(arguments: [Text]) -> Text {
 }
 
 fn message_of_split(line: Str) -> Text {
-  "{split(line, :cmd, through: [ssh("a")])}" catch unreadable { "{unreadable}" }
+  "{split(line, :cmd, through: [taking_line("ssh a")])}" catch unreadable { "{unreadable}" }
 }
 
 test "each cause has its own message" {
@@ -156,9 +154,6 @@ test "each cause has its own message" {
   expect message_of_split("ssh a 'a.bat b=c'").ends_with("an argument, or run part of it")
 }
 
-// Each layer can multiply a line's size, so a generated list of them has to be short.
-type Conventions = List<Convention> where it.size <= 4
-
 test "a joined line splits back through every layer" (
   samples: List<Sample>,
   convention: Convention,
@@ -166,9 +161,9 @@ test "a joined line splits back through every layer" (
 ) {
   var arguments = texts(samples)
   arguments.insert(0, "p.exe")
-  through = outer.map(each_one => Layer { convention: each_one, command: ["ssh.exe", "my host"] })
+  through = hops(outer, ["ssh.exe", "my host"])
   meets_cmd = convention is :cmd or outer.has(:cmd)
-  if meets_cmd and arguments.any(text => text.has('%') or text.has('\n') or text.has('\r')) {
+  if meets_cmd and arguments.any(text => has_what_cmd_refuses(text)) {
     expect join(arguments, convention, through) fails Refused {
       reason: :percent_sign | :line_break,
       ..,
@@ -182,11 +177,10 @@ test "a line is nested in names with no extension unless a batch file couldn't p
   samples: List<Sample>,
   conventions: Conventions,
 ) {
-  var arguments =
-    texts(samples).map(text => text.replace("%", "").replace("\n", "").replace("\r", ""))
+  var arguments = samples.map(text_for_cmd)
   arguments.insert(0, "p")
   convention = conventions.last() else return
-  through = conventions[..conventions.size - 1].map(each_one => ssh("my host", each_one))
+  through = hops(conventions[..conventions.size - 1], ["ssh", "my host"])
 
   var command = arguments
   for depth, reader in reverse conventions {

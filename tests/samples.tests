@@ -13,6 +13,15 @@ pub fn text(sample: Sample) -> Text { sample.map(piece => pieces[piece]).join(""
 
 pub fn texts(samples: [Sample]) -> List<Text> { samples.map(text) }
 
+// The same text, without what cmd.exe can't carry.
+pub fn text_for_cmd(sample: Sample) -> Text {
+  text(sample).replace("%", "").replace("\n", "").replace("\r", "")
+}
+
+pub fn has_what_cmd_refuses(text: Str) -> Bool { text.has('%') or text.has('\n') or text.has('\r') }
+
+pub fn words_of(command: Str) -> List<Text> { command.words().map(word => "{word}") }
+
 // Every text that's made of up to `longest` of these characters.
 pub fn every_text(alphabet: Str, longest: Int) -> List<Text> {
   if longest == 0 { return [""] }

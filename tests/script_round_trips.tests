@@ -1,16 +1,12 @@
 import argquote {
-  Convention, Layer, ScriptRefused, Step, Unreadable, Variable, join_script, split, split_script,
+  Convention, ScriptRefused, Step, Unreadable, Variable, join_script, split, split_script,
 }
+import ./routes { Conventions, hops, ssh, taking_line }
 import ./samples { every_text }
-import ./script_samples { StepSample, cmd_script, posix_script }
-
-fn check(steps: [Step], convention: Convention, line: Str, through: [Layer] = []) {
-  expect join_script(steps, convention, through) == line
-  expect split_script(line, convention, through) == steps
-}
+import ./script_samples { StepSample, check_script, cmd_script, posix_script }
 
 test "a deployment goes through ssh, and isn't taken for plain arguments" {
-  through = [Layer { convention: :posix, command: ["ssh", "web1"] }]
+  through = [ssh]
   steps = [
     Step { arguments: ["cd", "/srv/my app"] },
     Step {
@@ -21,7 +17,7 @@ test "a deployment goes through ssh, and isn't taken for plain arguments" {
     Step { link: :pipe, arguments: ["gzip"], redirections: [:output("my db.gz")] },
   ]
   line = `ssh web1 "cd '/srv/my app' && PGPASSWORD='a b' pg_dump app | gzip > 'my db.gz'"`
-  check(steps, :posix, line, through)
+  check_script(steps, :posix, line, through)
   expect split(line, :posix, through) fails Unreadable { layer: 1, .. }
 }
 
@@ -35,8 +31,12 @@ test "text that looks like syntax stays text" {
     Step { link: :or_else, arguments: ["if"] },
     Step { link: :then, arguments: ["wc"], redirections: [:input("&1")] },
   ]
-  check(steps, :posix, `A='' H='$HOME' 'B=c' '|' 2 >> '~/log' 2>&1 || 'if'; wc < '&1'`)
-  check(steps, :posix_double, `A="" H="\$HOME" "B=c" "|" 2 >> "~/log" 2>&1 || "if"; wc < "&1"`)
+  check_script(steps, :posix, `A='' H='$HOME' 'B=c' '|' 2 >> '~/log' 2>&1 || 'if'; wc < '&1'`)
+  check_script(
+    steps,
+    :posix_double,
+    `A="" H="\$HOME" "B=c" "|" 2 >> "~/log" 2>&1 || "if"; wc < "&1"`,
+  )
 }
 
 test "one step's lone quote doesn't change how cmd.exe reads the rest" {
@@ -48,7 +48,7 @@ test "one step's lone quote doesn't change how cmd.exe reads the rest" {
       redirections: [:output(`C:\my logs\out.txt`), :errors_to_output],
     },
   ]
-  check(
+  check_script(
     steps,
     :cmd,
     `net stop "My App" && "C:\R&D\setup.exe" ^"a\^"b^" > "C:\my logs\out.txt" 2>&1`,
@@ -60,12 +60,8 @@ test "one step's lone quote doesn't change how cmd.exe reads the rest" {
 
 test "a script for cmd.exe goes through ssh" {
   steps = [Step { arguments: ["a.exe"] }, Step { link: :and_then, arguments: ["b.exe"] }]
-  check(steps, :cmd, "ssh win1 'a.exe && b.exe'", [
-    Layer { convention: :posix, command: ["ssh", "win1"] },
-  ])
+  check_script(steps, :cmd, "ssh win1 'a.exe && b.exe'", [taking_line("ssh win1")])
 }
-
-type Conventions = List<Convention> where it.size <= 3
 
 test "a drawn script splits back through every layer" (
   samples: List<StepSample>,
@@ -78,7 +74,7 @@ test "a drawn script splits back through every layer" (
     posix_script(samples)
   }
 
-  through = outer.map(reader => Layer { convention: reader, command: ["ssh.exe", "my host"] })
+  through = hops(outer, ["ssh.exe", "my host"])
   kept = steps.find_where(step => step.arguments[0] == ":" and not step.variables.is_empty())
   if kept is some(step) and step < steps.size - 1 {
     expect join_script(steps, convention, through) fails ScriptRefused {

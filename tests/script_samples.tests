@@ -1,7 +1,7 @@
 // Generated scripts, whose every text is dense in what a convention treats specially.
 
-import argquote { Convention, Link, Redirection, Step, Variable }
-import ./samples { Sample, text, texts }
+import argquote { Convention, Layer, Link, Redirection, Step, Variable, join_script, split_script }
+import ./samples { Sample, text, text_for_cmd, texts }
 
 pub type Stream = Int where 0 <= it < 6
 
@@ -38,10 +38,6 @@ pub fn cmd_script(samples: [StepSample]) -> List<Step> {
   steps
 }
 
-fn text_for_cmd(sample: Sample) -> Text {
-  text(sample).replace("%", "").replace("\n", "").replace("\r", "")
-}
-
 fn name_for_cmd(sample: Sample) -> Text { text_for_cmd(sample).replace(`"`, "") }
 
 fn redirection(stream: Stream, name: Str) -> Redirection {
@@ -54,4 +50,10 @@ fn redirection(stream: Stream, name: Str) -> Redirection {
     4 => :append_errors(file)
     else => :errors_to_output
   }
+}
+
+// These steps join to this line, and it splits back to them.
+pub fn check_script(steps: [Step], convention: Convention, line: Str, through: [Layer] = []) {
+  expect join_script(steps, convention, through) == line
+  expect split_script(line, convention, through) == steps
 }

@@ -1,32 +1,25 @@
 // Scripts through layers that take arguments.
 
 import argquote {
-  Convention, Layer, Link, Part, Reason, ScriptRefused, Step, Unreadable, Variable, join,
-  join_script, split_script,
+  Convention, Link, Part, Reason, ScriptRefused, Step, Unreadable, Variable, join, join_script,
+  split_script,
 }
-import ./routes { RouteSample, route, taking_arguments, taking_line }
+import ./routes { RouteSample, route, ssh, sudo, taking_arguments, taking_line }
 import ./samples { Sample, texts }
-
-const sudo: Layer = taking_arguments("sudo -u app")
-const ssh: Layer = taking_line("ssh web1")
-
-fn check(steps: [Step], convention: Convention, through: [Layer], line: Str) {
-  expect join_script(steps, convention, through) == line
-  expect split_script(line, convention, through) == steps
-}
+import ./script_samples { check_script }
 
 test "one step with only arguments follows a layer's command" {
-  check(
+  check_script(
     [Step { arguments: ["ls", "/srv/my app"] }],
     each(Convention.all),
-    [sudo],
     "sudo -u app ls '/srv/my app'",
+    [sudo],
   )
-  check(
+  check_script(
     [Step { arguments: ["a", "A=1", "&&", ">"] }],
     :posix,
-    [ssh, sudo],
     `ssh web1 "sudo -u app a A=1 '&&' '>'"`,
+    [ssh, sudo],
   )
 }
 
@@ -36,8 +29,8 @@ test "any script goes through if a layer further in takes a line" {
     Step { link: :pipe, arguments: ["b"], redirections: [:output("f")] },
   ]
   through = [ssh, sudo, taking_line("sh -c")]
-  check(steps, :posix, through, `ssh web1 "sudo -u app sh -c 'A=1 a | b > f'"`)
-  check([], :posix, through[1..], "sudo -u app sh -c ''")
+  check_script(steps, :posix, `ssh web1 "sudo -u app sh -c 'A=1 a | b > f'"`, through)
+  check_script([], :posix, "sudo -u app sh -c ''", through[1..])
 }
 
 test "a script's line is blamed on the layer that takes it" {
@@ -170,5 +163,5 @@ test "one step with only arguments is joined or refused as they are, through any
     return
   }
 
-  check([Step { arguments }], convention, through, line)
+  check_script([Step { arguments }], convention, line, through)
 }

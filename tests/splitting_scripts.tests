@@ -1,9 +1,6 @@
-import argquote {
-  Convention, Flaw, Layer, Redirection, Step, Unreadable, Variable, split, split_script,
-}
+import argquote { Convention, Flaw, Redirection, Step, Unreadable, Variable, split, split_script }
+import ./routes { ssh }
 import ./samples { Sample, text }
-
-const ssh: Layer = Layer { convention: :posix, command: ["ssh", "web1"] }
 
 fn flaw_in(line: Str, convention: Convention = :posix) -> Flaw? {
   _ = split_script(line, convention) catch unreadable {

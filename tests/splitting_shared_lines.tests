@@ -1,11 +1,9 @@
 // Splits through layers that take arguments.
 
 import argquote { Convention, Flaw, Layer, Unreadable, join, split }
-import ./routes { RouteSample, route, taking_arguments, taking_line }
+import ./routes { RouteSample, route, ssh, sudo, taking_arguments }
 import ./samples { Sample, texts }
 
-const sudo: Layer = taking_arguments("sudo -u app")
-const ssh: Layer = taking_line("ssh web1")
 const to_database: List<Layer> = [ssh, taking_arguments("sudo"), taking_arguments("docker exec db")]
 
 fn check(arguments: [Text], through: [Layer], line: Str) {

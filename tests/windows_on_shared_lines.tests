@@ -4,9 +4,8 @@ import argquote {
   Convention, Layer, Reason, Refused, ScriptRefused, Step, Unreadable, join, join_script, split,
   split_script,
 }
-import ./routes { taking_arguments, taking_line }
+import ./routes { sudo, taking_arguments, taking_line }
 
-const sudo: Layer = taking_arguments("sudo -u app")
 const docker: Layer = taking_arguments("docker.exe exec db", :windows)
 
 test "a layer doesn't hide a batch file" {
