@@ -4,10 +4,7 @@ import argquote {
 }
 import ./routes { Conventions, hops, ssh, taking_line }
 import ./samples { Sample, texts }
-
-fn linked(link: Link) -> List<Step> {
-  [Step { arguments: ["a.exe"] }, Step { link, arguments: ["b.exe"] }]
-}
+import ./script_samples { linked, redirected, setting }
 
 test "a link has a space on each side, but none before a semicolon" {
   convention = each(Convention.posix, Convention.posix_double)
@@ -99,78 +96,6 @@ test "a layer carries or refuses a script's line as it does any other" {
 
   through = [taking_line("ssh win1")]
   expect join_script(linked(:and_then), :cmd, through) == "ssh win1 'a.exe && b.exe'"
-}
-
-fn setting(name: Str, value: Str, program: Str = "p") -> List<Step> {
-  [Step { variables: [Variable { name, value }], arguments: [program] }]
-}
-
-test "variables keep their order and repeats, and values are quoted like later arguments" {
-  values: List<Text> = ["if", "b=c", "", "~/a b", "it's"]
-  steps = [
-    Step { variables: values.map(value => Variable { name: "A", value }), arguments: ["A=b"] },
-  ]
-  expect join_script(steps, :posix) == `A=if A=b=c A='' A='~/a b' A="it's" 'A=b'`
-  expect join_script(steps, :posix_double) == `A=if A=b=c A="" A="~/a b" A="it's" "A=b"`
-}
-
-test "a variable's name is a letter or an underscore, and then any of those or digits" {
-  for name in ["_a", "__", "a", "Z_9", "if"] {
-    expect join_script(setting(name, "1"), :posix) == "{name}=1 p"
-  }
-
-  for name in ["", "9", "9a", "a b", "a=b", "a+", "a[0]", "é", "aé", "a\n"] {
-    expect join_script(setting(name, "1"), :posix) fails ScriptRefused { reason: :invalid_name, .. }
-  }
-}
-
-test "a refused variable is counted within its step" {
-  variables = [Variable { name: "A", value: "1" }, Variable { name: "MY-VAR", value: "2" }]
-  steps = [Step { arguments: ["a"] }, Step { link: :and_then, variables, arguments: ["b"] }]
-  expect join_script(steps, :posix, through: [ssh]) fails ScriptRefused {
-    layer: 1,
-    step: 1,
-    part: :variable,
-    position: 1,
-    reason: :invalid_name,
-  }
-}
-
-test "a variable can't have a NUL, and needs a POSIX shell" {
-  expect join_script(each(setting("A", "\0"), setting("A\0", "")), :posix) fails ScriptRefused {
-    part: :variable,
-    reason: :nul_byte,
-    ..,
-  }
-
-  expect join_script(
-    setting("A", "1"),
-    each(Convention.windows, Convention.cmd),
-  ) fails ScriptRefused { part: :variable, reason: :not_in_convention, .. }
-}
-
-test "a value is refused only where bash would evaluate it" {
-  name = each("RANDOM", "OPTIND", "SECONDS")
-  program = each(":", "export", "declare")
-  expect join_script(
-    setting(name, each("a[$(reboot)]", "B"), program),
-    :posix,
-  ) fails ScriptRefused { part: :variable, reason: :evaluated_by_bash, .. }
-  if name == "OPTIND" {
-    expect join_script(
-      each(setting(name, "12", program), setting(name, "$(a)")),
-      :posix,
-    ) fails ScriptRefused { reason: :reserved_name, .. }
-  } else {
-    expect join_script(setting(name, "12", program), :posix) == "{name}=12 {program}"
-    expect join_script(setting(name, "$(a)"), :posix) == "{name}='$(a)' p"
-  }
-
-  expect join_script(setting("A", "$(a)", program), :posix) == "A='$(a)' {program}"
-}
-
-fn redirected(redirections: [Redirection]) -> List<Step> {
-  [Step { arguments: ["p"], redirections }]
 }
 
 test "redirections keep their order and repeats" {
@@ -276,10 +201,11 @@ test "a refusal says where and why, and never shows the text" {
   expect message(linked(:pipe)[1..], :posix).ends_with("has nothing to be linked to")
   expect message(List.filled(2, Step { arguments: ["a"] }), :posix).ends_with("needs a link")
   expect message([Step { arguments: [] }], :posix).ends_with("needs a program to run")
-  expect message(setting("a secret", "1"), :posix)
+  expect message([setting(["p"], "a secret", "1")], :posix)
     == "can't carry variable 0 of step 0 of layer 0: a shell wouldn't take that for a variable's name"
-  expect message(setting("RANDOM", "a", ":"), :posix).ends_with("which can run a command")
-  expect message(setting("UID", "secret"), :posix).ends_with("so set it with `env NAME=value`")
+  expect message([setting([":"], "RANDOM", "a")], :posix).ends_with("which can run a command")
+  expect message([setting(["p"], "UID", "secret")], :posix)
+    .ends_with("so set it with `env NAME=value`")
   expect message(redirected([:input("")]), :posix)
     == "can't carry redirection 0 of step 0 of layer 0: a file's name can't be empty"
   expect message(redirected([:input(`"`)]), :cmd).ends_with("a double quote on Windows")

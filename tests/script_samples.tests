@@ -1,6 +1,9 @@
-// Generated scripts, whose every text is dense in what a convention treats specially.
+// Generated scripts, whose every text is dense in what a convention treats specially, and helpers
+// for the tests of scripts.
 
-import argquote { Convention, Layer, Link, Redirection, Step, Variable, join_script, split_script }
+import argquote {
+  Convention, Flaw, Layer, Link, Redirection, Step, Variable, join_script, split_script,
+}
 import ./samples { Sample, text, text_for_cmd, texts }
 
 pub type Stream = Int where 0 <= it < 6
@@ -52,8 +55,31 @@ fn redirection(stream: Stream, name: Str) -> Redirection {
   }
 }
 
+// ## Short ways to write and check a script
+
+pub fn linked(link: Link) -> List<Step> {
+  [Step { arguments: ["a.exe"] }, Step { link, arguments: ["b.exe"] }]
+}
+
+pub fn setting(arguments: [Text], name: Str = "A", value: Str = "1") -> Step {
+  Step { variables: [Variable { name, value }], arguments }
+}
+
+pub fn redirected(redirections: [Redirection]) -> List<Step> {
+  [Step { arguments: ["p"], redirections }]
+}
+
 // These steps join to this line, and it splits back to them.
 pub fn check_script(steps: [Step], convention: Convention, line: Str, through: [Layer] = []) {
   expect join_script(steps, convention, through) == line
   expect split_script(line, convention, through) == steps
+}
+
+pub fn flaw_in(line: Str, convention: Convention = :posix) -> Flaw? {
+  _ = split_script(line, convention) catch unreadable {
+    expect unreadable.layer == 0
+    return unreadable.flaw
+  }
+
+  none
 }

@@ -1,15 +1,7 @@
-import argquote { Convention, Flaw, Redirection, Step, Unreadable, Variable, split, split_script }
+import argquote { Convention, Redirection, Step, Unreadable, Variable, split, split_script }
 import ./routes { ssh }
 import ./samples { Sample, text }
-
-fn flaw_in(line: Str, convention: Convention = :posix) -> Flaw? {
-  _ = split_script(line, convention) catch unreadable {
-    expect unreadable.layer == 0
-    return unreadable.flaw
-  }
-
-  none
-}
+import ./script_samples { flaw_in }
 
 test "blanks around a link are optional" {
   line =
@@ -71,36 +63,6 @@ test "every step is refused for what a command is, at its position in the whole 
 test "under :cmd, a program can't be in quotes where cmd.exe finds a link" {
   expect flaw_in(each(`a.exe "b\" && c`, `a.exe ^"bc && c`), :cmd) == :shell_syntax(11)
   expect split_script(`a.exe "b\"" && c`, :cmd) == [Step { arguments: ["a.exe", `b"`, "&&", "c"] }]
-}
-
-test "variables come before the program, and belong to their own step" {
-  pairs = [("A", ""), ("b_2", "c d=e"), ("A", "#f~"), ("C", "~;")]
-  variables = pairs.map(((name, value)) => Variable { name, value })
-  expect split_script("a|A= b_2='c d'=e \\\n  A=#f~\tC=\\~\\; b B=2", :posix)
-    == [Step { arguments: ["a"] }, Step { link: :pipe, variables, arguments: ["b", "B=2"] }]
-}
-
-test "what a shell wouldn't take for a variable is the program" {
-  expect split_script(each(`'A'=1 b`, `A\=1 b`, `A"=1" b`), :posix)
-    == [Step { arguments: ["A=1", "b"] }]
-  program = each("MY-VAR=1", "1=1", "=1")
-  expect split_script("{program} b", :posix) == [Step { arguments: [program, "b"] }]
-}
-
-test "variables need a program, and a shell that has them" {
-  expect flaw_in(each("A=1", "A=1 B=2 | b", "A=;b", "A=1\nb")) == :shell_syntax(0)
-  expect flaw_in("a && A=1") == :shell_syntax(5)
-  expect flaw_in(each("A=1 time b", "A=1 B+=2 b", "A=1 b[ 1 ]", "A=1 B\\\n=2 b"))
-    == :shell_syntax(4)
-  expect flaw_in("A=1 b.exe", :cmd) == :shell_syntax(0)
-}
-
-test "nothing in a value may be expanded" {
-  expect flaw_in(each("A=~/x a", "A=$B a", "A=`b` a", "A=* a", `A={b,c} a`, "A=(b) a"))
-    == :shell_syntax(2)
-  expect flaw_in(each("A=b:~ a", `A="b$C" a`)) == :shell_syntax(4)
-  expect flaw_in("A='b a") == :unclosed_quote(2)
-  expect flaw_in("a; RANDOM='b[$(reboot)]' export RANDOM") == :shell_syntax(3)
 }
 
 test "in double quotes, no part of a step has a backslash before a Ctrl-A or a DEL" {
