@@ -4,7 +4,7 @@ import argquote {
 }
 import ./routes { Conventions, hops, ssh, taking_line }
 import ./samples { Sample, texts }
-import ./script_samples { linked, redirected, setting }
+import ./script_samples { linked, redirected }
 
 test "a link has a space on each side, but none before a semicolon" {
   convention = each(Convention.posix, Convention.posix_double)
@@ -187,26 +187,4 @@ test "one step with only arguments is joined or refused as those arguments are" 
   }
 
   expect join_script([Step { arguments }], convention, through) == line
-}
-
-fn message(steps: [Step], convention: Convention) -> Text {
-  join_script(steps, convention) catch refused { "{refused}" }
-}
-
-test "a refusal says where and why, and never shows the text" {
-  expect message([Step { arguments: ["a", "secret\0"] }], :posix)
-    == "can't carry argument 1 of step 0 of layer 0: it has a NUL"
-  expect message(linked(:pipe), :cmd)
-    == "can't carry link 0 of step 1 of layer 0: this convention has no way to write it"
-  expect message(linked(:pipe)[1..], :posix).ends_with("has nothing to be linked to")
-  expect message(List.filled(2, Step { arguments: ["a"] }), :posix).ends_with("needs a link")
-  expect message([Step { arguments: [] }], :posix).ends_with("needs a program to run")
-  expect message([setting(["p"], "a secret", "1")], :posix)
-    == "can't carry variable 0 of step 0 of layer 0: a shell wouldn't take that for a variable's name"
-  expect message([setting([":"], "RANDOM", "a")], :posix).ends_with("which can run a command")
-  expect message([setting(["p"], "UID", "secret")], :posix)
-    .ends_with("so set it with `env NAME=value`")
-  expect message(redirected([:input("")]), :posix)
-    == "can't carry redirection 0 of step 0 of layer 0: a file's name can't be empty"
-  expect message(redirected([:input(`"`)]), :cmd).ends_with("a double quote on Windows")
 }

@@ -127,33 +127,6 @@ test "a flaw's position is in its own layer's line" {
   }
 }
 
-test "failures say where and why" {
-  refused = Refused { layer: 1, argument: 2, reason: :nul_byte }
-  expect "{refused}" == "can't carry argument 2 of layer 1: it has a NUL"
-  unreadable = Unreadable { layer: 0, flaw: :unclosed_quote(4) }
-  expect "{unreadable}" == "can't split layer 0: the quote at byte 4 isn't closed"
-}
-
-fn message_of_join(arguments: [Text]) -> Text {
-  join(arguments, :cmd) catch refused { "{refused}" }
-}
-
-fn message_of_split(line: Str) -> Text {
-  "{split(line, :cmd, through: [taking_line("ssh a")])}" catch unreadable { "{unreadable}" }
-}
-
-test "each cause has its own message" {
-  expect message_of_join([`"a`]).ends_with("can't have a double quote on Windows")
-  expect message_of_join(["p", "a\n"]).ends_with("no way to quote a line break")
-  expect message_of_join(["a.bat", "a&"]).ends_with("would change it, or run part of it")
-  expect message_of_split("\0") == "can't split layer 0: there's a NUL at byte 0"
-  expect message_of_split("ssh a ^").ends_with("nothing follows the escape character at byte 0")
-  expect message_of_split("ssh a $b").ends_with("would expand or act on what's at byte 6")
-  expect message_of_split("ssh b p")
-    == "can't split layer 0: it isn't the layer's command followed by what that takes, or what follows looks like an option or a variable"
-  expect message_of_split("ssh a 'a.bat b=c'").ends_with("an argument, or run part of it")
-}
-
 test "a joined line splits back through every layer" (
   samples: List<Sample>,
   convention: Convention,

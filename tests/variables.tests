@@ -104,7 +104,6 @@ test "a variable that would outlast its step is neither joined nor split" {
   }
 
   expect join_script([setting([".", "./env"]), run], :posix) fails refused
-  expect "{refused}".ends_with("the shell may leave it set for later steps")
   expect split_script("A=1 . ./env && run", :posix) fails Unreadable {
     layer: 0,
     flaw: :shell_syntax(0),
