@@ -1,9 +1,7 @@
 import argquote {
-  Convention, Layer, Link, Part, Reason, Redirection, ScriptRefused, Step, Variable, join,
-  join_script,
+  Convention, Layer, Link, Part, Reason, Redirection, ScriptRefused, Step, Variable, join_script,
 }
-import ./routes { Conventions, hops, ssh, taking_line }
-import ./samples { Sample, texts }
+import ./routes { ssh, taking_line }
 import ./script_samples { linked, redirected }
 
 test "a link has a space on each side, but none before a semicolon" {
@@ -165,26 +163,4 @@ test "the first part at fault is blamed, in written order" {
       :redirection => {}
     }
   }
-}
-
-test "one step with only arguments is joined or refused as those arguments are" (
-  samples: List<Sample>,
-  convention: Convention,
-  outer: Conventions,
-) {
-  arguments = texts(samples) + ["z"]
-  through = hops(outer, ssh.command)
-  line = join(arguments, convention, through) catch refused {
-    expect join_script([Step { arguments }], convention, through) fails ScriptRefused {
-      layer: refused.layer,
-      step: 0,
-      part: :argument,
-      position: refused.argument,
-      reason: refused.reason,
-    }
-
-    return
-  }
-
-  expect join_script([Step { arguments }], convention, through) == line
 }

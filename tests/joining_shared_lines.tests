@@ -24,34 +24,6 @@ test "only a shared line's first word is quoted as a program's name" {
   expect join(["if"], :posix, through: [taking_arguments("")]) == "'if'"
 }
 
-test "a program that its layer could take for an option or a variable is refused" {
-  cases: List<List<Text>> = [
-    ["-S", "x"],
-    ["-S", "/bin/sh -c >ran"],
-    ["+x"],
-    ["A=b", "p"],
-    ["-"],
-    ["="],
-    ["./a=b"],
-  ]
-  through = [taking_arguments(each("env", "env --", ""), each(Convention.all))]
-  expect join(each(cases), each(Convention.all), through) fails Refused {
-    layer: 1,
-    argument: 0,
-    reason: :option_or_variable,
-  }
-}
-
-test "that program may be another layer's, or a line that follows no command" {
-  inner =
-    each(taking_arguments("-u root"), taking_line("A=b sh -c"), taking_line("", :posix_double))
-  expect join(["p", "a=b"], :posix, through: [ssh, sudo, inner]) fails Refused {
-    layer: 2,
-    argument: 0,
-    reason: :option_or_variable,
-  }
-}
-
 test "a layer that takes arguments needs one, even if it's empty" {
   convention = each(Convention.all)
   expect join([], convention, through: [sudo]) fails Refused {

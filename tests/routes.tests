@@ -1,6 +1,6 @@
 // Short ways to write layers, and generated routes that mix both kinds.
 
-import argquote { Convention, Layer }
+import argquote { Convention, Layer, join, split }
 import ./samples { words_of }
 
 pub fn taking_line(command: Str, convention: Convention = :posix) -> Layer {
@@ -13,6 +13,12 @@ pub fn taking_arguments(command: Str, convention: Convention = :posix) -> Layer 
 
 pub const ssh: Layer = taking_line("ssh web1")
 pub const sudo: Layer = taking_arguments("sudo -u app")
+
+// These arguments join to this line, and it splits back to them.
+pub fn check_line(arguments: [Text], through: [Layer], line: Str) {
+  expect join(arguments, :posix, through) == line
+  expect split(line, :posix, through) == arguments
+}
 
 const commands: List<Text> = ["ssh.exe h", "sudo -u app", "", "time", "cmd /c", "-p.exe it's a&b"]
 

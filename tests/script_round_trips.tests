@@ -1,8 +1,8 @@
 import argquote {
-  Convention, ScriptRefused, Step, Unreadable, Variable, join_script, split, split_script,
+  Convention, ScriptRefused, Step, Unreadable, Variable, join, join_script, split, split_script,
 }
-import ./routes { Conventions, hops, ssh, taking_line }
-import ./samples { every_text }
+import ./routes { Conventions, RouteSample, hops, route, ssh, taking_line }
+import ./samples { Sample, every_text, texts }
 import ./script_samples { StepSample, check_script, cmd_script, posix_script }
 
 test "a deployment goes through ssh, and isn't taken for plain arguments" {
@@ -101,4 +101,26 @@ test "a short line that splits can be joined again, to the same steps" {
   }
 
   expect accepted > 1000
+}
+
+test "one step with only arguments is joined or refused as they are, through any mix of layers" (
+  samples: List<Sample>,
+  convention: Convention,
+  layers: RouteSample,
+) {
+  arguments = texts(samples) + ["z"]
+  through = each(route(layers), hops(layers.map(layer => layer.convention), ssh.command))
+  line = join(arguments, convention, through) catch refused {
+    expect join_script([Step { arguments }], convention, through) fails ScriptRefused {
+      layer: refused.layer,
+      step: 0,
+      part: :argument,
+      position: refused.argument,
+      reason: refused.reason,
+    }
+
+    return
+  }
+
+  check_script([Step { arguments }], convention, line, through)
 }

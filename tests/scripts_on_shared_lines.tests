@@ -1,11 +1,10 @@
 // Scripts through layers that take arguments.
 
 import argquote {
-  Convention, Link, Part, Reason, ScriptRefused, Step, Unreadable, Variable, join, join_script,
+  Convention, Link, Part, Reason, ScriptRefused, Step, Unreadable, Variable, join_script,
   split_script,
 }
-import ./routes { RouteSample, route, ssh, sudo, taking_arguments, taking_line }
-import ./samples { Sample, texts }
+import ./routes { ssh, sudo, taking_arguments, taking_line }
 import ./script_samples { check_script }
 
 test "one step with only arguments follows a layer's command" {
@@ -52,28 +51,6 @@ test "a script with no arguments can't follow a layer's command" {
     part: :argument,
     position: 0,
     reason: :no_arguments,
-  }
-}
-
-test "a step's program can't look like an option or a variable to its layer" {
-  steps = [Step { arguments: [each("-u", "A=1"), "a"] }]
-  expect join_script(steps, :posix, through: [sudo]) fails ScriptRefused {
-    layer: 1,
-    step: 0,
-    part: :argument,
-    position: 0,
-    reason: :option_or_variable,
-  }
-}
-
-test "such a program is blamed before its step's redirection" {
-  steps = [Step { arguments: ["-u"], redirections: [:output("f")] }]
-  expect join_script(steps, :posix, through: [sudo]) fails ScriptRefused {
-    layer: 1,
-    step: 0,
-    part: :argument,
-    position: 0,
-    reason: :option_or_variable,
   }
 }
 
@@ -142,26 +119,4 @@ test "a script's layer has to be its command and at least one argument" {
     :posix,
     through,
   ) fails Unreadable { layer: 0, flaw: :wrong_command }
-}
-
-test "one step with only arguments is joined or refused as they are, through any mix of layers" (
-  samples: List<Sample>,
-  convention: Convention,
-  layers: RouteSample,
-) {
-  arguments = texts(samples) + ["z"]
-  through = route(layers)
-  line = join(arguments, convention, through) catch refused {
-    expect join_script([Step { arguments }], convention, through) fails ScriptRefused {
-      layer: refused.layer,
-      step: 0,
-      part: :argument,
-      position: refused.argument,
-      reason: refused.reason,
-    }
-
-    return
-  }
-
-  check_script([Step { arguments }], convention, line, through)
 }

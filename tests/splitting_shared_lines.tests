@@ -1,25 +1,20 @@
 // Splits through layers that take arguments.
 
 import argquote { Convention, Flaw, Layer, Unreadable, join, split }
-import ./routes { RouteSample, route, ssh, sudo, taking_arguments }
+import ./routes { RouteSample, check_line, route, ssh, sudo, taking_arguments }
 import ./samples { Sample, texts }
 
 const to_database: List<Layer> = [ssh, taking_arguments("sudo"), taking_arguments("docker exec db")]
 
-fn check(arguments: [Text], through: [Layer], line: Str) {
-  expect join(arguments, :posix, through) == line
-  expect split(line, :posix, through) == arguments
-}
-
 test "a layer that takes arguments may stand anywhere in a route" {
-  check(["ls", "/srv/my app"], [sudo], "sudo -u app ls '/srv/my app'")
-  check(["ls", "/srv/my app"], [ssh, sudo], `ssh web1 "sudo -u app ls '/srv/my app'"`)
-  check(
+  check_line(["ls", "/srv/my app"], [sudo], "sudo -u app ls '/srv/my app'")
+  check_line(["ls", "/srv/my app"], [ssh, sudo], `ssh web1 "sudo -u app ls '/srv/my app'"`)
+  check_line(
     ["psql", "-c", "select 1", ""],
     to_database,
     `ssh web1 "sudo docker exec db psql -c 'select 1' ''"`,
   )
-  check(
+  check_line(
     ["cat", "my notes"],
     [taking_arguments("timeout 30"), ssh],
     `timeout 30 ssh web1 "cat 'my notes'"`,
@@ -27,8 +22,12 @@ test "a layer that takes arguments may stand anywhere in a route" {
 }
 
 test "a shared line is read by its outermost layer's convention" {
-  check(["time", "a b"], [taking_arguments("timeout 30", :posix_double)], `timeout 30 time "a b"`)
-  check(
+  check_line(
+    ["time", "a b"],
+    [taking_arguments("timeout 30", :posix_double)],
+    `timeout 30 time "a b"`,
+  )
+  check_line(
     ["echo", "it's 5%"],
     [taking_arguments("docker.exe exec db", :windows)],
     `docker.exe exec db echo "it's 5%"`,
@@ -87,29 +86,6 @@ test "a layer that takes a line still takes just one, after a layer that takes a
   ]
   (rest, layer, flaw) = each(cases)
   expect split("sudo -u app {rest}", :posix, through: [sudo, ssh]) fails Unreadable { layer, flaw }
-}
-
-test "what follows a layer's command may look like a keyword" {
-  check(["if", "ls"], [sudo], "sudo -u app if ls")
-}
-
-test "a program that its layer could take for an option or a variable isn't split" {
-  rest = each("-u root ls", "A=b p", "+x", `'-u' root ls`, `A\=b p`)
-  expect split("sudo -u app {rest}", :posix, through: [sudo]) fails Unreadable {
-    layer: 0,
-    flaw: :wrong_command,
-  }
-
-  through = [ssh, sudo, each(sudo, ssh)]
-  expect split("ssh web1 \"sudo -u app {rest}\"", :posix, through) fails Unreadable {
-    layer: 1,
-    flaw: :wrong_command,
-  }
-}
-
-test "options and variables are carried after the program, and in a layer's own command" {
-  check(["env", "A=b", "p", "-l"], [sudo], "sudo -u app env A=b p -l")
-  check(["p"], [sudo, taking_arguments("env -i A=b")], "sudo -u app env -i A=b p")
 }
 
 test "a line isn't split if the layer's batch file would run part of it" {

@@ -1,10 +1,87 @@
-// A Windows command after a layer that takes arguments.
+// What may follow a layer that takes arguments.
 
 import argquote {
   Convention, Layer, Reason, Refused, ScriptRefused, Step, Unreadable, join, join_script, split,
   split_script,
 }
-import ./routes { sudo, taking_arguments, taking_line }
+import ./routes { check_line, ssh, sudo, taking_arguments, taking_line }
+
+// ## Options and variables
+
+test "a program that its layer could take for an option or a variable is refused" {
+  cases: List<List<Text>> = [
+    ["-S", "x"],
+    ["-S", "/bin/sh -c >ran"],
+    ["+x"],
+    ["A=b", "p"],
+    ["-"],
+    ["="],
+    ["./a=b"],
+  ]
+  through = [taking_arguments(each("env", "env --", ""), each(Convention.all))]
+  expect join(each(cases), each(Convention.all), through) fails Refused {
+    layer: 1,
+    argument: 0,
+    reason: :option_or_variable,
+  }
+}
+
+test "that program may be another layer's, or a line that follows no command" {
+  inner =
+    each(taking_arguments("-u root"), taking_line("A=b sh -c"), taking_line("", :posix_double))
+  expect join(["p", "a=b"], :posix, through: [ssh, sudo, inner]) fails Refused {
+    layer: 2,
+    argument: 0,
+    reason: :option_or_variable,
+  }
+}
+
+test "a program that its layer could take for an option or a variable isn't split" {
+  rest = each("-u root ls", "A=b p", "+x", `'-u' root ls`, `A\=b p`)
+  expect split("sudo -u app {rest}", :posix, through: [sudo]) fails Unreadable {
+    layer: 0,
+    flaw: :wrong_command,
+  }
+
+  through = [ssh, sudo, each(sudo, ssh)]
+  expect split("ssh web1 \"sudo -u app {rest}\"", :posix, through) fails Unreadable {
+    layer: 1,
+    flaw: :wrong_command,
+  }
+}
+
+test "a step's program can't look like an option or a variable to its layer" {
+  steps = [Step { arguments: [each("-u", "A=1"), "a"] }]
+  expect join_script(steps, :posix, through: [sudo]) fails ScriptRefused {
+    layer: 1,
+    step: 0,
+    part: :argument,
+    position: 0,
+    reason: :option_or_variable,
+  }
+}
+
+test "such a program is blamed before its step's redirection" {
+  steps = [Step { arguments: ["-u"], redirections: [:output("f")] }]
+  expect join_script(steps, :posix, through: [sudo]) fails ScriptRefused {
+    layer: 1,
+    step: 0,
+    part: :argument,
+    position: 0,
+    reason: :option_or_variable,
+  }
+}
+
+test "what follows a layer's command may look like a keyword" {
+  check_line(["if", "ls"], [sudo], "sudo -u app if ls")
+}
+
+test "options and variables are carried after the program, and in a layer's own command" {
+  check_line(["env", "A=b", "p", "-l"], [sudo], "sudo -u app env A=b p -l")
+  check_line(["p"], [sudo, taking_arguments("env -i A=b")], "sudo -u app env -i A=b p")
+}
+
+// ## Windows commands
 
 const docker: Layer = taking_arguments("docker.exe exec db", :windows)
 
