@@ -178,8 +178,8 @@ The compiler also checks that none of these calls can start a program or reach a
 
 ## What's only tested
 No proof can say that these rules are the ones that real shells follow.
-- That POSIX shells read lines as `split` does. test/hosts.sh runs joined lines through sh and bash, up to four shells deep and with `env` and `timeout` as layers that take arguments, which are also handed programs with odd names. It does so too for random lines that `split` accepts, and each ASCII character in each quoting. It also pastes joined lines into an interactive bash, with line editing off. A shell may still read a line in some way that no test has found, so **if you split a line to approve it, join the result and run that.**
-- That a joined line means the same to a shell in the locales listed above. test/hosts.sh builds them with glibc's `localedef` and runs real shells in each, and drawn lines go through models of GBK and GB18030.
+- That POSIX shells read lines as `split` does. test/host_arguments.sh runs joined lines through sh and bash, up to four shells deep and with `env` and `timeout` as layers that take arguments, which are also handed programs with odd names. It does so too for random lines that `split` accepts, and each ASCII character in each quoting. It also pastes joined lines into an interactive bash, with line editing off. A shell may still read a line in some way that no test has found, so **if you split a line to approve it, join the result and run that.**
+- That a joined line means the same to a shell in the locales listed above. test/host_arguments.sh builds them with glibc's `localedef` and runs real shells in each, and drawn lines go through models of GBK and GB18030.
 - That Windows does. tests/windows_model.tests is a model of the C runtime, cmd.exe and batch files that shares no code with the package, and drawn lines and short ones are compared with it. It's the only check that `cmd /c` runs the command that was joined or split. `:windows` is also compared with Microsoft's examples and Python's `list2cmdline`. **Nothing has been run on Windows,** so a rule that the model and the package both have wrong would pass.
 - That `split` refuses a POSIX comment, `~`, `[…]` or `{…}`, and that it accepts ordinary lines that `join` didn't write. Its claims say exactly when it fails, but for these they use the reader's own table.
 - That a shell sets the variables and opens the files that a script's steps give, on the right streams. test/host_scripts.sh runs drawn scripts in sh and bash, up to three shells deep, along with random lines that `split_script` accepts, and values and files' names in those locales. Scripts under `:cmd` are only compared with the model.

@@ -1,5 +1,5 @@
 #!/bin/sh
 set -e
-# Runs joined and split scripts in real shells. It's apart from hosts.sh to keep each under a minute.
+# Runs joined and split scripts in real shells.
 
-sh test/hosts.sh test_scripts.py
+sh hosts/python/run_tests.sh test_scripts.py

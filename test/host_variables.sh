@@ -1,5 +1,5 @@
 #!/bin/sh
 set -e
-# Sets variables on real shells' built-ins. It's apart from hosts.sh to keep each under a minute.
+# Sets variables on real shells' built-ins.
 
-sh test/hosts.sh test_variables.py
+sh hosts/python/run_tests.sh test_variables.py

@@ -1,32 +1,21 @@
 """Runs scripts in real shells, and compares what they do with the same steps written plainly."""
 
 import itertools
-import pathlib
 import random
 import shlex
 import shutil
-import subprocess
-import tempfile
 import unittest
 
 from stet_argquote import (
     Convention, Layer, Link, Part, Redirection, ScriptRefused, Step, Unreadable, Variable,
     join_script, split_script,
 )
-from test_references import (
-    ASCII, BASH, CHARMAPS, POSIX, SHELLS, every_text, random_text, words_that_split,
-)
+
+from samples import ASCII, every_text, random_text, words_that_split
+from shells import CHARMAPS, POSIX, SHELLS, ShellTest, needs_localedef
 
 LINKS = {None: "", Link.pipe: "|", Link.and_then: "&&", Link.or_else: "||", Link.then: ";"}
 SIGNS = {"input": "<", "output": ">", "append_output": ">>", "errors": "2>", "append_errors": "2>>"}
-
-# It shows its arguments, variables and input, and fails if it has an odd number of arguments.
-PROGRAM = f"""#!/bin/sh
-echo error >&2
-printf '%s\\0' "$@" "A=${{A-unset}}" "B=${{B-unset}}"
-{shutil.which("cat")}
-exit $(($# % 2))
-"""
 
 
 def files_of(steps):
@@ -67,30 +56,6 @@ def random_script(rng):
     ]
 
 
-class ShellTest(unittest.TestCase):
-    def setUp(self):
-        self.programs = pathlib.Path(self.enterContext(tempfile.TemporaryDirectory()))
-        (self.programs / "p").write_text(PROGRAM)
-        (self.programs / "p").chmod(0o755)
-        self.environment = {"PATH": str(self.programs)}
-
-    def outcome(self, shell, line, files=()):
-        """All that a line does, in a scratch folder that begins with these files."""
-        with tempfile.TemporaryDirectory() as folder:
-            for name in files:
-                pathlib.Path(folder, name).write_text("was " + name)
-            run = subprocess.run(
-                shell + [line],
-                cwd=folder,
-                env=self.environment | {"HOME": folder},
-                stdin=subprocess.DEVNULL,
-                capture_output=True,
-                timeout=60,
-            )
-            contents = {file.name: file.read_bytes() for file in pathlib.Path(folder).iterdir()}
-        return run.stdout, run.stderr, run.returncode, contents
-
-
 class RealShells(ShellTest):
     def assert_shells_run(self, line, steps):
         for shell in SHELLS:
@@ -126,7 +91,7 @@ class RealShells(ShellTest):
                 steps = [Step(variables=variables, arguments=["p"], redirections=files)]
                 self.assert_shells_run(join_script(steps, convention), steps)
 
-    @unittest.skipUnless(shutil.which("localedef"), "the locales are built by glibc's localedef")
+    @needs_localedef
     def test_values_and_files_in_other_locales(self):
         texts = ["文" + text for text in every_text("文1'\"\\\x01", 3)]
         texts += [text + "$(p)" for text in texts]
@@ -137,11 +102,8 @@ class RealShells(ShellTest):
         ]
         printed = "".join(text + "\0" for text in ["文1", "A=unset", "B=unset"] + texts).encode()
 
-        locales = pathlib.Path(self.enterContext(tempfile.TemporaryDirectory()))
         for charmap in CHARMAPS:
-            name = "test." + charmap
-            subprocess.run(["localedef", "-i", "C", "-f", charmap, locales / name], check=True)
-            self.environment.update(LOCPATH=str(locales), LC_ALL=name)
+            self.use_charmap(charmap)
             for convention, shell in itertools.product(POSIX, SHELLS):
                 output, errors, status, files = self.outcome(shell, join_script(steps, convention))
                 self.assertEqual((output, errors, status), (printed, b"", 0), charmap)

@@ -4,13 +4,11 @@ import itertools
 import pathlib
 import re
 import shutil
-import subprocess
 import tempfile
-import unittest
 
 from stet_argquote import Convention, Link, Reason, ScriptRefused, Step, Variable, join_script
-from test_references import BASH, SH, SHELLS
-from test_scripts import ShellTest
+
+from shells import BASH, SH, SHELLS, ShellTest, listed_by_bash, needs_localedef
 
 OPTIONS = [[], ["-x"], ["export"], ["-x", "export"]]
 
@@ -28,7 +26,7 @@ SCRATCH_FOLDER = re.compile(re.escape(tempfile.gettempdir()).encode() + rb"/\w+"
 
 def built_in_commands(name):
     """Each of bash's built-in commands, run in each way, and given a name or an export of it."""
-    programs = subprocess.check_output([BASH, "-c", "compgen -b"], text=True).split()
+    programs = listed_by_bash("-b")
     programs.remove("suspend")
     ways = itertools.product([[], ["command"], ["builtin"]], programs, OPTIONS)
     return [before + [program] + options + [name] for before, program, options in ways]
@@ -36,7 +34,7 @@ def built_in_commands(name):
 
 def names_in_shells():
     """Every variable that bash sets, and each text in either shell's own file that could be one."""
-    names = subprocess.check_output([BASH, "-c", "compgen -v"], text=True, env={}).split()
+    names = listed_by_bash("-v")
     for shell in [SH, BASH]:
         code = pathlib.Path(shell).read_bytes().decode("latin-1")
         names += re.findall(r"[A-Z][A-Z0-9_]{2,}(?=[=\0])", code)
@@ -45,8 +43,8 @@ def names_in_shells():
 
 class RealShells(ShellTest):
     def test_no_variable_of_bash_runs_its_value(self):
-        names = subprocess.check_output([BASH, "-c", "compgen -v"], text=True, env={}).split()
-        builtins = subprocess.check_output([BASH, "-c", "compgen -b"], text=True).split()
+        names = listed_by_bash("-v")
+        builtins = listed_by_bash("-b")
         cases = [(name, program) for name in names for program in ["p", ":", "export"]]
         cases += [("RANDOM", program) for program in builtins if program != "suspend"]
         for name, program in cases:
@@ -86,11 +84,9 @@ class RealShells(ShellTest):
         output, _, _, files = self.outcome(shell, "; ".join([*BEFORE, *steps, *AFTER]))
         return SCRATCH_FOLDER.sub(b"", output), files
 
-    @unittest.skipUnless(shutil.which("localedef"), "the locale is built by glibc's localedef")
+    @needs_localedef
     def test_a_variable_that_is_carried_only_reaches_its_program(self):
-        locales = pathlib.Path(self.enterContext(tempfile.TemporaryDirectory()))
-        subprocess.run(["localedef", "-i", "de_DE", "-f", "UTF-8", locales / "de_DE"], check=True)
-        self.environment.update(LOCPATH=str(locales))
+        self.add_locale("de_DE", "de_DE", "UTF-8")
         printenv, true = shutil.which("printenv"), shutil.which("true")
         commands = [["cd", "/usr"], [true]]
         plain = [self.later_state(shell, map(" ".join, commands)) for shell in SHELLS]

@@ -1,43 +1,15 @@
-"""Compares the package with readers and writers that share none of its code."""
+"""Compares `join` and `split` with readers and writers that share none of their code."""
 
 import itertools
-import pathlib
 import random
 import shutil
 import subprocess
-import tempfile
 import unittest
 
 from stet_argquote import Convention, Layer, Refused, Unreadable, join, split
 
-SH, BASH = shutil.which("sh"), shutil.which("bash")
-SHELLS = [[SH, "-c"], [BASH, "-O", "failglob", "-c"]]
-POSIX = [Convention.posix, Convention.posix_double]
-CHARMAPS = ["UTF-8", "GB18030", "GBK", "BIG5", "WINDOWS-31J", "EUC-JP", "EUC-KR"]
-ASCII = [chr(code) for code in range(1, 128)]
-PIECES = list("'\"\\ \t\n\r$`!=:~#*?[]{},;&|<>()^%@-aé") + ["\\\n", "a=", "{}", "..", "''", " ", "a"]
-
-
-def random_text(rng):
-    return "".join(rng.choices(PIECES, k=rng.randrange(8)))
-
-
-def every_text(characters, longest):
-    for size in range(longest + 1):
-        yield from map("".join, itertools.product(characters, repeat=size))
-
-
-def words_that_split():
-    """Each ASCII character in each quoting, as a word and its text, if `split` accepts it."""
-    quotes, befores, afters = ["", "'", '"'], ["", "a", "\\", "\\\\"], ["", "a", "\\$a", "\\\\"]
-    for quote, before, c, after in itertools.product(quotes, befores, ASCII + ["é"], afters):
-        word = quote + before + c + after + quote
-        try:
-            arguments = split(f"p {word} end", Convention.posix)
-        except Unreadable:
-            continue
-        if len(arguments) == 3 and arguments[2] == "end" and word == word.strip(" \t"):
-            yield word, arguments[1]
+from samples import ASCII, every_text, random_text, words_that_split
+from shells import BASH, CHARMAPS, POSIX, SHELLS, ShellTest, listed_by_bash, needs_localedef
 
 
 def is_found_on_path(name):
@@ -45,32 +17,17 @@ def is_found_on_path(name):
     return name not in ["", ".", "..", ":", "["] and "/" not in name and not name.startswith("%")
 
 
-class RealShells(unittest.TestCase):
-    """Each shell runs in a scratch folder, whose programs are the only ones on its PATH."""
+class RealShells(ShellTest):
+    """Shells run in the folder that has the programs, so that a wildcard has something to match."""
 
-    def setUp(self):
-        self.folder = pathlib.Path(self.enterContext(tempfile.TemporaryDirectory()))
-        self.environment = {"PATH": str(self.folder), "HOME": str(self.folder)}
-        self.add_program("p")
-
-    def add_program(self, name):
-        """Adds a program that prints its name and its arguments, with a NUL after each."""
-        program = self.folder / name
-        program.write_text('#!/bin/sh\nprintf "%s\\0" "${0##*/}" "$@"\n')
-        program.chmod(0o755)
+    # It prints its name and its arguments, with a NUL after each.
+    program = '#!/bin/sh\nprintf "%s\\0" "${0##*/}" "$@"\n'
 
     def assert_shells_read(self, line, arguments):
         for shell in SHELLS:
-            run = subprocess.run(
-                shell + [line],
-                cwd=self.folder,
-                env=self.environment,
-                stdin=subprocess.DEVNULL,
-                capture_output=True,
-                timeout=60,
-            )
-            printed = run.stdout.decode().split("\0")[:-1]
-            self.assertEqual((printed, run.stderr, run.returncode), (arguments, b"", 0), line)
+            output, errors, status = self.run_shell(shell + [line], self.programs)
+            printed = output.decode().split("\0")[:-1]
+            self.assertEqual((printed, errors, status), (arguments, b"", 0), line)
 
     def test_every_argument_of_up_to_two_ascii_characters(self):
         texts = list(every_text(ASCII, 2))
@@ -79,7 +36,7 @@ class RealShells(unittest.TestCase):
             self.assert_shells_read(join(arguments, convention), arguments)
 
     def test_programs_with_odd_names(self):
-        keywords = subprocess.check_output([BASH, "-c", "compgen -k"], text=True).split()
+        keywords = listed_by_bash("-k")
         names = keywords + ["A=b", "A+=b", "~", "#"] + ["a" + c for c in ASCII if c != "/"]
         for name in names:
             self.add_program(name)
@@ -94,7 +51,7 @@ class RealShells(unittest.TestCase):
                 self.assert_shells_read(join([name, "x"], convention, through), [name, "x"])
 
     def test_no_keyword_of_bash_is_split_as_a_program(self):
-        for keyword in subprocess.check_output([BASH, "-c", "compgen -k"], text=True).split():
+        for keyword in listed_by_bash("-k"):
             with self.assertRaises(Unreadable, msg=keyword):
                 split(keyword + " x", Convention.posix)
 
@@ -144,7 +101,7 @@ class RealShells(unittest.TestCase):
             self.assert_shells_read(line, [name, "p"])
         self.assertGreater(carried, 240 * len(commands))
 
-    @unittest.skipUnless(shutil.which("localedef"), "the locales are built by glibc's localedef")
+    @needs_localedef
     def test_shells_in_other_locales(self):
         # Whether a character's last byte begins another depends on its own bytes, and those before.
         texts = list(every_text("文é1a'\"\\$!", 4))
@@ -152,11 +109,8 @@ class RealShells(unittest.TestCase):
         texts += map("".join, itertools.product(["", "中"], wide, ["", "0", "19"], ["", '"', "'$"]))
         texts += map("".join, itertools.product(["文", "文1", "文12"], ASCII, ["", "'", "$(p)"]))
 
-        locales = pathlib.Path(self.enterContext(tempfile.TemporaryDirectory()))
         for charmap in CHARMAPS:
-            name = "test." + charmap
-            subprocess.run(["localedef", "-i", "C", "-f", charmap, locales / name], check=True)
-            self.environment.update(LOCPATH=str(locales), LC_ALL=name)
+            self.use_charmap(charmap)
             with self.subTest(charmap):
                 for convention, start in itertools.product(POSIX, range(0, len(texts), 1000)):
                     arguments = ["p"] + texts[start : start + 1000]
@@ -169,16 +123,9 @@ class RealShells(unittest.TestCase):
         texts = list(every_text("a!^#'\"\\\n", 4)) + ["\n" + c for c in ASCII]
         for convention in POSIX:
             commands = [["p"] + texts[start : start + 20] for start in range(0, len(texts), 20)]
-            run = subprocess.run(
-                [BASH, "--norc", "--noediting", "-i"],
-                cwd=self.folder,
-                env=self.environment,
-                input="".join(join(command, convention) + "\n" for command in commands).encode(),
-                capture_output=True,
-                start_new_session=True,  # Otherwise it would take over the terminal.
-                timeout=60,
-            )
-            printed = run.stdout.decode().split("\0")[:-1]
+            typed = "".join(join(command, convention) + "\n" for command in commands)
+            output, _, _ = self.run_shell([BASH, "--norc", "--noediting", "-i"], self.programs, typed)
+            printed = output.decode().split("\0")[:-1]
             for expected, got in itertools.zip_longest(itertools.chain(*commands), printed):
                 self.assertEqual(got, expected, convention)
 
