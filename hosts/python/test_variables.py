@@ -10,6 +10,7 @@ from stet_argquote import Convention, Link, Reason, ScriptRefused, Step, Variabl
 
 from shells import BASH, SH, SHELLS, ShellTest, listed_by_bash, needs_localedef
 
+POSIX_BASH = [BASH, "--posix", "-c"]
 OPTIONS = [[], ["-x"], ["export"], ["-x", "export"]]
 
 # These give the shell some state to lose, and then show what a later step could find.
@@ -42,43 +43,35 @@ def names_in_shells():
 
 
 class RealShells(ShellTest):
+    def outcomes(self, steps, shells, reasons):
+        """What a script does in each shell, if it isn't refused for one of these reasons."""
+        try:
+            line = join_script(steps, Convention.posix)
+        except ScriptRefused as refused:
+            self.assertIn(refused.reason, reasons, steps)
+            return []
+        return [self.outcome(shell, line) for shell in shells]
+
+    def assert_value_is_not_run(self, name, arguments, reasons):
+        steps = [Step(arguments, variables=[Variable(name, "a[$(>ran)]")])]
+        for outcome in self.outcomes(steps, [[BASH, "-c"], POSIX_BASH], reasons):
+            # `let` is there to evaluate its arguments, as `eval` is.
+            self.assertEqual("ran" in outcome.files, "let" in arguments, steps)
+
     def test_no_variable_of_bash_runs_its_value(self):
-        names = listed_by_bash("-v")
-        builtins = listed_by_bash("-b")
-        cases = [(name, program) for name in names for program in ["p", ":", "export"]]
-        cases += [("RANDOM", program) for program in builtins if program != "suspend"]
-        for name, program in cases:
-            step = Step(variables=[Variable(name, "a[$(>ran)]")], arguments=[program, name])
-            try:
-                line = join_script([step], Convention.posix)
-            except ScriptRefused as refused:
-                self.assertIn(refused.reason, [Reason.evaluated_by_bash, Reason.reserved_name])
-                continue
-            for shell in [[BASH, "-c"], [BASH, "--posix", "-c"]]:
-                # `let` is there to evaluate its arguments, as `eval` is.
-                self.assertEqual("ran" in self.outcome(shell, line)[3], program == "let", line)
+        reasons = [Reason.evaluated_by_bash, Reason.reserved_name]
+        for name, program in itertools.product(listed_by_bash("-v"), ["p", ":", "export"]):
+            self.assert_value_is_not_run(name, [program, name], reasons)
+
+    def test_no_built_in_command_runs_a_value(self):
+        for arguments in built_in_commands("RANDOM"):
+            self.assert_value_is_not_run("RANDOM", arguments, [Reason.evaluated_by_bash])
 
     def test_no_built_in_command_keeps_a_variable(self):
         for arguments in built_in_commands("A"):
             steps = [Step(arguments, variables=[Variable("A", "kept")]), Step(["p"], Link.then)]
-            try:
-                line = join_script(steps, Convention.posix)
-            except ScriptRefused as refused:
-                self.assertEqual(refused.reason, Reason.outlasts_step)
-                continue
-            for shell in SHELLS + [[BASH, "--posix", "-c"]]:
-                self.assertNotIn(b"A=kept\0", self.outcome(shell, line)[0], line)
-
-    def test_no_built_in_command_runs_a_value(self):
-        for arguments in built_in_commands("RANDOM"):
-            step = Step(arguments, variables=[Variable("RANDOM", "a[$(>ran)]")])
-            try:
-                line = join_script([step], Convention.posix)
-            except ScriptRefused as refused:
-                self.assertEqual(refused.reason, Reason.evaluated_by_bash)
-                continue
-            for shell in [[BASH, "-c"], [BASH, "--posix", "-c"]]:
-                self.assertEqual("ran" in self.outcome(shell, line)[3], "let" in arguments, line)
+            for outcome in self.outcomes(steps, SHELLS + [POSIX_BASH], [Reason.outlasts_step]):
+                self.assertNotIn(b"A=kept\0", outcome.output, steps)
 
     def later_state(self, shell, steps):
         output, _, _, files = self.outcome(shell, "; ".join([*BEFORE, *steps, *AFTER]))
