@@ -1,5 +1,5 @@
 // Programs whose arguments cmd.exe reads again: cmd.exe itself, and batch files, which Windows
-// starts by way of it.
+// starts by way of it. Under :cmd, most other names may turn out to be a batch file's too.
 
 part whole_commands, proofs/rereading
 
@@ -27,7 +27,6 @@ fn is_batch_file(program: [u8]) -> Bool {
   extension.equals_no_case_ascii(".bat") or extension.equals_no_case_ascii(".cmd")
 }
 
-// Under :cmd, a name such as npm may turn out to be a batch file's.
 pub fn may_be_batch_file(program: [u8]) -> Bool {
   claim result == not names_executable(program)
 
