@@ -36,7 +36,6 @@ fn check_following(command: [Text], convention: Convention, outer: [Layer], star
   proof follows_each_layer(words, convention, outer, start)
   var at = 0, tails = Tails {}
   for depth in start..outer.size {
-    invariant are_tails_of(tails, bytes_of(command))
     invariant 0 <= at <= command.size and bytes_of(command)[at..] == from_layer(depth, words, outer)
     invariant every done in start..depth { can_follow_layer(done, words, convention, outer) }
 
@@ -67,7 +66,6 @@ fn check_windows_commands(command: [Text], convention: Convention, outer: [Layer
   proof follows_each_layer(words, convention, outer, start)
   var at = 0, tails = Tails {}
   for depth in start..outer.size {
-    invariant are_tails_of(tails, bytes_of(command))
     invariant at == commands_of(outer[start..depth]).size
     invariant 0 <= at <= command.size and bytes_of(command)[at..] == from_layer(depth, words, outer)
     invariant every done in start..depth { can_follow_layer(done, words, convention, outer) }

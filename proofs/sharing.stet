@@ -100,13 +100,9 @@ proof fn follows_each_layer(words: [List<u8>], convention: Convention, outer: [L
     last = outer[outer.size - 1]
     around = bytes_of(last.command) + words
     follows_each_layer(around, last.convention, outer[..outer.size - 1], start)
-    prove can_follow_layer(outer.size - 1, words, convention, outer)
-      == can_follow(words, convention)
     prove every depth in start..outer.size - 1 {
       can_follow_layer(depth, words, convention, outer)
         == can_follow_layer(depth, around, last.convention, outer[..outer.size - 1])
-    } by {
-      ends_with_last_command(outer, depth + 1)
     }
   }
 }

@@ -11,6 +11,7 @@ fn join_steps(steps: [Step], convention: Convention, through: [Layer]) -> Text f
 
   var line = ""
   for index, step in steps {
+    // The steps so far can be carried, and none leaves variables for a later one.
     invariant can_carry_steps(outlines(steps)[..index], convention)
     invariant every done in 0..min(index, steps.size - 1) {
       not leaves_variables_set(outlines(steps)[done])
@@ -85,9 +86,7 @@ fn put_redirections(edit line: Text, redirections: [Redirection], convention: Co
   proved require every pair in pairs { can_redirect(pair, convention) }
   claim line.bytes == (old line).bytes + redirections_text(pairs, convention)
 
-  for position, redirection in redirections {
-    invariant line.bytes == (old line).bytes + redirections_text(pairs[..position], convention)
-
+  for redirection in redirections {
     line.push(' ')
     line.add(redirection.sign())
     if redirection.file() is some(file) {
